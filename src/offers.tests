@@ -1,0 +1,43 @@
+// These are out of order on purpose.
+const two_offers = `
+  [
+    {"name": "spring", "starts": "2027-03-01", "base_rate": 1.5},
+    {"name": "winter", "starts": "2027-01-01", "base_rate": 1,
+     "bonuses": {"groceries": {"rate": 4, "cap": 500}}}
+  ]
+  `
+
+fn terms(date: Str, category: Str) -> Terms? {
+  terms_on(parse(two_offers), time.Date.parse(date) else panic("that's a date"), category)
+}
+
+test "an offer is in force from its first day until the next one starts" {
+  expect terms("2026-12-31", "groceries") is none
+  expect terms(each("2027-01-01", "2027-02-28"), "groceries")
+    == Terms { offer: "winter", base_rate: 1, bonus: Bonus { rate: 4, cap: 500 } }
+  expect terms(each("2027-03-01", "9999-12-31"), "groceries")
+    == Terms { offer: "spring", base_rate: 1.5, bonus: Bonus { rate: 0, cap: 0 } }
+}
+
+test "a category that isn't listed earns only the base rate" {
+  expect terms("2027-01-01", "books")
+    == Terms { offer: "winter", base_rate: 1, bonus: Bonus { rate: 0, cap: 0 } }
+}
+
+test "two offers can't start on one day" {
+  expect parse(two_offers.replace("2027-03-01", "2027-01-01")) fails SameStart { .. }
+}
+
+test "a slip in the file is refused" {
+  (right, wrong) = each(
+    ("bonuses", "bonus"),
+    ("groceries", "Groceries"),
+    ("500", "-1"),
+    ("500", "500.5"),
+    (`, "cap": 500`, ""),
+    ("1.5", "1.555"),
+    ("1.5", "1001"),
+    (`{"groceries"`, `{"groceries": {"rate": 1, "cap": 1}, "groceries"`),
+  )
+  expect parse(two_offers.replace(right, wrong)) fails json.Error { .. }
+}
