@@ -1,0 +1,61 @@
+import ./samples { groceries, sample_offers }
+
+// Returns each purchase's base and bonus, as in "a 100+400, b 50+100".
+fn earned(purchases: [Purchase]) -> Text {
+  earn(purchases, sample_offers())
+    .map(earning => "{earning.purchase.id} {earning.base}+{earning.bonus}")
+    .join(", ")
+}
+
+test "the bonus stops at the cap, and the base doesn't" {
+  expect earned([
+    groceries("a", "2027-01-05", 100),
+    groceries("b", "2027-01-06", 50),
+    groceries("c", "2027-01-07", 10),
+  ]) == "a 100+400, b 50+100, c 10+0"
+}
+
+test "a refund frees room for later purchases" {
+  expect earned([
+    groceries("a", "2027-01-05", 100, refunded: 30),
+    groceries("b", "2027-01-06", 50),
+    groceries("c", "2027-01-07", 10),
+  ]) == "a 70+280, b 50+200, c 10+20"
+}
+
+test "a refund of spending above the cap takes back no bonus" {
+  expect earned([groceries("a", "2027-01-05", 200, refunded: 50)]) == "a 150+500"
+}
+
+test "a full refund takes back everything" {
+  expect earned([groceries("a", "2027-01-05", 19.99, refunded: 19.99)]) == "a 0+0"
+}
+
+test "the earlier date gets the room, and then the earlier id" {
+  expect earned([
+    groceries("a", "2027-01-06", 100),
+    groceries("c", "2027-01-05", 100),
+    groceries("b", "2027-01-05", 100),
+  ]) == "b 100+400, c 100+100, a 100+0"
+}
+
+test "each category, quarter and year has a cap of its own" {
+  expect earned([
+    groceries("a", "2027-01-05", 200),
+    Purchase { ..groceries("b", "2027-01-06", 200), category: "fuel" },
+    groceries("c", "2027-04-01", 200),
+    groceries("d", "2028-01-05", 200),
+  ]) == "a 200+500, b 200+100, c 300+300, d 300+300"
+}
+
+test "a new offer doesn't reset the quarter's cap, or take back what an older one gave" {
+  march = groceries("b", "2027-03-01", 100)
+  expect earned([groceries("a", "2027-02-28", 50), march]) == "a 50+200, b 150+100"
+  expect earned([groceries("a", "2027-02-28", 100), march]) == "a 100+400, b 150+0"
+}
+
+test "a purchase from before the first offer isn't guessed at" {
+  expect earned([groceries("a", "2026-12-31", 10)]) fails NoOffer { purchase: "a", .. }
+}
+
+test "no purchases earn nothing" { expect earned([]) == "" }

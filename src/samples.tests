@@ -1,0 +1,23 @@
+// Values that several modules' tests share.
+import time
+import ./earnings { Purchase }
+import ./offers { Offer }
+import ./units { Money, Name }
+
+// The grocery rate and cap fall in the middle of the first quarter, and the base rate rises.
+pub const offers_json = `
+  [
+    {"name": "winter", "starts": "2027-01-01", "base_rate": 1,
+     "bonuses": {"groceries": {"rate": 4, "cap": 500}, "fuel": {"rate": 2, "cap": 100}}},
+    {"name": "spring", "starts": "2027-03-01", "base_rate": 1.5,
+     "bonuses": {"groceries": {"rate": 2, "cap": 300}}}
+  ]
+  `
+
+pub fn sample_offers() -> List<Offer> { offers.parse(offers_json) }
+
+pub fn date(text: Str) -> time.Date { time.Date.parse(text) else panic("that's a date") }
+
+pub fn groceries(id: Name, day: Str, amount: Money, refunded: Money = 0) -> Purchase {
+  Purchase { id, date: date(day), category: "groceries", amount, refunded }
+}
