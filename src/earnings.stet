@@ -10,7 +10,7 @@ pub data Purchase { id: Name, date: time.Date, category: Name, amount: Money, re
   where refunded <= amount
 
 pub fn Purchase.net_amount(self) -> Money {
-  claim result == @amount - @refunded
+  claim result + @refunded == @amount
 
   @amount - @refunded
 }
@@ -39,14 +39,89 @@ pub NoOffer is Shown {
   fn text(self) -> Text { "no offer was in force on {@date}, the date of {@purchase}" }
 }
 
+spec fn have_offers(purchases: [Purchase], all_offers: [Offer]) -> Bool {
+  every purchase in purchases {
+    any offer in all_offers { offer.starts <= purchase.date }
+  }
+}
+
+spec fn bonus_in(earnings: [Earning], pool: Pool) -> Int {
+  earnings.sum(earning => if earning.purchase.pool() == pool { earning.bonus } else { 0 })
+}
+
+// The rule for one purchase, given the bonus that earlier ones in its pool have earned.
+spec fn is_scored(earning: Earning, used: Int) -> Bool {
+  earning.base == points_at(earning.purchase.net_amount(), earning.terms.base_rate)
+    and earning.full_bonus == points_at(earning.purchase.net_amount(), earning.terms.bonus.rate)
+    and earning.bonus == max(min(earning.full_bonus, earning.terms.bonus.cap - used), 0)
+}
+
+spec fn follows_rules(earnings: [Earning], all_offers: [Offer]) -> Bool {
+  every at, earning in earnings {
+    offers.terms_on(all_offers, earning.purchase.date, earning.purchase.category) == earning.terms
+      and is_scored(earning, bonus_in(earnings[..at], earning.purchase.pool()))
+  }
+}
+
+// True if no purchase in the pool was made under a cap above `cap`.
+spec fn is_capped_at(earnings: [Earning], pool: Pool, cap: Int) -> Bool {
+  cap >= 0 and every earning in earnings {
+    earning.purchase.pool() != pool or earning.terms.bonus.cap <= cap
+  }
+}
+
+spec fn keeps_caps(earnings: [Earning]) -> Bool {
+  every pool: Pool {
+    every cap: Int {
+      if is_capped_at(earnings, pool, cap) { bonus_in(earnings, pool) <= cap }
+    }
+  }
+}
+
 // Returns an earning for each purchase, in the order in which they use up the caps.
 pub fn earn(purchases: [Purchase], all_offers: [Offer]) -> List<Earning> {
-  earn_in_order(purchases.sorted_by(purchase => (purchase.date, purchase.id[..])), all_offers)
+  claim succeeds == have_offers(purchases, all_offers)
+
+  claim if succeeds {
+    is_permutation(result.map(earning => earning.purchase), purchases)
+  }
+
+  claim if succeeds {
+    every at in 1..result.size { result[at - 1].purchase.date <= result[at].purchase.date }
+  }
+
+  claim if succeeds { follows_rules(result, all_offers) }
+
+  // **Bonus points never exceed the cap.**
+  claim if succeeds { keeps_caps(result) }
+
+  // **A purchase that was refunded in full keeps nothing.**
+  claim if succeeds {
+    every earning in result {
+      if earning.purchase.refunded == earning.purchase.amount { earning.base + earning.bonus == 0 }
+    }
+  }
+
+  earn_in_order(in_order(purchases), all_offers)
+}
+
+fn in_order(purchases: [Purchase]) -> List<Purchase> {
+  purchases.sorted_by(purchase => (purchase.date, purchase.id[..]))
 }
 
 fn earn_in_order(purchases: [Purchase], all_offers: [Offer]) -> List<Earning> {
+  claim succeeds == have_offers(purchases, all_offers)
+
+  claim if succeeds { result.map(earning => earning.purchase) == purchases }
+  claim if succeeds { follows_rules(result, all_offers) and keeps_caps(result) }
+
   var earnings = List<Earning>(), used = Map<Pool, Points>()
-  for purchase in purchases {
+  for at, purchase in purchases {
+    invariant earnings.map(earning => earning.purchase) == purchases[..at]
+    invariant every pool: Pool { (used.get(pool) else 0) == bonus_in(earnings, pool) }
+    invariant follows_rules(earnings, all_offers)
+    invariant keeps_caps(earnings)
+
     terms = offers.terms_on(all_offers, purchase.date, purchase.category)
       else fail NoOffer { purchase: purchase.id, date: purchase.date }
     pool = purchase.pool()
@@ -62,8 +137,32 @@ fn earn_in_order(purchases: [Purchase], all_offers: [Offer]) -> List<Earning> {
 // `used` is the bonus that earlier purchases in the pool have earned. It can be above the cap, if
 // they were made under an offer with a higher one.
 fn earn_one(purchase: Purchase, terms: Terms, used: Points) -> Earning {
+  claim result.purchase == purchase and result.terms == terms and is_scored(result, used)
+
   base = points_at(purchase.net_amount(), terms.base_rate)
   full_bonus = points_at(purchase.net_amount(), terms.bonus.rate)
   room = max(terms.bonus.cap - used, 0)
   Earning { purchase, terms, base, full_bonus, bonus: min(full_bonus, room) }
+}
+
+// **The order in which purchases arrive makes no difference.**
+pub proof fn order_is_ignored(a: [Purchase], b: [Purchase], all_offers: [Offer]) {
+  require is_permutation(a, b), a.all_distinct(purchase => purchase.id)
+  require have_offers(a, all_offers)
+
+  claim earn(a, all_offers) == earn(b, all_offers)
+
+  has_one_order(a, b)
+}
+
+spec fn is_before(a: Purchase, b: Purchase) -> Bool { (a.date, a.id[..]) < (b.date, b.id[..]) }
+
+proof fn has_one_order(a: [Purchase], b: [Purchase]) {
+  require is_permutation(a, b), a.all_distinct(purchase => purchase.id)
+
+  claim identical(in_order(a), in_order(b))
+
+  permutation_distinct(in_order(a), a, purchase => purchase.id)
+  prove is_permutation(in_order(b), in_order(a))
+  permutation_sorted(in_order(b), in_order(a), (x, y) => is_before(x, y))
 }

@@ -60,6 +60,18 @@ pub fn in_force(offers: [Offer], date: time.Date) -> read Offer? {
 }
 
 pub fn terms_on(offers: [Offer], date: time.Date, category: Str) -> Terms? {
+  claim (result is none) == every offer in offers { date < offer.starts }
+  claim if result is some(terms) {
+    in_force(offers, date) is some(offer)
+      and terms.offer == offer.name
+      and terms.base_rate == offer.base_rate
+      and if offer.bonuses.get(category) is some(bonus) {
+        terms.bonus == bonus
+      } else {
+        terms.bonus.rate == 0 and terms.bonus.cap == 0
+      }
+  }
+
   offer = try in_force(offers, date)
   bonus = offer.bonuses.get(category) else Bonus { rate: 0, cap: 0 }
   Terms { offer: offer.name, base_rate: offer.base_rate, bonus }
