@@ -21,3 +21,7 @@ pub fn date(text: Str) -> time.Date { time.Date.parse(text) else panic("that's a
 pub fn groceries(id: Name, day: Str, amount: Money, refunded: Money = 0) -> Purchase {
   Purchase { id, date: date(day), category: "groceries", amount, refunded }
 }
+
+pub fn daily_file(rows: [Str]) -> Text {
+  "id,member,date,kind,amount,category,refund_of\n{rows.join("\n")}\n"
+}
