@@ -1,0 +1,102 @@
+// Compares the awards that a member has earned with those that the loyalty server holds.
+import json { Json }
+import ./earnings { Earning }
+import ./units { Money, Name, Points, Quarter }
+
+// The points for one purchase. `refunded` is how much of it had been refunded when they were
+// worked out, which lets a later run tell a new refund from a lost one.
+pub data Award { quarter: Quarter, refunded: Money, base: Points, bonus: Points }
+
+pub Award is Json
+
+// A member's awards, by the purchase's id.
+pub type Awards = Map<Name, Award>
+
+// `held` is none if the server has no award, and `earned` if the files have no such purchase.
+pub data Correction { purchase: Name, held: Award?, earned: Award? }
+
+// Keeps the earnings' order.
+pub fn awards_for(earned: [Earning]) -> Awards {
+  claim every earning in earned { result.has(earning.purchase.id) }
+  claim every id, award in result {
+    any earning in earned {
+      earning.purchase.id == id and award.base == earning.base and award.bonus == earning.bonus
+    }
+  }
+
+  var awards = Awards()
+  for Earning { purchase, base, bonus, .. } in earned {
+    quarter = units.quarter_of(purchase.date)
+    awards[purchase.id] = Award { quarter, refunded: purchase.refunded, base, bonus }
+  }
+
+  awards
+}
+
+pub fn points_of(award: Award?) -> Int {
+  if award is some(known) { known.base + known.bonus } else { 0 }
+}
+
+// Returns the points to add to the member's balance, which are negative if they're taken back.
+pub fn Correction.change(self) -> Int { points_of(@earned) - points_of(@held) }
+
+// An award of no points is as good as none, and a refund that changes no points isn't news.
+fn Correction.is_needed(self) -> Bool {
+  claim result == differ(@held, @earned)
+
+  if points_of(@held) == 0 and points_of(@earned) == 0 { return false }
+
+  (some(held), some(earned)) = (@held, @earned) else return true
+  held.quarter != earned.quarter or held.base != earned.base or held.bonus != earned.bonus
+}
+
+// True if the server's award rests on a purchase or a refund that the files don't have.
+pub fn Correction.forgets_history(self) -> Bool {
+  held = @held else return false
+  earned = @earned else return true
+  earned.refunded < held.refunded
+}
+
+// The base and bonus that an award gives in one quarter.
+spec fn points_in(award: Award?, quarter: Quarter) -> (Int, Int) {
+  if award is some(known) and known.quarter == quarter { (known.base, known.bonus) } else { (0, 0) }
+}
+
+spec fn differ(a: Award?, b: Award?) -> Bool {
+  (a is some(known) and points_in(a, known.quarter) != points_in(b, known.quarter))
+    or (b is some(known) and points_in(a, known.quarter) != points_in(b, known.quarter))
+}
+
+// Returns the corrections in the order of `earned`, and then those for purchases that it lacks.
+pub fn between(held: Awards, earned: Awards) -> List<Correction> {
+  // **A purchase is corrected if its points differ, and only then.**
+  claim every id: Name {
+    result.any(correction => correction.purchase == id) == differ(held.get(id), earned.get(id))
+  }
+
+  claim every correction in result {
+    correction.held == held.get(correction.purchase)
+      and correction.earned == earned.get(correction.purchase)
+  }
+
+  claim result.all_distinct(correction => correction.purchase)
+
+  purchases = earned.keys() + held.keys().filter(purchase => not earned.has(purchase))
+  prove purchases.all_distinct(purchase => purchase)
+  prove every id: Name { purchases.has(id) == (held.has(id) or earned.has(id)) }
+
+  var corrections = List<Correction>()
+  for at, purchase in purchases {
+    invariant every id: Name {
+      corrections.any(correction => correction.purchase == id)
+        == (purchases[..at].has(id) and differ(held.get(id), earned.get(id)))
+    }
+
+    invariant corrections.all_distinct(correction => correction.purchase)
+
+    correction = Correction { purchase, held: held.get(purchase), earned: earned.get(purchase) }
+    if correction.is_needed() { corrections.push(correction) }
+  }
+
+  corrections
+}
