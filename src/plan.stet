@@ -1,0 +1,75 @@
+// Decides what to post for one member, given the files, the offers and the server's awards.
+import json { Json }
+import ./corrections { Award, Awards }
+import ./history { Member }
+import ./offers { Offer }
+import ./reasons
+import ./units { Name }
+import ./earnings
+
+// `award` replaces the purchase's award, or removes it if it's none. `points` is the difference
+// that this makes to the member's balance.
+pub data Adjustment { purchase: Name, points: Int, award: Award?, reason: Text }
+
+pub Adjustment is Json
+
+// Why a member's points have to be left as they are until a person has looked at the files.
+pub type Hold = disputed(Text) | no_offer(earnings.NoOffer) | incomplete(purchase: Name)
+
+pub Hold is Shown {
+  fn text(self) -> Text {
+    match self {
+      :disputed(dispute) => dispute
+      :no_offer(missing) => "{missing}"
+      :incomplete(purchase) =>
+        "the server knows of {purchase}, or a refund of it, and the files don't. Is one missing?"
+    }
+  }
+}
+
+// With `is_forced`, the files are taken to be complete even if the server knows more than they do.
+pub fn adjustments(
+  member: Member,
+  all_offers: [Offer],
+  held: Awards,
+  is_forced: Bool,
+) -> List<Adjustment> {
+  claim if member.dispute is not none { fails }
+
+  // **What's planned is exactly the corrections.**
+  claim if succeeds {
+    result.map(adjustment => (adjustment.purchase, adjustment.points, adjustment.award))
+      == corrections.between(
+        held,
+        corrections.awards_for(earnings.earn(member.purchases, all_offers)),
+      ).map(correction => (correction.purchase, correction.change(), correction.earned))
+  }
+
+  if member.dispute is some(dispute) { fail Hold.disputed(dispute) }
+
+  earned = earnings.earn(member.purchases, all_offers) catch missing { fail Hold.no_offer(missing) }
+  needed = corrections.between(held, corrections.awards_for(earned))
+  if not is_forced
+      and needed.first_where(correction => correction.forgets_history()) is some(found) {
+    fail Hold.incomplete(found.purchase)
+  }
+
+  by_purchase = Map.of(earned, earning => (earning.purchase.id, earning))
+  var explainer = reasons.Explainer.new(), planned = List<Adjustment>()
+  for correction in needed {
+    reason = if by_purchase.get(correction.purchase) is some(earning) {
+      explainer.explain(correction.held, earning)
+    } else {
+      Text(reasons.withdrawn)
+    }
+
+    planned.push(Adjustment {
+      purchase: correction.purchase,
+      points: correction.change(),
+      award: correction.earned,
+      reason,
+    })
+  }
+
+  planned
+}

@@ -1,0 +1,83 @@
+import ./earnings { Purchase }
+import ./samples { groceries, sample_offers }
+import ./units { Money }
+
+// Plans for the purchases in `now`, when the server is up to date with those in `before`.
+fn planned(before: [Purchase], now: [Purchase], is_forced: Bool = false) -> List<Adjustment> {
+  held = corrections.awards_for(earnings.earn(before, sample_offers()))
+  adjustments(Member { id: "ann", purchases: now }, sample_offers(), held, is_forced)
+}
+
+// Returns each adjustment as far as the end of its causes.
+fn causes(before: [Purchase], now: [Purchase]) -> List<Text> {
+  planned(before, now).map(adjustment => {
+    (cause, _) = adjustment.reason.cut_text(" of groceries")
+    "{adjustment.purchase} {adjustment.points}: {cause.cut_last(' ').0}"
+  })
+}
+
+fn a(refunded: Money = 0) -> Purchase { groceries("a", "2027-01-05", 100, refunded) }
+fn b(refunded: Money = 0) -> Purchase { groceries("b", "2027-01-06", 50, refunded) }
+
+test "a reason shows the whole calculation" {
+  books = Purchase { ..groceries("c", "2027-03-01", 10), category: "books" }
+  expect planned([], [a(), b(5), books]).map(adjustment => adjustment.reason) == [
+    "First award. 100.00 of groceries on 2027-01-05 earns 100 base at 1x and 400 bonus at 4x"
+      + " under the offer winter.",
+    "First award. 50.00 of groceries on 2027-01-06, less 5.00 refunded, earns 45 base at 1x and"
+      + " 100 bonus at 4x (180 but for the cap of 500) under the offer winter.",
+    "First award. 10.00 of books on 2027-03-01 earns 15 base at 1.5x under the offer spring.",
+  ]
+}
+
+test "a purchase that gains room names the refund that freed it" {
+  expect causes([a(10), b()], [a(40), b()])
+    == ["a -150: 30.00 was refunded.", "b 60: Refunding a freed room under the cap."]
+}
+
+test "a purchase that loses room names the late arrival that used it" {
+  expect causes([b()], [a(), b()])
+    == ["a 500: First award.", "b -100: Room under the cap went to earlier spending: a."]
+}
+
+test "both causes are given if both apply" {
+  expect causes([a(), b()], [a(50), b(10)])[1]
+    == "b 50: 10.00 was refunded. Refunding a freed room under the cap."
+}
+
+test "an old refund that cost no points isn't blamed" {
+  odd = groceries("b", "2027-01-06", 50.20)
+  expect causes([odd], [a(), Purchase { ..odd, refunded: 0.10 }])[1]
+    == "b -100: Room under the cap went to earlier spending: a."
+}
+
+test "a change in another quarter isn't blamed for a revised row" {
+  expect causes(
+    [a(), groceries("z", "2027-04-01", 10)],
+    [a(50), groceries("z", "2027-04-01", 20)],
+  )[1] == "z 35: The offers or the daily files were revised."
+}
+
+test "a long list of purchases is cut short" {
+  early = ["e1", "e2", "e3", "e4", "e5"].map(id => groceries(id, "2027-01-01", 10))
+  expect causes([a()], early + [a()])[5]
+    == "a -100: Room under the cap went to earlier spending: e1, e2, e3 and 2 more."
+}
+
+test "a member is held if the files have lost a purchase or a refund" {
+  expect planned([a(), b()], [b()]) fails Hold.incomplete("a")
+  expect planned([a(30)], [a()]) fails Hold.incomplete("a")
+}
+
+test "force makes the server follow the files" {
+  expect planned([a()], [], is_forced: true)
+    == [Adjustment { purchase: "a", points: -500, award: none, reason: reasons.withdrawn }]
+  expect planned([a(30)], [a()], is_forced: true).map(adjustment => adjustment.points) == [150]
+}
+
+test "force doesn't settle a dispute or make up an offer" {
+  expect adjustments(Member { id: "ann", dispute: "why" }, [], Awards(), true) fails Hold.disputed(
+    "why"
+  )
+  expect planned([], [groceries("a", "2026-12-31", 1)], is_forced: true) fails Hold.no_offer(_)
+}
