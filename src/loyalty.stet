@@ -1,0 +1,82 @@
+// The loyalty server's API. README.md has what the server has to promise.
+import json { Json }
+import uuid
+import web
+import ./corrections { Awards }
+import ./plan { Adjustment }
+import ./units { Name }
+
+pub type Server { api: web.Client }
+
+// A call is tried again as it is if it's lost, or if the whole server fails or is busy.
+fn Server.new(api: web.Client) -> Server {
+  retry = web.Retry {
+    max_attempts: 5,
+    statuses: [408, 429, 500, 502, 503, 504],
+    first_delay: 1s,
+    max_delay: 10s,
+  }
+
+  Server { api: web.Client { ..api, timeout: 60s, retry } }
+}
+
+pub fn from_env() -> Server {
+  Server.new(web.from_env(url: "LOYALTY_URL", bearer: "LOYALTY_TOKEN"))
+}
+
+// The client's usual 16 MB would be too little for a batch of busy accounts.
+const max_reply_bytes = 1 << 30
+
+// `version` changes each time that an entry is applied to the account.
+pub data Account is Json { version: Int, awards: Awards }
+
+pub data Lookup is Json { members: List<Name> }
+pub data LookupReply is Json { accounts: Map<Name, Account> }
+
+// Returns the members' accounts. A member that the server doesn't know is left out.
+pub fn Server.look_up(self, lookup: Lookup) -> Map<Name, Account> {
+  body = json.encode(lookup)
+  call = web.Request {
+    method: "POST",
+    body: :json(body),
+    effect: :reads,
+    max_body: max_reply_bytes,
+  }
+
+  @api.request("/accounts/lookup", call).parse_json<LookupReply>().accounts
+}
+
+// All of one member's adjustments. They go together so that the server can't hand out room under a
+// cap without also taking back the points that freed it. `version` is that of the account that
+// they were worked out from, and `id` lets the server recognize a repeat.
+pub data Entry is Json { id: Text, member: Name, version: Int, adjustments: List<Adjustment> }
+
+pub fn Entry.new(member: Name, version: Int, take adjustments: List<Adjustment>) -> Entry {
+  Entry { id: "{uuid.v4(Random.bytes(16))}", member, version, adjustments }
+}
+
+pub type Status =
+  | applied   // by this call or an earlier one
+  | conflict  // the account has changed since it was read
+  | failed    // it may work if it's sent again
+  | rejected  // it will never work
+
+pub data Outcome is Json { status: Status, message: Text? = none }
+pub data BulkReply is Json { results: Map<Text, Outcome> }
+
+// Returns each entry's outcome, in order. If this fails, any of them may have been applied.
+pub fn Server.post(self, entries: [Entry]) -> List<Outcome> {
+  claim if succeeds { result.size == entries.size }
+
+  body = json.object().put("entries", entries).finish()
+  call = web.Request {
+    method: "POST",
+    body: :json(body),
+    effect: :repeatable,
+    max_body: max_reply_bytes,
+  }
+
+  results = @api.request("/adjustments/bulk", call).parse_json<BulkReply>().results
+  entries.map(entry => results.get(entry.id)
+    else Outcome { status: :failed, message: "the reply had no result for it" })
+}

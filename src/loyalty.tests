@@ -1,0 +1,69 @@
+import error
+import ./corrections { Award }
+import ./units { Quarter }
+
+fn server() -> Server {
+  Server.new(web.Client { site: web.site("https://loyalty.example") })
+}
+
+const award = Award {
+  quarter: Quarter { year: 2027, number: 1 },
+  refunded: 30,
+  base: 70,
+  bonus: 280,
+}
+
+const award_json = `{"quarter":"2027-Q1","refunded":30.00,"base":70,"bonus":280}`
+
+fn entry(id: Str) -> Entry {
+  adjustment = Adjustment { purchase: "p1", points: -150, award, reason: "Why." }
+  Entry { id, member: "ann", version: 4, adjustments: [adjustment] }
+}
+
+test "a lookup returns each account's version and awards" {
+  reply = `{"accounts":{"ann":{"version":4,"awards":{"p1":` + award_json + `}}}}`
+  with Http = web.FakeHttp { replies: [web.reply(200, reply)] } {
+    expect server().look_up(Lookup { members: ["ann", "bo"] })
+      == Map.of_pairs([("ann", Account { version: 4, awards: Map.of_pairs([("p1", award)]) })])
+  }
+}
+
+test "a reply that doesn't make sense isn't taken for an empty account" {
+  reply = each(
+    "<html>",
+    `{}`,
+    `{"accounts":{"ann":{"version":4}}}`,
+    `{"accounts":{"ann":{"version":4,"awards":{"p1":` + award_json.replace("70", "70.5") + `}}}}`,
+    `{"accounts":{"ann":{"version":4,"awards":{"p1":` + award_json + `,"p1":` + award_json + `}}}}`,
+  )
+  with Http = web.FakeHttp { replies: [web.reply(200, reply)] } {
+    expect server().look_up(Lookup { members: ["ann"] }) fails error.Error { .. }
+  }
+}
+
+test "a post that fails as a whole is sent again unchanged" {
+  var http = web.FakeHttp {
+    replies: [
+      web.reply(each(429, 500, 503)),
+      web.reply(200, `{"results":{"e1":{"status":"applied"}}}`),
+    ],
+  }
+
+  with Http = edit http {
+    expect server().post([entry("e1")]) == [Outcome { status: :applied }]
+  }
+
+  body = `{"entries":[{"id":"e1","member":"ann","version":4,"adjustments":[`
+    + `{"purchase":"p1","points":-150,"award":`
+    + award_json
+    + `,"reason":"Why."}]}]}`
+  expect http.sent.map(sent => sent.body.utf8_lossy()) == [body, body]
+}
+
+test "results are matched by id, and an entry with none hasn't succeeded" {
+  reply = `{"results":{"e3":{"status":"conflict"},"e1":{"status":"rejected","message":"closed"}}}`
+  with Http = web.FakeHttp { replies: [web.reply(200, reply)] } {
+    expect server().post([entry("e1"), entry("e2"), entry("e3")]).map(outcome => outcome.status)
+      == [:rejected, :failed, :conflict]
+  }
+}
