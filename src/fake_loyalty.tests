@@ -1,0 +1,86 @@
+// A loyalty server that keeps the promises in README.md, and checks the rules at every entry.
+import json { Json }
+import server/scenarios { FakeResponse, PeerRequest, Peers }
+import ./loyalty { Account, BulkReply, Entry, Lookup, LookupReply, Outcome, Status }
+import ./units { Name }
+
+// It knows every member but "stranger".
+pub shared type FakeLoyalty {
+  pub accounts: Map<Name, Account> = Map(),
+  pub balances: Map<Name, Int> = Map(),
+  pub applied: Set<Text> = Set(),
+  // The members in each post.
+  pub posts: List<Text> = [],
+  // How to answer a member's next entries, without applying them.
+  pub refusals: Map<Name, List<Status>> = Map(),
+}
+
+data Bulk is Json { entries: List<Entry> }
+
+pub FakeLoyalty is Peers {
+  fn respond(edit self, request: PeerRequest) -> FakeResponse {
+    if request.header("authorization") != "Bearer placeholder-token" {
+      return FakeResponse { status: 401 }
+    }
+
+    match request.route {
+      ["POST", "accounts", "lookup"] => {
+        lookup = json.try_decode<Lookup>(request.body) else panic("the lookup is malformed")
+        FakeResponse { body: json.encode(@look_up(lookup)) }
+      }
+      ["POST", "adjustments", "bulk"] => {
+        bulk = json.try_decode<Bulk>(request.body) else panic("the post is malformed")
+        @posts.push(bulk.entries.map(entry => entry.member[..]).join(" "))
+        var results = Map<Text, Outcome>()
+        for entry in bulk.entries { results[entry.id] = Outcome { status: @apply(entry) } }
+        FakeResponse { body: json.encode(BulkReply { results }) }
+      }
+      else => FakeResponse { status: 404 }
+    }
+  }
+}
+
+fn FakeLoyalty.look_up(self, lookup: Lookup) -> LookupReply {
+  var accounts = Map<Name, Account>()
+  for member in lookup.members {
+    if member == "stranger" { continue }
+    accounts[member] = @accounts.get(member) else Account { version: 0, awards: Map() }
+  }
+
+  LookupReply { accounts }
+}
+
+fn FakeLoyalty.apply(edit self, entry: Entry) -> Status {
+  if @applied.has(entry.id) { return :applied }
+  if edit @refusals.get(entry.member) is some(statuses) and not statuses.is_empty() {
+    return statuses.remove(0)
+  }
+
+  edit account = @accounts.get_or_insert(entry.member, Account { version: 0, awards: Map() })
+  if entry.version != account.version { return :conflict }
+
+  @applied.add(entry.id)
+  account.version += 1
+  expect not entry.adjustments.is_empty()
+  for adjustment in entry.adjustments {
+    expect not adjustment.reason.is_empty()
+    expect account.awards.get(adjustment.purchase) != adjustment.award
+    @balances.get_or_insert(entry.member, 0) += adjustment.points
+    if adjustment.award is some(award) {
+      account.awards[adjustment.purchase] = award
+    } else {
+      _ = account.awards.swap_remove(adjustment.purchase)
+    }
+  }
+
+  // No points are paid or taken back twice.
+  awards = account.awards.values()
+  expect @balances[entry.member] == awards.sum(award => award.base + award.bonus)
+
+  // In these tests only groceries earn a bonus, and their highest cap is 500.
+  for award in awards {
+    expect awards.sum(other => if other.quarter == award.quarter { other.bonus } else { 0 }) <= 500
+  }
+
+  :applied
+}
