@@ -12,8 +12,10 @@ pub shared type FakeLoyalty {
   // The members in each post.
   pub posts: List<Text> = [],
   // How to answer a member's next entries, without applying them.
-  pub refusals: Map<Name, List<Status>> = Map(),
+  refusals: Map<Name, List<Status>> = Map(),
 }
+
+pub fn FakeLoyalty.new() -> FakeLoyalty { FakeLoyalty {} }
 
 data Bulk is Json { entries: List<Entry> }
 
@@ -38,6 +40,10 @@ pub FakeLoyalty is Peers {
       else => FakeResponse { status: 404 }
     }
   }
+}
+
+pub fn FakeLoyalty.refuse(edit self, member: Name, statuses: [Status]) {
+  @refusals[member] = copy statuses
 }
 
 fn FakeLoyalty.look_up(self, lookup: Lookup) -> LookupReply {

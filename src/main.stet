@@ -15,6 +15,7 @@ data Options {
   offers: cli.File,         // the offers, as JSON
   daily: cli.File,          // the folder that has every daily CSV file so far
   batch_size: Count = 500,  // members in each lookup, and adjustments in each post
+  attempts: Count = 5,      // how many times to try an entry that fails
 }
 
 Options is cli.Cli { offers as "OFFERS", daily as "DAILY_FOLDER" }
@@ -36,7 +37,8 @@ fn main() -> u8 {
     for oddity in member.oddities { report.note("{member.id}: {oddity}") }
   }
 
-  outcome = settle.settle(server, members, offers, Settings { batch_size: options.batch_size })
+  settings = Settings { batch_size: options.batch_size, attempts: options.attempts }
+  outcome = settle.settle(server, members, offers, settings)
   report.note(outcome.summary())
   if outcome.unsettled > 0 { some_unsettled } else { 0 }
 }

@@ -1,10 +1,16 @@
 // These tests run the real main against a fake loyalty server, on a simulated machine.
-import server/scenarios { CommandResult, Peers, peer_address, run_command, write_file }
+import sim
+import tasks
+import server/scenarios {
+  Behavior, CommandResult, Peers, checkpoint, peer_address, run_command, set_peer,
+  set_peer_behavior, write_file,
+}
 import ./fake_loyalty { FakeLoyalty }
+import ./loyalty { Status }
 import ./samples { daily_file, offers_json }
 
 with scenarios
-with Peers = FakeLoyalty {}
+with Peers = FakeLoyalty.new()
 
 fn with_server(scene: fn()) {
   settings: [Str] = ["LOYALTY_URL={peer_address("loyalty")}", "LOYALTY_TOKEN=placeholder-token"]
@@ -146,5 +152,122 @@ test "points aren't given back because a refund's file has gone missing" {
     scenarios.remove_file("daily/april.csv")
     run = post()
     expect run.exit_code == 1 and run.stderr.contains("Is one missing?") and balance("ann") == 600
+  })
+}
+
+// ## A server that fails
+
+test "only the entry that failed is sent again" {
+  with_server(() => {
+    deliver("january", purchases)
+    Peers.refuse("ann", [each(:failed, :conflict), each(:failed, :conflict)])
+    run = post()
+    expect run.exit_code == 0 and run.stdout.lines().size == 3
+    expect Peers.posts == ["ann bo", "ann", "ann"] and balance("ann") == 650
+  })
+}
+
+test "an entry that keeps failing is reported, and left for the next run" {
+  with_server(() => {
+    deliver("january", purchases)
+    status = each(Status.failed, Status.conflict)
+    Peers.refuse("ann", [status, status, status])
+    run = post("--attempts 3")
+    expect run.exit_code == 1 and Peers.posts.size == 3 and not run.stdout.contains("ann")
+    expect run.stderr
+      == "ann isn't settled: the server answered {status.name}\n"
+        + "Posted 1 adjustment of +10 points in all. Members: 1 adjusted, 0 already right, 1 not settled.\n"
+    expect post().exit_code == 0 and balance("ann") == 650
+  })
+}
+
+test "an entry that's rejected isn't sent again" {
+  with_server(() => {
+    deliver("january", purchases)
+    Peers.refuse("ann", [:rejected])
+    expect post().exit_code == 1 and Peers.posts == ["ann bo"] and balance("bo") == 10
+  })
+}
+
+test "if every reply is lost, the points are paid once and the run says that it can't be sure" {
+  with_server(() => {
+    deliver("january", purchases)
+    set_peer_behavior("loyalty", Behavior { path: "/adjustments/bulk", delay: 61s })
+    run = post()
+    expect run.exit_code == 1 and run.stdout == ""
+    expect run.stderr.contains("ann isn't settled: the post wasn't confirmed")
+    expect Peers.posts.size == 5 and balance("ann") == 650
+  })
+}
+
+test "a run gives up on a server that refuses three calls in a row" {
+  with_server(() => {
+    rows = List.filled_by(10, n => "p{n},m{n},2027-01-05,purchase,1,books,")
+    deliver("january", rows.map(row => row[..]))
+    path = each("/accounts/lookup", "/adjustments/bulk")
+    set_peer_behavior("loyalty", Behavior { path, response: :status(403) })
+    since = checkpoint()
+    run = post("--batch-size 1")
+    expect run.exit_code == 1 and since.outgoing_calls("POST {path}").size == 3
+    expect run.stderr.count("Giving up") == 1 and run.stderr.ends_with("10 not settled.\n")
+    expect not run.stderr.contains("placeholder-token")
+  })
+}
+
+test "whatever fails, the cap holds and the next run settles" {
+  with_server(() => {
+    deliver("january", purchases)
+    _ = simulate(() => post())
+
+    // An entry from the first run may still be on its way.
+    deliver("late", [refund, "p0,ann,2027-01-02,purchase,20,groceries,"])
+    _ = simulate(() => post())
+
+    expect post().exit_code == 0 and balance("ann") == 640 and balance("bo") == 10
+  })
+}
+
+test "two runs at once, with a file arriving between them, keep the cap and pay once" {
+  with_server(() => {
+    deliver("january", purchases)
+    set_peer("loyalty", :flaky(30))
+    _ = simulate(only: [], () => tasks.map_index(2, index => {
+      if index == 1 {
+        _ = tasks.sleep(1ms * Sim.below(3))
+        deliver("late", ["p0,ann,2027-01-02,purchase,200,groceries,"])
+      }
+
+      post()
+    }))
+
+    set_peer("loyalty", :ok)
+    expect post().exit_code == 0 and balance("ann") == 850 and balance("bo") == 10
+  })
+}
+
+test "when two runs race, each adjustment is explained by just one of them" {
+  with_server(() => {
+    deliver("january", purchases)
+    set_peer("loyalty", :slow(1s))
+    runs = tasks.map_index(2, _ => post())
+    expect runs.all(run => run.exit_code == 0) and Peers.posts == ["ann bo", "ann bo"]
+    expect runs.sum(run => run.stdout.lines().size) == 3 and balance("ann") == 650
+  })
+}
+
+test "a run with older files doesn't undo a newer run's work" {
+  with_server(() => {
+    deliver("january", purchases)
+    set_peer("loyalty", :slow(10s))
+    (older, newer) = tasks.all(
+      () => post(),
+      () => {
+        _ = tasks.sleep(1s)
+        set_peer("loyalty", :ok)
+        deliver("april", [refund])
+        post()
+      },
+    )
+    expect newer.exit_code == 0 and older.exit_code == 1 and balance("ann") == 600
   })
 }

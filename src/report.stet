@@ -9,6 +9,7 @@ pub type Report {
   pub readonly unsettled: Size = 0,
   adjustments: Size = 0,
   points: i128 = 0,
+  has_given_up: Bool = false,
 }
 
 pub fn Report.new() -> Report { Report {} }
@@ -29,6 +30,16 @@ pub fn Report.add_unchanged(edit self) { @unchanged += 1 }
 pub fn Report.add_unsettled(edit self, member: Str, why: Str) {
   @unsettled += 1
   note("{member} isn't settled: {why}")
+}
+
+// Counts members that the run gave up on. There may be millions, so they aren't listed.
+pub fn Report.add_abandoned(edit self, members: Size) {
+  if not @has_given_up {
+    note("Giving up on the rest, since the server keeps failing.")
+  }
+
+  @has_given_up = true
+  @unsettled += members
 }
 
 pub fn Report.summary(self) -> Text {

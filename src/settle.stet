@@ -1,5 +1,6 @@
 // Brings the loyalty server into line with the files. Nothing is kept between runs: the server's
 // awards are the record of what's been posted, so it's always safe to run again.
+import backoff
 import ./history { Member }
 import ./loyalty { Account, Entry, Lookup, Outcome, Server }
 import ./offers { Offer }
@@ -9,7 +10,11 @@ import ./units { Name }
 
 pub type Count = Int where 1 <= it
 
-pub data Settings { batch_size: Count }
+pub data Settings { batch_size: Count, attempts: Count }
+
+// After this many lookups or posts have failed in a row, each with its own retries, the server is
+// taken to be down. Otherwise a large run would take days to fail.
+const max_failed_calls = 3
 
 type Run {
   server: read Server,
@@ -22,18 +27,38 @@ type Run {
 // `member` is a position in the run's `members`.
 data Posting { member: Size, entry: Entry }
 
+// The work that's left for the next round. An entry that failed is sent again with the same id, so
+// that the server can say if it has been applied after all. One that met a conflict is dropped,
+// and its member's account is read again.
+data Pending { unread: List<Size> = [], unsent: List<Posting> = [] }
+
 pub fn settle(server: Server, members: [Member], offers: [Offer], settings: Settings) -> Report {
   var run = Run { server, members, offers, settings }
-  run.post(run.compare(List.filled_by(members.size, at => Size(at))))
-  run.report
+  var pending = Pending { unread: List.filled_by(members.size, at => Size(at)) }
+  var retries = backoff.Backoff.new(settings.attempts, first_delay: 1s, max_delay: 30s)
+  loop {
+    pending.unsent.append(run.compare(pending.unread))
+    pending = run.post(take pending.unsent, may_retry: retries.retries_left > 0)
+    if pending.unread.is_empty() and pending.unsent.is_empty() { return run.report }
+    if not retries.wait() {
+      run.report.add_abandoned(pending.unread.size + pending.unsent.size)
+      return run.report
+    }
+  }
 }
 
 // Reads these members' accounts, and returns a posting for each that needs adjusting.
 fn Run.compare(edit self, unread: [Size]) -> List<Posting> {
-  var postings = List<Posting>()
+  var postings = List<Posting>(), failed_calls = 0
   for batch in unread.chunks(@settings.batch_size) {
+    if failed_calls == max_failed_calls {
+      @report.add_abandoned(batch.size)
+      continue
+    }
+
     ids = batch.map(at => copy @members[at].id)
     accounts = @server.look_up(Lookup { members: ids }) catch e {
+      failed_calls += 1
       for id in ids {
         @report.add_unsettled(id, "the account couldn't be read: {e.operator_message()}")
       }
@@ -41,6 +66,7 @@ fn Run.compare(edit self, unread: [Size]) -> List<Posting> {
       continue
     }
 
+    failed_calls = 0
     for at in batch {
       if @entry_for(at, accounts) is some(entry) { postings.push(Posting { member: at, entry }) }
     }
@@ -70,26 +96,41 @@ fn Run.entry_for(edit self, at: Size, accounts: Map<Name, Account>) -> Entry? {
   Entry.new(member.id, account.version, adjustments)
 }
 
-fn Run.post(edit self, take postings: List<Posting>) {
+fn Run.post(edit self, take postings: List<Posting>, may_retry: Bool) -> Pending {
+  var pending = Pending {}, failed_calls = 0
   for batch in take in_batches(postings, @settings.batch_size) {
+    if failed_calls == max_failed_calls {
+      @report.add_abandoned(batch.size)
+      continue
+    }
+
     outcomes = @server.post(batch.map(posting => copy posting.entry)) catch e {
-      why = if e.had_no_effect() { "the post was refused" } else { "the post wasn't confirmed" }
+      failed_calls += 1
+
+      // Even after a refusal, an earlier round's post of the same entry may have been applied.
       for posting in batch {
-        @report.add_unsettled(posting.entry.member, "{why}: {e.operator_message()}")
+        @report.add_unsettled(
+          posting.entry.member,
+          "the post wasn't confirmed: {e.operator_message()}",
+        )
       }
 
       continue
     }
 
-    for at, Posting { entry, .. } in batch {
-      outcome = outcomes[at]
-      if outcome.status is :applied {
-        @report.add_adjusted(entry)
-      } else {
-        @report.add_unsettled(entry.member, describe(outcome))
+    failed_calls = 0
+    for at, posting in take batch {
+      match outcomes[at].status {
+        :applied => @report.add_adjusted(posting.entry)
+        :conflict if may_retry => pending.unread.push(posting.member)
+        :failed if may_retry => pending.unsent.push(posting)
+        :conflict | :failed | :rejected =>
+          @report.add_unsettled(posting.entry.member, describe(outcomes[at]))
       }
     }
   }
+
+  pending
 }
 
 fn describe(outcome: Outcome) -> Text {
