@@ -14,6 +14,7 @@ import ./settle { Count, Settings }
 data Options {
   offers: cli.File,         // the offers, as JSON
   daily: cli.File,          // the folder that has every daily CSV file so far
+  dry_run: Bool,            // print the adjustments, and post nothing
   batch_size: Count = 500,  // members in each lookup, and adjustments in each post
   attempts: Count = 5,      // how many times to try an entry that fails
 }
@@ -37,7 +38,12 @@ fn main() -> u8 {
     for oddity in member.oddities { report.note("{member.id}: {oddity}") }
   }
 
-  settings = Settings { batch_size: options.batch_size, attempts: options.attempts }
+  settings = Settings {
+    batch_size: options.batch_size,
+    attempts: options.attempts,
+    is_dry_run: options.dry_run,
+  }
+
   outcome = settle.settle(server, members, offers, settings)
   report.note(outcome.summary())
   if outcome.unsettled > 0 { some_unsettled } else { 0 }

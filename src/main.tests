@@ -85,6 +85,18 @@ test "posts are filled up to the batch size, and a member is never split" {
   })
 }
 
+test "a dry run prints what a real one would, and posts nothing" {
+  with_server(() => {
+    deliver("january", purchases)
+    dry = post("--dry-run")
+    expect dry.exit_code == 0 and Peers.posts.is_empty()
+    expect dry.stderr
+      == "Would post 3 adjustments of +660 points in all."
+        + " Members: 2 to adjust, 0 already right, 0 not settled.\n"
+    expect dry.stdout == post().stdout
+  })
+}
+
 // ## Bad input
 
 test "a damaged file stops the run before anything is posted" {

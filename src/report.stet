@@ -4,6 +4,7 @@ import system
 import ./loyalty { Entry }
 
 pub type Report {
+  is_dry_run: Bool,
   adjusted: Size = 0,
   unchanged: Size = 0,
   pub readonly unsettled: Size = 0,
@@ -12,7 +13,7 @@ pub type Report {
   has_given_up: Bool = false,
 }
 
-pub fn Report.new() -> Report { Report {} }
+pub fn Report.new(is_dry_run: Bool) -> Report { Report { is_dry_run } }
 
 pub fn Report.add_adjusted(edit self, entry: Entry) {
   @adjusted += 1
@@ -43,8 +44,14 @@ pub fn Report.add_abandoned(edit self, members: Size) {
 }
 
 pub fn Report.summary(self) -> Text {
-  "Posted {@adjustments.with_noun("adjustment", "adjustments")} of {signed(@points)} points in all."
-    + " Members: {@adjusted} adjusted, {@unchanged} already right, {@unsettled} not settled."
+  (posted, adjusted) = if @is_dry_run {
+    ("Would post", "to adjust")
+  } else {
+    ("Posted", "adjusted")
+  }
+
+  "{posted} {@adjustments.with_noun("adjustment", "adjustments")} of {signed(@points)} points in all."
+    + " Members: {@adjusted} {adjusted}, {@unchanged} already right, {@unsettled} not settled."
 }
 
 // The message may quote the server, so it's kept to one line with no control characters.

@@ -10,7 +10,7 @@ import ./units { Name }
 
 pub type Count = Int where 1 <= it
 
-pub data Settings { batch_size: Count, attempts: Count }
+pub data Settings { batch_size: Count, attempts: Count, is_dry_run: Bool }
 
 // After this many lookups or posts have failed in a row, each with its own retries, the server is
 // taken to be down. Otherwise a large run would take days to fail.
@@ -21,7 +21,7 @@ type Run {
   members: [Member],
   offers: [Offer],
   settings: Settings,
-  report: Report = Report.new(),
+  report: Report,
 }
 
 // `member` is a position in the run's `members`.
@@ -33,8 +33,15 @@ data Posting { member: Size, entry: Entry }
 data Pending { unread: List<Size> = [], unsent: List<Posting> = [] }
 
 pub fn settle(server: Server, members: [Member], offers: [Offer], settings: Settings) -> Report {
-  var run = Run { server, members, offers, settings }
+  claim if settings.is_dry_run { Server.post never called }
+
+  var run = Run { server, members, offers, settings, report: Report.new(settings.is_dry_run) }
   var pending = Pending { unread: List.filled_by(members.size, at => Size(at)) }
+  if settings.is_dry_run {
+    for posting in run.compare(pending.unread) { run.report.add_adjusted(posting.entry) }
+    return run.report
+  }
+
   var retries = backoff.Backoff.new(settings.attempts, first_delay: 1s, max_delay: 30s)
   loop {
     pending.unsent.append(run.compare(pending.unread))
