@@ -58,9 +58,10 @@ pub fn History.add_file(edit self, name: Str, take rows: List<Row>) {
 
 fn History.place(self, entry: Entry) -> Text { "{@files[entry.file]} line {entry.line}" }
 
-// Returns everyone that a row names, in order of their ids.
-pub fn History.members(self) -> List<Member> {
+// Returns everyone that a row names and everyone in `also`, in order of their ids.
+pub fn History.members(self, also: [Name] = []) -> List<Member> {
   var members = Map<Name, Member>()
+  for id in also { members[id] = Member { id } }
   for id, dispute in @disputes { members[id] = Member { id, dispute } }
 
   var refunds = Map<Name, List<Money>>()  // by purchase

@@ -4,6 +4,7 @@ import io
 import ./daily
 import ./history { History, Member }
 import ./offers { Offer }
+import ./units { Name }
 
 pub data BadInput { message: Text }
 
@@ -12,7 +13,8 @@ pub fn read_offers(file: Path) -> List<Offer> {
   offers.parse(source) catch e { fail BadInput { message: "the offers: {e}" } }
 }
 
-pub fn read_members(folder: Path) -> List<Member> {
+// The members in `also` are returned even if no file names them.
+pub fn read_members(folder: Path, also: [Name]) -> List<Member> {
   var gathered = History.new()
   names = io.list_names(folder) catch e { fail BadInput { message: e.unquoted() } }
   for name in names {
@@ -27,5 +29,5 @@ pub fn read_members(folder: Path) -> List<Member> {
     gathered.add_file(name, rows)
   }
 
-  gathered.members()
+  gathered.members(also)
 }

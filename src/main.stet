@@ -9,17 +9,21 @@ import ./inputs
 import ./loyalty
 import ./report
 import ./settle { Count, Settings }
+import ./units { Name }
 
 // Brings the points on the loyalty server at LOYALTY_URL into line with the daily files.
 data Options {
   offers: cli.File,         // the offers, as JSON
   daily: cli.File,          // the folder that has every daily CSV file so far
   dry_run: Bool,            // print the adjustments, and post nothing
+  force: List<Name>,        // follow the files for this member, even if the server knows of more
   batch_size: Count = 500,  // members in each lookup, and adjustments in each post
   attempts: Count = 5,      // how many times to try an entry that fails
 }
 
-Options is cli.Cli { offers as "OFFERS", daily as "DAILY_FOLDER" }
+Options is cli.Cli {
+  offers as "OFFERS", daily as "DAILY_FOLDER", force as "--force MEMBER"
+}
 
 const some_unsettled: u8 = 1
 const could_not_start: u8 = 2
@@ -29,7 +33,7 @@ fn main() -> u8 {
   server = loyalty.from_env() catch e { return io.report(could_not_start, "reward-points: {e}") }
   (offers, members) = (
     inputs.read_offers(options.offers.path()),
-    inputs.read_members(options.daily.path()),
+    inputs.read_members(options.daily.path(), also: options.force),
   ) catch e {
     return io.report(could_not_start, "reward-points: {system.unquoted_line(e.message)}")
   }
@@ -42,6 +46,7 @@ fn main() -> u8 {
     batch_size: options.batch_size,
     attempts: options.attempts,
     is_dry_run: options.dry_run,
+    forced: Set.of(options.force),
   }
 
   outcome = settle.settle(server, members, offers, settings)

@@ -167,6 +167,20 @@ test "points aren't given back because a refund's file has gone missing" {
   })
 }
 
+test "force takes back withdrawn purchases, but only from the members that it names" {
+  with_server(() => {
+    deliver("january", purchases)
+    _ = post()
+    deliver("january", [purchases[1]])
+    run = post("--force bo")
+    expect run.exit_code == 1 and balance("ann") == 650 and balance("bo") == 0
+    expect run.stdout == "bo p3 -10: The purchase is no longer in the daily files.\n"
+
+    expect post("--force ann --force bo").exit_code == 0 and balance("ann") == 250
+    expect post().exit_code == 0
+  })
+}
+
 // ## A server that fails
 
 test "only the entry that failed is sent again" {

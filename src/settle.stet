@@ -10,7 +10,7 @@ import ./units { Name }
 
 pub type Count = Int where 1 <= it
 
-pub data Settings { batch_size: Count, attempts: Count, is_dry_run: Bool }
+pub data Settings { batch_size: Count, attempts: Count, is_dry_run: Bool, forced: Set<Name> }
 
 // After this many lookups or posts have failed in a row, each with its own retries, the server is
 // taken to be down. Otherwise a large run would take days to fail.
@@ -90,7 +90,8 @@ fn Run.entry_for(edit self, at: Size, accounts: Map<Name, Account>) -> Entry? {
     return none
   }
 
-  adjustments = plan.adjustments(member, @offers, account.awards, false) catch hold {
+  is_forced = @settings.forced.has(member.id)
+  adjustments = plan.adjustments(member, @offers, account.awards, is_forced) catch hold {
     @report.add_unsettled(member.id, "{hold}")
     return none
   }
