@@ -4,7 +4,7 @@ import uuid
 import web
 import ./corrections { Awards }
 import ./plan { Adjustment }
-import ./units { Name }
+import ./units { Name, Quarter }
 
 pub type Server { api: web.Client }
 
@@ -30,7 +30,8 @@ const max_reply_bytes = 1 << 30
 // `version` changes each time that an entry is applied to the account.
 pub data Account is Json { version: Int, awards: Awards }
 
-pub data Lookup is Json { members: List<Name> }
+// With `since`, the awards of earlier quarters are left out.
+pub data Lookup is Json { members: List<Name>, since: Quarter? = none }
 pub data LookupReply is Json { accounts: Map<Name, Account> }
 
 // Returns the members' accounts. A member that the server doesn't know is left out.
@@ -43,7 +44,14 @@ pub fn Server.look_up(self, lookup: Lookup) -> Map<Name, Account> {
     max_body: max_reply_bytes,
   }
 
-  @api.request("/accounts/lookup", call).parse_json<LookupReply>().accounts
+  var accounts = @api.request("/accounts/lookup", call).parse_json<LookupReply>().accounts
+
+  // If a server ignored `since`, its older awards would look like withdrawn purchases.
+  if lookup.since is some(since) {
+    for _, edit account in accounts { account.awards.retain((_, award) => award.quarter >= since) }
+  }
+
+  accounts
 }
 
 // All of one member's adjustments. They go together so that the server can't hand out room under a

@@ -9,36 +9,40 @@ import ./inputs
 import ./loyalty
 import ./report
 import ./settle { Count, Settings }
-import ./units { Name }
+import ./units { Name, Quarter }
 
 // Brings the points on the loyalty server at LOYALTY_URL into line with the daily files.
 data Options {
   offers: cli.File,         // the offers, as JSON
   daily: cli.File,          // the folder that has every daily CSV file so far
   dry_run: Bool,            // print the adjustments, and post nothing
+  since: Quarter?,          // leave earlier quarters alone, so that their files can be archived
   force: List<Name>,        // follow the files for this member, even if the server knows of more
   batch_size: Count = 500,  // members in each lookup, and adjustments in each post
   attempts: Count = 5,      // how many times to try an entry that fails
 }
 
 Options is cli.Cli {
-  offers as "OFFERS", daily as "DAILY_FOLDER", force as "--force MEMBER"
+  offers as "OFFERS", daily as "DAILY_FOLDER", since as "--since QUARTER", force as "--force MEMBER"
 }
 
 const some_unsettled: u8 = 1
 const could_not_start: u8 = 2
 
+fn refuse(input: inputs.BadInput) -> u8 {
+  io.report(could_not_start, "reward-points: {system.unquoted_line(input.message)}")
+}
+
 fn main() -> u8 {
   options = cli.read<Options>("reward-points") catch e { return cli.report(e) }
   server = loyalty.from_env() catch e { return io.report(could_not_start, "reward-points: {e}") }
-  (offers, members) = (
-    inputs.read_offers(options.offers.path()),
-    inputs.read_members(options.daily.path(), also: options.force),
-  ) catch e {
-    return io.report(could_not_start, "reward-points: {system.unquoted_line(e.message)}")
+  offers = inputs.read_offers(options.offers.path()) catch e { return refuse(e) }
+  var members = inputs.read_members(options.daily.path(), also: options.force) catch e {
+    return refuse(e)
   }
 
-  for member in members {
+  for edit member in members {
+    if options.since is some(first) { member.forget_before(first) }
     for oddity in member.oddities { report.note("{member.id}: {oddity}") }
   }
 
@@ -47,6 +51,7 @@ fn main() -> u8 {
     attempts: options.attempts,
     is_dry_run: options.dry_run,
     forced: Set.of(options.force),
+    since: options.since,
   }
 
   outcome = settle.settle(server, members, offers, settings)

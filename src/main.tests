@@ -181,6 +181,22 @@ test "force takes back withdrawn purchases, but only from the members that it na
   })
 }
 
+// The fake ignores `since`, so this also shows that the program doesn't depend on the server for
+// it.
+test "earlier quarters are left alone with --since, whether or not their files are there" {
+  with_server(() => {
+    deliver("january", purchases)
+    _ = post()
+    deliver("april", [refund, "p4,ann,2027-04-01,purchase,10,books,"])
+    if each(true, false) { scenarios.remove_file("daily/january.csv") }
+
+    start = checkpoint()
+    expect post("--since 2027-Q2 {each("", "--force ann")}").exit_code == 0
+      and balance("ann") == 665
+    expect start.outgoing_calls("POST /accounts/lookup")[0].contains(`"since":"2027-Q2"`)
+  })
+}
+
 // ## A server that fails
 
 test "only the entry that failed is sent again" {

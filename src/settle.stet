@@ -6,11 +6,17 @@ import ./loyalty { Account, Entry, Lookup, Outcome, Server }
 import ./offers { Offer }
 import ./plan
 import ./report { Report }
-import ./units { Name }
+import ./units { Name, Quarter }
 
 pub type Count = Int where 1 <= it
 
-pub data Settings { batch_size: Count, attempts: Count, is_dry_run: Bool, forced: Set<Name> }
+pub data Settings {
+  batch_size: Count,
+  attempts: Count,
+  is_dry_run: Bool,
+  forced: Set<Name>,
+  since: Quarter?,
+}
 
 // After this many lookups or posts have failed in a row, each with its own retries, the server is
 // taken to be down. Otherwise a large run would take days to fail.
@@ -64,7 +70,7 @@ fn Run.compare(edit self, unread: [Size]) -> List<Posting> {
     }
 
     ids = batch.map(at => copy @members[at].id)
-    accounts = @server.look_up(Lookup { members: ids }) catch e {
+    accounts = @server.look_up(Lookup { members: ids, since: @settings.since }) catch e {
       failed_calls += 1
       for id in ids {
         @report.add_unsettled(id, "the account couldn't be read: {e.operator_message()}")
