@@ -7,6 +7,7 @@ import server/scenarios {
 }
 import ./fake_loyalty { FakeLoyalty }
 import ./loyalty { Status }
+import ./model
 import ./samples { daily_file, offers_json }
 
 with scenarios
@@ -94,6 +95,31 @@ test "a dry run prints what a real one would, and posts nothing" {
       == "Would post 3 adjustments of +660 points in all."
         + " Members: 2 to adjust, 0 already right, 0 not settled.\n"
     expect dry.stdout == post().stdout
+  })
+}
+
+test "whatever order the files arrive in, the points end up as the model's" (
+  sales: List<model.Sale>,
+) {
+  with_server(() => {
+    var printed = 0
+    for file in 0..model.file_count {
+      rows = model.rows_in(file, sales)
+      deliver("day-{file}", rows.map(row => row[..]))
+      run = post()
+      expect run.exit_code == 0
+
+      // Nothing was revised here, so each adjustment has to name a refund or a new purchase.
+      expect not run.stdout.contains("revised")
+      for line in run.stdout.lines() {
+        printed += line.cut(':').0.cut_last(' ').1?.to_int() else panic("a line has its points")
+      }
+    }
+
+    expect balance("ann") == model.balance("ann", sales)
+    expect balance("bo") == model.balance("bo", sales)
+    expect printed == balance("ann") + balance("bo")
+    expect post().stdout == ""
   })
 }
 
