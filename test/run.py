@@ -1,0 +1,91 @@
+#!/usr/bin/env python3
+# Runs the built program, $PROGRAM, over a real socket: first on the demo, and then on a large
+# quarter whose files arrive out of order. An argument sets the number of purchases.
+import collections
+import datetime
+import os
+import pathlib
+import random
+import shutil
+import subprocess
+import sys
+import threading
+import time
+
+demo = pathlib.Path(__file__).resolve().parent.parent / "demo"
+sys.dont_write_bytecode = True
+sys.path.insert(0, str(demo))
+import loyalty_server
+
+purchase_count = int(sys.argv[1]) if len(sys.argv) > 1 else 100_000
+
+
+class Unreliable(loyalty_server.Loyalty):
+    """Fails the first entry of one member in ten."""
+
+    failed = set()
+
+    def apply(self, entry):
+        if entry["member"].endswith("7") and entry["member"] not in self.failed:
+            self.failed.add(entry["member"])
+            return "failed"
+        return super().apply(entry)
+
+
+loyalty = Unreliable()
+server = loyalty_server.http_server(loyalty, int(os.environ["PORT"]))
+threading.Thread(target=server.serve_forever, daemon=True).start()
+settings = {"LOYALTY_URL": f"http://127.0.0.1:{server.server_port}", "LOYALTY_TOKEN": "placeholder-token"}
+
+
+def post(folder):
+    start = time.monotonic()
+    command = [os.environ["PROGRAM"], demo / "offers.json", folder]
+    run = subprocess.run(command, env={**os.environ, **settings}, capture_output=True, text=True)
+    assert run.returncode == 0, run.stderr[-2000:]
+    print(f"{time.monotonic() - start:.1f} s: {run.stderr.splitlines()[-1]}")
+    return run.stdout.splitlines()
+
+
+def test_demo():
+    shutil.copytree(demo / "daily", "daily")
+    assert len(post("daily")) == 3
+    shutil.copytree(demo / "late", "daily", dirs_exist_ok=True)
+    assert [line.split(":")[0] for line in post("daily")] == ["ann p1 -150", "ann p2 +100"]
+    assert loyalty.balances == {"ann": 600, "bo": 19}, loyalty.balances
+
+
+def test_large_quarter():
+    rng = random.Random(1)
+    bonuses = {"groceries": (4, 500), "fuel": (2, 300), "books": (0, 0)}
+    days = collections.defaultdict(list)
+    expected, uncapped = collections.Counter(), collections.Counter()
+    for n in range(purchase_count):
+        # One member makes a fifth of the purchases.
+        member = "fleet" if n % 5 == 0 else f"m{rng.randrange(purchase_count // 20)}"
+        date = datetime.date(2027, 1, 1) + datetime.timedelta(rng.randrange(90))
+        category, cents = rng.choice(list(bonuses)), rng.randrange(1, 8000)
+        days[date].append(f"p{n},{member},{date},purchase,{cents / 100:.2f},{category},")
+        if rng.random() < 0.1:
+            refund, later = rng.randint(1, cents), date + datetime.timedelta(rng.randrange(40))
+            days[later].append(f"r{n},{member},{later},refund,{refund / 100:.2f},,p{n}")
+            cents -= refund
+        expected[member] += cents // 100
+        uncapped[member, category] += cents * bonuses[category][0] // 100
+    for (member, category), points in uncapped.items():
+        expected[member] += min(points, bonuses[category][1])
+
+    os.mkdir("large")
+    arrivals = rng.sample(list(days), len(days))
+    for delivery in arrivals[::2], arrivals[1::2]:
+        for date in delivery:
+            lines = ["id,member,date,kind,amount,category,refund_of", *days[date], ""]
+            pathlib.Path(f"large/{date}.csv").write_text("\n".join(lines))
+        assert not any("revised" in line for line in post("large"))
+
+    assert all(loyalty.balances[member] == points for member, points in expected.items())
+    assert post("large") == []
+
+
+test_demo()
+test_large_quarter()
