@@ -2,7 +2,7 @@
 
 ## Open questions
 SPEC.md is a brief, so these were decided here. Each needs the owner's word.
-- **What is the loyalty server's API?** None is given, so this program defines one. It needs the server to apply a member's corrections all or nothing, only to the version of the account that they were worked out from, and only once. Without that, a lost reply or a second run could pay twice or pass a cap.
+- **What is the loyalty server's API?** None is given, so README.md defines one. It needs the server to apply a member's corrections all or nothing, only to the version of the account that they were worked out from, and only once. Without that, a lost reply or a second run could pay twice or pass a cap. It also has to take an entry as large as its busiest member needs, at about 300 bytes for each purchase.
 - **Do categories share a cap?** Not here. Each member has a cap for each category, in bonus points, for each calendar quarter.
 - **What if a cap changes during a quarter?** A purchase is held to the cap of its own offer, counting all the bonus that its category has earned earlier in the quarter. So a lower cap stops further bonus, and doesn't take back what was earned under a higher one.
 - **Who gets the last room under a cap?** The earlier purchase, by its date, and on the same date the one whose id sorts first as text.
@@ -17,3 +17,16 @@ SPEC.md is a brief, so these were decided here. Each needs the owner's word.
 5. Only what differs from the server's awards is posted, and nothing is posted twice, whatever fails.
 6. Every adjustment says why it was made.
 7. Nobody's points are changed on the strength of files that are damaged, contradict each other or are known to be incomplete.
+
+## Other rules
+- A row that's repeated exactly counts once. If two different rows share an id, the members that they name are held: nothing is posted for them until the files are mended, and everyone else is settled.
+- A member is also held for a refund of anything but their own purchase, for a purchase from before the first offer, and if the server doesn't know them.
+- A member is held if their points would change because the files lack a purchase or a refund that the server knows of. A member whom no file names isn't looked at, except with `--force`.
+- A refund whose purchase hasn't arrived waits, with a note, and doesn't change the exit code. So does one whose purchase was archived.
+- Refunds that come to more than their purchase take back all of its points and no more, with a note.
+- A refund's own date and category make no difference to the points. Dates are taken as written, with no time zone, and aren't compared with today's.
+- Ids and members are compared exactly, apart from spaces around a cell. A category in a daily file may be in either ASCII case, and one in the offers has to be in lower case.
+- Amounts and rates have at most two decimal places. An amount is at most 10,000,000,000, a rate at most 1,000, and a cap at most 10,000,000,000,000.
+- Names in the daily folder that are hidden or don't end in .csv are skipped, with a note. A link that leads out of the folder stops the run.
+- A call that's lost, takes over a minute or gets a 408, 429, 500, 502, 503 or 504 is tried up to five times, apart from `--attempts`. If it still fails, its members aren't settled. After three such lookups or posts in a row, the rest are given up on.
+- A post that was never confirmed may have been applied, or may be yet, and the next run corrects from whatever the server then has. No run prints that post's adjustments, but the server has their reasons.
