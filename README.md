@@ -77,7 +77,9 @@ Proved, of the calculation for one member, given their purchases and how much of
 - A purchase earns on what's left after its refunds, in whole points rounded down, under the offer in force on its own date. One that was refunded in full keeps nothing.
 - The order in which the purchases are given makes no difference.
 - A purchase is adjusted if its points differ from the server's and only then, once, and by the difference.
-- Nothing is planned for a member whose rows were found to contradict each other, and a dry run never calls the function that posts.
+- Nothing is planned for a member whose rows were found to contradict each other. Otherwise planning is only refused for a missing offer, or for files that were found to be incomplete.
+
+It's also proved that a dry run never calls the function that posts.
 
 Only tested:
 - Reading the files, dropping repeats, finding contradictions and matching refunds with purchases. So it's tested, against a plain model, that the order of the *files* makes no difference.

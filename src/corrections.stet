@@ -20,7 +20,11 @@ pub fn awards_for(earned: [Earning]) -> Awards {
   claim every earning in earned { result.has(earning.purchase.id) }
   claim every id, award in result {
     any earning in earned {
-      earning.purchase.id == id and award.base == earning.base and award.bonus == earning.bonus
+      earning.purchase.id == id
+        and award.base == earning.base
+        and award.bonus == earning.bonus
+        and award.quarter == units.quarter_of(earning.purchase.date)
+        and award.refunded == earning.purchase.refunded
     }
   }
 
@@ -33,12 +37,17 @@ pub fn awards_for(earned: [Earning]) -> Awards {
   awards
 }
 
-pub fn points_of(award: Award?) -> Int {
+fn points_of(award: Award?) -> Int {
   if award is some(known) { known.base + known.bonus } else { 0 }
 }
 
 // Returns the points to add to the member's balance, which are negative if they're taken back.
-pub fn Correction.change(self) -> Int { points_of(@earned) - points_of(@held) }
+pub fn Correction.change(self) -> Int {
+  claim (@held?.base else 0) + (@held?.bonus else 0) + result
+    == (@earned?.base else 0) + (@earned?.bonus else 0)
+
+  points_of(@earned) - points_of(@held)
+}
 
 // An award of no points is as good as none, and a refund that changes no points isn't news.
 fn Correction.is_needed(self) -> Bool {

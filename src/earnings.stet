@@ -39,7 +39,7 @@ pub NoOffer is Shown {
   fn text(self) -> Text { "no offer was in force on {@date}, the date of {@purchase}" }
 }
 
-spec fn have_offers(purchases: [Purchase], all_offers: [Offer]) -> Bool {
+pub spec fn have_offers(purchases: [Purchase], all_offers: [Offer]) -> Bool {
   every purchase in purchases {
     any offer in all_offers { offer.starts <= purchase.date }
   }

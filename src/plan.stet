@@ -1,11 +1,11 @@
 // Decides what to post for one member, given the files, the offers and the server's awards.
 import json { Json }
 import ./corrections { Award, Awards }
+import ./earnings
 import ./history { Member }
 import ./offers { Offer }
 import ./reasons
 import ./units { Name }
-import ./earnings
 
 // `award` replaces the purchase's award, or removes it if it's none. `points` is the difference
 // that this makes to the member's balance.
@@ -35,6 +35,16 @@ pub fn adjustments(
   is_forced: Bool,
 ) -> List<Adjustment> {
   claim if member.dispute is not none { fails }
+
+  // A member is only held for one of the three reasons.
+  claim if member.dispute is none and earnings.have_offers(member.purchases, all_offers) {
+    fails
+      == (not is_forced
+        and corrections.between(
+          held,
+          corrections.awards_for(earnings.earn(member.purchases, all_offers)),
+        ).any(correction => correction.forgets_history()))
+  }
 
   // **What's planned is exactly the corrections.**
   claim if succeeds {
