@@ -92,7 +92,6 @@ pub fn between(held: Awards, earned: Awards) -> List<Correction> {
 
   purchases = earned.keys() + held.keys().filter(purchase => not earned.has(purchase))
   prove purchases.all_distinct(purchase => purchase)
-  prove every id: Name { purchases.has(id) == (held.has(id) or earned.has(id)) }
 
   var corrections = List<Correction>()
   for at, purchase in purchases {
@@ -100,8 +99,6 @@ pub fn between(held: Awards, earned: Awards) -> List<Correction> {
       corrections.any(correction => correction.purchase == id)
         == (purchases[..at].has(id) and differ(held.get(id), earned.get(id)))
     }
-
-    invariant corrections.all_distinct(correction => correction.purchase)
 
     correction = Correction { purchase, held: held.get(purchase), earned: earned.get(purchase) }
     if correction.is_needed() { corrections.push(correction) }

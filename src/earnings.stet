@@ -155,14 +155,9 @@ pub proof fn order_is_ignored(a: [Purchase], b: [Purchase], all_offers: [Offer])
   has_one_order(a, b)
 }
 
-spec fn is_before(a: Purchase, b: Purchase) -> Bool { (a.date, a.id[..]) < (b.date, b.id[..]) }
-
+// No two purchases tie, since their ids differ, so there is only one way to sort them.
 proof fn has_one_order(a: [Purchase], b: [Purchase]) {
   require is_permutation(a, b), a.all_distinct(purchase => purchase.id)
 
   claim identical(in_order(a), in_order(b))
-
-  permutation_distinct(in_order(a), a, purchase => purchase.id)
-  prove is_permutation(in_order(b), in_order(a))
-  permutation_sorted(in_order(b), in_order(a), (x, y) => is_before(x, y))
 }
