@@ -1,6 +1,7 @@
 // A loyalty server that keeps the promises in README.md, and checks the rules at every entry.
 import json { Json }
 import server/scenarios { FakeResponse, PeerRequest, Peers }
+import ./corrections { Awards }
 import ./loyalty { Account, BulkReply, Entry, Lookup, LookupReply, Outcome, Status }
 import ./units { Name }
 
@@ -13,6 +14,9 @@ pub shared type FakeLoyalty {
   pub posts: List<Text> = [],
   // How to answer a member's next entries, without applying them.
   refusals: Map<Name, List<Status>> = Map(),
+  // The most bonus that a member may have in a quarter. In most tests only groceries earn any, and
+  // this is their highest cap.
+  max_bonus: Int = 500,
 }
 
 pub fn FakeLoyalty.new() -> FakeLoyalty { FakeLoyalty {} }
@@ -44,6 +48,12 @@ pub FakeLoyalty is Peers {
 
 pub fn FakeLoyalty.refuse(edit self, member: Name, statuses: [Status]) {
   @refusals[member] = copy statuses
+}
+
+pub fn FakeLoyalty.allow_bonus(edit self, points: Int) { @max_bonus = points }
+
+pub fn FakeLoyalty.awards_of(self, member: Name) -> Awards {
+  if @accounts.get(member) is some(account) { account.awards } else { Awards() }
 }
 
 fn FakeLoyalty.look_up(self, lookup: Lookup) -> LookupReply {
@@ -83,9 +93,9 @@ fn FakeLoyalty.apply(edit self, entry: Entry) -> Status {
   awards = account.awards.values()
   expect @balances[entry.member] == awards.sum(award => award.base + award.bonus)
 
-  // In these tests only groceries earn a bonus, and their highest cap is 500.
   for award in awards {
-    expect awards.sum(other => if other.quarter == award.quarter { other.bonus } else { 0 }) <= 500
+    expect awards.sum(other => if other.quarter == award.quarter { other.bonus } else { 0 })
+      <= @max_bonus
   }
 
   :applied

@@ -98,31 +98,6 @@ test "a dry run prints what a real one would, and posts nothing" {
   })
 }
 
-test "whatever order the files arrive in, the points end up as the model's" (
-  sales: List<model.Sale>,
-) {
-  with_server(() => {
-    var printed = 0
-    for file in 0..model.file_count {
-      rows = model.rows_in(file, sales)
-      deliver("day-{file}", rows.map(row => row[..]))
-      run = post()
-      expect run.exit_code == 0
-
-      // Nothing was revised here, so each adjustment has to name a refund or a new purchase.
-      expect not run.stdout.contains("revised")
-      for line in run.stdout.lines() {
-        printed += line.cut(':').0.cut_last(' ').1?.to_int() else panic("a line has its points")
-      }
-    }
-
-    expect balance("ann") == model.balance("ann", sales)
-    expect balance("bo") == model.balance("bo", sales)
-    expect printed == balance("ann") + balance("bo")
-    expect post().stdout == ""
-  })
-}
-
 // ## Bad input
 
 test "a damaged file stops the run before anything is posted" {
@@ -220,6 +195,65 @@ test "earlier quarters are left alone with --since, whether or not their files a
     expect post("--since 2027-Q2 {each("", "--force ann")}").exit_code == 0
       and balance("ann") == 665
     expect start.outgoing_calls("POST /accounts/lookup")[0].contains(`"since":"2027-Q2"`)
+  })
+}
+
+// ## Against the model
+
+fn with_model_offers(scene: fn()) {
+  with_server(() => {
+    write_file("offers.json", model.offers_json)
+    Peers.allow_bonus(model.sum_of_caps)
+    scene()
+  })
+}
+
+// Expects the server to have these points, purchase by purchase, and no others.
+fn expect_awards(who: model.Who, expected: Map<Text, model.Award>) {
+  var held = Map<Text, model.Award>()
+  for id, award in Peers.awards_of(who.name) {
+    held[id] = model.Award {
+      quarter: "{award.quarter}",
+      refunded: award.refunded.units,
+      base: award.base,
+      bonus: award.bonus,
+    }
+  }
+
+  for id in held.keys() + expected.keys() {
+    expect "{id} {model.points_of(held.get(id))}" == "{id} {model.points_of(expected.get(id))}"
+  }
+
+  expect balance(who.name) == model.balance(expected)
+}
+
+fn printed_points(run: CommandResult) -> Int {
+  run.stdout.lines().sum(line => {
+    line.cut(':').0.cut_last(' ').1?.to_int() else panic("a line has its points")
+  })
+}
+
+test "whatever order the files arrive in, each purchase has the model's points after each run" (
+  deliveries: List<model.Delivery>,
+) {
+  with_model_offers(() => {
+    var printed = 0
+    for file in 0..model.file_count {
+      rows = model.rows_in(file, deliveries)
+      deliver("day-{file}", rows.map(row => row[..]))
+      run = post()
+      expect run.exit_code == 0
+
+      // Nothing was revised here, so each adjustment has to name a refund or a new purchase.
+      expect not run.stdout.contains("revised")
+      printed += printed_points(run)
+      expect printed == balance("ann") + balance("bo")
+      for who in model.Who.all {
+        expect_awards(who, model.awards(who, model.records_by(file, deliveries)))
+      }
+    }
+
+    expect post().stdout == ""
   })
 }
 

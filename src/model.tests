@@ -1,16 +1,112 @@
-// A slow, plain version of the rules for the sample offers, written from SPEC.md and NOTES.md. It
-// shares no code with the program, and hands out the bonus one point at a time.
+// A slow, plain version of the rules, written from SPEC.md and NOTES.md. It shares no code with the
+// program, and hands out the bonus one point at a time.
 
-// The days are on both sides of the change of offer, and of the end of the quarter.
-pub table Day | date: Str    | quarter: Int | is_winter: Bool {
-  january     | "2027-01-05" | 1            | true
-  february    | "2027-02-28" | 1            | true
-  march       | "2027-03-01" | 1            | false
-  march_end   | "2027-03-31" | 1            | false
-  april       | "2027-04-01" | 2            | false
+// Within the first quarter, the grocery cap falls and then rises above where it began, and fuel
+// loses its bonus and then gets it back.
+pub const offers_json = `
+  [
+    {"name": "easter", "starts": "2027-03-31", "base_rate": 0.5,
+     "bonuses": {"groceries": {"rate": 5, "cap": 650}, "fuel": {"rate": 3, "cap": 250}}},
+    {"name": "winter", "starts": "2027-01-01", "base_rate": 1,
+     "bonuses": {"groceries": {"rate": 4, "cap": 500}, "fuel": {"rate": 2, "cap": 100}}},
+    {"name": "spring", "starts": "2027-03-01", "base_rate": 1.5,
+     "bonuses": {"groceries": {"rate": 2, "cap": 300}}}
+  ]
+  `
+
+// No member can have more bonus than this in a quarter.
+pub const sum_of_caps = 650 + 250
+
+table Offer | base_percent: Int {
+  winter    | 100
+  spring    | 150
+  easter    | 50
 }
 
+pub type Category = groceries | fuel | books
+
+table bonus_rate_and_cap(offer: Offer, category: Category) -> (Int, Int) {
+  :winter | :groceries => (4, 500)
+  :winter | :fuel      => (2, 100)
+  :spring | :groceries => (2, 300)
+  :easter | :groceries => (5, 650)
+  :easter | :fuel      => (3, 250)
+  _       | _          => (0, 0)
+}
+
+// The days are on both sides of each change of offer, of a quarter's end and of the year's.
+pub table Day | date: Str    | quarter: Str | offer: Offer {
+  january     | "2027-01-05" | "2027-Q1"    | :winter
+  february    | "2027-02-28" | "2027-Q1"    | :winter
+  march       | "2027-03-01" | "2027-Q1"    | :spring
+  march_end   | "2027-03-31" | "2027-Q1"    | :easter
+  april       | "2027-04-01" | "2027-Q2"    | :easter
+  year_end    | "2027-12-31" | "2027-Q4"    | :easter
+  next_year   | "2028-01-01" | "2028-Q1"    | :easter
+}
+
+pub type Who = ann | bo
 pub type Cents = Int where 0 <= it <= 15_000
+
+// Drawn numbers are mostly small, so `is_large` is there to bring the caps within reach.
+pub data Sale { who: Who, day: Day, category: Category, cents: Cents, is_large: Bool }
+
+fn Sale.price(self) -> Int {
+  if @is_large { @cents + 7_000 } else { @cents }
+}
+
+// What the files say of one purchase.
+pub data Record { id: Text, sale: Sale, refunds: List<Cents> = [] }
+
+fn amount(cents: Int) -> Text { "{cents / 100}.{(cents % 100).zero_pad(2)}" }
+
+pub fn Record.purchase_row(self) -> Text {
+  "{@id},{@sale.who.name},{@sale.day.date},purchase,{amount(@sale.price())},{@sale.category.name},"
+}
+
+pub fn Record.refund_row(self, number: Int, cents: Cents) -> Text {
+  "{@id}-{number},{@sale.who.name},2027-07-01,refund,{amount(cents)},,{@id}"
+}
+
+// `refunded` is in cents.
+pub data Award { quarter: Text, refunded: Int, base: Int, bonus: Int }
+
+// Returns an award for each of the member's purchases, by its id.
+pub fn awards(who: Who, records: [Record]) -> Map<Text, Award> {
+  var earned = Map<Text, Award>(), used = Map<Text, Int>()
+  for day in Day.all {
+    todays = records.filter(record => record.sale.who == who and record.sale.day == day)
+    for Record { id, sale, refunds } in todays.sorted_by(record => record.id[..]) {
+      kept = max(sale.price() - refunds.sum(cents => Int(cents)), 0)
+      (rate, cap) = bonus_rate_and_cap(day.offer, sale.category)
+      edit so_far = used.get_or_insert("{day.quarter} {sale.category.name}", 0)
+      var bonus = 0
+      for _ in 0..kept * rate / 100 {
+        if so_far >= cap { break }
+        so_far += 1
+        bonus += 1
+      }
+
+      base = kept * day.offer.base_percent / 10_000
+      earned[id] = Award { quarter: day.quarter, refunded: sale.price() - kept, base, bonus }
+    }
+  }
+
+  earned
+}
+
+// Says which points an award gives. One of no points is as good as none.
+pub fn points_of(award: Award?) -> Text {
+  known = award else return "nothing"
+  if known.base + known.bonus == 0 { return "nothing" }
+  "{known.base}+{known.bonus} in {known.quarter}"
+}
+
+pub fn balance(held: Map<Text, Award>) -> Int {
+  held.values().sum(award => award.base + award.bonus)
+}
+
+// ## Files that arrive out of order
 
 // Rows are spread over this many files.
 pub const file_count = 4
@@ -18,60 +114,42 @@ pub type File = Int where 0 <= it < file_count
 
 pub data Refund { cents: Cents, file: File }
 
-pub data Sale {
-  is_anns: Bool,
-  day: Day,
-  is_groceries: Bool,
-  cents: Cents,
-  file: File,
-  resent_in: File?,
-  refunds: (Refund?, Refund?),
+// A sale, and the files that its rows are in.
+pub data Delivery { sale: Sale, file: File, resent_in: File?, refunds: (Refund?, Refund?) }
+
+fn Delivery.refund_list(self) -> List<Refund> {
+  [@refunds.0, @refunds.1].filter_map(refund => refund)
 }
 
-fn member(sale: Sale) -> Str {
-  if sale.is_anns { "ann" } else { "bo" }
-}
+// As text, p10 and p11 sort before p8 and p9.
+fn id_at(at: Int) -> Text { "p{at + 8}" }
 
-fn refunds_of(sale: Sale) -> List<Refund> {
-  [sale.refunds.0, sale.refunds.1].filter_map(refund => refund)
-}
-
-fn amount(cents: Cents) -> Text { "{cents / 100}.{(cents % 100).zero_pad(2)}" }
-
-// Ids are padded, so that they sort in the order of `sales`.
-pub fn rows_in(file: Int, sales: [Sale]) -> List<Text> {
+pub fn rows_in(file: Int, deliveries: [Delivery]) -> List<Text> {
   var rows = List<Text>()
-  for at, sale in reverse sales {
-    id = "p{at.zero_pad(6)}"
-    for number, refund in refunds_of(sale) {
-      if refund.file == file {
-        rows.push("{id}-{number},{member(sale)},2027-07-01,refund,{amount(refund.cents)},,{id}")
-      }
+  for at, delivery in reverse deliveries {
+    record = Record { id: id_at(at), sale: delivery.sale }
+    for number, refund in delivery.refund_list() {
+      if refund.file == file { rows.push(record.refund_row(number, refund.cents)) }
     }
 
-    if sale.file == file or sale.resent_in == file {
-      category = if sale.is_groceries { "groceries" } else { "books" }
-      rows.push("{id},{member(sale)},{sale.day.date},purchase,{amount(sale.cents)},{category},")
-    }
+    if delivery.file == file or delivery.resent_in == file { rows.push(record.purchase_row()) }
   }
 
   rows
 }
 
-pub fn balance(who: Str, sales: [Sale]) -> Int {
-  var points = 0, bonus_by_quarter = [0; 3]
-  for day in Day.all {
-    for sale in sales.filter(sale => member(sale) == who and sale.day == day) {
-      kept = max(sale.cents - refunds_of(sale).sum(refund => refund.cents), 0)
-      points += if day.is_winter { kept / 100 } else { kept * 3 / 200 }
-      if not sale.is_groceries { continue }
-
-      (rate, cap) = if day.is_winter { (4, 500) } else { (2, 300) }
-      for _ in 0..kept * rate / 100 {
-        if bonus_by_quarter[day.quarter] < cap { bonus_by_quarter[day.quarter] += 1 }
-      }
-    }
+// Returns what's known once the files up to `last` have arrived.
+pub fn records_by(last: Int, deliveries: [Delivery]) -> List<Record> {
+  var records = List<Record>()
+  for at, delivery in deliveries {
+    if min(delivery.file, delivery.resent_in else delivery.file) > last { continue }
+    arrived = delivery.refund_list().filter(refund => refund.file <= last)
+    records.push(Record {
+      id: id_at(at),
+      sale: delivery.sale,
+      refunds: arrived.map(refund => refund.cents),
+    })
   }
 
-  points + bonus_by_quarter.sum()
+  records
 }
