@@ -22,6 +22,7 @@ SPEC.md is a brief, so these were decided here. Each needs the owner's word.
 - A row that's repeated exactly counts once. If two different rows share an id, the members that they name are held: nothing is posted for them until the files are mended, and everyone else is settled.
 - A member is also held for a refund of anything but their own purchase, for a purchase from before the first offer, and if the server doesn't know them.
 - A member is held if their points would change because the files lack a purchase or a refund that the server knows of. A member whom no file names isn't looked at, except with `--force`.
+- With `--since`, a member is held if a purchase that would get points already has an award in an earlier quarter, as when its date was revised or its id was used again. `--force` doesn't change that, and a run without `--since` moves the award. A purchase whose date was revised to an earlier quarter counts as missing from the files.
 - A refund whose purchase hasn't arrived waits, with a note, and doesn't change the exit code. So does one whose purchase was archived.
 - Refunds that come to more than their purchase take back all of its points and no more, with a note.
 - A refund's own date and category make no difference to the points. Dates are taken as written, with no time zone, and aren't compared with today's.

@@ -46,7 +46,7 @@ It exits with 0 if every member is settled, with 1 if some aren't, and with 2 if
 
 Both calls are JSON, with `LOYALTY_TOKEN` as a bearer token. [demo/loyalty_server.py](demo/loyalty_server.py) is a small server that answers them.
 
-`POST /accounts/lookup` returns each member's awards, by purchase. `since` is optional, and a member who isn't known is left out.
+`POST /accounts/lookup` returns each member's awards, by purchase. `since` is optional, and lets the server leave out earlier quarters. A member who has a new purchase is then looked up again without it, in case that purchase was already paid in one of them. A member who isn't known is left out.
 
     {"members": ["ann"], "since": "2027-Q1"}
 

@@ -17,6 +17,7 @@ pub shared type FakeLoyalty {
   // The most bonus that a member may have in a quarter. In most tests only groceries earn any, and
   // this is their highest cap.
   max_bonus: Int = 500,
+  ignores_since: Bool = false,
 }
 
 pub fn FakeLoyalty.new() -> FakeLoyalty { FakeLoyalty {} }
@@ -52,6 +53,8 @@ pub fn FakeLoyalty.refuse(edit self, member: Name, statuses: [Status]) {
 
 pub fn FakeLoyalty.allow_bonus(edit self, points: Int) { @max_bonus = points }
 
+pub fn FakeLoyalty.ignore_since(edit self, is_ignored: Bool) { @ignores_since = is_ignored }
+
 pub fn FakeLoyalty.awards_of(self, member: Name) -> Awards {
   if @accounts.get(member) is some(account) { account.awards } else { Awards() }
 }
@@ -60,7 +63,12 @@ fn FakeLoyalty.look_up(self, lookup: Lookup) -> LookupReply {
   var accounts = Map<Name, Account>()
   for member in lookup.members {
     if member == "stranger" { continue }
-    accounts[member] = @accounts.get(member) else Account { version: 0, awards: Map() }
+    var account = @accounts.get(member) else Account { version: 0, awards: Map() }
+    if lookup.since is some(first) and not @ignores_since {
+      account.awards.retain((_, award) => award.quarter >= first)
+    }
+
+    accounts[member] = account
   }
 
   LookupReply { accounts }

@@ -2,7 +2,7 @@
 // matched until every file is in, so the order of the files can't matter.
 import ./daily { Row, Transaction }
 import ./earnings { Purchase }
-import ./units { Money, Name, Quarter }
+import ./units { Money, Name }
 
 pub type History {
   files: List<Text> = [],
@@ -20,11 +20,6 @@ pub data Member {
   // Says how the files contradict each other. The member's points can't be known until that's
   // mended.
   dispute: Text? = none,
-}
-
-// No cap reaches across quarters, so this doesn't change what the remaining purchases earn.
-pub fn Member.forget_before(edit self, first: Quarter) {
-  @purchases.retain(purchase => units.quarter_of(purchase.date) >= first)
 }
 
 // Something for a person to look at, which doesn't stop the member's points from being settled.

@@ -30,7 +30,7 @@ const max_reply_bytes = 1 << 30
 // `version` changes each time that an entry is applied to the account.
 pub data Account is Json { version: Int, awards: Awards }
 
-// With `since`, the awards of earlier quarters are left out.
+// With `since`, the server may leave out the awards of earlier quarters.
 pub data Lookup is Json { members: List<Name>, since: Quarter? = none }
 pub data LookupReply is Json { accounts: Map<Name, Account> }
 
@@ -44,14 +44,7 @@ pub fn Server.look_up(self, lookup: Lookup) -> Map<Name, Account> {
     max_body: max_reply_bytes,
   }
 
-  var accounts = @api.request("/accounts/lookup", call).parse_json<LookupReply>().accounts
-
-  // If a server ignored `since`, its older awards would look like withdrawn purchases.
-  if lookup.since is some(since) {
-    for _, edit account in accounts { account.awards.retain((_, award) => award.quarter >= since) }
-  }
-
-  accounts
+  @api.request("/accounts/lookup", call).parse_json<LookupReply>().accounts
 }
 
 // All of one member's adjustments. They go together so that the server can't hand out room under a

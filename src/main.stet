@@ -37,12 +37,11 @@ fn main() -> u8 {
   options = cli.read<Options>("reward-points") catch e { return cli.report(e) }
   server = loyalty.from_env() catch e { return io.report(could_not_start, "reward-points: {e}") }
   offers = inputs.read_offers(options.offers.path()) catch e { return refuse(e) }
-  var members = inputs.read_members(options.daily.path(), also: options.force) catch e {
+  members = inputs.read_members(options.daily.path(), also: options.force) catch e {
     return refuse(e)
   }
 
-  for edit member in members {
-    if options.since is some(first) { member.forget_before(first) }
+  for member in members {
     for oddity in member.oddities { report.note("{member.id}: {oddity}") }
   }
 

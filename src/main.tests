@@ -182,10 +182,9 @@ test "force takes back withdrawn purchases, but only from the members that it na
   })
 }
 
-// The fake ignores `since`, so this also shows that the program doesn't depend on the server for
-// it.
 test "earlier quarters are left alone with --since, whether or not their files are there" {
   with_server(() => {
+    Peers.ignore_since(each(false, true))
     deliver("january", purchases)
     _ = post()
     deliver("april", [refund, "p4,ann,2027-04-01,purchase,10,books,"])
@@ -195,6 +194,39 @@ test "earlier quarters are left alone with --since, whether or not their files a
     expect post("--since 2027-Q2 {each("", "--force ann")}").exit_code == 0
       and balance("ann") == 665
     expect start.outgoing_calls("POST /accounts/lookup")[0].contains(`"since":"2027-Q2"`)
+  })
+}
+
+test "with --since, a purchase that was paid in an earlier quarter isn't paid again" {
+  with_server(() => {
+    Peers.ignore_since(each(false, true))
+    deliver("january", purchases)
+    _ = post()
+    deliver("january", ["p1,ann,2027-04-01,purchase,100,groceries,", purchases[1], purchases[2]])
+    run = post("--since 2027-Q2 {each("", "--force ann", "--dry-run")}")
+    expect run.exit_code == 1 and run.stdout == "" and balance("ann") == 650
+    expect run.stderr.lines()[0]
+      == "ann isn't settled: p1 already has an award in 2027-Q1, which --since leaves alone"
+
+    expect post().exit_code == 0 and balance("ann") == 600
+  })
+}
+
+test "with --since, only a member with a new purchase has their whole account read" {
+  with_server(() => {
+    deliver("april", [
+      "p4,ann,2027-04-01,purchase,10,books,", "p5,bo,2027-04-01,purchase,10,books,",
+    ])
+    deliver("january", purchases)
+    _ = post()
+    deliver("may", ["p6,bo,2027-05-01,purchase,10,books,"])
+
+    start = checkpoint()
+    expect post("--since 2027-Q2").exit_code == 0 and balance("bo") == 40
+    lookups = start.outgoing_calls("POST /accounts/lookup")
+    expect lookups.size == 2
+    expect lookups[0].contains(`{"members":["ann","bo"],"since":"2027-Q2"}`)
+    expect lookups[1].contains(`{"members":["bo"]}`)
   })
 }
 

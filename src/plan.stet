@@ -5,7 +5,7 @@ import ./earnings
 import ./history { Member }
 import ./offers { Offer }
 import ./reasons
-import ./units { Name }
+import ./units { Name, Quarter }
 
 // `award` replaces the purchase's award, or removes it if it's none. `points` is the difference
 // that this makes to the member's balance.
@@ -14,7 +14,11 @@ pub data Adjustment { purchase: Name, points: Int, award: Award?, reason: Text }
 pub Adjustment is Json
 
 // Why a member's points have to be left as they are until a person has looked at the files.
-pub type Hold = disputed(Text) | no_offer(earnings.NoOffer) | incomplete(purchase: Name)
+pub type Hold =
+  | disputed(Text)
+  | no_offer(earnings.NoOffer)
+  | incomplete(purchase: Name)
+  | awarded_earlier(purchase: Name, quarter: Quarter)
 
 pub Hold is Shown {
   fn text(self) -> Text {
@@ -23,6 +27,8 @@ pub Hold is Shown {
       :no_offer(missing) => "{missing}"
       :incomplete(purchase) =>
         "the server knows of {purchase}, or a refund of it, and the files don't. Is one missing?"
+      :awarded_earlier(purchase, quarter) =>
+        "{purchase} already has an award in {quarter}, which --since leaves alone"
     }
   }
 }
@@ -82,4 +88,36 @@ pub fn adjustments(
   }
 
   planned
+}
+
+// Plans for the quarters from `first` on. `held` may lack the earlier quarters' awards, unless
+// `needs_earlier_awards` says otherwise.
+pub fn adjustments_since(
+  first: Quarter,
+  member: Member,
+  all_offers: [Offer],
+  held: Awards,
+  is_forced: Bool,
+) -> List<Adjustment> {
+  // No cap reaches across quarters, so this doesn't change what the remaining purchases earn.
+  purchases = member.purchases.filter(purchase => units.quarter_of(purchase.date) >= first)
+  recent = held.filter((_, award) => award.quarter >= first)
+  planned = adjustments(Member { ..member, purchases }, all_offers, recent, is_forced)
+
+  // The purchase's date was revised, or its id was used again. A second first award would pay
+  // twice.
+  for adjustment in planned {
+    if held.get(adjustment.purchase) is some(award) and award.quarter < first {
+      fail Hold.awarded_earlier(adjustment.purchase, award.quarter)
+    }
+  }
+
+  planned
+}
+
+// A purchase that has no award from `first` on may have one in an earlier quarter.
+pub fn needs_earlier_awards(first: Quarter, member: Member, held: Awards) -> Bool {
+  member.purchases.any(purchase => {
+    units.quarter_of(purchase.date) >= first and not held.has(purchase.id)
+  })
 }

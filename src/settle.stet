@@ -4,7 +4,7 @@ import backoff
 import ./history { Member }
 import ./loyalty { Account, Entry, Lookup, Outcome, Server }
 import ./offers { Offer }
-import ./plan
+import ./plan { Adjustment }
 import ./report { Report }
 import ./units { Name, Quarter }
 
@@ -69,11 +69,13 @@ fn Run.compare(edit self, unread: [Size]) -> List<Posting> {
       continue
     }
 
-    ids = batch.map(at => copy @members[at].id)
-    accounts = @server.look_up(Lookup { members: ids, since: @settings.since }) catch e {
+    accounts = @read_accounts(batch) catch e {
       failed_calls += 1
-      for id in ids {
-        @report.add_unsettled(id, "the account couldn't be read: {e.operator_message()}")
+      for at in batch {
+        @report.add_unsettled(
+          @members[at].id,
+          "the account couldn't be read: {e.operator_message()}",
+        )
       }
 
       continue
@@ -88,6 +90,27 @@ fn Run.compare(edit self, unread: [Size]) -> List<Posting> {
   postings
 }
 
+// With `since`, a member's earlier quarters are only read if their plan depends on them.
+fn Run.read_accounts(self, batch: [Size]) -> Map<Name, Account> {
+  ids = batch.map(at => copy @members[at].id)
+  var accounts = @server.look_up(Lookup { members: ids, since: @settings.since })
+  first = @settings.since else return accounts
+
+  unsure = batch.filter(
+    at => accounts.get(@members[at].id) is some(account)
+      and plan.needs_earlier_awards(first, @members[at], account.awards)
+  )
+  if unsure.is_empty() { return accounts }
+
+  whole = @server.look_up(Lookup { members: unsure.map(at => copy @members[at].id) })
+  for at in unsure {
+    id = @members[at].id
+    if whole.get(id) is some(account) { accounts[id] = account } else { accounts.swap_remove(id) }
+  }
+
+  accounts
+}
+
 // If there's nothing to post for the member, this reports why and returns none.
 fn Run.entry_for(edit self, at: Size, accounts: Map<Name, Account>) -> Entry? {
   member = @members[at]
@@ -96,8 +119,7 @@ fn Run.entry_for(edit self, at: Size, accounts: Map<Name, Account>) -> Entry? {
     return none
   }
 
-  is_forced = @settings.forced.has(member.id)
-  adjustments = plan.adjustments(member, @offers, account.awards, is_forced) catch hold {
+  adjustments = plan_for(member, @offers, account, @settings) catch hold {
     @report.add_unsettled(member.id, "{hold}")
     return none
   }
@@ -108,6 +130,19 @@ fn Run.entry_for(edit self, at: Size, accounts: Map<Name, Account>) -> Entry? {
   }
 
   Entry.new(member.id, account.version, adjustments)
+}
+
+fn plan_for(
+  member: Member,
+  offers: [Offer],
+  account: Account,
+  settings: Settings,
+) -> List<Adjustment> {
+  is_forced = settings.forced.has(member.id)
+  match settings.since {
+    none => plan.adjustments(member, offers, account.awards, is_forced)
+    some(first) => plan.adjustments_since(first, member, offers, account.awards, is_forced)
+  }
 }
 
 fn Run.post(edit self, take postings: List<Posting>, may_retry: Bool) -> Pending {
