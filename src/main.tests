@@ -289,6 +289,60 @@ test "whatever order the files arrive in, each purchase has the model's points a
   })
 }
 
+// Runs the command and the model side by side, and expects them to agree.
+fn play(edit world: model.World, round: model.Round) {
+  for change in [round.changes.0, round.changes.1, round.changes.2].filter_map(change => change) {
+    world.change(change)
+  }
+
+  rows = world.rows(round)
+  deliver("rows", rows.map(row => row[..]))
+  var options = ""
+  if round.since is some(day) { options += " --since {day.quarter}" }
+  if round.forced is some(who) { options += " --force {who.name}" }
+  before = balance("ann") + balance("bo")
+  run = post(options)
+
+  verdicts = [world.run(:ann, round), world.run(:bo, round)]
+  for who in model.Who.all { expect_awards(who, world.held_by(who)) }
+  expect printed_points(run) == balance("ann") + balance("bo") - before
+  expect run.exit_code == if verdicts.has(:held) { 1 } else { 0 }
+  expect run.stderr.ends_with(
+    "Members: {verdicts.count(verdict => verdict == :adjusted)} adjusted,"
+      + " {verdicts.count(verdict => verdict == :already_right)} already right,"
+      + " {verdicts.count(verdict => verdict == :held)} not settled.\n"
+  )
+}
+
+type Rounds = List<model.Round> where it.size <= 10
+
+test "with revised rows, --since and --force, each run does what the model's does" (
+  sales: [model.Sale; 4],
+  rounds: Rounds,
+  ignores_since: Bool,
+) {
+  with_model_offers(() => {
+    Peers.ignore_since(ignores_since)
+    var world = model.World {}
+    for slot, sale in sales { world.change(:sell(slot, sale)) }
+    plain = model.Round {
+      changes: (none, none, none),
+      since: none,
+      is_archived: false,
+      forced: none,
+    }
+
+    play(edit world, plain)
+    for round in rounds { play(edit world, round) }
+
+    // Whatever came before, following the files gives the points that they alone would have.
+    for who in model.Who.all {
+      play(edit world, model.Round { ..plain, forced: who })
+      expect_awards(who, model.awards(who, world.records.values()))
+    }
+  })
+}
+
 // ## A server that fails
 
 test "only the entry that failed is sent again" {

@@ -153,3 +153,93 @@ pub fn records_by(last: Int, deliveries: [Delivery]) -> List<Record> {
 
   records
 }
+
+// ## Files that are revised between runs
+
+// There are few purchases, so that changes often meet.
+pub type Slot = Int where 0 <= it <= 3
+
+pub type Change =
+  | sell(Slot, Sale)  // a new purchase, or a revised one
+  | redate(Slot, Day)
+  | withdraw(Slot)
+  | refund(Slot, Cents)
+  | lose_refund(Slot)
+
+// The files change, and then the command is run. `since` is that day's quarter.
+pub data Round {
+  changes: (Change?, Change?, Change?),
+  since: Day?,
+  is_archived: Bool,
+  forced: Who?,
+}
+
+// The first quarter that the run looks at. Every quarter sorts after the empty text.
+fn Round.first_quarter(self) -> Str { @since?.quarter else "" }
+
+pub data World {
+  records: Map<Slot, Record> = Map(),
+  servers: [Map<Text, Award>; 2] = [Map(), Map()],
+}
+
+pub fn World.held_by(self, who: Who) -> Map<Text, Award> { @servers[Int(who)] }
+
+pub fn World.change(edit self, change: Change) {
+  match change {
+    :sell(slot, sale) => @records.get_or_insert(slot, Record { id: id_at(slot), sale }).sale = sale
+    :redate(slot, day) => if edit @records.get(slot) is some(record) { record.sale.day = day }
+    :withdraw(slot) => @records.swap_remove(slot)
+    :refund(slot, cents) => if edit @records.get(slot) is some(record) {
+      record.refunds.push(cents)
+    }
+    :lose_refund(slot) => if edit @records.get(slot) is some(record) { _ = record.refunds.pop() }
+  }
+}
+
+fn World.unarchived(self, round: Round) -> List<Record> {
+  @records.values().filter(record => {
+    not round.is_archived or record.sale.day.quarter >= round.first_quarter()
+  })
+}
+
+pub fn World.rows(self, round: Round) -> List<Text> {
+  var rows = List<Text>()
+  for record in @unarchived(round) {
+    rows.push(record.purchase_row())
+    for number, cents in record.refunds { rows.push(record.refund_row(number, cents)) }
+  }
+
+  rows
+}
+
+pub type Verdict = not_named | already_right | adjusted | held
+
+// Does to one member's awards what a run should.
+pub fn World.run(edit self, who: Who, round: Round) -> Verdict {
+  is_forced = round.forced == who
+  if not is_forced and @unarchived(round).all(record => record.sale.who != who) {
+    return :not_named
+  }
+
+  // This works from every record, so it shows that the earlier quarters' aren't needed.
+  first = round.first_quarter()
+  earned = awards(who, @records.values()).filter((_, award) => award.quarter >= first)
+  recent = @held_by(who).filter((_, award) => award.quarter >= first)
+  changed = (recent.keys() + earned.keys()).filter(
+    id => points_of(recent.get(id)) != points_of(earned.get(id))
+  )
+  if changed.is_empty() { return :already_right }
+
+  edit held = @servers[Int(who)]
+  for id in changed {
+    award = held.get(id) else continue
+    if award.quarter < first { return :held }
+    if not is_forced and (earned.get(id)?.refunded else -1) < award.refunded { return :held }
+  }
+
+  for id in changed {
+    if earned.get(id) is some(award) { held[id] = award } else { held.swap_remove(id) }
+  }
+
+  :adjusted
+}
