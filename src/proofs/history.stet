@@ -1,0 +1,111 @@
+// What holds partway through gathering. `done` is the entries that a loop has visited so far.
+part of history
+
+spec fn kept_refunds(done: [MapEntry<Name, Entry>], member: Name, purchase: Name) -> Int {
+  done.sum(entry => refund_in(entry.value.transaction, member, purchase))
+}
+
+proof fn adds_to_refunds(rows: [Transaction], row: Transaction) {
+  claim every member: Name {
+    every purchase: Name {
+      refunds_in(rows + [row], member, purchase)
+        == refunds_in(rows, member, purchase)
+          + if rows.has(row) { 0 } else { refund_in(row, member, purchase) }
+    }
+  }
+
+  prove identical((rows + [row])[..rows.size], rows)
+  prove identical(
+    without_repeats(rows + [row]),
+    if rows.has(row) { without_repeats(rows) } else { without_repeats(rows) + [row] },
+  )
+}
+
+spec fn have_no_purchases(members: Map<Name, Member>) -> Bool {
+  every id, member in members { member.id == id and member.purchases.is_empty() }
+}
+
+spec fn is_disputed(members: Map<Name, Member>, id: Name) -> Bool {
+  members.get(id) is some(member) and member.dispute is not none
+}
+
+spec fn is_stray(row: Transaction, entries: Map<Name, Entry>) -> Bool {
+  row.kind is :refund(id)
+    and entries.get(id) is some(found)
+    and not can_refund(row, found.transaction)
+}
+
+// Each refund's member has been added, and has a dispute if it's a stray one.
+spec fn notes_refunds(
+  entries: Map<Name, Entry>,
+  done: [MapEntry<Name, Entry>],
+  before: Map<Name, Member>,
+  members: Map<Name, Member>,
+) -> Bool {
+  every id: Name {
+    members.has(id)
+      == (before.has(id) or any entry in done {
+        entry.value.transaction.member == id and entry.value.transaction.kind is :refund(_)
+      })
+  }
+    and every id: Name {
+      is_disputed(members, id)
+        == (is_disputed(before, id) or any entry in done {
+          entry.value.transaction.member == id and is_stray(entry.value.transaction, entries)
+        })
+    }
+}
+
+spec fn listed_total(refunds: Map<Name, List<Money>>, purchase: Name) -> Int {
+  if refunds.get(purchase) is some(amounts) { amounts.sum(amount => amount.units) } else { 0 }
+}
+
+spec fn lists_refunds(
+  entries: Map<Name, Entry>,
+  done: [MapEntry<Name, Entry>],
+  refunds: Map<Name, List<Money>>,
+) -> Bool {
+  every id: Name {
+    if entries.get(id) is some(entry) and entry.transaction.kind is :purchase(_) {
+      listed_total(refunds, id) == kept_refunds(done, entry.transaction.member, id)
+    }
+  }
+}
+
+// Each of the members' purchases comes from a different entry of theirs.
+spec fn come_from(
+  done: [MapEntry<Name, Entry>],
+  refunds: Map<Name, List<Money>>,
+  members: Map<Name, Member>,
+) -> Bool {
+  every id, member in members {
+    member.id == id
+      and member.purchases.all_distinct(purchase => purchase.id)
+      and every purchase in member.purchases {
+        any entry in done { records(entry.value.transaction, member.id, purchase) }
+          and purchase.refunded.units
+            == min(listed_total(refunds, purchase.id), purchase.amount.units)
+      }
+  }
+}
+
+// Each purchase has been given to its member, who is added if need be. No dispute has changed.
+spec fn places_purchases(
+  done: [MapEntry<Name, Entry>],
+  before: Map<Name, Member>,
+  members: Map<Name, Member>,
+) -> Bool {
+  every entry in done {
+    if entry.value.transaction.kind is :purchase(_) {
+      members.get(entry.value.transaction.member) is some(member)
+        and any purchase in member.purchases { purchase.id == entry.key }
+    }
+  }
+    and every id: Name { is_disputed(members, id) == is_disputed(before, id) }
+    and every id: Name {
+      members.has(id)
+        == (before.has(id) or any entry in done {
+          entry.value.transaction.member == id and entry.value.transaction.kind is :purchase(_)
+        })
+    }
+}
