@@ -80,6 +80,8 @@ spec fn keeps_caps(earnings: [Earning]) -> Bool {
 
 // Returns an earning for each purchase, in the order in which they use up the caps.
 pub fn earn(purchases: [Purchase], all_offers: [Offer]) -> List<Earning> {
+  proved require purchases.all_distinct(purchase => purchase.id)
+
   claim succeeds == have_offers(purchases, all_offers)
 
   claim if succeeds {

@@ -4,6 +4,7 @@ part proofs/history
 
 import ./daily { Row, Transaction }
 import ./earnings { Purchase }
+import ./offers { Offer }
 import ./units { Money, Name }
 
 pub type History {
@@ -70,6 +71,12 @@ pub spec fn is_gathered(member: Member, rows: [Transaction]) -> Bool {
       or (has_own_purchases(member, rows) and lacks_no_purchase(member, rows)))
 }
 
+// No member is there twice, and nor is any of a member's purchases.
+pub spec fn are_distinct(members: [Member]) -> Bool {
+  members.all_distinct(member => member.id)
+    and every member in members { member.purchases.all_distinct(purchase => purchase.id) }
+}
+
 // True if one of the member's rows shares its id with a different row.
 spec fn has_clash(rows: [Transaction], member: Name) -> Bool {
   any own in rows {
@@ -132,6 +139,41 @@ spec fn without_repeats(rows: [Transaction]) -> [Transaction] {
   last = rows.last() else return []
   earlier = rows[..rows.size - 1]
   if earlier.has(last) { without_repeats(earlier) } else { without_repeats(earlier) + [last] }
+}
+
+// **Neither the order of the rows nor how often each was sent changes what a member earns.**
+pub proof fn arrival_is_ignored(
+  a: Member,
+  a_rows: [Transaction],
+  b: Member,
+  b_rows: [Transaction],
+  all_offers: [Offer],
+) {
+  require every row: Transaction { a_rows.has(row) == b_rows.has(row) }
+  require a.id == b.id, is_gathered(a, a_rows), is_gathered(b, b_rows)
+
+  claim (a.dispute is none) == (b.dispute is none)
+  claim if a.dispute is none {
+    earnings.have_offers(a.purchases, all_offers) == earnings.have_offers(b.purchases, all_offers)
+  }
+
+  claim if a.dispute is none and earnings.have_offers(a.purchases, all_offers) {
+    earnings.earn(a.purchases, all_offers) == earnings.earn(b.purchases, all_offers)
+  }
+
+  prove every row in a_rows { b_rows.has(row) }
+  prove every row in b_rows { a_rows.has(row) }
+  prove has_clash(a_rows, a.id) == has_clash(b_rows, a.id)
+  prove has_stray_refund(a_rows, a.id) == has_stray_refund(b_rows, a.id)
+
+  if a.dispute is none {
+    shares_purchases(a, a_rows, b, b_rows)
+    shares_purchases(b, b_rows, a, a_rows)
+    same_purchases(a.purchases, b.purchases)
+    if earnings.have_offers(a.purchases, all_offers) {
+      earnings.order_is_ignored(a.purchases, b.purchases, all_offers)
+    }
+  }
 }
 
 // ## Gathering

@@ -1,7 +1,7 @@
 // Reads the offers and the daily files. Any file that can't be read stops the run, since there's
 // no telling whose purchases or refunds were in it.
 import io
-import ./daily
+import ./daily { Transaction }
 import ./history { History, Member }
 import ./offers { Offer }
 import ./units { Name }
@@ -13,11 +13,30 @@ pub fn read_offers(file: Path) -> List<Offer> {
   offers.parse(source) catch e { fail BadInput { message: "the offers: {e}" } }
 }
 
+spec fn was_parsed(transaction: Transaction) -> Bool {
+  any daily.parse(_) returned rows { rows.any(row => row.transaction == transaction) }
+}
+
 // The members in `also` are returned even if no file names them.
 pub fn read_members(folder: Path, also: [Name]) -> List<Member> {
+  claim if succeeds { history.are_distinct(result) }
+
+  // A file that couldn't be read or parsed is never passed over.
+  claim if succeeds { io.read_text never failed and daily.parse never failed }
+
+  // The members are gathered from every row that was parsed, and from no others.
+  claim if succeeds {
+    any History.members(gathered, _) returned members {
+      identical(members, result)
+        and every row: Transaction { gathered.rows.has(row) == was_parsed(row) }
+    }
+  }
+
   var gathered = History.new()
   names = io.list_names(folder) catch e { fail BadInput { message: e.unquoted() } }
   for name in names {
+    invariant every row: Transaction { gathered.rows.has(row) == was_parsed(row) }
+
     // A file that's still being delivered is often hidden, or has another extension.
     if name.starts_with(".") or not name.lower_ascii().ends_with(".csv") {
       Log.line("skipped {name}, which isn't a daily file")

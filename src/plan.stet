@@ -40,6 +40,8 @@ pub fn adjustments(
   held: Awards,
   is_forced: Bool,
 ) -> List<Adjustment> {
+  proved require member.purchases.all_distinct(purchase => purchase.id)
+
   claim if member.dispute is not none { fails }
 
   // A member is only held for one of the three reasons.
@@ -99,6 +101,8 @@ pub fn adjustments_since(
   held: Awards,
   is_forced: Bool,
 ) -> List<Adjustment> {
+  proved require member.purchases.all_distinct(purchase => purchase.id)
+
   // No cap reaches across quarters, so this doesn't change what the remaining purchases earn.
   purchases = member.purchases.filter(purchase => units.quarter_of(purchase.date) >= first)
   recent = held.filter((_, award) => award.quarter >= first)

@@ -29,6 +29,7 @@ type Run {
   settings: Settings,
   report: Report,
 }
+  claim history.are_distinct(@members)
 
 // `member` is a position in the run's `members`.
 data Posting { member: Size, entry: Entry }
@@ -39,6 +40,8 @@ data Posting { member: Size, entry: Entry }
 data Pending { unread: List<Size> = [], unsent: List<Posting> = [] }
 
 pub fn settle(server: Server, members: [Member], offers: [Offer], settings: Settings) -> Report {
+  proved require history.are_distinct(members)
+
   claim if settings.is_dry_run { Server.post never called }
 
   var run = Run { server, members, offers, settings, report: Report.new(settings.is_dry_run) }
@@ -138,6 +141,8 @@ fn plan_for(
   account: Account,
   settings: Settings,
 ) -> List<Adjustment> {
+  proved require member.purchases.all_distinct(purchase => purchase.id)
+
   is_forced = settings.forced.has(member.id)
   match settings.since {
     none => plan.adjustments(member, offers, account.awards, is_forced)

@@ -109,3 +109,45 @@ spec fn places_purchases(
         })
     }
 }
+
+proof fn shares_purchases(a: Member, a_rows: [Transaction], b: Member, b_rows: [Transaction]) {
+  require every row: Transaction { a_rows.has(row) == b_rows.has(row) }
+  require a.id == b.id, has_own_purchases(a, a_rows), has_own_purchases(b, b_rows)
+  require lacks_no_purchase(b, b_rows), not has_clash(b_rows, b.id)
+
+  claim every purchase in a.purchases { b.purchases.has(purchase) }
+
+  prove every row in a_rows { b_rows.has(row) }
+  prove is_permutation(without_repeats(a_rows), without_repeats(b_rows))
+  prove every purchase in a.purchases { b.purchases.has(purchase) } by {
+    permutation_sum(
+      without_repeats(a_rows),
+      without_repeats(b_rows),
+      row => refund_in(row, a.id, purchase.id),
+    )
+    prove refunds_in(a_rows, a.id, purchase.id) == refunds_in(b_rows, a.id, purchase.id)
+    prove any row in b_rows { records(row, a.id, purchase) }
+    prove any other in b.purchases { other.id == purchase.id }
+    prove every other in b.purchases {
+      if other.id == purchase.id { other == purchase }
+    }
+  }
+}
+
+proof fn same_purchases(a: [Purchase], b: [Purchase]) {
+  require a.all_distinct(purchase => purchase.id), b.all_distinct(purchase => purchase.id)
+  require every purchase in a { b.has(purchase) }, every purchase in b { a.has(purchase) }
+
+  claim is_permutation(a, b)
+
+  counts_once(a)
+  counts_once(b)
+}
+
+proof fn counts_once(purchases: [Purchase]) {
+  require purchases.all_distinct(purchase => purchase.id)
+
+  claim every purchase: Purchase {
+    purchases.count_of(purchase) == if purchases.has(purchase) { 1 } else { 0 }
+  }
+}
