@@ -1,6 +1,8 @@
 // Works out what one member's purchases earn. A refund is never scored by itself: it lowers its
 // purchase's amount, and everything is worked out again. That's how it takes points back under the
 // purchase's own offer, and how the room that it frees reaches later purchases.
+part proofs/earnings
+
 import time
 import ./offers { Offer, Terms }
 import ./units { Money, Name, Points, Quarter, points_at, quarter_of }
@@ -78,6 +80,10 @@ spec fn keeps_caps(earnings: [Earning]) -> Bool {
   }
 }
 
+spec fn comes_before(a: Purchase, b: Purchase) -> Bool {
+  a.date < b.date or (a.date == b.date and a.id < b.id)
+}
+
 // Returns an earning for each purchase, in the order in which they use up the caps.
 pub fn earn(purchases: [Purchase], all_offers: [Offer]) -> List<Earning> {
   proved require purchases.all_distinct(purchase => purchase.id)
@@ -90,6 +96,11 @@ pub fn earn(purchases: [Purchase], all_offers: [Offer]) -> List<Earning> {
 
   claim if succeeds {
     every at in 1..result.size { result[at - 1].purchase.date <= result[at].purchase.date }
+  }
+
+  // On the same date, the id that sorts first gets the room.
+  claim if succeeds {
+    every at in 1..result.size { comes_before(result[at - 1].purchase, result[at].purchase) }
   }
 
   claim if succeeds { follows_rules(result, all_offers) }
@@ -162,4 +173,61 @@ proof fn has_one_order(a: [Purchase], b: [Purchase]) {
   require is_permutation(a, b), a.all_distinct(purchase => purchase.id)
 
   claim identical(in_order(a), in_order(b))
+}
+
+// `now` is `was`, with the same refunds or more.
+spec fn is_refunded_further(was: Purchase, now: Purchase) -> Bool {
+  now.id == was.id
+    and now.date == was.date
+    and now.category == was.category
+    and now.amount == was.amount
+    and now.refunded >= was.refunded
+}
+
+// **Refunds never cost another purchase any points, and never leave a member with more.**
+pub proof fn refunds_do_no_harm(was: [Purchase], now: [Purchase], all_offers: [Offer]) {
+  require was.all_distinct(purchase => purchase.id), now.all_distinct(purchase => purchase.id)
+  require have_offers(was, all_offers), have_offers(now, all_offers)
+  require was.size == now.size, every at in 0..was.size { is_refunded_further(was[at], now[at]) }
+
+  spec before = earn(was, all_offers)
+  spec after = earn(now, all_offers)
+  claim every at in 0..was.size {
+    if after[at].purchase == before[at].purchase {
+      after[at].base == before[at].base and after[at].bonus >= before[at].bonus
+    }
+  }
+
+  claim every at in 0..was.size {
+    after[at].purchase.id == before[at].purchase.id
+      and after[at].terms == before[at].terms
+      and after[at].base <= before[at].base
+  }
+
+  claim every pool: Pool { bonus_in(after, pool) <= bonus_in(before, pool) }
+
+  keep_their_order(was, now)
+  prove identical(before.map(earning => earning.purchase), in_order(was))
+  prove identical(after.map(earning => earning.purchase), in_order(now))
+  prove every at in 0..was.size { is_refunded_further(before[at].purchase, after[at].purchase) }
+  prove every at in 0..was.size { earns_no_more(before[at], after[at]) } by {
+    refund_lowers(
+      before[at],
+      after[at],
+      bonus_in(before[..at], before[at].purchase.pool()),
+      bonus_in(after[..at], after[at].purchase.pool()),
+      all_offers,
+    )
+  }
+
+  prove every at in 0..was.size {
+    bonus_in(after[..at], before[at].purchase.pool())
+      <= bonus_in(before[..at], before[at].purchase.pool())
+  } by {
+    uses_no_more(before, after, all_offers, at, before[at].purchase.pool())
+  }
+
+  prove every pool: Pool { bonus_in(after, pool) <= bonus_in(before, pool) } by {
+    uses_no_more(before, after, all_offers, was.size, pool)
+  }
 }

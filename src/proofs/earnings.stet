@@ -1,0 +1,68 @@
+// The lemmas that compare two sets of earnings.
+part of earnings
+
+// Refunds don't change the order in which purchases use up the caps.
+proof fn keep_their_order(was: [Purchase], now: [Purchase]) {
+  require was.all_distinct(purchase => purchase.id), now.all_distinct(purchase => purchase.id)
+  require was.size == now.size, every at in 0..was.size { is_refunded_further(was[at], now[at]) }
+
+  claim every at in 0..was.size { is_refunded_further(in_order(was)[at], in_order(now)[at]) }
+
+  spec a = in_order(was)
+  spec b = in_order(now)
+  prove identical(was.map(purchase => key_of(purchase)), now.map(purchase => key_of(purchase)))
+  permutation_map(a, was, purchase => key_of(purchase))
+  permutation_map(b, now, purchase => key_of(purchase))
+  prove is_permutation(a.map(purchase => key_of(purchase)), b.map(purchase => key_of(purchase)))
+  prove identical(a.map(purchase => key_of(purchase)), b.map(purchase => key_of(purchase))) by {
+    permutation_sorted(
+      a.map(purchase => key_of(purchase)),
+      b.map(purchase => key_of(purchase)),
+      (x, y) => x < y,
+    )
+  }
+
+  prove every at in 0..was.size { a[at].id == b[at].id and was.has(a[at]) and now.has(b[at]) }
+}
+
+spec fn key_of(purchase: Purchase) -> (time.Date, Name) { (purchase.date, purchase.id) }
+
+spec fn earns_no_more(before: Earning, after: Earning) -> Bool {
+  after.purchase.pool() == before.purchase.pool()
+    and after.terms == before.terms
+    and after.base <= before.base
+    and after.full_bonus <= before.full_bonus
+}
+
+proof fn refund_lowers(
+  before: Earning,
+  after: Earning,
+  used_before: Int,
+  used_after: Int,
+  all_offers: [Offer],
+) {
+  require is_refunded_further(before.purchase, after.purchase)
+  require offers.terms_on(all_offers, before.purchase.date, before.purchase.category)
+    == before.terms
+  require offers.terms_on(all_offers, after.purchase.date, after.purchase.category) == after.terms
+  require is_scored(before, used_before), is_scored(after, used_after)
+
+  claim earns_no_more(before, after)
+}
+
+proof fn uses_no_more(
+  before: [Earning],
+  after: [Earning],
+  all_offers: [Offer],
+  count: Int,
+  pool: Pool,
+) {
+  require follows_rules(before, all_offers), follows_rules(after, all_offers)
+  require before.size == after.size,
+    every at in 0..before.size { earns_no_more(before[at], after[at]) }
+  require 0 <= count <= before.size
+
+  claim bonus_in(after[..count], pool) <= bonus_in(before[..count], pool)
+
+  if count > 0 { uses_no_more(before, after, all_offers, count - 1, pool) }
+}
