@@ -17,6 +17,14 @@ pub fn Purchase.net_amount(self) -> Money {
   @amount - @refunded
 }
 
+pub fn Purchase.is_since(self, first: Quarter) -> Bool {
+  claim result
+    == (@date.year > first.year
+      or (@date.year == first.year and @date.month > 3 * (first.number - 1)))
+
+  quarter_of(@date) >= first
+}
+
 // A member's purchases share a cap if they're in the same pool.
 pub data Pool { quarter: Quarter, category: Name }
 
@@ -230,4 +238,28 @@ pub proof fn refunds_do_no_harm(was: [Purchase], now: [Purchase], all_offers: [O
   prove every pool: Pool { bonus_in(after, pool) <= bonus_in(before, pool) } by {
     uses_no_more(before, after, all_offers, was.size, pool)
   }
+}
+
+// **Leaving out earlier quarters doesn't change what the remaining purchases earn.**
+pub proof fn earlier_quarters_are_ignored(
+  purchases: [Purchase],
+  first: Quarter,
+  all_offers: [Offer],
+) {
+  require purchases.all_distinct(purchase => purchase.id), have_offers(purchases, all_offers)
+
+  claim earn(purchases.filter(purchase => purchase.is_since(first)), all_offers)
+    == earn(purchases, all_offers).filter(earning => earning.purchase.is_since(first))
+
+  spec recent = purchases.filter(purchase => purchase.is_since(first))
+  spec whole = earn(purchases, all_offers)
+  prove recent.all_distinct(purchase => purchase.id) and have_offers(recent, all_offers)
+  spec alone = earn(recent, all_offers)
+  spec kept = whole.filter(earning => earning.purchase.is_since(first))
+  recent_keep_their_order(purchases, first)
+  prove identical(whole.map(earning => earning.purchase), in_order(purchases))
+  prove identical(alone.map(earning => earning.purchase), in_order(recent))
+  recent_follow_rules(whole, first, all_offers)
+  prove identical(alone.map(earning => earning.purchase), kept.map(earning => earning.purchase))
+  rules_decide(alone, kept, all_offers, alone.size)
 }

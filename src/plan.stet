@@ -104,7 +104,7 @@ pub fn adjustments_since(
   proved require member.purchases.all_distinct(purchase => purchase.id)
 
   // No cap reaches across quarters, so this doesn't change what the remaining purchases earn.
-  purchases = member.purchases.filter(purchase => units.quarter_of(purchase.date) >= first)
+  purchases = member.purchases.filter(purchase => purchase.is_since(first))
   recent = held.filter((_, award) => award.quarter >= first)
   planned = adjustments(Member { ..member, purchases }, all_offers, recent, is_forced)
 
@@ -121,7 +121,5 @@ pub fn adjustments_since(
 
 // A purchase that has no award from `first` on may have one in an earlier quarter.
 pub fn needs_earlier_awards(first: Quarter, member: Member, held: Awards) -> Bool {
-  member.purchases.any(purchase => {
-    units.quarter_of(purchase.date) >= first and not held.has(purchase.id)
-  })
+  member.purchases.any(purchase => purchase.is_since(first) and not held.has(purchase.id))
 }

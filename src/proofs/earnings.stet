@@ -66,3 +66,56 @@ proof fn uses_no_more(
 
   if count > 0 { uses_no_more(before, after, all_offers, count - 1, pool) }
 }
+
+proof fn recent_keep_their_order(purchases: [Purchase], first: Quarter) {
+  require purchases.all_distinct(purchase => purchase.id)
+
+  spec alone = in_order(purchases.filter(purchase => purchase.is_since(first)))
+  spec kept = in_order(purchases).filter(purchase => purchase.is_since(first))
+  claim identical(alone, kept)
+
+  permutation_filter(in_order(purchases), purchases, purchase => purchase.is_since(first))
+  prove is_permutation(alone, kept)
+  prove every j in 0..purchases.size {
+    every i in 0..j { comes_before(in_order(purchases)[i], in_order(purchases)[j]) }
+  }
+
+  prove every j in 0..kept.size {
+    every i in 0..j { comes_before(kept[i], kept[j]) }
+  }
+
+  permutation_sorted(alone, kept, (a, b) => comes_before(a, b))
+}
+
+proof fn recent_follow_rules(earnings: [Earning], first: Quarter, all_offers: [Offer]) {
+  require follows_rules(earnings, all_offers)
+
+  spec kept = earnings.filter(earning => earning.purchase.is_since(first))
+  claim follows_rules(kept, all_offers)
+  claim every pool: Pool {
+    if pool.quarter >= first { bonus_in(kept, pool) == bonus_in(earnings, pool) }
+  }
+
+  claim identical(
+    kept.map(earning => earning.purchase),
+    earnings.map(earning => earning.purchase).filter(purchase => purchase.is_since(first)),
+  )
+
+  if earnings.size > 0 {
+    recent_follow_rules(earnings[..earnings.size - 1], first, all_offers)
+  }
+}
+
+// The rules leave no choice of earnings, once the purchases are in order.
+proof fn rules_decide(a: [Earning], b: [Earning], all_offers: [Offer], count: Int) {
+  require follows_rules(a, all_offers), follows_rules(b, all_offers), 0 <= count <= a.size
+  require identical(a.map(earning => earning.purchase), b.map(earning => earning.purchase))
+
+  claim identical(a[..count], b[..count])
+
+  if count > 0 {
+    rules_decide(a, b, all_offers, count - 1)
+    prove identical(a[count - 1].purchase, b[count - 1].purchase)
+    prove identical(a[count - 1], b[count - 1])
+  }
+}
