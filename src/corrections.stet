@@ -1,6 +1,7 @@
 // Compares the awards that a member has earned with those that the loyalty server holds.
 import json { Json }
-import ./earnings { Earning }
+import ./earnings { Earning, Pool, Purchase }
+import ./offers { Offer }
 import ./units { Money, Name, Points, Quarter }
 
 // The points for one purchase. `refunded` is how much of it had been refunded when they were
@@ -15,8 +16,27 @@ pub type Awards = Map<Name, Award>
 // `held` is none if the server has no award, and `earned` if the files have no such purchase.
 pub data Correction { purchase: Name, held: Award?, earned: Award? }
 
+// True if the award has just these points. An award of no points is as good as none.
+pub spec fn gives(award: Award?, earning: Earning) -> Bool {
+  (award?.base else 0) == earning.base
+    and (award?.bonus else 0) == earning.bonus
+    and (earning.base + earning.bonus == 0
+      or award?.quarter == units.quarter_of(earning.purchase.date))
+}
+
+// True if each purchase has the points that it earned, and nothing else has any.
+pub spec fn agree(awards: Awards, earned: [Earning]) -> Bool {
+  every earning in earned { gives(awards.get(earning.purchase.id), earning) }
+    and every id, award in awards {
+      award.base + award.bonus == 0 or any earning in earned { earning.purchase.id == id }
+    }
+}
+
 // Keeps the earnings' order.
 pub fn awards_for(earned: [Earning]) -> Awards {
+  proved require earned.all_distinct(earning => earning.purchase.id)
+
+  claim agree(result, earned)
   claim every earning in earned { result.has(earning.purchase.id) }
   claim every id, award in result {
     any earning in earned {
@@ -71,7 +91,7 @@ spec fn points_in(award: Award?, quarter: Quarter) -> (Int, Int) {
   if award is some(known) and known.quarter == quarter { (known.base, known.bonus) } else { (0, 0) }
 }
 
-spec fn differ(a: Award?, b: Award?) -> Bool {
+pub spec fn differ(a: Award?, b: Award?) -> Bool {
   (a is some(known) and points_in(a, known.quarter) != points_in(b, known.quarter))
     or (b is some(known) and points_in(a, known.quarter) != points_in(b, known.quarter))
 }
@@ -105,4 +125,48 @@ pub fn between(held: Awards, earned: Awards) -> List<Correction> {
   }
 
   corrections
+}
+
+// Two sets of awards that both agree with the earnings need no corrections, and only those.
+pub proof fn agreement_is_no_difference(held: Awards, awards: Awards, earned: [Earning]) {
+  require agree(awards, earned)
+
+  claim agree(held, earned) == every id: Name { not differ(held.get(id), awards.get(id)) }
+}
+
+// **Awards that agree with what was earned keep the caps.** `cap` is the highest that any of the
+// pool's purchases was made under.
+pub proof fn awards_keep_cap(
+  awards: Awards,
+  purchases: [Purchase],
+  all_offers: [Offer],
+  pool: Pool,
+  cap: Points,
+) {
+  require purchases.all_distinct(purchase => purchase.id)
+  require earnings.have_offers(purchases, all_offers)
+  require agree(awards, earnings.earn(purchases, all_offers))
+  require every purchase in purchases {
+    if purchase.pool() == pool
+        and offers.terms_on(all_offers, purchase.date, purchase.category) is some(terms) {
+      terms.bonus.cap <= cap
+    }
+  }
+
+  claim purchases.sum(purchase => bonus_held(awards, purchase, pool)) <= cap
+
+  spec earned = earnings.earn(purchases, all_offers)
+  permutation_sum(
+    earned.map(earning => earning.purchase),
+    purchases,
+    purchase => bonus_held(awards, purchase, pool),
+  )
+  prove earned.sum(earning => bonus_held(awards, earning.purchase, pool))
+    == earnings.bonus_in(earned, pool)
+  prove every earning in earned { purchases.has(earning.purchase) }
+  prove earnings.is_capped_at(earned, pool, cap)
+}
+
+spec fn bonus_held(awards: Awards, purchase: Purchase, pool: Pool) -> Int {
+  if purchase.pool() == pool and awards.get(purchase.id) is some(award) { award.bonus } else { 0 }
 }

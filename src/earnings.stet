@@ -55,7 +55,7 @@ pub spec fn have_offers(purchases: [Purchase], all_offers: [Offer]) -> Bool {
   }
 }
 
-spec fn bonus_in(earnings: [Earning], pool: Pool) -> Int {
+pub spec fn bonus_in(earnings: [Earning], pool: Pool) -> Int {
   earnings.sum(earning => if earning.purchase.pool() == pool { earning.bonus } else { 0 })
 }
 
@@ -74,7 +74,7 @@ spec fn follows_rules(earnings: [Earning], all_offers: [Offer]) -> Bool {
 }
 
 // True if no purchase in the pool was made under a cap above `cap`.
-spec fn is_capped_at(earnings: [Earning], pool: Pool, cap: Int) -> Bool {
+pub spec fn is_capped_at(earnings: [Earning], pool: Pool, cap: Int) -> Bool {
   cap >= 0 and every earning in earnings {
     earning.purchase.pool() != pool or earning.terms.bonus.cap <= cap
   }
@@ -100,6 +100,7 @@ pub fn earn(purchases: [Purchase], all_offers: [Offer]) -> List<Earning> {
 
   claim if succeeds {
     is_permutation(result.map(earning => earning.purchase), purchases)
+      and result.all_distinct(earning => earning.purchase.id)
   }
 
   claim if succeeds {

@@ -33,6 +33,23 @@ pub Hold is Shown {
   }
 }
 
+// True if `after` is what the server has once it has applied the plan to `held`, as README.md says.
+pub spec fn is_applied(held: Awards, planned: [Adjustment], after: Awards) -> Bool {
+  every adjustment in planned { after.get(adjustment.purchase) == adjustment.award }
+    and every id: Name {
+      planned.any(adjustment => adjustment.purchase == id) or after.get(id) == held.get(id)
+    }
+}
+
+// True if the plan changes the balance by just as much as it changes the awards.
+pub spec fn pays_the_difference(held: Awards, planned: [Adjustment]) -> Bool {
+  planned.all_distinct(adjustment => adjustment.purchase) and every adjustment in planned {
+    adjustment.points == worth(adjustment.award) - worth(held.get(adjustment.purchase))
+  }
+}
+
+spec fn worth(award: Award?) -> Int { (award?.base else 0) + (award?.bonus else 0) }
+
 // With `is_forced`, the files are taken to be complete even if the server knows more than they do.
 pub fn adjustments(
   member: Member,
@@ -63,10 +80,27 @@ pub fn adjustments(
       ).map(correction => (correction.purchase, correction.change(), correction.earned))
   }
 
+  claim if succeeds { pays_the_difference(held, result) }
+
+  // **Once the plan has been applied, the awards are those that were earned.**
+  claim every after: Awards {
+    if succeeds and is_applied(held, result, after) {
+      corrections.agree(after, earnings.earn(member.purchases, all_offers))
+    }
+  }
+
+  // So the next plan is empty.
+  claim if member.dispute is none and earnings.have_offers(member.purchases, all_offers) {
+    corrections.agree(held, earnings.earn(member.purchases, all_offers))
+      == (succeeds and result.is_empty())
+  }
+
   if member.dispute is some(dispute) { fail Hold.disputed(dispute) }
 
   earned = earnings.earn(member.purchases, all_offers) catch missing { fail Hold.no_offer(missing) }
   needed = corrections.between(held, corrections.awards_for(earned))
+  spec awards = corrections.awards_for(earned)
+  proof corrections.agreement_is_no_difference(held, awards, earned)
   if not is_forced
       and needed.first_where(correction => correction.forgets_history()) is some(found) {
     fail Hold.incomplete(found.purchase)
@@ -89,7 +123,35 @@ pub fn adjustments(
     })
   }
 
+  prove planned.size == needed.size and every at in 0..needed.size {
+    planned[at].purchase == needed[at].purchase and planned[at].award == needed[at].earned
+  }
+
+  prove every adjustment in planned { adjustment.award == awards.get(adjustment.purchase) }
+  prove every id: Name {
+    planned.any(adjustment => adjustment.purchase == id)
+      == corrections.differ(held.get(id), awards.get(id))
+  }
+
+  prove every after: Awards {
+    if is_applied(held, planned, after) { corrections.agree(after, earned) }
+  } by {
+    leaves_no_difference(held, planned, after, awards)
+    corrections.agreement_is_no_difference(after, awards, earned)
+  }
+
   planned
+}
+
+proof fn leaves_no_difference(held: Awards, planned: [Adjustment], after: Awards, awards: Awards) {
+  require is_applied(held, planned, after)
+  require every adjustment in planned { adjustment.award == awards.get(adjustment.purchase) }
+  require every id: Name {
+    planned.any(adjustment => adjustment.purchase == id)
+      == corrections.differ(held.get(id), awards.get(id))
+  }
+
+  claim every id: Name { not corrections.differ(after.get(id), awards.get(id)) }
 }
 
 // Plans for the quarters from `first` on. `held` may lack the earlier quarters' awards, unless
