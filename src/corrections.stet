@@ -37,6 +37,10 @@ pub fn awards_for(earned: [Earning]) -> Awards {
   proved require earned.all_distinct(earning => earning.purchase.id)
 
   claim agree(result, earned)
+  claim every earning in earned {
+    result.get(earning.purchase.id)?.refunded == earning.purchase.refunded
+  }
+
   claim every earning in earned { result.has(earning.purchase.id) }
   claim every id, award in result {
     any earning in earned {

@@ -1,7 +1,9 @@
 // Decides what to post for one member, given the files, the offers and the server's awards.
+part proofs/plan
+
 import json { Json }
 import ./corrections { Award, Awards }
-import ./earnings
+import ./earnings { Earning }
 import ./history { Member }
 import ./offers { Offer }
 import ./reasons
@@ -50,6 +52,27 @@ pub spec fn pays_the_difference(held: Awards, planned: [Adjustment]) -> Bool {
 
 spec fn worth(award: Award?) -> Int { (award?.base else 0) + (award?.bonus else 0) }
 
+// True if the server has points for a purchase that the files lack, or if a purchase's points would
+// change and the server knows of more refunds of it than the files do.
+pub spec fn knows_more(held: Awards, earned: [Earning]) -> Bool {
+  any id, award in held {
+    (worth(award) > 0 and every earning in earned { earning.purchase.id != id })
+      or any earning in earned {
+        earning.purchase.id == id
+          and earning.purchase.refunded < award.refunded
+          and not corrections.gives(award, earning)
+      }
+  }
+}
+
+// True if no award is taken away, and no refund that the server knows of is undone.
+pub spec fn forgets_nothing(held: Awards, planned: [Adjustment]) -> Bool {
+  every adjustment in planned {
+    adjustment.award is some(award)
+      and award.refunded >= (held.get(adjustment.purchase)?.refunded else 0)
+  }
+}
+
 // With `is_forced`, the files are taken to be complete even if the server knows more than they do.
 pub fn adjustments(
   member: Member,
@@ -63,12 +86,16 @@ pub fn adjustments(
 
   // A member is only held for one of the three reasons.
   claim if member.dispute is none and earnings.have_offers(member.purchases, all_offers) {
-    fails
-      == (not is_forced
-        and corrections.between(
-          held,
-          corrections.awards_for(earnings.earn(member.purchases, all_offers)),
-        ).any(correction => correction.forgets_history()))
+    fails == (not is_forced and knows_more(held, earnings.earn(member.purchases, all_offers)))
+  }
+
+  claim if not earnings.have_offers(member.purchases, all_offers) { fails }
+
+  // **A file that has gone missing doesn't undo a purchase or a refund.**
+  claim if succeeds and not is_forced { forgets_nothing(held, result) }
+
+  claim if succeeds {
+    every adjustment in result { not adjustment.reason.is_empty() }
   }
 
   // **What's planned is exactly the corrections.**
@@ -101,6 +128,7 @@ pub fn adjustments(
   needed = corrections.between(held, corrections.awards_for(earned))
   spec awards = corrections.awards_for(earned)
   proof corrections.agreement_is_no_difference(held, awards, earned)
+  proof finds_what_is_forgotten(held, earned)
   if not is_forced
       and needed.first_where(correction => correction.forgets_history()) is some(found) {
     fail Hold.incomplete(found.purchase)
@@ -141,17 +169,6 @@ pub fn adjustments(
   }
 
   planned
-}
-
-proof fn leaves_no_difference(held: Awards, planned: [Adjustment], after: Awards, awards: Awards) {
-  require is_applied(held, planned, after)
-  require every adjustment in planned { adjustment.award == awards.get(adjustment.purchase) }
-  require every id: Name {
-    planned.any(adjustment => adjustment.purchase == id)
-      == corrections.differ(held.get(id), awards.get(id))
-  }
-
-  claim every id: Name { not corrections.differ(after.get(id), awards.get(id)) }
 }
 
 // Plans for the quarters from `first` on. `held` may lack the earlier quarters' awards, unless

@@ -1,0 +1,42 @@
+// The lemmas that tie a plan to the corrections that it's made from.
+part of plan
+
+proof fn finds_what_is_forgotten(held: Awards, earned: [Earning]) {
+  require earned.all_distinct(earning => earning.purchase.id)
+
+  spec awards = corrections.awards_for(earned)
+  spec needed = corrections.between(held, awards)
+  claim needed.any(correction => correction.forgets_history()) == knows_more(held, earned)
+
+  prove every earning in earned {
+    corrections.differ(held.get(earning.purchase.id), awards.get(earning.purchase.id))
+      == not corrections.gives(held.get(earning.purchase.id), earning)
+  }
+
+  prove every id, _ in held {
+    awards.has(id) == earned.any(earning => earning.purchase.id == id)
+  }
+
+  prove every id, award in held {
+    awards.has(id) or corrections.differ(award, none) == (worth(award) > 0)
+  }
+
+  prove if needed.any(correction => correction.forgets_history()) { knows_more(held, earned) }
+  prove if knows_more(held, earned) {
+    any id, award in held {
+      corrections.differ(held.get(id), awards.get(id))
+        and not (awards.get(id) is some(now) and now.refunded >= award.refunded)
+    }
+  }
+}
+
+proof fn leaves_no_difference(held: Awards, planned: [Adjustment], after: Awards, awards: Awards) {
+  require is_applied(held, planned, after)
+  require every adjustment in planned { adjustment.award == awards.get(adjustment.purchase) }
+  require every id: Name {
+    planned.any(adjustment => adjustment.purchase == id)
+      == corrections.differ(held.get(id), awards.get(id))
+  }
+
+  claim every id: Name { not corrections.differ(after.get(id), awards.get(id)) }
+}
