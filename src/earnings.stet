@@ -101,6 +101,7 @@ pub fn earn(purchases: [Purchase], all_offers: [Offer]) -> List<Earning> {
   claim if succeeds {
     is_permutation(result.map(earning => earning.purchase), purchases)
       and result.all_distinct(earning => earning.purchase.id)
+      and every earning in result { purchases.has(earning.purchase) }
   }
 
   claim if succeeds {

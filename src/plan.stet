@@ -2,8 +2,8 @@
 part proofs/plan
 
 import json { Json }
-import ./corrections { Award, Awards }
-import ./earnings { Earning }
+import ./corrections { Award, Awards, Correction }
+import ./earnings { Earning, Purchase }
 import ./history { Member }
 import ./offers { Offer }
 import ./reasons
@@ -51,6 +51,14 @@ pub spec fn pays_the_difference(held: Awards, planned: [Adjustment]) -> Bool {
 }
 
 spec fn worth(award: Award?) -> Int { (award?.base else 0) + (award?.bonus else 0) }
+
+// An adjustment either gives one of the purchases an award in its own quarter, or withdraws one.
+spec fn has_subject(adjustment: Adjustment, purchases: [Purchase], held: Awards) -> Bool {
+  award = adjustment.award else return held.has(adjustment.purchase)
+  any purchase in purchases {
+    purchase.id == adjustment.purchase and award.quarter == units.quarter_of(purchase.date)
+  }
+}
 
 // True if the server has points for a purchase that the files lack, or if a purchase's points would
 // change and the server knows of more refunds of it than the files do.
@@ -109,6 +117,10 @@ pub fn adjustments(
 
   claim if succeeds { pays_the_difference(held, result) }
 
+  claim if succeeds {
+    every adjustment in result { has_subject(adjustment, member.purchases, held) }
+  }
+
   // **Once the plan has been applied, the awards are those that were earned.**
   claim every after: Awards {
     if succeeds and is_applied(held, result, after) {
@@ -134,6 +146,36 @@ pub fn adjustments(
     fail Hold.incomplete(found.purchase)
   }
 
+  planned = with_reasons(needed, earned)
+  prove every adjustment in planned { adjustment.award == awards.get(adjustment.purchase) }
+  prove every id: Name {
+    planned.any(adjustment => adjustment.purchase == id)
+      == corrections.differ(held.get(id), awards.get(id))
+  }
+
+  prove every adjustment in planned { has_subject(adjustment, member.purchases, held) } by {
+    finds_subject(adjustment, member.purchases, held, earned)
+  }
+
+  prove every after: Awards {
+    if is_applied(held, planned, after) { corrections.agree(after, earned) }
+  } by {
+    leaves_no_difference(held, planned, after, awards)
+    corrections.agreement_is_no_difference(after, awards, earned)
+  }
+
+  planned
+}
+
+fn with_reasons(needed: [Correction], earned: [Earning]) -> List<Adjustment> {
+  claim result.size == needed.size and every at, adjustment in result {
+    adjustment.purchase == needed[at].purchase
+      and adjustment.points == needed[at].change()
+      and adjustment.award == needed[at].earned
+  }
+
+  claim every adjustment in result { not adjustment.reason.is_empty() }
+
   by_purchase = Map.of(earned, earning => (earning.purchase.id, earning))
   var explainer = reasons.Explainer.new(), planned = List<Adjustment>()
   for correction in needed {
@@ -151,24 +193,25 @@ pub fn adjustments(
     })
   }
 
-  prove planned.size == needed.size and every at in 0..needed.size {
-    planned[at].purchase == needed[at].purchase and planned[at].award == needed[at].earned
-  }
-
-  prove every adjustment in planned { adjustment.award == awards.get(adjustment.purchase) }
-  prove every id: Name {
-    planned.any(adjustment => adjustment.purchase == id)
-      == corrections.differ(held.get(id), awards.get(id))
-  }
-
-  prove every after: Awards {
-    if is_applied(held, planned, after) { corrections.agree(after, earned) }
-  } by {
-    leaves_no_difference(held, planned, after, awards)
-    corrections.agreement_is_no_difference(after, awards, earned)
-  }
-
   planned
+}
+
+// ## With --since
+
+pub fn member_since(first: Quarter, member: Member) -> Member {
+  Member { ..member, purchases: member.purchases.filter(purchase => purchase.is_since(first)) }
+}
+
+pub fn awards_since(first: Quarter, held: Awards) -> Awards {
+  claim every id: Name {
+    result.get(id) == if is_earlier(held.get(id), first) { none } else { held.get(id) }
+  }
+
+  held.filter((_, award) => award.quarter >= first)
+}
+
+pub spec fn is_earlier(award: Award?, first: Quarter) -> Bool {
+  award is some(known) and known.quarter < first
 }
 
 // Plans for the quarters from `first` on. `held` may lack the earlier quarters' awards, unless
@@ -182,16 +225,62 @@ pub fn adjustments_since(
 ) -> List<Adjustment> {
   proved require member.purchases.all_distinct(purchase => purchase.id)
 
-  // No cap reaches across quarters, so this doesn't change what the remaining purchases earn.
-  purchases = member.purchases.filter(purchase => purchase.is_since(first))
-  recent = held.filter((_, award) => award.quarter >= first)
-  planned = adjustments(Member { ..member, purchases }, all_offers, recent, is_forced)
+  // It's the plan for those quarters alone, unless that would replace an earlier quarter's award.
+  claim if adjustments(
+    member_since(first, member),
+    all_offers,
+    awards_since(first, held),
+    is_forced,
+  ) returns planned {
+    fails == planned.any(adjustment => is_earlier(held.get(adjustment.purchase), first))
+      and (fails or result == planned)
+  } else {
+    fails
+  }
 
-  // The purchase's date was revised, or its id was used again. A second first award would pay
-  // twice.
+  // **Earlier quarters are left alone, and no purchase is paid again.**
+  claim if succeeds {
+    every adjustment in result {
+      not is_earlier(adjustment.award, first)
+        and not is_earlier(held.get(adjustment.purchase), first)
+    }
+  }
+
+  claim if succeeds { pays_the_difference(held, result) }
+
+  // An award that wasn't read can't be replaced.
+  claim if succeeds and not needs_earlier_awards(first, member, held) {
+    every adjustment in result { held.has(adjustment.purchase) }
+  }
+
+  claim every after: Awards {
+    if succeeds and is_applied(held, result, after) {
+      corrections.agree(
+        awards_since(first, after),
+        earnings.earn(member_since(first, member).purchases, all_offers),
+      )
+    }
+  }
+
+  spec recent = member_since(first, member)
+  prove recent.purchases.all_distinct(purchase => purchase.id)
+  planned =
+    adjustments(member_since(first, member), all_offers, awards_since(first, held), is_forced)
+
+  // Its date was revised, or its id was used again. Another first award would pay it twice.
   for adjustment in planned {
     if held.get(adjustment.purchase) is some(award) and award.quarter < first {
       fail Hold.awarded_earlier(adjustment.purchase, award.quarter)
+    }
+  }
+
+  prove every adjustment in planned {
+    not is_earlier(adjustment.award, first) and not is_earlier(held.get(adjustment.purchase), first)
+  }
+
+  prove every after: Awards {
+    if is_applied(held, planned, after) {
+      is_applied(awards_since(first, held), planned, awards_since(first, after))
     }
   }
 

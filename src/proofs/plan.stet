@@ -40,3 +40,17 @@ proof fn leaves_no_difference(held: Awards, planned: [Adjustment], after: Awards
 
   claim every id: Name { not corrections.differ(after.get(id), awards.get(id)) }
 }
+
+proof fn finds_subject(
+  adjustment: Adjustment,
+  purchases: [Purchase],
+  held: Awards,
+  earned: [Earning],
+) {
+  require earned.all_distinct(earning => earning.purchase.id)
+  require every earning in earned { purchases.has(earning.purchase) }
+  require adjustment.award == corrections.awards_for(earned).get(adjustment.purchase)
+  require corrections.differ(held.get(adjustment.purchase), adjustment.award)
+
+  claim has_subject(adjustment, purchases, held)
+}
