@@ -2,6 +2,7 @@
 // standard error.
 import system
 import ./loyalty { Entry }
+import ./units { Name }
 
 pub type Report {
   is_dry_run: Bool,
@@ -11,12 +12,27 @@ pub type Report {
   adjustments: Size = 0,
   points: i128 = 0,
   has_given_up: Bool = false,
+  // The members that the counts stand for.
+  pub readonly settled_ids: ProofOnly<List<Name>> = proof_only([]),
+  pub readonly unsettled_ids: ProofOnly<List<Name>> = proof_only([]),
+}
+  claim @adjusted + @unchanged == @settled_ids.size and @unsettled == @unsettled_ids.size
+
+pub spec fn Report.times_counted(self, member: Name) -> Int {
+  @settled_ids.count_of(member) + @unsettled_ids.count_of(member)
 }
 
-pub fn Report.new(is_dry_run: Bool) -> Report { Report { is_dry_run } }
+pub fn Report.new(is_dry_run: Bool) -> Report {
+  claim result.settled_ids.is_empty() and result.unsettled_ids.is_empty()
+
+  Report { is_dry_run }
+}
 
 pub fn Report.add_adjusted(edit self, entry: Entry) {
+  claim @settled_ids == old @settled_ids + [entry.member] and @unsettled_ids == old @unsettled_ids
+
   @adjusted += 1
+  @settled_ids = proof_only(@settled_ids + [entry.member])
   for adjustment in entry.adjustments {
     @adjustments += 1
     @points += adjustment.points
@@ -26,21 +42,32 @@ pub fn Report.add_adjusted(edit self, entry: Entry) {
   }
 }
 
-pub fn Report.add_unchanged(edit self) { @unchanged += 1 }
+pub fn Report.add_unchanged(edit self, member: Name) {
+  claim @settled_ids == old @settled_ids + [member] and @unsettled_ids == old @unsettled_ids
 
-pub fn Report.add_unsettled(edit self, member: Str, why: Str) {
+  @unchanged += 1
+  @settled_ids = proof_only(@settled_ids + [member])
+}
+
+pub fn Report.add_unsettled(edit self, member: Name, why: Str) {
+  claim @unsettled_ids == old @unsettled_ids + [member] and @settled_ids == old @settled_ids
+
   @unsettled += 1
+  @unsettled_ids = proof_only(@unsettled_ids + [member])
   note("{member} isn't settled: {why}")
 }
 
-// Counts members that the run gave up on. There may be millions, so they aren't listed.
-pub fn Report.add_abandoned(edit self, members: Size) {
+// Counts a member that the run gave up on. There may be millions, so they aren't listed.
+pub fn Report.add_abandoned(edit self, member: Name) {
+  claim @unsettled_ids == old @unsettled_ids + [member] and @settled_ids == old @settled_ids
+
   if not @has_given_up {
     note("Giving up on the rest, since the server keeps failing.")
   }
 
   @has_given_up = true
-  @unsettled += members
+  @unsettled += 1
+  @unsettled_ids = proof_only(@unsettled_ids + [member])
 }
 
 pub fn Report.summary(self) -> Text {

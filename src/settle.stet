@@ -1,5 +1,7 @@
 // Brings the loyalty server into line with the files. Nothing is kept between runs: the server's
 // awards are the record of what's been posted, so it's always safe to run again.
+part proofs/settle
+
 import backoff
 import ./history { Member }
 import ./loyalty { Account, Entry, Lookup, Outcome, Server }
@@ -44,50 +46,76 @@ pub fn settle(server: Server, members: [Member], offers: [Offer], settings: Sett
 
   claim if settings.is_dry_run { Server.post never called }
 
+  // **Each member is counted once in the summary, and nobody else is.**
+  claim every id: Name {
+    result.times_counted(id) == if members.any(member => member.id == id) { 1 } else { 0 }
+  }
+
   var run = Run { server, members, offers, settings, report: Report.new(settings.is_dry_run) }
   var pending = Pending { unread: List.filled_by(members.size, at => Size(at)) }
+  proof everyone_is_named_once(pending.unread, members)
   if settings.is_dry_run {
-    for posting in run.compare(pending.unread) { run.report.add_adjusted(posting.entry) }
+    postings = run.compare(pending.unread)
+    run.pretend_to_post(postings)
     return run.report
   }
 
   var retries = backoff.Backoff.new(settings.attempts, first_delay: 1s, max_delay: 30s)
   loop {
+    invariant are_filed(pending.unsent, members)
+    invariant every id: Name {
+      run.report.times_counted(id) + pending.times_waiting(members, id)
+        == if members.any(member => member.id == id) { 1 } else { 0 }
+    }
+
     pending.unsent.append(run.compare(pending.unread))
     pending = run.post(take pending.unsent, may_retry: retries.retries_left > 0)
     if pending.unread.is_empty() and pending.unsent.is_empty() { return run.report }
     if not retries.wait() {
-      run.report.add_abandoned(pending.unread.size + pending.unsent.size)
+      run.abandon_unread(pending.unread)
+      run.abandon_unsent(pending.unsent)
       return run.report
     }
   }
 }
 
+// ## Comparing
+
 // Reads these members' accounts, and returns a posting for each that needs adjusting.
 fn Run.compare(edit self, unread: [Size]) -> List<Posting> {
+  claim are_filed(result, @members)
+  claim every id: Name {
+    @report.times_counted(id) + times_posted(result, id)
+      == (old @report).times_counted(id) + times_named(unread, @members, id)
+  }
+
   var postings = List<Posting>(), failed_calls = 0
+  spec var done = 0
   for batch in unread.chunks(@settings.batch_size) {
+    invariant 0 <= done <= unread.size
+      and identical(_rest.remaining().flat_map(part => part), unread[done..])
+    invariant are_filed(postings, @members)
+    invariant every id: Name {
+      @report.times_counted(id) + times_posted(postings, id)
+        == (old @report).times_counted(id) + times_named(unread[..done], @members, id)
+    }
+
+    prove done + batch.size <= unread.size
+      and identical(unread[..done + batch.size], unread[..done] + batch)
+    spec done += batch.size
     if failed_calls == max_failed_calls {
-      @report.add_abandoned(batch.size)
+      @abandon_unread(batch)
       continue
     }
 
     accounts = @read_accounts(batch) catch e {
       failed_calls += 1
-      for at in batch {
-        @report.add_unsettled(
-          @members[at].id,
-          "the account couldn't be read: {e.operator_message()}",
-        )
-      }
-
+      @fail_unread(batch, "the account couldn't be read: {e.operator_message()}")
       continue
     }
 
     failed_calls = 0
-    for at in batch {
-      if @entry_for(at, accounts) is some(entry) { postings.push(Posting { member: at, entry }) }
-    }
+    postings.append(@compare_batch(batch, accounts))
   }
 
   postings
@@ -114,8 +142,37 @@ fn Run.read_accounts(self, batch: [Size]) -> Map<Name, Account> {
   accounts
 }
 
+fn Run.compare_batch(edit self, batch: [Size], accounts: Map<Name, Account>) -> List<Posting> {
+  claim are_filed(result, @members)
+  claim every id: Name {
+    @report.times_counted(id) + times_posted(result, id)
+      == (old @report).times_counted(id) + times_named(batch, @members, id)
+  }
+
+  var postings = List<Posting>()
+  for done, at in batch {
+    invariant are_filed(postings, @members)
+    invariant every id: Name {
+      @report.times_counted(id) + times_posted(postings, id)
+        == (old @report).times_counted(id) + times_named(batch[..done], @members, id)
+    }
+
+    if @entry_for(at, accounts) is some(entry) { postings.push(Posting { member: at, entry }) }
+  }
+
+  postings
+}
+
 // If there's nothing to post for the member, this reports why and returns none.
 fn Run.entry_for(edit self, at: Size, accounts: Map<Name, Account>) -> Entry? {
+  claim at < @members.size
+  claim if result is some(entry) { entry.member == @members[at].id }
+  claim every id: Name {
+    @report.times_counted(id)
+      == (old @report).times_counted(id)
+        + if result is none and id == @members[at].id { 1 } else { 0 }
+  }
+
   member = @members[at]
   account = accounts.get(member.id) else {
     @report.add_unsettled(member.id, "the server has no such member")
@@ -128,7 +185,7 @@ fn Run.entry_for(edit self, at: Size, accounts: Map<Name, Account>) -> Entry? {
   }
 
   if adjustments.is_empty() {
-    @report.add_unchanged()
+    @report.add_unchanged(member.id)
     return none
   }
 
@@ -150,11 +207,30 @@ fn plan_for(
   }
 }
 
+// ## Posting
+
 fn Run.post(edit self, take postings: List<Posting>, may_retry: Bool) -> Pending {
+  proved require are_filed(postings, @members)
+
+  claim are_filed(result.unsent, @members)
+  claim every id: Name {
+    @report.times_counted(id) + result.times_waiting(@members, id)
+      == (old @report).times_counted(id) + times_posted(old postings, id)
+  }
+
   var pending = Pending {}, failed_calls = 0
-  for batch in take in_batches(postings, @settings.batch_size) {
+  batches = in_batches(postings, @settings.batch_size)
+  spec all = batches
+  prove every batch in all { are_filed(batch, @members) }
+  for done, batch in take batches {
+    invariant are_filed(pending.unsent, @members)
+    invariant every id: Name {
+      @report.times_counted(id) + pending.times_waiting(@members, id)
+        == (old @report).times_counted(id) + times_posted(joined(all[..done]), id)
+    }
+
     if failed_calls == max_failed_calls {
-      @report.add_abandoned(batch.size)
+      @abandon_unsent(batch)
       continue
     }
 
@@ -162,29 +238,58 @@ fn Run.post(edit self, take postings: List<Posting>, may_retry: Bool) -> Pending
       failed_calls += 1
 
       // Even after a refusal, an earlier round's post of the same entry may have been applied.
-      for posting in batch {
-        @report.add_unsettled(
-          posting.entry.member,
-          "the post wasn't confirmed: {e.operator_message()}",
-        )
-      }
-
+      @fail_unsent(batch, "the post wasn't confirmed: {e.operator_message()}")
       continue
     }
 
     failed_calls = 0
-    for at, posting in take batch {
-      match outcomes[at].status {
-        :applied => @report.add_adjusted(posting.entry)
-        :conflict if may_retry => pending.unread.push(posting.member)
-        :failed if may_retry => pending.unsent.push(posting)
-        :conflict | :failed | :rejected =>
-          @report.add_unsettled(posting.entry.member, describe(outcomes[at]))
-      }
-    }
+    @sort_out(batch, outcomes, may_retry, edit pending)
   }
 
   pending
+}
+
+// Reports each posting whose outcome is final, and leaves the others for the next round.
+fn Run.sort_out(
+  edit self,
+  take batch: List<Posting>,
+  outcomes: [Outcome],
+  may_retry: Bool,
+  edit pending: Pending,
+) {
+  proved require are_filed(batch, @members), are_filed(pending.unsent, @members)
+
+  claim are_filed(pending.unsent, @members)
+  claim every id: Name {
+    @report.times_counted(id) + pending.times_waiting(@members, id)
+      == (old @report).times_counted(id)
+        + (old pending).times_waiting(@members, id)
+        + times_posted(old batch, id)
+  }
+
+  for at, posting in take batch {
+    invariant are_filed(pending.unsent, @members)
+    invariant every id: Name {
+      @report.times_counted(id) + pending.times_waiting(@members, id)
+        == (old @report).times_counted(id)
+          + (old pending).times_waiting(@members, id)
+          + times_posted((old batch)[..at], id)
+    }
+
+    match outcomes[at].status {
+      :applied => @report.add_adjusted(posting.entry)
+      :conflict if may_retry => pending.unread.push(posting.member)
+      :failed if may_retry => pending.unsent.push(posting)
+      :conflict | :failed | :rejected =>
+        @report.add_unsettled(posting.entry.member, describe(outcomes[at]))
+    }
+  }
+}
+
+fn Run.pretend_to_post(edit self, postings: [Posting]) {
+  claim adds_postings(old @report, @report, postings)
+
+  for posting in postings { @report.add_adjusted(posting.entry) }
 }
 
 fn describe(outcome: Outcome) -> Text {
@@ -195,8 +300,12 @@ fn describe(outcome: Outcome) -> Text {
 // Fills each batch with up to `size` adjustments. An entry is never split, so one that's larger
 // has a batch to itself.
 fn in_batches(take postings: List<Posting>, size: Count) -> List<List<Posting>> {
+  claim identical(joined(result), old postings)
+
   var batches = List<List<Posting>>(), room = 0
-  for posting in take postings {
+  for at, posting in take postings {
+    invariant identical(joined(batches), (old postings)[..at])
+
     if batches.is_empty() or posting.entry.adjustments.size > room {
       batches.push([])
       room = size
@@ -207,4 +316,30 @@ fn in_batches(take postings: List<Posting>, size: Count) -> List<List<Posting>> 
   }
 
   batches
+}
+
+// ## Members that can't be settled
+
+fn Run.fail_unread(edit self, unread: [Size], why: Str) {
+  claim adds_members(old @report, @report, unread, @members)
+
+  for at in unread { @report.add_unsettled(@members[at].id, why) }
+}
+
+fn Run.fail_unsent(edit self, unsent: [Posting], why: Str) {
+  claim adds_postings(old @report, @report, unsent)
+
+  for posting in unsent { @report.add_unsettled(posting.entry.member, why) }
+}
+
+fn Run.abandon_unread(edit self, unread: [Size]) {
+  claim adds_members(old @report, @report, unread, @members)
+
+  for at in unread { @report.add_abandoned(@members[at].id) }
+}
+
+fn Run.abandon_unsent(edit self, unsent: [Posting]) {
+  claim adds_postings(old @report, @report, unsent)
+
+  for posting in unsent { @report.add_abandoned(posting.entry.member) }
 }
