@@ -34,6 +34,21 @@ fn refuse(input: inputs.BadInput) -> u8 {
 }
 
 fn main() -> u8 {
+  // **Exit 0 means that every member is settled.**
+  claim if result == 0 {
+    cli.report called or any settle.settle(_, _, _, _) returned outcome { outcome.unsettled == 0 }
+  }
+
+  claim if result == could_not_start { settle.settle never called }
+
+  // The server is only called once every file has been read, and for the members that they name.
+  claim before settle.settle(_, members, offers, _) {
+    any inputs.read_members(_, _) returned found { identical(found, members) }
+      and any inputs.read_offers(_) returned found { identical(found, offers) }
+  }
+
+  claim never uses network except [settle.settle]
+
   options = cli.read<Options>("reward-points") catch e { return cli.report(e) }
   server = loyalty.from_env() catch e { return io.report(could_not_start, "reward-points: {e}") }
   offers = inputs.read_offers(options.offers.path()) catch e { return refuse(e) }

@@ -4,7 +4,7 @@ part proofs/settle
 
 import backoff
 import ./history { Member }
-import ./loyalty { Account, Entry, Lookup, Outcome, Server }
+import ./loyalty { Account, Entry, Lookup, Outcome, Server, Status }
 import ./offers { Offer }
 import ./plan { Adjustment }
 import ./report { Report }
@@ -41,6 +41,66 @@ data Posting { member: Size, entry: Entry }
 // and its member's account is read again.
 data Pending { unread: List<Size> = [], unsent: List<Posting> = [] }
 
+// True if the reply to this lookup has all of the member's awards that their plan depends on.
+spec fn shows_enough(lookup: Lookup, member: Member, account: Account, settings: Settings) -> Bool {
+  first = lookup.since else return true
+  settings.since == first and not plan.needs_earlier_awards(first, member, account.awards)
+}
+
+spec fn is_plan(
+  adjustments: [Adjustment],
+  member: Member,
+  offers: [Offer],
+  account: Account,
+  settings: Settings,
+) -> Bool {
+  member.purchases.all_distinct(purchase => purchase.id)
+    and plan_for(member, offers, account, settings) returns planned
+    and planned == adjustments
+}
+
+spec fn is_entry_for(
+  entry: Entry,
+  member: Member,
+  offers: [Offer],
+  account: Account,
+  settings: Settings,
+) -> Bool {
+  entry.member == member.id
+    and entry.version == account.version
+    and is_plan(entry.adjustments, member, offers, account, settings)
+}
+
+// True if the server gave an account that needs no adjustments.
+spec fn was_right(member: Member, offers: [Offer], settings: Settings) -> Bool {
+  any Server.look_up(_, lookup) returned accounts {
+    accounts.get(member.id) is some(account)
+      and shows_enough(lookup, member, account, settings)
+      and is_plan([], member, offers, account, settings)
+  }
+}
+
+// True if the entry is the member's plan for an account that the server gave, and has its version.
+spec fn was_planned(entry: Entry, member: Member, offers: [Offer], settings: Settings) -> Bool {
+  any Server.look_up(_, lookup) returned accounts {
+    accounts.get(member.id) is some(account)
+      and shows_enough(lookup, member, account, settings)
+      and is_entry_for(entry, member, offers, account, settings)
+  }
+}
+
+spec fn was_answered(entry: Entry, status: Status) -> Bool {
+  any Server.post(_, entries) returned outcomes {
+    any at, sent in entries { sent == entry and outcomes.get(at)?.status == status }
+  }
+}
+
+spec fn was_settled(member: Member, offers: [Offer], settings: Settings) -> Bool {
+  was_right(member, offers, settings) or any entry: Entry {
+    was_planned(entry, member, offers, settings) and was_answered(entry, :applied)
+  }
+}
+
 pub fn settle(server: Server, members: [Member], offers: [Offer], settings: Settings) -> Report {
   proved require history.are_distinct(members)
 
@@ -49,6 +109,12 @@ pub fn settle(server: Server, members: [Member], offers: [Offer], settings: Sett
   // **Each member is counted once in the summary, and nobody else is.**
   claim every id: Name {
     result.times_counted(id) == if members.any(member => member.id == id) { 1 } else { 0 }
+  }
+
+  // **If no member is reported as unsettled, then each was right already, or had their plan
+  // applied.**
+  claim if result.unsettled == 0 and not settings.is_dry_run {
+    every member in members { was_settled(member, offers, settings) }
   }
 
   var run = Run { server, members, offers, settings, report: Report.new(settings.is_dry_run) }
@@ -62,6 +128,11 @@ pub fn settle(server: Server, members: [Member], offers: [Offer], settings: Sett
 
   var retries = backoff.Backoff.new(settings.attempts, first_delay: 1s, max_delay: 30s)
   loop {
+    invariant were_planned(pending.unsent, members, offers, settings)
+    invariant every member in members {
+      if run.report.settled_ids.has(member.id) { was_settled(member, offers, settings) }
+    }
+
     invariant are_filed(pending.unsent, members)
     invariant every id: Name {
       run.report.times_counted(id) + pending.times_waiting(members, id)
@@ -83,6 +154,13 @@ pub fn settle(server: Server, members: [Member], offers: [Offer], settings: Sett
 
 // Reads these members' accounts, and returns a posting for each that needs adjusting.
 fn Run.compare(edit self, unread: [Size]) -> List<Posting> {
+  claim were_planned(result, @members, @offers, @settings)
+  claim every member in @members {
+    if @report.settled_ids.has(member.id) {
+      (old @report).settled_ids.has(member.id) or was_right(member, @offers, @settings)
+    }
+  }
+
   claim are_filed(result, @members)
   claim every id: Name {
     @report.times_counted(id) + times_posted(result, id)
@@ -95,6 +173,13 @@ fn Run.compare(edit self, unread: [Size]) -> List<Posting> {
     invariant 0 <= done <= unread.size
       and identical(_rest.remaining().flat_map(part => part), unread[done..])
     invariant are_filed(postings, @members)
+    invariant were_planned(postings, @members, @offers, @settings)
+    invariant every member in @members {
+      if @report.settled_ids.has(member.id) {
+        (old @report).settled_ids.has(member.id) or was_right(member, @offers, @settings)
+      }
+    }
+
     invariant every id: Name {
       @report.times_counted(id) + times_posted(postings, id)
         == (old @report).times_counted(id) + times_named(unread[..done], @members, id)
@@ -123,6 +208,10 @@ fn Run.compare(edit self, unread: [Size]) -> List<Posting> {
 
 // With `since`, a member's earlier quarters are only read if their plan depends on them.
 fn Run.read_accounts(self, batch: [Size]) -> Map<Name, Account> {
+  claim if succeeds {
+    every at in batch { @has_read(at, result) }
+  }
+
   ids = batch.map(at => copy @members[at].id)
   var accounts = @server.look_up(Lookup { members: ids, since: @settings.since })
   first = @settings.since else return accounts
@@ -134,7 +223,10 @@ fn Run.read_accounts(self, batch: [Size]) -> Map<Name, Account> {
   if unsure.is_empty() { return accounts }
 
   whole = @server.look_up(Lookup { members: unsure.map(at => copy @members[at].id) })
-  for at in unsure {
+  prove every at in batch { unsure.has(at) or @has_read(at, accounts) }
+  for done, at in unsure {
+    invariant every other in batch { unsure[done..].has(other) or @has_read(other, accounts) }
+
     id = @members[at].id
     if whole.get(id) is some(account) { accounts[id] = account } else { accounts.swap_remove(id) }
   }
@@ -143,6 +235,11 @@ fn Run.read_accounts(self, batch: [Size]) -> Map<Name, Account> {
 }
 
 fn Run.compare_batch(edit self, batch: [Size], accounts: Map<Name, Account>) -> List<Posting> {
+  claim every posting in result { batch.has(posting.member) and @plans(posting, accounts) }
+  claim every at in 0..@members.size {
+    if @is_newly_settled(at, old @report) { batch.has(at) and @finds_right(at, accounts) }
+  }
+
   claim are_filed(result, @members)
   claim every id: Name {
     @report.times_counted(id) + times_posted(result, id)
@@ -151,6 +248,13 @@ fn Run.compare_batch(edit self, batch: [Size], accounts: Map<Name, Account>) -> 
 
   var postings = List<Posting>()
   for done, at in batch {
+    invariant every posting in postings { batch.has(posting.member) and @plans(posting, accounts) }
+    invariant every other in 0..@members.size {
+      if @is_newly_settled(other, old @report) {
+        batch.has(other) and @finds_right(other, accounts)
+      }
+    }
+
     invariant are_filed(postings, @members)
     invariant every id: Name {
       @report.times_counted(id) + times_posted(postings, id)
@@ -166,6 +270,15 @@ fn Run.compare_batch(edit self, batch: [Size], accounts: Map<Name, Account>) -> 
 // If there's nothing to post for the member, this reports why and returns none.
 fn Run.entry_for(edit self, at: Size, accounts: Map<Name, Account>) -> Entry? {
   claim at < @members.size
+  claim if result is some(entry) {
+    accounts.get(@members[at].id) is some(account)
+      and is_entry_for(entry, @members[at], @offers, account, @settings)
+  }
+
+  claim every other in 0..@members.size {
+    if @is_newly_settled(other, old @report) { other == at and @finds_right(at, accounts) }
+  }
+
   claim if result is some(entry) { entry.member == @members[at].id }
   claim every id: Name {
     @report.times_counted(id)
@@ -213,6 +326,13 @@ fn Run.post(edit self, take postings: List<Posting>, may_retry: Bool) -> Pending
   proved require are_filed(postings, @members)
 
   claim are_filed(result.unsent, @members)
+  claim every posting in result.unsent { (old postings).has(posting) }
+  claim every id in @report.settled_ids {
+    (old @report).settled_ids.has(id) or any posting in old postings {
+      posting.entry.member == id and was_answered(posting.entry, :applied)
+    }
+  }
+
   claim every id: Name {
     @report.times_counted(id) + result.times_waiting(@members, id)
       == (old @report).times_counted(id) + times_posted(old postings, id)
@@ -222,7 +342,18 @@ fn Run.post(edit self, take postings: List<Posting>, may_retry: Bool) -> Pending
   batches = in_batches(postings, @settings.batch_size)
   spec all = batches
   prove every batch in all { are_filed(batch, @members) }
+  prove every batch in all {
+    every posting in batch { (old postings).has(posting) }
+  }
+
   for done, batch in take batches {
+    invariant every posting in pending.unsent { (old postings).has(posting) }
+    invariant every id in @report.settled_ids {
+      (old @report).settled_ids.has(id) or any posting in old postings {
+        posting.entry.member == id and was_answered(posting.entry, :applied)
+      }
+    }
+
     invariant are_filed(pending.unsent, @members)
     invariant every id: Name {
       @report.times_counted(id) + pending.times_waiting(@members, id)
@@ -243,6 +374,7 @@ fn Run.post(edit self, take postings: List<Posting>, may_retry: Bool) -> Pending
     }
 
     failed_calls = 0
+    prove every at, posting in batch { was_answered(posting.entry, outcomes[at].status) }
     @sort_out(batch, outcomes, may_retry, edit pending)
   }
 
@@ -260,6 +392,16 @@ fn Run.sort_out(
   proved require are_filed(batch, @members), are_filed(pending.unsent, @members)
 
   claim are_filed(pending.unsent, @members)
+  claim every posting in pending.unsent {
+    (old pending).unsent.has(posting) or (old batch).has(posting)
+  }
+
+  claim every id in @report.settled_ids {
+    (old @report).settled_ids.has(id) or any place, posting in old batch {
+      posting.entry.member == id and outcomes.get(place)?.status == :applied
+    }
+  }
+
   claim every id: Name {
     @report.times_counted(id) + pending.times_waiting(@members, id)
       == (old @report).times_counted(id)
@@ -268,6 +410,16 @@ fn Run.sort_out(
   }
 
   for at, posting in take batch {
+    invariant every kept in pending.unsent {
+      (old pending).unsent.has(kept) or (old batch).has(kept)
+    }
+
+    invariant every id in @report.settled_ids {
+      (old @report).settled_ids.has(id) or any place, sent in old batch {
+        sent.entry.member == id and outcomes.get(place)?.status == :applied
+      }
+    }
+
     invariant are_filed(pending.unsent, @members)
     invariant every id: Name {
       @report.times_counted(id) + pending.times_waiting(@members, id)
@@ -322,24 +474,28 @@ fn in_batches(take postings: List<Posting>, size: Count) -> List<List<Posting>> 
 
 fn Run.fail_unread(edit self, unread: [Size], why: Str) {
   claim adds_members(old @report, @report, unread, @members)
+  claim @report.settled_ids == (old @report).settled_ids
 
   for at in unread { @report.add_unsettled(@members[at].id, why) }
 }
 
 fn Run.fail_unsent(edit self, unsent: [Posting], why: Str) {
   claim adds_postings(old @report, @report, unsent)
+  claim @report.settled_ids == (old @report).settled_ids
 
   for posting in unsent { @report.add_unsettled(posting.entry.member, why) }
 }
 
 fn Run.abandon_unread(edit self, unread: [Size]) {
   claim adds_members(old @report, @report, unread, @members)
+  claim @report.settled_ids == (old @report).settled_ids
 
   for at in unread { @report.add_abandoned(@members[at].id) }
 }
 
 fn Run.abandon_unsent(edit self, unsent: [Posting]) {
   claim adds_postings(old @report, @report, unsent)
+  claim @report.settled_ids == (old @report).settled_ids
 
   for posting in unsent { @report.add_abandoned(posting.entry.member) }
 }

@@ -48,3 +48,50 @@ proof fn everyone_is_named_once(positions: [Size], members: [Member]) {
     }
   }
 }
+
+spec fn was_read(member: Member, account: Account, settings: Settings) -> Bool {
+  any Server.look_up(_, lookup) returned accounts {
+    accounts.get(member.id) is some(found)
+      and identical(found, account)
+      and shows_enough(lookup, member, account, settings)
+  }
+}
+
+spec fn were_planned(
+  postings: [Posting],
+  members: [Member],
+  offers: [Offer],
+  settings: Settings,
+) -> Bool {
+  every posting in postings {
+    members.get(posting.member) is some(member)
+      and was_planned(posting.entry, member, offers, settings)
+  }
+}
+
+spec fn Run.plans(self, posting: Posting, accounts: Map<Name, Account>) -> Bool {
+  @members.get(posting.member) is some(member)
+    and accounts.get(member.id) is some(account)
+    and is_entry_for(posting.entry, member, @offers, account, @settings)
+}
+
+spec fn Run.finds_right(self, at: Int, accounts: Map<Name, Account>) -> Bool {
+  @members.get(at) is some(member)
+    and accounts.get(member.id) is some(account)
+    and is_plan([], member, @offers, account, @settings)
+}
+
+spec fn Run.is_newly_settled(self, at: Int, before: Report) -> Bool {
+  @members.get(at) is some(member)
+    and @report.settled_ids.has(member.id)
+    and not before.settled_ids.has(member.id)
+}
+
+spec fn Run.has_read(self, at: Int, accounts: Map<Name, Account>) -> Bool {
+  @members.get(at) is some(member)
+    and if accounts.get(member.id) is some(account) {
+      was_read(member, account, @settings)
+    } else {
+      true
+    }
+}
