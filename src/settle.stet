@@ -89,6 +89,10 @@ spec fn was_planned(entry: Entry, member: Member, offers: [Offer], settings: Set
   }
 }
 
+spec fn was_sent(entry: Entry) -> Bool {
+  any Server.post(_, entries) returned _ { entries.has(entry) }
+}
+
 spec fn was_answered(entry: Entry, status: Status) -> Bool {
   any Server.post(_, entries) returned outcomes {
     any at, sent in entries { sent == entry and outcomes.get(at)?.status == status }
@@ -115,6 +119,21 @@ pub fn settle(server: Server, members: [Member], offers: [Offer], settings: Sett
   // applied.**
   claim if result.unsettled == 0 and not settings.is_dry_run {
     every member in members { was_settled(member, offers, settings) }
+  }
+
+  // **Nothing is posted but a member's plan for an account that the server gave.**
+  claim before Server.post(_, entries) {
+    every entry in entries {
+      any member in members { was_planned(entry, member, offers, settings) }
+    }
+  }
+
+  // **Every planned entry is sent,** unless a post fails as a whole.
+  claim if not settings.is_dry_run {
+    Server.post failed _
+      or after Run.compare(_, _) returned postings {
+        every posting in postings { was_sent(posting.entry) }
+      }
   }
 
   var run = Run { server, members, offers, settings, report: Report.new(settings.is_dry_run) }
@@ -322,8 +341,33 @@ fn plan_for(
 
 // ## Posting
 
+// True unless the posting should be tried again after this answer, and won't be.
+spec fn Pending.retries(self, posting: Posting, status: Status, may_retry: Bool) -> Bool {
+  match status {
+    :failed => not may_retry or @unsent.has(posting)
+    :conflict => not may_retry or @unread.has(posting.member)
+    :applied | :rejected => true
+  }
+}
+
+spec fn was_handled(posting: Posting, may_retry: Bool, pending: Pending) -> Bool {
+  any status: Status {
+    was_answered(posting.entry, status) and pending.retries(posting, status, may_retry)
+  }
+}
+
 fn Run.post(edit self, take postings: List<Posting>, may_retry: Bool) -> Pending {
   proved require are_filed(postings, @members)
+
+  claim before Server.post(_, entries) {
+    every entry in entries {
+      any posting in old postings { posting.entry == entry }
+    }
+  }
+
+  // Each entry is sent, and is kept for the next round if it's worth trying again.
+  claim Server.post failed _
+    or every posting in old postings { was_handled(posting, may_retry, result) }
 
   claim are_filed(result.unsent, @members)
   claim every posting in result.unsent { (old postings).has(posting) }
@@ -347,6 +391,9 @@ fn Run.post(edit self, take postings: List<Posting>, may_retry: Bool) -> Pending
   }
 
   for done, batch in take batches {
+    invariant Server.post failed _
+      or (failed_calls == 0
+        and every posting in joined(all[..done]) { was_handled(posting, may_retry, pending) })
     invariant every posting in pending.unsent { (old postings).has(posting) }
     invariant every id in @report.settled_ids {
       (old @report).settled_ids.has(id) or any posting in old postings {
@@ -391,6 +438,12 @@ fn Run.sort_out(
 ) {
   proved require are_filed(batch, @members), are_filed(pending.unsent, @members)
 
+  claim every at, posting in old batch {
+    outcomes.get(at) is some(outcome) and pending.retries(posting, outcome.status, may_retry)
+  }
+
+  claim (old pending).unread.is_prefix_of(pending.unread)
+    and (old pending).unsent.is_prefix_of(pending.unsent)
   claim are_filed(pending.unsent, @members)
   claim every posting in pending.unsent {
     (old pending).unsent.has(posting) or (old batch).has(posting)
@@ -410,6 +463,12 @@ fn Run.sort_out(
   }
 
   for at, posting in take batch {
+    invariant every place, sent in (old batch)[..at] {
+      outcomes.get(place) is some(outcome) and pending.retries(sent, outcome.status, may_retry)
+    }
+
+    invariant (old pending).unread.is_prefix_of(pending.unread)
+      and (old pending).unsent.is_prefix_of(pending.unsent)
     invariant every kept in pending.unsent {
       (old pending).unsent.has(kept) or (old batch).has(kept)
     }
