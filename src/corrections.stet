@@ -167,7 +167,6 @@ pub proof fn awards_keep_cap(
   )
   prove earned.sum(earning => bonus_held(awards, earning.purchase, pool))
     == earnings.bonus_in(earned, pool)
-  prove every earning in earned { purchases.has(earning.purchase) }
   prove earnings.is_capped_at(earned, pool, cap)
 }
 

@@ -255,13 +255,10 @@ pub proof fn earlier_quarters_are_ignored(
 
   spec recent = purchases.filter(purchase => purchase.is_since(first))
   spec whole = earn(purchases, all_offers)
-  prove recent.all_distinct(purchase => purchase.id) and have_offers(recent, all_offers)
   spec alone = earn(recent, all_offers)
   spec kept = whole.filter(earning => earning.purchase.is_since(first))
   recent_keep_their_order(purchases, first)
   prove identical(whole.map(earning => earning.purchase), in_order(purchases))
-  prove identical(alone.map(earning => earning.purchase), in_order(recent))
   recent_follow_rules(whole, first, all_offers)
-  prove identical(alone.map(earning => earning.purchase), kept.map(earning => earning.purchase))
   rules_decide(alone, kept, all_offers, alone.size)
 }

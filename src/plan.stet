@@ -161,7 +161,6 @@ pub fn adjustments(
     if is_applied(held, planned, after) { corrections.agree(after, earned) }
   } by {
     leaves_no_difference(held, planned, after, awards)
-    corrections.agreement_is_no_difference(after, awards, earned)
   }
 
   planned
@@ -272,10 +271,6 @@ pub fn adjustments_since(
     if held.get(adjustment.purchase) is some(award) and award.quarter < first {
       fail Hold.awarded_earlier(adjustment.purchase, award.quarter)
     }
-  }
-
-  prove every adjustment in planned {
-    not is_earlier(adjustment.award, first) and not is_earlier(held.get(adjustment.purchase), first)
   }
 
   prove every after: Awards {

@@ -242,7 +242,6 @@ fn Run.read_accounts(self, batch: [Size]) -> Map<Name, Account> {
   if unsure.is_empty() { return accounts }
 
   whole = @server.look_up(Lookup { members: unsure.map(at => copy @members[at].id) })
-  prove every at in batch { unsure.has(at) or @has_read(at, accounts) }
   for done, at in unsure {
     invariant every other in batch { unsure[done..].has(other) or @has_read(other, accounts) }
 
@@ -267,14 +266,6 @@ fn Run.compare_batch(edit self, batch: [Size], accounts: Map<Name, Account>) -> 
 
   var postings = List<Posting>()
   for done, at in batch {
-    invariant every posting in postings { batch.has(posting.member) and @plans(posting, accounts) }
-    invariant every other in 0..@members.size {
-      if @is_newly_settled(other, old @report) {
-        batch.has(other) and @finds_right(other, accounts)
-      }
-    }
-
-    invariant are_filed(postings, @members)
     invariant every id: Name {
       @report.times_counted(id) + times_posted(postings, id)
         == (old @report).times_counted(id) + times_named(batch[..done], @members, id)
@@ -463,23 +454,6 @@ fn Run.sort_out(
   }
 
   for at, posting in take batch {
-    invariant every place, sent in (old batch)[..at] {
-      outcomes.get(place) is some(outcome) and pending.retries(sent, outcome.status, may_retry)
-    }
-
-    invariant (old pending).unread.is_prefix_of(pending.unread)
-      and (old pending).unsent.is_prefix_of(pending.unsent)
-    invariant every kept in pending.unsent {
-      (old pending).unsent.has(kept) or (old batch).has(kept)
-    }
-
-    invariant every id in @report.settled_ids {
-      (old @report).settled_ids.has(id) or any place, sent in old batch {
-        sent.entry.member == id and outcomes.get(place)?.status == :applied
-      }
-    }
-
-    invariant are_filed(pending.unsent, @members)
     invariant every id: Name {
       @report.times_counted(id) + pending.times_waiting(@members, id)
         == (old @report).times_counted(id)

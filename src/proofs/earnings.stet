@@ -74,8 +74,6 @@ proof fn recent_keep_their_order(purchases: [Purchase], first: Quarter) {
   spec kept = in_order(purchases).filter(purchase => purchase.is_since(first))
   claim identical(alone, kept)
 
-  permutation_filter(in_order(purchases), purchases, purchase => purchase.is_since(first))
-  prove is_permutation(alone, kept)
   prove every j in 0..purchases.size {
     every i in 0..j { comes_before(in_order(purchases)[i], in_order(purchases)[j]) }
   }
@@ -113,9 +111,5 @@ proof fn rules_decide(a: [Earning], b: [Earning], all_offers: [Offer], count: In
 
   claim identical(a[..count], b[..count])
 
-  if count > 0 {
-    rules_decide(a, b, all_offers, count - 1)
-    prove identical(a[count - 1].purchase, b[count - 1].purchase)
-    prove identical(a[count - 1], b[count - 1])
-  }
+  if count > 0 { rules_decide(a, b, all_offers, count - 1) }
 }

@@ -13,12 +13,6 @@ proof fn adds_to_refunds(rows: [Transaction], row: Transaction) {
           + if rows.has(row) { 0 } else { refund_in(row, member, purchase) }
     }
   }
-
-  prove identical((rows + [row])[..rows.size], rows)
-  prove identical(
-    without_repeats(rows + [row]),
-    if rows.has(row) { without_repeats(rows) } else { without_repeats(rows) + [row] },
-  )
 }
 
 spec fn have_no_purchases(members: Map<Name, Member>) -> Bool {
@@ -117,20 +111,9 @@ proof fn shares_purchases(a: Member, a_rows: [Transaction], b: Member, b_rows: [
 
   claim every purchase in a.purchases { b.purchases.has(purchase) }
 
-  prove every row in a_rows { b_rows.has(row) }
   prove is_permutation(without_repeats(a_rows), without_repeats(b_rows))
   prove every purchase in a.purchases { b.purchases.has(purchase) } by {
-    permutation_sum(
-      without_repeats(a_rows),
-      without_repeats(b_rows),
-      row => refund_in(row, a.id, purchase.id),
-    )
     prove refunds_in(a_rows, a.id, purchase.id) == refunds_in(b_rows, a.id, purchase.id)
-    prove any row in b_rows { records(row, a.id, purchase) }
-    prove any other in b.purchases { other.id == purchase.id }
-    prove every other in b.purchases {
-      if other.id == purchase.id { other == purchase }
-    }
   }
 }
 
@@ -139,15 +122,4 @@ proof fn same_purchases(a: [Purchase], b: [Purchase]) {
   require every purchase in a { b.has(purchase) }, every purchase in b { a.has(purchase) }
 
   claim is_permutation(a, b)
-
-  counts_once(a)
-  counts_once(b)
-}
-
-proof fn counts_once(purchases: [Purchase]) {
-  require purchases.all_distinct(purchase => purchase.id)
-
-  claim every purchase: Purchase {
-    purchases.count_of(purchase) == if purchases.has(purchase) { 1 } else { 0 }
-  }
 }

@@ -7,27 +7,6 @@ proof fn finds_what_is_forgotten(held: Awards, earned: [Earning]) {
   spec awards = corrections.awards_for(earned)
   spec needed = corrections.between(held, awards)
   claim needed.any(correction => correction.forgets_history()) == knows_more(held, earned)
-
-  prove every earning in earned {
-    corrections.differ(held.get(earning.purchase.id), awards.get(earning.purchase.id))
-      == not corrections.gives(held.get(earning.purchase.id), earning)
-  }
-
-  prove every id, _ in held {
-    awards.has(id) == earned.any(earning => earning.purchase.id == id)
-  }
-
-  prove every id, award in held {
-    awards.has(id) or corrections.differ(award, none) == (worth(award) > 0)
-  }
-
-  prove if needed.any(correction => correction.forgets_history()) { knows_more(held, earned) }
-  prove if knows_more(held, earned) {
-    any id, award in held {
-      corrections.differ(held.get(id), awards.get(id))
-        and not (awards.get(id) is some(now) and now.refunded >= award.refunded)
-    }
-  }
 }
 
 proof fn leaves_no_difference(held: Awards, planned: [Adjustment], after: Awards, awards: Awards) {

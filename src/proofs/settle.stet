@@ -40,13 +40,6 @@ proof fn everyone_is_named_once(positions: [Size], members: [Member]) {
     times_named(positions, members, id)
       == if members.any(member => member.id == id) { 1 } else { 0 }
   }
-
-  prove every n in 0..=members.size {
-    every id: Name {
-      times_named(positions[..n], members, id)
-        == if members[..n].any(member => member.id == id) { 1 } else { 0 }
-    }
-  }
 }
 
 spec fn was_read(member: Member, account: Account, settings: Settings) -> Bool {
