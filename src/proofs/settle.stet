@@ -88,3 +88,19 @@ spec fn Run.has_read(self, at: Int, accounts: Map<Name, Account>) -> Bool {
       true
     }
 }
+
+spec fn Run.settles_only_the_right(self, before: Report) -> Bool {
+  every member in @members {
+    if @report.settled_ids.has(member.id) {
+      before.settled_ids.has(member.id) or was_right(member, @offers, @settings)
+    }
+  }
+}
+
+spec fn settles_only_the_applied(before: Report, after: Report, postings: [Posting]) -> Bool {
+  every id in after.settled_ids {
+    before.settled_ids.has(id) or any posting in postings {
+      posting.entry.member == id and was_answered(posting.entry, :applied)
+    }
+  }
+}

@@ -1,0 +1,150 @@
+// The first half of a round: reading the members' accounts, and planning what to post.
+part of settle
+
+// Reads these members' accounts, and returns a posting for each that needs adjusting.
+fn Run.compare(edit self, unread: [Size]) -> List<Posting> {
+  claim were_planned(result, @members, @offers, @settings)
+  claim @settles_only_the_right(old @report)
+  claim are_filed(result, @members)
+  claim every id: Name {
+    @report.times_counted(id) + times_posted(result, id)
+      == (old @report).times_counted(id) + times_named(unread, @members, id)
+  }
+
+  var postings = List<Posting>(), failed_calls = 0
+  spec var done = 0
+  for batch in unread.chunks(@settings.batch_size) {
+    invariant 0 <= done <= unread.size
+      and identical(_rest.remaining().flat_map(part => part), unread[done..])
+    invariant are_filed(postings, @members)
+    invariant were_planned(postings, @members, @offers, @settings)
+    invariant @settles_only_the_right(old @report)
+    invariant every id: Name {
+      @report.times_counted(id) + times_posted(postings, id)
+        == (old @report).times_counted(id) + times_named(unread[..done], @members, id)
+    }
+
+    prove done + batch.size <= unread.size
+      and identical(unread[..done + batch.size], unread[..done] + batch)
+    spec done += batch.size
+    if failed_calls == max_failed_calls {
+      @abandon_unread(batch)
+      continue
+    }
+
+    accounts = @read_accounts(batch) catch e {
+      failed_calls += 1
+      @fail_unread(batch, "the account couldn't be read: {e.operator_message()}")
+      continue
+    }
+
+    failed_calls = 0
+    postings.append(@compare_batch(batch, accounts))
+  }
+
+  postings
+}
+
+// With `since`, a member's earlier quarters are only read if their plan depends on them.
+fn Run.read_accounts(self, batch: [Size]) -> Map<Name, Account> {
+  claim if succeeds {
+    every at in batch { @has_read(at, result) }
+  }
+
+  ids = batch.map(at => copy @members[at].id)
+  var accounts = @server.look_up(Lookup { members: ids, since: @settings.since })
+  first = @settings.since else return accounts
+
+  unsure = batch.filter(
+    at => accounts.get(@members[at].id) is some(account)
+      and plan.needs_earlier_awards(first, @members[at], account.awards)
+  )
+  if unsure.is_empty() { return accounts }
+
+  whole = @server.look_up(Lookup { members: unsure.map(at => copy @members[at].id) })
+  for done, at in unsure {
+    invariant every other in batch { unsure[done..].has(other) or @has_read(other, accounts) }
+
+    id = @members[at].id
+    if whole.get(id) is some(account) { accounts[id] = account } else { accounts.swap_remove(id) }
+  }
+
+  accounts
+}
+
+fn Run.compare_batch(edit self, batch: [Size], accounts: Map<Name, Account>) -> List<Posting> {
+  claim every posting in result { batch.has(posting.member) and @plans(posting, accounts) }
+  claim every at in 0..@members.size {
+    if @is_newly_settled(at, old @report) { batch.has(at) and @finds_right(at, accounts) }
+  }
+
+  claim are_filed(result, @members)
+  claim every id: Name {
+    @report.times_counted(id) + times_posted(result, id)
+      == (old @report).times_counted(id) + times_named(batch, @members, id)
+  }
+
+  var postings = List<Posting>()
+  for done, at in batch {
+    invariant every id: Name {
+      @report.times_counted(id) + times_posted(postings, id)
+        == (old @report).times_counted(id) + times_named(batch[..done], @members, id)
+    }
+
+    if @entry_for(at, accounts) is some(entry) { postings.push(Posting { member: at, entry }) }
+  }
+
+  postings
+}
+
+// If there's nothing to post for the member, this reports why and returns none.
+fn Run.entry_for(edit self, at: Size, accounts: Map<Name, Account>) -> Entry? {
+  claim at < @members.size
+  claim if result is some(entry) {
+    accounts.get(@members[at].id) is some(account)
+      and is_entry_for(entry, @members[at], @offers, account, @settings)
+  }
+
+  claim every other in 0..@members.size {
+    if @is_newly_settled(other, old @report) { other == at and @finds_right(at, accounts) }
+  }
+
+  claim every id: Name {
+    @report.times_counted(id)
+      == (old @report).times_counted(id)
+        + if result is none and id == @members[at].id { 1 } else { 0 }
+  }
+
+  member = @members[at]
+  account = accounts.get(member.id) else {
+    @report.add_unsettled(member.id, "the server has no such member")
+    return none
+  }
+
+  adjustments = plan_for(member, @offers, account, @settings) catch hold {
+    @report.add_unsettled(member.id, "{hold}")
+    return none
+  }
+
+  if adjustments.is_empty() {
+    @report.add_unchanged(member.id)
+    return none
+  }
+
+  Entry.new(member.id, account.version, adjustments)
+}
+
+fn plan_for(
+  member: Member,
+  offers: [Offer],
+  account: Account,
+  settings: Settings,
+) -> List<Adjustment> {
+  proved require member.purchases.all_distinct(purchase => purchase.id)
+
+  is_forced = settings.forced.has(member.id)
+  match settings.since {
+    none => plan.adjustments(member, offers, account.awards, is_forced)
+    some(first) => plan.adjustments_since(first, member, offers, account.awards, is_forced)
+  }
+}

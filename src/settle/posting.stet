@@ -1,0 +1,163 @@
+// The second half of a round: posting the entries in batches, and sorting out the answers.
+part of settle
+
+// True unless the posting should be tried again after this answer, and won't be.
+spec fn Pending.retries(self, posting: Posting, status: Status, may_retry: Bool) -> Bool {
+  match status {
+    :failed => not may_retry or @unsent.has(posting)
+    :conflict => not may_retry or @unread.has(posting.member)
+    :applied | :rejected => true
+  }
+}
+
+spec fn was_handled(posting: Posting, may_retry: Bool, pending: Pending) -> Bool {
+  any status: Status {
+    was_answered(posting.entry, status) and pending.retries(posting, status, may_retry)
+  }
+}
+
+fn Run.post(edit self, take postings: List<Posting>, may_retry: Bool) -> Pending {
+  proved require are_filed(postings, @members)
+
+  claim before Server.post(_, entries) {
+    every entry in entries {
+      any posting in old postings { posting.entry == entry }
+    }
+  }
+
+  // Each entry is sent, and is kept for the next round if it's worth trying again.
+  claim Server.post failed _
+    or every posting in old postings { was_handled(posting, may_retry, result) }
+
+  claim are_filed(result.unsent, @members)
+  claim every posting in result.unsent { (old postings).has(posting) }
+  claim settles_only_the_applied(old @report, @report, old postings)
+  claim every id: Name {
+    @report.times_counted(id) + result.times_waiting(@members, id)
+      == (old @report).times_counted(id) + times_posted(old postings, id)
+  }
+
+  var pending = Pending {}, failed_calls = 0
+  batches = in_batches(postings, @settings.batch_size)
+  spec all = batches
+  prove every batch in all { are_filed(batch, @members) }
+  prove every batch in all {
+    every posting in batch { (old postings).has(posting) }
+  }
+
+  for done, batch in take batches {
+    invariant Server.post failed _
+      or (failed_calls == 0
+        and every posting in joined(all[..done]) { was_handled(posting, may_retry, pending) })
+    invariant every posting in pending.unsent { (old postings).has(posting) }
+    invariant settles_only_the_applied(old @report, @report, old postings)
+    invariant are_filed(pending.unsent, @members)
+    invariant every id: Name {
+      @report.times_counted(id) + pending.times_waiting(@members, id)
+        == (old @report).times_counted(id) + times_posted(joined(all[..done]), id)
+    }
+
+    if failed_calls == max_failed_calls {
+      @abandon_unsent(batch)
+      continue
+    }
+
+    outcomes = @server.post(batch.map(posting => copy posting.entry)) catch e {
+      failed_calls += 1
+
+      // Even after a refusal, an earlier round's post of the same entry may have been applied.
+      @fail_unsent(batch, "the post wasn't confirmed: {e.operator_message()}")
+      continue
+    }
+
+    failed_calls = 0
+    prove every at, posting in batch { was_answered(posting.entry, outcomes[at].status) }
+    @sort_out(batch, outcomes, may_retry, edit pending)
+  }
+
+  pending
+}
+
+// Reports each posting whose outcome is final, and leaves the others for the next round.
+fn Run.sort_out(
+  edit self,
+  take batch: List<Posting>,
+  outcomes: [Outcome],
+  may_retry: Bool,
+  edit pending: Pending,
+) {
+  proved require are_filed(batch, @members), are_filed(pending.unsent, @members)
+
+  claim every at, posting in old batch {
+    outcomes.get(at) is some(outcome) and pending.retries(posting, outcome.status, may_retry)
+  }
+
+  claim (old pending).unread.is_prefix_of(pending.unread)
+    and (old pending).unsent.is_prefix_of(pending.unsent)
+  claim are_filed(pending.unsent, @members)
+  claim every posting in pending.unsent {
+    (old pending).unsent.has(posting) or (old batch).has(posting)
+  }
+
+  claim every id in @report.settled_ids {
+    (old @report).settled_ids.has(id) or any place, posting in old batch {
+      posting.entry.member == id and outcomes.get(place)?.status == :applied
+    }
+  }
+
+  claim every id: Name {
+    @report.times_counted(id) + pending.times_waiting(@members, id)
+      == (old @report).times_counted(id)
+        + (old pending).times_waiting(@members, id)
+        + times_posted(old batch, id)
+  }
+
+  for at, posting in take batch {
+    invariant every id: Name {
+      @report.times_counted(id) + pending.times_waiting(@members, id)
+        == (old @report).times_counted(id)
+          + (old pending).times_waiting(@members, id)
+          + times_posted((old batch)[..at], id)
+    }
+
+    match outcomes[at].status {
+      :applied => @report.add_adjusted(posting.entry)
+      :conflict if may_retry => pending.unread.push(posting.member)
+      :failed if may_retry => pending.unsent.push(posting)
+      :conflict | :failed | :rejected =>
+        @report.add_unsettled(posting.entry.member, describe(outcomes[at]))
+    }
+  }
+}
+
+fn Run.pretend_to_post(edit self, postings: [Posting]) {
+  claim adds_postings(old @report, @report, postings)
+
+  for posting in postings { @report.add_adjusted(posting.entry) }
+}
+
+fn describe(outcome: Outcome) -> Text {
+  answer = "the server answered {outcome.status.name}"
+  if outcome.message is some(message) { "{answer} ({message})" } else { answer }
+}
+
+// Fills each batch with up to `size` adjustments. An entry is never split, so one that's larger
+// has a batch to itself.
+fn in_batches(take postings: List<Posting>, size: Count) -> List<List<Posting>> {
+  claim identical(joined(result), old postings)
+
+  var batches = List<List<Posting>>(), room = 0
+  for at, posting in take postings {
+    invariant identical(joined(batches), (old postings)[..at])
+
+    if batches.is_empty() or posting.entry.adjustments.size > room {
+      batches.push([])
+      room = size
+    }
+
+    room -= posting.entry.adjustments.size
+    batches[batches.size - 1].push(posting)
+  }
+
+  batches
+}
