@@ -198,6 +198,9 @@ fn with_reasons(needed: [Correction], earned: [Earning]) -> List<Adjustment> {
 // ## With --since
 
 pub fn member_since(first: Quarter, member: Member) -> Member {
+  claim result.dispute == member.dispute
+  claim result.purchases == member.purchases.filter(purchase => purchase.is_since(first))
+
   Member { ..member, purchases: member.purchases.filter(purchase => purchase.is_since(first)) }
 }
 
@@ -209,8 +212,14 @@ pub fn awards_since(first: Quarter, held: Awards) -> Awards {
   held.filter((_, award) => award.quarter >= first)
 }
 
-pub spec fn is_earlier(award: Award?, first: Quarter) -> Bool {
+spec fn is_earlier(award: Award?, first: Quarter) -> Bool {
   award is some(known) and known.quarter < first
+}
+
+pub spec fn leaves_earlier(first: Quarter, held: Awards, planned: [Adjustment]) -> Bool {
+  every adjustment in planned {
+    not is_earlier(adjustment.award, first) and not is_earlier(held.get(adjustment.purchase), first)
+  }
 }
 
 // Plans for the quarters from `first` on. `held` may lack the earlier quarters' awards, unless
@@ -239,13 +248,12 @@ pub fn adjustments_since(
 
   // **Earlier quarters are left alone, and no purchase is paid again.**
   claim if succeeds {
-    every adjustment in result {
-      not is_earlier(adjustment.award, first)
-        and not is_earlier(held.get(adjustment.purchase), first)
-    }
+    leaves_earlier(first, held, result) and pays_the_difference(held, result)
   }
 
-  claim if succeeds { pays_the_difference(held, result) }
+  claim if succeeds {
+    member.dispute is none and (is_forced or forgets_nothing(held, result))
+  }
 
   // An award that wasn't read can't be replaced.
   claim if succeeds and not needs_earlier_awards(first, member, held) {

@@ -3,6 +3,8 @@
 part settle/comparing, settle/posting, proofs/settle
 
 import backoff
+import ./corrections { Awards }
+import ./earnings
 import ./history { Member }
 import ./loyalty { Account, Entry, Lookup, Outcome, Server, Status }
 import ./offers { Offer }

@@ -142,6 +142,28 @@ fn plan_for(
 ) -> List<Adjustment> {
   proved require member.purchases.all_distinct(purchase => purchase.id)
 
+  claim if succeeds {
+    member.dispute is none and plan.pays_the_difference(account.awards, result)
+  }
+
+  // Only the members that --force names can lose an award or a refund.
+  claim if succeeds and not settings.forced.has(member.id) {
+    plan.forgets_nothing(account.awards, result)
+  }
+
+  claim every after: Awards {
+    if succeeds and plan.is_applied(account.awards, result, after) {
+      match settings.since {
+        none => corrections.agree(after, earnings.earn(member.purchases, offers))
+        some(first) => plan.leaves_earlier(first, account.awards, result)
+          and corrections.agree(
+            plan.awards_since(first, after),
+            earnings.earn(plan.member_since(first, member).purchases, offers),
+          )
+      }
+    }
+  }
+
   is_forced = settings.forced.has(member.id)
   match settings.since {
     none => plan.adjustments(member, offers, account.awards, is_forced)
