@@ -65,6 +65,11 @@ test "a cell that doesn't fit is refused, with its column and line" {
   expect refusal(daily_file([purchase_row.replace(right, wrong)])).contains(column)
 }
 
+test "a row that was cut short, or has a comma in its amount, is refused" {
+  row = each("p1,ann,2027-01-05,purchase,12.50,groc", "p1,ann,2027-01-05,purchase,1,200.00,,")
+  expect refusal(daily_file([row])).contains("a different number of cells")
+}
+
 test "a file with no header isn't taken for an empty day" {
   expect parse(each("", purchase_row, "<html>")) fails MissingColumn { column: "id" }
 }

@@ -18,6 +18,8 @@ pub shared type FakeLoyalty {
   // this is their highest cap.
   max_bonus: Int = 500,
   ignores_since: Bool = false,
+  // Says whether to refuse each of the next calls as a whole.
+  forbidden: List<Bool> = [],
 }
 
 pub fn FakeLoyalty.new() -> FakeLoyalty { FakeLoyalty {} }
@@ -30,6 +32,8 @@ pub FakeLoyalty is Peers {
       return FakeResponse { status: 401 }
     }
 
+    if not @forbidden.is_empty() and @forbidden.remove(0) { return FakeResponse { status: 403 } }
+
     match request.route {
       ["POST", "accounts", "lookup"] => {
         lookup = json.try_decode<Lookup>(request.body) else panic("the lookup is malformed")
@@ -39,7 +43,12 @@ pub FakeLoyalty is Peers {
         bulk = json.try_decode<Bulk>(request.body) else panic("the post is malformed")
         @posts.push(bulk.entries.map(entry => entry.member[..]).join(" "))
         var results = Map<Text, Outcome>()
-        for entry in bulk.entries { results[entry.id] = Outcome { status: @apply(entry) } }
+        for entry in bulk.entries {
+          status = @apply(entry)
+          message: Text? = if status == :rejected { "it's\nclosed" } else { none }
+          results[entry.id] = Outcome { status, message }
+        }
+
         FakeResponse { body: json.encode(BulkReply { results }) }
       }
       else => FakeResponse { status: 404 }
@@ -50,6 +59,8 @@ pub FakeLoyalty is Peers {
 pub fn FakeLoyalty.refuse(edit self, member: Name, statuses: [Status]) {
   @refusals[member] = copy statuses
 }
+
+pub fn FakeLoyalty.forbid(edit self, calls: [Bool]) { @forbidden = copy calls }
 
 pub fn FakeLoyalty.allow_bonus(edit self, points: Int) { @max_bonus = points }
 

@@ -120,6 +120,8 @@ test "a missing folder, bad offers or a bad option stop the run" {
       "nothing daily",
       "daily/empty.csv daily",
       "offers.json daily --batch-size 0",
+      "offers.json daily --since 2027-04",
+      "LOYALTY_URL=http://loyalty.example offers.json daily",
     )
     expect run_command(arguments).exit_code == 2
   })
@@ -373,7 +375,56 @@ test "an entry that's rejected isn't sent again" {
   with_server(() => {
     deliver("january", purchases)
     Peers.refuse("ann", [:rejected])
-    expect post().exit_code == 1 and Peers.posts == ["ann bo"] and balance("bo") == 10
+    run = post()
+    expect run.exit_code == 1 and Peers.posts == ["ann bo"] and balance("bo") == 10
+    expect run.stderr.lines()[0]
+      == `ann isn't settled: the server answered rejected (it's\x0aclosed)`
+  })
+}
+
+table Refusal | status: Status {
+  failed      | :failed
+  conflict    | :conflict
+  rejected    | :rejected
+}
+
+type Refusals = List<Refusal> where it.size <= 4
+type Few = Int where 1 <= it <= 4
+
+data Customer { purchase_count: Few, refusals: Refusals }
+type Customers = List<Customer> where it.size <= 8
+
+test "each entry is tried until it's applied, rejected or out of attempts, and is counted once" (
+  customers: Customers,
+  batch_size: Few,
+  attempts: Few,
+) {
+  with_server(() => {
+    var rows = List<Text>()
+    for at, customer in customers {
+      Peers.refuse("m{at}", customer.refusals.map(refusal => refusal.status))
+      for n in 0..customer.purchase_count {
+        rows.push("p{at}-{n},m{at},2027-01-05,purchase,1,books,")
+      }
+    }
+
+    deliver("january", rows.map(row => row[..]))
+    run = post("--batch-size {batch_size} --attempts {attempts}")
+
+    var paid = 0, unpaid = 0
+    for at, Customer { purchase_count, refusals } in customers {
+      tries = min((refusals.find(:rejected) else refusals.size) + 1, attempts)
+      expect Peers.posts.count(members => members.words().has("m{at}")) == tries
+
+      is_paid = tries > refusals.size
+      if is_paid { paid += 1 } else { unpaid += 1 }
+      expect balance("m{at}") == if is_paid { Int(purchase_count) } else { 0 }
+      expect run.stdout.count("m{at} p") == balance("m{at}")
+      expect run.stderr.count("m{at} isn't settled") == if is_paid { 0 } else { 1 }
+    }
+
+    expect run.exit_code == if unpaid == 0 { 0 } else { 1 }
+    expect run.stderr.ends_with("{paid} adjusted, 0 already right, {unpaid} not settled.\n")
   })
 }
 
@@ -402,10 +453,35 @@ test "a run gives up on a server that refuses three calls in a row" {
   })
 }
 
+test "failed calls only count toward giving up if they're in a row" {
+  with_server(() => {
+    rows = List.filled_by(6, n => "p{n},m{n},2027-01-05,purchase,1,books,")
+    deliver("january", rows.map(row => row[..]))
+
+    // The six lookups come first, and then the posts.
+    Peers.forbid(List.filled(each(0, 6), false) + [true, true, false, true, true])
+    run = post("--batch-size 1")
+    expect run.exit_code == 1 and not run.stderr.contains("Giving up")
+    expect balance("m2") == 1 and balance("m5") == 1
+    expect run.stderr.ends_with("2 adjusted, 0 already right, 4 not settled.\n")
+  })
+}
+
+test "with --since, nothing is paid if the earlier quarters can't be read" {
+  with_server(() => {
+    deliver("april", ["p4,ann,2027-04-01,purchase,10,books,"])
+    Peers.forbid([false, true])
+    run = post("--since 2027-Q2")
+    expect run.exit_code == 1 and Peers.posts.is_empty()
+    expect run.stderr.starts_with("ann isn't settled: the account couldn't be read")
+  })
+}
+
 test "whatever fails, the cap holds and the next run settles" {
   with_server(() => {
     deliver("january", purchases)
-    _ = simulate(() => post())
+    first = simulate(() => post())
+    if first.exit_code == 0 { expect balance("ann") == 650 and balance("bo") == 10 }
 
     // An entry from the first run may still be on its way.
     deliver("late", [refund, "p0,ann,2027-01-02,purchase,20,groceries,"])
@@ -440,6 +516,25 @@ test "when two runs race, each adjustment is explained by just one of them" {
     runs = tasks.map_index(2, _ => post())
     expect runs.all(run => run.exit_code == 0) and Peers.posts == ["ann bo", "ann bo"]
     expect runs.sum(run => run.stdout.lines().size) == 3 and balance("ann") == 650
+  })
+}
+
+test "a run with --since doesn't pay a purchase that another has just paid in an earlier quarter" {
+  with_server(() => {
+    deliver("rows", ["p1,ann,2027-04-01,purchase,100,books,"])
+    set_peer_behavior("loyalty", Behavior { path: "/accounts/lookup", delay: 10s })
+    (slow, quick) = tasks.all(
+      () => post("--since 2027-Q2"),
+      () => {
+        // By now the other run has made both of its lookups, and found no award.
+        _ = tasks.sleep(15s)
+        set_peer("loyalty", :ok)
+        deliver("rows", ["p1,ann,2027-01-05,purchase,100,books,"])
+        post()
+      },
+    )
+    expect quick.exit_code == 0 and Peers.posts == ["ann", "ann"] and balance("ann") == 100
+    expect slow.exit_code == 1 and slow.stderr.contains("p1 already has an award in 2027-Q1")
   })
 }
 

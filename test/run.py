@@ -1,5 +1,5 @@
 #!/usr/bin/env python3
-# Runs the built program, $PROGRAM, over a real socket: first on the demo, and then on a large
+# Runs the built program, $PROGRAM, over a real socket: on the demo, with --since, and on a large
 # quarter whose files arrive out of order. An argument sets the number of purchases.
 import collections
 import datetime
@@ -38,11 +38,11 @@ threading.Thread(target=server.serve_forever, daemon=True).start()
 settings = {"LOYALTY_URL": f"http://127.0.0.1:{server.server_port}", "LOYALTY_TOKEN": "placeholder-token"}
 
 
-def post(folder):
+def post(folder, *options, exit_code=0):
     start = time.monotonic()
-    command = [os.environ["PROGRAM"], demo / "offers.json", folder]
+    command = [os.environ["PROGRAM"], demo / "offers.json", folder, *options]
     run = subprocess.run(command, env={**os.environ, **settings}, capture_output=True, text=True)
-    assert run.returncode == 0, run.stderr[-2000:]
+    assert run.returncode == exit_code, run.stderr[-2000:]
     print(f"{time.monotonic() - start:.1f} s: {run.stderr.splitlines()[-1]}")
     return run.stdout.splitlines()
 
@@ -53,6 +53,20 @@ def test_demo():
     shutil.copytree(demo / "late", "daily", dirs_exist_ok=True)
     assert [line.split(":")[0] for line in post("daily")] == ["ann p1 -150", "ann p2 +100"]
     assert loyalty.balances == {"ann": 600, "bo": 19}, loyalty.balances
+
+
+def test_since():
+    os.mkdir("revised")
+    for date, options, exit_code, balance in [
+        ("2027-01-05", [], 0, 100),
+        ("2027-04-05", ["--since", "2027-Q2"], 1, 100),
+        ("2027-04-05", [], 0, 150),
+        ("2027-04-05", ["--since", "2027-Q2"], 0, 150),
+    ]:
+        lines = ["id,member,date,kind,amount,category,refund_of", f"p1,cy,{date},purchase,100,books,", ""]
+        pathlib.Path("revised/rows.csv").write_text("\n".join(lines))
+        post("revised", *options, exit_code=exit_code)
+        assert loyalty.balances["cy"] == balance, loyalty.balances
 
 
 def test_large_quarter():
@@ -88,4 +102,5 @@ def test_large_quarter():
 
 
 test_demo()
+test_since()
 test_large_quarter()
