@@ -3,6 +3,8 @@
 ## Open questions
 SPEC.md is a brief, so these were decided here. Each needs the owner's word.
 - **What is the loyalty server's API?** None is given, so README.md defines one. It needs the server to apply a member's corrections all or nothing, only to the version of the account that they were worked out from, and only once. Without that, a lost reply or a second run could pay twice or pass a cap. It also has to take an entry as large as its busiest member needs, at about 300 bytes for each purchase.
+- **Should the server know refunds by id?** It only has each award's refunded total, as of the last time that its points changed. So a lost refund isn't noticed if newer refunds of that purchase make up the total, or if it was never posted, as when a purchase arrived with its full refund. The points are put right once the file is back.
+- **Can `--since` afford to read whole accounts?** A purchase that looks new may have been paid in an earlier quarter, so a member who has one is looked up again in full. If the real server could look up awards by purchase, that would be cheaper.
 - **Do categories share a cap?** Not here. Each member has a cap for each category, in bonus points, for each calendar quarter.
 - **What if a cap changes during a quarter?** A purchase is held to the cap of its own offer, counting all the bonus that its category has earned earlier in the quarter. So a lower cap stops further bonus, and doesn't take back what was earned under a higher one.
 - **Who gets the last room under a cap?** The earlier purchase, by its date, and on the same date the one whose id sorts first as text.
@@ -21,7 +23,7 @@ SPEC.md is a brief, so these were decided here. Each needs the owner's word.
 ## Other rules
 - A row that's repeated exactly counts once. If two different rows share an id, the members that they name are held: nothing is posted for them until the files are mended, and everyone else is settled.
 - A member is also held for a refund of anything but their own purchase, for a purchase from before the first offer, and if the server doesn't know them.
-- A member is held if their points would change because the files lack a purchase or a refund that the server knows of. A member whom no file names isn't looked at, except with `--force`.
+- A member is held if their points would change because the files lack a purchase or a refund that the server knows of. So is one whose purchase was revised to less than the server knows was refunded of it. A member whom no file names isn't looked at, except with `--force`.
 - With `--since`, a member is held if a purchase that would get points already has an award in an earlier quarter, as when its date was revised or its id was used again. `--force` doesn't change that, and a run without `--since` moves the award. A purchase whose date was revised to an earlier quarter counts as missing from the files.
 - A refund whose purchase hasn't arrived waits, with a note, and doesn't change the exit code. So does one whose purchase was archived.
 - Refunds that come to more than their purchase take back all of its points and no more, with a note.

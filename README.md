@@ -72,18 +72,38 @@ A result may also have a `message`. The server has to apply an entry whole or no
 
 ## What's proved, and what's only tested
 
-Proved, of the calculation for one member, given their purchases and how much of each was refunded:
-- Bonus points in a category and quarter never exceed the cap, or the highest of the purchases' caps if it changed. Earlier purchases get the room first, and each gets all of its bonus that fits.
-- A purchase earns on what's left after its refunds, in whole points rounded down, under the offer in force on its own date. One that was refunded in full keeps nothing.
-- The order in which the purchases are given makes no difference.
-- A purchase is adjusted if its points differ from the server's and only then, once, and by the difference.
-- Nothing is planned for a member whose rows were found to contradict each other. Otherwise planning is only refused for a missing offer, or for files that were found to be incomplete.
+The proofs begin with the rows and offers that were parsed, and end with the entries that are handed to the HTTP client and the answers that it returns.
 
-It's also proved that a dry run never calls the function that posts.
+Proved, from rows to purchases:
+- Every row that was parsed is used, and a file that couldn't be read or parsed stops the run before the server is called.
+- A member has a dispute exactly if one of their rows shares its id with a different row, or refunds a row that isn't their purchase. Otherwise they have each of their purchases once, and no others, with the total of its own refunds up to its amount. A repeated row counts once.
+- Neither the order of the rows nor how often each was sent changes who has a dispute, or what anyone else earns.
+
+Proved, of what a member earns:
+- Bonus points in a category and quarter never exceed the cap, or the highest of the purchases' caps if it changed. Earlier purchases get the room first, on the same date the id that sorts first, and each gets all of its bonus that fits.
+- A purchase earns on what's left after its refunds, in whole points rounded down, under the offer in force on its own date. One that was refunded in full keeps nothing.
+- A refund never costs another purchase any points, and never leaves the member with more.
+- Leaving out earlier quarters doesn't change what the remaining purchases earn.
+
+Proved, of a member's plan:
+- A purchase is adjusted if its points differ from the server's and only then, once, and by the difference. Its reason isn't empty.
+- If the server applies the plan as described above, its awards are then those that were earned. So they keep the caps, and the next plan is empty. With `--since`, that's of the quarters from then on, and no adjustment replaces or adds an earlier quarter's award.
+- Unless `--force` names the member, no award is withdrawn, and no award's refunded total is lowered.
+- A plan is refused exactly if the member has a dispute, a purchase has no offer, `--since` would replace an earlier award, or, without `--force`, points would change for a purchase that the files lack or that the server has more refunds of.
+
+Proved, of a run:
+- Nothing is posted but a member's plan for an account that the server gave, with that account's version. A dry run never calls the function that posts.
+- Every planned entry is sent, unless a post fails as a whole. In any round but the last, one that's answered `failed` or `conflict` is kept for the next.
+- Each member is counted once in the summary.
+- Exit 0, other than from a dry run or `--help`, means that each member's account needed nothing, or that the server answered `applied` to their plan. That covers the members whom a row or `--force` names.
 
 Only tested:
-- Reading the files, dropping repeats, finding contradictions and matching refunds with purchases. So it's tested, against a plain model, that the order of the *files* makes no difference.
-- The reasons, and noticing that a file has gone missing.
-- Everything about the server: that the cap holds there and nothing is paid twice through failed entries, lost replies and two runs at once. That relies on the server keeping to the table above.
+- Choosing the folder's files, parsing CSV and JSON, and passing on the options. The ranges of amounts, rates and caps are checked as each is read.
+- What the reasons and the other messages say, and the totals of adjustments and points in the summary.
+- How many attempts are made, when a run gives up, and the size of a batch. So it's only tested that a run against a healthy server settles everyone who isn't held.
+- The HTTP client, including the matching of answers with entries.
+- That the cap holds on the server and nothing is paid twice through lost replies and two runs at once. That relies on the server keeping to the table above, and has only been run against the fakes here.
+
+Whole runs are also compared with a plain model, award by award, on drawn files that arrive out of order or are revised between runs, with and without `--since` and `--force`.
 
 A run holds all of its rows in memory. Two million purchases took about 10 s of processor time and 1.1 GB.
