@@ -164,8 +164,10 @@ pub proof fn arrival_is_ignored(
   prove every row in b_rows { a_rows.has(row) }
 
   if a.dispute is none {
-    // Each has all of the other's purchases, so they only differ in their order.
+    // Each has all of the other's purchases.
     shares_purchases(a, a_rows, b, b_rows)
+
+    // So, with this direction too, they only differ in their order.
     shares_purchases(b, b_rows, a, a_rows)
     same_purchases(a.purchases, b.purchases)
     if earnings.have_offers(a.purchases, all_offers) {

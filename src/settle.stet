@@ -166,10 +166,24 @@ pub fn settle(server: Server, members: [Member], offers: [Offer], settings: Sett
 
     pending.unsent.append(run.compare(pending.unread))
     pending = run.post(take pending.unsent, may_retry: retries.retries_left > 0)
-    if pending.unread.is_empty() and pending.unsent.is_empty() { return run.report }
+
+    // This round only settled the members who were right, or whose entry was applied.
+    prove every member in members {
+      if run.report.settled_ids.has(member.id) { was_settled(member, offers, settings) }
+    }
+
+    if pending.unread.is_empty() and pending.unsent.is_empty() {
+      // Nobody is waiting, so everyone has been counted.
+      prove every member in members { run.report.times_counted(member.id) == 1 }
+      return run.report
+    }
+
     if not retries.wait() {
       run.abandon_unread(pending.unread)
       run.abandon_unsent(pending.unsent)
+
+      // Those who were waiting have now been counted too.
+      prove every member in members { run.report.times_counted(member.id) == 1 }
       return run.report
     }
   }
