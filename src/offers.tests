@@ -41,3 +41,8 @@ test "a slip in the file is refused" {
   )
   expect parse(two_offers.replace(right, wrong)) fails json.Error { .. }
 }
+
+test "a category with a space around it is refused" {
+  category = each("groceries ", " groceries", " ")
+  expect parse(two_offers.replace("groceries", category)) fails json.Error { .. }
+}
