@@ -1,3 +1,6 @@
+import ./daily
+import ./samples { daily_file }
+
 // These are out of order on purpose.
 const two_offers = `
   [
@@ -45,4 +48,28 @@ test "a slip in the file is refused" {
 test "a category with a space around it is refused" {
   category = each("groceries ", " groceries", " ")
   expect parse(two_offers.replace("groceries", category)) fails json.Error { .. }
+}
+
+table Character | text: Str {
+  small         | "a"
+  capital       | "B"
+  accented      | "É"
+  space         | " "
+  no_break      | "\u{a0}"
+  tab           | "\t"
+  comma         | ","
+}
+
+type Spelling = List<Character> where it.size <= 3
+
+test "a category is accepted exactly if a purchase that's spelled the same way has it" (
+  spelling: Spelling,
+) {
+  category = spelling.map(character => character.text).join("")
+  file = daily_file(["p1,ann,2027-01-05,purchase,1,\"{category}\","])
+  rows = daily.parse(file) catch _ { [] }
+  can_match = rows.first()?.transaction.kind is some(:purchase(found)) and found == category
+
+  accepted = parse(two_offers.replace(`"groceries"`, json.encode(Text(category)))) catch _ { [] }
+  expect accepted.is_empty() == not can_match
 }
