@@ -28,7 +28,7 @@ SPEC.md is a brief, so these were decided here. Each needs the owner's word.
 - A refund whose purchase hasn't arrived waits, with a note, and doesn't change the exit code. So does one whose purchase was archived.
 - Refunds that come to more than their purchase take back all of its points and no more, with a note.
 - A refund's own date and category make no difference to the points. Dates are taken as written, with no time zone, and aren't compared with today's.
-- Ids and members are compared exactly, apart from spaces around a cell. A category in a daily file may be in either ASCII case, and one in the offers has to be in lower case.
+- Ids and members are compared exactly, apart from spaces around a cell. A category in a daily file may be in either ASCII case, and one in the offers has to be in lower case, with no spaces around it.
 - Amounts and rates have at most two decimal places. An amount is at most 10,000,000,000, a rate at most 1,000, and a cap at most 10,000,000,000,000.
 - Names in the daily folder that are hidden or don't end in .csv are skipped, with a note. A link that leads out of the folder stops the run.
 - A call that's lost, takes over a minute or gets a 408, 429, 500, 502, 503 or 504 is tried up to five times, apart from `--attempts`. If it still fails, its members aren't settled. After three such lookups or posts in a row, the rest are given up on.

@@ -3,8 +3,9 @@ import json { Json }
 import time
 import ./units { Name, Points, Rate }
 
-// The daily files' categories are lowered as they're read, so one with a capital could never match.
-type Category = Name where it == it.lower_ascii(), "must be in lower case"
+// The daily files' categories are trimmed and lowered as they're read, so no other could match.
+type Category = Name
+  where it == it.trim().lower_ascii(), "must be in lower case, with no spaces around it"
 
 // `rate` is earned on top of the base rate, up to `cap` bonus points in a quarter.
 pub data Bonus { rate: Rate, cap: Points }
