@@ -60,6 +60,26 @@ test "a post that fails as a whole is sent again unchanged" {
   expect http.sent.map(sent => sent.body.utf8_lossy()) == [body, body]
 }
 
+test "a post whose reply breaks off is sent again" {
+  replies: List<web.SendResult> = [
+    :truncated(200, :ended_early),
+    web.reply(200, `{"results":{"e1":{"status":"applied"}}}`),
+  ]
+
+  with Http = web.FakeHttp { replies } {
+    expect server().post([entry("e1")]) == [Outcome { status: :applied }]
+  }
+}
+
+test "a lookup is tried again, however many of the run's earlier calls had to be" {
+  with Http = web.FakeHttp { replies: [web.reply(503), web.reply(200, `{"accounts":{}}`)] } {
+    // The client's budget for the site has room for the call, and none for a retry.
+    web.Http.count_try.answer_next(true)
+    web.Http.count_try.answer_next(false)
+    expect server().look_up(Lookup { members: ["ann"] }).is_empty()
+  }
+}
+
 test "results are matched by id, and an entry with none hasn't succeeded" {
   reply = `{"results":{"e3":{"status":"conflict"},"e1":{"status":"rejected","message":"closed"}}}`
   with Http = web.FakeHttp { replies: [web.reply(200, reply)] } {
