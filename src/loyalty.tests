@@ -87,3 +87,71 @@ test "results are matched by id, and an entry with none hasn't succeeded" {
       == [:rejected, :failed, :conflict]
   }
 }
+
+// Each of these may go better the next time.
+type Mishap = unreachable | lost | timed_out | busy(Busy) | broke_off | cut_with_no_length(u8)
+
+table Busy          | status: u16 {
+  request_timeout   | 408
+  too_many_requests | 429
+  internal_error    | 500
+  bad_gateway       | 502
+  unavailable       | 503
+  gateway_timeout   | 504
+}
+
+// Only the connection's closing marks the end of this body.
+fn reply_with_no_length(body: Str) -> web.SendResult {
+  :response(web.Response {
+    status: 200,
+    body: copy body.bytes,
+    maybe_truncated: true,
+    may_have_dropped: true,
+  })
+}
+
+fn Mishap.reply(self, whole: Str) -> web.SendResult {
+  match self {
+    :unreachable => :not_sent(:timed_out)
+    :lost => :lost(:no_response)
+    :timed_out => :timed_out
+    :busy(busy) => web.reply(busy.status)
+    :broke_off => :truncated(200, :ended_early)
+    :cut_with_no_length(at) => reply_with_no_length(whole.first_bytes(Int(at) % whole.size))
+  }
+}
+
+type Mishaps = List<Mishap> where it.size <= 6
+type Ending = answered | answered_with_no_length | refused | nonsense
+
+test "whatever goes wrong, a call is sent unchanged until it's answered, up to five times" (
+  is_post: Bool,
+  mishaps: Mishaps,
+  ending: Ending,
+  is_budget_spent: Bool,
+) {
+  whole = `{"accounts":{},"results":{"e1":{"status":"applied"}}}`
+  last = match ending {
+    :answered => web.reply(200, whole)
+    :answered_with_no_length => reply_with_no_length(whole)
+    :refused => web.reply(403)
+    :nonsense => web.reply(200, "<html>")
+  }
+
+  var http = web.FakeHttp { replies: mishaps.map(mishap => mishap.reply(whole)) + [last] }
+  was_answered = with Http = edit http {
+    for _ in 0..5 { web.Http.count_try.answer_next(not is_budget_spent) }
+
+    (if is_post {
+      server().post([entry("e1")]) == [Outcome { status: :applied }]
+    } else {
+      server().look_up(Lookup { members: ["ann"] }).is_empty()
+    }) catch _ {
+      false
+    }
+  }
+
+  expect was_answered == (mishaps.size < 5 and ending is :answered | :answered_with_no_length)
+  expect http.sent.size == min(mishaps.size + 1, 5)
+  expect http.sent.all(sent => sent.body == http.sent[0].body)
+}
