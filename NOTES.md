@@ -31,5 +31,5 @@ SPEC.md is a brief, so these were decided here. Each needs the owner's word.
 - Ids and members are compared exactly, apart from spaces around a cell. A category in a daily file may be in either ASCII case, and one in the offers has to be in lower case, with no spaces around it.
 - Amounts and rates have at most two decimal places. An amount is at most 10,000,000,000, a rate at most 1,000, and a cap at most 10,000,000,000,000.
 - Names in the daily folder that are hidden or don't end in .csv are skipped, with a note. A link that leads out of the folder stops the run.
-- A call that's lost, takes over a minute or gets a 408, 429, 500, 502, 503 or 504 is tried up to five times, apart from `--attempts`. If it still fails, its members aren't settled. After three such lookups or posts in a row, the rest are given up on.
+- A call that's lost, takes over a minute, has its reply cut off or gets a 408, 429, 500, 502, 503 or 504 is tried up to five times, apart from `--attempts`. If it still fails, its members aren't settled. After three lookups or posts in a row have failed, in those ways or any other, the rest are given up on.
 - A post that was never confirmed may have been applied, or may be yet, and the next run corrects from whatever the server then has. No run prints that post's adjustments, but the server has their reasons.

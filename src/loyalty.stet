@@ -8,24 +8,49 @@ import ./units { Name, Quarter }
 
 pub type Server { api: web.Client }
 
-// A call is tried again as it is if it's lost, or if the whole server fails or is busy.
-fn Server.new(api: web.Client) -> Server {
+pub fn from_env() -> Server {
+  Server { api: web.from_env(url: "LOYALTY_URL", bearer: "LOYALTY_TOKEN") }
+}
+
+// The client's usual 16 MB would be too little for a batch of busy accounts.
+const max_reply_bytes = 1 << 30
+
+// A call is tried again as it is if any of its reply is lost, or if the whole server fails or is
+// busy. The client's own `retry` won't do: it stops at a write's 200, whether or not the results
+// follow, and it rations a long run's retries.
+fn Server.call(self, path: Url, body: Str, effect: web.Effect) -> web.Response {
+  request = web.Request {
+    method: "POST",
+    body: :json(body),
+    effect,
+    timeout: 60s,
+    max_body: max_reply_bytes,
+  }
+
   retry = web.Retry {
     max_attempts: 5,
     statuses: [408, 429, 500, 502, 503, 504],
     first_delay: 1s,
     max_delay: 10s,
+    keep_last_response: true,
   }
 
-  Server { api: web.Client { ..api, timeout: 60s, retry } }
+  last = web.with_retries(request, retry, () => {
+    sent = @api.send(path, request)
+    if is_cut_off(sent) { :lost(:unusable_body) } else { sent }
+  })
+
+  last.require_success(request)
 }
 
-pub fn from_env() -> Server {
-  Server.new(web.from_env(url: "LOYALTY_URL", bearer: "LOYALTY_TOKEN"))
-}
+// If a reply has no length, only its JSON shows whether all of it arrived.
+fn is_cut_off(sent: web.SendResult) -> Bool {
+  :response(response) = sent else return sent is :truncated(..)
+  if not response.ok() or not response.maybe_truncated { return false }
 
-// The client's usual 16 MB would be too little for a batch of busy accounts.
-const max_reply_bytes = 1 << 30
+  _ = response.json() catch _ { return true }
+  false
+}
 
 // `version` changes each time that an entry is applied to the account.
 pub data Account is Json { version: Int, awards: Awards }
@@ -37,14 +62,7 @@ pub data LookupReply is Json { accounts: Map<Name, Account> }
 // Returns the members' accounts. A member that the server doesn't know is left out.
 pub fn Server.look_up(self, lookup: Lookup) -> Map<Name, Account> {
   body = json.encode(lookup)
-  call = web.Request {
-    method: "POST",
-    body: :json(body),
-    effect: :reads,
-    max_body: max_reply_bytes,
-  }
-
-  @api.request("/accounts/lookup", call).parse_json<LookupReply>().accounts
+  @call("/accounts/lookup", body, :reads).parse_json<LookupReply>().accounts
 }
 
 // All of one member's adjustments. They go together so that the server can't hand out room under a
@@ -70,14 +88,7 @@ pub fn Server.post(self, entries: [Entry]) -> List<Outcome> {
   claim if succeeds { result.size == entries.size }
 
   body = json.object().put("entries", entries).finish()
-  call = web.Request {
-    method: "POST",
-    body: :json(body),
-    effect: :repeatable,
-    max_body: max_reply_bytes,
-  }
-
-  results = @api.request("/adjustments/bulk", call).parse_json<BulkReply>().results
+  results = @call("/adjustments/bulk", body, :repeatable).parse_json<BulkReply>().results
   entries.map(entry => results.get(entry.id)
     else Outcome { status: :failed, message: "the reply had no result for it" })
 }

@@ -3,7 +3,7 @@ import ./corrections { Award }
 import ./units { Quarter }
 
 fn server() -> Server {
-  Server.new(web.Client { site: web.site("https://loyalty.example") })
+  Server { api: web.Client { site: web.site("https://loyalty.example") } }
 }
 
 const award = Award {
@@ -73,10 +73,19 @@ test "a post whose reply breaks off is sent again" {
 
 test "a lookup is tried again, however many of the run's earlier calls had to be" {
   with Http = web.FakeHttp { replies: [web.reply(503), web.reply(200, `{"accounts":{}}`)] } {
-    // The client's budget for the site has room for the call, and none for a retry.
-    web.Http.count_try.answer_next(true)
-    web.Http.count_try.answer_next(false)
     expect server().look_up(Lookup { members: ["ann"] }).is_empty()
+
+    // This asks the client's budget for retries, which a long run can use up.
+    expect web.Http.count_try never called
+  }
+}
+
+test "a busy server is given the minutes that it asks for" {
+  busy = web.reply(each(429, 503), headers: [("retry-after", "300")])
+  with Http = web.FakeHttp { replies: [busy, web.reply(200, `{"results":{}}`)] } {
+    start = Clock.now()
+    _ = server().post([entry("e1")])
+    expect Clock.now() - start >= 5m
   }
 }
 
@@ -128,7 +137,6 @@ test "whatever goes wrong, a call is sent unchanged until it's answered, up to f
   is_post: Bool,
   mishaps: Mishaps,
   ending: Ending,
-  is_budget_spent: Bool,
 ) {
   whole = `{"accounts":{},"results":{"e1":{"status":"applied"}}}`
   last = match ending {
@@ -140,8 +148,6 @@ test "whatever goes wrong, a call is sent unchanged until it's answered, up to f
 
   var http = web.FakeHttp { replies: mishaps.map(mishap => mishap.reply(whole)) + [last] }
   was_answered = with Http = edit http {
-    for _ in 0..5 { web.Http.count_try.answer_next(not is_budget_spent) }
-
     (if is_post {
       server().post([entry("e1")]) == [Outcome { status: :applied }]
     } else {
@@ -154,4 +160,5 @@ test "whatever goes wrong, a call is sent unchanged until it's answered, up to f
   expect was_answered == (mishaps.size < 5 and ending is :answered | :answered_with_no_length)
   expect http.sent.size == min(mishaps.size + 1, 5)
   expect http.sent.all(sent => sent.body == http.sent[0].body)
+  expect web.Http.count_try never called
 }
