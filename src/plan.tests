@@ -1,5 +1,5 @@
 import ./earnings { Purchase }
-import ./samples { groceries, sample_offers }
+import ./samples { groceries, offers_json, sample_offers }
 import ./units { Money }
 
 // Plans for the purchases in `now`, when the server is up to date with those in `before`.
@@ -9,12 +9,14 @@ fn planned(before: [Purchase], now: [Purchase], is_forced: Bool = false) -> List
 }
 
 // Returns each adjustment as far as the end of its causes.
-fn causes(before: [Purchase], now: [Purchase]) -> List<Text> {
-  planned(before, now).map(adjustment => {
+fn causes_in(adjusted: [Adjustment]) -> List<Text> {
+  adjusted.map(adjustment => {
     (cause, _) = adjustment.reason.cut_text(" of groceries")
     "{adjustment.purchase} {adjustment.points}: {cause.cut_last(' ').0}"
   })
 }
+
+fn causes(before: [Purchase], now: [Purchase]) -> List<Text> { causes_in(planned(before, now)) }
 
 fn a(refunded: Money = 0) -> Purchase { groceries("a", "2027-01-05", 100, refunded) }
 fn b(refunded: Money = 0) -> Purchase { groceries("b", "2027-01-06", 50, refunded) }
@@ -56,6 +58,34 @@ test "a change in another quarter isn't blamed for a revised row" {
     [a(), groceries("z", "2027-04-01", 10)],
     [a(50), groceries("z", "2027-04-01", 20)],
   )[1] == "z 35: The offers or the daily files were revised."
+}
+
+test "a small refund isn't given all the blame for a revised row" {
+  expect causes([a(), b()], [groceries("a", "2027-01-05", 50, 1), b()]) == [
+    "a -255: 1.00 was refunded. The offers or the daily files were revised.",
+    "b 100: The offers or the daily files were revised.",
+  ]
+}
+
+test "a small late purchase isn't given all the blame for a cap that was lowered" {
+  held = corrections.awards_for(earnings.earn([a(), b()], sample_offers()))
+  member = Member { id: "ann", purchases: [groceries("e", "2027-01-02", 1), a(), b()] }
+  lowered = offers.parse(offers_json.replace("500", "100"))
+  expect causes_in(adjustments(member, lowered, held, false)) == [
+    "e 5: First award.",
+    "a -304: Room under the cap went to earlier spending: e."
+      + " The offers or the daily files were revised.",
+    "b -100: The offers or the daily files were revised.",
+  ]
+}
+
+test "a purchase that had no points at all names the refund that freed its room" {
+  bonus_only = offers.parse(offers_json.replace(`"base_rate": 1,`, `"base_rate": 0,`))
+  large = groceries("a", "2027-01-05", 200)
+  held = corrections.awards_for(earnings.earn([large], bonus_only))
+  member = Member { id: "ann", purchases: [Purchase { ..large, refunded: 150 }, b()] }
+  expect causes_in(adjustments(member, bonus_only, held, false))
+    == ["a -300: 150.00 was refunded.", "b 200: First award. Refunding a freed room under the cap."]
 }
 
 test "a long list of purchases is cut short" {
