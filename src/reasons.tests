@@ -1,0 +1,125 @@
+// These tests judge a plan's reasons by working out what would have been earned without each cause.
+import ./corrections { Awards }
+import ./earnings { Purchase }
+import ./history { Member }
+import ./offers { Bonus, Offer }
+import ./plan { Adjustment }
+import ./samples { date }
+import ./units { Money, Name, Rate }
+
+type Few = Int where 0 <= it <= 6
+
+// Everything is small, so that purchases often meet the cap exactly.
+data Deal { has_double_base: Bool, bonus_rate: Few, cap: Few }
+
+fn offer(base_rate: Rate, bonus_rate: Few, cap: Few) -> List<Offer> {
+  bonus = Bonus { rate: Rate.units(100 + 100 * bonus_rate), cap: 2 + 3 * cap }
+  var only = Offer { name: "winter", starts: date("2027-01-01"), base_rate }
+  only.bonuses["groceries"] = bonus
+  only.bonuses["fuel"] = bonus
+  [only]
+}
+
+fn Deal.offers(self) -> List<Offer> {
+  offer(if @has_double_base { 2 } else { 1 }, @bonus_rate, @cap)
+}
+
+table Day | date: Str {
+  january | "2027-01-05"
+  march   | "2027-03-05"
+  april   | "2027-04-05"
+}
+
+// `kept` is what's left after all of the sale's refunds.
+data Row { day: Day, is_fuel: Bool, kept: Few }
+
+// A sale, and what has happened to it since the server was last brought up to date.
+data Sale { row: Row, refunded: Few, is_new: Bool, revised: Row?, new_refund: Few }
+type Sales = List<Sale> where it.size <= 6
+
+fn purchases(sales: [Sale], is_revised: Bool, has_news: fn(Name) -> Bool) -> List<Purchase> {
+  var found = List<Purchase>()
+  for at, sale in sales {
+    id: Name = "p{at}"
+    if sale.is_new and not has_news(id) { continue }
+    row = if is_revised { sale.revised else sale.row } else { sale.row }
+    new_refund = if has_news(id) { sale.new_refund } else { 0 }
+    found.push(Purchase {
+      id,
+      date: date(row.day.date),
+      category: if row.is_fuel { "fuel" } else { "groceries" },
+      amount: Money.units(100 * (row.kept + sale.refunded + sale.new_refund)),
+      refunded: Money.units(100 * (sale.refunded + new_refund)),
+    })
+  }
+
+  found
+}
+
+fn awards(bought: [Purchase], all_offers: [Offer]) -> Awards {
+  corrections.awards_for(earnings.earn(bought, all_offers))
+}
+
+fn planned(bought: [Purchase], all_offers: [Offer], held: Awards) -> List<Adjustment> {
+  plan.adjustments(Member { id: "ann", purchases: bought }, all_offers, held, is_forced: false)
+}
+
+test "a reason names each cause that made a difference, and no other" (
+  sales: Sales,
+  deal: Deal,
+  revised_deal: Deal?,
+) {
+  all_offers = (revised_deal else deal).offers()
+  held = awards(purchases(sales, false, _ => false), deal.offers())
+  only_revised = awards(purchases(sales, true, _ => false), all_offers)
+
+  for adjustment in planned(purchases(sales, true, _ => true), all_offers, held) {
+    Adjustment { purchase: id, reason, .. } = adjustment
+    award = adjustment.award else panic("nothing was withdrawn")
+    alone = awards(purchases(sales, true, other => other == id), all_offers)[id]
+    expect reason.contains("freed room") == (award.bonus > alone.bonus)
+    expect reason.contains("First award") == not held.has(id)
+
+    before = held.get(id) else continue
+    expect reason.contains("revised") == (only_revised[id] != before)
+    expect reason.contains("was refunded") == (alone != only_revised[id])
+    expect reason.contains("earlier spending") == (award.bonus < alone.bonus)
+  }
+}
+
+type Slot = Int where 0 <= it <= 3
+
+// This buys the slot's purchase, or refunds some of it if it has been bought.
+data Step { slot: Slot, quarters: Few, is_followed_by_run: Bool }
+
+table BaseRate | rate: Rate {
+  nothing      | 0
+  half         | 0.5
+  more         | 1.5
+}
+
+// A refund that costs no points isn't posted, so here the server's refunded totals fall behind.
+test "if nothing was revised, each reason names a refund or a new purchase" (
+  steps: List<Step>,
+  base: BaseRate,
+  cap: Few,
+) {
+  all_offers = offer(base.rate, bonus_rate: 3, cap)
+  var bought = Map<Slot, Purchase>(), held = Awards()
+  for step in steps {
+    amount = Money.units(25 * step.quarters)
+    if edit bought.get(step.slot) is some(purchase) {
+      purchase.refunded = min(purchase.refunded + amount, purchase.amount)
+    } else {
+      bought[step.slot] = samples.groceries("p{step.slot}", "2027-01-05", amount + 1)
+    }
+
+    if not step.is_followed_by_run { continue }
+    for adjustment in planned(bought.values(), all_offers, held) {
+      causes: [Str] = ["First award", "was refunded", "Refunding p", "earlier spending: p"]
+      expect causes.any(cause => adjustment.reason.contains(cause))
+      expect not adjustment.reason.contains("revised")
+      held[adjustment.purchase] = adjustment.award else panic("nothing was withdrawn")
+    }
+  }
+}
