@@ -146,7 +146,7 @@ pub fn adjustments(
     fail Hold.incomplete(found.purchase)
   }
 
-  planned = with_reasons(needed, earned)
+  planned = with_reasons(needed, held, earned)
   prove every adjustment in planned { adjustment.award == awards.get(adjustment.purchase) }
   prove every id: Name {
     planned.any(adjustment => adjustment.purchase == id)
@@ -166,7 +166,7 @@ pub fn adjustments(
   planned
 }
 
-fn with_reasons(needed: [Correction], earned: [Earning]) -> List<Adjustment> {
+fn with_reasons(needed: [Correction], held: Awards, earned: [Earning]) -> List<Adjustment> {
   claim result.size == needed.size and every at, adjustment in result {
     adjustment.purchase == needed[at].purchase
       and adjustment.points == needed[at].change()
@@ -175,20 +175,17 @@ fn with_reasons(needed: [Correction], earned: [Earning]) -> List<Adjustment> {
 
   claim every adjustment in result { not adjustment.reason.is_empty() }
 
-  by_purchase = Map.of(earned, earning => (earning.purchase.id, earning))
-  var explainer = reasons.Explainer.new(), planned = List<Adjustment>()
-  for correction in needed {
-    reason = if by_purchase.get(correction.purchase) is some(earning) {
-      explainer.explain(correction.held, earning)
-    } else {
-      Text(reasons.withdrawn)
-    }
+  if needed.is_empty() { return [] }
 
+  adjusted = Set.of(needed.map(correction => copy correction.purchase))
+  explained = reasons.explain(held, earned, adjusted)
+  var planned = List<Adjustment>()
+  for correction in needed {
     planned.push(Adjustment {
       purchase: correction.purchase,
       points: correction.change(),
       award: correction.earned,
-      reason,
+      reason: explained.get(correction.purchase) else reasons.withdrawn,
     })
   }
 
