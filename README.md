@@ -75,7 +75,7 @@ A result may also have a `message`. The server has to apply an entry whole or no
 The proofs begin with the rows and offers that were parsed, and end with the entries that are handed to the HTTP client and the answers that it returns.
 
 Proved, from rows to purchases:
-- Every row that was parsed is used, and a file that couldn't be read or parsed stops the run before the server is called.
+- Every row that was parsed is used, and a folder or a file that couldn't be read or parsed, including the offers, stops the run before the server is called.
 - A member has a dispute exactly if one of their rows shares its id with a different row, or refunds a row that isn't their purchase. Otherwise they have each of their purchases once, and no others, with the total of its own refunds up to its amount. A repeated row counts once.
 - Neither the order of the rows nor how often each was sent changes who has a dispute, or what anyone else earns.
 
@@ -92,13 +92,14 @@ Proved, of a member's plan:
 - A plan is refused exactly if the member has a dispute, a purchase has no offer, `--since` would replace an earlier award, or, without `--force`, points would change for a purchase that the files lack or that the server has more refunds of.
 
 Proved, of a run:
+- It follows the `--dry-run`, `--since` and `--force` that were parsed.
 - Nothing is posted but a member's plan for an account that the server gave, with that account's version. A dry run never calls the function that posts.
 - Every planned entry is sent, unless a post fails as a whole. In any round but the last, one that's answered `failed` or `conflict` is kept for the next.
 - Each member is counted once in the summary.
 - Exit 0, other than from a dry run or `--help`, means that each member's account needed nothing, or that the server answered `applied` to their plan. That covers the members whom a row or `--force` names.
 
 Only tested:
-- Choosing the folder's files, parsing CSV and JSON, and passing on the options. The ranges of amounts, rates and caps are checked as each is read.
+- Choosing the folder's files, parsing CSV, JSON and the command line, and passing on `--batch-size` and `--attempts`. The ranges of amounts, rates and caps are checked as each is read.
 - What the reasons and the other messages say, and the totals of adjustments and points in the summary.
 - How many attempts are made, when a run gives up, and the size of a batch. So it's only tested that a run against a healthy server settles everyone who isn't held.
 - The HTTP client, including the matching of answers with entries.

@@ -9,6 +9,10 @@ import ./units { Name }
 pub data BadInput { message: Text }
 
 pub fn read_offers(file: Path) -> List<Offer> {
+  claim if succeeds {
+    io.read never failed and any offers.parse(_) returned parsed { identical(parsed, result) }
+  }
+
   source = io.read(file) catch e { fail BadInput { message: e.unquoted() } }
   offers.parse(source) catch e { fail BadInput { message: "the offers: {e}" } }
 }
@@ -22,7 +26,9 @@ pub fn read_members(folder: Path, also: [Name]) -> List<Member> {
   claim if succeeds { history.are_distinct(result) }
 
   // A file that couldn't be read or parsed is never passed over.
-  claim if succeeds { io.read_text never failed and daily.parse never failed }
+  claim if succeeds {
+    io.list_names never failed and io.read_text never failed and daily.parse never failed
+  }
 
   // The members are gathered from every row that was parsed, and from no others.
   claim if succeeds {
@@ -30,6 +36,10 @@ pub fn read_members(folder: Path, also: [Name]) -> List<Member> {
       identical(members, result)
         and every row: Transaction { gathered.rows.has(row) == was_parsed(row) }
     }
+  }
+
+  claim if succeeds {
+    every id in also { result.any(member => member.id == id) }
   }
 
   var gathered = History.new()

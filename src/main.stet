@@ -47,6 +47,16 @@ fn main() -> u8 {
       and any inputs.read_offers(_) returned found { identical(found, offers) }
   }
 
+  // The run is the one that the command line asked for.
+  claim before settle.settle(_, members, _, settings) {
+    any cli.read<Options>(_, _, _, _, _) returned options {
+      settings.is_dry_run == options.dry_run
+        and settings.since == options.since
+        and every id: Name { settings.forced.has(id) == options.force.has(id) }
+        and every id in options.force { members.any(member => member.id == id) }
+    }
+  }
+
   claim never uses network except [settle.settle]
 
   options = cli.read<Options>("reward-points") catch e { return cli.report(e) }

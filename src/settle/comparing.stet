@@ -151,6 +151,27 @@ fn plan_for(
     plan.forgets_nothing(account.awards, result)
   }
 
+  // A member is only held for a reason that README.md gives, so --force is never ignored.
+  spec subject = if settings.since is some(first) {
+    plan.member_since(first, member)
+  } else {
+    member
+  }
+
+  spec held = if settings.since is some(first) {
+    plan.awards_since(first, account.awards)
+  } else {
+    account.awards
+  }
+
+  claim if fails and member.dispute is none and earnings.have_offers(subject.purchases, offers) {
+    (not settings.forced.has(member.id)
+        and plan.knows_more(held, earnings.earn(subject.purchases, offers)))
+      or any purchase in subject.purchases {
+        account.awards.has(purchase.id) and not held.has(purchase.id)
+      }
+  }
+
   claim every after: Awards {
     if succeeds and plan.is_applied(account.awards, result, after) {
       match settings.since {
