@@ -25,18 +25,18 @@ Adjustments go to standard output once the server has confirmed them, and everyt
 | Option | |
 |-|-|
 | `--dry-run` | Print the adjustments, and post nothing. |
-| `--since 2027-Q2` | Leave earlier quarters alone. Files that have only earlier rows can then be archived. |
-| `--force MEMBER` | Follow the files for this member, even if the server knows of a purchase or a refund that they lack. Use it after withdrawing a row on purpose. It can be repeated. |
+| `--since 2027-Q2` | Leave earlier quarters alone, even if a purchase or a refund of theirs arrives late. Files that have only earlier rows can then be archived. |
+| `--force MEMBER` | Follow the files for this member, even if the server knows of a purchase or a refund that they lack. Use it after withdrawing a row on purpose. It can be repeated. If files were archived, give `--since` too, or it takes back their points. |
 | `--batch-size N` | Members in each lookup, and adjustments in each post (500). One member's are never split. |
 | `--attempts N` | How many times to try an entry that fails (5). |
 
-It exits with 0 if every member is settled, with 1 if some aren't, and with 2 if a file, an option or a setting is bad, in which case nothing was posted.
+It exits with 0 if every member is settled, with 1 if some aren't, and with 2 if a file, an option or a setting is bad, in which case nothing was posted. If its output can't be written, it finishes posting and exits with 101, and if a pipe closes, it stops with 141. The server still has the reasons.
 
 ## The files
 
 **Offers** are a JSON list, as in [demo/offers.json](demo/offers.json). Each is in force from its `starts` date until the next one starts, so add new offers and keep the old. A rate is points for each whole unit of money. A bonus's `rate` is on top of `base_rate`, and its `cap` is bonus points for each member in a calendar quarter.
 
-**Daily files** are the `.csv` files in one folder, with any names. Keep them all there. Amounts are never negative, and no two transactions share an id.
+**Daily files** are the `.csv` files in one folder, with any names. Keep them all there, and give a file its `.csv` name only once all of it has arrived. Amounts are never negative, and no two transactions share an id.
 
     id,member,date,kind,amount,category,refund_of
     p1,ann,2027-01-05,purchase,100.00,groceries,
@@ -96,13 +96,13 @@ Proved, of a run:
 - Nothing is posted but a member's plan for an account that the server gave, with that account's version. A dry run never calls the function that posts.
 - Every planned entry is sent, unless a post fails as a whole. In any round but the last, one that's answered `failed` or `conflict` is kept for the next.
 - Each member is counted once in the summary.
-- Exit 0, other than from a dry run or `--help`, means that each member's account needed nothing, or that the server answered `applied` to their plan. That covers the members whom a row or `--force` names.
+- Exit 0, other than from a dry run or `--help`, means that each member's account needed nothing, or that the server answered `applied` to their plan. That covers the members whom a row or `--force` names, and with `--since`, only the quarters from then on.
 
 Only tested:
 - Choosing the folder's files, parsing CSV, JSON and the command line, and passing on `--batch-size` and `--attempts`. The ranges of amounts, rates and caps are checked as each is read.
-- What the reasons and the other messages say, and the totals of adjustments and points in the summary.
+- What the reasons and the other messages say, that each applied adjustment is printed, and the totals of adjustments and points in the summary. The causes that a reason names are compared with what would have been earned without each.
 - How many attempts are made, when a run gives up, and the size of a batch. So it's only tested that a run against a healthy server settles everyone who isn't held.
-- The HTTP client, including the matching of answers with entries.
+- The HTTP client, including its retries and the matching of answers with entries.
 - That the cap holds on the server and nothing is paid twice through lost replies and two runs at once. That relies on the server keeping to the table above, and has only been run against the fakes here.
 
 Whole runs are also compared with a plain model, award by award, on drawn files that arrive out of order or are revised between runs, with and without `--since` and `--force`.
