@@ -33,7 +33,7 @@ The questions above have the known exceptions: `--since` for 1 and 4, a purchase
 - With `--since`, a member is held if a purchase that would get points already has an award in an earlier quarter, as when its date was revised or its id was used again. `--force` doesn't change that, and a run without `--since` moves the award. A purchase whose date was revised to an earlier quarter counts as missing from the files.
 - A refund whose purchase hasn't arrived waits, with a note, and doesn't change the exit code. So does one whose purchase was archived.
 - Refunds that come to more than their purchase take back all of its points and no more, with a note.
-- A reason names each cause that made a difference: a refund of the purchase, room that another refund freed, earlier spending that arrived late, or a revised row or offer. Refunds and late purchases are judged under the rows and offers as they are now.
+- A reason names each cause that made a difference: a refund of the purchase, room that another refund freed, earlier spending that arrived late, or a revised row or offer. Refunds and late purchases are judged under the rows and offers as they are now. A revision that raises a bonus can go unnamed if it comes with a refund, and the gain is small or the offer has no base rate.
 - A refund's own date and category make no difference to the points. Dates are taken as written, with no time zone, and aren't compared with today's.
 - Ids and members are compared exactly, apart from spaces around a cell. A category in a daily file may be in either ASCII case, and one in the offers has to be in lower case, with no spaces around it.
 - Amounts and rates have at most two decimal places. An amount is at most 10,000,000,000, a rate at most 1,000, and a cap at most 10,000,000,000,000.
