@@ -19,6 +19,15 @@ fn with_server(scene: fn()) {
   scenarios.run(main, autostart: false, settings: settings, files: files, scene)
 }
 
+const demo_offers: [u8] = embed "../demo/offers.json"
+
+fn with_demo_offers(scene: fn()) {
+  with_server(() => {
+    write_file("offers.json", demo_offers)
+    scene()
+  })
+}
+
 fn deliver(name: Str, rows: [Str]) { write_file("daily/{name}.csv", daily_file(rows)) }
 
 fn post(options: Str = "") -> CommandResult { run_command("offers.json daily {options}") }
@@ -110,6 +119,29 @@ test "a damaged file stops the run before anything is posted" {
     }
 
     expect Peers.posts.is_empty()
+  })
+}
+
+test "a file that's cut off in its last cell stops the run before the server is called" {
+  with_demo_offers(() => {
+    whole = daily_file([
+      "p1,ann,2027-01-05,purchase,10.00,fuel,",
+      "p12,ann,2027-01-05,purchase,20.00,fuel,",
+      "r1,ann,2027-01-06,refund,10.00,,p12",
+    ])
+    write_file("daily/a.csv", whole.trim_suffix("2\n"))
+    start = checkpoint()
+    expect post() == CommandResult {
+      exit_code: 2,
+      stderr: "reward-points: a.csv doesn't end with a line break, so it may be cut off\n",
+    }
+
+    expect start.outgoing_calls("POST /accounts/lookup").is_empty() and Peers.posts.is_empty()
+
+    write_file("daily/a.csv", whole)
+    expect post().exit_code == 0
+    expect Peers.awards_of("ann").map((id, award) => "{id} {award.base + award.bonus}")
+      == ["p1 30", "p12 30"]
   })
 }
 
