@@ -145,6 +145,32 @@ test "a file that's cut off in its last cell stops the run before the server is 
   })
 }
 
+test "wherever a file is cut off, a part of a line is never believed" {
+  with_server(() => {
+    lines = daily_file(["p12,zoë,2027-01-05,purchase,20,fuel,", "r1,zoë,2027-01-06,refund,5,,p12"])
+      .lines()
+      .map(line => "{line}")
+    line_break = each("\n", "\r\n")
+    var sent = List<u8>(), line_ends = List<Int>()
+    for line in lines {
+      sent.extend(line + line_break)
+      line_ends.push(sent.size)
+    }
+
+    for size in 0..=sent.size {
+      write_file("daily/a.csv", sent[..size])
+      start = checkpoint()
+      run = post()
+      if line_ends.find(size) is some(row_count) {
+        expect run.exit_code == 0 and balance("zoë") == [0, 60, 45][row_count]
+      } else {
+        expect run.exit_code == 2 and start.outgoing_calls("POST /accounts/lookup").is_empty()
+        expect run.stderr.contains("a.csv") and run.stderr.contains("may be cut off")
+      }
+    }
+  })
+}
+
 test "a missing folder, bad offers or a bad option stop the run" {
   with_server(() => {
     arguments = each(
