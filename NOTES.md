@@ -6,7 +6,6 @@ SPEC.md is a brief, so these were decided here. Each needs the owner's word.
 - **Should the server know refunds by id?** It only has each award's refunded total, as of the last time that its points changed. So a lost refund isn't noticed if newer refunds of that purchase make up the total, or if it was never posted, as when a purchase arrived with its full refund. The points are put right once the file is back.
 - **Can `--since` afford to read whole accounts?** A purchase that looks new may have been paid in an earlier quarter, so a member who has one is looked up again in full. If the real server could look up awards by purchase, that would be cheaper.
 - **Can a purchase be moved to another member?** If its row is revised that way, the new member is paid and the old one keeps the points until `--force` names them. If the old member has no other rows, nothing says so, and the run exits with 0. A lookup by purchase would catch that too.
-- **Does every daily file end with a line break?** One that doesn't is accepted, as CSV allows. So a file that's cut off inside its last cell can be misread, as when a refund of p12 becomes one of p1. Requiring the line break would catch that, but would stop every run if the bank's files lack it.
 - **Should revised offers need confirming?** The offers file is trusted. If an old offer is edited or dropped, its purchases are all scored again, and only their reasons say so. Holding those members would need the server to keep each award's offer.
 - **Should a purchase that's revised to less than its posted refunds hold its member?** It does, until `--force`, and the message wrongly suggests a missing file. The alternative is to take back all of its points at once.
 - **Can the server refuse a whole call because of one member?** It's assumed not to. One malformed account or result fails its whole batch, though `--batch-size 1` gets around that. Three entries in a row that are too large for the server stop all later ones, in every run. The alternative is to split a refused batch, and not count a 413 toward giving up.
@@ -17,7 +16,7 @@ SPEC.md is a brief, so these were decided here. Each needs the owner's word.
 - **Does a quarter ever close?** Only with `--since`. Otherwise a refund corrects its purchase's quarter however late it comes, even if the member has spent the points. With `--since`, a late purchase or refund of an earlier quarter is passed over, and its member can be counted as already right. There's no note, unless the refund's purchase was archived. The alternative is to hold that member, which means reading the earlier quarters' awards.
 
 ## Rules that must always hold
-The questions above have the known exceptions: `--since` for 1 and 4, a purchase that's moved to another member for 5, and a lost refund or a file that's cut off for 7.
+The questions above have the known exceptions: `--since` for 1 and 4, a purchase that's moved to another member for 5, and a lost refund for 7.
 1. Once settled, a member has the same whole-number points whatever order the files arrived in, and however often one was sent.
 2. A member's bonus points never exceed the cap, even while a run is under way or after one has failed.
 3. A refund takes back points under the offer in force when the purchase was made, and never more than the purchase earned.

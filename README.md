@@ -36,7 +36,7 @@ It exits with 0 if every member is settled, with 1 if some aren't, and with 2 if
 
 **Offers** are a JSON list, as in [demo/offers.json](demo/offers.json). Each is in force from its `starts` date until the next one starts, so add new offers and keep the old. A rate is points for each whole unit of money. A bonus's `rate` is on top of `base_rate`, and its `cap` is bonus points for each member in a calendar quarter.
 
-**Daily files** are the `.csv` files in one folder, with any names. Keep them all there, and give a file its `.csv` name only once all of it has arrived. Amounts are never negative, and no two transactions share an id.
+**Daily files** are the `.csv` files in one folder, with any names. Keep them all there, and give a file its `.csv` name only once all of it has arrived. Each has to end with a line break, LF or CRLF. One that doesn't, even an empty one, may be cut off, and stops the run. A cut that falls just after a line break can't be seen. Amounts are never negative, and no two transactions share an id.
 
     id,member,date,kind,amount,category,refund_of
     p1,ann,2027-01-05,purchase,100.00,groceries,

@@ -27,7 +27,12 @@ pub fn read_members(folder: Path, also: [Name]) -> List<Member> {
 
   // A file that couldn't be read or parsed is never passed over.
   claim if succeeds {
-    io.list_names never failed and io.read_text never failed and daily.parse never failed
+    io.list_names never failed and io.read never failed and daily.parse never failed
+  }
+
+  // **A file that may be cut off is never believed.**
+  claim if succeeds {
+    every io.read(_, _) returned bytes { bytes.last() == '\n' }
   }
 
   // The members are gathered from every row that was parsed, and from no others.
@@ -53,10 +58,21 @@ pub fn read_members(folder: Path, also: [Name]) -> List<Member> {
       continue
     }
 
-    text = io.read_text("{folder}/{name}") catch e { fail BadInput { message: e.unquoted() } }
+    text = read_whole_lines(folder, name)
     rows = daily.parse(text) catch e { fail BadInput { message: "{name}: {e}" } }
     gathered.add_file(name, rows)
   }
 
   gathered.members(also)
+}
+
+// The end is looked at before anything else, since a cut can also spoil a row or a character.
+fn read_whole_lines(folder: Path, name: Str) -> Text {
+  file: Path = "{folder}/{name}"
+  bytes = io.read(file) catch e { fail BadInput { message: e.unquoted() } }
+  if bytes.last() != '\n' {
+    fail BadInput { message: "{name} doesn't end with a line break, so it may be cut off" }
+  }
+
+  bytes.into_text() else fail BadInput { message: io.error(file, :not_utf8).unquoted() }
 }

@@ -171,6 +171,14 @@ test "wherever a file is cut off, a part of a line is never believed" {
   })
 }
 
+test "a whole file that isn't UTF-8 stops the run" {
+  with_server(() => {
+    write_file("daily/a.csv", [0xff, '\n'])
+    run = post()
+    expect run.exit_code == 2 and run.stderr.contains("a.csv") and run.stderr.contains("UTF-8")
+  })
+}
+
 test "a missing folder, bad offers or a bad option stop the run" {
   with_server(() => {
     arguments = each(
