@@ -236,6 +236,29 @@ test "points aren't given back because a refund's file has gone missing" {
   })
 }
 
+test "a purchase that's revised to less than its refunds is held, with no talk of a missing file" {
+  with_demo_offers(() => {
+    bought = "p1,ann,2027-01-05,purchase,100.00,groceries,"
+    deliver("a", [bought, refund])
+    expect post().stdout.starts_with("ann p1 +350:")
+
+    deliver("a", [bought])
+    expect post().stderr.lines()[0]
+      == "ann isn't settled: the server knows of p1, or a refund of it, and the files don't."
+        + " Is one missing?"
+
+    deliver("a", [bought.replace("100.00", "20.00"), refund])
+    since = each("", "--since 2027-Q1")
+    run = post(since)
+    expect run.exit_code == 1 and run.stdout == "" and Peers.posts.size == 1
+    expect run.stderr.lines()[1]
+      == "ann isn't settled: p1 is now 20.00, but the server knows that 30.00 of it was refunded."
+        + " If that's right, use --force."
+
+    expect post("{since} --force ann").stdout.starts_with("ann p1 -350:") and balance("ann") == 0
+  })
+}
+
 test "force takes back withdrawn purchases, but only from the members that it names" {
   with_server(() => {
     deliver("january", purchases)
