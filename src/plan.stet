@@ -99,6 +99,13 @@ pub fn adjustments(
 
   claim if not earnings.have_offers(member.purchases, all_offers) { fails }
 
+  // A file is only asked for if one could bring back what the server knows of.
+  claim if fails Hold.incomplete(id) {
+    held.get(id) is some(award) and every purchase in member.purchases {
+      if purchase.id == id { purchase.refunded < award.refunded <= purchase.amount }
+    }
+  }
+
   // **A file that has gone missing doesn't undo a purchase or a refund.**
   claim if succeeds and not is_forced { forgets_nothing(held, result) }
 
