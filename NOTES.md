@@ -7,7 +7,6 @@ SPEC.md is a brief, so these were decided here. Each needs the owner's word.
 - **Can `--since` afford to read whole accounts?** A purchase that looks new may have been paid in an earlier quarter, so a member who has one is looked up again in full. If the real server could look up awards by purchase, that would be cheaper.
 - **Can a purchase be moved to another member?** If its row is revised that way, the new member is paid and the old one keeps the points until `--force` names them. If the old member has no other rows, nothing says so, and the run exits with 0. A lookup by purchase would catch that too.
 - **Should revised offers need confirming?** The offers file is trusted. If an old offer is edited or dropped, its purchases are all scored again, and only their reasons say so. Holding those members would need the server to keep each award's offer.
-- **Should a purchase that's revised to less than its posted refunds hold its member?** It does, until `--force`, and the message wrongly suggests a missing file. The alternative is to take back all of its points at once.
 - **Can the server refuse a whole call because of one member?** It's assumed not to. One malformed account or result fails its whole batch, though `--batch-size 1` gets around that. Three entries in a row that are too large for the server stop all later ones, in every run. The alternative is to split a refused batch, and not count a 413 toward giving up.
 - **Do categories share a cap?** Not here. Each member has a cap for each category, in bonus points, for each calendar quarter.
 - **What if a cap changes during a quarter?** A purchase is held to the cap of its own offer, counting all the bonus that its category has earned earlier in the quarter. So a lower cap stops further bonus, and doesn't take back what was earned under a higher one.
@@ -28,7 +27,7 @@ The questions above have the known exceptions: `--since` for 1 and 4, a purchase
 ## Other rules
 - A row that's repeated exactly counts once. If two different rows share an id, the members that they name are held: nothing is posted for them until the files are mended, and everyone else is settled.
 - A member is also held for a refund of anything but their own purchase, for a purchase from before the first offer, and if the server doesn't know them.
-- A member is held if their points would change because the files lack a purchase or a refund that the server knows of. So is one whose purchase was revised to less than the server knows was refunded of it. A member whom no file names isn't looked at, except with `--force`.
+- A member is held if their points would change because the files lack a purchase or a refund that the server knows of. So is one whose purchase was revised to less than the server knows was refunded of it, and the message then gives both amounts and suggests `--force`, whatever the files have of that purchase's refunds. If another purchase or its refund is missing too, the message is about that one. A member whom no file names isn't looked at, except with `--force`.
 - With `--since`, a member is held if a purchase that would get points already has an award in an earlier quarter, as when its date was revised or its id was used again. `--force` doesn't change that, and a run without `--since` moves the award. A purchase whose date was revised to an earlier quarter counts as missing from the files.
 - A refund whose purchase hasn't arrived waits, with a note, and doesn't change the exit code. So does one whose purchase was archived.
 - Refunds that come to more than their purchase take back all of its points and no more, with a note.

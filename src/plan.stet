@@ -7,7 +7,7 @@ import ./earnings { Earning, Purchase }
 import ./history { Member }
 import ./offers { Offer }
 import ./reasons
-import ./units { Name, Quarter }
+import ./units { Money, Name, Quarter }
 
 // `award` replaces the purchase's award, or removes it if it's none. `points` is the difference
 // that this makes to the member's balance.
@@ -20,6 +20,7 @@ pub type Hold =
   | disputed(Text)
   | no_offer(earnings.NoOffer)
   | incomplete(purchase: Name)
+  | below_refunds(purchase: Name, amount: Money, refunded: Money)
   | awarded_earlier(purchase: Name, quarter: Quarter)
 
 pub Hold is Shown {
@@ -29,6 +30,9 @@ pub Hold is Shown {
       :no_offer(missing) => "{missing}"
       :incomplete(purchase) =>
         "the server knows of {purchase}, or a refund of it, and the files don't. Is one missing?"
+      :below_refunds(purchase, amount, refunded) =>
+        "{purchase} is now {amount}, but the server knows that {refunded} of it was refunded."
+          + " If that's right, use --force."
       :awarded_earlier(purchase, quarter) =>
         "{purchase} already has an award in {quarter}, which --since leaves alone"
     }
@@ -106,6 +110,12 @@ pub fn adjustments(
     }
   }
 
+  claim if fails Hold.below_refunds(id, amount, refunded) {
+    amount < refunded
+      and held.get(id)?.refunded == refunded
+      and any purchase in member.purchases { purchase.id == id and purchase.amount == amount }
+  }
+
   // **A file that has gone missing doesn't undo a purchase or a refund.**
   claim if succeeds and not is_forced { forgets_nothing(held, result) }
 
@@ -148,9 +158,8 @@ pub fn adjustments(
   spec awards = corrections.awards_for(earned)
   proof corrections.agreement_is_no_difference(held, awards, earned)
   proof finds_what_is_forgotten(held, earned)
-  if not is_forced
-      and needed.first_where(correction => correction.forgets_history()) is some(found) {
-    fail Hold.incomplete(found.purchase)
+  if not is_forced and needed.any(correction => correction.forgets_history()) {
+    fail hold_for(needed.filter(correction => correction.forgets_history()), member.purchases)
   }
 
   planned = with_reasons(needed, held, earned)
@@ -171,6 +180,25 @@ pub fn adjustments(
   }
 
   planned
+}
+
+// A missing file is reported first, since following the advice to use --force would also take back
+// the points that it had.
+fn hold_for(forgetful: [Correction], purchases: [Purchase]) -> Hold {
+  require not forgetful.is_empty()
+
+  amounts = Map.of(purchases, purchase => (copy purchase.id, purchase.amount))
+  holds = forgetful.map(correction => {
+    if amounts.get(correction.purchase) is some(amount)
+        and correction.held is some(award)
+        and amount < award.refunded {
+      Hold.below_refunds(correction.purchase, amount, award.refunded)
+    } else {
+      Hold.incomplete(correction.purchase)
+    }
+  })
+
+  holds.first_where(hold => hold is :incomplete(_)) else holds[0]
 }
 
 fn with_reasons(needed: [Correction], held: Awards, earned: [Earning]) -> List<Adjustment> {

@@ -99,6 +99,19 @@ test "a member is held if the files have lost a purchase or a refund" {
   expect planned([a(30)], [a()]) fails Hold.incomplete("a")
 }
 
+test "a purchase that's now less than its posted refunds has a hold of its own" {
+  revised = groceries("a", "2027-01-05", 29.99, each(0, 29.99))
+  expect planned([a(30)], [revised]) fails Hold.below_refunds("a", 29.99, 30)
+  expect planned([a(30)], [groceries("a", "2027-01-05", 30)]) fails Hold.incomplete("a")
+  expect planned([a(30)], [groceries("a", "2027-01-05", 30, 30)])[0].points == -350
+}
+
+test "--force isn't suggested while another purchase or its refund is missing" {
+  revised = groceries("a", "2027-01-05", 20, 20)
+  expect planned([a(30), b()], [revised]) fails Hold.incomplete("b")
+  expect planned([a(30), b(5)], [revised, b()]) fails Hold.incomplete("b")
+}
+
 test "force makes the server follow the files" {
   expect planned([a()], [], is_forced: true)
     == [Adjustment { purchase: "a", points: -500, award: none, reason: reasons.withdrawn }]
