@@ -1,8 +1,8 @@
 // A loyalty server that keeps the promises in README.md, and checks the rules at every entry.
-import json { Json }
+import json { Json, RawJson }
 import server/scenarios { FakeResponse, PeerRequest, Peers }
 import ./corrections { Awards }
-import ./loyalty { Account, BulkReply, Entry, Lookup, LookupReply, Outcome, Status }
+import ./loyalty { Account, Entry, Lookup, Outcome, Status }
 import ./units { Name }
 
 // It knows every member but "stranger".
@@ -20,11 +20,16 @@ pub shared type FakeLoyalty {
   ignores_since: Bool = false,
   // Says whether to refuse each of the next calls as a whole.
   forbidden: List<Bool> = [],
+  // The JSON to send in place of a member's account, or of their entry's result.
+  garbled_accounts: Map<Name, RawJson> = Map(),
+  garbled_results: Map<Name, RawJson> = Map(),
 }
 
 pub fn FakeLoyalty.new() -> FakeLoyalty { FakeLoyalty {} }
 
 data Bulk is Json { entries: List<Entry> }
+
+fn raw(text: Str) -> RawJson { RawJson.read_json(text) else panic("that's JSON") }
 
 pub FakeLoyalty is Peers {
   fn respond(edit self, request: PeerRequest) -> FakeResponse {
@@ -37,19 +42,20 @@ pub FakeLoyalty is Peers {
     match request.route {
       ["POST", "accounts", "lookup"] => {
         lookup = json.try_decode<Lookup>(request.body) else panic("the lookup is malformed")
-        FakeResponse { body: json.encode(@look_up(lookup)) }
+        FakeResponse { body: json.object().put("accounts", @look_up(lookup)).finish() }
       }
       ["POST", "adjustments", "bulk"] => {
         bulk = json.try_decode<Bulk>(request.body) else panic("the post is malformed")
         @posts.push(bulk.entries.map(entry => entry.member[..]).join(" "))
-        var results = Map<Text, Outcome>()
+        var results = Map<Text, RawJson>()
         for entry in bulk.entries {
           status = @apply(entry)
           message: Text? = if status == :rejected { "it's\nclosed" } else { none }
-          results[entry.id] = Outcome { status, message }
+          results[entry.id] =
+            @garbled_results.get(entry.member) else raw(json.encode(Outcome { status, message }))
         }
 
-        FakeResponse { body: json.encode(BulkReply { results }) }
+        FakeResponse { body: json.object().put("results", results).finish() }
       }
       else => FakeResponse { status: 404 }
     }
@@ -62,6 +68,15 @@ pub fn FakeLoyalty.refuse(edit self, member: Name, statuses: [Status]) {
 
 pub fn FakeLoyalty.forbid(edit self, calls: [Bool]) { @forbidden = copy calls }
 
+pub fn FakeLoyalty.garble_account(edit self, member: Name, sent: Str) {
+  @garbled_accounts[member] = raw(sent)
+}
+
+// The member's entries are still applied.
+pub fn FakeLoyalty.garble_result(edit self, member: Name, sent: Str) {
+  @garbled_results[member] = raw(sent)
+}
+
 pub fn FakeLoyalty.allow_bonus(edit self, points: Int) { @max_bonus = points }
 
 pub fn FakeLoyalty.ignore_since(edit self, is_ignored: Bool) { @ignores_since = is_ignored }
@@ -70,8 +85,8 @@ pub fn FakeLoyalty.awards_of(self, member: Name) -> Awards {
   if @accounts.get(member) is some(account) { account.awards } else { Awards() }
 }
 
-fn FakeLoyalty.look_up(self, lookup: Lookup) -> LookupReply {
-  var accounts = Map<Name, Account>()
+fn FakeLoyalty.look_up(self, lookup: Lookup) -> Map<Name, RawJson> {
+  var accounts = Map<Name, RawJson>()
   for member in lookup.members {
     if member == "stranger" { continue }
     var account = @accounts.get(member) else Account { version: 0, awards: Map() }
@@ -79,10 +94,10 @@ fn FakeLoyalty.look_up(self, lookup: Lookup) -> LookupReply {
       account.awards.retain((_, award) => award.quarter >= first)
     }
 
-    accounts[member] = account
+    accounts[member] = @garbled_accounts.get(member) else raw(json.encode(account))
   }
 
-  LookupReply { accounts }
+  accounts
 }
 
 fn FakeLoyalty.apply(edit self, entry: Entry) -> Status {

@@ -643,3 +643,27 @@ test "a run with older files doesn't undo a newer run's work" {
     expect newer.exit_code == 0 and older.exit_code == 1 and balance("ann") == 600
   })
 }
+
+// ## One member's trouble
+
+test "a malformed account or result only leaves its own member unsettled" {
+  with_demo_offers(() => {
+    deliver("a", [purchases[0], "p2,bo,2027-01-05,purchase,10.00,books,"])
+    (part, posted) = each(("account", "ann"), ("result", "ann bo"))
+    if part == "account" {
+      Peers.garble_account("bo", `{"version":"x","awards":{}}`)
+    } else {
+      Peers.garble_result("bo", `{"status":"queued"}`)
+    }
+
+    run = post()
+    expect run.stdout
+      == "ann p1 +500: First award. 100.00 of groceries on 2027-01-05 earns 100 base at 1x and"
+        + " 400 bonus at 4x under the offer winter.\n"
+    expect run.exit_code == 1 and Peers.posts == [posted] and balance("ann") == 500
+    expect run.stderr.starts_with("bo isn't settled: the server's {part} is malformed")
+    expect run.stderr.lines()[1..] == [
+      "Posted 1 adjustment of +500 points in all. Members: 1 adjusted, 0 already right, 1 not settled.",
+    ]
+  })
+}
