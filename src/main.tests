@@ -667,3 +667,73 @@ test "a malformed account or result only leaves its own member unsettled" {
     ]
   })
 }
+
+table BadAccount | sent: Str {
+  null           | `null`
+  list           | `[]`
+  text_version   | `{"version":"x","awards":{}}`
+  huge_version   | `{"version":99999999999999999999,"awards":{}}`
+  two_versions   | `{"version":0,"version":1,"awards":{}}`
+  no_awards      | `{"version":0}`
+  bad_award      | `{"version":0,"awards":{"p":{"quarter":"2027-Q5","refunded":0,"base":1,"bonus":0}}}`
+}
+
+table BadResult | sent: Str {
+  null          | `null`
+  text          | `"applied"`
+  no_status     | `{}`
+  new_status    | `{"status":"queued"}`
+  two_statuses  | `{"status":"applied","status":"failed"}`
+  bad_message   | `{"status":"applied","message":7}`
+}
+
+type Trouble = bad_account(BadAccount) | bad_result(BadResult)
+
+data Neighbor { purchase_count: Few, trouble: Trouble? }
+type Neighbors = List<Neighbor> where it.size <= 12
+type BatchSize = Int where 1 <= it <= 50
+
+test "whoever else has trouble, a member who has none is paid once and told why" (
+  neighbors: Neighbors,
+  batch_size: BatchSize,
+  has_since: Bool,
+) {
+  with_server(() => {
+    var rows = List<Text>()
+    for at, Neighbor { purchase_count, trouble } in neighbors {
+      for n in 0..purchase_count { rows.push("p{at}-{n},m{at},2027-01-05,purchase,1,books,") }
+      match trouble {
+        none => {}
+        some(:bad_account(account)) => Peers.garble_account("m{at}", account.sent)
+        some(:bad_result(result)) => Peers.garble_result("m{at}", result.sent)
+      }
+    }
+
+    deliver("january", rows.map(row => row[..]))
+    run = post("--batch-size {batch_size} {if has_since { "--since 2027-Q1" } else { "" }}")
+
+    for at, Neighbor { purchase_count, trouble } in neighbors {
+      (times_posted, complaint): (Int, Str?) = match trouble {
+        none => (1, none)
+        some(:bad_account(_)) => (0, "account is malformed")
+        some(:bad_result(_)) => (1, "result is malformed")
+      }
+
+      expect Peers.posts.count(members => members.words().has("m{at}")) == times_posted
+      expect balance("m{at}") == times_posted * purchase_count
+      expect run.stdout.count("m{at} p") == if trouble is none { Int(purchase_count) } else { 0 }
+      said = run.stderr.lines().filter(line => line.starts_with("m{at} isn't settled"))
+      if complaint is some(words) {
+        expect said.size == 1 and said[0].contains(words)
+      } else {
+        expect said.is_empty()
+      }
+    }
+
+    troubled = neighbors.count(neighbor => neighbor.trouble is not none)
+    expect run.exit_code == min(troubled, 1) and not run.stderr.contains("Giving up")
+    expect run.stderr.ends_with(
+      "{neighbors.size - troubled} adjusted, 0 already right, {troubled} not settled.\n"
+    )
+  })
+}
