@@ -70,6 +70,8 @@ A result may also have a `message`. The server has to apply an entry whole or no
 | `failed` | It might work later. | Sends the same entry again. |
 | `rejected` | It never will. | Reports the member as not settled. |
 
+An account or a result that's malformed leaves only its own member unsettled. A reply that can't be read as a whole fails its batch.
+
 ## What's proved, and what's only tested
 
 The proofs begin with the rows and offers that were parsed, and end with the entries that are handed to the HTTP client and the answers that it returns.

@@ -1,5 +1,5 @@
 // The loyalty server's API. README.md has what the server has to promise.
-import json { Json }
+import json { Json, RawJson }
 import uuid
 import web
 import ./corrections { Awards }
@@ -43,12 +43,12 @@ fn Server.call(self, path: Url, body: Str, effect: web.Effect) -> web.Response {
   last.require_success(request)
 }
 
-// If a reply has no length, only its JSON shows whether all of it arrived.
+// If a reply has no length, only its JSON's syntax shows whether all of it arrived.
 fn is_cut_off(sent: web.SendResult) -> Bool {
   :response(response) = sent else return sent is :truncated(..)
   if not response.ok() or not response.maybe_truncated { return false }
 
-  _ = response.json() catch _ { return true }
+  _ = response.parse_json<RawJson>() catch _ { return true }
   false
 }
 
@@ -57,12 +57,23 @@ pub data Account is Json { version: Int, awards: Awards }
 
 // With `since`, the server may leave out the awards of earlier quarters.
 pub data Lookup is Json { members: List<Name>, since: Quarter? = none }
-pub data LookupReply is Json { accounts: Map<Name, Account> }
+
+// Each account and each result is decoded by itself, so that a malformed one spoils no others.
+data LookupReply is Json { accounts: Map<Text, RawJson> }
+data BulkReply is Json { results: Map<Text, RawJson> }
+
+pub type Reading = account(Account) | malformed(why: Text)
 
 // Returns the members' accounts. A member that the server doesn't know is left out.
-pub fn Server.look_up(self, lookup: Lookup) -> Map<Name, Account> {
+pub fn Server.look_up(self, lookup: Lookup) -> Map<Text, Reading> {
   body = json.encode(lookup)
-  @call("/accounts/lookup", body, :reads).parse_json<LookupReply>().accounts
+  accounts = @call("/accounts/lookup", body, :reads).parse_json<LookupReply>().accounts
+  var readings = Map<Text, Reading>()
+  for member, sent in accounts {
+    readings[member] = Reading.account(sent.decode<Account>()) catch e { :malformed("{e}") }
+  }
+
+  readings
 }
 
 // All of one member's adjustments. They go together so that the server can't hand out room under a
@@ -75,13 +86,13 @@ pub fn Entry.new(member: Name, version: Int, take adjustments: List<Adjustment>)
 }
 
 pub type Status =
-  | applied   // by this call or an earlier one
-  | conflict  // the account has changed since it was read
-  | failed    // it may work if it's sent again
-  | rejected  // it will never work
+  | applied    // by this call or an earlier one
+  | conflict   // the account has changed since it was read
+  | failed     // it may work if it's sent again
+  | rejected   // it will never work
+  | malformed  // the result couldn't be read, so it may have been applied
 
 pub data Outcome is Json { status: Status, message: Text? = none }
-pub data BulkReply is Json { results: Map<Text, Outcome> }
 
 // Returns each entry's outcome, in order. If this fails, any of them may have been applied.
 pub fn Server.post(self, entries: [Entry]) -> List<Outcome> {
@@ -89,6 +100,10 @@ pub fn Server.post(self, entries: [Entry]) -> List<Outcome> {
 
   body = json.object().put("entries", entries).finish()
   results = @call("/adjustments/bulk", body, :repeatable).parse_json<BulkReply>().results
-  entries.map(entry => results.get(entry.id)
-    else Outcome { status: :failed, message: "the reply had no result for it" })
+  entries.map(entry => outcome_of(results.get(entry.id)))
+}
+
+fn outcome_of(answer: read RawJson?) -> Outcome {
+  sent = answer else return Outcome { status: :failed, message: "the reply had no result for it" }
+  sent.decode<Outcome>() catch e { Outcome { status: :malformed, message: "{e}" } }
 }

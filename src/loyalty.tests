@@ -23,21 +23,31 @@ fn entry(id: Str) -> Entry {
 test "a lookup returns each account's version and awards" {
   reply = `{"accounts":{"ann":{"version":4,"awards":{"p1":` + award_json + `}}}}`
   with Http = web.FakeHttp { replies: [web.reply(200, reply)] } {
-    expect server().look_up(Lookup { members: ["ann", "bo"] })
-      == Map.of_pairs([("ann", Account { version: 4, awards: Map.of_pairs([("p1", award)]) })])
+    expect server().look_up(Lookup { members: ["ann", "bo"] }) == Map.of_pairs([
+      ("ann", Reading.account(Account { version: 4, awards: Map.of_pairs([("p1", award)]) })),
+    ])
   }
 }
 
-test "a reply that doesn't make sense isn't taken for an empty account" {
-  reply = each(
-    "<html>",
-    `{}`,
-    `{"accounts":{"ann":{"version":4}}}`,
-    `{"accounts":{"ann":{"version":4,"awards":{"p1":` + award_json.replace("70", "70.5") + `}}}}`,
-    `{"accounts":{"ann":{"version":4,"awards":{"p1":` + award_json + `,"p1":` + award_json + `}}}}`,
-  )
-  with Http = web.FakeHttp { replies: [web.reply(200, reply)] } {
+test "a reply that doesn't make sense as a whole fails its call" {
+  reply = each("<html>", `{}`, `{"accounts":[],"results":[]}`)
+  with Http = web.FakeHttp { replies: [web.reply(200, reply), web.reply(200, reply)] } {
     expect server().look_up(Lookup { members: ["ann"] }) fails error.Error { .. }
+    expect server().post([entry("e1")]) fails error.Error { .. }
+  }
+}
+
+test "an account that doesn't make sense isn't taken for an empty one, and spoils no other" {
+  account = each(
+    `{"version":4}`,
+    `{"version":4,"awards":{"p1":` + award_json.replace("70", "70.5") + `}}`,
+    `{"version":4,"awards":{"p1":` + award_json + `,"p1":` + award_json + `}}`,
+  )
+  body = `{"accounts":{"ann":` + account + `,"bo":{"version":1,"awards":{}}}}`
+  reply = each(web.reply(200, body), reply_with_no_length(body))
+  with Http = web.FakeHttp { replies: [reply] } {
+    readings = server().look_up(Lookup { members: ["ann", "bo"] })
+    expect readings["ann"] is :malformed(_) and readings["bo"] is :account(_)
   }
 }
 

@@ -6,7 +6,7 @@ import backoff
 import ./corrections { Awards }
 import ./earnings
 import ./history { Member }
-import ./loyalty { Account, Entry, Lookup, Outcome, Server, Status }
+import ./loyalty { Account, Entry, Lookup, Outcome, Reading, Server, Status }
 import ./offers { Offer }
 import ./plan { Adjustment }
 import ./report { Report }
@@ -78,7 +78,7 @@ spec fn is_entry_for(
 // True if the server gave an account that needs no adjustments.
 spec fn was_right(member: Member, offers: [Offer], settings: Settings) -> Bool {
   any Server.look_up(_, lookup) returned accounts {
-    accounts.get(member.id) is some(account)
+    accounts.get(member.id) is some(:account(account))
       and shows_enough(lookup, member, account, settings)
       and is_plan([], member, offers, account, settings)
   }
@@ -87,7 +87,7 @@ spec fn was_right(member: Member, offers: [Offer], settings: Settings) -> Bool {
 // True if the entry is the member's plan for an account that the server gave, and has its version.
 spec fn was_planned(entry: Entry, member: Member, offers: [Offer], settings: Settings) -> Bool {
   any Server.look_up(_, lookup) returned accounts {
-    accounts.get(member.id) is some(account)
+    accounts.get(member.id) is some(:account(account))
       and shows_enough(lookup, member, account, settings)
       and is_entry_for(entry, member, offers, account, settings)
   }

@@ -44,7 +44,7 @@ proof fn everyone_is_named_once(positions: [Size], members: [Member]) {
 
 spec fn was_read(member: Member, account: Account, settings: Settings) -> Bool {
   any Server.look_up(_, lookup) returned accounts {
-    accounts.get(member.id) is some(found)
+    accounts.get(member.id) is some(:account(found))
       and identical(found, account)
       and shows_enough(lookup, member, account, settings)
   }
@@ -62,15 +62,15 @@ spec fn were_planned(
   }
 }
 
-spec fn Run.plans(self, posting: Posting, accounts: Map<Name, Account>) -> Bool {
+spec fn Run.plans(self, posting: Posting, accounts: Map<Text, Reading>) -> Bool {
   @members.get(posting.member) is some(member)
-    and accounts.get(member.id) is some(account)
+    and accounts.get(member.id) is some(:account(account))
     and is_entry_for(posting.entry, member, @offers, account, @settings)
 }
 
-spec fn Run.finds_right(self, at: Int, accounts: Map<Name, Account>) -> Bool {
+spec fn Run.finds_right(self, at: Int, accounts: Map<Text, Reading>) -> Bool {
   @members.get(at) is some(member)
-    and accounts.get(member.id) is some(account)
+    and accounts.get(member.id) is some(:account(account))
     and is_plan([], member, @offers, account, @settings)
 }
 
@@ -80,9 +80,9 @@ spec fn Run.is_newly_settled(self, at: Int, before: Report) -> Bool {
     and not before.settled_ids.has(member.id)
 }
 
-spec fn Run.has_read(self, at: Int, accounts: Map<Name, Account>) -> Bool {
+spec fn Run.has_read(self, at: Int, accounts: Map<Text, Reading>) -> Bool {
   @members.get(at) is some(member)
-    and if accounts.get(member.id) is some(account) {
+    and if accounts.get(member.id) is some(:account(account)) {
       was_read(member, account, @settings)
     } else {
       true

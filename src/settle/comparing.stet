@@ -46,7 +46,7 @@ fn Run.compare(edit self, unread: [Size]) -> List<Posting> {
 }
 
 // With `since`, a member's earlier quarters are only read if their plan depends on them.
-fn Run.read_accounts(self, batch: [Size]) -> Map<Name, Account> {
+fn Run.read_accounts(self, batch: [Size]) -> Map<Text, Reading> {
   claim if succeeds {
     every at in batch { @has_read(at, result) }
   }
@@ -56,7 +56,7 @@ fn Run.read_accounts(self, batch: [Size]) -> Map<Name, Account> {
   first = @settings.since else return accounts
 
   unsure = batch.filter(
-    at => accounts.get(@members[at].id) is some(account)
+    at => accounts.get(@members[at].id) is some(:account(account))
       and plan.needs_earlier_awards(first, @members[at], account.awards)
   )
   if unsure.is_empty() { return accounts }
@@ -66,13 +66,13 @@ fn Run.read_accounts(self, batch: [Size]) -> Map<Name, Account> {
     invariant every other in batch { unsure[done..].has(other) or @has_read(other, accounts) }
 
     id = @members[at].id
-    if whole.get(id) is some(account) { accounts[id] = account } else { accounts.swap_remove(id) }
+    if whole.get(id) is some(reading) { accounts[id] = reading } else { accounts.swap_remove(id) }
   }
 
   accounts
 }
 
-fn Run.compare_batch(edit self, batch: [Size], accounts: Map<Name, Account>) -> List<Posting> {
+fn Run.compare_batch(edit self, batch: [Size], accounts: Map<Text, Reading>) -> List<Posting> {
   claim every posting in result { batch.has(posting.member) and @plans(posting, accounts) }
   claim every at in 0..@members.size {
     if @is_newly_settled(at, old @report) { batch.has(at) and @finds_right(at, accounts) }
@@ -98,10 +98,10 @@ fn Run.compare_batch(edit self, batch: [Size], accounts: Map<Name, Account>) -> 
 }
 
 // If there's nothing to post for the member, this reports why and returns none.
-fn Run.entry_for(edit self, at: Size, accounts: Map<Name, Account>) -> Entry? {
+fn Run.entry_for(edit self, at: Size, accounts: Map<Text, Reading>) -> Entry? {
   claim at < @members.size
   claim if result is some(entry) {
-    accounts.get(@members[at].id) is some(account)
+    accounts.get(@members[at].id) is some(:account(account))
       and is_entry_for(entry, @members[at], @offers, account, @settings)
   }
 
@@ -116,9 +116,16 @@ fn Run.entry_for(edit self, at: Size, accounts: Map<Name, Account>) -> Entry? {
   }
 
   member = @members[at]
-  account = accounts.get(member.id) else {
-    @report.add_unsettled(member.id, "the server has no such member")
-    return none
+  account = match accounts.get(member.id) {
+    some(:account(found)) => found
+    some(:malformed(why)) => {
+      @report.add_unsettled(member.id, "the server's account is malformed ({why})")
+      return none
+    }
+    none => {
+      @report.add_unsettled(member.id, "the server has no such member")
+      return none
+    }
   }
 
   adjustments = plan_for(member, @offers, account, @settings) catch hold {

@@ -6,7 +6,7 @@ spec fn Pending.retries(self, posting: Posting, status: Status, may_retry: Bool)
   match status {
     :failed => not may_retry or @unsent.has(posting)
     :conflict => not may_retry or @unread.has(posting.member)
-    :applied | :rejected => true
+    :applied | :rejected | :malformed => true
   }
 }
 
@@ -124,7 +124,7 @@ fn Run.sort_out(
       :applied => @report.add_adjusted(posting.entry)
       :conflict if may_retry => pending.unread.push(posting.member)
       :failed if may_retry => pending.unsent.push(posting)
-      :conflict | :failed | :rejected =>
+      :conflict | :failed | :rejected | :malformed =>
         @report.add_unsettled(posting.entry.member, describe(outcomes[at]))
     }
   }
@@ -137,7 +137,11 @@ fn Run.pretend_to_post(edit self, postings: [Posting]) {
 }
 
 fn describe(outcome: Outcome) -> Text {
-  answer = "the server answered {outcome.status.name}"
+  answer = match outcome.status {
+    :malformed => "the server's result is malformed, so the entry may have been applied"
+    else => "the server answered {outcome.status.name}"
+  }
+
   if outcome.message is some(message) { "{answer} ({message})" } else { answer }
 }
 
