@@ -23,6 +23,9 @@ pub shared type FakeLoyalty {
   // The JSON to send in place of a member's account, or of their entry's result.
   garbled_accounts: Map<Name, RawJson> = Map(),
   garbled_results: Map<Name, RawJson> = Map(),
+  // A call gets a 413 if it has more adjustments, or more members, than these.
+  max_adjustments: Int = Int.max_value(),
+  max_members: Int = Int.max_value(),
 }
 
 pub fn FakeLoyalty.new() -> FakeLoyalty { FakeLoyalty {} }
@@ -30,6 +33,8 @@ pub fn FakeLoyalty.new() -> FakeLoyalty { FakeLoyalty {} }
 data Bulk is Json { entries: List<Entry> }
 
 fn raw(text: Str) -> RawJson { RawJson.read_json(text) else panic("that's JSON") }
+
+fn too_large() -> FakeResponse { FakeResponse { status: 413 } }
 
 pub FakeLoyalty is Peers {
   fn respond(edit self, request: PeerRequest) -> FakeResponse {
@@ -42,10 +47,16 @@ pub FakeLoyalty is Peers {
     match request.route {
       ["POST", "accounts", "lookup"] => {
         lookup = json.try_decode<Lookup>(request.body) else panic("the lookup is malformed")
+        if lookup.members.size > @max_members { return too_large() }
+
         FakeResponse { body: json.object().put("accounts", @look_up(lookup)).finish() }
       }
       ["POST", "adjustments", "bulk"] => {
         bulk = json.try_decode<Bulk>(request.body) else panic("the post is malformed")
+        if bulk.entries.sum(entry => entry.adjustments.size) > @max_adjustments {
+          return too_large()
+        }
+
         @posts.push(bulk.entries.map(entry => entry.member[..]).join(" "))
         var results = Map<Text, RawJson>()
         for entry in bulk.entries {
@@ -76,6 +87,10 @@ pub fn FakeLoyalty.garble_account(edit self, member: Name, sent: Str) {
 pub fn FakeLoyalty.garble_result(edit self, member: Name, sent: Str) {
   @garbled_results[member] = raw(sent)
 }
+
+pub fn FakeLoyalty.limit_posts(edit self, adjustments: Int) { @max_adjustments = adjustments }
+
+pub fn FakeLoyalty.limit_lookups(edit self, members: Int) { @max_members = members }
 
 pub fn FakeLoyalty.allow_bonus(edit self, points: Int) { @max_bonus = points }
 

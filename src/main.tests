@@ -668,6 +668,37 @@ test "a malformed account or result only leaves its own member unsettled" {
   })
 }
 
+test "members whose entries are too large don't block the others" {
+  with_demo_offers(() => {
+    var rows = List<Text>()
+    for (member, count) in [("ann", 4), ("bo", 4), ("cy", 4), ("di", 1), ("ed", 1)] {
+      for n in 0..count {
+        rows.push("{member}{n},{member},2027-01-05,purchase,10.00,books,")
+      }
+    }
+
+    deliver("a", rows.map(row => row[..]))
+    Peers.limit_posts(3)
+    run = post(each("", "--batch-size 1"))
+    expect Peers.balances == Map.of_pairs([("di", 10), ("ed", 10)])
+    expect run.exit_code == 1 and run.stderr.lines().size == 4
+    for at, member in ["ann", "bo", "cy"] {
+      line = run.stderr.lines()[at]
+      expect line.starts_with("{member} isn't settled: ") and line.contains("413")
+    }
+
+    expect run.stderr.ends_with("2 adjusted, 0 already right, 3 not settled.\n")
+  })
+}
+
+test "a lookup that's too large is tried again in smaller parts" {
+  with_server(() => {
+    deliver("january", purchases)
+    Peers.limit_lookups(1)
+    expect post().exit_code == 0 and balance("ann") == 650 and balance("bo") == 10
+  })
+}
+
 table BadAccount | sent: Str {
   null           | `null`
   list           | `[]`
