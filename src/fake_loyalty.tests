@@ -26,6 +26,8 @@ pub shared type FakeLoyalty {
   // A call gets a 413 if it has more adjustments, or more members, than these.
   max_adjustments: Int = Int.max_value(),
   max_members: Int = Int.max_value(),
+  // So does a lookup for the whole of one of these accounts.
+  large_accounts: Set<Name> = Set(),
 }
 
 pub fn FakeLoyalty.new() -> FakeLoyalty { FakeLoyalty {} }
@@ -47,7 +49,7 @@ pub FakeLoyalty is Peers {
     match request.route {
       ["POST", "accounts", "lookup"] => {
         lookup = json.try_decode<Lookup>(request.body) else panic("the lookup is malformed")
-        if lookup.members.size > @max_members { return too_large() }
+        if @is_too_large(lookup) { return too_large() }
 
         FakeResponse { body: json.object().put("accounts", @look_up(lookup)).finish() }
       }
@@ -92,12 +94,19 @@ pub fn FakeLoyalty.limit_posts(edit self, adjustments: Int) { @max_adjustments =
 
 pub fn FakeLoyalty.limit_lookups(edit self, members: Int) { @max_members = members }
 
+pub fn FakeLoyalty.enlarge_account(edit self, member: Name) { @large_accounts.add(member) }
+
 pub fn FakeLoyalty.allow_bonus(edit self, points: Int) { @max_bonus = points }
 
 pub fn FakeLoyalty.ignore_since(edit self, is_ignored: Bool) { @ignores_since = is_ignored }
 
 pub fn FakeLoyalty.awards_of(self, member: Name) -> Awards {
   if @accounts.get(member) is some(account) { account.awards } else { Awards() }
+}
+
+fn FakeLoyalty.is_too_large(self, lookup: Lookup) -> Bool {
+  lookup.members.size > @max_members
+    or (lookup.since is none and lookup.members.any(member => @large_accounts.has(member)))
 }
 
 fn FakeLoyalty.look_up(self, lookup: Lookup) -> Map<Name, RawJson> {

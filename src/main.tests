@@ -718,23 +718,32 @@ table BadResult | sent: Str {
   bad_message   | `{"status":"applied","message":7}`
 }
 
-type Trouble = bad_account(BadAccount) | bad_result(BadResult)
+type Trouble = large_entry | large_account | bad_account(BadAccount) | bad_result(BadResult)
 
 data Neighbor { purchase_count: Few, trouble: Trouble? }
 type Neighbors = List<Neighbor> where it.size <= 12
 type BatchSize = Int where 1 <= it <= 50
 
+// A post has room for the purchases of any one member who has no trouble.
+type PostLimit = Int where 4 <= it <= 20
+
 test "whoever else has trouble, a member who has none is paid once and told why" (
   neighbors: Neighbors,
   batch_size: BatchSize,
   has_since: Bool,
+  max_adjustments: PostLimit,
+  max_members: BatchSize,
 ) {
   with_server(() => {
+    Peers.limit_posts(max_adjustments)
+    Peers.limit_lookups(max_members)
     var rows = List<Text>()
     for at, Neighbor { purchase_count, trouble } in neighbors {
-      for n in 0..purchase_count { rows.push("p{at}-{n},m{at},2027-01-05,purchase,1,books,") }
+      count = purchase_count + if trouble == :large_entry { max_adjustments } else { 0 }
+      for n in 0..count { rows.push("p{at}-{n},m{at},2027-01-05,purchase,1,books,") }
       match trouble {
-        none => {}
+        none | some(:large_entry) => {}
+        some(:large_account) => Peers.enlarge_account("m{at}")
         some(:bad_account(account)) => Peers.garble_account("m{at}", account.sent)
         some(:bad_result(result)) => Peers.garble_result("m{at}", result.sent)
       }
@@ -746,6 +755,7 @@ test "whoever else has trouble, a member who has none is paid once and told why"
     for at, Neighbor { purchase_count, trouble } in neighbors {
       (times_posted, complaint): (Int, Str?) = match trouble {
         none => (1, none)
+        some(:large_entry) | some(:large_account) => (0, "413")
         some(:bad_account(_)) => (0, "account is malformed")
         some(:bad_result(_)) => (1, "result is malformed")
       }
@@ -766,5 +776,25 @@ test "whoever else has trouble, a member who has none is paid once and told why"
     expect run.stderr.ends_with(
       "{neighbors.size - troubled} adjusted, 0 already right, {troubled} not settled.\n"
     )
+  })
+}
+
+test "whatever fails while a batch is split, nothing is paid twice and the cap holds" {
+  with_server(() => {
+    Peers.limit_posts(3)
+    Peers.limit_lookups(2)
+    deliver("january", purchases)
+    deliver("more", ["p4,cy,2027-01-06,purchase,200,groceries,"])
+    _ = simulate(() => post())
+
+    deliver("late", [
+      refund,
+      "p0,ann,2027-01-02,purchase,20,groceries,",
+      "r4,cy,2027-04-02,refund,100,,p4",
+    ])
+    _ = simulate(() => tasks.map_index(2, _ => post()))
+
+    expect post().exit_code == 0
+    expect Peers.balances == Map.of_pairs([("ann", 640), ("bo", 10), ("cy", 500)])
   })
 }
