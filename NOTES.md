@@ -7,7 +7,6 @@ SPEC.md is a brief, so these were decided here. Each needs the owner's word.
 - **Can `--since` afford to read whole accounts?** A purchase that looks new may have been paid in an earlier quarter, so a member who has one is looked up again in full. If the real server could look up awards by purchase, that would be cheaper.
 - **Can a purchase be moved to another member?** If its row is revised that way, the new member is paid and the old one keeps the points until `--force` names them. If the old member has no other rows, nothing says so, and the run exits with 0. A lookup by purchase would catch that too.
 - **Should revised offers need confirming?** The offers file is trusted. If an old offer is edited or dropped, its purchases are all scored again, and only their reasons say so. Holding those members would need the server to keep each award's offer.
-- **Can the server refuse a whole call because of one member?** It's assumed not to. Three entries in a row that are too large for the server stop all later ones, in every run. The alternative is to split a refused batch, and not count a 413 toward giving up.
 - **Do categories share a cap?** Not here. Each member has a cap for each category, in bonus points, for each calendar quarter.
 - **What if a cap changes during a quarter?** A purchase is held to the cap of its own offer, counting all the bonus that its category has earned earlier in the quarter. So a lower cap stops further bonus, and doesn't take back what was earned under a higher one.
 - **Who gets the last room under a cap?** The earlier purchase, by its date, and on the same date the one whose id sorts first as text.
@@ -17,12 +16,13 @@ SPEC.md is a brief, so these were decided here. Each needs the owner's word.
 ## Rules that must always hold
 The questions above have the known exceptions: `--since` for 1 and 4, a purchase that's moved to another member for 5, and a lost refund for 7.
 1. Once settled, a member has the same whole-number points whatever order the files arrived in, and however often one was sent.
-2. A member's bonus points never exceed the cap, even while a run is under way or after one has failed.
+2. A member's bonus points never exceed the cap, even while a run is under way or after one has failed, and however a batch is split.
 3. A refund takes back points under the offer in force when the purchase was made, and never more than the purchase earned.
 4. Room that a refund frees under a cap goes to the member's later purchases in that quarter.
-5. Only what differs from the server's awards is posted, and nothing is posted twice, whatever fails.
+5. Only what differs from the server's awards is posted, and nothing is posted twice, whatever fails and however a batch is split.
 6. Every adjustment says why it was made.
 7. Nobody's points are changed on the strength of files that are damaged, contradict each other or are known to be incomplete.
+8. A member whose own account and entry are fine is settled, whoever else is too large or malformed.
 
 ## Other rules
 - A row that's repeated exactly counts once. If two different rows share an id, the members that they name are held: nothing is posted for them until the files are mended, and everyone else is settled.
@@ -36,6 +36,6 @@ The questions above have the known exceptions: `--since` for 1 and 4, a purchase
 - Ids and members are compared exactly, apart from spaces around a cell. A category in a daily file may be in either ASCII case, and one in the offers has to be in lower case, with no spaces around it.
 - Amounts and rates have at most two decimal places. An amount is at most 10,000,000,000, a rate at most 1,000, and a cap at most 10,000,000,000,000.
 - Names in the daily folder that are hidden or don't end in .csv are skipped, with a note. A link that leads out of the folder stops the run.
-- A call that's lost, takes over a minute, has its reply cut off or gets a 408, 429, 500, 502, 503 or 504 is tried up to five times, apart from `--attempts`. If it still fails, its members aren't settled. After three lookups or posts in a row have failed, in those ways or any other, the rest are given up on.
+- A call that's lost, takes over a minute, has its reply cut off or gets a 408, 429, 500, 502, 503 or 504 is tried up to five times, apart from `--attempts`. If it still fails, its members aren't settled. After three lookups or posts in a row have failed, in those ways or any other but a 413, the rest are given up on. A 413 neither adds to that count nor clears it, and each half of a batch that it splits is a call of its own.
 - An entry whose result is malformed isn't sent again in that run, and counts as never confirmed. One that has no result counts as `failed`. A reply that lists a member or an entry twice can't be read as a whole.
 - A post that was never confirmed may have been applied, or may be yet, and the next run corrects from whatever the server then has. No run prints that post's adjustments, but the server has their reasons.

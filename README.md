@@ -70,7 +70,7 @@ A result may also have a `message`. The server has to apply an entry whole or no
 | `failed` | It might work later. | Sends the same entry again. |
 | `rejected` | It never will. | Reports the member as not settled. |
 
-An account or a result that's malformed leaves only its own member unsettled. A reply that can't be read as a whole fails its batch.
+A lookup or a post that gets a 413 is tried again in halves, and a member who's too large alone isn't settled. An account or a result that's malformed leaves only its own member unsettled. A reply that can't be read as a whole fails its batch.
 
 ## What's proved, and what's only tested
 

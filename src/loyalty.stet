@@ -15,6 +15,11 @@ pub fn from_env() -> Server {
 // The client's usual 16 MB would be too little for a batch of busy accounts.
 const max_reply_bytes = 1 << 30
 
+// The server answered 413. It would do so again, but it may take the call in smaller parts.
+pub data TooLarge {}
+
+const too_large: u16 = 413
+
 // A call is tried again as it is if any of its reply is lost, or if the whole server fails or is
 // busy. The client's own `retry` won't do: it stops at a write's 200, whether or not the results
 // follow, and it rations a long run's retries.
@@ -37,9 +42,13 @@ fn Server.call(self, path: Url, body: Str, effect: web.Effect) -> web.Response {
 
   last = web.with_retries(request, retry, () => {
     sent = @api.send(path, request)
+
+    // A server often hangs up on a request that's too large, so the status has to be enough.
+    if sent.status() == too_large { return :response(web.Response { status: too_large }) }
     if is_cut_off(sent) { :lost(:unusable_body) } else { sent }
   })
 
+  if last.status() == too_large { fail TooLarge {} }
   last.require_success(request)
 }
 

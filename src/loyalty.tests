@@ -99,6 +99,20 @@ test "a busy server is given the minutes that it asks for" {
   }
 }
 
+test "a 413 is known by its status alone, even after a try that was lost" {
+  lost: List<web.SendResult> = List.filled(each(0, 1), :lost(:no_response))
+  var http = web.FakeHttp { replies: lost + [each(web.reply(413), :truncated(413, :ended_early))] }
+  with Http = edit http {
+    if each(true, false) {
+      expect server().post([entry("e1")]) fails TooLarge {}
+    } else {
+      expect server().look_up(Lookup { members: ["ann"] }) fails TooLarge {}
+    }
+  }
+
+  expect http.sent.size == lost.size + 1
+}
+
 test "results are matched by id, and an entry with none hasn't succeeded" {
   reply = `{"results":{"e3":{"status":"conflict"},"e1":{"status":"rejected","message":"closed"}}}`
   with Http = web.FakeHttp { replies: [web.reply(200, reply)] } {

@@ -699,6 +699,38 @@ test "a lookup that's too large is tried again in smaller parts" {
   })
 }
 
+test "if one part of a split post fails, the other parts' adjustments are still printed" {
+  with_server(() => {
+    deliver("january", purchases)
+    Peers.limit_posts(2)
+
+    // The calls are the lookup, the whole post, and then ann's half and bo's.
+    (calls, paid, unpaid) = each(([true, false], "bo", "ann"), ([false, true], "ann", "bo"))
+    Peers.forbid([false, false] + calls)
+    run = post()
+    expect run.exit_code == 1 and Peers.posts == [paid] and run.stdout.starts_with(paid)
+    expect run.stderr.starts_with("{unpaid} isn't settled: the post wasn't confirmed")
+    expect run.stderr.ends_with("1 adjusted, 0 already right, 1 not settled.\n")
+  })
+}
+
+test "a 413 doesn't stop a run from giving up on a server that refuses all the rest" {
+  with_server(() => {
+    rows = List.filled_by(8, n => "p{n},m{n},2027-01-05,purchase,1,books,")
+    deliver("january", rows.map(row => row[..]))
+
+    // Each pair gets a 413, and then each of its halves a 403.
+    is_lookup = each(true, false)
+    if is_lookup { Peers.limit_lookups(1) } else { Peers.limit_posts(1) }
+    Peers.forbid(
+      List.filled(if is_lookup { 0 } else { 4 }, false) + [false, true, true, false, true]
+    )
+    run = post("--batch-size 2")
+    expect run.stderr.count("isn't settled") == 3 and run.stderr.count("Giving up") == 1
+    expect Peers.posts.is_empty() and run.stderr.ends_with("8 not settled.\n")
+  })
+}
+
 table BadAccount | sent: Str {
   null           | `null`
   list           | `[]`

@@ -3,10 +3,11 @@
 part settle/comparing, settle/posting, proofs/settle
 
 import backoff
+import error
 import ./corrections { Awards }
 import ./earnings
 import ./history { Member }
-import ./loyalty { Account, Entry, Lookup, Outcome, Reading, Server, Status }
+import ./loyalty { Account, Entry, Lookup, Outcome, Reading, Server, Status, TooLarge }
 import ./offers { Offer }
 import ./plan { Adjustment }
 import ./report { Report }
@@ -23,7 +24,8 @@ pub data Settings {
 }
 
 // After this many lookups or posts have failed in a row, each with its own retries, the server is
-// taken to be down. Otherwise a large run would take days to fail.
+// taken to be down. Otherwise a large run would take days to fail. A 413 neither adds to the
+// count nor clears it, since it can come from a proxy in front of a server that's down.
 const max_failed_calls = 3
 
 type Run {
@@ -97,6 +99,10 @@ spec fn was_sent(entry: Entry) -> Bool {
   any Server.post(_, entries) returned _ { entries.has(entry) }
 }
 
+spec fn was_refused_alone(entry: Entry) -> Bool {
+  any Server.post(_, entries) failed _ { entries == [entry] }
+}
+
 spec fn was_answered(entry: Entry, status: Status) -> Bool {
   any Server.post(_, entries) returned outcomes {
     any at, sent in entries { sent == entry and outcomes.get(at)?.status == status }
@@ -134,11 +140,12 @@ pub fn settle(server: Server, members: [Member], offers: [Offer], settings: Sett
     }
   }
 
-  // **Every planned entry is sent,** unless a post fails as a whole.
+  // **Every planned entry is answered, or is too large by itself,** unless a post fails as a whole
+  // with something other than a 413.
   claim if not settings.is_dry_run {
-    Server.post failed _
+    Server.post failed error.Error(_)
       or after Run.compare(_, _) returned postings {
-        every posting in postings { was_sent(posting.entry) }
+        every posting in postings { was_sent(posting.entry) or was_refused_alone(posting.entry) }
       }
   }
 

@@ -27,22 +27,46 @@ fn Run.compare(edit self, unread: [Size]) -> List<Posting> {
     prove done + batch.size <= unread.size
       and identical(unread[..done + batch.size], unread[..done] + batch)
     spec done += batch.size
-    if failed_calls == max_failed_calls {
-      @abandon_unread(batch)
-      continue
-    }
-
-    accounts = @read_accounts(batch) catch e {
-      failed_calls += 1
-      @fail_unread(batch, "the account couldn't be read: {e.operator_message()}")
-      continue
-    }
-
-    failed_calls = 0
-    postings.append(@compare_batch(batch, accounts))
+    postings.append(@compare_in_parts(batch, edit failed_calls))
   }
 
   postings
+}
+
+// Compares one batch, halving it for as long as the server finds its lookup too large.
+fn Run.compare_in_parts(edit self, batch: [Size], edit failed_calls: Int) -> List<Posting> {
+  claim were_planned(result, @members, @offers, @settings)
+  claim @settles_only_the_right(old @report)
+  claim are_filed(result, @members)
+  claim every id: Name {
+    @report.times_counted(id) + times_posted(result, id)
+      == (old @report).times_counted(id) + times_named(batch, @members, id)
+  }
+
+  if failed_calls == max_failed_calls {
+    @abandon_unread(batch)
+    return []
+  }
+
+  accounts = @read_accounts(batch) catch e {
+    match e {
+      TooLarge(_) if batch.size > 1 => {
+        half = batch.size / 2
+        first = @compare_in_parts(batch[..half], edit failed_calls)
+        return first + @compare_in_parts(batch[half..], edit failed_calls)
+      }
+      TooLarge(_) => @fail_unread(batch, "the server answered 413, as their lookup is too large")
+      error.Error(failure) => {
+        failed_calls += 1
+        @fail_unread(batch, "the account couldn't be read: {failure.operator_message()}")
+      }
+    }
+
+    return []
+  }
+
+  failed_calls = 0
+  @compare_batch(batch, accounts)
 }
 
 // With `since`, a member's earlier quarters are only read if their plan depends on them.

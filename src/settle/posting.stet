@@ -11,7 +11,7 @@ spec fn Pending.retries(self, posting: Posting, status: Status, may_retry: Bool)
 }
 
 spec fn was_handled(posting: Posting, may_retry: Bool, pending: Pending) -> Bool {
-  any status: Status {
+  was_refused_alone(posting.entry) or any status: Status {
     was_answered(posting.entry, status) and pending.retries(posting, status, may_retry)
   }
 }
@@ -26,7 +26,7 @@ fn Run.post(edit self, take postings: List<Posting>, may_retry: Bool) -> Pending
   }
 
   // Each entry is sent, and is kept for the next round if it's worth trying again.
-  claim Server.post failed _
+  claim Server.post failed error.Error(_)
     or every posting in old postings { was_handled(posting, may_retry, result) }
 
   claim are_filed(result.unsent, @members)
@@ -46,7 +46,7 @@ fn Run.post(edit self, take postings: List<Posting>, may_retry: Bool) -> Pending
   }
 
   for done, batch in take batches {
-    invariant Server.post failed _
+    invariant Server.post failed error.Error(_)
       or (failed_calls == 0
         and every posting in joined(all[..done]) { was_handled(posting, may_retry, pending) })
     invariant every posting in pending.unsent { (old postings).has(posting) }
@@ -57,25 +57,73 @@ fn Run.post(edit self, take postings: List<Posting>, may_retry: Bool) -> Pending
         == (old @report).times_counted(id) + times_posted(joined(all[..done]), id)
     }
 
-    if failed_calls == max_failed_calls {
-      @abandon_unsent(batch)
-      continue
-    }
-
-    outcomes = @server.post(batch.map(posting => copy posting.entry)) catch e {
-      failed_calls += 1
-
-      // Even after a refusal, an earlier round's post of the same entry may have been applied.
-      @fail_unsent(batch, "the post wasn't confirmed: {e.operator_message()}")
-      continue
-    }
-
-    failed_calls = 0
-    prove every at, posting in batch { was_answered(posting.entry, outcomes[at].status) }
-    @sort_out(batch, outcomes, may_retry, edit pending)
+    @post_in_parts(batch, may_retry, edit pending, edit failed_calls)
   }
 
   pending
+}
+
+// Posts one batch, halving it for as long as the server finds it too large. The entries keep their
+// ids, in case an earlier try whose reply was lost has applied them.
+fn Run.post_in_parts(
+  edit self,
+  take batch: List<Posting>,
+  may_retry: Bool,
+  edit pending: Pending,
+  edit failed_calls: Int,
+) {
+  proved require are_filed(batch, @members), are_filed(pending.unsent, @members)
+
+  claim before Server.post(_, entries) {
+    every entry in entries {
+      any posting in old batch { posting.entry == entry }
+    }
+  }
+
+  claim Server.post failed error.Error(_)
+    or old failed_calls != 0
+    or (failed_calls == 0
+      and every posting in old batch { was_handled(posting, may_retry, pending) })
+
+  claim (old pending).unread.is_prefix_of(pending.unread)
+    and (old pending).unsent.is_prefix_of(pending.unsent)
+  claim are_filed(pending.unsent, @members)
+  claim every posting in pending.unsent {
+    (old pending).unsent.has(posting) or (old batch).has(posting)
+  }
+
+  claim settles_only_the_applied(old @report, @report, old batch)
+  claim every id: Name {
+    @report.times_counted(id) + pending.times_waiting(@members, id)
+      == (old @report).times_counted(id)
+        + (old pending).times_waiting(@members, id)
+        + times_posted(old batch, id)
+  }
+
+  if failed_calls == max_failed_calls { return @abandon_unsent(batch) }
+
+  outcomes = @server.post(batch.map(posting => copy posting.entry)) catch e {
+    match e {
+      TooLarge(_) if batch.size > 1 => {
+        rest = batch.split_off(batch.size / 2)
+        @post_in_parts(batch, may_retry, edit pending, edit failed_calls)
+        @post_in_parts(rest, may_retry, edit pending, edit failed_calls)
+      }
+      TooLarge(_) => @fail_unsent(batch, "the server answered 413, as their entry is too large")
+      error.Error(failure) => {
+        failed_calls += 1
+
+        // Even after a refusal, an earlier round's post of the same entry may have been applied.
+        @fail_unsent(batch, "the post wasn't confirmed: {failure.operator_message()}")
+      }
+    }
+
+    return
+  }
+
+  failed_calls = 0
+  prove every at, posting in batch { was_answered(posting.entry, outcomes[at].status) }
+  @sort_out(batch, outcomes, may_retry, edit pending)
 }
 
 // Reports each posting whose outcome is final, and leaves the others for the next round.
