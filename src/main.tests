@@ -321,6 +321,62 @@ test "with --since, only a member with a new purchase has their whole account re
   })
 }
 
+// ## What --since passes over
+
+const late_refund = "ann: p1 of 2027-Q1 has a late refund, which --since passes over\n"
+
+const late_rows = "Late rows were passed over for 1 member."
+  + " To post them, bring back any archived files and run without --since.\n"
+
+const nothing_posted = "Posted 0 adjustments of 0 points in all."
+  + " Members: 0 adjusted, 1 already right, 0 not settled.\n"
+
+const march_purchase = "p1,ann,2027-03-30,purchase,100.00,groceries,"
+const april_rows: [Str] = ["p2,ann,2027-04-02,purchase,10.00,books,", refund]
+
+test "--since notes a late refund until it's posted, even if its purchase was archived" {
+  with_demo_offers(() => {
+    Peers.ignore_since(each(false, true))
+    deliver("a", [march_purchase])
+    expect post().exit_code == 0 and balance("ann") == 500
+
+    deliver("b", april_rows)
+    expect post("--since 2027-Q2 --dry-run").stderr.starts_with(late_refund + late_rows + "Would")
+    run = post("--since 2027-Q2")
+    expect run.exit_code == 0 and run.stdout.starts_with("ann p2 +15:") and balance("ann") == 515
+    expect run.stderr
+      == late_refund
+        + late_rows
+        + "Posted 1 adjustment of +15 points in all. Members: 1 adjusted, 0 already right, 0 not settled.\n"
+
+    waiting = "ann: the refund r1 is waiting for its purchase, p1\n"
+    scenarios.remove_file("daily/a.csv")
+    expect post("--since 2027-Q2")
+      == CommandResult { stderr: waiting + late_refund + late_rows + nothing_posted }
+
+    deliver("a", [march_purchase])
+    expect post().stdout.starts_with("ann p1 -150:") and balance("ann") == 365
+    expect post("--since 2027-Q2") == CommandResult { stderr: nothing_posted }
+    scenarios.remove_file("daily/a.csv")
+    expect post("--since 2027-Q2") == CommandResult { stderr: waiting + nothing_posted }
+  })
+}
+
+test "--since notes a late purchase if it would earn base points" {
+  with_demo_offers(() => {
+    deliver("a", [
+      march_purchase,
+      "p2,ann,2027-03-30,purchase,0.50,books,",
+      "p3,ann,2027-03-30,purchase,40.00,books,",
+      "r3,ann,2027-03-30,refund,40.00,,p3",
+    ])
+    arrived_late = "ann: p1 of 2027-Q1 arrived late, which --since passes over\n"
+    expect post("--since 2027-Q2")
+      == CommandResult { stderr: arrived_late + late_rows + nothing_posted }
+    expect Peers.posts.is_empty()
+  })
+}
+
 // ## Against the model
 
 fn with_model_offers(scene: fn()) {
