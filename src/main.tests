@@ -436,6 +436,19 @@ test "whatever order the files arrive in, each purchase has the model's points a
   })
 }
 
+fn expect_late_notes(run: CommandResult, by_member: [List<Text>]) {
+  lines = run.stderr.lines().map(line => "{line}")
+  expect lines.filter(line => line.ends_with("passes over")).sorted()
+    == by_member.flat_map(notes => copy notes).sorted()
+
+  count = by_member.count(notes => not notes.is_empty())
+  expect run.stderr.count("Late rows") == min(count, 1)
+  if count > 0 {
+    members = if count == 1 { "1 member" } else { "2 members" }
+    expect lines[lines.size - 2].starts_with("Late rows were passed over for {members}. To post")
+  }
+}
+
 // Runs the command and the model side by side, and expects them to agree.
 fn play(edit world: model.World, round: model.Round) {
   for change in [round.changes.0, round.changes.1, round.changes.2].filter_map(change => change) {
@@ -450,7 +463,9 @@ fn play(edit world: model.World, round: model.Round) {
   before = balance("ann") + balance("bo")
   run = post(options)
 
+  notes = [world.late_notes(:ann, round), world.late_notes(:bo, round)]
   verdicts = [world.run(:ann, round), world.run(:bo, round)]
+  expect_late_notes(run, [0, 1].filter(at => verdicts[at] != :held).map(at => copy notes[at]))
   for who in model.Who.all { expect_awards(who, world.held_by(who)) }
   expect printed_points(run) == balance("ann") + balance("bo") - before
   expect run.exit_code == if verdicts.has(:held) { 1 } else { 0 }
@@ -476,6 +491,7 @@ test "with revised rows, --since and --force, each run does what the model's doe
       changes: (none, none, none),
       since: none,
       is_archived: false,
+      keeps_refunds: false,
       forced: none,
     }
 

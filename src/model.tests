@@ -166,11 +166,13 @@ pub type Change =
   | refund(Slot, Cents)
   | lose_refund(Slot)
 
-// The files change, and then the command is run. `since` is that day's quarter.
+// The files change, and then the command is run. `since` is that day's quarter. An archived
+// purchase's refunds may have come in a later file, which is kept.
 pub data Round {
   changes: (Change?, Change?, Change?),
   since: Day?,
   is_archived: Bool,
+  keeps_refunds: Bool,
   forced: Who?,
 }
 
@@ -196,20 +198,45 @@ pub fn World.change(edit self, change: Change) {
   }
 }
 
-fn World.unarchived(self, round: Round) -> List<Record> {
-  @records.values().filter(record => {
-    not round.is_archived or record.sale.day.quarter >= round.first_quarter()
-  })
+fn Round.has_purchase(self, record: Record) -> Bool {
+  not @is_archived or record.sale.day.quarter >= @first_quarter()
+}
+
+fn Round.refunds_of(self, record: Record) -> List<Cents> {
+  if @has_purchase(record) or @keeps_refunds { record.refunds } else { [] }
+}
+
+fn Round.rows_of(self, record: Record) -> List<Text> {
+  var rows = List<Text>()
+  if @has_purchase(record) { rows.push(record.purchase_row()) }
+  for number, cents in @refunds_of(record) { rows.push(record.refund_row(number, cents)) }
+  rows
 }
 
 pub fn World.rows(self, round: Round) -> List<Text> {
-  var rows = List<Text>()
-  for record in @unarchived(round) {
-    rows.push(record.purchase_row())
-    for number, cents in record.refunds { rows.push(record.refund_row(number, cents)) }
+  @records.values().flat_map(record => round.rows_of(record))
+}
+
+// Returns the notes that a run should give for a member who isn't held.
+pub fn World.late_notes(self, who: Who, round: Round) -> List<Text> {
+  first = round.first_quarter()
+  earned = awards(who, @records.values())
+  var notes = List<Text>()
+  for record in @records.values().filter(record => record.sale.who == who) {
+    if @held_by(who).get(record.id) is some(award) {
+      if award.quarter < first
+          and points_of(award) != "nothing"
+          and round.refunds_of(record).sum(cents => Int(cents)) > award.refunded {
+        notes.push("{record.id} of {award.quarter} has a late refund")
+      }
+    } else if round.has_purchase(record)
+        and record.sale.day.quarter < first
+        and earned[record.id].base > 0 {
+      notes.push("{record.id} of {record.sale.day.quarter} arrived late")
+    }
   }
 
-  rows
+  notes.map(note => "{who.name}: {note}, which --since passes over")
 }
 
 pub type Verdict = not_named | already_right | adjusted | held
@@ -217,9 +244,9 @@ pub type Verdict = not_named | already_right | adjusted | held
 // Does to one member's awards what a run should.
 pub fn World.run(edit self, who: Who, round: Round) -> Verdict {
   is_forced = round.forced == who
-  if not is_forced and @unarchived(round).all(record => record.sale.who != who) {
-    return :not_named
-  }
+  is_named =
+    @records.any((_, record) => record.sale.who == who and not round.rows_of(record).is_empty())
+  if not is_forced and not is_named { return :not_named }
 
   // This works from every record, so it shows that the earlier quarters' aren't needed.
   first = round.first_quarter()
