@@ -41,10 +41,18 @@ fn Entry.place(self, files: [Text]) -> Text { "{files[@file]} line {@line}" }
 pub data Member {
   id: Name,
   purchases: List<Purchase> = [],
+  // The amounts of the member's refunds, by the id that they name. Unlike a purchase's `refunded`,
+  // they don't stop at its amount, and are here even if the purchase isn't.
+  refunds: Map<Name, List<Money>> = Map(),
   oddities: List<Oddity> = [],
   // Says how the files contradict each other. The member's points can't be known until that's
   // mended.
   dispute: Text? = none,
+}
+
+// In cents.
+pub spec fn Member.refund_total(self, purchase: Name) -> Int {
+  if @refunds.get(purchase) is some(amounts) { amounts.sum(amount => amount.units) } else { 0 }
 }
 
 // Something for a person to look at, which doesn't stop the member's points from being settled.
@@ -223,6 +231,11 @@ pub fn History.members(self, also: [Name] = []) -> List<Member> {
 
   // **The rows become the members' purchases.**
   claim every member in result { is_gathered(member, @rows) }
+  claim every member in result {
+    every id: Name {
+      member.dispute is not none or member.refund_total(id) == refunds_in(@rows, member.id, id)
+    }
+  }
 
   var members = Map<Name, Member>()
   for id in also { members[id] = Member { id } }
@@ -231,8 +244,8 @@ pub fn History.members(self, also: [Name] = []) -> List<Member> {
   prove every id: Name { members.has(id) == (also.has(id) or @disputes.has(id)) }
   prove every id: Name { is_disputed(members, id) == @disputes.has(id) }
 
-  refunds = match_refunds(@entries, @files, edit members)
-  add_purchases(@entries, refunds, edit members)
+  add_refunds(@entries, @files, edit members)
+  add_purchases(@entries, edit members)
 
   prove every id: Name {
     members.has(id) == (also.has(id) or @rows.any(row => row.member == id))
@@ -249,59 +262,50 @@ pub fn History.members(self, also: [Name] = []) -> List<Member> {
   sorted
 }
 
-// Returns the refunds' amounts, by purchase. One that matches no purchase is noted on its member.
-fn match_refunds(
-  entries: Map<Name, Entry>,
-  files: [Text],
-  edit members: Map<Name, Member>,
-) -> Map<Name, List<Money>> {
-  proved require have_no_purchases(members)
+// A refund that matches no purchase is also noted on its member.
+fn add_refunds(entries: Map<Name, Entry>, files: [Text], edit members: Map<Name, Member>) {
+  proved require have_no_purchases(members), lists_refunds([], members)
 
   claim have_no_purchases(members)
   claim notes_refunds(entries, entries.entry_list(), old members, members)
-  claim lists_refunds(entries, entries.entry_list(), result)
+  claim lists_refunds(entries.entry_list(), members)
 
-  var refunds = Map<Name, List<Money>>()
   for at in 0..entries.size {
     invariant have_no_purchases(members)
     invariant notes_refunds(entries, entries.entry_list()[..at], old members, members)
-    invariant lists_refunds(entries, entries.entry_list()[..at], refunds)
+    invariant lists_refunds(entries.entry_list()[..at], members)
 
     entry = entries.value_at(at)
     refund = entry.transaction
     :refund(purchase_id) = refund.kind else continue
     edit member = members.get_or_insert_by(refund.member, () => Member { id: refund.member })
+    member.refunds.get_or_insert(purchase_id, []).push(refund.amount)
     match entries.get(purchase_id) {
       none => member.oddities.push(:waiting(refund.id, purchase_id))
-      some(found) if can_refund(refund, found.transaction) =>
-        refunds.get_or_insert(purchase_id, []).push(refund.amount)
+      some(found) if can_refund(refund, found.transaction) => {}
       some(_) => member.dispute =
         "{entry.place(files)} refunds {purchase_id}, which isn't a purchase of this member's"
     }
   }
-
-  refunds
 }
 
-fn add_purchases(
-  entries: Map<Name, Entry>,
-  refunds: Map<Name, List<Money>>,
-  edit members: Map<Name, Member>,
-) {
+fn add_purchases(entries: Map<Name, Entry>, edit members: Map<Name, Member>) {
   proved require every id, entry in entries { entry.transaction.id == id }
-  proved require have_no_purchases(members)
+  proved require have_no_purchases(members), lists_refunds(entries.entry_list(), members)
 
-  claim come_from(entries.entry_list(), refunds, members)
+  claim come_from(entries.entry_list(), members)
   claim places_purchases(entries.entry_list(), old members, members)
+  claim lists_refunds(entries.entry_list(), members)
 
   for at in 0..entries.size {
-    invariant come_from(entries.entry_list()[..at], refunds, members)
+    invariant come_from(entries.entry_list()[..at], members)
     invariant places_purchases(entries.entry_list()[..at], old members, members)
+    invariant lists_refunds(entries.entry_list(), members)
 
     Transaction { id, member: member_id, date, amount, kind: :purchase(category) } =
       entries.value_at(at).transaction else continue
     edit member = members.get_or_insert_by(member_id, () => Member { id: member_id })
-    total = total_within(refunds.get(id) else [], amount)
+    total = total_within(member.refunds.get(id) else [], amount)
     if total is none { member.oddities.push(:over_refunded(id)) }
     member.purchases.push(Purchase { id, date, category, amount, refunded: total else amount })
   }

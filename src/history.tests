@@ -10,27 +10,33 @@ fn members_of(rows: [Str]) -> List<Member> {
   history.members()
 }
 
-fn ann(refund_total: Money) -> Member {
-  Member { id: "ann", purchases: [groceries("p1", "2027-01-05", 100, refund_total)] }
+fn refunds_of_p1(amounts: [Money]) -> Map<Name, List<Money>> {
+  if amounts.is_empty() { Map() } else { Map.of_pairs([("p1", copy amounts)]) }
+}
+
+fn ann(refund_total: Money, amounts: [Money]) -> Member {
+  purchase = groceries("p1", "2027-01-05", 100, refund_total)
+  Member { id: "ann", purchases: [purchase], refunds: refunds_of_p1(amounts) }
 }
 
 test "a refund finds its purchase, whichever came first" {
-  expect members_of([bought, refunded]) == [ann(30)]
-  expect members_of([refunded, bought]) == [ann(30)]
+  expect members_of([bought, refunded]) == [ann(30, [30])]
+  expect members_of([refunded, bought]) == [ann(30, [30])]
 }
 
 test "a refund waits for its purchase" {
-  expect members_of([refunded]) == [Member { id: "ann", oddities: [:waiting("r1", "p1")] }]
+  expect members_of([refunded])
+    == [Member { id: "ann", refunds: refunds_of_p1([30]), oddities: [:waiting("r1", "p1")] }]
 }
 
 test "a row that's sent again counts once" {
-  expect members_of([bought, refunded, refunded, bought]) == [ann(30)]
+  expect members_of([bought, refunded, refunded, bought]) == [ann(30, [30])]
 }
 
 test "refunds add up, as far as the purchase's amount" {
-  expect members_of([bought, refunded, "r2,ann,2027-04-02,refund,70,,p1"]) == [ann(100)]
+  expect members_of([bought, refunded, "r2,ann,2027-04-02,refund,70,,p1"]) == [ann(100, [30, 70])]
   expect members_of([bought, refunded, "r2,ann,2027-04-02,refund,70.01,,p1"])
-    == [Member { ..ann(100), oddities: [:over_refunded("p1")] }]
+    == [Member { ..ann(100, [30, 70.01]), oddities: [:over_refunded("p1")] }]
 }
 
 test "two different rows with one id are a dispute" {
@@ -47,9 +53,10 @@ test "a purchase that two members claim is a dispute for both, and for nobody el
 
 test "a member can't refund another's purchase" {
   expect members_of([bought, refunded.replace("ann", "bo")]) == [
-    ann(0),
+    ann(0, []),
     Member {
       id: "bo",
+      refunds: refunds_of_p1([30]),
       dispute: "1.csv line 2 refunds p1, which isn't a purchase of this member's",
     },
   ]

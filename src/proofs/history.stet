@@ -50,35 +50,27 @@ spec fn notes_refunds(
     }
 }
 
-spec fn listed_total(refunds: Map<Name, List<Money>>, purchase: Name) -> Int {
-  if refunds.get(purchase) is some(amounts) { amounts.sum(amount => amount.units) } else { 0 }
+spec fn listed_total(members: Map<Name, Member>, id: Name, purchase: Name) -> Int {
+  if members.get(id) is some(member) { member.refund_total(purchase) } else { 0 }
 }
 
-spec fn lists_refunds(
-  entries: Map<Name, Entry>,
-  done: [MapEntry<Name, Entry>],
-  refunds: Map<Name, List<Money>>,
-) -> Bool {
+spec fn lists_refunds(done: [MapEntry<Name, Entry>], members: Map<Name, Member>) -> Bool {
   every id: Name {
-    if entries.get(id) is some(entry) and entry.transaction.kind is :purchase(_) {
-      listed_total(refunds, id) == kept_refunds(done, entry.transaction.member, id)
+    every purchase: Name {
+      listed_total(members, id, purchase) == kept_refunds(done, id, purchase)
     }
   }
 }
 
 // Each of the members' purchases comes from a different entry of theirs.
-spec fn come_from(
-  done: [MapEntry<Name, Entry>],
-  refunds: Map<Name, List<Money>>,
-  members: Map<Name, Member>,
-) -> Bool {
+spec fn come_from(done: [MapEntry<Name, Entry>], members: Map<Name, Member>) -> Bool {
   every id, member in members {
     member.id == id
       and member.purchases.all_distinct(purchase => purchase.id)
       and every purchase in member.purchases {
         any entry in done { records(entry.value.transaction, member.id, purchase) }
           and purchase.refunded.units
-            == min(listed_total(refunds, purchase.id), purchase.amount.units)
+            == min(member.refund_total(purchase.id), purchase.amount.units)
       }
   }
 }
