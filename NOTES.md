@@ -11,7 +11,7 @@ SPEC.md is a brief, so these were decided here. Each needs the owner's word.
 - **What if a cap changes during a quarter?** A purchase is held to the cap of its own offer, counting all the bonus that its category has earned earlier in the quarter. So a lower cap stops further bonus, and doesn't take back what was earned under a higher one.
 - **Who gets the last room under a cap?** The earlier purchase, by its date, and on the same date the one whose id sorts first as text.
 - **How are points rounded?** Down, for each purchase, with base and bonus rounded separately.
-- **Does a quarter ever close?** Only with `--since`. Otherwise a refund corrects its purchase's quarter however late it comes, even if the member has spent the points. With `--since`, a late purchase or refund of an earlier quarter is passed over, and its member can be counted as already right. There's no note, unless the refund's purchase was archived. The alternative is to hold that member, which means reading the earlier quarters' awards.
+- **Does a quarter ever close?** Only with `--since`. Otherwise a refund corrects its purchase's quarter however late it comes, even if the member has spent the points.
 
 ## Rules that must always hold
 The questions above have the known exceptions: `--since` for 1 and 4, a purchase that's moved to another member for 5, and a lost refund for 7.
@@ -23,12 +23,14 @@ The questions above have the known exceptions: `--since` for 1 and 4, a purchase
 6. Every adjustment says why it was made.
 7. Nobody's points are changed on the strength of files that are damaged, contradict each other or are known to be incomplete.
 8. A member whose own account and entry are fine is settled, whoever else is too large or malformed.
+9. `--since` never changes an earlier quarter's points.
 
 ## Other rules
 - A row that's repeated exactly counts once. If two different rows share an id, the members that they name are held: nothing is posted for them until the files are mended, and everyone else is settled.
 - A member is also held for a refund of anything but their own purchase, for a purchase from before the first offer, and if the server doesn't know them.
 - A member is held if their points would change because the files lack a purchase or a refund that the server knows of. So is one whose purchase was revised to less than the server knows was refunded of it, and the message then gives both amounts and suggests `--force`, whatever the files have of that purchase's refunds. If another purchase or its refund is missing too, the message is about that one. A member whom no file names isn't looked at, except with `--force`.
 - With `--since`, a member is held if a purchase that would get points already has an award in an earlier quarter, as when its date was revised or its id was used again. `--force` doesn't change that, and a run without `--since` moves the award. A purchase whose date was revised to an earlier quarter counts as missing from the files.
+- With `--since`, a member whose earlier awards are needed to find late rows, and can't be read, isn't settled. A member whose account was read more than once gets the notes for the last reading, and one whose post fails still gets them.
 - A refund whose purchase hasn't arrived waits, with a note, and doesn't change the exit code. So does one whose purchase was archived.
 - Refunds that come to more than their purchase take back all of its points and no more, with a note.
 - A reason names each cause that made a difference: a refund of the purchase, room that another refund freed, earlier spending that arrived late, or a revised row or offer. Refunds and late purchases are judged under the rows and offers as they are now. A revision that raises a bonus can go unnamed if it comes with a refund, and the gain is small or the offer has no base rate.

@@ -25,12 +25,27 @@ Adjustments go to standard output once the server has confirmed them, and everyt
 | Option | |
 |-|-|
 | `--dry-run` | Print the adjustments, and post nothing. |
-| `--since 2027-Q2` | Leave earlier quarters alone, even if a purchase or a refund of theirs arrives late. Files that have only earlier rows can then be archived. |
+| `--since 2027-Q2` | Leave earlier quarters alone, and only [note](#what---since-passes-over) a purchase or a refund of theirs that arrives late. Files that have only earlier rows can then be archived. |
 | `--force MEMBER` | Follow the files for this member, even if the server knows of a purchase or a refund that they lack. Use it after withdrawing a row on purpose. It can be repeated. If files were archived, give `--since` too, or it takes back their points. |
 | `--batch-size N` | Members in each lookup, and adjustments in each post (500). One member's are never split. |
 | `--attempts N` | How many times to try an entry that fails (5). |
 
 It exits with 0 if every member is settled, with 1 if some aren't, and with 2 if a file, an option or a setting is bad, in which case nothing was posted. If its output can't be written, it finishes posting and exits with 101, and if a pipe closes, it stops with 141. The server still has the reasons.
+
+### What `--since` passes over
+
+Before the summary, even in a dry run, there's a note for each of these purchases, and then a line that counts their members. They don't change the exit code. To post them, bring back any archived files and run without `--since`.
+
+| Note | When |
+|-|-|
+| `ann: p1 of 2027-Q1 has a late refund, which --since passes over` | Its award is in an earlier quarter and has points, and the files' refunds of it come to more than the award's refunded total. The purchase may have been archived. |
+| `ann: p1 of 2027-Q1 arrived late, which --since passes over` | It's in the files, is dated in an earlier quarter, would earn base points after its refunds, and has no award. |
+
+Those are the only two rules, so a run with no notes doesn't show that the earlier quarters are right:
+- Archived refunds aren't counted. If a posted refund of 30.00 was archived, later ones get no note until they come to more than 30.00. A late row that's archived gets none either.
+- There's no note for a late purchase that would earn only a bonus or has no offer, for a revised or withdrawn row or offer, or for a purchase whose bonus would change because of another.
+- A note doesn't always mean that points are owed. A refund that's too small to change any points is never posted, so it's noted for as long as it's in the files. So is a purchase that was never awarded, if the refund that cancelled it was archived.
+- A member who's held, or whose account couldn't be read, may get no notes.
 
 ## The files
 
@@ -46,7 +61,7 @@ It exits with 0 if every member is settled, with 1 if some aren't, and with 2 if
 
 Both calls are JSON, with `LOYALTY_TOKEN` as a bearer token. [demo/loyalty_server.py](demo/loyalty_server.py) is a small server that answers them.
 
-`POST /accounts/lookup` returns each member's awards, by purchase. `since` is optional, and lets the server leave out earlier quarters. A member who has a new purchase is then looked up again without it, in case that purchase was already paid in one of them. A member who isn't known is left out.
+`POST /accounts/lookup` returns each member's awards, by purchase. `since` is optional, and lets the server leave out earlier quarters. A member is then looked up again without it if any purchase that their rows name has no award in the reply, in case it has one in an earlier quarter. A member who isn't known is left out.
 
     {"members": ["ann"], "since": "2027-Q1"}
 

@@ -316,7 +316,7 @@ fn can_refund(refund: Transaction, other: Transaction) -> Bool {
 }
 
 // Adds up the amounts, or returns none if they come to more than the limit.
-fn total_within(amounts: [Money], limit: Money) -> Money? {
+pub fn total_within(amounts: [Money], limit: Money) -> Money? {
   claim (result is none) == (amounts.sum(amount => amount.units) > limit.units)
   claim if result is some(total) { total.units == amounts.sum(amount => amount.units) }
 

@@ -79,6 +79,7 @@ fn main() -> u8 {
   }
 
   outcome = settle.settle(server, members, offers, settings)
+  outcome.note_late_rows()
   report.note(outcome.summary())
   if outcome.unsettled > 0 { some_unsettled } else { 0 }
 }

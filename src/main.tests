@@ -303,17 +303,24 @@ test "with --since, a purchase that was paid in an earlier quarter isn't paid ag
   })
 }
 
-test "with --since, only a member with a new purchase has their whole account read" {
+test "with --since, only a member with a row that may have an earlier award is read in full" {
   with_server(() => {
     deliver("april", [
-      "p4,ann,2027-04-01,purchase,10,books,", "p5,bo,2027-04-01,purchase,10,books,",
+      "p4,ann,2027-04-01,purchase,10,books,", "r4,ann,2027-04-02,refund,2,,p4",
+      "p5,bo,2027-04-01,purchase,10,books,",
     ])
     deliver("january", purchases)
     _ = post()
-    deliver("may", ["p6,bo,2027-05-01,purchase,10,books,"])
+    scenarios.remove_file("daily/january.csv")
+    (row, points) = each(
+      ("p6,bo,2027-05-01,purchase,10,books,", 40),
+      ("r3,bo,2027-05-01,refund,1,,p3", 25),
+      (purchases[2], 25),
+    )
+    deliver("may", [row])
 
     start = checkpoint()
-    expect post("--since 2027-Q2").exit_code == 0 and balance("bo") == 40
+    expect post("--since 2027-Q2").exit_code == 0 and balance("bo") == points
     lookups = start.outgoing_calls("POST /accounts/lookup")
     expect lookups.size == 2
     expect lookups[0].contains(`{"members":["ann","bo"],"since":"2027-Q2"}`)
@@ -374,6 +381,50 @@ test "--since notes a late purchase if it would earn base points" {
     expect post("--since 2027-Q2")
       == CommandResult { stderr: arrived_late + late_rows + nothing_posted }
     expect Peers.posts.is_empty()
+  })
+}
+
+test "a late row is noted once, however its member's entry fares" {
+  with_demo_offers(() => {
+    deliver("a", [march_purchase])
+    _ = post()
+    deliver("b", april_rows)
+    Peers.refuse("ann", [:conflict, each(:conflict, :failed, :rejected)])
+    run = post("--since 2027-Q2")
+    expect run.stderr.count(late_refund) == 1 and run.stderr.contains(late_rows + "Posted")
+  })
+}
+
+test "a late refund counts in full, even if its purchase is now for less" {
+  with_demo_offers(() => {
+    deliver("a", [march_purchase, refund])
+    _ = post()
+    deliver("a", [
+      march_purchase.replace("100.00", "20.00"),
+      refund,
+      "r2,ann,2027-04-03,refund,1,,p1",
+    ])
+    expect post("--since 2027-Q2").stderr.ends_with(late_refund + late_rows + nothing_posted)
+  })
+}
+
+test "a purchase from before the first offer isn't noted, and doesn't hide one that's late" {
+  with_demo_offers(() => {
+    deliver("a", ["p0,ann,2026-12-31,purchase,10,books,", march_purchase])
+    run = post("--since 2027-Q2")
+    expect run.exit_code == 0
+      and run.stderr.starts_with("ann: p1 ")
+      and run.stderr.lines().size == 3
+  })
+}
+
+test "a member isn't counted as right if the awards that would show a late row can't be read" {
+  with_demo_offers(() => {
+    deliver("a", [march_purchase])
+    Peers.forbid([false, true])
+    run = post("--since 2027-Q2")
+    expect run.exit_code == 1
+      and run.stderr.starts_with("ann isn't settled: the account couldn't be read")
   })
 }
 

@@ -1,6 +1,7 @@
 // Tells the rewards team what happened. Adjustments go to standard output, and the rest to
 // standard error.
 import system
+import ./late { LateRow }
 import ./loyalty { Entry }
 import ./units { Name }
 
@@ -12,6 +13,7 @@ pub type Report {
   adjustments: Size = 0,
   points: i128 = 0,
   has_given_up: Bool = false,
+  late_rows: Map<Name, List<LateRow>> = Map(),  // by member
   // The members that the counts stand for.
   pub readonly settled_ids: ProofOnly<List<Name>> = proof_only([]),
   pub readonly unsettled_ids: ProofOnly<List<Name>> = proof_only([]),
@@ -68,6 +70,26 @@ pub fn Report.add_abandoned(edit self, member: Name) {
   @has_given_up = true
   @unsettled += 1
   @unsettled_ids = proof_only(@unsettled_ids + [member])
+}
+
+// An account is read again after a conflict, so these are kept until the end, and the latest count.
+pub fn Report.set_late_rows(edit self, member: Name, take rows: List<LateRow>) {
+  claim @settled_ids == old @settled_ids and @unsettled_ids == old @unsettled_ids
+
+  if rows.is_empty() { @late_rows.swap_remove(member) } else { @late_rows[member] = rows }
+}
+
+pub fn Report.note_late_rows(self) {
+  if @late_rows.is_empty() { return }
+
+  for member, rows in @late_rows {
+    for row in rows { note("{member}: {row}") }
+  }
+
+  note(
+    "Late rows were passed over for {@late_rows.size.with_noun("member", "members")}."
+      + " To post them, bring back any archived files and run without --since."
+  )
 }
 
 pub fn Report.summary(self) -> Text {

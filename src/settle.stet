@@ -7,6 +7,7 @@ import error
 import ./corrections { Awards }
 import ./earnings
 import ./history { Member }
+import ./late
 import ./loyalty { Account, Entry, Lookup, Outcome, Reading, Server, Status, TooLarge }
 import ./offers { Offer }
 import ./plan { Adjustment }

@@ -69,7 +69,8 @@ fn Run.compare_in_parts(edit self, batch: [Size], edit failed_calls: Int) -> Lis
   @compare_batch(batch, accounts)
 }
 
-// With `since`, a member's earlier quarters are only read if their plan depends on them.
+// With `since`, a member's earlier quarters are only read if their plan or their late rows depend
+// on them.
 fn Run.read_accounts(self, batch: [Size]) -> Map<Text, Reading> {
   claim if succeeds {
     every at in batch { @has_read(at, result) }
@@ -81,7 +82,8 @@ fn Run.read_accounts(self, batch: [Size]) -> Map<Text, Reading> {
 
   unsure = batch.filter(
     at => accounts.get(@members[at].id) is some(:account(account))
-      and plan.needs_earlier_awards(first, @members[at], account.awards)
+      and (plan.needs_earlier_awards(first, @members[at], account.awards)
+        or late.needs_earlier_awards(first, @members[at], account.awards))
   )
   if unsure.is_empty() { return accounts }
 
@@ -155,6 +157,10 @@ fn Run.entry_for(edit self, at: Size, accounts: Map<Text, Reading>) -> Entry? {
   adjustments = plan_for(member, @offers, account, @settings) catch hold {
     @report.add_unsettled(member.id, "{hold}")
     return none
+  }
+
+  if @settings.since is some(first) {
+    @report.set_late_rows(member.id, late.rows(first, member, @offers, account.awards))
   }
 
   if adjustments.is_empty() {

@@ -1,0 +1,56 @@
+// Finds the late rows of earlier quarters, which --since passes over, so that a run can name them.
+import ./corrections { Awards }
+import ./earnings { Purchase }
+import ./history { Member }
+import ./offers { Offer }
+import ./units { Name, Quarter, points_at, quarter_of }
+
+pub data LateRow { purchase: Name, quarter: Quarter, kind: Kind }
+
+pub table Kind | words: Str {
+  refund       | "has a late refund"
+  purchase     | "arrived late"
+}
+
+pub LateRow is Shown {
+  fn text(self) -> Text {
+    "{@purchase} of {@quarter} {@kind.words}, which --since passes over"
+  }
+}
+
+// `held` may lack the earlier quarters' awards, unless `needs_earlier_awards` says otherwise.
+pub fn rows(first: Quarter, member: Member, all_offers: [Offer], held: Awards) -> List<LateRow> {
+  var found = List<LateRow>()
+  for id, amounts in member.refunds {
+    award = held.get(id) else continue
+    is_refunded_further = history.total_within(amounts, award.refunded) is none
+    if award.quarter < first and award.base + award.bonus > 0 and is_refunded_further {
+      found.push(LateRow { purchase: id, quarter: award.quarter, kind: :refund })
+    }
+  }
+
+  for purchase in member.purchases {
+    if purchase.is_since(first) or held.has(purchase.id) { continue }
+    if earns_base(purchase, all_offers) {
+      found.push(LateRow {
+        purchase: purchase.id,
+        quarter: quarter_of(purchase.date),
+        kind: :purchase,
+      })
+    }
+  }
+
+  found
+}
+
+// A bonus isn't looked at, since it depends on the quarter's other rows, which may be archived.
+fn earns_base(purchase: Purchase, all_offers: [Offer]) -> Bool {
+  offers.in_force(all_offers, purchase.date) is some(offer)
+    and points_at(purchase.net_amount(), offer.base_rate) > 0
+}
+
+// A purchase that the files refund, or date in an earlier quarter, may have an award in one.
+pub fn needs_earlier_awards(first: Quarter, member: Member, held: Awards) -> Bool {
+  member.refunds.any((id, _) => not held.has(id))
+    or member.purchases.any(purchase => not purchase.is_since(first) and not held.has(purchase.id))
+}
