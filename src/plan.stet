@@ -185,7 +185,26 @@ pub fn adjustments(
 // A missing file is reported first, since following the advice to use --force would also take back
 // the points that it had.
 fn hold_for(forgetful: [Correction], purchases: [Purchase]) -> Hold {
-  require not forgetful.is_empty()
+  proved require not forgetful.is_empty(), purchases.all_distinct(purchase => purchase.id)
+
+  claim result is :incomplete(_) | :below_refunds(..)
+  claim if result is :incomplete(id) {
+    any correction in forgetful {
+      correction.purchase == id and every purchase in purchases {
+        if purchase.id == id and correction.held is some(award) {
+          award.refunded <= purchase.amount
+        }
+      }
+    }
+  }
+
+  claim if result is :below_refunds(id, amount, refunded) {
+    amount < refunded
+      and any correction in forgetful {
+        correction.purchase == id and correction.held?.refunded == refunded
+      }
+      and any purchase in purchases { purchase.id == id and purchase.amount == amount }
+  }
 
   amounts = Map.of(purchases, purchase => (copy purchase.id, purchase.amount))
   holds = forgetful.map(correction => {
