@@ -10,6 +10,8 @@ import threading
 
 
 class Loyalty:
+    max_request_bytes = float("inf")
+
     def __init__(self):
         self.accounts = collections.defaultdict(lambda: {"version": 0, "awards": {}})
         self.balances = collections.Counter()
@@ -51,6 +53,8 @@ def http_server(loyalty, port):
 
     class Handler(http.server.BaseHTTPRequestHandler):
         def do_POST(self):
+            if int(self.headers["Content-Length"]) > loyalty.max_request_bytes:
+                return self.send_error(413)
             request = self.rfile.read(int(self.headers["Content-Length"]))
             if self.path not in routes:
                 return self.send_error(404)

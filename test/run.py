@@ -1,6 +1,7 @@
 #!/usr/bin/env python3
-# Runs the built program, $PROGRAM, over a real socket: on the demo, with --since, and on a large
-# quarter whose files arrive out of order. An argument sets the number of purchases.
+# Runs the built program, $PROGRAM, over a real socket: on the demo, with --since, against a limit
+# on a request's size, and on a large quarter whose files arrive out of order. An argument sets the
+# number of purchases.
 import collections
 import datetime
 import os
@@ -44,14 +45,14 @@ def post(folder, *options, exit_code=0):
     run = subprocess.run(command, env={**os.environ, **settings}, capture_output=True, text=True)
     assert run.returncode == exit_code, run.stderr[-2000:]
     print(f"{time.monotonic() - start:.1f} s: {run.stderr.splitlines()[-1]}")
-    return run.stdout.splitlines()
+    return run
 
 
 def test_demo():
     shutil.copytree(demo / "daily", "daily")
-    assert len(post("daily")) == 3
+    assert len(post("daily").stdout.splitlines()) == 3
     shutil.copytree(demo / "late", "daily", dirs_exist_ok=True)
-    assert [line.split(":")[0] for line in post("daily")] == ["ann p1 -150", "ann p2 +100"]
+    assert [line.split(":")[0] for line in post("daily").stdout.splitlines()] == ["ann p1 -150", "ann p2 +100"]
     assert loyalty.balances == {"ann": 600, "bo": 19}, loyalty.balances
 
 
@@ -67,6 +68,21 @@ def test_since():
         pathlib.Path("revised/rows.csv").write_text("\n".join(lines))
         post("revised", *options, exit_code=exit_code)
         assert loyalty.balances["cy"] == balance, loyalty.balances
+
+
+def test_too_large():
+    """The server hangs up after its 413, and the larger entries are still being sent by then."""
+    counts = {"big1": 100, "big2": 1_000, "big3": 10_000, "big4": 50_000, **{f"s{n}": 1 for n in range(400)}}
+    lines = ["id,member,date,kind,amount,category,refund_of"]
+    lines += [f"{member}-{n},{member},2027-01-05,purchase,1,books," for member in counts for n in range(counts[member])]
+    os.mkdir("limited")
+    pathlib.Path("limited/rows.csv").write_text("\n".join([*lines, ""]))
+    loyalty.max_request_bytes = 2_000
+    run = post("limited", exit_code=1)
+    del loyalty.max_request_bytes
+    assert run.stderr.count("isn't settled: the server answered 413") == 4, run.stderr
+    assert all(loyalty.balances[member] == (count == 1) for member, count in counts.items())
+    assert len(run.stdout.splitlines()) == 400
 
 
 def test_large_quarter():
@@ -95,12 +111,14 @@ def test_large_quarter():
         for date in delivery:
             lines = ["id,member,date,kind,amount,category,refund_of", *days[date], ""]
             pathlib.Path(f"large/{date}.csv").write_text("\n".join(lines))
-        assert not any("revised" in line for line in post("large"))
+        assert "revised" not in post("large").stdout
 
     assert all(loyalty.balances[member] == points for member, points in expected.items())
-    assert post("large") == []
+    assert post("large").stdout == ""
+    assert "Late rows" not in post("large", "--since", "2027-Q2").stderr
 
 
 test_demo()
 test_since()
+test_too_large()
 test_large_quarter()
