@@ -89,7 +89,7 @@ def test_large_quarter():
     rng = random.Random(1)
     bonuses = {"groceries": (4, 500), "fuel": (2, 300), "books": (0, 0)}
     days = collections.defaultdict(list)
-    expected, uncapped = collections.Counter(), collections.Counter()
+    expected, uncapped, refunds = collections.Counter(), collections.Counter(), {}
     for n in range(purchase_count):
         # One member makes a fifth of the purchases.
         member = "fleet" if n % 5 == 0 else f"m{rng.randrange(purchase_count // 20)}"
@@ -100,6 +100,7 @@ def test_large_quarter():
             refund, later = rng.randint(1, cents), date + datetime.timedelta(rng.randrange(40))
             days[later].append(f"r{n},{member},{later},refund,{refund / 100:.2f},,p{n}")
             cents -= refund
+            refunds[member, f"p{n}"] = refund
         expected[member] += cents // 100
         uncapped[member, category] += cents * bonuses[category][0] // 100
     for (member, category), points in uncapped.items():
@@ -115,7 +116,16 @@ def test_large_quarter():
 
     assert all(loyalty.balances[member] == points for member, points in expected.items())
     assert post("large").stdout == ""
-    assert "Late rows" not in post("large", "--since", "2027-Q2").stderr
+
+    # All is settled, so --since only notes the refunds that were too small to need posting.
+    notes = []
+    for (member, id), refund in refunds.items():
+        award = loyalty.accounts[member]["awards"].get(id)
+        if award and award["base"] + award["bonus"] > 0 and refund > round(award["refunded"] * 100):
+            assert refund < 100
+            notes.append(f"{member}: {id} of 2027-Q1 has a late refund, which --since passes over")
+    said = post("large", "--since", "2027-Q2").stderr.splitlines()
+    assert sorted(line for line in said if line.endswith("passes over")) == sorted(notes)
 
 
 test_demo()
