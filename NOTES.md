@@ -1,20 +1,10 @@
 # Notes
 
 ## Open questions
-SPEC.md is a brief, so these were decided here. Each needs the owner's word.
-- **What is the loyalty server's API?** None is given, so README.md defines one. It needs the server to apply a member's corrections all or nothing, only to the version of the account that they were worked out from, and only once. Without that, a lost reply or a second run could pay twice or pass a cap. It also has to take an entry as large as its busiest member needs, at about 300 bytes for each purchase.
-- **Should the server know refunds by id?** It only has each award's refunded total, as of the last time that its points changed. So a lost refund isn't noticed if newer refunds of that purchase make up the total, or if it was never posted, as when a purchase arrived with its full refund. The points are put right once the file is back.
-- **Can `--since` afford to read whole accounts?** A purchase that looks new may have been paid in an earlier quarter, so a member who has one is looked up again in full. If the real server could look up awards by purchase, that would be cheaper.
-- **Can a purchase be moved to another member?** If its row is revised that way, the new member is paid and the old one keeps the points until `--force` names them. If the old member has no other rows, nothing says so, and the run exits with 0. A lookup by purchase would catch that too.
-- **Should revised offers need confirming?** The offers file is trusted. If an old offer is edited or dropped, its purchases are all scored again, and only their reasons say so. Holding those members would need the server to keep each award's offer.
-- **Do categories share a cap?** Not here. Each member has a cap for each category, in bonus points, for each calendar quarter.
-- **What if a cap changes during a quarter?** A purchase is held to the cap of its own offer, counting all the bonus that its category has earned earlier in the quarter. So a lower cap stops further bonus, and doesn't take back what was earned under a higher one.
-- **Who gets the last room under a cap?** The earlier purchase, by its date, and on the same date the one whose id sorts first as text.
-- **How are points rounded?** Down, for each purchase, with base and bonus rounded separately.
-- **Does a quarter ever close?** Only with `--since`. Otherwise a refund corrects its purchase's quarter however late it comes, even if the member has spent the points.
+None.
 
 ## Rules that must always hold
-The questions above have the known exceptions: `--since` for 1 and 4, a purchase that's moved to another member for 5, and a lost refund for 7.
+The known exceptions are among the other rules: `--since` for 1 and 4, a purchase that's moved to another member for 5, and a lost refund for 7.
 1. Once settled, a member has the same whole-number points whatever order the files arrived in, and however often one was sent.
 2. A member's bonus points never exceed the cap, even while a run is under way or after one has failed, and however a batch is split.
 3. A refund takes back points under the offer in force when the purchase was made, and never more than the purchase earned.
@@ -26,6 +16,15 @@ The questions above have the known exceptions: `--since` for 1 and 4, a purchase
 9. `--since` never changes an earlier quarter's points.
 
 ## Other rules
+- Each member has a cap for each category, in bonus points, for each calendar quarter. Categories don't share one.
+- If a cap changes during a quarter, a purchase is held to the cap of its own offer, counting all the bonus that its category has earned earlier in the quarter. So a lower cap stops further bonus, and doesn't take back what was earned under a higher one.
+- The last room under a cap goes to the earlier purchase, by its date, and on the same date to the one whose id sorts first as text.
+- Points are rounded down for each purchase, with base and bonus rounded separately.
+- A quarter only closes with `--since`. Otherwise a refund corrects its purchase's quarter however late it comes, even if the member has spent the points. With `--since`, a member whose late rows were passed over can be counted as already right.
+- The offers file is trusted. If an old offer is edited or dropped, its purchases are all scored again, and only their reasons say so.
+- The server's API is the one in README.md, with no lookup by purchase and no refund ids. The server has to apply a member's corrections all or nothing, only to the version of the account that they were worked out from, and only once. It also has to take an entry as large as its busiest member needs, at about 300 bytes for each purchase, or that member is never settled.
+- The server only has each award's refunded total, as of the last time that its points changed. So a lost refund isn't noticed if newer refunds of that purchase make up the total, or if it was never posted, as when a purchase arrived with its full refund. The points are put right once the file is back.
+- If a purchase's row is moved to another member, the new member is paid, and the old one keeps the points until `--force` names them.
 - A row that's repeated exactly counts once. If two different rows share an id, the members that they name are held: nothing is posted for them until the files are mended, and everyone else is settled.
 - A member is also held for a refund of anything but their own purchase, for a purchase from before the first offer, and if the server doesn't know them.
 - A member is held if their points would change because the files lack a purchase or a refund that the server knows of. So is one whose purchase was revised to less than the server knows was refunded of it, and the message then gives both amounts and suggests `--force`, whatever the files have of that purchase's refunds. If another purchase or its refund is missing too, the message is about that one. A member whom no file names isn't looked at, except with `--force`.
@@ -38,6 +37,6 @@ The questions above have the known exceptions: `--since` for 1 and 4, a purchase
 - Ids and members are compared exactly, apart from spaces around a cell. A category in a daily file may be in either ASCII case, and one in the offers has to be in lower case, with no spaces around it.
 - Amounts and rates have at most two decimal places. An amount is at most 10,000,000,000, a rate at most 1,000, and a cap at most 10,000,000,000,000.
 - Names in the daily folder that are hidden or don't end in .csv are skipped, with a note. A link that leads out of the folder stops the run.
-- A call that's lost, takes over a minute, has its reply cut off or gets a 408, 429, 500, 502, 503 or 504 is tried up to five times, apart from `--attempts`. If it still fails, its members aren't settled. After three lookups or posts in a row have failed, in those ways or any other but a 413, the rest are given up on. A 413 neither adds to that count nor clears it, and each half of a batch that it splits is a call of its own.
+- A call that's lost, takes over a minute, has a reply other than a 413 cut off or gets a 408, 429, 500, 502, 503 or 504 is tried up to five times, apart from `--attempts`. If it still fails, its members aren't settled. After three lookups or posts in a row have failed, in those ways or any other but a 413, the rest are given up on. A 413 neither adds to that count nor clears it, and each half of a batch that it splits is a call of its own.
 - An entry whose result is malformed isn't sent again in that run, and counts as never confirmed. One that has no result counts as `failed`. A reply that lists a member or an entry twice can't be read as a whole.
 - A post that was never confirmed may have been applied, or may be yet, and the next run corrects from whatever the server then has. No run prints that post's adjustments, but the server has their reasons.

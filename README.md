@@ -26,8 +26,8 @@ Adjustments go to standard output once the server has confirmed them, and everyt
 |-|-|
 | `--dry-run` | Print the adjustments, and post nothing. |
 | `--since 2027-Q2` | Leave earlier quarters alone, and only [note](#what---since-passes-over) a purchase or a refund of theirs that arrives late. Files that have only earlier rows can then be archived. |
-| `--force MEMBER` | Follow the files for this member, even if the server knows of a purchase or a refund that they lack. Use it after withdrawing a row on purpose. It can be repeated. If files were archived, give `--since` too, or it takes back their points. |
-| `--batch-size N` | Members in each lookup, and adjustments in each post (500). One member's are never split. |
+| `--force MEMBER` | Follow the files for this member, even if the server knows of a purchase or a refund that they lack. Use it after withdrawing a row on purpose, moving it to another member, or revising a purchase to less than its posted refunds. It can be repeated. If files were archived, give `--since` too, or it takes back their points. |
+| `--batch-size N` | Members in each lookup, and adjustments in each post (500). One member's are never split, even after a 413. |
 | `--attempts N` | How many times to try an entry that fails (5). |
 
 It exits with 0 if every member is settled, with 1 if some aren't, and with 2 if a file, an option or a setting is bad, in which case nothing was posted. If its output can't be written, it finishes posting and exits with 101, and if a pipe closes, it stops with 141. The server still has the reasons.
@@ -56,6 +56,8 @@ Those are the only two rules, so a run with no notes doesn't show that the earli
     id,member,date,kind,amount,category,refund_of
     p1,ann,2027-01-05,purchase,100.00,groceries,
     r1,ann,2027-04-02,refund,30.00,,p1
+
+**If you move a row to another member, run with `--force` for the old one.** The server can't be asked who has a purchase, so until then both have its points. If the old member has no other rows, nothing says so, and the run exits with 0.
 
 ## The loyalty server
 
@@ -92,7 +94,7 @@ A lookup or a post that gets a 413 is tried again in halves, and a member who's 
 The proofs begin with the rows and offers that were parsed, and end with the entries that are handed to the HTTP client and the answers that it returns.
 
 Proved, from rows to purchases:
-- Every row that was parsed is used, and a folder or a file that couldn't be read or parsed, including the offers, stops the run before the server is called.
+- Every row that was parsed is used, and a folder or a file that couldn't be read or parsed, including the offers, stops the run before the server is called. So does a daily file that doesn't end with a line break.
 - A member has a dispute exactly if one of their rows shares its id with a different row, or refunds a row that isn't their purchase. Otherwise they have each of their purchases once, and no others, with the total of its own refunds up to its amount. A repeated row counts once.
 - Neither the order of the rows nor how often each was sent changes who has a dispute, or what anyone else earns.
 
@@ -107,21 +109,23 @@ Proved, of a member's plan:
 - If the server applies the plan as described above, its awards are then those that were earned. So they keep the caps, and the next plan is empty. With `--since`, that's of the quarters from then on, and no adjustment replaces or adds an earlier quarter's award.
 - Unless `--force` names the member, no award is withdrawn, and no award's refunded total is lowered.
 - A plan is refused exactly if the member has a dispute, a purchase has no offer, `--since` would replace an earlier award, or, without `--force`, points would change for a purchase that the files lack or that the server has more refunds of.
+- A hold only asks for a missing file if the files lack the purchase, or lack refunds that its amount has room for. One that gives a revised amount has that purchase's own, and the larger total that the server knows was refunded.
 
 Proved, of a run:
 - It follows the `--dry-run`, `--since` and `--force` that were parsed.
 - Nothing is posted but a member's plan for an account that the server gave, with that account's version. A dry run never calls the function that posts.
-- Every planned entry is sent, unless a post fails as a whole. In any round but the last, one that's answered `failed` or `conflict` is kept for the next.
+- Unless a post fails as a whole with something other than a 413, every planned entry is in a post that gets results, or is refused when it's sent alone. In any round but the last, one that's answered `failed` or `conflict` is kept for the next.
 - Each member is counted once in the summary.
 - Exit 0, other than from a dry run or `--help`, means that each member's account needed nothing, or that the server answered `applied` to their plan. That covers the members whom a row or `--force` names, and with `--since`, only the quarters from then on.
 
 Only tested:
 - Choosing the folder's files, parsing CSV, JSON and the command line, and passing on `--batch-size` and `--attempts`. The ranges of amounts, rates and caps are checked as each is read.
 - What the reasons and the other messages say, that each applied adjustment is printed, and the totals of adjustments and points in the summary. The causes that a reason names are compared with what would have been earned without each.
-- How many attempts are made, when a run gives up, and the size of a batch. So it's only tested that a run against a healthy server settles everyone who isn't held.
-- The HTTP client, including its retries and the matching of answers with entries.
-- That the cap holds on the server and nothing is paid twice through lost replies and two runs at once. That relies on the server keeping to the table above, and has only been run against the fakes here.
+- How many attempts are made, when a run gives up, and the size of a batch. So it's only tested that a run against a healthy server settles everyone who isn't held, and that a member is settled whoever else is too large or malformed.
+- Which late rows `--since` notes, and that the awards it needs for that are read.
+- The HTTP client, including its retries, telling a 413 from other failures, finding malformed accounts and results, and the matching of answers with entries.
+- That the cap holds on the server and nothing is paid twice through lost replies, split batches and two runs at once. That relies on the server keeping to the table above, and has only been run against the fakes here.
 
-Whole runs are also compared with a plain model, award by award, on drawn files that arrive out of order or are revised between runs, with and without `--since` and `--force`.
+Whole runs are also compared with a plain model, award by award and note by note, on drawn files that arrive out of order or are revised between runs, with and without `--since` and `--force`.
 
-A run holds all of its rows in memory. Two million purchases took about 10 s of processor time and 1.1 GB.
+A run holds all of its rows in memory. Two million purchases took about 10 s of processor time and 1.2 GB.
