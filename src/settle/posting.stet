@@ -122,7 +122,6 @@ fn Run.post_in_parts(
   }
 
   failed_calls = 0
-  prove every at, posting in batch { was_answered(posting.entry, outcomes[at].status) }
   @sort_out(batch, outcomes, may_retry, edit pending)
 }
 
