@@ -4,9 +4,9 @@
 None.
 
 ## Rules that must always hold
-The known exceptions are among the other rules: `--since` for 1 and 4, a purchase that's moved to another member for 5, and a lost refund for 7.
+The known exceptions are among the other rules: `--since` for 1, 4 and 11, a purchase that's moved to another member for 5, and a lost refund for 7.
 1. Once settled, a member has the same whole-number points whatever order the files arrived in, and however often one was sent.
-2. A member's bonus points never exceed the cap, even while a run is under way or after one has failed, and however a batch is split.
+2. A member's bonus points never exceed the cap, even while a run is under way or after one has failed, and however a batch is split. A promotion's cap is for all of its categories together.
 3. A refund takes back points under the offer in force when the purchase was made, and never more than the purchase earned.
 4. Room that a refund frees under a cap goes to the member's later purchases in that quarter.
 5. Only what differs from the server's awards is posted, and nothing is posted twice, whatever fails and however a batch is split.
@@ -14,10 +14,16 @@ The known exceptions are among the other rules: `--since` for 1 and 4, a purchas
 7. Nobody's points are changed on the strength of files that are damaged, contradict each other or are known to be incomplete.
 8. A member whose own account and entry are fine is settled, whoever else is too large or malformed.
 9. `--since` never changes an earlier quarter's points.
+10. No purchase is given a promotion's bonus without the activation that it needs.
+11. Once settled, a member has the same points whenever, and in whatever order, the activations arrived.
 
 ## Other rules
-- Each member has a cap for each category, in bonus points, for each calendar quarter. Categories don't share one.
-- If a cap changes during a quarter, a purchase is held to the cap of its own offer, counting all the bonus that its category has earned earlier in the quarter. So a lower cap stops further bonus, and doesn't take back what was earned under a higher one.
+- Each member has a cap for each category, in bonus points, for each calendar quarter. Categories only share one in a promotion, where room goes to purchases in the usual order, whatever their category. A promotion's bonus counts toward no other cap, even that of a category with its name, and no other bonus counts toward its cap.
+- A later offer's promotion of the same name is the same promotion, whatever its categories and rates. It keeps its activations and the bonus already used.
+- Only a member's earliest activation of a promotion counts, even if it's from before the promotion began. It covers a purchase if it's dated on or before the purchase, or on or before the `activate_by` of the purchase's own offer. A purchase that needs one and isn't covered earns just its base points, and uses none of the cap.
+- `--activations` is required if any offer has an `activate_by`, even one that `--since` leaves out. If it's given, it's read and checked even when no offer needs it.
+- A promotion's name in the activations that no offer has gets one note, in lower case, whoever's rows have it and whatever their dates. That holds with `--since` too, since an earlier quarter's activation counts for later purchases.
+- If a cap changes during a quarter, a purchase is held to the cap of its own offer, counting all the bonus that its category or promotion has earned earlier in the quarter. So a lower cap stops further bonus, and doesn't take back what was earned under a higher one.
 - The last room under a cap goes to the earlier purchase, by its date, and on the same date to the one whose id sorts first as text.
 - Points are rounded down for each purchase, with base and bonus rounded separately.
 - A quarter only closes with `--since`. Otherwise a refund corrects its purchase's quarter however late it comes, even if the member has spent the points. With `--since`, a member whose late rows were passed over can be counted as already right.
@@ -27,14 +33,17 @@ The known exceptions are among the other rules: `--since` for 1 and 4, a purchas
 - If a purchase's row is moved to another member, the new member is paid, and the old one keeps the points until `--force` names them.
 - A row that's repeated exactly counts once. If two different rows share an id, the members that they name are held: nothing is posted for them until the files are mended, and everyone else is settled.
 - A member is also held for a refund of anything but their own purchase, for a purchase from before the first offer, and if the server doesn't know them.
-- A member is held if their points would change because the files lack a purchase or a refund that the server knows of. So is one whose purchase was revised to less than the server knows was refunded of it, and the message then gives both amounts and suggests `--force`, whatever the files have of that purchase's refunds. If another purchase or its refund is missing too, the message is about that one. A member whom no file names isn't looked at, except with `--force`.
+- A member is held if their points would change because the files lack a purchase or a refund that the server knows of. So is one whose purchase was revised to less than the server knows was refunded of it, and the message then gives both amounts and suggests `--force`, whatever the files have of that purchase's refunds. If another purchase or its refund is missing too, the message is about that one. A member whom no daily file names isn't looked at, except with `--force`.
+- Without `--force`, a member is held if the server has bonus for a purchase that needs an activation and isn't covered. That includes a bonus from before its category was put in the promotion, and one whose purchase has since been refunded. The message names the earliest such purchase, and comes ahead of one about a missing or revised row. With `--since`, earlier quarters' purchases aren't looked at for this.
 - With `--since`, a member is held if a purchase that would get points already has an award in an earlier quarter, as when its date was revised or its id was used again. `--force` doesn't change that, and a run without `--since` moves the award. A purchase whose date was revised to an earlier quarter counts as missing from the files.
 - With `--since`, a member whose earlier awards are needed to find late rows, and can't be read, isn't settled. A member whose account was read more than once gets the notes for the last reading, and one whose post fails still gets them.
 - A refund whose purchase hasn't arrived waits, with a note, and doesn't change the exit code. So does one whose purchase was archived.
 - Refunds that come to more than their purchase take back all of its points and no more, with a note.
 - A reason names each cause that made a difference: a refund of the purchase, room that another refund freed, earlier spending that arrived late, or a revised row or offer. Refunds and late purchases are judged under the rows and offers as they are now. A revision that raises a bonus can go unnamed if it comes with a refund, and the gain is small or the offer has no base rate.
+- If a posted purchase that needs an activation goes from no bonus to some, its reason names the activation and not a revision, unless another of that quarter's awards shows that it was covered already. To later purchases, it counts as earlier spending.
+- If `--force` takes back a bonus that no activation covers, the reasons for that purchase, and for later ones that get its room, say `The activations, the offers or the daily files were revised.`
 - A refund's own date and category make no difference to the points. Dates are taken as written, with no time zone, and aren't compared with today's.
-- Ids and members are compared exactly, apart from spaces around a cell. A category in a daily file may be in either ASCII case, and one in the offers has to be in lower case, with no spaces around it.
+- Ids and members are compared exactly, apart from spaces around a cell. A category in a daily file, or a promotion in the activations, may be in either ASCII case, and one in the offers has to be in lower case, with no spaces around it.
 - Amounts and rates have at most two decimal places. An amount is at most 10,000,000,000, a rate at most 1,000, and a cap at most 10,000,000,000,000.
 - Names in the daily folder that are hidden or don't end in .csv are skipped, with a note. A link that leads out of the folder stops the run.
 - A call that's lost, takes over a minute, has a reply other than a 413 cut off or gets a 408, 429, 500, 502, 503 or 504 is tried up to five times, apart from `--attempts`. If it still fails, its members aren't settled. After three lookups or posts in a row have failed, in those ways or any other but a 413, the rest are given up on. A 413 neither adds to that count nor clears it, and each half of a batch that it splits is a call of its own.
