@@ -151,25 +151,26 @@ pub proof fn awards_keep_cap(
   require earnings.have_offers(purchases, all_offers)
   require agree(awards, earnings.earn(purchases, all_offers))
   require every purchase in purchases {
-    if purchase.pool() == pool
-        and offers.terms_on(all_offers, purchase.date, purchase.category) is some(terms) {
+    if offers.terms_on(all_offers, purchase.date, purchase.category) is some(terms)
+        and purchase.pool(terms) == pool {
       terms.bonus.cap <= cap
     }
   }
 
-  claim purchases.sum(purchase => bonus_held(awards, purchase, pool)) <= cap
+  claim purchases.sum(purchase => bonus_held(awards, purchase, all_offers, pool)) <= cap
 
   spec earned = earnings.earn(purchases, all_offers)
   permutation_sum(
     earned.map(earning => earning.purchase),
     purchases,
-    purchase => bonus_held(awards, purchase, pool),
+    purchase => bonus_held(awards, purchase, all_offers, pool),
   )
-  prove earned.sum(earning => bonus_held(awards, earning.purchase, pool))
+  prove earned.sum(earning => bonus_held(awards, earning.purchase, all_offers, pool))
     == earnings.bonus_in(earned, pool)
   prove earnings.is_capped_at(earned, pool, cap)
 }
 
-spec fn bonus_held(awards: Awards, purchase: Purchase, pool: Pool) -> Int {
-  if purchase.pool() == pool and awards.get(purchase.id) is some(award) { award.bonus } else { 0 }
+spec fn bonus_held(awards: Awards, purchase: Purchase, all_offers: [Offer], pool: Pool) -> Int {
+  terms = offers.terms_on(all_offers, purchase.date, purchase.category) else return 0
+  if purchase.pool(terms) == pool { awards.get(purchase.id)?.bonus else 0 } else { 0 }
 }

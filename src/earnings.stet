@@ -26,12 +26,20 @@ pub fn Purchase.is_since(self, first: Quarter) -> Bool {
 }
 
 // A member's purchases share a cap if they're in the same pool.
-pub data Pool { quarter: Quarter, category: Name }
+pub data Pool { quarter: Quarter, scope: Scope }
 
-pub fn Purchase.pool(self) -> Pool {
-  claim result.quarter == quarter_of(@date) and result.category == @category
+// A promotion may have a category's name, and still has a cap of its own.
+pub type Scope = category(Name) | promotion(Name)
 
-  Pool { quarter: quarter_of(@date), category: @category }
+pub fn Purchase.pool(self, terms: Terms) -> Pool {
+  claim result.quarter == quarter_of(@date)
+  claim match result.scope {
+    :category(name) => terms.promotion is none and name == @category
+    :promotion(name) => terms.promotion == name
+  }
+
+  scope: Scope = if terms.promotion is some(name) { :promotion(name) } else { :category(@category) }
+  Pool { quarter: quarter_of(@date), scope }
 }
 
 // `full_bonus` is what the bonus would be with no cap.
@@ -42,6 +50,8 @@ pub data Earning {
   full_bonus: Points,
   bonus: Points,
 }
+
+pub fn Earning.pool(self) -> Pool { @purchase.pool(@terms) }
 
 pub data NoOffer { purchase: Name, date: time.Date }
 
@@ -56,7 +66,7 @@ pub spec fn have_offers(purchases: [Purchase], all_offers: [Offer]) -> Bool {
 }
 
 pub spec fn bonus_in(earnings: [Earning], pool: Pool) -> Int {
-  earnings.sum(earning => if earning.purchase.pool() == pool { earning.bonus } else { 0 })
+  earnings.sum(earning => if earning.pool() == pool { earning.bonus } else { 0 })
 }
 
 // The rule for one purchase, given the bonus that earlier ones in its pool have earned.
@@ -69,15 +79,14 @@ spec fn is_scored(earning: Earning, used: Int) -> Bool {
 spec fn follows_rules(earnings: [Earning], all_offers: [Offer]) -> Bool {
   every at, earning in earnings {
     offers.terms_on(all_offers, earning.purchase.date, earning.purchase.category) == earning.terms
-      and is_scored(earning, bonus_in(earnings[..at], earning.purchase.pool()))
+      and is_scored(earning, bonus_in(earnings[..at], earning.pool()))
   }
 }
 
 // True if no purchase in the pool was made under a cap above `cap`.
 pub spec fn is_capped_at(earnings: [Earning], pool: Pool, cap: Int) -> Bool {
-  cap >= 0 and every earning in earnings {
-    earning.purchase.pool() != pool or earning.terms.bonus.cap <= cap
-  }
+  cap >= 0
+    and every earning in earnings { earning.pool() != pool or earning.terms.bonus.cap <= cap }
 }
 
 spec fn keeps_caps(earnings: [Earning]) -> Bool {
@@ -147,7 +156,7 @@ fn earn_in_order(purchases: [Purchase], all_offers: [Offer]) -> List<Earning> {
 
     terms = offers.terms_on(all_offers, purchase.date, purchase.category)
       else fail NoOffer { purchase: purchase.id, date: purchase.date }
-    pool = purchase.pool()
+    pool = purchase.pool(terms)
     used_before = used.get(pool) else 0
     earning = earn_one(purchase, terms, used_before)
     used[pool] = used_before + earning.bonus
@@ -224,17 +233,16 @@ pub proof fn refunds_do_no_harm(was: [Purchase], now: [Purchase], all_offers: [O
     refund_lowers(
       before[at],
       after[at],
-      bonus_in(before[..at], before[at].purchase.pool()),
-      bonus_in(after[..at], after[at].purchase.pool()),
+      bonus_in(before[..at], before[at].pool()),
+      bonus_in(after[..at], after[at].pool()),
       all_offers,
     )
   }
 
   prove every at in 0..was.size {
-    bonus_in(after[..at], before[at].purchase.pool())
-      <= bonus_in(before[..at], before[at].purchase.pool())
+    bonus_in(after[..at], before[at].pool()) <= bonus_in(before[..at], before[at].pool())
   } by {
-    uses_no_more(before, after, all_offers, at, before[at].purchase.pool())
+    uses_no_more(before, after, all_offers, at, before[at].pool())
   }
 
   prove every pool: Pool { bonus_in(after, pool) <= bonus_in(before, pool) } by {

@@ -1,8 +1,8 @@
 import ./samples { groceries, sample_offers }
 
 // Returns each purchase's base and bonus, as in "a 100+400, b 50+100".
-fn earned(purchases: [Purchase]) -> Text {
-  earn(purchases, sample_offers())
+fn earned(purchases: [Purchase], all_offers: [Offer] = sample_offers()) -> Text {
+  earn(purchases, all_offers)
     .map(earning => "{earning.purchase.id} {earning.base}+{earning.bonus}")
     .join(", ")
 }
@@ -59,3 +59,43 @@ test "a purchase from before the first offer isn't guessed at" {
 }
 
 test "no purchases earn nothing" { expect earned([]) == "" }
+
+// ## Promotions
+
+// Groceries move from a promotion to a bonus of their own and back, as its cap falls and rises. The
+// promotion has the name of that category.
+const moving_offers = `
+  [
+    {"name": "one", "starts": "2027-01-01", "base_rate": 0,
+     "promotions": {"groceries": {"rates": {"groceries": 4, "fuel": 2}, "cap": 500}}},
+    {"name": "two", "starts": "2027-02-01", "base_rate": 0,
+     "bonuses": {"groceries": {"rate": 1, "cap": 150}},
+     "promotions": {"groceries": {"rates": {"fuel": 1}, "cap": 300}}},
+    {"name": "three", "starts": "2027-03-01", "base_rate": 0,
+     "promotions": {"groceries": {"rates": {"groceries": 5}, "cap": 700}}}
+  ]
+  `
+
+fn fuel(id: Name, day: Str, amount: Money) -> Purchase {
+  Purchase { ..groceries(id, day, amount), category: "fuel" }
+}
+
+test "a promotion's room goes to the earlier purchase, whatever its category" {
+  expect earned(
+    [groceries("a", "2027-01-06", 100), fuel("b", "2027-01-05", 100), fuel("c", "2027-01-06", 1)],
+    offers.parse(moving_offers),
+  ) == "b 0+200, a 0+300, c 0+0"
+}
+
+test "a promotion keeps its used bonus from offer to offer, apart from any category's" {
+  expect earned(
+    [
+      groceries("a", "2027-01-05", 100),
+      groceries("b", "2027-02-05", 200),
+      fuel("c", "2027-02-06", 100),
+      groceries("d", "2027-03-05", 100),
+      groceries("e", "2027-04-05", 200),
+    ],
+    offers.parse(moving_offers),
+  ) == "a 0+400, b 0+150, c 0+0, d 0+300, e 0+700"
+}

@@ -8,7 +8,7 @@ import server/scenarios {
 import ./fake_loyalty { FakeLoyalty }
 import ./loyalty { Status }
 import ./model
-import ./samples { daily_file, offers_json }
+import ./samples { daily_file, offers_json, promotion_json }
 
 with scenarios
 with Peers = FakeLoyalty.new()
@@ -425,6 +425,36 @@ test "a member isn't counted as right if the awards that would show a late row c
     run = post("--since 2027-Q2")
     expect run.exit_code == 1
       and run.stderr.starts_with("ann isn't settled: the account couldn't be read")
+  })
+}
+
+// ## Promotions
+
+const everyday_rows: [Str] = [
+  "p1,ann,2027-01-05,purchase,100.00,groceries,",
+  "p2,ann,2027-01-06,purchase,100.00,fuel,",
+]
+
+// Returns what a run printed without the reasons, as in "ann p1 +500, ann p2 +200".
+fn changes(run: CommandResult) -> Text {
+  run.stdout.lines().map(line => line.cut(':').0).join(", ")
+}
+
+test "a promotion's categories share its cap, and the room that a refund frees" {
+  with_server(() => {
+    write_file("offers.json", promotion_json)
+    Peers.allow_bonus(500 + 150)
+    deliver("a", everyday_rows + ["p3,ann,2027-01-07,purchase,50.00,dining,"])
+    first = post()
+    expect first.exit_code == 0 and changes(first) == "ann p1 +500, ann p2 +200, ann p3 +200"
+    expect first.stdout.lines()[1]
+      == "ann p2 +200: First award. 100.00 of fuel on 2027-01-06 earns 100 base at 1x and 100 bonus"
+        + " at 2x (200 but for the cap of 500) under the offer winter, in the promotion everyday."
+
+    deliver("b", [refund])
+    second = post()
+    expect changes(second) == "ann p1 -150, ann p2 +100"
+    expect second.stdout.contains("ann p2 +100: Refunding p1 freed room under the cap. 100.00 of")
   })
 }
 

@@ -1,5 +1,5 @@
 import ./daily
-import ./samples { daily_file }
+import ./samples { daily_file, promotion_json }
 
 // These are out of order on purpose.
 const two_offers = `
@@ -48,6 +48,46 @@ test "a slip in the file is refused" {
 test "a category with a space around it is refused" {
   category = each("groceries ", " groceries", " ")
   expect parse(two_offers.replace("groceries", category)) fails json.Error { .. }
+}
+
+test "a slip in a promotion is refused" {
+  (right, wrong) = each(
+    ("everyday", "Everyday"),
+    ("everyday", "everyday "),
+    ("everyday", ""),
+    ("fuel", "Fuel"),
+    ("rates", "rate"),
+    (`{"groceries": 4, "fuel": 2}`, "\{}"),
+    (`"fuel": 2`, `"fuel": 2, "fuel": 3`),
+    (`"fuel": 2`, `"fuel": 1001`),
+    (`"fuel": 2`, `"fuel": 2.001`),
+    ("500", "-1"),
+    ("500", "10000000000001"),
+    (`, "cap": 500`, ""),
+    (`{"everyday"`, `{"everyday": {"rates": {"books": 1}, "cap": 1}, "everyday"`),
+  )
+  expect parse(promotion_json.replace(right, wrong)) fails json.Error { .. }
+}
+
+test "a category can't be in two promotions, or in one and in the bonuses" {
+  (right, wrong, message) = each(
+    (
+      `"fuel": 2`,
+      `"fuel": 2, "dining": 1`,
+      "winter has dining both in its bonuses and in the promotion everyday",
+    ),
+    (
+      `{"everyday"`,
+      `{"road": {"rates": {"fuel": 1}, "cap": 1}, "everyday"`,
+      "winter has fuel both in the promotion road and in the promotion everyday",
+    ),
+  )
+  _ = parse(promotion_json.replace(right, wrong)) catch e {
+    expect "{e}" == message
+    return
+  }
+
+  panic("it was accepted")
 }
 
 table Character | text: Str {

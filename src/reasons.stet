@@ -24,7 +24,7 @@ pub fn explain(held: Awards, earned: [Earning], adjusted: Set<Name>) -> Map<Name
   var pools = Map<Pool, Shifts>(), explained = Map<Name, Text>()
   for earning in earned {
     id = earning.purchase.id
-    edit shifts = pools.get_or_insert(earning.purchase.pool(), Shifts {})
+    edit shifts = pools.get_or_insert(earning.pool(), Shifts {})
     causes = shifts.causes(held.get(id), earning)
     if adjusted.has(id) { explained[id] = "{causes.join(" ")} {calculation(earning)}" }
   }
@@ -104,7 +104,9 @@ fn calculation(earning: Earning) -> Text {
     text += " ({full_bonus} but for the cap of {terms.bonus.cap})"
   }
 
-  text + " under the offer {terms.offer}."
+  text += " under the offer {terms.offer}"
+  if terms.promotion is some(name) { text += ", in the promotion {name}" }
+  text + "."
 }
 
 fn times(rate: Rate) -> Text { "{rate.text().without_trailing_zeros()}x" }

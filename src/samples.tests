@@ -14,6 +14,14 @@ pub const offers_json = `
   ]
   `
 
+pub const promotion_json = `
+  [
+    {"name": "winter", "starts": "2027-01-01", "base_rate": 1,
+     "bonuses": {"dining": {"rate": 3, "cap": 600}},
+     "promotions": {"everyday": {"rates": {"groceries": 4, "fuel": 2}, "cap": 500}}}
+  ]
+  `
+
 pub fn sample_offers() -> List<Offer> { offers.parse(offers_json) }
 
 pub fn date(text: Str) -> time.Date { time.Date.parse(text) else panic("that's a date") }

@@ -28,7 +28,7 @@ proof fn keep_their_order(was: [Purchase], now: [Purchase]) {
 spec fn key_of(purchase: Purchase) -> (time.Date, Name) { (purchase.date, purchase.id) }
 
 spec fn earns_no_more(before: Earning, after: Earning) -> Bool {
-  after.purchase.pool() == before.purchase.pool()
+  after.pool() == before.pool()
     and after.terms == before.terms
     and after.base <= before.base
     and after.full_bonus <= before.full_bonus
