@@ -39,12 +39,16 @@ data Columns is csv.Csv {
 
 type KindColumn = purchase | refund
 
+// Without this, a file that has one line of anything would pass for one with no rows.
+pub fn require_columns(found: [Text], needed: [Text]) {
+  for column in needed {
+    if not found.any(name => name.trim() == column) { fail MissingColumn { column } }
+  }
+}
+
 pub fn parse(text: Str) -> List<Row> {
   var reader = csv.named_reader(text, ','), rows = List<Row>()
-  for column in csv.column_names<Columns>() {
-    if not reader.names.any(name => name.trim() == column) { fail MissingColumn { column } }
-  }
-
+  require_columns(reader.names, csv.column_names<Columns>())
   while reader.next() {
     columns = reader.decode<Columns>(csv.RecordOptions { trim_cells: true })
     kind = kind_of(columns) catch problem { fail BadRow { line: reader.line, problem } }

@@ -33,3 +33,7 @@ pub fn groceries(id: Name, day: Str, amount: Money, refunded: Money = 0) -> Purc
 pub fn daily_file(rows: [Str]) -> Text {
   "id,member,date,kind,amount,category,refund_of\n{rows.join("\n")}\n"
 }
+
+pub fn activations_file(rows: [Str]) -> Text {
+  "member,promotion,date\n" + rows.map(row => "{row}\n").join("")
+}
