@@ -1,5 +1,6 @@
 // Compares the awards that a member has earned with those that the loyalty server holds.
 import json { Json }
+import ./activations { Activated }
 import ./earnings { Earning, Pool, Purchase }
 import ./offers { Offer }
 import ./units { Money, Name, Points, Quarter }
@@ -144,33 +145,40 @@ pub proof fn awards_keep_cap(
   awards: Awards,
   purchases: [Purchase],
   all_offers: [Offer],
+  activated: Activated,
   pool: Pool,
   cap: Points,
 ) {
   require purchases.all_distinct(purchase => purchase.id)
   require earnings.have_offers(purchases, all_offers)
-  require agree(awards, earnings.earn(purchases, all_offers))
+  require agree(awards, earnings.earn(purchases, all_offers, activated))
   require every purchase in purchases {
-    if offers.terms_on(all_offers, purchase.date, purchase.category) is some(terms)
+    if offers.terms_on(all_offers, purchase.date, purchase.category, activated) is some(terms)
         and purchase.pool(terms) == pool {
       terms.bonus.cap <= cap
     }
   }
 
-  claim purchases.sum(purchase => bonus_held(awards, purchase, all_offers, pool)) <= cap
+  claim purchases.sum(purchase => bonus_held(awards, purchase, all_offers, activated, pool)) <= cap
 
-  spec earned = earnings.earn(purchases, all_offers)
+  spec earned = earnings.earn(purchases, all_offers, activated)
   permutation_sum(
     earned.map(earning => earning.purchase),
     purchases,
-    purchase => bonus_held(awards, purchase, all_offers, pool),
+    purchase => bonus_held(awards, purchase, all_offers, activated, pool),
   )
-  prove earned.sum(earning => bonus_held(awards, earning.purchase, all_offers, pool))
+  prove earned.sum(earning => bonus_held(awards, earning.purchase, all_offers, activated, pool))
     == earnings.bonus_in(earned, pool)
   prove earnings.is_capped_at(earned, pool, cap)
 }
 
-spec fn bonus_held(awards: Awards, purchase: Purchase, all_offers: [Offer], pool: Pool) -> Int {
-  terms = offers.terms_on(all_offers, purchase.date, purchase.category) else return 0
+spec fn bonus_held(
+  awards: Awards,
+  purchase: Purchase,
+  all_offers: [Offer],
+  activated: Activated,
+  pool: Pool,
+) -> Int {
+  terms = offers.terms_on(all_offers, purchase.date, purchase.category, activated) else return 0
   if purchase.pool(terms) == pool { awards.get(purchase.id)?.bonus else 0 } else { 0 }
 }

@@ -4,6 +4,7 @@
 part proofs/earnings
 
 import time
+import ./activations { Activated }
 import ./offers { Offer, Terms }
 import ./units { Money, Name, Points, Quarter, points_at, quarter_of }
 
@@ -35,10 +36,15 @@ pub fn Purchase.pool(self, terms: Terms) -> Pool {
   claim result.quarter == quarter_of(@date)
   claim match result.scope {
     :category(name) => terms.promotion is none and name == @category
-    :promotion(name) => terms.promotion == name
+    :promotion(name) => terms.promotion?.name == name
   }
 
-  scope: Scope = if terms.promotion is some(name) { :promotion(name) } else { :category(@category) }
+  scope: Scope = if terms.promotion is some(standing) {
+    :promotion(standing.name)
+  } else {
+    :category(@category)
+  }
+
   Pool { quarter: quarter_of(@date), scope }
 }
 
@@ -76,9 +82,10 @@ spec fn is_scored(earning: Earning, used: Int) -> Bool {
     and earning.bonus == max(min(earning.full_bonus, earning.terms.bonus.cap - used), 0)
 }
 
-spec fn follows_rules(earnings: [Earning], all_offers: [Offer]) -> Bool {
+spec fn follows_rules(earnings: [Earning], all_offers: [Offer], activated: Activated) -> Bool {
   every at, earning in earnings {
-    offers.terms_on(all_offers, earning.purchase.date, earning.purchase.category) == earning.terms
+    offers.terms_on(all_offers, earning.purchase.date, earning.purchase.category, activated)
+        == earning.terms
       and is_scored(earning, bonus_in(earnings[..at], earning.pool()))
   }
 }
@@ -102,7 +109,7 @@ spec fn comes_before(a: Purchase, b: Purchase) -> Bool {
 }
 
 // Returns an earning for each purchase, in the order in which they use up the caps.
-pub fn earn(purchases: [Purchase], all_offers: [Offer]) -> List<Earning> {
+pub fn earn(purchases: [Purchase], all_offers: [Offer], activated: Activated) -> List<Earning> {
   proved require purchases.all_distinct(purchase => purchase.id)
 
   claim succeeds == have_offers(purchases, all_offers)
@@ -122,7 +129,7 @@ pub fn earn(purchases: [Purchase], all_offers: [Offer]) -> List<Earning> {
     every at in 1..result.size { comes_before(result[at - 1].purchase, result[at].purchase) }
   }
 
-  claim if succeeds { follows_rules(result, all_offers) }
+  claim if succeeds { follows_rules(result, all_offers, activated) }
 
   // **Bonus points never exceed the cap.**
   claim if succeeds { keeps_caps(result) }
@@ -134,27 +141,33 @@ pub fn earn(purchases: [Purchase], all_offers: [Offer]) -> List<Earning> {
     }
   }
 
-  earn_in_order(in_order(purchases), all_offers)
+  earn_in_order(in_order(purchases), all_offers, activated)
 }
 
 fn in_order(purchases: [Purchase]) -> List<Purchase> {
   purchases.sorted_by(purchase => (purchase.date, purchase.id[..]))
 }
 
-fn earn_in_order(purchases: [Purchase], all_offers: [Offer]) -> List<Earning> {
+fn earn_in_order(
+  purchases: [Purchase],
+  all_offers: [Offer],
+  activated: Activated,
+) -> List<Earning> {
   claim succeeds == have_offers(purchases, all_offers)
 
   claim if succeeds { result.map(earning => earning.purchase) == purchases }
-  claim if succeeds { follows_rules(result, all_offers) and keeps_caps(result) }
+  claim if succeeds {
+    follows_rules(result, all_offers, activated) and keeps_caps(result)
+  }
 
   var earnings = List<Earning>(), used = Map<Pool, Points>()
   for at, purchase in purchases {
     invariant earnings.map(earning => earning.purchase) == purchases[..at]
     invariant every pool: Pool { (used.get(pool) else 0) == bonus_in(earnings, pool) }
-    invariant follows_rules(earnings, all_offers)
+    invariant follows_rules(earnings, all_offers, activated)
     invariant keeps_caps(earnings)
 
-    terms = offers.terms_on(all_offers, purchase.date, purchase.category)
+    terms = offers.terms_on(all_offers, purchase.date, purchase.category, activated)
       else fail NoOffer { purchase: purchase.id, date: purchase.date }
     pool = purchase.pool(terms)
     used_before = used.get(pool) else 0
@@ -178,11 +191,16 @@ fn earn_one(purchase: Purchase, terms: Terms, used: Points) -> Earning {
 }
 
 // **The order in which purchases arrive makes no difference.**
-pub proof fn order_is_ignored(a: [Purchase], b: [Purchase], all_offers: [Offer]) {
+pub proof fn order_is_ignored(
+  a: [Purchase],
+  b: [Purchase],
+  all_offers: [Offer],
+  activated: Activated,
+) {
   require is_permutation(a, b), a.all_distinct(purchase => purchase.id)
   require have_offers(a, all_offers)
 
-  claim earn(a, all_offers) == earn(b, all_offers)
+  claim earn(a, all_offers, activated) == earn(b, all_offers, activated)
 
   has_one_order(a, b)
 }
@@ -204,13 +222,18 @@ spec fn is_refunded_further(was: Purchase, now: Purchase) -> Bool {
 }
 
 // **Refunds never cost another purchase any points, and never leave a member with more.**
-pub proof fn refunds_do_no_harm(was: [Purchase], now: [Purchase], all_offers: [Offer]) {
+pub proof fn refunds_do_no_harm(
+  was: [Purchase],
+  now: [Purchase],
+  all_offers: [Offer],
+  activated: Activated,
+) {
   require was.all_distinct(purchase => purchase.id), now.all_distinct(purchase => purchase.id)
   require have_offers(was, all_offers), have_offers(now, all_offers)
   require was.size == now.size, every at in 0..was.size { is_refunded_further(was[at], now[at]) }
 
-  spec before = earn(was, all_offers)
-  spec after = earn(now, all_offers)
+  spec before = earn(was, all_offers, activated)
+  spec after = earn(now, all_offers, activated)
   claim every at in 0..was.size {
     if after[at].purchase == before[at].purchase {
       after[at].base == before[at].base and after[at].bonus >= before[at].bonus
@@ -236,17 +259,18 @@ pub proof fn refunds_do_no_harm(was: [Purchase], now: [Purchase], all_offers: [O
       bonus_in(before[..at], before[at].pool()),
       bonus_in(after[..at], after[at].pool()),
       all_offers,
+      activated,
     )
   }
 
   prove every at in 0..was.size {
     bonus_in(after[..at], before[at].pool()) <= bonus_in(before[..at], before[at].pool())
   } by {
-    uses_no_more(before, after, all_offers, at, before[at].pool())
+    uses_no_more(before, after, all_offers, activated, at, before[at].pool())
   }
 
   prove every pool: Pool { bonus_in(after, pool) <= bonus_in(before, pool) } by {
-    uses_no_more(before, after, all_offers, was.size, pool)
+    uses_no_more(before, after, all_offers, activated, was.size, pool)
   }
 }
 
@@ -255,18 +279,19 @@ pub proof fn earlier_quarters_are_ignored(
   purchases: [Purchase],
   first: Quarter,
   all_offers: [Offer],
+  activated: Activated,
 ) {
   require purchases.all_distinct(purchase => purchase.id), have_offers(purchases, all_offers)
 
-  claim earn(purchases.filter(purchase => purchase.is_since(first)), all_offers)
-    == earn(purchases, all_offers).filter(earning => earning.purchase.is_since(first))
+  claim earn(purchases.filter(purchase => purchase.is_since(first)), all_offers, activated)
+    == earn(purchases, all_offers, activated).filter(earning => earning.purchase.is_since(first))
 
   spec recent = purchases.filter(purchase => purchase.is_since(first))
-  spec whole = earn(purchases, all_offers)
-  spec alone = earn(recent, all_offers)
+  spec whole = earn(purchases, all_offers, activated)
+  spec alone = earn(recent, all_offers, activated)
   spec kept = whole.filter(earning => earning.purchase.is_since(first))
   recent_keep_their_order(purchases, first)
   prove identical(whole.map(earning => earning.purchase), in_order(purchases))
-  recent_follow_rules(whole, first, all_offers)
-  rules_decide(alone, kept, all_offers, alone.size)
+  recent_follow_rules(whole, first, all_offers, activated)
+  rules_decide(alone, kept, all_offers, activated, alone.size)
 }

@@ -1,8 +1,12 @@
-import ./samples { groceries, sample_offers }
+import ./samples { activation_json, date, groceries, sample_offers }
 
 // Returns each purchase's base and bonus, as in "a 100+400, b 50+100".
-fn earned(purchases: [Purchase], all_offers: [Offer] = sample_offers()) -> Text {
-  earn(purchases, all_offers)
+fn earned(
+  purchases: [Purchase],
+  all_offers: [Offer] = sample_offers(),
+  activated: Activated = Map(),
+) -> Text {
+  earn(purchases, all_offers, activated)
     .map(earning => "{earning.purchase.id} {earning.base}+{earning.bonus}")
     .join(", ")
 }
@@ -98,4 +102,42 @@ test "a promotion keeps its used bonus from offer to offer, apart from any categ
     ],
     offers.parse(moving_offers),
   ) == "a 0+400, b 0+150, c 0+0, d 0+300, e 0+700"
+}
+
+fn activated_on(day: Str, promotion: Name = "everyday") -> Activated {
+  Map.of_pairs([(copy promotion, date(day))])
+}
+
+test "an activation covers every purchase if it's in time, and otherwise those from its date on" {
+  purchases = [
+    groceries("a", "2027-01-05", 100),
+    fuel("b", "2027-02-15", 100),
+    groceries("c", "2027-02-16", 100),
+  ]
+
+  (activated, expected) = each(
+    (activated_on("1999-01-01"), "a 100+400, b 100+100, c 100+0"),
+    (activated_on("2027-02-14"), "a 100+400, b 100+100, c 100+0"),
+    (activated_on("2027-02-15"), "a 100+0, b 100+200, c 100+300"),
+    (activated_on("2027-02-16"), "a 100+0, b 100+0, c 100+400"),
+    (activated_on("9999-12-31"), "a 100+0, b 100+0, c 100+0"),
+    (activated_on("2027-01-01", "groceries"), "a 100+0, b 100+0, c 100+0"),
+  )
+  expect earned(purchases, offers.parse(activation_json), activated) == expected
+}
+
+test "a purchase goes by its own offer's activate_by, or needs no activation if that has none" {
+  all_offers = offers.parse(
+    moving_offers
+      .replace("500", `500, "activate_by": "2027-01-10"`)
+      .replace("700", `700, "activate_by": "2027-03-20"`)
+  )
+  purchases = [
+    fuel("a", "2027-01-05", 1),
+    fuel("b", "2027-02-05", 1),
+    groceries("c", "2027-03-05", 1),
+  ]
+  expect earned(purchases, all_offers) == "a 0+0, b 0+1, c 0+0"
+  expect earned(purchases, all_offers, activated_on("2027-03-20", "groceries"))
+    == "a 0+0, b 0+1, c 0+5"
 }

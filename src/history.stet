@@ -2,6 +2,7 @@
 // matched until every file is in, so the order of the files can't matter.
 part proofs/history
 
+import ./activations { Activated }
 import ./daily { Row, Transaction }
 import ./earnings { Purchase }
 import ./offers { Offer }
@@ -44,6 +45,7 @@ pub data Member {
   // The amounts of the member's refunds, by the id that they name. Unlike a purchase's `refunded`,
   // they don't stop at its amount, and are here even if the purchase isn't.
   refunds: Map<Name, List<Money>> = Map(),
+  activated: Activated = Map(),
   oddities: List<Oddity> = [],
   // Says how the files contradict each other. The member's points can't be known until that's
   // mended.
@@ -156,6 +158,7 @@ pub proof fn arrival_is_ignored(
   b: Member,
   b_rows: [Transaction],
   all_offers: [Offer],
+  activated: Activated,
 ) {
   require every row: Transaction { a_rows.has(row) == b_rows.has(row) }
   require a.id == b.id, is_gathered(a, a_rows), is_gathered(b, b_rows)
@@ -166,7 +169,8 @@ pub proof fn arrival_is_ignored(
   }
 
   claim if a.dispute is none and earnings.have_offers(a.purchases, all_offers) {
-    earnings.earn(a.purchases, all_offers) == earnings.earn(b.purchases, all_offers)
+    earnings.earn(a.purchases, all_offers, activated)
+      == earnings.earn(b.purchases, all_offers, activated)
   }
 
   prove every row in b_rows { a_rows.has(row) }
@@ -179,7 +183,7 @@ pub proof fn arrival_is_ignored(
     shares_purchases(b, b_rows, a, a_rows)
     same_purchases(a.purchases, b.purchases)
     if earnings.have_offers(a.purchases, all_offers) {
-      earnings.order_is_ignored(a.purchases, b.purchases, all_offers)
+      earnings.order_is_ignored(a.purchases, b.purchases, all_offers, activated)
     }
   }
 }

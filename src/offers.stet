@@ -1,6 +1,7 @@
 // The bank's offers, which say what a purchase earns on the day that it's made.
 import json { Json }
 import time
+import ./activations { Activated }
 import ./units { Name, Points, Rate }
 
 // The daily files' categories are trimmed and lowered as they're read, so no other could match.
@@ -14,7 +15,8 @@ type Rates = Map<Category, Rate>
   where not it.is_empty(), "must have a rate for at least one category"
 
 // Its categories share its cap. A later offer's promotion of the same name is the same promotion.
-pub data Promotion { rates: Rates, cap: Points }
+// Members only have to activate one that has an `activate_by`.
+pub data Promotion { rates: Rates, cap: Points, activate_by: time.Date? = none }
 
 // An offer is in force from the day that it starts until the next one starts.
 pub data Offer {
@@ -27,8 +29,19 @@ pub data Offer {
 
 pub Offer is Json
 
-// What one offer gives for one category.
-pub data Terms { offer: Name, base_rate: Rate, bonus: Bonus, promotion: Name? = none }
+// What one offer gives for one purchase.
+pub data Terms { offer: Name, base_rate: Rate, bonus: Bonus, promotion: Standing? = none }
+
+// How a purchase stands in the promotion of this name. `deadline` is the last day on which an
+// activation would cover it, or none if it needs none.
+pub data Standing { name: Name, deadline: time.Date?, activated_on: time.Date? }
+
+pub fn Standing.is_covered(self) -> Bool {
+  deadline = @deadline else return true
+  @activated_on is some(date) and date <= deadline
+}
+
+const no_bonus = Bonus { rate: 0, cap: 0 }
 
 pub data SameStart { date: time.Date }
 
@@ -92,16 +105,27 @@ pub fn in_force(offers: [Offer], date: time.Date) -> read Offer? {
   offers[try latest]
 }
 
-pub fn terms_on(offers: [Offer], date: time.Date, category: Str) -> Terms? {
+// True if a purchase on `date` needs no activation, or if one on `activated_on` covers it.
+pub spec fn covers(promotion: Promotion, activated_on: time.Date?, date: time.Date) -> Bool {
+  activate_by = promotion.activate_by else return true
+  activated_on is some(day) and (day <= activate_by or day <= date)
+}
+
+pub fn terms_on(offers: [Offer], date: time.Date, category: Str, activated: Activated) -> Terms? {
   claim (result is none) == every offer in offers { date < offer.starts }
   claim if result is some(terms) {
     in_force(offers, date) is some(offer)
       and terms.offer == offer.name
       and terms.base_rate == offer.base_rate
-      and if terms.promotion is some(name) {
-        offer.promotions.get(name) is some(promotion)
-          and promotion.rates.get(category) == terms.bonus.rate
-          and promotion.cap == terms.bonus.cap
+      and if terms.promotion is some(standing) {
+        offer.promotions.get(standing.name) is some(promotion)
+          and promotion.rates.get(category) is some(rate)
+          and standing.is_covered() == covers(promotion, activated.get(standing.name), date)
+          and if standing.is_covered() {
+            terms.bonus.rate == rate and terms.bonus.cap == promotion.cap
+          } else {
+            terms.bonus.rate == 0 and terms.bonus.cap == 0
+          }
       } else {
         every _, promotion in offer.promotions { not promotion.rates.has(category) }
           and if offer.bonuses.get(category) is some(bonus) {
@@ -115,10 +139,12 @@ pub fn terms_on(offers: [Offer], date: time.Date, category: Str) -> Terms? {
   offer = try in_force(offers, date)
   for name, promotion in offer.promotions {
     rate = promotion.rates.get(category) else continue
-    bonus = Bonus { rate, cap: promotion.cap }
-    return Terms { offer: offer.name, base_rate: offer.base_rate, bonus, promotion: name }
+    deadline = promotion.activate_by.map(activate_by => max(activate_by, date))
+    standing = Standing { name, deadline, activated_on: activated.get(name) }
+    bonus = if standing.is_covered() { Bonus { rate, cap: promotion.cap } } else { no_bonus }
+    return Terms { offer: offer.name, base_rate: offer.base_rate, bonus, promotion: standing }
   }
 
-  bonus = offer.bonuses.get(category) else Bonus { rate: 0, cap: 0 }
+  bonus = offer.bonuses.get(category) else no_bonus
   Terms { offer: offer.name, base_rate: offer.base_rate, bonus }
 }

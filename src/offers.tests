@@ -11,7 +11,7 @@ const two_offers = `
   `
 
 fn terms(date: Str, category: Str) -> Terms? {
-  terms_on(parse(two_offers), time.Date.parse(date) else panic("that's a date"), category)
+  terms_on(parse(two_offers), time.Date.parse(date) else panic("that's a date"), category, Map())
 }
 
 test "an offer is in force from its first day until the next one starts" {
@@ -64,6 +64,8 @@ test "a slip in a promotion is refused" {
     ("500", "-1"),
     ("500", "10000000000001"),
     (`, "cap": 500`, ""),
+    ("500", `500, "activate_by": "2027-02-30"`),
+    ("500", `500, "activate": "2027-02-14"`),
     (`{"everyday"`, `{"everyday": {"rates": {"books": 1}, "cap": 1}, "everyday"`),
   )
   expect parse(promotion_json.replace(right, wrong)) fails json.Error { .. }

@@ -98,7 +98,9 @@ pub fn adjustments(
 
   // A member is only held for one of the three reasons.
   claim if member.dispute is none and earnings.have_offers(member.purchases, all_offers) {
-    fails == (not is_forced and knows_more(held, earnings.earn(member.purchases, all_offers)))
+    fails
+      == (not is_forced
+        and knows_more(held, earnings.earn(member.purchases, all_offers, member.activated)))
   }
 
   claim if not earnings.have_offers(member.purchases, all_offers) { fails }
@@ -128,7 +130,7 @@ pub fn adjustments(
     result.map(adjustment => (adjustment.purchase, adjustment.points, adjustment.award))
       == corrections.between(
         held,
-        corrections.awards_for(earnings.earn(member.purchases, all_offers)),
+        corrections.awards_for(earnings.earn(member.purchases, all_offers, member.activated)),
       ).map(correction => (correction.purchase, correction.change(), correction.earned))
   }
 
@@ -141,19 +143,22 @@ pub fn adjustments(
   // **Once the plan has been applied, the awards are those that were earned.**
   claim every after: Awards {
     if succeeds and is_applied(held, result, after) {
-      corrections.agree(after, earnings.earn(member.purchases, all_offers))
+      corrections.agree(after, earnings.earn(member.purchases, all_offers, member.activated))
     }
   }
 
   // So the next plan is empty.
   claim if member.dispute is none and earnings.have_offers(member.purchases, all_offers) {
-    corrections.agree(held, earnings.earn(member.purchases, all_offers))
+    corrections.agree(held, earnings.earn(member.purchases, all_offers, member.activated))
       == (succeeds and result.is_empty())
   }
 
   if member.dispute is some(dispute) { fail Hold.disputed(dispute) }
 
-  earned = earnings.earn(member.purchases, all_offers) catch missing { fail Hold.no_offer(missing) }
+  earned = earnings.earn(member.purchases, all_offers, member.activated) catch missing {
+    fail Hold.no_offer(missing)
+  }
+
   needed = corrections.between(held, corrections.awards_for(earned))
   spec awards = corrections.awards_for(earned)
   proof corrections.agreement_is_no_difference(held, awards, earned)
@@ -249,7 +254,7 @@ fn with_reasons(needed: [Correction], held: Awards, earned: [Earning]) -> List<A
 // ## With --since
 
 pub fn member_since(first: Quarter, member: Member) -> Member {
-  claim result.dispute == member.dispute
+  claim result.dispute == member.dispute and identical(result.activated, member.activated)
   claim result.purchases == member.purchases.filter(purchase => purchase.is_since(first))
 
   Member { ..member, purchases: member.purchases.filter(purchase => purchase.is_since(first)) }
@@ -315,7 +320,7 @@ pub fn adjustments_since(
     if succeeds and is_applied(held, result, after) {
       corrections.agree(
         awards_since(first, after),
-        earnings.earn(member_since(first, member).purchases, all_offers),
+        earnings.earn(member_since(first, member).purchases, all_offers, member.activated),
       )
     }
   }

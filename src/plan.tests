@@ -4,7 +4,7 @@ import ./units { Money }
 
 // Plans for the purchases in `now`, when the server is up to date with those in `before`.
 fn planned(before: [Purchase], now: [Purchase], is_forced: Bool = false) -> List<Adjustment> {
-  held = corrections.awards_for(earnings.earn(before, sample_offers()))
+  held = corrections.awards_for(earnings.earn(before, sample_offers(), Map()))
   adjustments(Member { id: "ann", purchases: now }, sample_offers(), held, is_forced)
 }
 
@@ -68,7 +68,7 @@ test "a small refund isn't given all the blame for a revised row" {
 }
 
 test "a small late purchase isn't given all the blame for a cap that was lowered" {
-  held = corrections.awards_for(earnings.earn([a(), b()], sample_offers()))
+  held = corrections.awards_for(earnings.earn([a(), b()], sample_offers(), Map()))
   member = Member { id: "ann", purchases: [groceries("e", "2027-01-02", 1), a(), b()] }
   lowered = offers.parse(offers_json.replace("500", "100"))
   expect causes_in(adjustments(member, lowered, held, false)) == [
@@ -82,7 +82,7 @@ test "a small late purchase isn't given all the blame for a cap that was lowered
 test "a purchase that had no points at all names the refund that freed its room" {
   bonus_only = offers.parse(offers_json.replace(`"base_rate": 1,`, `"base_rate": 0,`))
   large = groceries("a", "2027-01-05", 200)
-  held = corrections.awards_for(earnings.earn([large], bonus_only))
+  held = corrections.awards_for(earnings.earn([large], bonus_only, Map()))
   member = Member { id: "ann", purchases: [Purchase { ..large, refunded: 150 }, b()] }
   expect causes_in(adjustments(member, bonus_only, held, false))
     == ["a -300: 150.00 was refunded.", "b 200: First award. Refunding a freed room under the cap."]

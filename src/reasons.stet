@@ -105,8 +105,11 @@ fn calculation(earning: Earning) -> Text {
   }
 
   text += " under the offer {terms.offer}"
-  if terms.promotion is some(name) { text += ", in the promotion {name}" }
-  text + "."
+  text + match terms.promotion {
+    none => "."
+    some(standing) if standing.is_covered() => ", in the promotion {standing.name}."
+    some(standing) => ". {standing.name} wasn't activated for it."
+  }
 }
 
 fn times(rate: Rate) -> Text { "{rate.text().without_trailing_zeros()}x" }

@@ -57,7 +57,7 @@ fn purchases(sales: [Sale], is_revised: Bool, has_news: fn(Name) -> Bool) -> Lis
 }
 
 fn awards(bought: [Purchase], all_offers: [Offer]) -> Awards {
-  corrections.awards_for(earnings.earn(bought, all_offers))
+  corrections.awards_for(earnings.earn(bought, all_offers, Map()))
 }
 
 fn planned(bought: [Purchase], all_offers: [Offer], held: Awards) -> List<Adjustment> {

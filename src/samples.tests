@@ -22,6 +22,8 @@ pub const promotion_json = `
   ]
   `
 
+pub const activation_json = promotion_json.replace("500", `500, "activate_by": "2027-02-14"`)
+
 pub fn sample_offers() -> List<Offer> { offers.parse(offers_json) }
 
 pub fn date(text: Str) -> time.Date { time.Date.parse(text) else panic("that's a date") }

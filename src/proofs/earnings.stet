@@ -40,11 +40,13 @@ proof fn refund_lowers(
   used_before: Int,
   used_after: Int,
   all_offers: [Offer],
+  activated: Activated,
 ) {
   require is_refunded_further(before.purchase, after.purchase)
-  require offers.terms_on(all_offers, before.purchase.date, before.purchase.category)
+  require offers.terms_on(all_offers, before.purchase.date, before.purchase.category, activated)
     == before.terms
-  require offers.terms_on(all_offers, after.purchase.date, after.purchase.category) == after.terms
+  require offers.terms_on(all_offers, after.purchase.date, after.purchase.category, activated)
+    == after.terms
   require is_scored(before, used_before), is_scored(after, used_after)
 
   claim earns_no_more(before, after)
@@ -54,17 +56,20 @@ proof fn uses_no_more(
   before: [Earning],
   after: [Earning],
   all_offers: [Offer],
+  activated: Activated,
   count: Int,
   pool: Pool,
 ) {
-  require follows_rules(before, all_offers), follows_rules(after, all_offers)
+  require follows_rules(before, all_offers, activated), follows_rules(after, all_offers, activated)
   require before.size == after.size,
     every at in 0..before.size { earns_no_more(before[at], after[at]) }
   require 0 <= count <= before.size
 
   claim bonus_in(after[..count], pool) <= bonus_in(before[..count], pool)
 
-  if count > 0 { uses_no_more(before, after, all_offers, count - 1, pool) }
+  if count > 0 {
+    uses_no_more(before, after, all_offers, activated, count - 1, pool)
+  }
 }
 
 proof fn recent_keep_their_order(purchases: [Purchase], first: Quarter) {
@@ -85,11 +90,16 @@ proof fn recent_keep_their_order(purchases: [Purchase], first: Quarter) {
   permutation_sorted(alone, kept, (a, b) => comes_before(a, b))
 }
 
-proof fn recent_follow_rules(earnings: [Earning], first: Quarter, all_offers: [Offer]) {
-  require follows_rules(earnings, all_offers)
+proof fn recent_follow_rules(
+  earnings: [Earning],
+  first: Quarter,
+  all_offers: [Offer],
+  activated: Activated,
+) {
+  require follows_rules(earnings, all_offers, activated)
 
   spec kept = earnings.filter(earning => earning.purchase.is_since(first))
-  claim follows_rules(kept, all_offers)
+  claim follows_rules(kept, all_offers, activated)
   claim every pool: Pool {
     if pool.quarter >= first { bonus_in(kept, pool) == bonus_in(earnings, pool) }
   }
@@ -100,16 +110,24 @@ proof fn recent_follow_rules(earnings: [Earning], first: Quarter, all_offers: [O
   )
 
   if earnings.size > 0 {
-    recent_follow_rules(earnings[..earnings.size - 1], first, all_offers)
+    recent_follow_rules(earnings[..earnings.size - 1], first, all_offers, activated)
   }
 }
 
 // The rules leave no choice of earnings, once the purchases are in order.
-proof fn rules_decide(a: [Earning], b: [Earning], all_offers: [Offer], count: Int) {
-  require follows_rules(a, all_offers), follows_rules(b, all_offers), 0 <= count <= a.size
+proof fn rules_decide(
+  a: [Earning],
+  b: [Earning],
+  all_offers: [Offer],
+  activated: Activated,
+  count: Int,
+) {
+  require follows_rules(a, all_offers, activated),
+    follows_rules(b, all_offers, activated),
+    0 <= count <= a.size
   require identical(a.map(earning => earning.purchase), b.map(earning => earning.purchase))
 
   claim identical(a[..count], b[..count])
 
-  if count > 0 { rules_decide(a, b, all_offers, count - 1) }
+  if count > 0 { rules_decide(a, b, all_offers, activated, count - 1) }
 }

@@ -203,7 +203,7 @@ fn plan_for(
 
   claim if fails and member.dispute is none and earnings.have_offers(subject.purchases, offers) {
     (not settings.forced.has(member.id)
-        and plan.knows_more(held, earnings.earn(subject.purchases, offers)))
+        and plan.knows_more(held, earnings.earn(subject.purchases, offers, member.activated)))
       or any purchase in subject.purchases {
         account.awards.has(purchase.id) and not held.has(purchase.id)
       }
@@ -212,11 +212,11 @@ fn plan_for(
   claim every after: Awards {
     if succeeds and plan.is_applied(account.awards, result, after) {
       match settings.since {
-        none => corrections.agree(after, earnings.earn(member.purchases, offers))
+        none => corrections.agree(after, earnings.earn(member.purchases, offers, member.activated))
         some(first) => plan.leaves_earlier(first, account.awards, result)
           and corrections.agree(
             plan.awards_since(first, after),
-            earnings.earn(plan.member_since(first, member).purchases, offers),
+            earnings.earn(plan.member_since(first, member).purchases, offers, member.activated),
           )
       }
     }
