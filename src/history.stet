@@ -226,8 +226,13 @@ fn History.add(edit self, take entry: Entry) {
   @disputes[entry.transaction.member] = dispute
 }
 
-// Returns everyone that a row names and everyone in `also`, in order of their ids.
-pub fn History.members(self, also: [Name] = []) -> List<Member> {
+// Returns everyone that a row names and everyone in `also`, in order of their ids. Nobody is
+// returned just for being in `activated`, which is by member.
+pub fn History.members(
+  self,
+  also: [Name] = [],
+  activated: Map<Name, Activated> = Map(),
+) -> List<Member> {
   claim result.all_distinct(member => member.id)
   claim every id: Name {
     result.any(member => member.id == id) == (also.has(id) or @rows.any(row => row.member == id))
@@ -262,6 +267,7 @@ pub fn History.members(self, also: [Name] = []) -> List<Member> {
   prove every _, member in members { is_gathered(member, @rows) }
 
   var sorted = members.values()
+  for edit member in sorted { member.activated = activated.get(member.id) else Map() }
   sorted.sort_by(member => member.id[..])
   sorted
 }

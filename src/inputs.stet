@@ -1,6 +1,7 @@
-// Reads the offers and the daily files. Any file that can't be read stops the run, since there's
-// no telling whose purchases or refunds were in it.
+// Reads the offers, the activations and the daily files. Any file that can't be read stops the run,
+// since there's no telling whose rows were in it.
 import io
+import ./activations { Activation }
 import ./daily { Transaction }
 import ./history { History, Member }
 import ./offers { Offer }
@@ -17,12 +18,31 @@ pub fn read_offers(file: Path) -> List<Offer> {
   offers.parse(source) catch e { fail BadInput { message: "the offers: {e}" } }
 }
 
+// `file` is none if the command line names none.
+pub fn read_activations(file: Path?, all_offers: [Offer]) -> List<Activation> {
+  path = file else {
+    for offer in all_offers {
+      for name, promotion in offer.promotions {
+        if promotion.activate_by is none { continue }
+        fail BadInput {
+          message: "the promotion {name} has an activate_by, so --activations is required",
+        }
+      }
+    }
+
+    return []
+  }
+
+  text = read_whole_lines(path, "{path}")
+  activations.parse(text) catch e { fail BadInput { message: "{path}: {e}" } }
+}
+
 spec fn was_parsed(transaction: Transaction) -> Bool {
   any daily.parse(_) returned rows { rows.any(row => row.transaction == transaction) }
 }
 
 // The members in `also` are returned even if no file names them.
-pub fn read_members(folder: Path, also: [Name]) -> List<Member> {
+pub fn read_members(folder: Path, also: [Name], activation_rows: [Activation]) -> List<Member> {
   claim if succeeds { history.are_distinct(result) }
 
   // A file that couldn't be read or parsed is never passed over.
@@ -37,7 +57,7 @@ pub fn read_members(folder: Path, also: [Name]) -> List<Member> {
 
   // The members are gathered from every row that was parsed, and from no others.
   claim if succeeds {
-    any History.members(gathered, _) returned members {
+    any History.members(gathered, _, _) returned members {
       identical(members, result)
         and every row: Transaction { gathered.rows.has(row) == was_parsed(row) }
     }
@@ -58,17 +78,16 @@ pub fn read_members(folder: Path, also: [Name]) -> List<Member> {
       continue
     }
 
-    text = read_whole_lines(folder, name)
+    text = read_whole_lines("{folder}/{name}", name)
     rows = daily.parse(text) catch e { fail BadInput { message: "{name}: {e}" } }
     gathered.add_file(name, rows)
   }
 
-  gathered.members(also)
+  gathered.members(also, activations.earliest(activation_rows))
 }
 
 // The end is looked at before anything else, since a cut can also spoil a row or a character.
-fn read_whole_lines(folder: Path, name: Str) -> Text {
-  file: Path = "{folder}/{name}"
+fn read_whole_lines(file: Path, name: Str) -> Text {
   bytes = io.read(file) catch e { fail BadInput { message: e.unquoted() } }
   if bytes.last() != '\n' {
     fail BadInput { message: "{name} doesn't end with a line break, so it may be cut off" }

@@ -7,6 +7,7 @@ import io
 import system
 import ./inputs
 import ./loyalty
+import ./offers { unknown_promotions }
 import ./report
 import ./settle { Count, Settings }
 import ./units { Name, Quarter }
@@ -15,6 +16,7 @@ import ./units { Name, Quarter }
 data Options {
   offers: cli.File,         // the offers, as JSON
   daily: cli.File,          // the folder that has every daily CSV file so far
+  activations: cli.File?,   // every activation of a promotion so far, as CSV
   dry_run: Bool,            // print the adjustments, and post nothing
   since: Quarter?,          // leave earlier quarters alone, so that their files can be archived
   force: List<Name>,        // follow the files for this member, even if the server knows of more
@@ -23,7 +25,11 @@ data Options {
 }
 
 Options is cli.Cli {
-  offers as "OFFERS", daily as "DAILY_FOLDER", since as "--since QUARTER", force as "--force MEMBER"
+  offers as "OFFERS",
+  daily as "DAILY_FOLDER",
+  activations as "--activations FILE",
+  since as "--since QUARTER",
+  force as "--force MEMBER"
 }
 
 const some_unsettled: u8 = 1
@@ -43,7 +49,7 @@ fn main() -> u8 {
 
   // The server is only called once every file has been read, and for the members that they name.
   claim before settle.settle(_, members, offers, _) {
-    any inputs.read_members(_, _) returned found { identical(found, members) }
+    any inputs.read_members(_, _, _) returned found { identical(found, members) }
       and any inputs.read_offers(_) returned found { identical(found, offers) }
   }
 
@@ -62,8 +68,16 @@ fn main() -> u8 {
   options = cli.read<Options>("reward-points") catch e { return cli.report(e) }
   server = loyalty.from_env() catch e { return io.report(could_not_start, "reward-points: {e}") }
   offers = inputs.read_offers(options.offers.path()) catch e { return refuse(e) }
-  members = inputs.read_members(options.daily.path(), also: options.force) catch e {
+  activations = inputs.read_activations(options.activations?.path(), offers) catch e {
     return refuse(e)
+  }
+
+  members = inputs.read_members(options.daily.path(), options.force, activations) catch e {
+    return refuse(e)
+  }
+
+  for name in unknown_promotions(offers, activations) {
+    report.note("no offer has the promotion {name}")
   }
 
   for member in members {

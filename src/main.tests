@@ -8,7 +8,7 @@ import server/scenarios {
 import ./fake_loyalty { FakeLoyalty }
 import ./loyalty { Status }
 import ./model
-import ./samples { daily_file, offers_json, promotion_json }
+import ./samples { activation_json, activations_file, daily_file, offers_json, promotion_json }
 
 with scenarios
 with Peers = FakeLoyalty.new()
@@ -455,6 +455,128 @@ test "a promotion's categories share its cap, and the room that a refund frees" 
     second = post()
     expect changes(second) == "ann p1 -150, ann p2 +100"
     expect second.stdout.contains("ann p2 +100: Refunding p1 freed room under the cap. 100.00 of")
+  })
+}
+
+fn activate(rows: [Str]) { write_file("activations.csv", activations_file(rows)) }
+
+fn post_activated(options: Str = "") -> CommandResult {
+  post("--activations activations.csv {options}")
+}
+
+// everyday has to be activated, and nobody has done so yet.
+fn with_activations(scene: fn()) {
+  with_server(() => {
+    write_file("offers.json", activation_json)
+    activate([])
+    scene()
+  })
+}
+
+test "a later offer's promotion keeps its activations and its used bonus if it has the same name" {
+  with_activations(() => {
+    (name, reading, expected) = each(
+      ("everyday", false, "ann p1 +650, ann p2 +300, ann p3 +10, ann p4 +600"),
+      ("reading", false, "ann p1 +650, ann p2 +100, ann p3 +10, ann p4 +100"),
+      ("reading", true, "ann p1 +650, ann p2 +600, ann p3 +10, ann p4 +600"),
+    )
+    thaw = `
+      {"name": "thaw", "starts": "2027-03-01", "base_rate": 1,
+       "promotions": {"NAME": {"rates": {"books": 5}, "cap": 700, "activate_by": "2027-02-14"}}},
+      `
+    write_file("offers.json", activation_json.replace("[", "[" + thaw.replace("NAME", name)))
+    Peers.allow_bonus(if reading { 500 + 700 } else { 700 })
+    rows: [Str] = ["ann,everyday,2026-12-20", "ann,reading,2027-03-02"]
+    activate(if reading { rows } else { rows[..1] })
+    deliver("a", [
+      "p1,ann,2027-01-05,purchase,150.00,groceries,",
+      "p2,ann,2027-03-02,purchase,100.00,books,",
+      "p3,ann,2027-03-03,purchase,10.00,groceries,",
+      "p4,ann,2027-04-01,purchase,100.00,books,",
+    ])
+    run = post_activated()
+    expect run.exit_code == 0 and changes(run) == expected
+  })
+}
+
+test "with --since, an earlier quarter's activation only counts for later purchases" {
+  with_activations(() => {
+    Peers.ignore_since(each(false, true))
+    deliver("a", [march_purchase, "p2,ann,2027-04-02,purchase,100.00,groceries,"])
+    expect changes(post_activated()) == "ann p1 +100, ann p2 +100"
+
+    activate(["ann,everyday,2027-02-01"])
+    run = post_activated("--since 2027-Q2")
+    expect run.exit_code == 0 and changes(run) == "ann p2 +400" and run.stderr.lines().size == 1
+    expect changes(post_activated()) == "ann p1 +400"
+  })
+}
+
+test "a promotion that no offer has is noted once, and a member who only activated isn't looked at" {
+  with_activations(() => {
+    deliver("a", everyday_rows[..1])
+    activate(["ann,evryday,2027-01-02", "bo,evryday,2027-01-03", "cy,everyday,2027-01-02"])
+    start = checkpoint()
+    expect post_activated() == CommandResult {
+      stdout: "ann p1 +100: First award. 100.00 of groceries on 2027-01-05 earns 100 base at 1x"
+        + " under the offer winter. everyday wasn't activated for it.\n",
+      stderr: "no offer has the promotion evryday\n"
+        + "Posted 1 adjustment of +100 points in all. Members: 1 adjusted, 0 already right, 0 not settled.\n",
+    }
+
+    lookups = start.outgoing_calls("POST /accounts/lookup")
+    expect lookups.size == 1 and lookups[0].contains(`{"members":["ann"]}`)
+  })
+}
+
+// Expects the run to stop before it calls the server, with one line that has these words.
+fn expect_refusal(words: Str, run: fn() -> CommandResult) {
+  deliver("a", everyday_rows)
+  start = checkpoint()
+  refused = run()
+  expect refused.exit_code == 2 and refused.stderr.lines().size == 1
+  expect refused.stderr.contains(words)
+  expect start.outgoing_calls("POST /accounts/lookup").is_empty() and Peers.posts.is_empty()
+}
+
+test "--activations is required if any offer has an activate_by" {
+  with_activations(() => {
+    expect_refusal(
+      "the promotion everyday has an activate_by, so --activations is required",
+      () => post(each("", "--since 2027-Q2", "--force ann")),
+    )
+  })
+}
+
+test "a bad promotion stops the run" {
+  with_activations(() => {
+    (right, wrong, words) = each(
+      (`"fuel": 2`, `"fuel": 2, "dining": 1`, "the offers: winter has dining both in"),
+      (`{"everyday"`, `{"road": {"rates": {"fuel": 1}, "cap": 1}, "everyday"`, "has fuel both in"),
+      (`{"groceries": 4, "fuel": 2}`, "\{}", "must have a rate for at least one category"),
+    )
+    write_file("offers.json", activation_json.replace(right, wrong))
+    expect_refusal(words, () => post_activated())
+  })
+}
+
+test "bad activations stop the run, even if no offer needs them" {
+  with_activations(() => {
+    write_file("offers.json", each(activation_json, promotion_json))
+    whole = activations_file(["ann,everyday,2027-02-14"])
+    cut_off = "activations.csv doesn't end with a line break, so it may be cut off"
+    (text, words): (Str, Str) = each(
+      (whole.trim_suffix("\n"), cut_off),
+      ("", cut_off),
+      (
+        whole.replace("02-14", "02-30")[..],
+        "activations.csv: date: must be a date, such as 2026-01-02, on line 2",
+      ),
+      ("\n", "activations.csv: the first line doesn't name the column member"),
+    )
+    write_file("activations.csv", text)
+    expect_refusal(words, () => post_activated())
+    expect_refusal("nothing.csv", () => post("--activations nothing.csv"))
   })
 }
 

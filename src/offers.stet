@@ -1,7 +1,7 @@
 // The bank's offers, which say what a purchase earns on the day that it's made.
 import json { Json }
 import time
-import ./activations { Activated }
+import ./activations { Activated, Activation }
 import ./units { Name, Points, Rate }
 
 // The daily files' categories are trimmed and lowered as they're read, so no other could match.
@@ -147,4 +147,11 @@ pub fn terms_on(offers: [Offer], date: time.Date, category: Str, activated: Acti
 
   bonus = offer.bonuses.get(category) else no_bonus
   Terms { offer: offer.name, base_rate: offer.base_rate, bonus }
+}
+
+// Returns each promotion that was activated and that no offer has, once.
+pub fn unknown_promotions(offers: [Offer], rows: [Activation]) -> List<Name> {
+  var named = Set<Name>()
+  for row in rows { named.add(row.promotion) }
+  named.keys().filter(name => not offers.any(offer => offer.promotions.has(name)))
 }
