@@ -473,6 +473,55 @@ fn with_activations(scene: fn()) {
   })
 }
 
+test "a member whose activation has gone missing is held, until --force follows the files" {
+  with_activations(() => {
+    deliver("a", everyday_rows)
+    activate(["ann,everyday,2027-02-14"])
+    _ = post_activated()
+
+    activate([])
+    deliver("b", ["p3,bo,2027-01-08,purchase,10.00,books,"])
+    run = post_activated(each("", "--since 2027-Q1", "--force bo"))
+    expect run.exit_code == 1 and changes(run) == "bo p3 +10" and balance("ann") == 700
+    expect run.stderr.lines()[0]
+      == "ann isn't settled: p1 has a bonus, but no activation of everyday covers it. Is one missing?"
+
+    forced = post_activated("--force ann")
+    expect forced.exit_code == 0 and changes(forced) == "ann p1 -400, ann p2 -100"
+  })
+}
+
+test "with --since, an earlier quarter's missing activation holds nobody" {
+  with_activations(() => {
+    Peers.ignore_since(each(false, true))
+    deliver("a", [march_purchase])
+    activate(["ann,everyday,2027-02-14"])
+    _ = post_activated()
+
+    activate([])
+    expect post_activated("--since 2027-Q2 {each("", "--force ann")}")
+      == CommandResult { stderr: nothing_posted }
+  })
+}
+
+test "a run with older activations doesn't undo a newer run's work" {
+  with_activations(() => {
+    deliver("a", everyday_rows)
+    set_peer("loyalty", :slow(10s))
+    (older, newer) = tasks.all(
+      () => post_activated(),
+      () => {
+        _ = tasks.sleep(1s)
+        set_peer("loyalty", :ok)
+        activate(["ann,everyday,2027-02-14"])
+        post_activated()
+      },
+    )
+    expect newer.exit_code == 0 and older.exit_code == 1 and balance("ann") == 700
+    expect older.stderr.starts_with("ann isn't settled: p1 has a bonus, but no activation")
+  })
+}
+
 test "a later offer's promotion keeps its activations and its used bonus if it has the same name" {
   with_activations(() => {
     (name, reading, expected) = each(

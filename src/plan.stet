@@ -21,6 +21,7 @@ pub type Hold =
   | no_offer(earnings.NoOffer)
   | incomplete(purchase: Name)
   | below_refunds(purchase: Name, amount: Money, refunded: Money)
+  | not_activated(purchase: Name, promotion: Name)
   | awarded_earlier(purchase: Name, quarter: Quarter)
 
 pub Hold is Shown {
@@ -33,6 +34,8 @@ pub Hold is Shown {
       :below_refunds(purchase, amount, refunded) =>
         "{purchase} is now {amount}, but the server knows that {refunded} of it was refunded."
           + " If that's right, use --force."
+      :not_activated(purchase, promotion) =>
+        "{purchase} has a bonus, but no activation of {promotion} covers it. Is one missing?"
       :awarded_earlier(purchase, quarter) =>
         "{purchase} already has an award in {quarter}, which --since leaves alone"
     }
@@ -77,6 +80,17 @@ pub spec fn knows_more(held: Awards, earned: [Earning]) -> Bool {
   }
 }
 
+// True if the server has bonus for a purchase that needs an activation, and none covers it.
+pub spec fn lacks_activation(held: Awards, earning: Earning) -> Bool {
+  earning.terms.promotion is some(standing)
+    and not standing.is_covered()
+    and (held.get(earning.purchase.id)?.bonus else 0) > 0
+}
+
+pub spec fn needs_force(held: Awards, earned: [Earning]) -> Bool {
+  knows_more(held, earned) or any earning in earned { lacks_activation(held, earning) }
+}
+
 // True if no award is taken away, and no refund that the server knows of is undone.
 pub spec fn forgets_nothing(held: Awards, planned: [Adjustment]) -> Bool {
   every adjustment in planned {
@@ -96,11 +110,11 @@ pub fn adjustments(
 
   claim if member.dispute is not none { fails }
 
-  // A member is only held for one of the three reasons.
+  // A member is only held for one of the reasons that README.md gives.
   claim if member.dispute is none and earnings.have_offers(member.purchases, all_offers) {
     fails
       == (not is_forced
-        and knows_more(held, earnings.earn(member.purchases, all_offers, member.activated)))
+        and needs_force(held, earnings.earn(member.purchases, all_offers, member.activated)))
   }
 
   claim if not earnings.have_offers(member.purchases, all_offers) { fails }
@@ -163,6 +177,9 @@ pub fn adjustments(
   spec awards = corrections.awards_for(earned)
   proof corrections.agreement_is_no_difference(held, awards, earned)
   proof finds_what_is_forgotten(held, earned)
+
+  // This comes before a hold that suggests --force, which would take the bonus back too.
+  if not is_forced and missing_activation(held, earned) is some(hold) { fail hold }
   if not is_forced and needed.any(correction => correction.forgets_history()) {
     fail hold_for(needed.filter(correction => correction.forgets_history()), member.purchases)
   }
@@ -185,6 +202,18 @@ pub fn adjustments(
   }
 
   planned
+}
+
+// Returns a hold for the earliest purchase that has a bonus on the server and isn't covered.
+fn missing_activation(held: Awards, earned: [Earning]) -> Hold? {
+  for Earning { purchase, terms, .. } in earned {
+    standing = terms.promotion else continue
+    if not standing.is_covered() and held.get(purchase.id) is some(award) and award.bonus > 0 {
+      return :not_activated(purchase.id, standing.name)
+    }
+  }
+
+  none
 }
 
 // A missing file is reported first, since following the advice to use --force would also take back

@@ -1,5 +1,5 @@
 import ./earnings { Purchase }
-import ./samples { groceries, offers_json, sample_offers }
+import ./samples { activation_json, date, groceries, offers_json, sample_offers }
 import ./units { Money }
 
 // Plans for the purchases in `now`, when the server is up to date with those in `before`.
@@ -123,4 +123,47 @@ test "force doesn't settle a dispute or make up an offer" {
     "why"
   )
   expect planned([], [groceries("a", "2026-12-31", 1)], is_forced: true) fails Hold.no_offer(_)
+}
+
+// ## Activations
+
+// A member who activated everyday on this day, if it isn't none.
+fn ann(purchases: [Purchase], day: Str?) -> Member {
+  var member = Member { id: "ann", purchases }
+  if day is some(text) { member.activated["everyday"] = date(text) }
+  member
+}
+
+// Plans for the member as they are `now`, when the server is up to date with `before`.
+fn replanned(
+  before: Member,
+  now: Member,
+  is_forced: Bool = false,
+  offers_now: Str = activation_json,
+) -> List<Adjustment> {
+  earned = earnings.earn(before.purchases, offers.parse(activation_json), before.activated)
+  adjustments(now, offers.parse(offers_now), corrections.awards_for(earned), is_forced)
+}
+
+test "the hold for a missing activation names the earliest purchase that has a bonus" {
+  early = groceries("z", "2027-02-15", 10)
+  bought = [groceries("a", "2027-02-20", 10), groceries("y", "2027-02-16", 10), early]
+  expect replanned(
+    ann(bought, "2027-02-16"),
+    ann(bought, each(none, "2027-02-17")),
+  ) fails Hold.not_activated("y", "everyday")
+}
+
+test "an activation that no bonus rests on isn't missed" {
+  bought = [groceries("a", "2027-02-20", 10)]
+  expect replanned(ann(bought, "2027-02-21"), ann(bought, none)).is_empty()
+  expect replanned(ann(bought, "2027-01-01"), ann(bought, "2027-02-20")).is_empty()
+}
+
+test "--force isn't suggested while an activation is missing" {
+  revised = groceries("a", "2027-01-05", 20, 20)
+  expect replanned(
+    ann([a(30), b()], "2027-01-01"),
+    ann([revised, b()], none),
+  ) fails Hold.not_activated("a", "everyday")
 }

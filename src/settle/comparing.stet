@@ -203,7 +203,7 @@ fn plan_for(
 
   claim if fails and member.dispute is none and earnings.have_offers(subject.purchases, offers) {
     (not settings.forced.has(member.id)
-        and plan.knows_more(held, earnings.earn(subject.purchases, offers, member.activated)))
+        and plan.needs_force(held, earnings.earn(subject.purchases, offers, member.activated)))
       or any purchase in subject.purchases {
         account.awards.has(purchase.id) and not held.has(purchase.id)
       }
