@@ -473,6 +473,70 @@ fn with_activations(scene: fn()) {
   })
 }
 
+test "when an activation arrives late, the next run posts the bonus and says why" {
+  with_activations(() => {
+    deliver("a", everyday_rows)
+    first = post_activated()
+    expect changes(first) == "ann p1 +100, ann p2 +100"
+    expect first.stdout.lines()[0]
+      == "ann p1 +100: First award. 100.00 of groceries on 2027-01-05 earns 100 base at 1x under"
+        + " the offer winter. everyday wasn't activated for it."
+
+    activate(["ann,everyday,2027-02-14"])
+    expect post_activated().stdout
+      == "ann p1 +400: everyday was activated on 2027-02-14. 100.00 of groceries on 2027-01-05 earns"
+        + " 100 base at 1x and 400 bonus at 4x under the offer winter, in the promotion everyday.\n"
+        + "ann p2 +100: everyday was activated on 2027-02-14. 100.00 of fuel on 2027-01-06 earns"
+        + " 100 base at 1x and 100 bonus at 2x (200 but for the cap of 500) under the offer winter,"
+        + " in the promotion everyday.\n"
+    expect post_activated() == CommandResult { stderr: nothing_posted }
+  })
+}
+
+const february_rows: [Str] = [
+  "p1,ann,2027-02-19,purchase,100.00,groceries,",
+  "p2,ann,2027-02-20,purchase,100.00,groceries,",
+]
+
+const february_activations: [Str] = ["ann,everyday,2027-02-20", "ann,everyday,2027-02-16"]
+
+test "an earlier activation moves room to the purchases that it covers" {
+  with_activations(() => {
+    deliver("a", february_rows)
+    activate(february_activations[..1])
+    expect changes(post_activated()) == "ann p1 +100, ann p2 +500"
+
+    activate(february_activations)
+    lines = post_activated().stdout.lines().map(line => "{line.cut_text(" 100.00 of").0}")
+    expect lines == [
+      "ann p1 +400: everyday was activated on 2027-02-16.",
+      "ann p2 -300: Room under the cap went to earlier spending: p1.",
+    ]
+  })
+}
+
+test "the order of the activations makes no difference" {
+  with_activations(() => {
+    deliver("a", february_rows)
+    activate(each(february_activations, february_activations.reversed()[..]))
+    expect changes(post_activated()) == "ann p1 +500, ann p2 +200"
+  })
+}
+
+test "whatever fails as activations arrive, a promotion's cap holds and the next run settles" {
+  with_activations(() => {
+    deliver("a", [february_rows[0].replace("groceries", "fuel"), february_rows[1]])
+    activate(february_activations[..1])
+    _ = simulate(() => post_activated())
+
+    activate(february_activations)
+    _ = simulate(() => tasks.map_index(2, _ => post_activated()))
+
+    expect post_activated().exit_code == 0
+    expect Peers.awards_of("ann").map((_, award) => award.bonus) == [200, 300]
+  })
+}
+
 test "a member whose activation has gone missing is held, until --force follows the files" {
   with_activations(() => {
     deliver("a", everyday_rows)

@@ -167,3 +167,42 @@ test "--force isn't suggested while an activation is missing" {
     ann([revised, b()], none),
   ) fails Hold.not_activated("a", "everyday")
 }
+
+const activation = "everyday was activated on 2027-01-01."
+const revision = "The offers or the daily files were revised."
+
+test "an activation that comes with a refund is named if it still brings a bonus" {
+  before = ann([a(), b()], none)
+  expect causes_in(replanned(before, ann([a(30), b()], "2027-01-01")))
+    == ["a 250: {activation} 30.00 was refunded.", "b 200: {activation}"]
+  expect causes_in(replanned(before, ann([a(100), b()], "2027-01-01")))
+    == ["a -100: 100.00 was refunded.", "b 200: {activation}"]
+}
+
+test "an activation isn't named if another purchase's bonus shows that it isn't new" {
+  large = groceries("a", "2027-01-05", 150)
+  before = ann([large, b()], "2027-01-01")
+  expect causes_in(replanned(before, ann([Purchase { ..large, refunded: 50 }, b()], "2027-01-01")))
+    == ["a -150: 50.00 was refunded.", "b 100: Refunding a freed room under the cap."]
+  expect causes_in(replanned(before, ann([a(), b()], "2027-01-01")))
+    == ["a -150: {revision}", "b 100: {revision}"]
+  expect causes_in(replanned(before, before, offers_now: activation_json.replace("500", "700")))
+    == ["a 100: {revision}", "b 100: {revision}"]
+
+  books = Purchase { ..a(), category: "books" }
+  expect causes_in(replanned(ann([books, b()], "2027-01-01"), ann([a(), b()], "2027-01-01")))
+    == ["a 400: {revision}", "b -100: {revision}"]
+}
+
+test "the activation is named if the server's awards can't tell it from a revision" {
+  books = Purchase { ..a(), category: "books" }
+  expect causes_in(replanned(ann([books], "2027-01-01"), ann([a()], "2027-01-01")))
+    == ["a 400: {activation}"]
+}
+
+test "a bonus that's taken back for want of an activation isn't just blamed on other files" {
+  bought = [groceries("a", "2027-02-15", 150), groceries("b", "2027-02-16", 50)]
+  cause = "The activations, the offers or the daily files were revised."
+  expect causes_in(replanned(ann(bought, "2027-02-15"), ann(bought, "2027-02-16"), is_forced: true))
+    == ["a -500: {cause}", "b 200: {cause}"]
+}

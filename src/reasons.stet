@@ -1,13 +1,16 @@
 // Says why each of a member's corrections is needed, in words that can be read out to the member.
+import time
 import ./corrections { Award, Awards }
 import ./earnings { Earning, Pool }
+import ./offers { Terms }
 import ./units { Money, Name, Points, Rate, points_at, quarter_of }
 
 // What has happened in a pool before the purchase that's being explained.
 data Shifts {
-  used: Points = 0,           // the bonus of the awards that the server has, once they're rescored
+  used: Points = 0,  // the bonus of the awards that the server has, once they're rescored
   freed_by: List<Name> = [],  // the purchases whose refunds have freed room under the cap
-  used_by: List<Name> = [],   // the new purchases that have used some
+  used_by: List<Name> = [],  // the new or newly covered purchases that have used some
+  has_lost_cover: Bool = false,  // a purchase has a bonus on the server, and is no longer covered
 }
 
 // A reason names this many purchases and counts the rest, so that it stays short.
@@ -21,20 +24,53 @@ pub const withdrawn = "The purchase is no longer in the daily files."
 pub fn explain(held: Awards, earned: [Earning], adjusted: Set<Name>) -> Map<Name, Text> {
   claim every _, reason in result { not reason.is_empty() }
 
+  activated_by = known_activations(held, earned)
   var pools = Map<Pool, Shifts>(), explained = Map<Name, Text>()
   for earning in earned {
     id = earning.purchase.id
-    edit shifts = pools.get_or_insert(earning.pool(), Shifts {})
-    causes = shifts.causes(held.get(id), earning)
+    pool = earning.pool()
+    edit shifts = pools.get_or_insert(pool, Shifts {})
+    causes = shifts.causes(held.get(id), earning, activated_by.get(pool))
     if adjusted.has(id) { explained[id] = "{causes.join(" ")} {calculation(earning)}" }
   }
 
   explained
 }
 
+// The server isn't told of activations, but a bonus shows that there was one by its purchase's
+// deadline. This returns the earliest such day for each pool. One pool says nothing of another,
+// since --since can leave a quarter behind.
+fn known_activations(held: Awards, earned: [Earning]) -> Map<Pool, time.Date> {
+  var activated_by = Map<Pool, time.Date>()
+  for earning in earned {
+    deadline = earning.terms.promotion?.deadline else continue
+    if held.get(earning.purchase.id) is some(award) and award.bonus > 0 {
+      edit earliest = activated_by.get_or_insert(earning.pool(), deadline)
+      earliest = min(earliest, deadline)
+    }
+  }
+
+  activated_by
+}
+
+// Names the activation that covers a posted purchase, unless the server's awards show that it was
+// covered already. One that has a bonus shows that by itself.
+fn new_activation(terms: Terms, activated_by: time.Date?) -> Text? {
+  standing = try terms.promotion
+  deadline = try standing.deadline
+  if not standing.is_covered() or (activated_by is some(day) and day <= deadline) { return none }
+  "{standing.name} was activated on {try standing.activated_on}."
+}
+
 // An award changes in two steps. It's rescored under the rows and offers as they are now, and then
-// the new refunds and purchases take effect. So neither is blamed for what the other did.
-fn Shifts.causes(edit self, held: Award?, earning: Earning) -> List<Text> {
+// the new activations, refunds and purchases take effect. So neither is blamed for what the other
+// did.
+fn Shifts.causes(
+  edit self,
+  held: Award?,
+  earning: Earning,
+  activated_by: time.Date?,
+) -> List<Text> {
   purchase = earning.purchase
   room = max(earning.terms.bonus.cap - @used, 0)
   var causes = List<Text>()
@@ -45,7 +81,15 @@ fn Shifts.causes(edit self, held: Award?, earning: Earning) -> List<Text> {
     return causes
   }
 
-  before = rescored(award, earning, room)
+  var before = rescored(award, earning, room)
+  if new_activation(earning.terms, activated_by) is some(activation) {
+    before.bonus = 0
+    if earning.bonus > 0 {
+      causes.push(activation)
+      @used_by.push(purchase.id)
+    }
+  }
+
   if earning.base < before.base or earning.full_bonus < before.bonus {
     causes.push("{purchase.refunded - before.refunded} was refunded.")
   }
@@ -55,7 +99,8 @@ fn Shifts.causes(edit self, held: Award?, earning: Earning) -> List<Text> {
     causes.push("Room under the cap went to earlier spending: {listed(@used_by)}.")
   }
 
-  if before != award { causes.push("The offers or the daily files were revised.") }
+  if award.bonus > 0 and earning.terms.promotion?.is_covered() == false { @has_lost_cover = true }
+  if before != award { causes.push(@revision()) }
 
   @used += before.bonus
   if earning.full_bonus < before.bonus { @freed_by.push(purchase.id) }
@@ -63,6 +108,11 @@ fn Shifts.causes(edit self, held: Award?, earning: Earning) -> List<Text> {
 }
 
 fn Shifts.freed_room(self) -> Text { "Refunding {listed(@freed_by)} freed room under the cap." }
+
+fn Shifts.revision(self) -> Text {
+  subject = if @has_lost_cover { "activations, the offers" } else { "offers" }
+  "The {subject} or the daily files were revised."
+}
 
 // Returns what the award would be under the purchase's row and offer as they are now, with this
 // much room under the cap and no new refund. That's the same award, unless something was revised.
