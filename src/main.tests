@@ -695,12 +695,23 @@ test "bad activations stop the run, even if no offer needs them" {
 
 // ## Against the model
 
-fn with_model_offers(scene: fn()) {
+fn with_model_offers(has_promotions: Bool, scene: fn()) {
   with_server(() => {
-    write_file("offers.json", model.offers_json)
-    Peers.allow_bonus(model.sum_of_caps)
+    write_file(
+      "offers.json",
+      if has_promotions { model.promotions_json } else { model.offers_json },
+    )
+    Peers.allow_bonus(model.sum_of_caps(has_promotions))
     scene()
   })
+}
+
+fn post_under(rules: model.Rules, options: Str = "") -> CommandResult {
+  if not rules.has_promotions { return post(options) }
+
+  rows = rules.activations.map(activation => activation.row())
+  activate(rows.map(row => row[..]))
+  post_activated(options)
 }
 
 // Expects the server to have these points, purchase by purchase, and no others.
@@ -728,28 +739,43 @@ fn printed_points(run: CommandResult) -> Int {
   })
 }
 
-test "whatever order the files arrive in, each purchase has the model's points after each run" (
-  deliveries: List<model.Delivery>,
-) {
-  with_model_offers(() => {
-    var printed = 0
+// Each activation comes with the file that it arrives beside.
+type Arrivals = List<(model.Activation, model.File)>
+
+fn expect_models_points(deliveries: [model.Delivery], has_promotions: Bool, arrivals: Arrivals) {
+  with_model_offers(has_promotions, () => {
+    var printed = 0, rules = model.Rules { has_promotions }
     for file in 0..model.file_count {
       rows = model.rows_in(file, deliveries)
       deliver("day-{file}", rows.map(row => row[..]))
-      run = post()
+      rules.activations = arrivals.filter(arrival => arrival.1 <= file).map(arrival => arrival.0)
+      run = post_under(rules)
       expect run.exit_code == 0
 
-      // Nothing was revised here, so each adjustment has to name a refund or a new purchase.
+      // Nothing was revised here, so each adjustment has to name something that has arrived.
       expect not run.stdout.contains("revised")
       printed += printed_points(run)
       expect printed == balance("ann") + balance("bo")
       for who in model.Who.all {
-        expect_awards(who, model.awards(who, model.records_by(file, deliveries)))
+        expect_awards(who, model.awards(who, model.records_by(file, deliveries), rules))
       }
     }
 
-    expect post().stdout == ""
+    expect post_under(rules).stdout == ""
   })
+}
+
+test "whatever order the files arrive in, each purchase has the model's points after each run" (
+  deliveries: List<model.Delivery>,
+) {
+  expect_models_points(deliveries, has_promotions: false, [])
+}
+
+test "so it does under promotions, whenever the activations arrive" (
+  deliveries: List<model.Delivery>,
+  arrivals: Arrivals,
+) {
+  expect_models_points(deliveries, has_promotions: true, arrivals)
 }
 
 fn expect_late_notes(run: CommandResult, by_member: [List<Text>]) {
@@ -771,13 +797,14 @@ fn play(edit world: model.World, round: model.Round) {
     world.change(change)
   }
 
+  if round.activation_change is some(change) { world.change_activations(change) }
   rows = world.rows(round)
   deliver("rows", rows.map(row => row[..]))
   var options = ""
   if round.since is some(day) { options += " --since {day.quarter}" }
   if round.forced is some(who) { options += " --force {who.name}" }
   before = balance("ann") + balance("bo")
-  run = post(options)
+  run = post_under(world.rules, options)
 
   notes = [world.late_notes(:ann, round), world.late_notes(:bo, round)]
   verdicts = [world.run(:ann, round), world.run(:bo, round)]
@@ -794,17 +821,19 @@ fn play(edit world: model.World, round: model.Round) {
 
 type Rounds = List<model.Round> where it.size <= 10
 
-test "with revised rows, --since and --force, each run does what the model's does" (
+fn expect_models_runs(
+  rules: model.Rules,
   sales: [model.Sale; 4],
   rounds: Rounds,
   ignores_since: Bool,
 ) {
-  with_model_offers(() => {
+  with_model_offers(rules.has_promotions, () => {
     Peers.ignore_since(ignores_since)
-    var world = model.World {}
+    var world = model.World { rules }
     for slot, sale in sales { world.change(:sell(slot, sale)) }
     plain = model.Round {
       changes: (none, none, none),
+      activation_change: none,
       since: none,
       is_archived: false,
       keeps_refunds: false,
@@ -817,9 +846,27 @@ test "with revised rows, --since and --force, each run does what the model's doe
     // Whatever came before, following the files gives the points that they alone would have.
     for who in model.Who.all {
       play(edit world, model.Round { ..plain, forced: who })
-      expect_awards(who, model.awards(who, world.records.values()))
+      expect_awards(who, model.awards(who, world.records.values(), world.rules))
     }
   })
+}
+
+test "with revised rows, --since and --force, each run does what the model's does" (
+  sales: [model.Sale; 4],
+  rounds: Rounds,
+  ignores_since: Bool,
+) {
+  expect_models_runs(model.Rules { has_promotions: false }, sales, rounds, ignores_since)
+}
+
+test "so it does under promotions, as activations come and go" (
+  activations: [model.Activation; 3],
+  sales: [model.Sale; 4],
+  rounds: Rounds,
+  ignores_since: Bool,
+) {
+  rules = model.Rules { has_promotions: true, activations: copy activations[..] }
+  expect_models_runs(rules, sales, rounds, ignores_since)
 }
 
 // ## A server that fails

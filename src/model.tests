@@ -1,5 +1,5 @@
-// A slow, plain version of the rules, written from SPEC.md and NOTES.md. It shares no code with the
-// program, and hands out the bonus one point at a time.
+// A slow, plain version of the rules, written from SPEC.md, NOTES.md and the tickets. It shares no
+// code with the program, and hands out the bonus one point at a time.
 
 // Within the first quarter, the grocery cap falls and then rises above where it began, and fuel
 // loses its bonus and then gets it back.
@@ -14,8 +14,26 @@ pub const offers_json = `
   ]
   `
 
+// Here everyday's categories, rates, cap and need for an activation change with each offer. The
+// other promotion has the name of a category that had a bonus earlier in the quarter.
+pub const promotions_json = `
+  [
+    {"name": "easter", "starts": "2027-03-31", "base_rate": 0.5, "promotions": {
+       "everyday": {"rates": {"groceries": 5, "books": 1}, "cap": 650, "activate_by": "2027-02-28"},
+       "fuel": {"rates": {"fuel": 3}, "cap": 250, "activate_by": "2027-04-01"}}},
+    {"name": "winter", "starts": "2027-01-01", "base_rate": 1,
+     "bonuses": {"books": {"rate": 1, "cap": 100}}, "promotions": {
+       "everyday": {"rates": {"groceries": 4, "fuel": 2}, "cap": 500, "activate_by": "2027-02-28"}}},
+    {"name": "spring", "starts": "2027-03-01", "base_rate": 1.5,
+     "bonuses": {"fuel": {"rate": 2, "cap": 100}}, "promotions": {
+       "everyday": {"rates": {"groceries": 2, "books": 3}, "cap": 300}}}
+  ]
+  `
+
 // No member can have more bonus than this in a quarter.
-pub const sum_of_caps = 650 + 250
+pub fn sum_of_caps(has_promotions: Bool) -> Int {
+  if has_promotions { 650 + 250 + 100 + 100 } else { 650 + 250 }
+}
 
 table Offer | base_percent: Int {
   winter    | 100
@@ -32,6 +50,19 @@ table bonus_rate_and_cap(offer: Offer, category: Category) -> (Int, Int) {
   :easter | :groceries => (5, 650)
   :easter | :fuel      => (3, 250)
   _       | _          => (0, 0)
+}
+
+// The rate, the cap, whose cap it is, and the activate_by if there is one.
+table promoted_terms(offer: Offer, category: Category) -> (Int, Int, Str, Str?) {
+  :winter | :groceries => (4, 500, "promotion everyday", "2027-02-28")
+  :winter | :fuel      => (2, 500, "promotion everyday", "2027-02-28")
+  :winter | :books     => (1, 100, "category books", none)
+  :spring | :groceries => (2, 300, "promotion everyday", none)
+  :spring | :fuel      => (2, 100, "category fuel", none)
+  :spring | :books     => (3, 300, "promotion everyday", none)
+  :easter | :groceries => (5, 650, "promotion everyday", "2027-02-28")
+  :easter | :fuel      => (3, 250, "promotion fuel", "2027-04-01")
+  :easter | :books     => (1, 650, "promotion everyday", "2027-02-28")
 }
 
 // The days are on both sides of each change of offer, of a quarter's end and of the year's.
@@ -71,18 +102,48 @@ pub fn Record.refund_row(self, number: Int, cents: Cents) -> Text {
 // `refunded` is in cents.
 pub data Award { quarter: Text, refunded: Int, base: Int, bonus: Int }
 
+pub type Promotion = everyday | fuel
+pub data Activation { who: Who, promotion: Promotion, day: Day }
+
+pub fn Activation.row(self) -> Text { "{@who.name},{@promotion.name},{@day.date}" }
+
+// Says which of the two lists of offers is in use, and what has been activated.
+pub data Rules { has_promotions: Bool, activations: List<Activation> = [] }
+
+// Returns the rate, the cap and whose cap it is.
+fn Rules.terms(self, sale: Sale) -> (Int, Int, Text) {
+  if @has_promotions {
+    (rate, cap, owner, _) = promoted_terms(sale.day.offer, sale.category)
+    return (rate, cap, Text(owner))
+  }
+
+  (rate, cap) = bonus_rate_and_cap(sale.day.offer, sale.category)
+  (rate, cap, "category {sale.category.name}")
+}
+
+fn Rules.lacks_activation(self, sale: Sale) -> Bool {
+  (_, _, owner, some(activate_by)) = promoted_terms(sale.day.offer, sale.category) else return false
+  @has_promotions
+    and not @activations.any(
+      each => each.who == sale.who
+        and "promotion {each.promotion.name}" == owner
+        and (each.day.date <= activate_by or each.day.date <= sale.day.date)
+    )
+}
+
 // Returns an award for each of the member's purchases, by its id.
-pub fn awards(who: Who, records: [Record]) -> Map<Text, Award> {
+pub fn awards(who: Who, records: [Record], rules: Rules) -> Map<Text, Award> {
   var earned = Map<Text, Award>(), used = Map<Text, Int>()
   for day in Day.all {
     todays = records.filter(record => record.sale.who == who and record.sale.day == day)
     for Record { id, sale, refunds } in todays.sorted_by(record => record.id[..]) {
       kept = max(sale.price() - refunds.sum(cents => Int(cents)), 0)
-      (rate, cap) = bonus_rate_and_cap(day.offer, sale.category)
-      edit so_far = used.get_or_insert("{day.quarter} {sale.category.name}", 0)
+      (rate, cap, owner) = rules.terms(sale)
+      edit so_far = used.get_or_insert("{day.quarter} {owner}", 0)
+      is_shut_out = rules.lacks_activation(sale)
       var bonus = 0
       for _ in 0..kept * rate / 100 {
-        if so_far >= cap { break }
+        if is_shut_out or so_far >= cap { break }
         so_far += 1
         bonus += 1
       }
@@ -166,10 +227,13 @@ pub type Change =
   | refund(Slot, Cents)
   | lose_refund(Slot)
 
+pub type ActivationChange = add(Activation) | lose_last
+
 // The files change, and then the command is run. `since` is that day's quarter. An archived
 // purchase's refunds may have come in a later file, which is kept.
 pub data Round {
   changes: (Change?, Change?, Change?),
+  activation_change: ActivationChange?,
   since: Day?,
   is_archived: Bool,
   keeps_refunds: Bool,
@@ -180,6 +244,7 @@ pub data Round {
 fn Round.first_quarter(self) -> Str { @since?.quarter else "" }
 
 pub data World {
+  rules: Rules,
   records: Map<Slot, Record> = Map(),
   servers: [Map<Text, Award>; 2] = [Map(), Map()],
 }
@@ -195,6 +260,13 @@ pub fn World.change(edit self, change: Change) {
       record.refunds.push(cents)
     }
     :lose_refund(slot) => if edit @records.get(slot) is some(record) { _ = record.refunds.pop() }
+  }
+}
+
+pub fn World.change_activations(edit self, change: ActivationChange) {
+  match change {
+    :add(activation) => @rules.activations.push(activation)
+    :lose_last => _ = @rules.activations.pop()
   }
 }
 
@@ -220,7 +292,7 @@ pub fn World.rows(self, round: Round) -> List<Text> {
 // Returns the notes that a run should give for a member who isn't held.
 pub fn World.late_notes(self, who: Who, round: Round) -> List<Text> {
   first = round.first_quarter()
-  earned = awards(who, @records.values())
+  earned = awards(who, @records.values(), @rules)
   var notes = List<Text>()
   for record in @records.values().filter(record => record.sale.who == who) {
     if @held_by(who).get(record.id) is some(award) {
@@ -250,12 +322,17 @@ pub fn World.run(edit self, who: Who, round: Round) -> Verdict {
 
   // This works from every record, so it shows that the earlier quarters' aren't needed.
   first = round.first_quarter()
-  earned = awards(who, @records.values()).filter((_, award) => award.quarter >= first)
+  earned = awards(who, @records.values(), @rules).filter((_, award) => award.quarter >= first)
   recent = @held_by(who).filter((_, award) => award.quarter >= first)
   changed = (recent.keys() + earned.keys()).filter(
     id => points_of(recent.get(id)) != points_of(earned.get(id))
   )
   if changed.is_empty() { return :already_right }
+
+  for record in @records.values() {
+    has_bonus = earned.has(record.id) and (recent.get(record.id)?.bonus else 0) > 0
+    if not is_forced and has_bonus and @rules.lacks_activation(record.sale) { return :held }
+  }
 
   edit held = @servers[Int(who)]
   for id in changed {

@@ -2,7 +2,7 @@
 import ./corrections { Awards }
 import ./earnings { Purchase }
 import ./history { Member }
-import ./offers { Bonus, Offer }
+import ./offers { Bonus, Offer, Promotion }
 import ./plan { Adjustment }
 import ./samples { date }
 import ./units { Money, Name, Rate }
@@ -84,6 +84,51 @@ test "a reason names each cause that made a difference, and no other" (
     expect reason.contains("revised") == (only_revised[id] != before)
     expect reason.contains("was refunded") == (alone != only_revised[id])
     expect reason.contains("earlier spending") == (award.bonus < alone.bonus)
+  }
+}
+
+// Only the earliest day is before its activate_by, so an activation just covers its own day on.
+fn Deal.as_promotion(self) -> List<Offer> {
+  var only = @offers()[0]
+  bonus = only.bonuses["fuel"]
+  only.promotions["everyday"] = Promotion {
+    rates: Map.of_pairs([("groceries", bonus.rate), ("fuel", 1)]),
+    cap: bonus.cap,
+    activate_by: date("2027-02-14"),
+  }
+
+  only.bonuses.clear()
+  [only]
+}
+
+fn member(bought: [Purchase], activated_on: Day?) -> Member {
+  var ann = Member { id: "ann", purchases: bought }
+  if activated_on is some(day) { ann.activated["everyday"] = date(day.date) }
+  ann
+}
+
+test "a reason names an activation exactly if it brought a posted purchase its bonus" (
+  sales: Sales,
+  deal: Deal,
+  first: Day?,
+  second: Day,
+) {
+  all_offers = deal.as_promotion()
+  before = member(purchases(sales, false, _ => false), first)
+  held = corrections.awards_for(earnings.earn(before.purchases, all_offers, before.activated))
+  earliest = if first is some(day) and day.date < second.date { day } else { second }
+  now = member(purchases(sales, false, _ => true), earliest)
+
+  for Adjustment { purchase: id, reason, award, .. } in plan.adjustments(
+    now, all_offers, held, false,
+  ) {
+    bought = now.purchases.first_where(purchase => purchase.id == id) else panic("it was bought")
+    was_covered = first is some(day) and date(day.date) <= bought.date
+    expect reason.starts_with("everyday was activated on {earliest.date}.")
+      == (held.has(id) and not was_covered and award?.bonus != 0)
+
+    causes: [Str] = ["First", "was activated", "was refunded", "Refunding p", "spending: p"]
+    expect causes.any(cause => reason.contains(cause)) and not reason.contains("revised")
   }
 }
 
