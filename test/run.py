@@ -1,7 +1,7 @@
 #!/usr/bin/env python3
 # Runs the built program, $PROGRAM, over a real socket: on the demo, with --since, against a limit
-# on a request's size, and on a large quarter whose files arrive out of order. An argument sets the
-# number of purchases.
+# on a request's size, on a large quarter whose files arrive out of order, and on a large promotion
+# whose activations arrive late. An argument sets the number of purchases.
 import collections
 import datetime
 import os
@@ -39,9 +39,9 @@ threading.Thread(target=server.serve_forever, daemon=True).start()
 settings = {"LOYALTY_URL": f"http://127.0.0.1:{server.server_port}", "LOYALTY_TOKEN": "placeholder-token"}
 
 
-def post(folder, *options, exit_code=0):
+def post(folder, *options, exit_code=0, offers=demo / "offers.json"):
     start = time.monotonic()
-    command = [os.environ["PROGRAM"], demo / "offers.json", folder, *options]
+    command = [os.environ["PROGRAM"], offers, folder, *options]
     run = subprocess.run(command, env={**os.environ, **settings}, capture_output=True, text=True)
     assert run.returncode == exit_code, run.stderr[-2000:]
     print(f"{time.monotonic() - start:.1f} s: {run.stderr.splitlines()[-1]}")
@@ -128,7 +128,46 @@ def test_large_quarter():
     assert sorted(line for line in said if line.endswith("passes over")) == sorted(notes)
 
 
+def test_large_promotion():
+    rng = random.Random(2)
+    rates, activate_by = {"groceries": 4, "fuel": 2}, "2027-02-14"
+    days = [str(datetime.date(2027, 1, 1) + datetime.timedelta(n)) for n in range(90)]
+    members = ["convoy", *(f"a{n}" for n in range(purchase_count // 20))]
+    purchases = [
+        ("convoy" if n % 5 == 0 else rng.choice(members), rng.choice(days), rng.choice(list(rates)), rng.randrange(1, 40))
+        for n in range(purchase_count)
+    ]
+    lines = [f"q{n},{member},{day},purchase,{amount},{category}," for n, (member, day, category, amount) in enumerate(purchases)]
+    os.mkdir("promoted")
+    pathlib.Path("promoted/rows.csv").write_text("\n".join(["id,member,date,kind,amount,category,refund_of", *lines, ""]))
+
+    def post_with(activations, exit_code=0):
+        lines = [f"{member},everyday,{day}" for member, day in activations]
+        pathlib.Path("activations.csv").write_text("\n".join(["member,promotion,date", *lines, ""]))
+        return post("promoted", "--activations", "activations.csv", exit_code=exit_code, offers=demo / "promotion.json")
+
+    # The busiest member's activation comes last, and many come from members who bought nothing.
+    activations = [(rng.choice(members[1:]), rng.choice(days)) for _ in members]
+    activations += [(f"idle{n}", days[0]) for n in range(purchase_count // 2)]
+    rng.shuffle(activations)
+    activations.append(("convoy", activate_by))
+    for arrived in activations[: len(activations) // 2], activations:
+        assert "revised" not in post_with(arrived).stdout
+        earliest = dict(sorted(arrived, reverse=True))
+        base, uncapped = collections.Counter(), collections.Counter()
+        for member, day, category, amount in purchases:
+            base[member] += amount
+            if member in earliest and earliest[member] <= max(activate_by, day):
+                uncapped[member] += amount * rates[category]
+        assert all(loyalty.balances[member] == base[member] + min(uncapped[member], 500) for member in base)
+
+    held = post_with([], exit_code=1)
+    assert held.stdout == "" and held.stderr.count("no activation of everyday covers it") == len(uncapped)
+    assert "idle0" not in loyalty.accounts
+
+
 test_demo()
 test_since()
 test_too_large()
 test_large_quarter()
+test_large_promotion()
