@@ -182,3 +182,48 @@ spec fn bonus_held(
   terms = offers.terms_on(all_offers, purchase.date, purchase.category, activated) else return 0
   if purchase.pool(terms) == pool { awards.get(purchase.id)?.bonus else 0 } else { 0 }
 }
+
+// **A member's bonus from all of a promotion's categories together never passes its cap,** or the
+// highest that an offer gives it. This goes by the offers themselves, and not by any pool.
+pub proof fn awards_keep_promotion_cap(
+  awards: Awards,
+  purchases: [Purchase],
+  all_offers: [Offer],
+  activated: Activated,
+  quarter: Quarter,
+  name: Name,
+  cap: Points,
+) {
+  require purchases.all_distinct(purchase => purchase.id)
+  require earnings.have_offers(purchases, all_offers)
+  require agree(awards, earnings.earn(purchases, all_offers, activated))
+  require every offer in all_offers {
+    offers.lists_categories_once(offer) and (offer.promotions.get(name)?.cap else 0) <= cap
+  }
+
+  claim purchases.sum(purchase => promoted_bonus(awards, purchase, all_offers, quarter, name))
+    <= cap
+
+  spec pool = Pool { quarter, scope: :promotion(name) }
+  awards_keep_cap(awards, purchases, all_offers, activated, pool, cap)
+  prove every purchase in purchases {
+    promoted_bonus(awards, purchase, all_offers, quarter, name)
+      == bonus_held(awards, purchase, all_offers, activated, pool)
+  }
+}
+
+spec fn promoted_bonus(
+  awards: Awards,
+  purchase: Purchase,
+  all_offers: [Offer],
+  quarter: Quarter,
+  name: Name,
+) -> Int {
+  offer = offers.in_force(all_offers, purchase.date) else return 0
+  promotion = offer.promotions.get(name) else return 0
+  if units.quarter_of(purchase.date) == quarter and promotion.rates.has(purchase.category) {
+    awards.get(purchase.id)?.bonus else 0
+  } else {
+    0
+  }
+}

@@ -4,7 +4,7 @@
 part proofs/earnings
 
 import time
-import ./activations { Activated }
+import ./activations { Activated, Activation }
 import ./offers { Offer, Terms }
 import ./units { Money, Name, Points, Quarter, points_at, quarter_of }
 
@@ -104,6 +104,17 @@ spec fn keeps_caps(earnings: [Earning]) -> Bool {
   }
 }
 
+// True if the purchase's own offer has it in no promotion, or in one that needs no activation, or
+// in one that the member activated in time for it.
+pub spec fn may_have_bonus(purchase: Purchase, all_offers: [Offer], activated: Activated) -> Bool {
+  offer = offers.in_force(all_offers, purchase.date) else return false
+  every _, promotion in offer.promotions { not promotion.rates.has(purchase.category) }
+    or any name, promotion in offer.promotions {
+      promotion.rates.has(purchase.category)
+        and offers.covers(promotion, activated.get(name), purchase.date)
+    }
+}
+
 spec fn comes_before(a: Purchase, b: Purchase) -> Bool {
   a.date < b.date or (a.date == b.date and a.id < b.id)
 }
@@ -133,6 +144,13 @@ pub fn earn(purchases: [Purchase], all_offers: [Offer], activated: Activated) ->
 
   // **Bonus points never exceed the cap.**
   claim if succeeds { keeps_caps(result) }
+
+  // **No purchase is given a promotion's bonus without the activation that it needs.**
+  claim if succeeds {
+    every earning in result {
+      earning.bonus == 0 or may_have_bonus(earning.purchase, all_offers, activated)
+    }
+  }
 
   // **A purchase that was refunded in full keeps nothing.**
   claim if succeeds {
@@ -203,6 +221,35 @@ pub proof fn order_is_ignored(
   claim earn(a, all_offers, activated) == earn(b, all_offers, activated)
 
   has_one_order(a, b)
+}
+
+// **Nor does the order of the activations, or how often each was sent.**
+pub proof fn activation_order_is_ignored(
+  member: Name,
+  a: Activated,
+  a_rows: [Activation],
+  b: Activated,
+  b_rows: [Activation],
+  purchases: [Purchase],
+  all_offers: [Offer],
+) {
+  require every row: Activation { a_rows.has(row) == b_rows.has(row) }
+  require activations.are_earliest(a, member, a_rows), activations.are_earliest(b, member, b_rows)
+  require purchases.all_distinct(purchase => purchase.id), have_offers(purchases, all_offers)
+
+  claim earn(purchases, all_offers, a) == earn(purchases, all_offers, b)
+
+  activations.order_is_ignored(member, a, a_rows, b, b_rows)
+  spec under_a = earn(purchases, all_offers, a)
+  spec under_b = earn(purchases, all_offers, b)
+  prove every earning in under_b {
+    offers.terms_on(all_offers, earning.purchase.date, earning.purchase.category, a)
+      == offers.terms_on(all_offers, earning.purchase.date, earning.purchase.category, b)
+  }
+
+  prove identical(under_a.map(earning => earning.purchase), in_order(purchases))
+  prove identical(under_b.map(earning => earning.purchase), in_order(purchases))
+  rules_decide(under_a, under_b, all_offers, a, under_a.size)
 }
 
 // No two purchases tie, since their ids differ, so there is only one way to sort them.

@@ -238,6 +238,8 @@ pub fn History.members(
     result.any(member => member.id == id) == (also.has(id) or @rows.any(row => row.member == id))
   }
 
+  claim every member in result { member.activated == (activated.get(member.id) else Map()) }
+
   // **The rows become the members' purchases.**
   claim every member in result { is_gathered(member, @rows) }
   claim every member in result {

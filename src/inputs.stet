@@ -20,6 +20,18 @@ pub fn read_offers(file: Path) -> List<Offer> {
 
 // `file` is none if the command line names none.
 pub fn read_activations(file: Path?, all_offers: [Offer]) -> List<Activation> {
+  claim if file is none {
+    fails == any offer in all_offers {
+      any _, promotion in offer.promotions { promotion.activate_by is not none }
+    } and (fails or result.is_empty())
+  }
+
+  claim if succeeds and file is not none {
+    io.read never failed
+      and every io.read(_, _) returned bytes { bytes.last() == '\n' }
+      and any activations.parse(_) returned parsed { identical(parsed, result) }
+  }
+
   path = file else {
     for offer in all_offers {
       for name, promotion in offer.promotions {
@@ -65,6 +77,12 @@ pub fn read_members(folder: Path, also: [Name], activation_rows: [Activation]) -
 
   claim if succeeds {
     every id in also { result.any(member => member.id == id) }
+  }
+
+  claim if succeeds {
+    every member in result {
+      activations.are_earliest(member.activated, member.id, activation_rows)
+    }
   }
 
   var gathered = History.new()

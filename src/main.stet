@@ -5,6 +5,7 @@
 import cli
 import io
 import system
+import ./activations { are_earliest }
 import ./inputs
 import ./loyalty
 import ./offers { unknown_promotions }
@@ -51,6 +52,14 @@ fn main() -> u8 {
   claim before settle.settle(_, members, offers, _) {
     any inputs.read_members(_, _, _) returned found { identical(found, members) }
       and any inputs.read_offers(_) returned found { identical(found, offers) }
+  }
+
+  // Each member has their own earliest activations, out of those that were read.
+  claim before settle.settle(_, members, offers, _) {
+    any inputs.read_activations(_, needing) returned rows {
+      identical(needing, offers)
+        and every member in members { are_earliest(member.activated, member.id, rows) }
+    }
   }
 
   // The run is the one that the command line asked for.

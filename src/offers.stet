@@ -58,8 +58,22 @@ pub Overlap is Shown {
   }
 }
 
+pub spec fn lists_categories_once(offer: Offer) -> Bool {
+  every name, promotion in offer.promotions {
+    every category, _ in promotion.rates {
+      not offer.bonuses.has(category) and every other_name, other in offer.promotions {
+        other_name == name or not other.rates.has(category)
+      }
+    }
+  }
+}
+
 // A misspelled field is refused, since skipping it would silently drop a bonus.
 pub fn parse(source: [u8]) -> List<Offer> {
+  claim if succeeds {
+    every offer in result { lists_categories_once(offer) }
+  }
+
   offers = json.decode_strict<List<Offer>>(source)
   var starts = Set<time.Date>()
   for offer in offers {
@@ -73,8 +87,16 @@ pub fn parse(source: [u8]) -> List<Offer> {
 
 // A category that's listed twice would have two rates and two caps.
 fn refuse_overlap(offer: Offer) {
+  claim if succeeds { lists_categories_once(offer) }
+
   var promoted = Map<Name, Name>()
   for promotion, Promotion { rates, .. } in offer.promotions {
+    invariant every name, other in offer.promotions {
+      _rest.has(name) or every category, _ in other.rates {
+        promoted.get(category) == name and not offer.bonuses.has(category)
+      }
+    }
+
     for category, _ in rates {
       other_promotion = promoted.get(category)
       if offer.bonuses.has(category) or other_promotion is not none {
@@ -137,16 +159,24 @@ pub fn terms_on(offers: [Offer], date: time.Date, category: Str, activated: Acti
   }
 
   offer = try in_force(offers, date)
-  for name, promotion in offer.promotions {
-    rate = promotion.rates.get(category) else continue
-    deadline = promotion.activate_by.map(activate_by => max(activate_by, date))
-    standing = Standing { name, deadline, activated_on: activated.get(name) }
-    bonus = if standing.is_covered() { Bonus { rate, cap: promotion.cap } } else { no_bonus }
-    return Terms { offer: offer.name, base_rate: offer.base_rate, bonus, promotion: standing }
+  name = offer.promotion_for(category) else {
+    bonus = offer.bonuses.get(category) else no_bonus
+    return Terms { offer: offer.name, base_rate: offer.base_rate, bonus }
   }
 
-  bonus = offer.bonuses.get(category) else no_bonus
-  Terms { offer: offer.name, base_rate: offer.base_rate, bonus }
+  Promotion { rates, cap, activate_by } = offer.promotions[name]
+  deadline = activate_by.map(day => max(day, date))
+  standing = Standing { name, deadline, activated_on: activated.get(name) }
+  bonus = if standing.is_covered() { Bonus { rate: rates[category], cap } } else { no_bonus }
+  Terms { offer: offer.name, base_rate: offer.base_rate, bonus, promotion: standing }
+}
+
+fn Offer.promotion_for(self, category: Str) -> Name? {
+  for name, promotion in @promotions {
+    if promotion.rates.has(category) { return name }
+  }
+
+  none
 }
 
 // Returns each promotion that was activated and that no offer has, once.

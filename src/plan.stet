@@ -87,6 +87,15 @@ pub spec fn lacks_activation(held: Awards, earning: Earning) -> Bool {
     and (held.get(earning.purchase.id)?.bonus else 0) > 0
 }
 
+spec fn is_first_lack(id: Name, promotion: Name, held: Awards, earned: [Earning]) -> Bool {
+  any at, earning in earned {
+    earning.purchase.id == id
+      and earning.terms.promotion?.name == promotion
+      and lacks_activation(held, earning)
+      and every earlier in earned[..at] { not lacks_activation(held, earlier) }
+  }
+}
+
 pub spec fn needs_force(held: Awards, earned: [Earning]) -> Bool {
   knows_more(held, earned) or any earning in earned { lacks_activation(held, earning) }
 }
@@ -130,6 +139,15 @@ pub fn adjustments(
     amount < refunded
       and held.get(id)?.refunded == refunded
       and any purchase in member.purchases { purchase.id == id and purchase.amount == amount }
+  }
+
+  claim if fails Hold.not_activated(id, promotion) {
+    is_first_lack(
+      id,
+      promotion,
+      held,
+      earnings.earn(member.purchases, all_offers, member.activated),
+    )
   }
 
   // **A file that has gone missing doesn't undo a purchase or a refund.**
@@ -206,6 +224,11 @@ pub fn adjustments(
 
 // Returns a hold for the earliest purchase that has a bonus on the server and isn't covered.
 fn missing_activation(held: Awards, earned: [Earning]) -> Hold? {
+  claim (result is none) == every earning in earned { not lacks_activation(held, earning) }
+  claim if result is some(hold) {
+    hold is :not_activated(id, promotion) and is_first_lack(id, promotion, held, earned)
+  }
+
   for Earning { purchase, terms, .. } in earned {
     standing = terms.promotion else continue
     if not standing.is_covered() and held.get(purchase.id) is some(award) and award.bonus > 0 {
