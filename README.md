@@ -1,6 +1,6 @@
 # Reward Points Poster
 
-A command that posts card reward points under capped bonus categories. Each run works out every member's quarters from all of the daily files so far, compares them with the awards on a loyalty server, and posts just the differences, in bulk and each with its reason. It keeps nothing between runs, so it's always safe to run again.
+A command that posts card reward points under capped bonus categories and promotions. Each run works out every member's quarters from all of the daily files so far, compares them with the awards on a loyalty server, and posts just the differences, in bulk and each with its reason. It keeps nothing between runs, so it's always safe to run again.
 
 ## Try it
 
@@ -24,9 +24,10 @@ Adjustments go to standard output once the server has confirmed them, and everyt
 
 | Option | |
 |-|-|
+| `--activations FILE` | Every [activation](#promotions) so far. It's required if any offer has an `activate_by`. |
 | `--dry-run` | Print the adjustments, and post nothing. |
 | `--since 2027-Q2` | Leave earlier quarters alone, and only [note](#what---since-passes-over) a purchase or a refund of theirs that arrives late. Files that have only earlier rows can then be archived. |
-| `--force MEMBER` | Follow the files for this member, even if the server knows of a purchase or a refund that they lack. Use it after withdrawing a row on purpose, moving it to another member, or revising a purchase to less than its posted refunds. It can be repeated. If files were archived, give `--since` too, or it takes back their points. |
+| `--force MEMBER` | Follow the files for this member, even if the server knows of a purchase or a refund that they lack, or has a bonus that no activation covers. Use it after withdrawing a row or an activation on purpose, moving it to another member, or revising a purchase to less than its posted refunds. It can be repeated. If files were archived, give `--since` too, or it takes back their points. |
 | `--batch-size N` | Members in each lookup, and adjustments in each post (500). One member's are never split, even after a 413. |
 | `--attempts N` | How many times to try an entry that fails (5). |
 
@@ -43,7 +44,7 @@ Before the summary, even in a dry run, there's a note for each of these purchase
 
 Those are the only two rules, so a run with no notes doesn't show that the earlier quarters are right:
 - Archived refunds aren't counted. If a posted refund of 30.00 was archived, later ones get no note until they come to more than 30.00. A late row that's archived gets none either.
-- There's no note for a late purchase that would earn only a bonus or has no offer, for a revised or withdrawn row or offer, or for a purchase whose bonus would change because of another.
+- There's no note for a late purchase that would earn only a bonus or has no offer, for a revised or withdrawn row or offer, for an activation that arrives late or goes missing, or for a purchase whose bonus would change because of another.
 - A note doesn't always mean that points are owed. A refund that's too small to change any points is never posted, so it's noted for as long as it's in the files. So is a purchase that was never awarded, if the refund that cancelled it was archived.
 - A member who's held, or whose account couldn't be read, may get no notes.
 
@@ -58,6 +59,26 @@ Those are the only two rules, so a run with no notes doesn't show that the earli
     r1,ann,2027-04-02,refund,30.00,,p1
 
 **If you move a row to another member, run with `--force` for the old one.** The server can't be asked who has a purchase, so until then both have its points. If the old member has no other rows, nothing says so, and the run exits with 0.
+
+### Promotions
+
+An offer may have promotions beside its `bonuses`, as in [demo/promotion.json](demo/promotion.json):
+
+    "promotions": {"everyday": {"rates": {"groceries": 4, "fuel": 2}, "cap": 500, "activate_by": "2027-02-14"}}
+
+A promotion's categories share its `cap`, for each member in a calendar quarter, and no other bonus counts toward it. It needs at least one rate, and an offer can't have a category in two promotions, or in one and in `bonuses`. A later offer's promotion of the same name is the same promotion, and keeps its activations and the bonus already used. So give a deal a new name if members have to activate it again.
+
+A promotion without `activate_by` needs no activation. For the others, `--activations` names the website's export of all activations so far. It's read as strictly as a daily file, but keep it out of their folder, where it would be taken for one.
+
+    member,promotion,date
+    ann,everyday,2027-02-14
+
+- Only a member's earliest activation of a promotion counts. If it's on or before the `activate_by` of a purchase's own offer, it covers that purchase, even an earlier one. Otherwise it covers those on or after its own date.
+- A purchase that isn't covered earns just its base points. When an activation arrives late, the next run posts the differences.
+- If the server has bonus for a purchase that isn't covered, the member is held until the activation is back, or `--force` takes the bonus away. That also happens if you edit an old offer to put a paid category in a promotion that they haven't activated.
+- A name that no offer has gets the note `no offer has the promotion evryday`, which doesn't change the exit code.
+
+**A reason can't always tell an activation from a revision,** since the server keeps neither. If a posted purchase that needs an activation goes from no bonus to some, its reason says `everyday was activated on 2027-02-14.`, even if that's old news and the bonus comes from a revised row or offer, or from a refund that's named too. The exception is when another purchase of that promotion and quarter has a bonus on the server, and any activation that covers it would cover this one. Then the activation isn't named, even in the rare case that it's new and came together with a revision of that other purchase or its offer.
 
 ## The loyalty server
 
@@ -91,15 +112,17 @@ A lookup or a post that gets a 413 is tried again in halves, and a member who's 
 
 ## What's proved, and what's only tested
 
-The proofs begin with the rows and offers that were parsed, and end with the entries that are handed to the HTTP client and the answers that it returns.
+The proofs begin with the rows, activations and offers that were parsed, and end with the entries that are handed to the HTTP client and the answers that it returns.
 
 Proved, from rows to purchases:
-- Every row that was parsed is used, and a folder or a file that couldn't be read or parsed, including the offers, stops the run before the server is called. So does a daily file that doesn't end with a line break.
+- Every row that was parsed is used, and a folder or a file that couldn't be read or parsed, including the offers and the activations, stops the run before the server is called. So does a daily file or an activations file that doesn't end with a line break, an offer that lists a category twice, or having no activations file when an offer has an `activate_by`.
 - A member has a dispute exactly if one of their rows shares its id with a different row, or refunds a row that isn't their purchase. Otherwise they have each of their purchases once, and no others, with the total of its own refunds up to its amount. A repeated row counts once.
 - Neither the order of the rows nor how often each was sent changes who has a dispute, or what anyone else earns.
+- Each member has their own earliest activation of each promotion, and no others. Neither the order of the activations nor how often each was sent changes what they earn.
 
 Proved, of what a member earns:
-- Bonus points in a category and quarter never exceed the cap, or the highest of the purchases' caps if it changed. Earlier purchases get the room first, on the same date the id that sorts first, and each gets all of its bonus that fits.
+- A quarter's bonus points under a category's cap, or from all of a promotion's categories together, never exceed that cap, or the highest of the purchases' caps if it changed. Earlier purchases get the room first, on the same date the id that sorts first, and each gets all of its bonus that fits.
+- No purchase gets a promotion's bonus without the activation that it needs, and one that's covered has the promotion's rate and cap.
 - A purchase earns on what's left after its refunds, in whole points rounded down, under the offer in force on its own date. One that was refunded in full keeps nothing.
 - A refund never costs another purchase any points, and never leaves the member with more.
 - Leaving out earlier quarters doesn't change what the remaining purchases earn.
@@ -108,8 +131,9 @@ Proved, of a member's plan:
 - A purchase is adjusted if its points differ from the server's and only then, once, and by the difference. Its reason isn't empty.
 - If the server applies the plan as described above, its awards are then those that were earned. So they keep the caps, and the next plan is empty. With `--since`, that's of the quarters from then on, and no adjustment replaces or adds an earlier quarter's award.
 - Unless `--force` names the member, no award is withdrawn, and no award's refunded total is lowered.
-- A plan is refused exactly if the member has a dispute, a purchase has no offer, `--since` would replace an earlier award, or, without `--force`, points would change for a purchase that the files lack or that the server has more refunds of.
-- A hold only asks for a missing file if the files lack the purchase, or lack refunds that its amount has room for. One that gives a revised amount has that purchase's own, and the larger total that the server knows was refunded.
+- A plan is refused exactly if the member has a dispute, a purchase has no offer, `--since` would replace an earlier award, or, without `--force`, the server has bonus for a purchase that isn't covered, or points would change for a purchase that the files lack or that the server has more refunds of.
+- A hold for a missing activation is for the earliest purchase that has such a bonus.
+- A hold only asks for a missing daily file if the files lack the purchase, or lack refunds that its amount has room for. One that gives a revised amount has that purchase's own, and the larger total that the server knows was refunded.
 
 Proved, of a run:
 - It follows the `--dry-run`, `--since` and `--force` that were parsed.
@@ -119,13 +143,13 @@ Proved, of a run:
 - Exit 0, other than from a dry run or `--help`, means that each member's account needed nothing, or that the server answered `applied` to their plan. That covers the members whom a row or `--force` names, and with `--since`, only the quarters from then on.
 
 Only tested:
-- Choosing the folder's files, parsing CSV, JSON and the command line, and passing on `--batch-size` and `--attempts`. The ranges of amounts, rates and caps are checked as each is read.
-- What the reasons and the other messages say, that each applied adjustment is printed, and the totals of adjustments and points in the summary. The causes that a reason names are compared with what would have been earned without each.
+- Choosing the folder's files, parsing CSV, JSON and the command line, and passing on `--activations`, `--batch-size` and `--attempts`. The ranges of amounts, rates and caps are checked as each is read.
+- What the reasons and the other messages say, which promotions are noted as unknown, that each applied adjustment is printed, and the totals of adjustments and points in the summary. The causes that a reason names are compared with what would have been earned without each.
 - How many attempts are made, when a run gives up, and the size of a batch. So it's only tested that a run against a healthy server settles everyone who isn't held, and that a member is settled whoever else is too large or malformed.
 - Which late rows `--since` notes, and that the awards it needs for that are read.
 - The HTTP client, including its retries, telling a 413 from other failures, finding malformed accounts and results, and the matching of answers with entries.
 - That the cap holds on the server and nothing is paid twice through lost replies, split batches and two runs at once. That relies on the server keeping to the table above, and has only been run against the fakes here.
 
-Whole runs are also compared with a plain model, award by award and note by note, on drawn files that arrive out of order or are revised between runs, with and without `--since` and `--force`.
+Whole runs are also compared with a plain model, award by award and note by note, on drawn files that arrive out of order or are revised between runs, with and without promotions, activations that come and go, `--since` and `--force`.
 
-A run holds all of its rows in memory. Two million purchases took about 10 s of processor time and 1.2 GB.
+A run holds all of its rows in memory. Two million purchases took about 10 s of processor time and 1.2 GB, and two million activations added about 1 s and 0.4 GB.
