@@ -115,7 +115,7 @@ A lookup or a post that gets a 413 is tried again in halves, and a member who's 
 The proofs begin with the rows, activations and offers that were parsed, and end with the entries that are handed to the HTTP client and the answers that it returns.
 
 Proved, from rows to purchases:
-- Every row that was parsed is used, and a folder or a file that couldn't be read or parsed, including the offers and the activations, stops the run before the server is called. So does a daily file or an activations file that doesn't end with a line break, an offer that lists a category twice, or having no activations file when an offer has an `activate_by`.
+- Every row that was parsed is used, and a folder or a file that couldn't be read or parsed, including the offers and the activations, stops the run before the server is called. So does a daily file or an activations file that doesn't end with a line break, an offer with a category in two promotions or in one and in `bonuses`, or having no activations file when an offer has an `activate_by`.
 - A member has a dispute exactly if one of their rows shares its id with a different row, or refunds a row that isn't their purchase. Otherwise they have each of their purchases once, and no others, with the total of its own refunds up to its amount. A repeated row counts once.
 - Neither the order of the rows nor how often each was sent changes who has a dispute, or what anyone else earns.
 - Each member has their own earliest activation of each promotion, and no others. Neither the order of the activations nor how often each was sent changes what they earn.
