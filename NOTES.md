@@ -1,12 +1,12 @@
 # Notes
 
 ## Open questions
-None.
+- **Should a credit wait if it needs room under a cap that's still held by an adjustment that's waiting?** `--credits-only` is meant to give members all that they've earned, but posting such a credit would break rule 2 until sign-off. So it waits too, whole, with the same note, as in `ann: +100 for p2 is waiting`. Its base points wait with it, since a part of an award would have no usual reason, and the later run would call the rest a revision.
 
 ## Rules that must always hold
-The known exceptions are among the other rules: `--since` for 1, 4 and 11, a purchase that's moved to another member for 5, and a lost refund for 7.
+The known exceptions are among the other rules: `--since` for 1, 4 and 11, `--credits-only` for 1, 3, 4 and 11 until a run without it, a purchase that's moved to another member for 5, and a lost refund for 7.
 1. Once settled, a member has the same whole-number points whatever order the files arrived in, and however often one was sent.
-2. A member's bonus points never exceed the cap, even while a run is under way or after one has failed, and however a batch is split. A promotion's cap is for all of its categories together.
+2. A member's bonus points never exceed the cap, even while a run is under way, after one has failed or while adjustments wait, and however a batch is split. A promotion's cap is for all of its categories together.
 3. A refund takes back points under the offer in force when the purchase was made, and never more than the purchase earned.
 4. Room that a refund frees under a cap goes to the member's later purchases in that quarter.
 5. Only what differs from the server's awards is posted, and nothing is posted twice, whatever fails and however a batch is split.
@@ -16,6 +16,8 @@ The known exceptions are among the other rules: `--since` for 1, 4 and 11, a pur
 9. `--since` never changes an earlier quarter's points.
 10. No purchase is given a promotion's bonus without the activation that it needs.
 11. Once settled, a member has the same points whenever, and in whatever order, the activations arrived.
+12. With `--credits-only`, no adjustment that's posted takes points away.
+13. A later run without `--credits-only` leaves each member with the same points as if it had never been used.
 
 ## Other rules
 - Each member has a cap for each category, in bonus points, for each calendar quarter. Categories only share one in a promotion, where room goes to purchases in the usual order, whatever their category. A promotion's bonus counts toward no other cap, even that of a category with its name, and no other bonus counts toward its cap.
@@ -29,7 +31,7 @@ The known exceptions are among the other rules: `--since` for 1, 4 and 11, a pur
 - A quarter only closes with `--since`. Otherwise a refund corrects its purchase's quarter however late it comes, even if the member has spent the points. With `--since`, a member whose late rows were passed over can be counted as already right.
 - The offers file is trusted. If an old offer is edited or dropped, its purchases are all scored again, and only their reasons say so.
 - The server's API is the one in README.md, with no lookup by purchase and no refund ids. The server has to apply a member's corrections all or nothing, only to the version of the account that they were worked out from, and only once. It also has to take an entry as large as its busiest member needs, at about 300 bytes for each purchase, or that member is never settled.
-- The server only has each award's refunded total, as of the last time that its points changed. So a lost refund isn't noticed if newer refunds of that purchase make up the total, or if it was never posted, as when a purchase arrived with its full refund. The points are put right once the file is back.
+- The server only has each award's refunded total, as of the last time that its points changed. So a lost refund isn't noticed if newer refunds of that purchase make up the total, or if it was never posted, as when a purchase arrived with its full refund or the refund was still waiting for sign-off. The points are put right once the file is back.
 - If a purchase's row is moved to another member, the new member is paid, and the old one keeps the points until `--force` names them.
 - A row that's repeated exactly counts once. If two different rows share an id, the members that they name are held: nothing is posted for them until the files are mended, and everyone else is settled.
 - A member is also held for a refund of anything but their own purchase, for a purchase from before the first offer, and if the server doesn't know them.
@@ -37,6 +39,10 @@ The known exceptions are among the other rules: `--since` for 1, 4 and 11, a pur
 - Without `--force`, a member is held if the server has bonus for a purchase that needs an activation and isn't covered. That includes a bonus from before its category was put in the promotion, and one whose purchase has since been refunded. The message names the earliest such purchase, and comes ahead of one about a missing or revised row. With `--since`, earlier quarters' purchases aren't looked at for this.
 - With `--since`, a member is held if a purchase that would get points already has an award in an earlier quarter, as when its date was revised or its id was used again. `--force` doesn't change that, and a run without `--since` moves the award. A purchase whose date was revised to an earlier quarter counts as missing from the files.
 - With `--since`, a member whose earlier awards are needed to find late rows, and can't be read, isn't settled. A member whose account was read more than once gets the notes for the last reading, and one whose post fails still gets them.
+- With `--credits-only`, an adjustment waits if its own points are below 0. Any other, even one of 0 points, only waits if its extra bonus would take its own purchase, or a later one that has bonus on the server, past that purchase's cap. The room that's left goes to credits in the usual order, and one that doesn't fit doesn't hold up a smaller one that does.
+- The server doesn't say which cap an award's bonus is under. While it waits, it counts toward its purchase's cap as the files now have it. If the purchase was withdrawn, or its date, category or offer was revised so that it couldn't have that award, the bonus counts toward every cap in the award's quarter.
+- With `--credits-only`, holds are judged on all of a member's adjustments, including those that would wait. A member who has something waiting and no other trouble is settled, as far as the exit code goes. Their notes are for the last reading of their account, and come once the rest of their adjustments are confirmed.
+- Nothing records what's waiting. The later run works it out again, so it needs the same `--force`, and a `--since` that's no later.
 - A refund whose purchase hasn't arrived waits, with a note, and doesn't change the exit code. So does one whose purchase was archived.
 - Refunds that come to more than their purchase take back all of its points and no more, with a note.
 - A reason names each cause that made a difference: a refund of the purchase, room that another refund freed, earlier spending that arrived late, or a revised row or offer. Refunds and late purchases are judged under the rows and offers as they are now. A revision that raises a bonus can go unnamed if it comes with a refund, and the gain is small or the offer has no base rate.
