@@ -1,0 +1,94 @@
+// Decides which of a member's adjustments wait for sign-off, in a run with --credits-only.
+import ./caps { Share }
+import ./corrections { Award, Awards }
+import ./earnings { Earning, Pool }
+import ./offers { Terms }
+import ./plan { Adjustment }
+import ./units { Name, Quarter, quarter_of }
+
+pub data Split { due: List<Adjustment>, waiting: List<Adjustment> = [] }
+
+// An adjustment waits if it takes points away. So does one whose bonus needs room that a waiting
+// award still holds, since the server would otherwise be over the cap until sign-off. `planned`
+// has to be the plan that turns `held` into `earned`.
+pub fn split(planned: [Adjustment], held: Awards, earned: [Earning]) -> Split {
+  debits = planned.filter(adjustment => adjustment.points < 0)
+  if debits.is_empty() { return Split { due: planned } }
+
+  placed = placed_awards(held, earned)
+  var waiting = Set.of(debits.map(adjustment => copy adjustment.purchase))
+
+  // A credit that has to wait leaves its old award behind, which may be under another cap.
+  loop {
+    crowded = crowded_out(held, earned, placed, waiting)
+    if crowded.is_empty() { break }
+    waiting.extend(crowded)
+  }
+
+  Split {
+    due: planned.filter(adjustment => not waiting.has(adjustment.purchase)),
+    waiting: planned.filter(adjustment => waiting.has(adjustment.purchase)),
+  }
+}
+
+// Returns the other purchases whose bonus doesn't fit, if those in `waiting` keep their awards.
+fn crowded_out(
+  held: Awards,
+  earned: [Earning],
+  placed: Set<Name>,
+  waiting: Set<Name>,
+) -> List<Name> {
+  // Nothing says which cap these are under, so they count toward each one in their quarter.
+  var strays = Map<Quarter, Int>()
+  for id, award in held {
+    if waiting.has(id) and not placed.has(id) {
+      strays.get_or_insert(award.quarter, 0) += award.bonus
+    }
+  }
+
+  var crowded = List<Name>()
+  for pool, pooled in earned.group_by(earning => earning.pool()) {
+    shares = pooled.map(earning => share_of(earning, held, placed, waiting))
+    crowded.append(caps.crowded_out(shares, strays.get(pool.quarter) else 0))
+  }
+
+  crowded
+}
+
+fn share_of(earning: Earning, held: Awards, placed: Set<Name>, waiting: Set<Name>) -> Share {
+  id = earning.purchase.id
+  had = if placed.has(id) { held[id].bonus } else { 0 }
+  wanted = if waiting.has(id) { had } else { earning.bonus }
+  kept = min(had, wanted)
+  Share { purchase: id, cap: earning.terms.bonus.cap, kept, gain: wanted - kept }
+}
+
+// The server doesn't say which pool an award's bonus came from. This returns the purchases whose
+// awards can be taken to be from the pool that the files now have them in.
+fn placed_awards(held: Awards, earned: [Earning]) -> Set<Name> {
+  var placed = Set<Name>(), used = Map<Pool, Int>()
+  for earning in earned {
+    award = held.get(earning.purchase.id) else continue
+    if award.quarter != quarter_of(earning.purchase.date) { continue }
+
+    edit used_before = used.get_or_insert(earning.pool(), 0)
+    room = earning.terms.bonus.cap - used_before
+    if award.bonus == earning.bonus or could_give(earning.terms, room, award) {
+      placed.add(earning.purchase.id)
+    }
+
+    used_before += award.bonus
+  }
+
+  placed
+}
+
+// True if some amount earns this base and bonus at these rates, or would but for the room that was
+// left. The purchase's own amount is no guide, since revising that doesn't change its pool.
+fn could_give(terms: Terms, room: Int, award: Award) -> Bool {
+  base_rate = terms.base_rate.units
+  bonus_rate = terms.bonus.rate.units
+  is_too_high = award.bonus * base_rate >= (award.base + 1) * bonus_rate
+  is_too_low = award.base * bonus_rate >= (award.bonus + 1) * base_rate and award.base > 0
+  not is_too_high and (not is_too_low or award.bonus == room)
+}

@@ -1,0 +1,107 @@
+import ./earnings { Purchase }
+import ./history { Member }
+import ./samples { groceries, offers_json, promotion_json }
+import ./units { Money }
+
+// Splits the plan for the purchases in `now`, when the server is up to date with those in `before`.
+// Returns what's due and what waits, as in "b 20 | a -30".
+fn parts(
+  before: [Purchase],
+  now: [Purchase],
+  offers_before: Str = offers_json,
+  offers_now: Str? = none,
+) -> Text {
+  held = corrections.awards_for(earnings.earn(before, offers.parse(offers_before), Map()))
+  all_offers = offers.parse(offers_now else offers_before)
+  planned =
+    plan.adjustments(Member { id: "ann", purchases: now }, all_offers, held, is_forced: true)
+  Split { due, waiting } = split(planned, held, earnings.earn(now, all_offers, Map()))
+  "{listed(due)} | {listed(waiting)}".trim()
+}
+
+fn listed(adjustments: [Adjustment]) -> Text {
+  adjustments.map(adjustment => "{adjustment.purchase} {adjustment.points}").join(", ")
+}
+
+// Together these fill the grocery cap of 500, with 400 for a and 100 for b.
+fn a(refunded: Money = 0) -> Purchase { groceries("a", "2027-01-05", 100, refunded) }
+fn b(refunded: Money = 0) -> Purchase { groceries("b", "2027-01-06", 50, refunded) }
+
+fn moved(purchase: Purchase, category: Name) -> Purchase { Purchase { ..purchase, category } }
+
+fn fuel(amount: Money) -> Purchase { moved(groceries("f", "2027-01-09", amount), "fuel") }
+
+fn books() -> Purchase { moved(groceries("k", "2027-01-09", 10), "books") }
+
+test "each adjustment's own points say whether it takes any away" {
+  expect parts([a()], [a(1), groceries("b", "2027-01-06", 20)]) == "b 100 | a -5"
+  expect parts([], [a(30)]) == "a 350 |"
+  expect parts([a(), b()], [a(100), b(30)]) == "| a -500, b -50"
+}
+
+test "an adjustment of 0 points is posted, unless its bonus doesn't fit" {
+  early = groceries("e", "2027-04-01", 30)
+  later = groceries("e", "2027-07-01", 30)
+  expect parts([a(), early], [a(30), later]) == "e 0 | a -150"
+
+  full = groceries("z", "2027-07-02", 150)
+  expect parts([early, full], [later, full]) == "| e 0, z -60"
+}
+
+test "a credit waits for the room that a waiting refund would free, and others don't" {
+  now = [
+    a(30),
+    b(),
+    groceries("c", "2027-01-07", 20),
+    groceries("d", "2027-01-08", 20),
+    fuel(50),
+    books(),
+    groceries("q", "2027-04-01", 100),
+  ]
+  expect parts([a(), b()], now) == "d 20, f 150, k 10, q 350 | a -150, b 100, c 40"
+}
+
+test "a late purchase waits if a later one has its room" {
+  expect parts([b()], [a(), b(), fuel(50)]) == "f 150 | a 500, b -100"
+}
+
+test "a promotion's categories wait for each other's room" {
+  expect parts([a()], [a(100), fuel(50)], promotion_json) == "f 150 | a -500"
+  expect parts([a()], [a(100), fuel(51)], promotion_json) == "| a -500, f 153"
+}
+
+test "a revised amount's bonus stays under its own cap" {
+  expect parts([a(), b()], [groceries("a", "2027-01-05", 70), b(), fuel(50)])
+    == "f 150 | a -150, b 100"
+}
+
+test "the bonus of a purchase that has left its pool still takes up room there" {
+  before = [a(), b()]
+  expect parts(before, [b(), books()]) == "k 10 | b 100, a -500"
+  expect parts(before, [moved(a(), "books"), b(), books()]) == "k 10 | a -400, b 100"
+  expect parts(before, [moved(a(), "fuel"), b(), books()]) == "k 10 | a -300, b 100"
+  expect parts(before, [groceries("a", "2027-04-01", 100), b(), books()]) == "k 10 | b 100, a -150"
+}
+
+test "a credit that moves its bonus out of a pool frees the room at once" {
+  early = groceries("e", "2027-01-02", 40)
+  before = [moved(early, "fuel"), fuel(50), books()]
+  expect parts(before, [early, fuel(50), Purchase { ..books(), refunded: 1 }])
+    == "e 80, f 80 | k -1"
+}
+
+test "a credit that waits for room in its new pool keeps the room in its old one" {
+  early = groceries("e", "2027-01-02", 40)
+  expect parts([moved(early, "fuel"), a(), fuel(50)], [early, a(), fuel(50)])
+    == "| e 80, a -60, f 80"
+}
+
+test "a cap that was lowered below what's posted doesn't hold up base points" {
+  lowered = offers_json.replace("500", "300")
+  expect parts([a()], [a(), b(), fuel(50)], offers_now: lowered) == "b 50, f 150 | a -100"
+}
+
+test "an offer with no base rate has its awards placed too" {
+  bonus_only = offers_json.replace(`"base_rate": 1,`, `"base_rate": 0,`)
+  expect parts([a(), b()], [a(30), b(), fuel(50)], bonus_only) == "f 100 | a -120, b 100"
+}
