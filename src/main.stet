@@ -19,6 +19,7 @@ data Options {
   daily: cli.File,          // the folder that has every daily CSV file so far
   activations: cli.File?,   // every activation of a promotion so far, as CSV
   dry_run: Bool,            // print the adjustments, and post nothing
+  credits_only: Bool,       // let adjustments that take points back wait for a run without this
   since: Quarter?,          // leave earlier quarters alone, so that their files can be archived
   force: List<Name>,        // follow the files for this member, even if the server knows of more
   batch_size: Count = 500,  // members in each lookup, and adjustments in each post
@@ -66,6 +67,7 @@ fn main() -> u8 {
   claim before settle.settle(_, members, _, settings) {
     any cli.read<Options>(_, _, _, _, _) returned options {
       settings.is_dry_run == options.dry_run
+        and settings.is_credits_only == options.credits_only
         and settings.since == options.since
         and every id: Name { settings.forced.has(id) == options.force.has(id) }
         and every id in options.force { members.any(member => member.id == id) }
@@ -97,6 +99,7 @@ fn main() -> u8 {
     batch_size: options.batch_size,
     attempts: options.attempts,
     is_dry_run: options.dry_run,
+    is_credits_only: options.credits_only,
     forced: Set.of(options.force),
     since: options.since,
   }

@@ -693,6 +693,158 @@ test "bad activations stop the run, even if no offer needs them" {
   })
 }
 
+// ## Waiting for sign-off
+
+fn post_credits(options: Str = "") -> CommandResult { post("--credits-only {options}") }
+
+const books = "p1,ann,2027-01-05,purchase,100.00,books,"
+const more_books = "p2,ann,2027-01-08,purchase,20.00,books,"
+
+const only_waiting = "Posted 0 adjustments of 0 points in all."
+  + " Members: 0 adjusted, 0 already right, 1 waiting, 0 not settled.\n"
+
+// p1 has been posted. Since then 30.00 of it was refunded, and p2 has arrived.
+fn with_refunded_books(scene: fn()) {
+  with_demo_offers(() => {
+    deliver("a", [books])
+    _ = post()
+    deliver("b", [refund, more_books])
+    scene()
+  })
+}
+
+test "with --credits-only, new points are posted and a refund waits for a run without it" {
+  with_refunded_books(() => {
+    note = "ann: -30 for p1 is waiting\n"
+    expect post_credits() == CommandResult {
+      stdout: "ann p2 +20: First award. 20.00 of books on 2027-01-08 earns 20 base at 1x under the"
+        + " offer winter.\n",
+      stderr: note
+        + "Posted 1 adjustment of +20 points in all."
+        + " Members: 0 adjusted, 0 already right, 1 waiting, 0 not settled.\n",
+    }
+
+    expect post_credits() == CommandResult { stderr: note + only_waiting }
+    expect Peers.posts.size == 2 and balance("ann") == 120
+
+    run = post()
+    expect run.stdout.starts_with("ann p1 -30: 30.00 was refunded.") and balance("ann") == 90
+    expect run.stderr
+      == "Posted 1 adjustment of -30 points in all. Members: 1 adjusted, 0 already right, 0 not settled.\n"
+  })
+}
+
+test "a first award that a refund has reduced doesn't wait" {
+  with_demo_offers(() => {
+    deliver("a", [books, refund])
+    run = post_credits()
+    expect run.exit_code == 0 and changes(run) == "ann p1 +70"
+    expect run.stderr
+      == "Posted 1 adjustment of +70 points in all."
+        + " Members: 1 adjusted, 0 already right, 0 waiting, 0 not settled.\n"
+    expect post_credits().stderr
+      .ends_with("0 adjusted, 1 already right, 0 waiting, 0 not settled.\n")
+  })
+}
+
+test "a dry run shows what would be posted and what would wait" {
+  with_demo_offers(() => {
+    deliver("a", ["p1,ann,2027-01-05,purchase,10.00,groceries,"])
+    _ = post()
+    deliver("b", [
+      "r1,ann,2027-01-06,refund,10.00,,p1",
+      "p2,ann,2027-01-06,purchase,20.00,groceries,",
+      "p3,bo,2027-01-06,purchase,10.00,books,",
+    ])
+    dry = post_credits("--dry-run")
+    expect changes(dry) == "ann p2 +100, bo p3 +10" and dry.exit_code == 0 and Peers.posts.size == 1
+    expect dry.stderr
+      == "ann: -50 for p1 is waiting\nWould post 2 adjustments of +110 points in all."
+        + " Members: 1 to adjust, 0 already right, 1 waiting, 0 not settled.\n"
+
+    expect post_credits() == CommandResult {
+      stdout: dry.stdout,
+      stderr: dry.stderr.replace("Would post", "Posted").replace("to adjust", "adjusted"),
+    }
+
+    expect balance("ann") == 150 and balance("bo") == 10
+  })
+}
+
+test "a member who's held has nothing waiting, and what --force would take back waits" {
+  with_demo_offers(() => {
+    other = books.replace("p1", "p2")
+    deliver("a", [books, other])
+    _ = post()
+    deliver("a", [other])
+    expect post_credits() == CommandResult {
+      exit_code: 1,
+      stderr: "ann isn't settled: the server knows of p1, or a refund of it, and the files don't."
+        + " Is one missing?\nPosted 0 adjustments of 0 points in all."
+        + " Members: 0 adjusted, 0 already right, 0 waiting, 1 not settled.\n",
+    }
+
+    expect post_credits("--force ann")
+      == CommandResult { stderr: "ann: -100 for p1 is waiting\n" + only_waiting }
+    expect Peers.posts.size == 1
+  })
+}
+
+test "with --since, an earlier quarter has nothing waiting, and keeps its note" {
+  with_demo_offers(() => {
+    Peers.ignore_since(each(false, true))
+    deliver("a", [books, "p2,ann,2027-04-02,purchase,100.00,books,"])
+    _ = post()
+    deliver("b", ["r1,ann,2027-04-03,refund,10.00,,p1", "r2,ann,2027-04-03,refund,10.00,,p2"])
+
+    // This has no offer, which only matters to a run that looks at its quarter.
+    if each(false, true) { deliver("c", ["p0,ann,2026-12-31,purchase,10,books,"]) }
+    expect post_credits("--since 2027-Q2") == CommandResult {
+      stderr: "ann: -15 for p2 is waiting\n" + late_refund + late_rows + only_waiting,
+    }
+
+    expect Peers.posts.size == 1
+  })
+}
+
+test "a member whose entry is rejected isn't settled, and has nothing waiting" {
+  with_refunded_books(() => {
+    Peers.refuse("ann", [:rejected])
+    expect post_credits() == CommandResult {
+      exit_code: 1,
+      stderr: `ann isn't settled: the server answered rejected (it's\x0aclosed)`
+        + "\nPosted 0 adjustments of 0 points in all."
+        + " Members: 0 adjusted, 0 already right, 0 waiting, 1 not settled.\n",
+    }
+  })
+}
+
+test "what waits is noted once, however often the entry is tried" {
+  with_refunded_books(() => {
+    Peers.refuse("ann", [each(:failed, :conflict), each(:failed, :conflict)])
+    run = post_credits()
+    expect run.exit_code == 0 and run.stderr.count("is waiting") == 1 and balance("ann") == 120
+    expect run.stderr.ends_with("0 adjusted, 0 already right, 1 waiting, 0 not settled.\n")
+  })
+}
+
+test "a credit that would pass the cap waits with the refund that frees its room" {
+  with_demo_offers(() => {
+    deliver("a", purchases[..2])
+    _ = post()
+    deliver("b", [refund, "p3,ann,2027-01-08,purchase,20.00,books,"])
+    run = post_credits()
+    expect run.exit_code == 0 and changes(run) == "ann p3 +20"
+    expect run.stderr.starts_with(
+      "ann: -150 for p1 is waiting\nann: +100 for p2 is waiting\nPosted"
+    )
+
+    signed_off = post()
+    expect changes(signed_off) == "ann p1 -150, ann p2 +100" and balance("ann") == 620
+    expect signed_off.stdout.contains("ann p2 +100: Refunding p1 freed room under the cap. 50.00")
+  })
+}
+
 // ## Against the model
 
 fn with_model_offers(has_promotions: Bool, scene: fn()) {

@@ -3,12 +3,15 @@
 import system
 import ./late { LateRow }
 import ./loyalty { Entry }
+import ./plan { Adjustment }
 import ./units { Name }
 
 pub type Report {
   is_dry_run: Bool,
+  is_credits_only: Bool,
   adjusted: Size = 0,
   unchanged: Size = 0,
+  waiting: Size = 0,
   pub readonly unsettled: Size = 0,
   adjustments: Size = 0,
   points: i128 = 0,
@@ -18,22 +21,22 @@ pub type Report {
   pub readonly settled_ids: ProofOnly<List<Name>> = proof_only([]),
   pub readonly unsettled_ids: ProofOnly<List<Name>> = proof_only([]),
 }
-  claim @adjusted + @unchanged == @settled_ids.size and @unsettled == @unsettled_ids.size
+  claim @adjusted + @unchanged + @waiting == @settled_ids.size and @unsettled == @unsettled_ids.size
 
 pub spec fn Report.times_counted(self, member: Name) -> Int {
   @settled_ids.count_of(member) + @unsettled_ids.count_of(member)
 }
 
-pub fn Report.new(is_dry_run: Bool) -> Report {
+pub fn Report.new(is_dry_run: Bool, is_credits_only: Bool) -> Report {
   claim result.settled_ids.is_empty() and result.unsettled_ids.is_empty()
 
-  Report { is_dry_run }
+  Report { is_dry_run, is_credits_only }
 }
 
-pub fn Report.add_adjusted(edit self, entry: Entry) {
+pub fn Report.add_adjusted(edit self, entry: Entry, waiting: [Adjustment]) {
   claim @settled_ids == old @settled_ids + [entry.member] and @unsettled_ids == old @unsettled_ids
 
-  @adjusted += 1
+  if waiting.is_empty() { @adjusted += 1 } else { @waiting += 1 }
   @settled_ids = proof_only(@settled_ids + [entry.member])
   for adjustment in entry.adjustments {
     @adjustments += 1
@@ -42,13 +45,22 @@ pub fn Report.add_adjusted(edit self, entry: Entry) {
       "{entry.member} {adjustment.purchase} {signed(adjustment.points)}: {adjustment.reason}"
     )
   }
+
+  note_waiting(entry.member, waiting)
 }
 
-pub fn Report.add_unchanged(edit self, member: Name) {
+pub fn Report.add_unchanged(edit self, member: Name, waiting: [Adjustment]) {
   claim @settled_ids == old @settled_ids + [member] and @unsettled_ids == old @unsettled_ids
 
-  @unchanged += 1
+  if waiting.is_empty() { @unchanged += 1 } else { @waiting += 1 }
   @settled_ids = proof_only(@settled_ids + [member])
+  note_waiting(member, waiting)
+}
+
+fn note_waiting(member: Name, waiting: [Adjustment]) {
+  for adjustment in waiting {
+    note("{member}: {signed(adjustment.points)} for {adjustment.purchase} is waiting")
+  }
 }
 
 pub fn Report.add_unsettled(edit self, member: Name, why: Str) {
@@ -99,8 +111,9 @@ pub fn Report.summary(self) -> Text {
     ("Posted", "adjusted")
   }
 
+  waiting = if @is_credits_only { " {@waiting} waiting," } else { "" }
   "{posted} {@adjustments.with_noun("adjustment", "adjustments")} of {signed(@points)} points in all."
-    + " Members: {@adjusted} {adjusted}, {@unchanged} already right, {@unsettled} not settled."
+    + " Members: {@adjusted} {adjusted}, {@unchanged} already right,{waiting} {@unsettled} not settled."
 }
 
 // The message may quote the server, so it's kept to one line with no control characters.

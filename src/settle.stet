@@ -13,6 +13,7 @@ import ./offers { Offer }
 import ./plan { Adjustment }
 import ./report { Report }
 import ./units { Name, Quarter }
+import ./waiting { Split }
 
 pub type Count = Int where 1 <= it
 
@@ -20,6 +21,7 @@ pub data Settings {
   batch_size: Count,
   attempts: Count,
   is_dry_run: Bool,
+  is_credits_only: Bool,
   forced: Set<Name>,
   since: Quarter?,
 }
@@ -38,8 +40,9 @@ type Run {
 }
   claim history.are_distinct(@members)
 
-// `member` is a position in the run's `members`.
-data Posting { member: Size, entry: Entry }
+// `member` is a position in the run's `members`. `waiting` is the rest of their plan, which is
+// only reported once the entry has been applied.
+data Posting { member: Size, entry: Entry, waiting: List<Adjustment> }
 
 // The work that's left for the next round. An entry that failed is sent again with the same id, so
 // that the server can say if it has been applied after all. One that met a conflict is dropped,
@@ -54,6 +57,7 @@ spec fn shows_enough(lookup: Lookup, member: Member, account: Account, settings:
   settings.since == first and not plan.needs_earlier_awards(first, member, account.awards)
 }
 
+// True if these are the member's plan, or with --credits-only, the part of it that's due.
 spec fn is_plan(
   adjustments: [Adjustment],
   member: Member,
@@ -62,8 +66,8 @@ spec fn is_plan(
   settings: Settings,
 ) -> Bool {
   member.purchases.all_distinct(purchase => purchase.id)
-    and plan_for(member, offers, account, settings) returns planned
-    and planned == adjustments
+    and split_for(member, offers, account, settings) returns split
+    and split.due == adjustments
 }
 
 spec fn is_entry_for(
@@ -78,7 +82,7 @@ spec fn is_entry_for(
     and is_plan(entry.adjustments, member, offers, account, settings)
 }
 
-// True if the server gave an account that needs no adjustments.
+// True if the server gave an account that has no adjustments due.
 spec fn was_right(member: Member, offers: [Offer], settings: Settings) -> Bool {
   any Server.look_up(_, lookup) returned accounts {
     accounts.get(member.id) is some(:account(account))
@@ -150,7 +154,8 @@ pub fn settle(server: Server, members: [Member], offers: [Offer], settings: Sett
       }
   }
 
-  var run = Run { server, members, offers, settings, report: Report.new(settings.is_dry_run) }
+  report = Report.new(settings.is_dry_run, settings.is_credits_only)
+  var run = Run { server, members, offers, settings, report }
   var pending = Pending { unread: List.filled_by(members.size, at => Size(at)) }
   proof everyone_is_named_once(pending.unread, members)
   if settings.is_dry_run {

@@ -117,19 +117,16 @@ fn Run.compare_batch(edit self, batch: [Size], accounts: Map<Text, Reading>) -> 
         == (old @report).times_counted(id) + times_named(batch[..done], @members, id)
     }
 
-    if @entry_for(at, accounts) is some(entry) { postings.push(Posting { member: at, entry }) }
+    if @posting_for(at, accounts) is some(posting) { postings.push(posting) }
   }
 
   postings
 }
 
 // If there's nothing to post for the member, this reports why and returns none.
-fn Run.entry_for(edit self, at: Size, accounts: Map<Text, Reading>) -> Entry? {
+fn Run.posting_for(edit self, at: Size, accounts: Map<Text, Reading>) -> Posting? {
   claim at < @members.size
-  claim if result is some(entry) {
-    accounts.get(@members[at].id) is some(:account(account))
-      and is_entry_for(entry, @members[at], @offers, account, @settings)
-  }
+  claim if result is some(posting) { posting.member == at and @plans(posting, accounts) }
 
   claim every other in 0..@members.size {
     if @is_newly_settled(other, old @report) { other == at and @finds_right(at, accounts) }
@@ -154,7 +151,7 @@ fn Run.entry_for(edit self, at: Size, accounts: Map<Text, Reading>) -> Entry? {
     }
   }
 
-  adjustments = plan_for(member, @offers, account, @settings) catch hold {
+  split = split_for(member, @offers, account, @settings) catch hold {
     @report.add_unsettled(member.id, "{hold}")
     return none
   }
@@ -163,12 +160,39 @@ fn Run.entry_for(edit self, at: Size, accounts: Map<Text, Reading>) -> Entry? {
     @report.set_late_rows(member.id, late.rows(first, member, @offers, account.awards))
   }
 
-  if adjustments.is_empty() {
-    @report.add_unchanged(member.id)
+  if split.due.is_empty() {
+    @report.add_unchanged(member.id, split.waiting)
     return none
   }
 
-  Entry.new(member.id, account.version, adjustments)
+  entry = Entry.new(member.id, account.version, take split.due)
+  Posting { member: at, entry, waiting: take split.waiting }
+}
+
+fn split_for(member: Member, offers: [Offer], account: Account, settings: Settings) -> Split {
+  proved require member.purchases.all_distinct(purchase => purchase.id)
+
+  // Without --credits-only, the whole plan is due.
+  claim if plan_for(member, offers, account, settings) returns planned {
+    succeeds and (settings.is_credits_only or (result.due == planned and result.waiting.is_empty()))
+  } else {
+    fails
+  }
+
+  planned = plan_for(member, offers, account, settings)
+  if not settings.is_credits_only { return Split { due: planned } }
+
+  recent = member.purchases.filter(purchase => if settings.since is some(first) {
+    purchase.is_since(first)
+  } else {
+    true
+  })
+
+  earned = earnings.earn(recent, offers, member.activated) catch _ {
+    panic("a member who has a plan has an offer for each purchase")
+  }
+
+  waiting.split(planned, account.awards, earned)
 }
 
 fn plan_for(

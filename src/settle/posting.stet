@@ -168,7 +168,7 @@ fn Run.sort_out(
     }
 
     match outcomes[at].status {
-      :applied => @report.add_adjusted(posting.entry)
+      :applied => @report.add_adjusted(posting.entry, posting.waiting)
       :conflict if may_retry => pending.unread.push(posting.member)
       :failed if may_retry => pending.unsent.push(posting)
       :conflict | :failed | :rejected | :malformed =>
@@ -180,7 +180,7 @@ fn Run.sort_out(
 fn Run.pretend_to_post(edit self, postings: [Posting]) {
   claim adds_postings(old @report, @report, postings)
 
-  for posting in postings { @report.add_adjusted(posting.entry) }
+  for posting in postings { @report.add_adjusted(posting.entry, posting.waiting) }
 }
 
 fn describe(outcome: Outcome) -> Text {
