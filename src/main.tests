@@ -1,4 +1,5 @@
 // These tests run the real main against a fake loyalty server, on a simulated machine.
+import arrays
 import sim
 import tasks
 import server/scenarios {
@@ -866,8 +867,7 @@ fn post_under(rules: model.Rules, options: Str = "") -> CommandResult {
   post_activated(options)
 }
 
-// Expects the server to have these points, purchase by purchase, and no others.
-fn expect_awards(who: model.Who, expected: Map<Text, model.Award>) {
+fn held_by(who: model.Who) -> Map<Text, model.Award> {
   var held = Map<Text, model.Award>()
   for id, award in Peers.awards_of(who.name) {
     held[id] = model.Award {
@@ -878,6 +878,12 @@ fn expect_awards(who: model.Who, expected: Map<Text, model.Award>) {
     }
   }
 
+  held
+}
+
+// Expects the server to have these points, purchase by purchase, and no others.
+fn expect_awards(who: model.Who, expected: Map<Text, model.Award>) {
+  held = held_by(who)
   for id in held.keys() + expected.keys() {
     expect "{id} {model.points_of(held.get(id))}" == "{id} {model.points_of(expected.get(id))}"
   }
@@ -930,6 +936,39 @@ test "so it does under promotions, whenever the activations arrive" (
   expect_models_points(deliveries, has_promotions: true, arrivals)
 }
 
+test "with --credits-only no purchase loses points and the caps hold, and then sign-off settles" (
+  deliveries: List<model.Delivery>,
+  has_promotions: Bool,
+  arrivals: Arrivals,
+) {
+  with_model_offers(has_promotions, () => {
+    var rules = model.Rules { has_promotions }
+    for file in 0..model.file_count {
+      rows = model.rows_in(file, deliveries)
+      deliver("day-{file}", rows.map(row => row[..]))
+      rules.activations = arrivals.filter(arrival => arrival.1 <= file).map(arrival => arrival.0)
+      before = [held_by(:ann), held_by(:bo)]
+      expect post_under(rules, "--credits-only").exit_code == 0
+      for who in model.Who.all {
+        after = held_by(who)
+        expect model.keeps_caps(who, model.records_by(file, deliveries), rules, after)
+        expect before[Int(who)].all((id, award) => model.worth(after.get(id)) >= model.worth(award))
+      }
+    }
+
+    expect post_under(rules).exit_code == 0
+    records = model.records_by(model.file_count, deliveries)
+    for who in model.Who.all { expect_awards(who, model.awards(who, records, rules)) }
+  })
+}
+
+fn expect_waiting_notes(run: CommandResult, verdicts: [model.Verdict]) {
+  lines = run.stderr.lines().map(line => "{line}")
+  expected =
+    verdicts.flat_map(verdict => if verdict is :waiting(notes) { copy notes } else { List<Text>() })
+  expect lines.filter(line => line.ends_with("is waiting")).sorted() == expected.sorted()
+}
+
 fn expect_late_notes(run: CommandResult, by_member: [List<Text>]) {
   lines = run.stderr.lines().map(line => "{line}")
   expect lines.filter(line => line.ends_with("passes over")).sorted()
@@ -944,7 +983,7 @@ fn expect_late_notes(run: CommandResult, by_member: [List<Text>]) {
 }
 
 // Runs the command and the model side by side, and expects them to agree.
-fn play(edit world: model.World, round: model.Round) {
+fn play(edit world: model.World, round: model.Round, is_credits_only: Bool = false) {
   for change in [round.changes.0, round.changes.1, round.changes.2].filter_map(change => change) {
     world.change(change)
   }
@@ -955,18 +994,22 @@ fn play(edit world: model.World, round: model.Round) {
   var options = ""
   if round.since is some(day) { options += " --since {day.quarter}" }
   if round.forced is some(who) { options += " --force {who.name}" }
+  if is_credits_only { options += " --credits-only" }
   before = balance("ann") + balance("bo")
   run = post_under(world.rules, options)
 
   notes = [world.late_notes(:ann, round), world.late_notes(:bo, round)]
-  verdicts = [world.run(:ann, round), world.run(:bo, round)]
+  verdicts = [world.run(:ann, round, is_credits_only), world.run(:bo, round, is_credits_only)]
+  expect_waiting_notes(run, verdicts)
   expect_late_notes(run, [0, 1].filter(at => verdicts[at] != :held).map(at => copy notes[at]))
   for who in model.Who.all { expect_awards(who, world.held_by(who)) }
   expect printed_points(run) == balance("ann") + balance("bo") - before
   expect run.exit_code == if verdicts.has(:held) { 1 } else { 0 }
+  waiting = " {verdicts.count(verdict => verdict is :waiting(_))} waiting,"
   expect run.stderr.ends_with(
     "Members: {verdicts.count(verdict => verdict == :adjusted)} adjusted,"
       + " {verdicts.count(verdict => verdict == :already_right)} already right,"
+      + (if is_credits_only { waiting } else { "" })
       + " {verdicts.count(verdict => verdict == :held)} not settled.\n"
   )
 }
@@ -978,6 +1021,7 @@ fn expect_models_runs(
   sales: [model.Sale; 4],
   rounds: Rounds,
   ignores_since: Bool,
+  credits_only: [Bool; 10] = [false; 10],
 ) {
   with_model_offers(rules.has_promotions, () => {
     Peers.ignore_since(ignores_since)
@@ -993,7 +1037,7 @@ fn expect_models_runs(
     }
 
     play(edit world, plain)
-    for round in rounds { play(edit world, round) }
+    for at, round in rounds { play(edit world, round, credits_only[at]) }
 
     // Whatever came before, following the files gives the points that they alone would have.
     for who in model.Who.all {
@@ -1019,6 +1063,18 @@ test "so it does under promotions, as activations come and go" (
 ) {
   rules = model.Rules { has_promotions: true, activations: copy activations[..] }
   expect_models_runs(rules, sales, rounds, ignores_since)
+}
+
+test "so it does when some runs have --credits-only" (
+  has_promotions: Bool,
+  activations: [model.Activation; 3],
+  sales: [model.Sale; 4],
+  rounds: Rounds,
+  ignores_since: Bool,
+  sign_offs: [Bool; 10],
+) {
+  rules = model.Rules { has_promotions, activations: copy activations[..] }
+  expect_models_runs(rules, sales, rounds, ignores_since, arrays.map(sign_offs, each => not each))
 }
 
 // ## A server that fails
@@ -1182,6 +1238,22 @@ test "two runs at once, with a file arriving between them, keep the cap and pay 
 
     set_peer("loyalty", :ok)
     expect post().exit_code == 0 and balance("ann") == 850 and balance("bo") == 10
+  })
+}
+
+test "whatever fails as a daily run races with sign-off, the cap holds and the next run settles" {
+  with_server(() => {
+    deliver("january", purchases)
+    _ = post()
+    deliver("late", [refund, "p4,ann,2027-01-08,purchase,10,books,"])
+    first = simulate(() => post_credits())
+    expect balance("ann") == 660 or (first.exit_code != 0 and balance("ann") == 650)
+
+    deliver("later", ["p0,ann,2027-01-02,purchase,20,groceries,"])
+    _ = simulate(() => tasks.all(() => post_credits(), () => post()))
+
+    expect post().exit_code == 0 and balance("ann") == 650
+    expect Peers.awards_of("ann").map((_, award) => award.bonus).sorted() == [0, 80, 140, 280]
   })
 }
 

@@ -167,6 +167,27 @@ pub fn balance(held: Map<Text, Award>) -> Int {
   held.values().sum(award => award.base + award.bonus)
 }
 
+fn in_order(who: Who, records: [Record]) -> List<Record> {
+  records
+    .filter(record => record.sale.who == who)
+    .sorted_by(record => (record.sale.day.date, record.id[..]))
+}
+
+fn Rules.pool(self, sale: Sale) -> Text { "{sale.day.quarter} {@terms(sale).2}" }
+
+// True if no purchase has a bonus that takes its pool past its cap.
+pub fn keeps_caps(who: Who, records: [Record], rules: Rules, held: Map<Text, Award>) -> Bool {
+  var used = Map<Text, Int>()
+  for Record { id, sale, .. } in in_order(who, records) {
+    bonus = held.get(id)?.bonus else 0
+    edit so_far = used.get_or_insert(rules.pool(sale), 0)
+    so_far += bonus
+    if bonus > 0 and so_far > rules.terms(sale).1 { return false }
+  }
+
+  true
+}
+
 // ## Files that arrive out of order
 
 // Rows are spread over this many files.
@@ -311,10 +332,11 @@ pub fn World.late_notes(self, who: Who, round: Round) -> List<Text> {
   notes.map(note => "{who.name}: {note}, which --since passes over")
 }
 
-pub type Verdict = not_named | already_right | adjusted | held
+// `waiting` has the notes that the run should give.
+pub type Verdict = not_named | already_right | adjusted | waiting(List<Text>) | held
 
 // Does to one member's awards what a run should.
-pub fn World.run(edit self, who: Who, round: Round) -> Verdict {
+pub fn World.run(edit self, who: Who, round: Round, is_credits_only: Bool) -> Verdict {
   is_forced = round.forced == who
   is_named =
     @records.any((_, record) => record.sale.who == who and not round.rows_of(record).is_empty())
@@ -334,16 +356,107 @@ pub fn World.run(edit self, who: Who, round: Round) -> Verdict {
     if not is_forced and has_bonus and @rules.lacks_activation(record.sale) { return :held }
   }
 
-  edit held = @servers[Int(who)]
   for id in changed {
-    award = held.get(id) else continue
+    award = @held_by(who).get(id) else continue
     if award.quarter < first { return :held }
     if not is_forced and (earned.get(id)?.refunded else -1) < award.refunded { return :held }
   }
 
-  for id in changed {
+  ledger = Ledger { rules: @rules, records: in_order(who, @records.values()), held: recent, earned }
+  waiting = if is_credits_only { ledger.waiting() } else { [] }
+  edit held = @servers[Int(who)]
+  for id in changed.filter(id => not waiting.has(id)) {
     if earned.get(id) is some(award) { held[id] = award } else { held.swap_remove(id) }
   }
 
-  :adjusted
+  if waiting.is_empty() { return :adjusted }
+  :waiting(waiting.map(id => {
+    change = ledger.change(id)
+    "{who.name}: {if change > 0 { "+" } else { "" }}{change} for {id} is waiting"
+  }))
+}
+
+// ## With --credits-only
+
+// One member's awards before a run, and those that they've earned. `records` are in order.
+data Ledger {
+  rules: Rules,
+  records: List<Record>,
+  held: Map<Text, Award>,
+  earned: Map<Text, Award>,
+}
+
+pub fn worth(award: Award?) -> Int { (award?.base else 0) + (award?.bonus else 0) }
+
+fn Ledger.change(self, id: Text) -> Int { worth(@earned.get(id)) - worth(@held.get(id)) }
+
+fn Ledger.held_in_quarter(self, record: Record) -> Award? {
+  award = try @held.get(record.id)
+  if award.quarter == record.sale.day.quarter { award } else { none }
+}
+
+fn Ledger.rate_and_cap(self, sale: Sale) -> (Int, Int) {
+  (rate, cap, _) = @rules.terms(sale)
+  if @rules.lacks_activation(sale) { (0, 0) } else { (rate, cap) }
+}
+
+// Returns the bonus that the server has for a purchase, unless its row couldn't have that award at
+// any amount.
+fn Ledger.own_bonus(self, id: Text) -> Int? {
+  at = try @records.find_where(record => record.id == id)
+  sale = @records[at].sale
+  award = try @held_in_quarter(@records[at])
+  (rate, cap) = @rate_and_cap(sale)
+  earlier = @records[..at].filter(other => @rules.pool(other.sale) == @rules.pool(sale))
+  room = cap - earlier.sum(other => @held_in_quarter(other)?.bonus else 0)
+  if award.bonus == @earned.get(id)?.bonus { return award.bonus }
+
+  for cents in 0..=25_000 {
+    if cents * sale.day.offer.base_percent / 10_000 != award.base { continue }
+    full = cents * rate / 100
+    if award.bonus == full or award.bonus == min(full, room) { return award.bonus }
+  }
+
+  none
+}
+
+// True if this purchase and the later ones in its pool keep their caps, with these bonuses.
+fn Ledger.fits(self, at: Int, bonuses: [Int], waiting: [Text]) -> Bool {
+  sale = @records[at].sale
+  var used = 0
+  for id, award in @held {
+    is_stray = waiting.has(id) and @own_bonus(id) is none
+    if is_stray and award.quarter == sale.day.quarter { used += award.bonus }
+  }
+
+  for other, record in @records {
+    if @rules.pool(record.sale) != @rules.pool(sale) { continue }
+    used += bonuses[other]
+    if other >= at and bonuses[other] > 0 and used > @rate_and_cap(record.sale).1 { return false }
+  }
+
+  true
+}
+
+// Tries each credit in turn, and starts again if any has had to wait.
+fn Ledger.waiting(self) -> List<Text> {
+  var waiting = @held.keys().filter(id => @change(id) < 0)
+  loop {
+    var bonuses = @records.map(record => {
+      had = @own_bonus(record.id) else 0
+      if waiting.has(record.id) { had } else { min(had, @earned.get(record.id)?.bonus else 0) }
+    })
+
+    var refused = List<Text>()
+    for at, record in @records {
+      wanted = @earned.get(record.id)?.bonus else 0
+      if waiting.has(record.id) or wanted == bonuses[at] { continue }
+      var tried = copy bonuses
+      tried[at] = wanted
+      if @fits(at, tried, waiting) { bonuses = tried } else { refused.push(record.id) }
+    }
+
+    if refused.is_empty() { return waiting }
+    waiting.append(refused)
+  }
 }
