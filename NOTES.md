@@ -40,7 +40,7 @@ The known exceptions are among the other rules: `--since` for 1, 4 and 11, `--cr
 - With `--since`, a member is held if a purchase that would get points already has an award in an earlier quarter, as when its date was revised or its id was used again. `--force` doesn't change that, and a run without `--since` moves the award. A purchase whose date was revised to an earlier quarter counts as missing from the files.
 - With `--since`, a member whose earlier awards are needed to find late rows, and can't be read, isn't settled. A member whose account was read more than once gets the notes for the last reading, and one whose post fails still gets them.
 - With `--credits-only`, an adjustment waits if its own points are below 0. Any other, even one of 0 points, only waits if its extra bonus would take its own purchase, or a later one that has bonus on the server, past that purchase's cap. The room that's left goes to credits in the usual order, and one that doesn't fit doesn't hold up a smaller one that does.
-- The server doesn't say which cap an award's bonus is under. While it waits, it counts toward its purchase's cap as the files now have it. If the purchase was withdrawn, or its date, category or offer was revised so that it couldn't have that award, the bonus counts toward every cap in the award's quarter.
+- The server doesn't say which cap an award's bonus is under. While it waits, it counts toward its purchase's cap as the files now have it. If the purchase was withdrawn, or its date, category or offer was revised so that it couldn't have that award, the bonus counts toward every other cap in the award's quarter too.
 - With `--credits-only`, holds are judged on all of a member's adjustments, including those that would wait. A member who has something waiting and no other trouble is settled, as far as the exit code goes. Their notes are for the last reading of their account, and come once the rest of their adjustments are confirmed.
 - Nothing records what's waiting. The later run works it out again, so it needs the same `--force`, and a `--since` that's no later.
 - A refund whose purchase hasn't arrived waits, with a note, and doesn't change the exit code. So does one whose purchase was archived.

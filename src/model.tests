@@ -425,7 +425,9 @@ fn Ledger.fits(self, at: Int, bonuses: [Int], waiting: [Text]) -> Bool {
   sale = @records[at].sale
   var used = 0
   for id, award in @held {
-    is_stray = waiting.has(id) and @own_bonus(id) is none
+    is_in_pool =
+      @records.any(other => other.id == id and @rules.pool(other.sale) == @rules.pool(sale))
+    is_stray = waiting.has(id) and not is_in_pool and @own_bonus(id) is none
     if is_stray and award.quarter == sale.day.quarter { used += award.bonus }
   }
 
@@ -443,8 +445,8 @@ fn Ledger.waiting(self) -> List<Text> {
   var waiting = @held.keys().filter(id => @change(id) < 0)
   loop {
     var bonuses = @records.map(record => {
-      had = @own_bonus(record.id) else 0
-      if waiting.has(record.id) { had } else { min(had, @earned.get(record.id)?.bonus else 0) }
+      if waiting.has(record.id) { return @held_in_quarter(record)?.bonus else 0 }
+      min(@own_bonus(record.id) else 0, @earned.get(record.id)?.bonus else 0)
     })
 
     var refused = List<Text>()

@@ -39,28 +39,35 @@ fn crowded_out(
   waiting: Set<Name>,
 ) -> List<Name> {
   // Nothing says which cap these are under, so they count toward each one in their quarter.
-  var strays = Map<Quarter, Int>()
+  strays = waiting.difference(placed)
+  var stray_bonus = Map<Quarter, Int>()
   for id, award in held {
-    if waiting.has(id) and not placed.has(id) {
-      strays.get_or_insert(award.quarter, 0) += award.bonus
-    }
+    if strays.has(id) { stray_bonus.get_or_insert(award.quarter, 0) += award.bonus }
   }
 
   var crowded = List<Name>()
   for pool, pooled in earned.group_by(earning => earning.pool()) {
     shares = pooled.map(earning => share_of(earning, held, placed, waiting))
-    crowded.append(caps.crowded_out(shares, strays.get(pool.quarter) else 0))
+    counted = shares.sum(share => if strays.has(share.purchase) { share.kept } else { 0 })
+    crowded.append(caps.crowded_out(shares, (stray_bonus.get(pool.quarter) else 0) - counted))
   }
 
   crowded
 }
 
 fn share_of(earning: Earning, held: Awards, placed: Set<Name>, waiting: Set<Name>) -> Share {
-  id = earning.purchase.id
-  had = if placed.has(id) { held[id].bonus } else { 0 }
-  wanted = if waiting.has(id) { had } else { earning.bonus }
-  kept = min(had, wanted)
-  Share { purchase: id, cap: earning.terms.bonus.cap, kept, gain: wanted - kept }
+  purchase = earning.purchase.id
+  cap = earning.terms.bonus.cap
+  had = award_in_quarter(held, earning)?.bonus else 0
+  if waiting.has(purchase) { return Share { purchase, cap, kept: had, gain: 0 } }
+
+  kept = if placed.has(purchase) { min(had, earning.bonus) } else { 0 }
+  Share { purchase, cap, kept, gain: earning.bonus - kept }
+}
+
+fn award_in_quarter(held: Awards, earning: Earning) -> Award? {
+  award = try held.get(earning.purchase.id)
+  if award.quarter == quarter_of(earning.purchase.date) { award } else { none }
 }
 
 // The server doesn't say which pool an award's bonus came from. This returns the purchases whose
@@ -68,9 +75,7 @@ fn share_of(earning: Earning, held: Awards, placed: Set<Name>, waiting: Set<Name
 fn placed_awards(held: Awards, earned: [Earning]) -> Set<Name> {
   var placed = Set<Name>(), used = Map<Pool, Int>()
   for earning in earned {
-    award = held.get(earning.purchase.id) else continue
-    if award.quarter != quarter_of(earning.purchase.date) { continue }
-
+    award = award_in_quarter(held, earning) else continue
     edit used_before = used.get_or_insert(earning.pool(), 0)
     room = earning.terms.bonus.cap - used_before
     if award.bonus == earning.bonus or could_give(earning.terms, room, award) {

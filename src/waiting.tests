@@ -1,6 +1,6 @@
 import ./earnings { Purchase }
 import ./history { Member }
-import ./samples { groceries, offers_json, promotion_json }
+import ./samples { groceries, offers_json, promotion_json, sample_offers }
 import ./units { Money }
 
 // Splits the plan for the purchases in `now`, when the server is up to date with those in `before`.
@@ -104,4 +104,16 @@ test "a cap that was lowered below what's posted doesn't hold up base points" {
 test "an offer with no base rate has its awards placed too" {
   bonus_only = offers_json.replace(`"base_rate": 1,`, `"base_rate": 0,`)
   expect parts([a(), b()], [a(30), b(), fuel(50)], bonus_only) == "f 100 | a -120, b 100"
+}
+
+test "an award that might be from another pool is still held to its own purchase's cap" {
+  spring = groceries("s", "2027-03-05", 100)
+  var held = corrections.awards_for(earnings.earn([spring], sample_offers(), Map()))
+
+  // It was posted while an earlier credit, which has the rest of the room, was waiting.
+  held["s"].bonus = 20
+  now = [groceries("a", "2027-01-05", 75), spring]
+  planned = plan.adjustments(Member { id: "ann", purchases: now }, sample_offers(), held, false)
+  expect listed(split(planned, held, earnings.earn(now, sample_offers(), Map())).waiting)
+    == "a 375, s -20"
 }
