@@ -1,7 +1,8 @@
 #!/usr/bin/env python3
 # Runs the built program, $PROGRAM, over a real socket: on the demo, with --since, against a limit
-# on a request's size, on a large quarter whose files arrive out of order, and on a large promotion
-# whose activations arrive late. An argument sets the number of purchases.
+# on a request's size, on a large quarter whose files arrive out of order, on a large promotion whose
+# activations arrive late, and on a large week whose refunds wait for sign-off. An argument sets the
+# number of purchases.
 import collections
 import datetime
 import os
@@ -166,8 +167,53 @@ def test_large_promotion():
     assert "idle0" not in loyalty.accounts
 
 
+def test_large_week():
+    rng = random.Random(3)
+    bonuses = {"groceries": (4, 500), "fuel": (2, 300), "books": (0, 0)}
+    members = ["depot", *(f"w{n}" for n in range(purchase_count // 20))]
+    files, categories = {"posted": [], "week": []}, {}
+    base, uncapped = collections.Counter(), collections.Counter()
+    for n in range(purchase_count):
+        member = "depot" if n % 5 == 0 else rng.choice(members)
+        category, amount = rng.choice(list(bonuses)), rng.randrange(1, 60)
+        files[rng.choice(list(files))].append(f"v{n},{member},2027-01-{rng.randint(10, 31)},purchase,{amount},{category},")
+        if rng.random() < 0.1:
+            refund = rng.randint(1, amount)
+            files["week"].append(f"u{n},{member},2027-02-01,refund,{refund},,v{n}")
+            amount -= refund
+        categories[f"v{n}"] = category
+        base[member] += amount
+        uncapped[member, category] += amount * bonuses[category][0]
+
+    def deliver(name):
+        lines = ["id,member,date,kind,amount,category,refund_of", *files[name], ""]
+        pathlib.Path(f"weekly/{name}.csv").write_text("\n".join(lines))
+
+    os.mkdir("weekly")
+    deliver("posted")
+    post("weekly")
+    deliver("week")
+    daily = post("weekly", "--credits-only")
+    assert not any(line.split()[2].startswith("-") for line in daily.stdout.splitlines())
+    for member in base:
+        used = collections.Counter()
+        for id, award in loyalty.accounts[member]["awards"].items():
+            used[categories[id]] += award["bonus"]
+        assert all(used[category] <= cap for category, (_, cap) in bonuses.items()), member
+
+    # Sign-off posts just what was waiting, and no credit was waiting unless it has a bonus.
+    waiting = [line.replace(":", "").split() for line in daily.stderr.splitlines()[:-1]]
+    signed_off = [line.split(":")[0].split() for line in post("weekly").stdout.splitlines()]
+    assert sorted([member, id, points] for member, points, _, id, _, _ in waiting) == sorted(signed_off)
+    assert all(int(points) < 0 or loyalty.accounts[member]["awards"][id]["bonus"] > 0 for member, id, points in signed_off)
+    for member, points in base.items():
+        bonus = sum(min(uncapped[member, category], cap) for category, (_, cap) in bonuses.items())
+        assert loyalty.balances[member] == points + bonus
+
+
 test_demo()
 test_since()
 test_too_large()
 test_large_quarter()
 test_large_promotion()
+test_large_week()
