@@ -8,6 +8,8 @@ pub data Share { purchase: Name, cap: Points, kept: Points, gain: Points }
 // Returns the purchases whose gain doesn't fit, given the pool's shares in the order in which they
 // use up the cap. `taken` is bonus that counts ahead of them all.
 pub fn crowded_out(shares: [Share], taken: Int) -> List<Name> {
+  claim every id in result { shares.any(share => share.purchase == id and share.gain > 0) }
+
   limits = limits_for(shares)
   var refused = List<Name>(), used = taken
   for at, share in shares {

@@ -70,6 +70,10 @@ spec fn is_plan(
     and split.due == adjustments
 }
 
+spec fn takes_nothing(entry: Entry) -> Bool {
+  every adjustment in entry.adjustments { adjustment.points >= 0 }
+}
+
 spec fn is_entry_for(
   entry: Entry,
   member: Member,
@@ -80,6 +84,7 @@ spec fn is_entry_for(
   entry.member == member.id
     and entry.version == account.version
     and is_plan(entry.adjustments, member, offers, account, settings)
+    and (not settings.is_credits_only or takes_nothing(entry))
 }
 
 // True if the server gave an account that has no adjustments due.
@@ -143,6 +148,11 @@ pub fn settle(server: Server, members: [Member], offers: [Offer], settings: Sett
     every entry in entries {
       any member in members { was_planned(entry, member, offers, settings) }
     }
+  }
+
+  // **With --credits-only, no adjustment that's posted takes points away.**
+  claim before Server.post(_, entries) {
+    not settings.is_credits_only or every entry in entries { takes_nothing(entry) }
   }
 
   // **Every planned entry is answered, or is too large by itself,** unless a post fails as a whole

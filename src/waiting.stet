@@ -2,16 +2,38 @@
 import ./caps { Share }
 import ./corrections { Award, Awards }
 import ./earnings { Earning, Pool }
-import ./offers { Terms }
+import ./history { Member }
+import ./offers { Offer, Terms }
 import ./plan { Adjustment }
 import ./units { Name, Quarter, quarter_of }
 
 pub data Split { due: List<Adjustment>, waiting: List<Adjustment> = [] }
 
+// True if each planned adjustment is either due or waiting, just as it was planned.
+pub spec fn divides(planned: [Adjustment], parts: Split) -> Bool {
+  parts.due.all_distinct(adjustment => adjustment.purchase)
+    and every adjustment in parts.due + parts.waiting { planned.has(adjustment) }
+    and every adjustment in planned { parts.due.has(adjustment) != parts.waiting.has(adjustment) }
+}
+
 // An adjustment waits if it takes points away. So does one whose bonus needs room that a waiting
 // award still holds, since the server would otherwise be over the cap until sign-off. `planned`
 // has to be the plan that turns `held` into `earned`.
 pub fn split(planned: [Adjustment], held: Awards, earned: [Earning]) -> Split {
+  proved require planned.all_distinct(adjustment => adjustment.purchase)
+
+  // **Nothing that's due takes points away.**
+  claim every adjustment in result.due { adjustment.points >= 0 }
+
+  claim divides(planned, result)
+
+  // A credit only waits if it has a bonus, and something of the member's is being taken back.
+  claim every adjustment in result.waiting {
+    adjustment.points < 0
+      or (planned.any(other => other.points < 0)
+        and earned.any(earning => earning.purchase.id == adjustment.purchase and earning.bonus > 0))
+  }
+
   debits = planned.filter(adjustment => adjustment.points < 0)
   if debits.is_empty() { return Split { due: planned } }
 
@@ -38,6 +60,10 @@ fn crowded_out(
   placed: Set<Name>,
   waiting: Set<Name>,
 ) -> List<Name> {
+  claim every id in result {
+    earned.any(earning => earning.purchase.id == id and earning.bonus > 0)
+  }
+
   // Nothing says which cap these are under, so they count toward each one in their quarter.
   strays = waiting.difference(placed)
   var stray_bonus = Map<Quarter, Int>()
@@ -96,4 +122,42 @@ fn could_give(terms: Terms, room: Int, award: Award) -> Bool {
   is_too_high = award.bonus * base_rate >= (award.base + 1) * bonus_rate
   is_too_low = award.base * bonus_rate >= (award.bonus + 1) * base_rate and award.base > 0
   not is_too_high and (not is_too_low or award.bonus == room)
+}
+
+// **Posting part of a plan changes nothing in the end.** The member isn't held for it, and the next
+// plan leaves them with what they've earned, as the whole of this one would have.
+pub proof fn the_rest_can_follow(
+  member: Member,
+  all_offers: [Offer],
+  is_forced: Bool,
+  held: Awards,
+  due: [Adjustment],
+  meanwhile: Awards,
+) {
+  require member.purchases.all_distinct(purchase => purchase.id)
+  require plan.adjustments(member, all_offers, held, is_forced) returns planned
+    and every adjustment in due { planned.has(adjustment) }
+  require plan.is_applied(held, due, meanwhile)
+
+  spec earned = earnings.earn(member.purchases, all_offers, member.activated)
+  claim plan.adjustments(member, all_offers, meanwhile, is_forced) succeeds
+  claim every after: Awards {
+    if plan.is_applied(
+      meanwhile,
+      plan.adjustments(member, all_offers, meanwhile, is_forced),
+      after,
+    ) {
+      corrections.agree(after, earned)
+    }
+  }
+
+  spec awards = corrections.awards_for(earned)
+  spec whole = plan.adjustments(member, all_offers, held, is_forced)
+  prove every adjustment in whole { adjustment.award == awards.get(adjustment.purchase) }
+  prove every id: Name {
+    meanwhile.get(id) == held.get(id) or meanwhile.get(id) == awards.get(id)
+  }
+
+  prove every earning in earned { not plan.lacks_activation(awards, earning) }
+  prove is_forced or not plan.needs_force(meanwhile, earned)
 }

@@ -172,9 +172,15 @@ fn Run.posting_for(edit self, at: Size, accounts: Map<Text, Reading>) -> Posting
 fn split_for(member: Member, offers: [Offer], account: Account, settings: Settings) -> Split {
   proved require member.purchases.all_distinct(purchase => purchase.id)
 
+  claim if succeeds and settings.is_credits_only {
+    every adjustment in result.due { adjustment.points >= 0 }
+  }
+
   // Without --credits-only, the whole plan is due.
   claim if plan_for(member, offers, account, settings) returns planned {
-    succeeds and (settings.is_credits_only or (result.due == planned and result.waiting.is_empty()))
+    succeeds
+      and waiting.divides(planned, result)
+      and (settings.is_credits_only or (result.due == planned and result.waiting.is_empty()))
   } else {
     fails
   }
