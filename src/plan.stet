@@ -108,6 +108,20 @@ pub spec fn forgets_nothing(held: Awards, planned: [Adjustment]) -> Bool {
   }
 }
 
+// The bonus that the server has for a purchase, in the purchase's own quarter.
+pub spec fn posted_bonus(held: Awards, earning: Earning) -> Int {
+  award = held.get(earning.purchase.id) else return 0
+  if award.quarter == units.quarter_of(earning.purchase.date) { award.bonus } else { 0 }
+}
+
+// True if each purchase that the plan leaves out has its bonus already.
+pub spec fn misses_no_bonus(held: Awards, planned: [Adjustment], earned: [Earning]) -> Bool {
+  every earning in earned {
+    planned.any(adjustment => adjustment.purchase == earning.purchase.id)
+      or posted_bonus(held, earning) == earning.bonus
+  }
+}
+
 // With `is_forced`, the files are taken to be complete even if the server knows more than they do.
 pub fn adjustments(
   member: Member,
@@ -167,6 +181,10 @@ pub fn adjustments(
   }
 
   claim if succeeds { pays_the_difference(held, result) }
+
+  claim if succeeds {
+    misses_no_bonus(held, result, earnings.earn(member.purchases, all_offers, member.activated))
+  }
 
   claim if succeeds {
     every adjustment in result { has_subject(adjustment, member.purchases, held) }
@@ -361,6 +379,14 @@ pub fn adjustments_since(
 
   claim if succeeds {
     member.dispute is none and (is_forced or forgets_nothing(held, result))
+  }
+
+  claim if succeeds {
+    misses_no_bonus(
+      held,
+      result,
+      earnings.earn(member_since(first, member).purchases, all_offers, member.activated),
+    )
   }
 
   // An award that wasn't read can't be replaced.

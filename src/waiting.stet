@@ -1,4 +1,6 @@
 // Decides which of a member's adjustments wait for sign-off, in a run with --credits-only.
+part proofs/waiting
+
 import ./caps { Share }
 import ./corrections { Award, Awards }
 import ./earnings { Earning, Pool }
@@ -16,11 +18,30 @@ pub spec fn divides(planned: [Adjustment], parts: Split) -> Bool {
     and every adjustment in planned { parts.due.has(adjustment) != parts.waiting.has(adjustment) }
 }
 
+// The bonus that a purchase has on the server once all that's due has been posted.
+spec fn bonus_after(earning: Earning, held: Awards, waiting: [Name]) -> Int {
+  if waiting.has(earning.purchase.id) { plan.posted_bonus(held, earning) } else { earning.bonus }
+}
+
+// True if no purchase's bonus rises, or if the pool ends within the highest of their caps.
+spec fn is_within_cap(pooled: [Earning], held: Awards, waiting: [Name]) -> Bool {
+  pooled.all(earning => bonus_after(earning, held, waiting) <= plan.posted_bonus(held, earning))
+    or any highest in pooled {
+      pooled.sum(earning => bonus_after(earning, held, waiting)) <= highest.terms.bonus.cap
+    }
+}
+
+spec fn keeps_cap(pool: Pool, held: Awards, earned: [Earning], waiting: [Name]) -> Bool {
+  is_within_cap(earned.filter(earning => earning.pool() == pool), held, waiting)
+}
+
 // An adjustment waits if it takes points away. So does one whose bonus needs room that a waiting
 // award still holds, since the server would otherwise be over the cap until sign-off. `planned`
 // has to be the plan that turns `held` into `earned`.
 pub fn split(planned: [Adjustment], held: Awards, earned: [Earning]) -> Split {
   proved require planned.all_distinct(adjustment => adjustment.purchase)
+
+  proved require plan.misses_no_bonus(held, planned, earned)
 
   // **Nothing that's due takes points away.**
   claim every adjustment in result.due { adjustment.points >= 0 }
@@ -32,6 +53,13 @@ pub fn split(planned: [Adjustment], held: Awards, earned: [Earning]) -> Split {
     adjustment.points < 0
       or (planned.any(other => other.points < 0)
         and earned.any(earning => earning.purchase.id == adjustment.purchase and earning.bonus > 0))
+  }
+
+  // **What's posted while something waits doesn't take a pool past its cap.**
+  claim if not result.waiting.is_empty() {
+    every pool: Pool {
+      keeps_cap(pool, held, earned, result.waiting.map(adjustment => adjustment.purchase))
+    }
   }
 
   debits = planned.filter(adjustment => adjustment.points < 0)
@@ -47,10 +75,21 @@ pub fn split(planned: [Adjustment], held: Awards, earned: [Earning]) -> Split {
     waiting.extend(crowded)
   }
 
-  Split {
+  parts = Split {
     due: planned.filter(adjustment => not waiting.has(adjustment.purchase)),
     waiting: planned.filter(adjustment => waiting.has(adjustment.purchase)),
   }
+
+  spec noted = parts.waiting.map(adjustment => adjustment.purchase)
+  prove every earning in earned {
+    bonus_after(earning, held, noted) == bonus_after(earning, held, waiting.keys())
+  }
+
+  prove every pool: Pool { keeps_cap(pool, held, earned, noted) } by {
+    same_bonuses(earned.filter(earning => earning.pool() == pool), held, waiting.keys(), noted)
+  }
+
+  parts
 }
 
 // Returns the other purchases whose bonus doesn't fit, if those in `waiting` keep their awards.
@@ -64,21 +103,41 @@ fn crowded_out(
     earned.any(earning => earning.purchase.id == id and earning.bonus > 0)
   }
 
-  // Nothing says which cap these are under, so they count toward each one in their quarter.
-  strays = waiting.difference(placed)
-  var stray_bonus = Map<Quarter, Int>()
-  for id, award in held {
-    if strays.has(id) { stray_bonus.get_or_insert(award.quarter, 0) += award.bonus }
+  claim if result.is_empty() {
+    every pool: Pool { keeps_cap(pool, held, earned, waiting.keys()) }
   }
 
+  strays = held.filter((id, _) => waiting.has(id) and not placed.has(id))
   var crowded = List<Name>()
   for pool, pooled in earned.group_by(earning => earning.pool()) {
-    shares = pooled.map(earning => share_of(earning, held, placed, waiting))
-    counted = shares.sum(share => if strays.has(share.purchase) { share.kept } else { 0 })
-    crowded.append(caps.crowded_out(shares, (stray_bonus.get(pool.quarter) else 0) - counted))
+    crowded.append(crowded_out_of(pool, pooled, held, placed, waiting, strays))
   }
 
   crowded
+}
+
+fn crowded_out_of(
+  pool: Pool,
+  pooled: [Earning],
+  held: Awards,
+  placed: Set<Name>,
+  waiting: Set<Name>,
+  strays: Awards,
+) -> List<Name> {
+  claim every id in result {
+    pooled.any(earning => earning.purchase.id == id and earning.bonus > 0)
+  }
+
+  claim if result.is_empty() { is_within_cap(pooled, held, waiting.keys()) }
+
+  shares = pooled.map(earning => share_of(earning, held, placed, waiting))
+  prove caps.total(shares) == pooled.sum(earning => bonus_after(earning, held, waiting.keys()))
+  if shares.all(share => share.gain == 0) { return [] }
+
+  // Nothing says which cap a stray is under, so it counts toward each one in its quarter.
+  own = Set.of(pooled.map(earning => copy earning.purchase.id))
+  others = strays.filter((id, award) => award.quarter == pool.quarter and not own.has(id))
+  caps.crowded_out(shares, others.values().sum(award => Int(award.bonus)))
 }
 
 fn share_of(earning: Earning, held: Awards, placed: Set<Name>, waiting: Set<Name>) -> Share {

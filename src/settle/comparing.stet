@@ -188,13 +188,8 @@ fn split_for(member: Member, offers: [Offer], account: Account, settings: Settin
   planned = plan_for(member, offers, account, settings)
   if not settings.is_credits_only { return Split { due: planned } }
 
-  recent = member.purchases.filter(purchase => if settings.since is some(first) {
-    purchase.is_since(first)
-  } else {
-    true
-  })
-
-  earned = earnings.earn(recent, offers, member.activated) catch _ {
+  recent = if settings.since is some(first) { plan.member_since(first, member) } else { member }
+  earned = earnings.earn(recent.purchases, offers, member.activated) catch _ {
     panic("a member who has a plan has an offer for each purchase")
   }
 
@@ -237,6 +232,14 @@ fn plan_for(
       or any purchase in subject.purchases {
         account.awards.has(purchase.id) and not held.has(purchase.id)
       }
+  }
+
+  claim if succeeds {
+    plan.misses_no_bonus(
+      account.awards,
+      result,
+      earnings.earn(subject.purchases, offers, member.activated),
+    )
   }
 
   claim every after: Awards {
