@@ -7,7 +7,7 @@ import ./earnings { Earning, Pool }
 import ./history { Member }
 import ./offers { Offer, Terms }
 import ./plan { Adjustment }
-import ./units { Name, Quarter, quarter_of }
+import ./units { Name, quarter_of }
 
 pub data Split { due: List<Adjustment>, waiting: List<Adjustment> = [] }
 
@@ -40,7 +40,6 @@ spec fn keeps_cap(pool: Pool, held: Awards, earned: [Earning], waiting: [Name]) 
 // has to be the plan that turns `held` into `earned`.
 pub fn split(planned: [Adjustment], held: Awards, earned: [Earning]) -> Split {
   proved require planned.all_distinct(adjustment => adjustment.purchase)
-
   proved require plan.misses_no_bonus(held, planned, earned)
 
   // **Nothing that's due takes points away.**

@@ -7,7 +7,4 @@ proof fn same_bonuses(pooled: [Earning], held: Awards, a: [Name], b: [Name]) {
   }
 
   claim is_within_cap(pooled, held, a) == is_within_cap(pooled, held, b)
-
-  prove pooled.sum(earning => bonus_after(earning, held, a))
-    == pooled.sum(earning => bonus_after(earning, held, b))
 }

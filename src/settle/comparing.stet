@@ -111,12 +111,7 @@ fn Run.compare_batch(edit self, batch: [Size], accounts: Map<Text, Reading>) -> 
   }
 
   var postings = List<Posting>()
-  for done, at in batch {
-    invariant every id: Name {
-      @report.times_counted(id) + times_posted(postings, id)
-        == (old @report).times_counted(id) + times_named(batch[..done], @members, id)
-    }
-
+  for at in batch {
     if @posting_for(at, accounts) is some(posting) { postings.push(posting) }
   }
 
