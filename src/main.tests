@@ -846,6 +846,26 @@ test "a credit that would pass the cap waits with the refund that frees its room
   })
 }
 
+test "at sign-off, a late purchase that was posted ahead of an earlier one looks like a revision" {
+  with_demo_offers(() => {
+    deliver("a", ["p3,ann,2027-01-09,purchase,125.00,groceries,"])
+    _ = post()
+    deliver("b", [
+      "p1,ann,2027-01-05,purchase,125.00,groceries,",
+      "p2,ann,2027-01-06,purchase,10.00,groceries,",
+    ])
+    expect changes(post_credits()) == "ann p2 +10"
+
+    // The server would have the same awards if p2 had been books until now.
+    signed_off = post()
+    expect changes(signed_off) == "ann p1 +625, ann p3 -500"
+    expect signed_off.stdout.lines()[1].starts_with(
+      "ann p3 -500: Room under the cap went to earlier spending: p1."
+        + " The offers or the daily files were revised."
+    )
+  })
+}
+
 // ## Against the model
 
 fn with_model_offers(has_promotions: Bool, scene: fn()) {
