@@ -2,6 +2,7 @@
 
 ## Open questions
 - **Should a credit wait if it needs room under a cap that's still held by an adjustment that's waiting?** `--credits-only` is meant to give members all that they've earned, but posting such a credit would break rule 2 until sign-off. So it waits too, whole, with the same note, as in `ann: +100 for p2 is waiting`. Its base points wait with it, since a part of an award would have no usual reason, and the later run would call the rest a revision.
+- **May the words of a run without `--credits-only` change, so that sign-off doesn't report revisions that never happened?** A purchase that's posted while an earlier one waits can leave the server with just the awards that a revised row would have. The words have to stay as they were, so a later reason then says that something was revised. README.md has the cases. The points are right.
 
 ## Rules that must always hold
 The known exceptions are among the other rules: `--since` for 1, 4 and 11, `--credits-only` for 1, 3, 4 and 11 until a run without it, a purchase that's moved to another member for 5, and a lost refund for 7.

@@ -26,12 +26,27 @@ Adjustments go to standard output once the server has confirmed them, and everyt
 |-|-|
 | `--activations FILE` | Every [activation](#promotions) so far. It's required if any offer has an `activate_by`. |
 | `--dry-run` | Print the adjustments, and post nothing. |
+| `--credits-only` | Post no adjustment that takes points away. Those [wait](#waiting-for-sign-off) for a run without it. |
 | `--since 2027-Q2` | Leave earlier quarters alone, and only [note](#what---since-passes-over) a purchase or a refund of theirs that arrives late. Files that have only earlier rows can then be archived. |
 | `--force MEMBER` | Follow the files for this member, even if the server knows of a purchase or a refund that they lack, or has a bonus that no activation covers. Use it after withdrawing a row or an activation on purpose, moving it to another member, or revising a purchase to less than its posted refunds. It can be repeated. If files were archived, give `--since` too, or it takes back their points. |
 | `--batch-size N` | Members in each lookup, and adjustments in each post (500). One member's are never split, even after a 413. |
 | `--attempts N` | How many times to try an entry that fails (5). |
 
 It exits with 0 if every member is settled, with 1 if some aren't, and with 2 if a file, an option or a setting is bad, in which case nothing was posted. If its output can't be written, it finishes posting and exits with 101, and if a pipe closes, it stops with 141. The server still has the reasons.
+
+### Waiting for sign-off
+
+Use `--credits-only` for the daily runs. For sign-off, read a `--dry-run` without it, and then run without either. Each adjustment that waits gets a note, and its member is counted only as waiting, whatever else was posted for them:
+
+    ann: -30 for p1 is waiting
+    Posted 1 adjustment of +20 points in all. Members: 0 adjusted, 0 already right, 1 waiting, 0 not settled.
+
+Waiting doesn't change the exit code. A member who's held, or whose post fails, is not settled and gets no such notes.
+
+- **A credit waits too, if its bonus doesn't fit under the cap until something else is taken back.** In the demo, `ann: +100 for p2 is waiting` until p1's refund frees the room. The whole adjustment waits, with its base points, and the member's other credits are posted.
+- The server doesn't say which cap a bonus was under. If a waiting award's purchase was withdrawn, or was revised so that its category couldn't give that award, the bonus counts toward all of the member's caps in that quarter. So a credit can wait that would have fitted. If a revised category could have given the award, the bonus only counts toward the new one's cap.
+- Nothing records what's waiting. So give the sign-off run the same `--force`, and don't move `--since` past a quarter, or archive its files, until it's signed off.
+- **A later reason can say that something was revised when nothing was,** beside the real cause or in place of it. That happens if a purchase was posted with its bonus cut short by an earlier one that's still waiting, and then it or a later one under that cap is adjusted. It also happens if an activation's bonus was posted for one purchase while another's waited. It's common when a member who's at the cap has several purchases arrive late. The points are right.
 
 ### What `--since` passes over
 
@@ -135,21 +150,29 @@ Proved, of a member's plan:
 - A hold for a missing activation is for the earliest purchase that has such a bonus.
 - A hold only asks for a missing daily file if the files lack the purchase, or lack refunds that its amount has room for. One that gives a revised amount has that purchase's own, and the larger total that the server knows was refunded.
 
+Proved, of what waits:
+- Each of a plan's adjustments is either due or waiting, unchanged. Without `--credits-only`, all are due.
+- With it, none that's due takes points away. Any other only waits if its purchase earns a bonus, and another of the member's adjustments takes points away.
+- While something waits, what's due either raises no purchase's bonus under a cap, or leaves their total within that cap, or the highest of the purchases' caps if it changed. That counts the awards of the purchases that the files now have under it.
+- Once any part of a plan has been applied, the same files and `--force` don't hold the member, and their next plan leaves them with just what they earned. That's without `--since`.
+
 Proved, of a run:
-- It follows the `--dry-run`, `--since` and `--force` that were parsed.
-- Nothing is posted but a member's plan for an account that the server gave, with that account's version. A dry run never calls the function that posts.
+- It follows the `--dry-run`, `--credits-only`, `--since` and `--force` that were parsed.
+- With `--credits-only`, no adjustment that's posted takes points away.
+- Nothing is posted but what's due of a member's plan for an account that the server gave, with that account's version. A dry run never calls the function that posts.
 - Unless a post fails as a whole with something other than a 413, every planned entry is in a post that gets results, or is refused when it's sent alone. In any round but the last, one that's answered `failed` or `conflict` is kept for the next.
 - Each member is counted once in the summary.
-- Exit 0, other than from a dry run or `--help`, means that each member's account needed nothing, or that the server answered `applied` to their plan. That covers the members whom a row or `--force` names, and with `--since`, only the quarters from then on.
+- Exit 0, other than from a dry run or `--help`, means that each member's account had nothing due, or that the server answered `applied` to what was. That covers the members whom a row or `--force` names, and with `--since`, only the quarters from then on.
 
 Only tested:
 - Choosing the folder's files, parsing CSV, JSON and the command line, and passing on `--activations`, `--batch-size` and `--attempts`. The ranges of amounts, rates and caps are checked as each is read.
 - What the reasons and the other messages say, which promotions are noted as unknown, that each applied adjustment is printed, and the totals of adjustments and points in the summary. The causes that a reason names are compared with what would have been earned without each.
 - How many attempts are made, when a run gives up, and the size of a batch. So it's only tested that a run against a healthy server settles everyone who isn't held, and that a member is settled whoever else is too large or malformed.
+- That a credit with a bonus is posted if it fits, that a withdrawn or moved purchase's bonus still takes up room while it waits, the notes of what's waiting, and which of the summary's counts a settled member is in.
 - Which late rows `--since` notes, and that the awards it needs for that are read.
 - The HTTP client, including its retries, telling a 413 from other failures, finding malformed accounts and results, and the matching of answers with entries.
 - That the cap holds on the server and nothing is paid twice through lost replies, split batches and two runs at once. That relies on the server keeping to the table above, and has only been run against the fakes here.
 
-Whole runs are also compared with a plain model, award by award and note by note, on drawn files that arrive out of order or are revised between runs, with and without promotions, activations that come and go, `--since` and `--force`.
+Whole runs are also compared with a plain model, award by award and note by note, on drawn files that arrive out of order or are revised between runs, with and without promotions, activations that come and go, `--since`, `--force` and `--credits-only`.
 
-A run holds all of its rows in memory. Two million purchases took about 10 s of processor time and 1.2 GB, and two million activations added about 1 s and 0.4 GB.
+A run holds all of its rows in memory. Two million purchases took about 10 s of processor time and 1.2 GB, and two million activations added about 1 s and 0.4 GB. With something waiting for most members, `--credits-only` added about 3 s.
