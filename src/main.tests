@@ -1,5 +1,4 @@
 // These tests run the real main against a fake loyalty server, on a simulated machine.
-import arrays
 import sim
 import tasks
 import server/scenarios {
@@ -1041,7 +1040,7 @@ fn expect_models_runs(
   sales: [model.Sale; 4],
   rounds: Rounds,
   ignores_since: Bool,
-  credits_only: [Bool; 10] = [false; 10],
+  sign_offs: [Bool; 10] = [true; 10],
 ) {
   with_model_offers(rules.has_promotions, () => {
     Peers.ignore_since(ignores_since)
@@ -1057,7 +1056,7 @@ fn expect_models_runs(
     }
 
     play(edit world, plain)
-    for at, round in rounds { play(edit world, round, credits_only[at]) }
+    for at, round in rounds { play(edit world, round, is_credits_only: not sign_offs[at]) }
 
     // Whatever came before, following the files gives the points that they alone would have.
     for who in model.Who.all {
@@ -1094,7 +1093,7 @@ test "so it does when some runs have --credits-only" (
   sign_offs: [Bool; 10],
 ) {
   rules = model.Rules { has_promotions, activations: copy activations[..] }
-  expect_models_runs(rules, sales, rounds, ignores_since, arrays.map(sign_offs, each => not each))
+  expect_models_runs(rules, sales, rounds, ignores_since, sign_offs)
 }
 
 // ## A server that fails
