@@ -127,16 +127,17 @@ A lookup or a post that gets a 413 is tried again in halves, and a member who's 
 
 ## What's proved, and what's only tested
 
-The proofs begin with the rows, activations and offers that were parsed, and end with the entries that are handed to the HTTP client and the answers that it returns.
+The proofs begin with the rows, activations and offers that were parsed, and end with the entries that are handed to the HTTP client and the answers that it returns. A member's *plan* is all of the adjustments that the server needs for them. What's *due* is the part of it that doesn't wait for sign-off. Where a cap changed during a quarter, "the cap" is the highest that any of its purchases was made under.
 
 Proved, from rows to purchases:
-- Every row that was parsed is used, and a folder or a file that couldn't be read or parsed, including the offers and the activations, stops the run before the server is called. So does a daily file or an activations file that doesn't end with a line break, an offer with a category in two promotions or in one and in `bonuses`, or having no activations file when an offer has an `activate_by`.
-- A member has a dispute exactly if one of their rows shares its id with a different row, or refunds a row that isn't their purchase. Otherwise they have each of their purchases once, and no others, with the total of its own refunds up to its amount. A repeated row counts once.
-- Neither the order of the rows nor how often each was sent changes who has a dispute, or what anyone else earns.
+- Every row that was parsed is used, and a folder or a file that couldn't be read or parsed, including the offers and the activations, stops the run before the server is called.
+- A run also stops if a daily file or the activations file doesn't end with a line break, if an offer has a category in two promotions or in one and in `bonuses`, or if an offer has an `activate_by` and there's no activations file.
+- A member's rows are found to contradict each other exactly if one shares its id with a different row, or refunds a row that isn't their purchase. Otherwise the member has each of their purchases once, and no others, with the total of its own refunds up to its amount. A repeated row counts once.
+- Neither the order of the rows nor how often each was sent changes whose rows contradict each other, or what anyone else earns.
 - Each member has their own earliest activation of each promotion, and no others. Neither the order of the activations nor how often each was sent changes what they earn.
 
 Proved, of what a member earns:
-- A quarter's bonus points under a category's cap, or from all of a promotion's categories together, never exceed that cap, or the highest of the purchases' caps if it changed. Earlier purchases get the room first, on the same date the id that sorts first, and each gets all of its bonus that fits.
+- A quarter's bonus points under a category's cap, or from all of a promotion's categories together, never exceed the cap. Earlier purchases get the room first, on the same date the id that sorts first, and each gets all of its bonus that fits under its own offer's cap.
 - No purchase gets a promotion's bonus without the activation that it needs, and one that's covered has the promotion's rate and cap.
 - A purchase earns on what's left after its refunds, in whole points rounded down, under the offer in force on its own date. One that was refunded in full keeps nothing.
 - A refund never costs another purchase any points, and never leaves the member with more.
@@ -146,15 +147,22 @@ Proved, of a member's plan:
 - A purchase is adjusted if its points differ from the server's and only then, once, and by the difference. Its reason isn't empty.
 - If the server applies the plan as described above, its awards are then those that were earned. So they keep the caps, and the next plan is empty. With `--since`, that's of the quarters from then on, and no adjustment replaces or adds an earlier quarter's award.
 - Unless `--force` names the member, no award is withdrawn, and no award's refunded total is lowered.
-- A plan is refused exactly if the member has a dispute, a purchase has no offer, `--since` would replace an earlier award, or, without `--force`, the server has bonus for a purchase that isn't covered, or points would change for a purchase that the files lack or that the server has more refunds of.
+- A member whose account was read is held, and gets no plan, in just these cases. With `--since`, earlier quarters only count for the first two.
+  - Their rows contradict each other.
+  - With `--since`, an earlier quarter's award would be replaced.
+  - A purchase has no offer.
+  - Without `--force`, the server has bonus for a purchase that lacks the activation that it needs.
+  - Without `--force`, points would change for a purchase that the files lack, or that the server has more refunds of.
 - A hold for a missing activation is for the earliest purchase that has such a bonus.
-- A hold only asks for a missing daily file if the files lack the purchase, or lack refunds that its amount has room for. One that gives a revised amount has that purchase's own, and the larger total that the server knows was refunded.
+- A hold only asks for a missing daily file if the files lack the purchase, or lack refunds that its amount has room for. A hold for a purchase that was revised to less than its posted refunds gives both amounts correctly.
 
 Proved, of what waits:
-- Each of a plan's adjustments is either due or waiting, unchanged. Without `--credits-only`, all are due.
-- With it, none that's due takes points away. Any other only waits if its purchase earns a bonus, and another of the member's adjustments takes points away.
-- While something waits, what's due either raises no purchase's bonus under a cap, or leaves their total within that cap, or the highest of the purchases' caps if it changed. That counts the awards of the purchases that the files now have under it.
+- Each of a plan's adjustments is either due or waiting, unchanged. Without `--credits-only`, all are due. With it, none that's due takes points away.
 - Once any part of a plan has been applied, the same files and `--force` don't hold the member, and their next plan leaves them with just what they earned. That's without `--since`.
+
+Two more rules are proved of the function that picks what waits. That a run calls it with the member's own earnings, and follows its answer, is only tested.
+- A credit only waits if its purchase earns a bonus, and another of the member's adjustments takes points away.
+- While something waits, no bonus is raised that would leave the server's total over the cap. That total is of the purchases that the files now have under the cap, and leaves out any that was withdrawn or revised out of it. So a revised category [can put a member over its old cap](#waiting-for-sign-off) until sign-off.
 
 Proved, of a run:
 - It follows the `--dry-run`, `--credits-only`, `--since` and `--force` that were parsed.
@@ -162,13 +170,14 @@ Proved, of a run:
 - Nothing is posted but what's due of a member's plan for an account that the server gave, with that account's version. A dry run never calls the function that posts.
 - Unless a post fails as a whole with something other than a 413, every planned entry is in a post that gets results, or is refused when it's sent alone. In any round but the last, one that's answered `failed` or `conflict` is kept for the next.
 - Each member is counted once in the summary.
-- Exit 0, other than from a dry run or `--help`, means that each member's account had nothing due, or that the server answered `applied` to what was. That covers the members whom a row or `--force` names, and with `--since`, only the quarters from then on.
+- Exit 0, other than from a dry run or `--help`, means that each member's account had nothing due, or that the server answered `applied` to what was. That covers the members whom a row or `--force` names, and with `--since`, only the quarters from then on. With `--credits-only`, it doesn't show that every credit was posted.
 
 Only tested:
 - Choosing the folder's files, parsing CSV, JSON and the command line, and passing on `--activations`, `--batch-size` and `--attempts`. The ranges of amounts, rates and caps are checked as each is read.
 - What the reasons and the other messages say, which promotions are noted as unknown, that each applied adjustment is printed, and the totals of adjustments and points in the summary. The causes that a reason names are compared with what would have been earned without each.
 - How many attempts are made, when a run gives up, and the size of a batch. So it's only tested that a run against a healthy server settles everyone who isn't held, and that a member is settled whoever else is too large or malformed.
-- That a credit with a bonus is posted if it fits, that a withdrawn or moved purchase's bonus still takes up room while it waits, the notes of what's waiting, and which of the summary's counts a settled member is in.
+- That a credit with a bonus is posted if it fits. [REVIEWS.md](REVIEWS.md) has two cases where it isn't.
+- That a withdrawn or moved purchase's bonus still takes up room while it waits, the notes of what's waiting, and which of the summary's counts a settled member is in.
 - Which late rows `--since` notes, and that the awards it needs for that are read.
 - The HTTP client, including its retries, telling a 413 from other failures, finding malformed accounts and results, and the matching of answers with entries.
 - That the cap holds on the server and nothing is paid twice through lost replies, split batches and two runs at once. That relies on the server keeping to the table above, and has only been run against the fakes here.
