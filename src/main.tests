@@ -845,6 +845,24 @@ test "a credit that would pass the cap waits with the refund that frees its room
   })
 }
 
+test "a bonus that's too much for its revised category's cap still takes up room under the old one" {
+  with_server(() => {
+    write_file("offers.json", demo_offers.replace(`"rate": 2`, `"rate": 4`))
+    Peers.allow_bonus(500 + 300)
+    deliver("a", ["p1,ann,2027-01-05,purchase,125.00,groceries,"])
+    _ = post()
+    deliver("a", [
+      "p1,ann,2027-01-05,purchase,125.00,fuel,",
+      "p2,ann,2027-01-06,purchase,125.00,groceries,",
+    ])
+    expect post_credits() == CommandResult {
+      stderr: "ann: -200 for p1 is waiting\nann: +625 for p2 is waiting\n" + only_waiting,
+    }
+
+    expect post().exit_code == 0 and balance("ann") == 1_050
+  })
+}
+
 test "at sign-off, a late purchase that was posted ahead of an earlier one looks like a revision" {
   with_demo_offers(() => {
     deliver("a", ["p3,ann,2027-01-09,purchase,125.00,groceries,"])
