@@ -420,6 +420,14 @@ fn Ledger.own_bonus(self, id: Text) -> Int? {
   none
 }
 
+// True if the server's bonuses for the purchases under this one's cap come to more than that cap.
+fn Ledger.is_overfull(self, id: Text) -> Bool {
+  record = @records.first_where(each => each.id == id) else return false
+  pooled = @records.filter(other => @rules.pool(other.sale) == @rules.pool(record.sale))
+  total = pooled.sum(other => @held_in_quarter(other)?.bonus else 0)
+  pooled.all(other => total > @rules.terms(other.sale).1)
+}
+
 // True if this purchase and the later ones in its pool keep their caps, with these bonuses.
 fn Ledger.fits(self, at: Int, bonuses: [Int], waiting: [Text]) -> Bool {
   sale = @records[at].sale
@@ -427,7 +435,7 @@ fn Ledger.fits(self, at: Int, bonuses: [Int], waiting: [Text]) -> Bool {
   for id, award in @held {
     is_in_pool =
       @records.any(other => other.id == id and @rules.pool(other.sale) == @rules.pool(sale))
-    is_stray = waiting.has(id) and not is_in_pool and @own_bonus(id) is none
+    is_stray = waiting.has(id) and not is_in_pool and (@own_bonus(id) is none or @is_overfull(id))
     if is_stray and award.quarter == sale.day.quarter { used += award.bonus }
   }
 

@@ -1,7 +1,9 @@
 import ./earnings { Purchase }
 import ./history { Member }
+import ./offers { Bonus }
 import ./samples { groceries, offers_json, promotion_json, sample_offers }
-import ./units { Money }
+import ./units { Money, points_at }
+import ./week { Deal, Row, Week }
 
 // Splits the plan for the purchases in `now`, when the server is up to date with those in `before`.
 // Returns what's due and what waits, as in "b 20 | a -30".
@@ -116,4 +118,49 @@ test "an award that might be from another pool is still held to its own purchase
   planned = plan.adjustments(Member { id: "ann", purchases: now }, sample_offers(), held, false)
   expect listed(split(planned, held, earnings.earn(now, sample_offers(), Map())).waiting)
     == "a 375, s -20"
+}
+
+fn other_category(category: Name) -> Name {
+  if category == "fuel" { "groceries" } else { "fuel" }
+}
+
+// This remembers which cap each bonus was paid under, as the server doesn't.
+test "a revised category only lets a cap be passed if the new one could have paid what it has" (
+  deal: Deal,
+  posted: [Row; 4],
+  are_revised: [Bool; 4],
+  arrivals: [Row; 3],
+) {
+  offer = deal.offer()
+  var played = Week { offers: [offer] }
+  for row in posted { played.buy(row) }
+  _ = played.run(is_credits_only: false)
+
+  before = copy played
+  for at, is_revised in are_revised {
+    edit category = played.member.purchases[at].category
+    if is_revised { category = other_category(category) }
+  }
+
+  for row in arrivals { played.buy(row) }
+  waiting = played.run(is_credits_only: true).waiting.map(adjustment => copy adjustment.purchase)
+
+  now = played.member.purchases
+  for category, bonus in offer.bonuses {
+    own = now.filter(purchase => purchase.category == category)
+    others = now.filter(purchase => purchase.category != category)
+    left_behind = before.member.purchases.filter(
+      was => was.category == category
+        and others.any(other => other.id == was.id)
+        and waiting.has(was.id)
+        and played.bonus_of(was.id) > 0
+    )
+    is_raised = own.any(purchase => played.bonus_of(purchase.id) > before.bonus_of(purchase.id))
+    paid = (own + left_behind).sum(purchase => played.bonus_of(purchase.id))
+    if not is_raised or paid <= bonus.cap { continue }
+
+    Bonus { rate, cap } = offer.bonuses[other_category(category)]
+    expect others.sum(purchase => before.bonus_of(purchase.id)) <= cap
+    expect left_behind.any(was => played.bonus_of(was.id) <= points_at(was.amount + 0.99, rate))
+  }
 }
