@@ -1,7 +1,7 @@
 # Notes
 
 ## Open questions
-- **Should a credit wait if it needs room under a cap that's still held by an adjustment that's waiting?** `--credits-only` is meant to give members all that they've earned, but posting such a credit would break rule 2 until sign-off. So it waits too, whole, with the same note, as in `ann: +100 for p2 is waiting`. Its base points wait with it, since a part of an award would have no usual reason, and the later run would call the rest a revision.
+- **If a cap changed during a quarter, is "the highest" the highest that any of the member's purchases under it was made under?** That's how README.md uses the words, so it's the one that the server's bonuses are compared with, to see if a waiting bonus counts toward every cap. The highest of all the quarter's offers would let a few more credits through after a revision, and a few more caps be passed.
 - **May the words of a run without `--credits-only` change, so that sign-off doesn't report revisions that never happened?** A purchase that's posted while an earlier one waits can leave the server with just the awards that a revised row would have. The words have to stay as they were, so a later reason then says that something was revised. README.md has the cases. The points are right.
 
 ## Rules that must always hold
@@ -40,8 +40,8 @@ The known exceptions are among the other rules: `--since` for 1, 4 and 11, `--cr
 - Without `--force`, a member is held if the server has bonus for a purchase that needs an activation and isn't covered. That includes a bonus from before its category was put in the promotion, and one whose purchase has since been refunded. The message names the earliest such purchase, and comes ahead of one about a missing or revised row. With `--since`, earlier quarters' purchases aren't looked at for this.
 - With `--since`, a member is held if a purchase that would get points already has an award in an earlier quarter, as when its date was revised or its id was used again. `--force` doesn't change that, and a run without `--since` moves the award. A purchase whose date was revised to an earlier quarter counts as missing from the files.
 - With `--since`, a member whose earlier awards are needed to find late rows, and can't be read, isn't settled. A member whose account was read more than once gets the notes for the last reading, and one whose post fails still gets them.
-- With `--credits-only`, an adjustment waits if its own points are below 0. Any other, even one of 0 points, only waits if its extra bonus would take its own purchase, or a later one that has bonus on the server, past that purchase's cap. The room that's left goes to credits in the usual order, and one that doesn't fit doesn't hold up a smaller one that does.
-- The server doesn't say which cap an award's bonus is under. While it waits, it counts toward its purchase's cap as the files now have it. If the purchase was withdrawn, or its date, category or offer was revised so that it couldn't have that award, the bonus counts toward every other cap in the award's quarter too.
+- With `--credits-only`, an adjustment waits if its own points are below 0. Any other, even one of 0 points, only waits if its extra bonus would take its own purchase, or a later one that has bonus on the server, past that purchase's cap. It then waits whole, with its base points. The room that's left goes to credits in the usual order, and one that doesn't fit doesn't hold up a smaller one that does.
+- The server doesn't say which cap an award's bonus is under. While it waits, it counts toward its purchase's cap as the files now have it. If the purchase was withdrawn, or its date, category or offer was revised so that it couldn't have that award, the bonus counts toward every other cap in the award's quarter too. So it does if the server's bonuses for its cap's purchases already come to more than the cap.
 - With `--credits-only`, holds are judged on all of a member's adjustments, including those that would wait. A member who has something waiting and no other trouble is settled, as far as the exit code goes. Their notes are for the last reading of their account, and come once the rest of their adjustments are confirmed.
 - Nothing records what's waiting. The later run works it out again, so it needs the same `--force`, and a `--since` that's no later.
 - A refund whose purchase hasn't arrived waits, with a note, and doesn't change the exit code. So does one whose purchase was archived.

@@ -33,8 +33,11 @@ pub Offer is Json
 pub data Terms { offer: Name, base_rate: Rate, bonus: Bonus, promotion: Standing? = none }
 
 // How a purchase stands in the promotion of this name. `deadline` is the last day on which an
-// activation would cover it, or none if it needs none.
-pub data Standing { name: Name, deadline: time.Date?, activated_on: time.Date? }
+// activation would cover it, or none if it needs none. `offered` is its bonus once it's covered.
+pub data Standing { name: Name, deadline: time.Date?, activated_on: time.Date?, offered: Bonus }
+
+// The purchase's rate and cap, activated or not.
+pub fn Terms.offered(self) -> Bonus { @promotion?.offered else @bonus }
 
 pub fn Standing.is_covered(self) -> Bool {
   deadline = @deadline else return true
@@ -142,6 +145,8 @@ pub fn terms_on(offers: [Offer], date: time.Date, category: Str, activated: Acti
       and if terms.promotion is some(standing) {
         offer.promotions.get(standing.name) is some(promotion)
           and promotion.rates.get(category) is some(rate)
+          and standing.offered.rate == rate
+          and standing.offered.cap == promotion.cap
           and standing.is_covered() == covers(promotion, activated.get(standing.name), date)
           and if standing.is_covered() {
             terms.bonus.rate == rate and terms.bonus.cap == promotion.cap
@@ -166,8 +171,9 @@ pub fn terms_on(offers: [Offer], date: time.Date, category: Str, activated: Acti
 
   Promotion { rates, cap, activate_by } = offer.promotions[name]
   deadline = activate_by.map(day => max(day, date))
-  standing = Standing { name, deadline, activated_on: activated.get(name) }
-  bonus = if standing.is_covered() { Bonus { rate: rates[category], cap } } else { no_bonus }
+  offered = Bonus { rate: rates[category], cap }
+  standing = Standing { name, deadline, activated_on: activated.get(name), offered }
+  bonus = if standing.is_covered() { offered } else { no_bonus }
   Terms { offer: offer.name, base_rate: offer.base_rate, bonus, promotion: standing }
 }
 

@@ -65,11 +65,13 @@ pub fn split(planned: [Adjustment], held: Awards, earned: [Earning]) -> Split {
   if debits.is_empty() { return Split { due: planned } }
 
   placed = placed_awards(held, earned)
+  overfull = in_overfull_pools(held, earned)
+  doubtful = held.filter((id, _) => not placed.has(id) or overfull.has(id))
   var waiting = Set.of(debits.map(adjustment => copy adjustment.purchase))
 
   // A credit that has to wait leaves its old award behind, which may be under another cap.
   loop {
-    crowded = crowded_out(held, earned, placed, waiting)
+    crowded = crowded_out(held, earned, placed, doubtful, waiting)
     if crowded.is_empty() { break }
     waiting.extend(crowded)
   }
@@ -96,6 +98,7 @@ fn crowded_out(
   held: Awards,
   earned: [Earning],
   placed: Set<Name>,
+  doubtful: Awards,
   waiting: Set<Name>,
 ) -> List<Name> {
   claim every id in result {
@@ -106,7 +109,7 @@ fn crowded_out(
     every pool: Pool { keeps_cap(pool, held, earned, waiting.keys()) }
   }
 
-  strays = held.filter((id, _) => waiting.has(id) and not placed.has(id))
+  strays = doubtful.filter((id, _) => waiting.has(id))
   var crowded = List<Name>()
   for pool, pooled in earned.group_by(earning => earning.pool()) {
     crowded.append(crowded_out_of(pool, pooled, held, placed, waiting, strays))
@@ -170,6 +173,19 @@ fn placed_awards(held: Awards, earned: [Earning]) -> Set<Name> {
   }
 
   placed
+}
+
+// Returns the purchases of each pool that has more bonus on the server than its highest cap.
+fn in_overfull_pools(held: Awards, earned: [Earning]) -> Set<Name> {
+  var overfull = Set<Name>()
+  for _, pooled in earned.group_by(earning => earning.pool()) {
+    used = pooled.sum(earning => Int(award_in_quarter(held, earning)?.bonus else 0))
+    if pooled.all(earning => used > earning.terms.offered().cap) {
+      overfull.extend(pooled.map(earning => copy earning.purchase.id))
+    }
+  }
+
+  overfull
 }
 
 // True if some amount earns this base and bonus at these rates, or would but for the room that was

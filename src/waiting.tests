@@ -100,7 +100,10 @@ test "a credit that waits for room in its new pool keeps the room in its old one
 
 test "a cap that was lowered below what's posted doesn't hold up base points" {
   lowered = offers_json.replace("500", "300")
-  expect parts([a()], [a(), b(), fuel(50)], offers_now: lowered) == "b 50, f 150 | a -100"
+  expect parts([a()], [a(), b(), books()], offers_now: lowered) == "b 50, k 10 | a -100"
+
+  // The server would have the same award if a had been revised from another category.
+  expect parts([a()], [a(), b(), fuel(50)], offers_now: lowered) == "b 50 | a -100, f 150"
 }
 
 test "an offer with no base rate has its awards placed too" {
