@@ -697,6 +697,12 @@ test "bad activations stop the run, even if no offer needs them" {
 
 fn post_credits(options: Str = "") -> CommandResult { post("--credits-only {options}") }
 
+// Returns ann's notes of what's waiting, as in "-150 for p1, +100 for p2".
+fn waits(run: CommandResult) -> Text {
+  notes = run.stderr.lines().filter(line => line.ends_with(" is waiting"))
+  notes.map(note => note.trim_prefix("ann: ").trim_suffix(" is waiting")).join(", ")
+}
+
 const books = "p1,ann,2027-01-05,purchase,100.00,books,"
 const more_books = "p2,ann,2027-01-08,purchase,20.00,books,"
 
@@ -860,6 +866,72 @@ test "a bonus that's too much for its revised category's cap still takes up room
     }
 
     expect post().exit_code == 0 and balance("ann") == 1_050
+  })
+}
+
+test "a waiting groceries bonus doesn't hold up fuel, if nothing was revised" {
+  with_demo_offers(() => {
+    deliver("a", ["p1,ann,2027-01-05,purchase,25.00,groceries,"])
+    _ = post()
+    deliver("b", [
+      "r1,ann,2027-01-06,refund,25.00,,p1",
+      "p2,ann,2027-01-06,purchase,110.00,groceries,",
+      "p3,ann,2027-01-07,purchase,50.00,groceries,",
+    ])
+    expect changes(post_credits()) == "ann p3 +110"
+
+    deliver("c", ["r3,ann,2027-01-08,refund,50.00,,p3", "p4,ann,2027-01-08,purchase,130.00,fuel,"])
+    run = post_credits()
+    expect changes(run) == "ann p4 +390" and waits(run) == "-125 for p1, +550 for p2, -110 for p3"
+  })
+}
+
+test "nor does it if another groceries purchase was revised" {
+  with_demo_offers(() => {
+    second = "p2,ann,2027-01-06,purchase,110.00,groceries,"
+    Peers.allow_bonus(500 + 100)
+    deliver("a", ["p1,ann,2027-01-05,purchase,25.00,groceries,", second])
+    _ = post()
+    deliver("a", [
+      "p1,ann,2027-01-05,purchase,25.00,books,",
+      second,
+      "p3,ann,2027-01-08,purchase,50.00,fuel,",
+    ])
+    run = post_credits()
+    expect changes(run) == "ann p3 +150" and waits(run) == "-100 for p1, +40 for p2"
+  })
+}
+
+test "a promotion's waiting bonus stays under its cap when its activation is withdrawn" {
+  with_activations(() => {
+    Peers.allow_bonus(400 + 300)
+    deliver("a", everyday_rows[..1])
+    activate(["ann,everyday,2027-01-02"])
+    _ = post_activated()
+
+    activate([])
+    deliver("b", ["p2,ann,2027-01-08,purchase,100.00,dining,"])
+    run = post_activated("--credits-only --force ann")
+    expect changes(run) == "ann p2 +400" and waits(run) == "-400 for p1"
+  })
+}
+
+test "a credit that lowers its bonus needs no room" {
+  with_demo_offers(() => {
+    deliver("a", [
+      "p1,ann,2027-01-06,purchase,100.00,groceries,",
+      "p2,ann,2027-01-07,purchase,25.00,groceries,",
+    ])
+    _ = post()
+
+    edited = demo_offers.replace(`"base_rate": 1,`, `"base_rate": 3,`)
+    write_file("offers.json", edited.replace(`"rate": 4`, `"rate": 3`))
+    deliver("b", [
+      "r2,ann,2027-01-08,refund,25.00,,p2",
+      "p0,ann,2027-01-05,purchase,50.00,groceries,",
+    ])
+    run = post_credits()
+    expect changes(run) == "ann p1 +100" and waits(run) == "+300 for p0, -125 for p2"
   })
 }
 
