@@ -395,34 +395,16 @@ fn Ledger.held_in_quarter(self, record: Record) -> Award? {
   if award.quarter == record.sale.day.quarter { award } else { none }
 }
 
-fn Ledger.rate_and_cap(self, sale: Sale) -> (Int, Int) {
-  (rate, cap, _) = @rules.terms(sale)
-  if @rules.lacks_activation(sale) { (0, 0) } else { (rate, cap) }
-}
+// True if the purchase's bonus counts toward every cap in its quarter while it waits.
+fn Ledger.counts_everywhere(self, id: Text) -> Bool {
+  record = @records.first_where(each => each.id == id) else return true
+  award = @held_in_quarter(record) else return true
 
-// Returns the bonus that the server has for a purchase, unless its row couldn't have that award at
-// any amount.
-fn Ledger.own_bonus(self, id: Text) -> Int? {
-  at = try @records.find_where(record => record.id == id)
-  sale = @records[at].sale
-  award = try @held_in_quarter(@records[at])
-  (rate, cap) = @rate_and_cap(sale)
-  earlier = @records[..at].filter(other => @rules.pool(other.sale) == @rules.pool(sale))
-  room = cap - earlier.sum(other => @held_in_quarter(other)?.bonus else 0)
-  if award.bonus == @earned.get(id)?.bonus { return award.bonus }
+  // This is the largest amount that earns no more than the award's base points.
+  var cents = 0
+  while (cents + 1) * record.sale.day.offer.base_percent / 10_000 <= award.base { cents += 1 }
+  if award.bonus > cents * @rules.terms(record.sale).0 / 100 { return true }
 
-  for cents in 0..=25_000 {
-    if cents * sale.day.offer.base_percent / 10_000 != award.base { continue }
-    full = cents * rate / 100
-    if award.bonus == full or award.bonus == min(full, room) { return award.bonus }
-  }
-
-  none
-}
-
-// True if the server's bonuses for the purchases under this one's cap come to more than that cap.
-fn Ledger.is_overfull(self, id: Text) -> Bool {
-  record = @records.first_where(each => each.id == id) else return false
   pooled = @records.filter(other => @rules.pool(other.sale) == @rules.pool(record.sale))
   total = pooled.sum(other => @held_in_quarter(other)?.bonus else 0)
   pooled.all(other => total > @rules.terms(other.sale).1)
@@ -435,14 +417,14 @@ fn Ledger.fits(self, at: Int, bonuses: [Int], waiting: [Text]) -> Bool {
   for id, award in @held {
     is_in_pool =
       @records.any(other => other.id == id and @rules.pool(other.sale) == @rules.pool(sale))
-    is_stray = waiting.has(id) and not is_in_pool and (@own_bonus(id) is none or @is_overfull(id))
+    is_stray = waiting.has(id) and not is_in_pool and @counts_everywhere(id)
     if is_stray and award.quarter == sale.day.quarter { used += award.bonus }
   }
 
   for other, record in @records {
     if @rules.pool(record.sale) != @rules.pool(sale) { continue }
     used += bonuses[other]
-    if other >= at and bonuses[other] > 0 and used > @rate_and_cap(record.sale).1 { return false }
+    if other >= at and bonuses[other] > 0 and used > @rules.terms(record.sale).1 { return false }
   }
 
   true
@@ -453,8 +435,8 @@ fn Ledger.waiting(self) -> List<Text> {
   var waiting = @held.keys().filter(id => @change(id) < 0)
   loop {
     var bonuses = @records.map(record => {
-      if waiting.has(record.id) { return @held_in_quarter(record)?.bonus else 0 }
-      min(@own_bonus(record.id) else 0, @earned.get(record.id)?.bonus else 0)
+      had = @held_in_quarter(record)?.bonus else 0
+      if waiting.has(record.id) { had } else { min(had, @earned.get(record.id)?.bonus else 0) }
     })
 
     var refused = List<Text>()

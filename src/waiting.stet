@@ -23,6 +23,13 @@ spec fn bonus_after(earning: Earning, held: Awards, waiting: [Name]) -> Int {
   if waiting.has(earning.purchase.id) { plan.posted_bonus(held, earning) } else { earning.bonus }
 }
 
+// True if the purchase has earned more bonus than the server has for it in that quarter.
+spec fn raises_bonus(id: Name, held: Awards, earned: [Earning]) -> Bool {
+  any earning in earned {
+    earning.purchase.id == id and earning.bonus > plan.posted_bonus(held, earning)
+  }
+}
+
 // True if no purchase's bonus rises, or if the pool ends within the highest of their caps.
 spec fn is_within_cap(pooled: [Earning], held: Awards, waiting: [Name]) -> Bool {
   pooled.all(earning => bonus_after(earning, held, waiting) <= plan.posted_bonus(held, earning))
@@ -47,11 +54,11 @@ pub fn split(planned: [Adjustment], held: Awards, earned: [Earning]) -> Split {
 
   claim divides(planned, result)
 
-  // A credit only waits if it has a bonus, and something of the member's is being taken back.
+  // A credit only waits if it raises its bonus, and something of the member's is being taken back.
   claim every adjustment in result.waiting {
     adjustment.points < 0
       or (planned.any(other => other.points < 0)
-        and earned.any(earning => earning.purchase.id == adjustment.purchase and earning.bonus > 0))
+        and raises_bonus(adjustment.purchase, held, earned))
   }
 
   // **What's posted while something waits doesn't take a pool past its cap.**

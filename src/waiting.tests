@@ -2,8 +2,8 @@ import ./earnings { Purchase }
 import ./history { Member }
 import ./offers { Bonus }
 import ./samples { groceries, offers_json, promotion_json, sample_offers }
-import ./units { Money, points_at }
-import ./week { Deal, Row, Week }
+import ./units { Money, Rate, points_at }
+import ./week { Deal, Delivery, Few, Row, Week }
 
 // Splits the plan for the purchases in `now`, when the server is up to date with those in `before`.
 // Returns what's due and what waits, as in "b 20 | a -30".
@@ -127,6 +127,16 @@ fn other_category(category: Name) -> Name {
   if category == "fuel" { "groceries" } else { "fuel" }
 }
 
+// True if some amount earns just the award's base points, and at least its bonus.
+fn could_earn(award: Award, base_rate: Rate, bonus_rate: Rate) -> Bool {
+  List
+    .filled_by(2_500, cents => Money.units(cents))
+    .any(
+      amount => points_at(amount, base_rate) == award.base
+        and points_at(amount, bonus_rate) >= award.bonus
+    )
+}
+
 // This remembers which cap each bonus was paid under, as the server doesn't.
 test "a revised category only lets a cap be passed if the new one could have paid what it has" (
   deal: Deal,
@@ -135,14 +145,14 @@ test "a revised category only lets a cap be passed if the new one could have pai
   arrivals: [Row; 3],
 ) {
   offer = deal.offer()
-  var played = Week { offers: [offer] }
+  var played = Week(deal, none)
   for row in posted { played.buy(row) }
   _ = played.run(is_credits_only: false)
 
   before = copy played
   for at, is_revised in are_revised {
     edit category = played.member.purchases[at].category
-    if is_revised { category = other_category(category) }
+    if is_revised and category != "dining" { category = other_category(category) }
   }
 
   for row in arrivals { played.buy(row) }
@@ -151,7 +161,7 @@ test "a revised category only lets a cap be passed if the new one could have pai
   now = played.member.purchases
   for category, bonus in offer.bonuses {
     own = now.filter(purchase => purchase.category == category)
-    others = now.filter(purchase => purchase.category != category)
+    others = now.filter(purchase => purchase.category == other_category(category))
     left_behind = before.member.purchases.filter(
       was => was.category == category
         and others.any(other => other.id == was.id)
@@ -164,6 +174,49 @@ test "a revised category only lets a cap be passed if the new one could have pai
 
     Bonus { rate, cap } = offer.bonuses[other_category(category)]
     expect others.sum(purchase => before.bonus_of(purchase.id)) <= cap
-    expect left_behind.any(was => played.bonus_of(was.id) <= points_at(was.amount + 0.99, rate))
+    expect left_behind.any(was => could_earn(before.held[was.id], offer.base_rate, rate))
+  }
+}
+
+// True if no purchase has a bonus that takes its category past the cap of its own offer.
+fn keeps_caps(played: Week) -> Bool {
+  var used = Map<Name, Int>()
+  for Earning { purchase, terms, .. } in played.earned() {
+    bonus = played.bonus_of(purchase.id)
+    used.get_or_insert(purchase.category, 0) += bonus
+    if bonus > 0 and used[purchase.category] > terms.offered().cap { return false }
+  }
+
+  true
+}
+
+// Neither of these moves a bonus to another cap.
+type Slip = wrong_amount(purchase: Few, amount: Few) | wrong_activation
+
+test "if no purchase changes caps, none is passed, and a credit only waits if it would pass its own" (
+  winter: Deal,
+  spring: Deal?,
+  first: [Row; 5],
+  days: [(Delivery, Slip?); 10],
+) {
+  var played = Week(winter, spring)
+  for row in first { played.buy(row) }
+  for (delivery, slip) in days {
+    match slip {
+      none => {}
+      some(:wrong_activation) => played.member.activated.clear()
+      some(:wrong_amount(at, amount)) => if edit played.member.purchases.get(at) is some(purchase) {
+        purchase.amount = purchase.refunded + Money.units(100 * amount)
+      }
+    }
+
+    played.receive(delivery)
+    parts = played.run(delivery.is_credits_only())
+    expect keeps_caps(played)
+    for credit in parts.waiting.filter(adjustment => adjustment.points >= 0) {
+      var tried = copy played
+      tried.held[credit.purchase] = credit.award else panic("no purchase was withdrawn")
+      expect not keeps_caps(tried)
+    }
   }
 }

@@ -3,7 +3,7 @@
 import ./corrections { Awards }
 import ./earnings { Earning, Purchase }
 import ./history { Member }
-import ./offers { Bonus, Offer }
+import ./offers { Bonus, Offer, Promotion }
 import ./samples { date }
 import ./units { Money, Name, Rate }
 import ./waiting { Split }
@@ -18,12 +18,26 @@ pub fn Perk.bonus(self) -> Bonus {
   Bonus { rate: Rate.units(100 + 100 * @rate), cap: 2 + 3 * @cap }
 }
 
-pub data Deal { groceries: Perk, fuel: Perk }
+table BaseRate | rate: Rate {
+  single       | 1
+  half         | 0.5
+  double       | 2
+  nothing      | 0
+}
 
-pub fn Deal.offer(self) -> Offer {
-  var offer = Offer { name: "winter", starts: date("2027-01-01"), base_rate: 1 }
+// Dining is in a promotion, which has to be activated.
+pub data Deal { base: BaseRate, groceries: Perk, fuel: Perk, dining: Perk }
+
+pub fn Deal.offer(self, starts: Str = "2027-01-01") -> Offer {
+  var offer = Offer { name: "from {starts}", starts: date(starts), base_rate: @base.rate }
   offer.bonuses["groceries"] = @groceries.bonus()
   offer.bonuses["fuel"] = @fuel.bonus()
+  Bonus { rate, cap } = @dining.bonus()
+  offer.promotions["everyday"] = Promotion {
+    rates: Map.of_pairs([("dining", rate)]),
+    cap,
+    activate_by: date("2027-02-14"),
+  }
   offer
 }
 
@@ -33,7 +47,7 @@ pub table Day | date: Str {
   march       | "2027-03-05"
 }
 
-pub type Category = groceries | fuel
+pub type Category = groceries | fuel | dining
 pub data Row { day: Day, category: Category, amount: Few }
 
 pub data Week { offers: List<Offer>, member: Member = Member { id: "ann" }, held: Awards = Map() }
@@ -45,6 +59,36 @@ pub fn Week.buy(edit self, row: Row) {
     category: Name(row.category.name),
     amount: Money.units(100 + 100 * row.amount),
   })
+}
+
+// None of these revises or withdraws anything. A refund is of that many halves of a unit.
+pub type News = bought(Row) | refunded(purchase: Few, halves: Few) | activated(Day)
+
+// Most runs have --credits-only.
+pub data Delivery { news: [News; 3], days_to_sign_off: Few }
+
+pub fn Delivery.is_credits_only(self) -> Bool { @days_to_sign_off != 1 }
+
+// The rates and caps may change in March.
+pub fn Week.new(winter: Deal, spring: Deal?) -> Week {
+  var made = Week { offers: [winter.offer()] }
+  if spring is some(deal) { made.offers.push(deal.offer("2027-03-01")) }
+  made
+}
+
+pub fn Week.receive(edit self, delivery: Delivery) {
+  for news in delivery.news {
+    match news {
+      :bought(row) => @buy(row)
+      :refunded(at, halves) => if edit @member.purchases.get(at) is some(purchase) {
+        purchase.refunded = min(purchase.refunded + Money.units(50 + 50 * halves), purchase.amount)
+      }
+      :activated(day) => {
+        edit first = @member.activated.get_or_insert("everyday", date(day.date))
+        first = min(first, date(day.date))
+      }
+    }
+  }
 }
 
 pub fn Week.earned(self) -> List<Earning> {
