@@ -5,7 +5,7 @@
 - **May the words of a run without `--credits-only` change, so that sign-off doesn't report revisions that never happened?** A purchase that's posted while an earlier one waits can leave the server with just the awards that a revised row would have. The words have to stay as they were, so a later reason then says that something was revised. README.md has the cases. The points are right.
 
 ## Rules that must always hold
-The known exceptions are among the other rules: `--since` for 1, 4 and 11, `--credits-only` for 1, 3, 4 and 11 until a run without it, a purchase that's moved to another member for 5, and a lost refund for 7.
+The known exceptions are among the other rules: `--since` for 1, 4 and 11, `--credits-only` for 1, 3, 4 and 11 until a run without it, a revised row or offer for 2 until sign-off, within the limit that README.md gives, a purchase that's moved to another member for 5, and a lost refund for 7.
 1. Once settled, a member has the same whole-number points whatever order the files arrived in, and however often one was sent.
 2. A member's bonus points never exceed the cap, even while a run is under way, after one has failed or while adjustments wait, and however a batch is split. A promotion's cap is for all of its categories together.
 3. A refund takes back points under the offer in force when the purchase was made, and never more than the purchase earned.
@@ -19,6 +19,7 @@ The known exceptions are among the other rules: `--since` for 1, 4 and 11, `--cr
 11. Once settled, a member has the same points whenever, and in whatever order, the activations arrived.
 12. With `--credits-only`, no adjustment that's posted takes points away.
 13. A later run without `--credits-only` leaves each member with the same points as if it had never been used.
+14. If no row, offer or activation was revised or withdrawn, no cap is ever passed, and a credit only waits when its own cap lacks the room.
 
 ## Other rules
 - Each member has a cap for each category, in bonus points, for each calendar quarter. Categories only share one in a promotion, where room goes to purchases in the usual order, whatever their category. A promotion's bonus counts toward no other cap, even that of a category with its name, and no other bonus counts toward its cap.
@@ -40,8 +41,8 @@ The known exceptions are among the other rules: `--since` for 1, 4 and 11, `--cr
 - Without `--force`, a member is held if the server has bonus for a purchase that needs an activation and isn't covered. That includes a bonus from before its category was put in the promotion, and one whose purchase has since been refunded. The message names the earliest such purchase, and comes ahead of one about a missing or revised row. With `--since`, earlier quarters' purchases aren't looked at for this.
 - With `--since`, a member is held if a purchase that would get points already has an award in an earlier quarter, as when its date was revised or its id was used again. `--force` doesn't change that, and a run without `--since` moves the award. A purchase whose date was revised to an earlier quarter counts as missing from the files.
 - With `--since`, a member whose earlier awards are needed to find late rows, and can't be read, isn't settled. A member whose account was read more than once gets the notes for the last reading, and one whose post fails still gets them.
-- With `--credits-only`, an adjustment waits if its own points are below 0. Any other, even one of 0 points, only waits if its extra bonus would take its own purchase, or a later one that has bonus on the server, past that purchase's cap. It then waits whole, with its base points. The room that's left goes to credits in the usual order, and one that doesn't fit doesn't hold up a smaller one that does.
-- The server doesn't say which cap an award's bonus is under. While it waits, it counts toward its purchase's cap as the files now have it. If the purchase was withdrawn, or its date, category or offer was revised so that it couldn't have that award, the bonus counts toward every other cap in the award's quarter too. So it does if the server's bonuses for its cap's purchases already come to more than the cap.
+- With `--credits-only`, an adjustment waits if its own points are below 0. Any other, even one of 0 points, only waits if it raises its purchase's bonus in that quarter, and the extra would take its own purchase, or a later one that has bonus on the server, past that purchase's cap. It then waits whole, with its base points. The room that's left goes to credits in the usual order, and one that doesn't fit doesn't hold up a smaller one that does.
+- A waiting bonus is too large for its base points if no amount that earns those points earns so much bonus. One that counts toward every cap counts ahead of each other cap's own purchases, in the quarter that the server has it in.
 - With `--credits-only`, holds are judged on all of a member's adjustments, including those that would wait. A member who has something waiting and no other trouble is settled, as far as the exit code goes. Their notes are for the last reading of their account, and come once the rest of their adjustments are confirmed.
 - Nothing records what's waiting. The later run works it out again, so it needs the same `--force`, and a `--since` that's no later.
 - A refund whose purchase hasn't arrived waits, with a note, and doesn't change the exit code. So does one whose purchase was archived.

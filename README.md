@@ -44,7 +44,12 @@ Use `--credits-only` for the daily runs. For sign-off, read a `--dry-run` withou
 Waiting doesn't change the exit code. A member who's held, or whose post fails, is not settled and gets no such notes.
 
 - **A credit waits too, if its bonus doesn't fit under the cap until something else is taken back.** In the demo, `ann: +100 for p2 is waiting` until p1's refund frees the room. The whole adjustment waits, with its base points, and the member's other credits are posted.
-- The server doesn't say which cap a bonus was under. If a waiting award's purchase was withdrawn, or was revised so that its category couldn't give that award, the bonus counts toward all of the member's caps in that quarter. So a credit can wait that would have fitted. If a revised category could have given the award, the bonus only counts toward the new one's cap.
+- A credit that doesn't raise its purchase's bonus in that quarter never waits.
+- The server doesn't say which cap a bonus was under. So a waiting bonus counts only toward its purchase's cap as the files now have it, activated or not. It counts toward all of the member's caps in its quarter if:
+  - the purchase was withdrawn, or is now in another quarter;
+  - the bonus is too large for its base points at the purchase's rates, activated or not; or
+  - the server's bonuses for that cap's purchases already come to more than the cap, or than the highest that any of them was made under if it changed.
+- **After a revision, that rule can be wrong until sign-off.** If a revised row or offer puts a purchase under another cap, whose rates and room could have given its waiting bonus, the old cap can be paid in full again. A credit that moves a bonus to another cap without raising it can put that cap over, while something there waits. And while a bonus counts toward every cap, a credit can wait that would have fitted.
 - Nothing records what's waiting. So give the sign-off run the same `--force`, and don't move `--since` past a quarter, or archive its files, until it's signed off.
 - **A later reason can say that something was revised when nothing was,** beside the real cause or in place of it. That happens if a purchase was posted with its bonus cut short by an earlier one that's still waiting, and then it or a later one under that cap is adjusted. It also happens if an activation's bonus was posted for one purchase while another's waited. It's common when a member who's at the cap has several purchases arrive late. The points are right.
 
@@ -161,7 +166,7 @@ Proved, of what waits:
 - Once any part of a plan has been applied, the same files and `--force` don't hold the member, and their next plan leaves them with just what they earned. That's without `--since`.
 
 Two more rules are proved of the function that picks what waits. That a run calls it with the member's own earnings, and follows its answer, is only tested.
-- A credit only waits if its purchase earns a bonus, and another of the member's adjustments takes points away.
+- A credit only waits if it raises its purchase's bonus in that quarter, and another of the member's adjustments takes points away.
 - While something waits, no bonus is raised that would leave the server's total over the cap. That total is of the purchases that the files now have under the cap, and leaves out any that was withdrawn or revised out of it. So a revised category [can put a member over its old cap](#waiting-for-sign-off) until sign-off.
 
 Proved, of a run:
@@ -176,8 +181,8 @@ Only tested:
 - Choosing the folder's files, parsing CSV, JSON and the command line, and passing on `--activations`, `--batch-size` and `--attempts`. The ranges of amounts, rates and caps are checked as each is read.
 - What the reasons and the other messages say, which promotions are noted as unknown, that each applied adjustment is printed, and the totals of adjustments and points in the summary. The causes that a reason names are compared with what would have been earned without each.
 - How many attempts are made, when a run gives up, and the size of a batch. So it's only tested that a run against a healthy server settles everyone who isn't held, and that a member is settled whoever else is too large or malformed.
-- That a credit with a bonus is posted if it fits. [REVIEWS.md](REVIEWS.md) has two cases where it isn't.
-- That a withdrawn or moved purchase's bonus still takes up room while it waits, the notes of what's waiting, and which of the summary's counts a settled member is in.
+- That a credit that raises a bonus is posted if it fits.
+- Which waiting bonuses count toward every cap, the notes of what's waiting, and which of the summary's counts a settled member is in.
 - Which late rows `--since` notes, and that the awards it needs for that are read.
 - The HTTP client, including its retries, telling a 413 from other failures, finding malformed accounts and results, and the matching of answers with entries.
 - That the cap holds on the server and nothing is paid twice through lost replies, split batches and two runs at once. That relies on the server keeping to the table above, and has only been run against the fakes here.

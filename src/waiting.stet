@@ -34,7 +34,7 @@ spec fn raises_bonus(id: Name, held: Awards, earned: [Earning]) -> Bool {
 spec fn is_within_cap(pooled: [Earning], held: Awards, waiting: [Name]) -> Bool {
   pooled.all(earning => bonus_after(earning, held, waiting) <= plan.posted_bonus(held, earning))
     or any highest in pooled {
-      pooled.sum(earning => bonus_after(earning, held, waiting)) <= highest.terms.bonus.cap
+      pooled.sum(earning => bonus_after(earning, held, waiting)) <= highest.terms.offered().cap
     }
 }
 
@@ -71,14 +71,12 @@ pub fn split(planned: [Adjustment], held: Awards, earned: [Earning]) -> Split {
   debits = planned.filter(adjustment => adjustment.points < 0)
   if debits.is_empty() { return Split { due: planned } }
 
-  placed = placed_awards(held, earned)
-  overfull = in_overfull_pools(held, earned)
-  doubtful = held.filter((id, _) => not placed.has(id) or overfull.has(id))
+  doubtful = doubtful_awards(held, earned)
   var waiting = Set.of(debits.map(adjustment => copy adjustment.purchase))
 
   // A credit that has to wait leaves its old award behind, which may be under another cap.
   loop {
-    crowded = crowded_out(held, earned, placed, doubtful, waiting)
+    crowded = crowded_out(held, earned, doubtful, waiting)
     if crowded.is_empty() { break }
     waiting.extend(crowded)
   }
@@ -104,13 +102,10 @@ pub fn split(planned: [Adjustment], held: Awards, earned: [Earning]) -> Split {
 fn crowded_out(
   held: Awards,
   earned: [Earning],
-  placed: Set<Name>,
   doubtful: Awards,
   waiting: Set<Name>,
 ) -> List<Name> {
-  claim every id in result {
-    earned.any(earning => earning.purchase.id == id and earning.bonus > 0)
-  }
+  claim every id in result { raises_bonus(id, held, earned) }
 
   claim if result.is_empty() {
     every pool: Pool { keeps_cap(pool, held, earned, waiting.keys()) }
@@ -119,7 +114,7 @@ fn crowded_out(
   strays = doubtful.filter((id, _) => waiting.has(id))
   var crowded = List<Name>()
   for pool, pooled in earned.group_by(earning => earning.pool()) {
-    crowded.append(crowded_out_of(pool, pooled, held, placed, waiting, strays))
+    crowded.append(crowded_out_of(pool, pooled, held, waiting, strays))
   }
 
   crowded
@@ -129,17 +124,14 @@ fn crowded_out_of(
   pool: Pool,
   pooled: [Earning],
   held: Awards,
-  placed: Set<Name>,
   waiting: Set<Name>,
   strays: Awards,
 ) -> List<Name> {
-  claim every id in result {
-    pooled.any(earning => earning.purchase.id == id and earning.bonus > 0)
-  }
+  claim every id in result { raises_bonus(id, held, pooled) }
 
   claim if result.is_empty() { is_within_cap(pooled, held, waiting.keys()) }
 
-  shares = pooled.map(earning => share_of(earning, held, placed, waiting))
+  shares = pooled.map(earning => share_of(earning, held, waiting))
   prove caps.total(shares) == pooled.sum(earning => bonus_after(earning, held, waiting.keys()))
   if shares.all(share => share.gain == 0) { return [] }
 
@@ -149,13 +141,13 @@ fn crowded_out_of(
   caps.crowded_out(shares, others.values().sum(award => Int(award.bonus)))
 }
 
-fn share_of(earning: Earning, held: Awards, placed: Set<Name>, waiting: Set<Name>) -> Share {
+fn share_of(earning: Earning, held: Awards, waiting: Set<Name>) -> Share {
   purchase = earning.purchase.id
-  cap = earning.terms.bonus.cap
+  cap = earning.terms.offered().cap
   had = award_in_quarter(held, earning)?.bonus else 0
   if waiting.has(purchase) { return Share { purchase, cap, kept: had, gain: 0 } }
 
-  kept = if placed.has(purchase) { min(had, earning.bonus) } else { 0 }
+  kept = min(had, earning.bonus)
   Share { purchase, cap, kept, gain: earning.bonus - kept }
 }
 
@@ -164,45 +156,32 @@ fn award_in_quarter(held: Awards, earning: Earning) -> Award? {
   if award.quarter == quarter_of(earning.purchase.date) { award } else { none }
 }
 
-// The server doesn't say which pool an award's bonus came from. This returns the purchases whose
-// awards can be taken to be from the pool that the files now have them in.
-fn placed_awards(held: Awards, earned: [Earning]) -> Set<Name> {
-  var placed = Set<Name>(), used = Map<Pool, Int>()
-  for earning in earned {
-    award = award_in_quarter(held, earning) else continue
-    edit used_before = used.get_or_insert(earning.pool(), 0)
-    room = earning.terms.bonus.cap - used_before
-    if award.bonus == earning.bonus or could_give(earning.terms, room, award) {
-      placed.add(earning.purchase.id)
-    }
-
-    used_before += award.bonus
-  }
-
-  placed
-}
-
-// Returns the purchases of each pool that has more bonus on the server than its highest cap.
-fn in_overfull_pools(held: Awards, earned: [Earning]) -> Set<Name> {
-  var overfull = Set<Name>()
+// The server doesn't say which pool an award's bonus came from, so it's taken to be the one that
+// the files now have its purchase in. This returns the awards for which that can't be relied on.
+fn doubtful_awards(held: Awards, earned: [Earning]) -> Awards {
+  var placed = Set<Name>()
   for _, pooled in earned.group_by(earning => earning.pool()) {
-    used = pooled.sum(earning => Int(award_in_quarter(held, earning)?.bonus else 0))
-    if pooled.all(earning => used > earning.terms.offered().cap) {
-      overfull.extend(pooled.map(earning => copy earning.purchase.id))
+    if is_overfull(pooled, held) { continue }
+    for earning in pooled {
+      award = award_in_quarter(held, earning) else continue
+      if not is_too_large(award, earning.terms) { placed.add(earning.purchase.id) }
     }
   }
 
-  overfull
+  held.filter((id, _) => not placed.has(id))
 }
 
-// True if some amount earns this base and bonus at these rates, or would but for the room that was
-// left. The purchase's own amount is no guide, since revising that doesn't change its pool.
-fn could_give(terms: Terms, room: Int, award: Award) -> Bool {
-  base_rate = terms.base_rate.units
-  bonus_rate = terms.bonus.rate.units
-  is_too_high = award.bonus * base_rate >= (award.base + 1) * bonus_rate
-  is_too_low = award.base * bonus_rate >= (award.bonus + 1) * base_rate and award.base > 0
-  not is_too_high and (not is_too_low or award.bonus == room)
+// True if the server has more bonus for the pool's purchases than the highest of their caps.
+fn is_overfull(pooled: [Earning], held: Awards) -> Bool {
+  used = pooled.sum(earning => Int(award_in_quarter(held, earning)?.bonus else 0))
+  pooled.all(earning => used > earning.terms.offered().cap)
+}
+
+// True if no amount with these base points earns so much bonus. The purchase's own amount is no
+// guide, since revising that doesn't change its pool. Nor is a bonus that's too small, since an
+// adjustment that's still waiting may have had its room.
+fn is_too_large(award: Award, terms: Terms) -> Bool {
+  award.bonus * terms.base_rate.units >= (award.base + 1) * terms.offered().rate.units
 }
 
 // **Posting part of a plan changes nothing in the end.** The member isn't held for it, and the next

@@ -85,6 +85,26 @@ test "the bonus of a purchase that has left its pool still takes up room there" 
   expect parts(before, [groceries("a", "2027-04-01", 100), b(), books()]) == "k 10 | b 100, a -150"
 }
 
+test "a bonus that's too large for its revised category counts toward every cap" {
+  small = groceries("a", "2027-01-05", 10)
+  expect parts([small], [moved(small, "fuel"), groceries("c", "2027-01-07", 115)])
+    == "c 575 | a -20"
+  expect parts([small], [moved(small, "fuel"), groceries("c", "2027-01-07", 116)])
+    == "| a -20, c 580"
+}
+
+test "a bonus that its revised category could have given only counts toward that one's cap" {
+  alike = offers_json.replace(`"rate": 2, "cap": 100`, `"rate": 4, "cap": 400`)
+  now = [moved(a(1), "fuel"), groceries("c", "2027-01-07", 125)]
+  expect parts([a()], now, alike) == "c 625 | a -5"
+  expect parts([a()], now, alike.replace("400", "399")) == "| a -5, c 625"
+}
+
+test "a cap that changed during the quarter is only overfull above its highest" {
+  now = [a(1), b(), groceries("s", "2027-03-05", 10), fuel(50)]
+  expect parts([a(), b()], now) == "f 150, s 15 | a -5, b 4"
+}
+
 test "a credit that moves its bonus out of a pool frees the room at once" {
   early = groceries("e", "2027-01-02", 40)
   before = [moved(early, "fuel"), fuel(50), books()]
@@ -92,10 +112,14 @@ test "a credit that moves its bonus out of a pool frees the room at once" {
     == "e 80, f 80 | k -1"
 }
 
-test "a credit that waits for room in its new pool keeps the room in its old one" {
+test "a credit that waits for room in its new pool keeps its old room, if the new pool is overfull" {
   early = groceries("e", "2027-01-02", 40)
+  expect parts([moved(early, "fuel"), a(), b(), fuel(50)], [early, a(), b(), fuel(50)])
+    == "| e 80, a -60, b -100, f 80"
+
+  // Here groceries could have given e its bonus, so nothing shows that it was paid as fuel.
   expect parts([moved(early, "fuel"), a(), fuel(50)], [early, a(), fuel(50)])
-    == "| e 80, a -60, f 80"
+    == "f 80 | e 80, a -60"
 }
 
 test "a cap that was lowered below what's posted doesn't hold up base points" {
@@ -111,7 +135,7 @@ test "an offer with no base rate has its awards placed too" {
   expect parts([a(), b()], [a(30), b(), fuel(50)], bonus_only) == "f 100 | a -120, b 100"
 }
 
-test "an award that might be from another pool is still held to its own purchase's cap" {
+test "an award that was cut short while an earlier credit waited is still held to its own purchase's cap" {
   spring = groceries("s", "2027-03-05", 100)
   var held = corrections.awards_for(earnings.earn([spring], sample_offers(), Map()))
 

@@ -38,6 +38,7 @@ pub fn Deal.offer(self, starts: Str = "2027-01-01") -> Offer {
     cap,
     activate_by: date("2027-02-14"),
   }
+
   offer
 }
 
