@@ -28,6 +28,9 @@ pub shared type FakeLoyalty {
   max_members: Int = Int.max_value(),
   // So does a lookup for the whole of one of these accounts.
   large_accounts: Set<Name> = Set(),
+  // The status for any lookup, or any post, that names one of these members.
+  refused_lookups: Map<Name, u16> = Map(),
+  refused_posts: Map<Name, u16> = Map(),
 }
 
 pub fn FakeLoyalty.new() -> FakeLoyalty { FakeLoyalty {} }
@@ -37,6 +40,10 @@ data Bulk is Json { entries: List<Entry> }
 fn raw(text: Str) -> RawJson { RawJson.read_json(text) else panic("that's JSON") }
 
 fn too_large() -> FakeResponse { FakeResponse { status: 413 } }
+
+fn refusal(refused: Map<Name, u16>, members: [Name]) -> FakeResponse? {
+  FakeResponse { status: try members.filter_map(member => refused.get(member)).first() }
+}
 
 pub FakeLoyalty is Peers {
   fn respond(edit self, request: PeerRequest) -> FakeResponse {
@@ -50,6 +57,7 @@ pub FakeLoyalty is Peers {
       ["POST", "accounts", "lookup"] => {
         lookup = json.try_decode<Lookup>(request.body) else panic("the lookup is malformed")
         if @is_too_large(lookup) { return too_large() }
+        if refusal(@refused_lookups, lookup.members) is some(response) { return response }
 
         FakeResponse { body: json.object().put("accounts", @look_up(lookup)).finish() }
       }
@@ -59,7 +67,10 @@ pub FakeLoyalty is Peers {
           return too_large()
         }
 
-        @posts.push(bulk.entries.map(entry => entry.member[..]).join(" "))
+        members = bulk.entries.map(entry => copy entry.member)
+        if refusal(@refused_posts, members) is some(response) { return response }
+
+        @posts.push(members.join(" "))
         var results = Map<Text, RawJson>()
         for entry in bulk.entries {
           status = @apply(entry)
@@ -95,6 +106,14 @@ pub fn FakeLoyalty.limit_posts(edit self, adjustments: Int) { @max_adjustments =
 pub fn FakeLoyalty.limit_lookups(edit self, members: Int) { @max_members = members }
 
 pub fn FakeLoyalty.enlarge_account(edit self, member: Name) { @large_accounts.add(member) }
+
+pub fn FakeLoyalty.refuse_lookups(edit self, member: Name, status: u16) {
+  @refused_lookups[member] = status
+}
+
+pub fn FakeLoyalty.refuse_posts(edit self, member: Name, status: u16) {
+  @refused_posts[member] = status
+}
 
 pub fn FakeLoyalty.allow_bonus(edit self, points: Int) { @max_bonus = points }
 

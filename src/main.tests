@@ -1499,6 +1499,49 @@ test "a 413 doesn't stop a run from giving up on a server that refuses all the r
   })
 }
 
+// Members from m0000 on each buy 10.00 of books.
+fn deliver_crowd(size: Size) {
+  rows = List.filled_by(size, n => "p{n},m{n.zero_pad(4)},2027-01-05,purchase,10.00,books,")
+  deliver("crowd", rows.map(row => row[..]))
+}
+
+fn refuse_calls(path: Str, member: Int, status: u16) {
+  id: Name = "m{member.zero_pad(4)}"
+  if path == "/accounts/lookup" {
+    Peers.refuse_lookups(id, status)
+  } else {
+    Peers.refuse_posts(id, status)
+  }
+}
+
+test "members whom the server refuses are named, and don't stop the others" {
+  with_demo_offers(() => {
+    deliver_crowd(5_000)
+    (path, status) = (each("/accounts/lookup", "/adjustments/bulk"), u16(each(400, 422)))
+    for member in [0, 500, 1_000] { refuse_calls(path, member, status) }
+    run = post()
+    expect run.stderr.ends_with("Members: 4997 adjusted, 0 already right, 3 not settled.\n")
+    expect run.exit_code == 1 and run.stderr.lines().size == 4 and Peers.applied.size == 4_997
+    for at, member in ["m0000", "m0500", "m1000"] {
+      line = run.stderr.lines()[at]
+      expect line.starts_with("{member} isn't settled: ") and line.contains("{status}")
+    }
+  })
+}
+
+test "a server that refuses every lookup, or every post, is given up on early" {
+  with_demo_offers(() => {
+    deliver_crowd(5_000)
+    path = each("/accounts/lookup", "/adjustments/bulk")
+    set_peer_behavior("loyalty", Behavior { path, response: :status(400) })
+    start = checkpoint()
+    run = post()
+    expect start.outgoing_calls("POST {path}").size < 1_100
+    expect run.exit_code == 1 and run.stderr.count("Giving up") == 1
+    expect run.stderr.ends_with("0 adjusted, 0 already right, 5000 not settled.\n")
+  })
+}
+
 table BadAccount | sent: Str {
   null           | `null`
   list           | `[]`
