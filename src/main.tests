@@ -1561,7 +1561,18 @@ table BadResult | sent: Str {
   bad_message   | `{"status":"applied","message":7}`
 }
 
-type Trouble = large_entry | large_account | bad_account(BadAccount) | bad_result(BadResult)
+table BadRequest | status: u16 {
+  invalid        | 400
+  unprocessable  | 422
+}
+
+type Trouble =
+  | large_entry
+  | large_account
+  | bad_account(BadAccount)
+  | bad_result(BadResult)
+  | refused_lookup(BadRequest)
+  | refused_post(BadRequest)
 
 data Neighbor { purchase_count: Few, trouble: Trouble? }
 type Neighbors = List<Neighbor> where it.size <= 12
@@ -1589,6 +1600,8 @@ test "whoever else has trouble, a member who has none is paid once and told why"
         some(:large_account) => Peers.enlarge_account("m{at}")
         some(:bad_account(account)) => Peers.garble_account("m{at}", account.sent)
         some(:bad_result(result)) => Peers.garble_result("m{at}", result.sent)
+        some(:refused_lookup(refusal)) => Peers.refuse_lookups("m{at}", refusal.status)
+        some(:refused_post(refusal)) => Peers.refuse_posts("m{at}", refusal.status)
       }
     }
 
@@ -1596,11 +1609,12 @@ test "whoever else has trouble, a member who has none is paid once and told why"
     run = post("--batch-size {batch_size} {if has_since { "--since 2027-Q1" } else { "" }}")
 
     for at, Neighbor { purchase_count, trouble } in neighbors {
-      (times_posted, complaint): (Int, Str?) = match trouble {
+      (times_posted, complaint): (Int, Text?) = match trouble {
         none => (1, none)
         some(:large_entry) | some(:large_account) => (0, "413")
         some(:bad_account(_)) => (0, "account is malformed")
         some(:bad_result(_)) => (1, "result is malformed")
+        some(:refused_lookup(refusal)) | some(:refused_post(refusal)) => (0, "{refusal.status}")
       }
 
       expect Peers.posts.count(members => members.words().has("m{at}")) == times_posted
@@ -1639,5 +1653,17 @@ test "whatever fails while a batch is split, nothing is paid twice and the cap h
 
     expect post().exit_code == 0
     expect Peers.balances == Map.of_pairs([("ann", 640), ("bo", 10), ("cy", 500)])
+  })
+}
+
+test "whatever fails while a refused member is singled out, the others are paid once" {
+  with_server(() => {
+    deliver_crowd(4)
+    refuse_calls("/accounts/lookup", 1, 400)
+    refuse_calls("/adjustments/bulk", 2, 422)
+    _ = simulate(() => tasks.map_index(2, _ => post()))
+
+    expect post().stderr.ends_with(" 2 not settled.\n") and Peers.applied.size == 2
+    expect balance("m0000") == 10 and balance("m0003") == 10
   })
 }
