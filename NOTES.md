@@ -13,7 +13,7 @@ The known exceptions are among the other rules: `--since` for 1, 4 and 11, `--cr
 5. Only what differs from the server's awards is posted, and nothing is posted twice, whatever fails and however a batch is split.
 6. Every adjustment says why it was made.
 7. Nobody's points are changed on the strength of files that are damaged, contradict each other or are known to be incomplete.
-8. A member whose own account and entry are fine is settled, whoever else is too large or malformed.
+8. A member whose own account and entry are fine is settled, whoever else is too large or malformed, and even if the server refuses a few others.
 9. `--since` never changes an earlier quarter's points.
 10. No purchase is given a promotion's bonus without the activation that it needs.
 11. Once settled, a member has the same points whenever, and in whatever order, the activations arrived.
@@ -54,6 +54,6 @@ The known exceptions are among the other rules: `--since` for 1, 4 and 11, `--cr
 - Ids and members are compared exactly, apart from spaces around a cell. A category in a daily file, or a promotion in the activations, may be in either ASCII case, and one in the offers has to be in lower case, with no spaces around it.
 - Amounts and rates have at most two decimal places. An amount is at most 10,000,000,000, a rate at most 1,000, and a cap at most 10,000,000,000,000.
 - Names in the daily folder that are hidden or don't end in .csv are skipped, with a note. A link that leads out of the folder stops the run.
-- A call that's lost, takes over a minute, has a reply other than a 413 cut off or gets a 408, 429, 500, 502, 503 or 504 is tried up to five times, apart from `--attempts`. If it still fails, its members aren't settled. After three lookups or posts in a row have failed, in those ways or any other but a 413, the rest are given up on. A 413 neither adds to that count nor clears it, and each half of a batch that it splits is a call of its own.
+- A call that's lost, takes over a minute, has a reply other than a 400, 413 or 422 cut off or gets a 408, 429, 500, 502, 503 or 504 is tried up to five times, apart from `--attempts`. If it still fails, its members aren't settled. After three lookups or posts in a row have failed, in those ways or any other but a 400, 413 or 422, the rest are given up on. Only a call that works clears that count, or the count of members who were refused in a row, and lookups and posts are counted apart. Each half of a batch that's split is a call of its own.
 - An entry whose result is malformed isn't sent again in that run, and counts as never confirmed. One that has no result counts as `failed`. A reply that lists a member or an entry twice can't be read as a whole.
 - A post that was never confirmed may have been applied, or may be yet, and the next run corrects from whatever the server then has. No run prints that post's adjustments, but the server has their reasons.

@@ -29,7 +29,7 @@ Adjustments go to standard output once the server has confirmed them, and everyt
 | `--credits-only` | Post no adjustment that takes points away. Those [wait](#waiting-for-sign-off) for a run without it. |
 | `--since 2027-Q2` | Leave earlier quarters alone, and only [note](#what---since-passes-over) a purchase or a refund of theirs that arrives late. Files that have only earlier rows can then be archived. |
 | `--force MEMBER` | Follow the files for this member, even if the server knows of a purchase or a refund that they lack, or has a bonus that no activation covers. Use it after withdrawing a row or an activation on purpose, moving it to another member, or revising a purchase to less than its posted refunds. It can be repeated. If files were archived, give `--since` too, or it takes back their points. |
-| `--batch-size N` | Members in each lookup, and adjustments in each post (500). One member's are never split, even after a 413. |
+| `--batch-size N` | Members in each lookup, and adjustments in each post (500). One member's are never split, even after a 400, 413 or 422. |
 | `--attempts N` | How many times to try an entry that fails (5). |
 
 It exits with 0 if every member is settled, with 1 if some aren't, and with 2 if a file, an option or a setting is bad, in which case nothing was posted. If its output can't be written, it finishes posting and exits with 101, and if a pipe closes, it stops with 141. The server still has the reasons.
@@ -128,7 +128,9 @@ A result may also have a `message`. The server has to apply an entry whole or no
 | `failed` | It might work later. | Sends the same entry again. |
 | `rejected` | It never will. | Reports the member as not settled. |
 
-A lookup or a post that gets a 413 is tried again in halves, and a member who's too large alone isn't settled. An account or a result that's malformed leaves only its own member unsettled. A reply that can't be read as a whole fails its batch.
+A lookup or a post that gets a 400, 413 or 422 is tried again in halves, and a member who gets one alone is named with the status, and isn't settled. **Once 500 members in a row have each had a 400 or 422 alone, with no call working in between, the run gives up on the rest** of its lookups, or of its posts. That takes about 1,000 calls.
+
+An account or a result that's malformed leaves only its own member unsettled. A reply that can't be read as a whole fails its batch.
 
 ## What's proved, and what's only tested
 
@@ -173,18 +175,18 @@ Proved, of a run:
 - It follows the `--dry-run`, `--credits-only`, `--since` and `--force` that were parsed.
 - With `--credits-only`, no adjustment that's posted takes points away.
 - Nothing is posted but what's due of a member's plan for an account that the server gave, with that account's version. A dry run never calls the function that posts.
-- Unless a post fails as a whole with something other than a 413, every planned entry is in a post that gets results, or is refused when it's sent alone. In any round but the last, one that's answered `failed` or `conflict` is kept for the next.
+- Every planned entry is in a post that gets results, or is refused when it's sent alone. That leaves out a run in which a post fails as a whole with something other than a 400, 413 or 422, and one that has a 400 or 422 among 500 posts or more. In any round but the last, one that's answered `failed` or `conflict` is kept for the next.
 - Each member is counted once in the summary.
 - Exit 0, other than from a dry run or `--help`, means that each member's account had nothing due, or that the server answered `applied` to what was. That covers the members whom a row or `--force` names, and with `--since`, only the quarters from then on. With `--credits-only`, it doesn't show that every credit was posted.
 
 Only tested:
 - Choosing the folder's files, parsing CSV, JSON and the command line, and passing on `--activations`, `--batch-size` and `--attempts`. The ranges of amounts, rates and caps are checked as each is read.
 - What the reasons and the other messages say, which promotions are noted as unknown, that each applied adjustment is printed, and the totals of adjustments and points in the summary. The causes that a reason names are compared with what would have been earned without each.
-- How many attempts are made, when a run gives up, and the size of a batch. So it's only tested that a run against a healthy server settles everyone who isn't held, and that a member is settled whoever else is too large or malformed.
+- How many attempts are made, when a run gives up, and the size of a batch. So it's only tested that a run against a healthy server settles everyone who isn't held, and that a member is settled whoever else is too large, malformed or refused.
 - That a credit that raises a bonus is posted if it fits.
 - Which waiting bonuses count toward every cap, the notes of what's waiting, and which of the summary's counts a settled member is in.
 - Which late rows `--since` notes, and that the awards it needs for that are read.
-- The HTTP client, including its retries, telling a 413 from other failures, finding malformed accounts and results, and the matching of answers with entries.
+- The HTTP client, including its retries, telling a 400, 413 or 422 from other failures, finding malformed accounts and results, and the matching of answers with entries.
 - That the cap holds on the server and nothing is paid twice through lost replies, split batches and two runs at once. That relies on the server keeping to the table above, and has only been run against the fakes here.
 
 Whole runs are also compared with a plain model, award by award and note by note, on drawn files that arrive out of order or are revised between runs, with and without promotions, activations that come and go, `--since`, `--force` and `--credits-only`.

@@ -20,6 +20,15 @@ pub data TooLarge {}
 
 const too_large: u16 = 413
 
+// The server answered 400 or 422. It would do so again, but that may be because of just one member.
+pub data Refused { status: u16 }
+
+pub Refused is Shown {
+  fn text(self) -> Text { "the server answered {@status}" }
+}
+
+fn is_refusal(status: u16) -> Bool { status is 400 | 422 }
+
 // A call is tried again as it is if any of its reply is lost, or if the whole server fails or is
 // busy. The client's own `retry` won't do: it stops at a write's 200, whether or not the results
 // follow, and it rations a long run's retries.
@@ -43,12 +52,16 @@ fn Server.call(self, path: Url, body: Str, effect: web.Effect) -> web.Response {
   last = web.with_retries(request, retry, () => {
     sent = @api.send(path, request)
 
-    // A server often hangs up on a request that's too large, so the status has to be enough.
-    if sent.status() == too_large { return :response(web.Response { status: too_large }) }
+    // A server often hangs up on a request that it won't take, so the status has to be enough.
+    if sent.status() is some(status) and (status == too_large or is_refusal(status)) {
+      return :response(web.Response { status })
+    }
+
     if is_cut_off(sent) { :lost(:unusable_body) } else { sent }
   })
 
   if last.status() == too_large { fail TooLarge {} }
+  if last.status() is some(status) and is_refusal(status) { fail Refused { status } }
   last.require_success(request)
 }
 

@@ -113,6 +113,24 @@ test "a 413 is known by its status alone, even after a try that was lost" {
   expect http.sent.size == lost.size + 1
 }
 
+test "so is a 400 or a 422, which isn't tried again" {
+  status = u16(each(400, 422))
+  lost: List<web.SendResult> = List.filled(each(0, 1), :lost(:no_response))
+  var http = web.FakeHttp {
+    replies: lost + [each(web.reply(status), :truncated(status, :ended_early))],
+  }
+
+  with Http = edit http {
+    if each(true, false) {
+      expect server().post([entry("e1")]) fails Refused { status }
+    } else {
+      expect server().look_up(Lookup { members: ["ann"] }) fails Refused { status }
+    }
+  }
+
+  expect http.sent.size == lost.size + 1
+}
+
 test "results are matched by id, and an entry with none hasn't succeeded" {
   reply = `{"results":{"e3":{"status":"conflict"},"e1":{"status":"rejected","message":"closed"}}}`
   with Http = web.FakeHttp { replies: [web.reply(200, reply)] } {

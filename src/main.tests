@@ -1542,6 +1542,21 @@ test "a server that refuses every lookup, or every post, is given up on early" {
   })
 }
 
+test "a run only gives up once 500 members in a row have been refused" {
+  with_demo_offers(() => {
+    deliver_crowd(504)
+    path = each("/accounts/lookup", "/adjustments/bulk")
+    (accepted, adjusted) = each((499, 2), (500, 0))
+    for member in 0..503 {
+      if member != accepted { refuse_calls(path, member, 400) }
+    }
+
+    run = post(each("", "--batch-size 1"))
+    expect Peers.applied.size == adjusted and run.stderr.contains("Giving up") == (adjusted == 0)
+    expect run.stderr.count("isn't settled") == 500 + adjusted
+  })
+}
+
 table BadAccount | sent: Str {
   null           | `null`
   list           | `[]`

@@ -8,7 +8,7 @@ import ./corrections { Awards }
 import ./earnings
 import ./history { Member }
 import ./late
-import ./loyalty { Account, Entry, Lookup, Outcome, Reading, Server, Status, TooLarge }
+import ./loyalty { Account, Entry, Lookup, Outcome, Reading, Refused, Server, Status, TooLarge }
 import ./offers { Offer }
 import ./plan { Adjustment }
 import ./report { Report }
@@ -27,9 +27,20 @@ pub data Settings {
 }
 
 // After this many lookups or posts have failed in a row, each with its own retries, the server is
-// taken to be down. Otherwise a large run would take days to fail. A 413 neither adds to the
-// count nor clears it, since it can come from a proxy in front of a server that's down.
+// taken to be down. Otherwise a large run would take days to fail.
 const max_failed_calls = 3
+
+// After this many members in a row have each been refused alone, the server is taken to refuse
+// everyone. Finding each costs about two quick calls, so there's room for far more than a few.
+const max_refused_members = 500
+
+// What has gone wrong since the last call that worked. Nothing else clears a count, since even a
+// 413 can come from a proxy in front of a server that's down.
+data Streak { failed_calls: Size = 0, refused_members: Size = 0 }
+
+fn Streak.is_too_long(self) -> Bool {
+  @failed_calls >= max_failed_calls or @refused_members >= max_refused_members
+}
 
 type Run {
   server: read Server,
@@ -113,6 +124,13 @@ spec fn was_refused_alone(entry: Entry) -> Bool {
   any Server.post(_, entries) failed _ { entries == [entry] }
 }
 
+// True if a post has failed as a whole, or if one was refused and there have been enough to give
+// up.
+spec fn may_have_given_up() -> Bool {
+  Server.post failed error.Error(_)
+    or (Server.post failed Refused(_) and Server.post.calls.size >= max_refused_members)
+}
+
 spec fn was_answered(entry: Entry, status: Status) -> Bool {
   any Server.post(_, entries) returned outcomes {
     any at, sent in entries { sent == entry and outcomes.get(at)?.status == status }
@@ -155,10 +173,10 @@ pub fn settle(server: Server, members: [Member], offers: [Offer], settings: Sett
     not settings.is_credits_only or every entry in entries { takes_nothing(entry) }
   }
 
-  // **Every planned entry is answered, or is too large by itself,** unless a post fails as a whole
-  // with something other than a 413.
+  // **Every planned entry is answered, or is refused or too large by itself,** unless the server
+  // keeps refusing, or a post fails as a whole in some other way.
   claim if not settings.is_dry_run {
-    Server.post failed error.Error(_)
+    may_have_given_up()
       or after Run.compare(_, _) returned postings {
         every posting in postings { was_sent(posting.entry) or was_refused_alone(posting.entry) }
       }
@@ -180,6 +198,11 @@ pub fn settle(server: Server, members: [Member], offers: [Offer], settings: Sett
     invariant every member in members {
       if run.report.settled_ids.has(member.id) { was_settled(member, offers, settings) }
     }
+
+    invariant may_have_given_up()
+      or after Run.compare(_, _) returned postings {
+        every posting in postings { was_sent(posting.entry) or was_refused_alone(posting.entry) }
+      }
 
     invariant are_filed(pending.unsent, members)
     invariant every id: Name {

@@ -11,7 +11,7 @@ fn Run.compare(edit self, unread: [Size]) -> List<Posting> {
       == (old @report).times_counted(id) + times_named(unread, @members, id)
   }
 
-  var postings = List<Posting>(), failed_calls = 0
+  var postings = List<Posting>(), streak = Streak {}
   spec var done = 0
   for batch in unread.chunks(@settings.batch_size) {
     invariant 0 <= done <= unread.size
@@ -27,14 +27,15 @@ fn Run.compare(edit self, unread: [Size]) -> List<Posting> {
     prove done + batch.size <= unread.size
       and identical(unread[..done + batch.size], unread[..done] + batch)
     spec done += batch.size
-    postings.append(@compare_in_parts(batch, edit failed_calls))
+    postings.append(@compare_in_parts(batch, edit streak))
   }
 
   postings
 }
 
-// Compares one batch, halving it for as long as the server finds its lookup too large.
-fn Run.compare_in_parts(edit self, batch: [Size], edit failed_calls: Int) -> List<Posting> {
+// Compares one batch, halving it for as long as the server refuses its lookup or finds it too
+// large.
+fn Run.compare_in_parts(edit self, batch: [Size], edit streak: Streak) -> List<Posting> {
   claim were_planned(result, @members, @offers, @settings)
   claim @settles_only_the_right(old @report)
   claim are_filed(result, @members)
@@ -43,21 +44,25 @@ fn Run.compare_in_parts(edit self, batch: [Size], edit failed_calls: Int) -> Lis
       == (old @report).times_counted(id) + times_named(batch, @members, id)
   }
 
-  if failed_calls == max_failed_calls {
+  if streak.is_too_long() {
     @abandon_unread(batch)
     return []
   }
 
   accounts = @read_accounts(batch) catch e {
     match e {
-      TooLarge(_) if batch.size > 1 => {
+      TooLarge(_) | Refused(_) if batch.size > 1 => {
         half = batch.size / 2
-        first = @compare_in_parts(batch[..half], edit failed_calls)
-        return first + @compare_in_parts(batch[half..], edit failed_calls)
+        first = @compare_in_parts(batch[..half], edit streak)
+        return first + @compare_in_parts(batch[half..], edit streak)
       }
       TooLarge(_) => @fail_unread(batch, "the server answered 413, as their lookup is too large")
+      Refused(refusal) => {
+        streak.refused_members += 1
+        @fail_unread(batch, "the account couldn't be read: {refusal}")
+      }
       error.Error(failure) => {
-        failed_calls += 1
+        streak.failed_calls += 1
         @fail_unread(batch, "the account couldn't be read: {failure.operator_message()}")
       }
     }
@@ -65,7 +70,7 @@ fn Run.compare_in_parts(edit self, batch: [Size], edit failed_calls: Int) -> Lis
     return []
   }
 
-  failed_calls = 0
+  streak = Streak {}
   @compare_batch(batch, accounts)
 }
 

@@ -26,7 +26,7 @@ fn Run.post(edit self, take postings: List<Posting>, may_retry: Bool) -> Pending
   }
 
   // Each entry is sent, and is kept for the next round if it's worth trying again.
-  claim Server.post failed error.Error(_)
+  claim may_have_given_up()
     or every posting in old postings { was_handled(posting, may_retry, result) }
 
   claim are_filed(result.unsent, @members)
@@ -37,7 +37,7 @@ fn Run.post(edit self, take postings: List<Posting>, may_retry: Bool) -> Pending
       == (old @report).times_counted(id) + times_posted(old postings, id)
   }
 
-  var pending = Pending {}, failed_calls = 0
+  var pending = Pending {}, streak = Streak {}
   batches = in_batches(postings, @settings.batch_size)
   spec all = batches
   prove every batch in all { are_filed(batch, @members) }
@@ -47,8 +47,10 @@ fn Run.post(edit self, take postings: List<Posting>, may_retry: Bool) -> Pending
 
   for done, batch in take batches {
     invariant Server.post failed error.Error(_)
-      or (failed_calls == 0
-        and every posting in joined(all[..done]) { was_handled(posting, may_retry, pending) })
+      or (streak.failed_calls == 0
+        and (streak.is_too_long()
+          or every posting in joined(all[..done]) { was_handled(posting, may_retry, pending) }))
+    invariant counts_refusals(Streak {}, streak)
     invariant every posting in pending.unsent { (old postings).has(posting) }
     invariant settles_only_the_applied(old @report, @report, old postings)
     invariant are_filed(pending.unsent, @members)
@@ -57,20 +59,20 @@ fn Run.post(edit self, take postings: List<Posting>, may_retry: Bool) -> Pending
         == (old @report).times_counted(id) + times_posted(joined(all[..done]), id)
     }
 
-    @post_in_parts(batch, may_retry, edit pending, edit failed_calls)
+    @post_in_parts(batch, may_retry, edit pending, edit streak)
   }
 
   pending
 }
 
-// Posts one batch, halving it for as long as the server finds it too large. The entries keep their
-// ids, in case an earlier try whose reply was lost has applied them.
+// Posts one batch, halving it for as long as the server refuses it or finds it too large. The
+// entries keep their ids, in case an earlier try whose reply was lost has applied them.
 fn Run.post_in_parts(
   edit self,
   take batch: List<Posting>,
   may_retry: Bool,
   edit pending: Pending,
-  edit failed_calls: Int,
+  edit streak: Streak,
 ) {
   proved require are_filed(batch, @members), are_filed(pending.unsent, @members)
 
@@ -81,9 +83,12 @@ fn Run.post_in_parts(
   }
 
   claim Server.post failed error.Error(_)
-    or old failed_calls != 0
-    or (failed_calls == 0
-      and every posting in old batch { was_handled(posting, may_retry, pending) })
+    or (old streak).failed_calls != 0
+    or (streak.failed_calls == 0
+      and (streak.is_too_long()
+        or every posting in old batch { was_handled(posting, may_retry, pending) }))
+  claim if (old streak).is_too_long() { streak == old streak }
+  claim counts_refusals(old streak, streak)
 
   claim (old pending).unread.is_prefix_of(pending.unread)
     and (old pending).unsent.is_prefix_of(pending.unsent)
@@ -100,20 +105,23 @@ fn Run.post_in_parts(
         + times_posted(old batch, id)
   }
 
-  if failed_calls == max_failed_calls { return @abandon_unsent(batch) }
+  if streak.is_too_long() { return @abandon_unsent(batch) }
 
   outcomes = @server.post(batch.map(posting => copy posting.entry)) catch e {
     match e {
-      TooLarge(_) if batch.size > 1 => {
+      TooLarge(_) | Refused(_) if batch.size > 1 => {
         rest = batch.split_off(batch.size / 2)
-        @post_in_parts(batch, may_retry, edit pending, edit failed_calls)
-        @post_in_parts(rest, may_retry, edit pending, edit failed_calls)
+        @post_in_parts(batch, may_retry, edit pending, edit streak)
+        @post_in_parts(rest, may_retry, edit pending, edit streak)
       }
       TooLarge(_) => @fail_unsent(batch, "the server answered 413, as their entry is too large")
+      // Even after a refusal, an earlier post of the same entry may have been applied.
+      Refused(refusal) => {
+        streak.refused_members += 1
+        @fail_unsent(batch, "the post wasn't confirmed: {refusal}")
+      }
       error.Error(failure) => {
-        failed_calls += 1
-
-        // Even after a refusal, an earlier round's post of the same entry may have been applied.
+        streak.failed_calls += 1
         @fail_unsent(batch, "the post wasn't confirmed: {failure.operator_message()}")
       }
     }
@@ -121,7 +129,7 @@ fn Run.post_in_parts(
     return
   }
 
-  failed_calls = 0
+  streak = Streak {}
   @sort_out(batch, outcomes, may_retry, edit pending)
 }
 
