@@ -661,6 +661,17 @@ test "--activations is required if any offer has an activate_by" {
   })
 }
 
+test "a second --activations is refused, since it would drop the first" {
+  with_activations(() => {
+    write_file("a.csv", activations_file(["ann,everyday,2027-01-02"]))
+    write_file("b.csv", activations_file(["bo,everyday,2027-01-02"]))
+    expect_refusal(
+      "--activations was given twice",
+      () => post("--activations a.csv --activations b.csv"),
+    )
+  })
+}
+
 test "a bad promotion stops the run" {
   with_activations(() => {
     (right, wrong, words) = each(
