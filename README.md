@@ -32,6 +32,8 @@ Adjustments go to standard output once the server has confirmed them, and everyt
 | `--batch-size N` | Members in each lookup, and adjustments in each post (500). One member's are never split, even after a 400, 413 or 422. |
 | `--attempts N` | How many times to try an entry that fails (5). |
 
+Giving an option twice is an error if it takes a value, other than `--force`.
+
 It exits with 0 if every member is settled, with 1 if some aren't, and with 2 if a file, an option or a setting is bad, in which case nothing was posted. If its output can't be written, it finishes posting and exits with 101, and if a pipe closes, it stops with 141. The server still has the reasons.
 
 ### Waiting for sign-off

@@ -76,7 +76,10 @@ fn main() -> u8 {
 
   claim never uses network except [settle.settle]
 
-  options = cli.read<Options>("reward-points") catch e { return cli.report(e) }
+  options = cli.read<Options>("reward-points", reject_repeats: true) catch e {
+    return cli.report(e)
+  }
+
   server = loyalty.from_env() catch e { return io.report(could_not_start, "reward-points: {e}") }
   offers = inputs.read_offers(options.offers.path()) catch e { return refuse(e) }
   activations = inputs.read_activations(options.activations?.path(), offers) catch e {

@@ -672,6 +672,15 @@ test "a second --activations is refused, since it would drop the first" {
   })
 }
 
+test "so is any other option that takes a value, but for --force" {
+  with_server(() => {
+    (option, first, second) =
+      each(("--since", "2027-Q2", "2027-Q1"), ("--batch-size", "1", "1"), ("--attempts", "1", "2"))
+    expect_refusal("{option} was given twice", () => post("{option} {first} {option}={second}"))
+    expect post("--force ann --force bo --dry-run --dry-run").exit_code == 0
+  })
+}
+
 test "a bad promotion stops the run" {
   with_activations(() => {
     (right, wrong, words) = each(
