@@ -955,23 +955,33 @@ test "a credit that lowers its bonus needs no room" {
   })
 }
 
-test "at sign-off, a late purchase that was posted ahead of an earlier one looks like a revision" {
+test "at sign-off, a late purchase that was posted ahead of an earlier one isn't called a revision" {
   with_demo_offers(() => {
     deliver("a", ["p3,ann,2027-01-09,purchase,125.00,groceries,"])
     _ = post()
     deliver("b", [
-      "p1,ann,2027-01-05,purchase,125.00,groceries,",
+      "p1,ann,2027-01-05,purchase,130.00,groceries,",
       "p2,ann,2027-01-06,purchase,10.00,groceries,",
     ])
     expect changes(post_credits()) == "ann p2 +10"
 
     // The server would have the same awards if p2 had been books until now.
     signed_off = post()
-    expect changes(signed_off) == "ann p1 +625, ann p3 -500"
+    expect changes(signed_off) == "ann p1 +630, ann p3 -500"
     expect signed_off.stdout.lines()[1].starts_with(
       "ann p3 -500: Room under the cap went to earlier spending: p1."
-        + " The offers or the daily files were revised."
+        + " Something was revised, or another adjustment had to wait for sign-off. 125.00 of"
     )
+  })
+}
+
+test "an award whose base points show a revision is still called one" {
+  with_demo_offers(() => {
+    deliver("a", [books])
+    _ = post()
+    deliver("a", [books.replace("100.00", "80.00")])
+    expect post().stdout
+      .starts_with("ann p1 -20: The offers or the daily files were revised. 80.00")
   })
 }
 
