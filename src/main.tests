@@ -1087,7 +1087,8 @@ test "with --credits-only no purchase loses points and the caps hold, and then s
       deliver("day-{file}", rows.map(row => row[..]))
       rules.activations = arrivals.filter(arrival => arrival.1 <= file).map(arrival => arrival.0)
       before = [held_by(:ann), held_by(:bo)]
-      expect post_under(rules, "--credits-only").exit_code == 0
+      run = post_under(rules, "--credits-only")
+      expect run.exit_code == 0 and not run.stdout.contains("were revised")
       for who in model.Who.all {
         after = held_by(who)
         expect model.keeps_caps(who, model.records_by(file, deliveries), rules, after)
@@ -1095,7 +1096,8 @@ test "with --credits-only no purchase loses points and the caps hold, and then s
       }
     }
 
-    expect post_under(rules).exit_code == 0
+    signed_off = post_under(rules)
+    expect signed_off.exit_code == 0 and not signed_off.stdout.contains("were revised")
     records = model.records_by(model.file_count, deliveries)
     for who in model.Who.all { expect_awards(who, model.awards(who, records, rules)) }
   })

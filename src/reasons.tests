@@ -1,11 +1,12 @@
 // These tests judge a plan's reasons by working out what would have been earned without each cause.
-import ./corrections { Awards }
+import ./corrections { Award, Awards }
 import ./earnings { Purchase }
 import ./history { Member }
 import ./offers { Bonus, Offer, Promotion }
 import ./plan { Adjustment }
 import ./samples { date }
 import ./units { Money, Name, Rate }
+import ./week { Delivery, Week }
 
 type Few = Int where 0 <= it <= 6
 
@@ -64,6 +65,11 @@ fn planned(bought: [Purchase], all_offers: [Offer], held: Awards) -> List<Adjust
   plan.adjustments(Member { id: "ann", purchases: bought }, all_offers, held, is_forced: false)
 }
 
+// No wait could change an award's base points or its quarter.
+fn shows_revision(before: Award, rescored: Award) -> Bool {
+  before.base != rescored.base or before.quarter != rescored.quarter
+}
+
 test "a reason names each cause that made a difference, and no other" (
   sales: Sales,
   deal: Deal,
@@ -82,6 +88,7 @@ test "a reason names each cause that made a difference, and no other" (
 
     before = held.get(id) else continue
     expect reason.contains("revised") == (only_revised[id] != before)
+    if shows_revision(before, only_revised[id]) { expect reason.contains("files were revised") }
     expect reason.contains("was refunded") == (alone != only_revised[id])
     expect reason.contains("earlier spending") == (award.bonus < alone.bonus)
   }
@@ -166,5 +173,29 @@ test "if nothing was revised, each reason names a refund or a new purchase" (
       expect not adjustment.reason.contains("revised")
       held[adjustment.purchase] = adjustment.award else panic("nothing was withdrawn")
     }
+  }
+}
+
+test "if nothing was revised, no reason says for certain that something was, whatever had to wait" (
+  winter: week.Deal,
+  spring: week.Deal?,
+  first: [week.Row; 5],
+  deliveries: [Delivery; 10],
+) {
+  var played = Week(winter, spring), has_waited = false
+  for row in first { played.buy(row) }
+  for delivery in deliveries {
+    played.receive(delivery)
+    parts = played.run(delivery.is_credits_only())
+    for Adjustment { reason, .. } in parts.due + parts.waiting {
+      expect not reason.contains("were revised") and (has_waited or not reason.contains("revised"))
+
+      causes: [Str] = [
+        "First award", "was activated", "was refunded", "Refunding p", "spending: p", "had to wait",
+      ]
+      expect causes.any(cause => reason.contains(cause))
+    }
+
+    has_waited = not parts.waiting.is_empty() or (has_waited and delivery.is_credits_only())
   }
 }
