@@ -2,7 +2,6 @@
 
 ## Open questions
 - **If a cap changed during a quarter, is "the highest" the highest that any of the member's purchases under it was made under?** That's how README.md uses the words, so it's the one that the server's bonuses are compared with, to see if a waiting bonus counts toward every cap. The highest of all the quarter's offers would let a few more credits through after a revision, and a few more caps be passed.
-- **May the words of a run without `--credits-only` change, so that sign-off doesn't report revisions that never happened?** A purchase that's posted while an earlier one waits can leave the server with just the awards that a revised row would have. The words have to stay as they were, so a later reason then says that something was revised. README.md has the cases. The points are right.
 
 ## Rules that must always hold
 The known exceptions are among the other rules: `--since` for 1, 4 and 11, `--credits-only` for 1, 3, 4 and 11 until a run without it, a revised row or offer for 2 until sign-off, within the limit that README.md gives, a purchase that's moved to another member for 5, and a lost refund for 7.
@@ -20,6 +19,7 @@ The known exceptions are among the other rules: `--since` for 1, 4 and 11, `--cr
 12. With `--credits-only`, no adjustment that's posted takes points away.
 13. A later run without `--credits-only` leaves each member with the same points as if it had never been used.
 14. If no row, offer or activation was revised or withdrawn, no cap is ever passed, and a credit only waits when its own cap lacks the room.
+15. If nothing was revised or withdrawn, no reason says for certain that something was.
 
 ## Other rules
 - Each member has a cap for each category, in bonus points, for each calendar quarter. Categories only share one in a promotion, where room goes to purchases in the usual order, whatever their category. A promotion's bonus counts toward no other cap, even that of a category with its name, and no other bonus counts toward its cap.

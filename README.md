@@ -53,7 +53,7 @@ Waiting doesn't change the exit code. A member who's held, or whose post fails, 
   - the server's bonuses for that cap's purchases already come to more than the cap, or than the highest that any of them was made under if it changed.
 - **After a revision, that rule can be wrong until sign-off.** If a revised row or offer puts a purchase under another cap, whose rates and room could have given its waiting bonus, the old cap can be paid in full again. A credit that moves a bonus to another cap without raising it can put that cap over, while something there waits. And while a bonus counts toward every cap, a credit can wait that would have fitted.
 - Nothing records what's waiting. So give the sign-off run the same `--force`, and don't move `--since` past a quarter, or archive its files, until it's signed off.
-- **A later reason can say that something was revised when nothing was,** beside the real cause or in place of it. That happens if a purchase was posted with its bonus cut short by an earlier one that's still waiting, and then it or a later one under that cap is adjusted. It also happens if an activation's bonus was posted for one purchase while another's waited. It's common when a member who's at the cap has several purchases arrive late. The points are right.
+- **The server's awards can't always tell a revision from an earlier wait.** A later reason then says `Something was revised, or another adjustment had to wait for sign-off.`, beside any other causes. That happens if a purchase has less bonus on the server than there's room for, and then it or a later one under that cap is adjusted. An earlier purchase may have had the room while it waited, or an activation's bonus may have waited. It can happen even if `--credits-only` was never used. `The offers or the daily files were revised.` is only said if an award shows it, as by its base points or quarter, or by a bonus that no wait could have left, its own or an earlier one's under that cap.
 
 ### What `--since` passes over
 
@@ -183,7 +183,7 @@ Proved, of a run:
 
 Only tested:
 - Choosing the folder's files, parsing CSV, JSON and the command line, and passing on `--activations`, `--batch-size` and `--attempts`. The ranges of amounts, rates and caps are checked as each is read.
-- What the reasons and the other messages say, which promotions are noted as unknown, that each applied adjustment is printed, and the totals of adjustments and points in the summary. The causes that a reason names are compared with what would have been earned without each.
+- What the reasons and the other messages say, which promotions are noted as unknown, that each applied adjustment is printed, and the totals of adjustments and points in the summary. The causes that a reason names are compared with what would have been earned without each, and drawn weeks with no revision are read for any reason that claims one.
 - How many attempts are made, when a run gives up, and the size of a batch. So it's only tested that a run against a healthy server settles everyone who isn't held, and that a member is settled whoever else is too large, malformed or refused.
 - That a credit that raises a bonus is posted if it fits.
 - Which waiting bonuses count toward every cap, the notes of what's waiting, and which of the summary's counts a settled member is in.

@@ -79,6 +79,15 @@ test "a small late purchase isn't given all the blame for a cap that was lowered
   ]
 }
 
+test "a bonus that was too small is put down to a revision, unless an earlier purchase had the room" {
+  books = Purchase { ..b(), category: "books" }
+  expect causes([books], [b()]) == ["b 200: {revision}"]
+  expect causes([a(), books], [a(), b()]) == ["b 100: {revision}"]
+
+  large = groceries("a", "2027-01-05", 125, refunded: 50)
+  expect causes([large, books], [large, b()]) == ["b 200: {doubt}"]
+}
+
 test "a purchase that had no points at all names the refund that freed its room" {
   bonus_only = offers.parse(offers_json.replace(`"base_rate": 1,`, `"base_rate": 0,`))
   large = groceries("a", "2027-01-05", 200)
@@ -170,6 +179,7 @@ test "--force isn't suggested while an activation is missing" {
 
 const activation = "everyday was activated on 2027-01-01."
 const revision = "The offers or the daily files were revised."
+const doubt = "Something was revised, or another adjustment had to wait for sign-off."
 
 test "an activation that comes with a refund is named if it still brings a bonus" {
   before = ann([a(), b()], none)
@@ -189,9 +199,10 @@ test "an activation isn't named if another purchase's bonus shows that it isn't 
   expect causes_in(replanned(before, before, offers_now: activation_json.replace("500", "700")))
     == ["a 100: {revision}", "b 100: {revision}"]
 
+  // Here a has just the award that it would if its activation's bonus had been left waiting.
   books = Purchase { ..a(), category: "books" }
   expect causes_in(replanned(ann([books, b()], "2027-01-01"), ann([a(), b()], "2027-01-01")))
-    == ["a 400: {revision}", "b -100: {revision}"]
+    == ["a 400: {doubt}", "b -100: {doubt}"]
 }
 
 test "the activation is named if the server's awards can't tell it from a revision" {

@@ -2,7 +2,7 @@
 import time
 import ./corrections { Award, Awards }
 import ./earnings { Earning, Pool }
-import ./offers { Terms }
+import ./offers { Bonus, Terms }
 import ./units { Money, Name, Points, Rate, points_at, quarter_of }
 
 // What has happened in a pool before the purchase that's being explained.
@@ -11,12 +11,17 @@ data Shifts {
   freed_by: List<Name> = [],  // the purchases whose refunds have freed room under the cap
   used_by: List<Name> = [],  // the new or newly covered purchases that have used some
   has_lost_cover: Bool = false,  // a purchase has a bonus on the server, and is no longer covered
+  least_used: Points = 0,  // like `used`, but a bonus that a wait could have left isn't rescored
+  most_used: Points = 0,  // the bonus that the purchases would earn with no refunds
+  has_revised_bonus: Bool = false,  // an award has a bonus that no wait could have left
 }
 
 // A reason names this many purchases and counts the rest, so that it stays short.
 const max_named = 3
 
 pub const withdrawn = "The purchase is no longer in the daily files."
+
+const revised_or_waited = "Something was revised, or another adjustment had to wait for sign-off."
 
 // Returns a reason for each of the earnings whose purchase is in `adjusted`. `earned` has to be in
 // the order in which the purchases use up the caps, since a change in one purchase's bonus is
@@ -73,6 +78,7 @@ fn Shifts.causes(
 ) -> List<Text> {
   purchase = earning.purchase
   room = max(earning.terms.bonus.cap - @used, 0)
+  is_surely_revised = @rules_out_wait(held, earning)
   var causes = List<Text>()
   award = held else {
     causes.push("First award.")
@@ -81,7 +87,7 @@ fn Shifts.causes(
     return causes
   }
 
-  var before = rescored(award, earning, room)
+  var before = rescored(award, earning, room, room)
   if new_activation(earning.terms, activated_by) is some(activation) {
     before.bonus = 0
     if earning.bonus > 0 {
@@ -100,11 +106,30 @@ fn Shifts.causes(
   }
 
   if award.bonus > 0 and earning.terms.promotion?.is_covered() == false { @has_lost_cover = true }
-  if before != award { causes.push(@revision()) }
+  if before != award {
+    causes.push(if is_surely_revised { @revision() } else { revised_or_waited })
+  }
 
   @used += before.bonus
   if earning.full_bonus < before.bonus { @freed_by.push(purchase.id) }
   causes
+}
+
+// With --credits-only, a purchase can be posted with less than its room, because an earlier one
+// that had the rest was waiting. It can also have no bonus because its activation's was waiting.
+// This is true if that can't explain the purchase's award, or the bonus of an earlier one in its
+// pool.
+fn Shifts.rules_out_wait(edit self, held: Award?, earning: Earning) -> Bool {
+  Bonus { rate, cap } = earning.terms.bonus
+  var least_room = max(cap - @most_used, 0)
+  @most_used += min(points_at(earning.purchase.amount, rate), least_room)
+
+  award = held else return false
+  if award.bonus == 0 and earning.terms.promotion?.deadline is not none { least_room = 0 }
+  nearest = rescored(award, earning, least_room, max(cap - @least_used, 0))
+  @least_used += nearest.bonus
+  if nearest.bonus != award.bonus { @has_revised_bonus = true }
+  nearest != award or @has_revised_bonus
 }
 
 fn Shifts.freed_room(self) -> Text { "Refunding {listed(@freed_by)} freed room under the cap." }
@@ -114,9 +139,9 @@ fn Shifts.revision(self) -> Text {
   "The {subject} or the daily files were revised."
 }
 
-// Returns what the award would be under the purchase's row and offer as they are now, with this
-// much room under the cap and no new refund. That's the same award, unless something was revised.
-fn rescored(award: Award, earning: Earning, room: Points) -> Award {
+// Returns what the award would be under the purchase's row and offer as they are now, with no new
+// refund, and with room under the cap in this range. If it could be the same award, it is.
+fn rescored(award: Award, earning: Earning, least_room: Points, most_room: Points) -> Award {
   Earning { purchase, terms, .. } = earning
   refunded = min(award.refunded, purchase.refunded)
   net_amount = purchase.amount - refunded
@@ -125,8 +150,8 @@ fn rescored(award: Award, earning: Earning, room: Points) -> Award {
   // The server isn't told of a refund that costs no points, and such a refund can still keep a
   // purchase from using room that's freed later. So its bonus may rightly be as low as this.
   least_amount = max(least_amount_for(base, terms.base_rate), purchase.net_amount())
-  least = min(points_at(least_amount, terms.bonus.rate), room)
-  most = min(points_at(net_amount, terms.bonus.rate), room)
+  least = min(points_at(least_amount, terms.bonus.rate), least_room)
+  most = min(points_at(net_amount, terms.bonus.rate), most_room)
   Award {
     quarter: quarter_of(purchase.date),
     refunded,
