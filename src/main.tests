@@ -1468,6 +1468,16 @@ test "a malformed account or result only leaves its own member unsettled" {
   })
 }
 
+test "a status that doesn't exist is told from the four that do" {
+  with_demo_offers(() => {
+    deliver("a", [books])
+    Peers.garble_result("ann", `{"status":"queued"}`)
+    run = post()
+    expect run.exit_code == 1 and run.stderr.starts_with("ann isn't settled: the server's result")
+    expect run.stderr.contains("must be applied, conflict, failed or rejected")
+  })
+}
+
 test "members whose entries are too large don't block the others" {
   with_demo_offers(() => {
     var rows = List<Text>()
