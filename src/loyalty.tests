@@ -139,6 +139,16 @@ test "results are matched by id, and an entry with none hasn't succeeded" {
   }
 }
 
+test "the program's own statuses aren't read from a server, or offered to one" {
+  documented: [Str] = ["applied", "conflict", "failed", "rejected"]
+  status = each(Status.all)
+  read_back = outcome_of(RawJson.read_json("\{\"status\":\"{status.name}\"}"))
+  expect (read_back.message is none) == documented.has(status.name)
+
+  complaint = outcome_of(RawJson.read_json(`{"status":"queued"}`)).message else ""
+  expect complaint.contains(status.name) == documented.has(status.name)
+}
+
 // Each of these may go better the next time.
 type Mishap = unreachable | lost | timed_out | busy(Busy) | broke_off | cut_with_no_length(u8)
 
