@@ -2,7 +2,7 @@
 import json { Json, RawJson }
 import server/scenarios { FakeResponse, PeerRequest, Peers }
 import ./corrections { Awards }
-import ./loyalty { Account, Entry, Lookup, Outcome, Status }
+import ./loyalty { Account, Entry, Lookup, Status }
 import ./units { Name }
 
 // It knows every member but "stranger".
@@ -36,6 +36,7 @@ pub shared type FakeLoyalty {
 pub fn FakeLoyalty.new() -> FakeLoyalty { FakeLoyalty {} }
 
 data Bulk is Json { entries: List<Entry> }
+data Answer is Json { status: Text, message: Text? }
 
 fn raw(text: Str) -> RawJson { RawJson.read_json(text) else panic("that's JSON") }
 
@@ -75,8 +76,8 @@ pub FakeLoyalty is Peers {
         for entry in bulk.entries {
           status = @apply(entry)
           message: Text? = if status == :rejected { "it's\nclosed" } else { none }
-          results[entry.id] =
-            @garbled_results.get(entry.member) else raw(json.encode(Outcome { status, message }))
+          results[entry.id] = @garbled_results.get(entry.member)
+            else raw(json.encode(Answer { status: status.name, message }))
         }
 
         FakeResponse { body: json.object().put("results", results).finish() }

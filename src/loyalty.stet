@@ -114,7 +114,17 @@ pub type Status =
   | rejected   // it will never work
   | malformed  // the result couldn't be read, so it may have been applied
 
-pub data Outcome is Json { status: Status, message: Text? = none }
+pub data Outcome { status: Status, message: Text? = none }
+
+// A result as the server sends it.
+data SentResult is Json { status: SentStatus, message: Text? = none }
+
+table SentStatus | meaning: Status {
+  applied        | :applied
+  conflict       | :conflict
+  failed         | :failed
+  rejected       | :rejected
+}
 
 // Returns each entry's outcome, in order. If this fails, any of them may have been applied.
 pub fn Server.post(self, entries: [Entry]) -> List<Outcome> {
@@ -127,5 +137,9 @@ pub fn Server.post(self, entries: [Entry]) -> List<Outcome> {
 
 fn outcome_of(answer: read RawJson?) -> Outcome {
   sent = answer else return Outcome { status: :failed, message: "the reply had no result for it" }
-  sent.decode<Outcome>() catch e { Outcome { status: :malformed, message: "{e}" } }
+  SentResult { status, message } = sent.decode<SentResult>() catch e {
+    return Outcome { status: :malformed, message: "{e}" }
+  }
+
+  Outcome { status: status.meaning, message }
 }
