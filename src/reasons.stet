@@ -6,7 +6,7 @@ import ./offers { Bonus, Terms }
 import ./units { Money, Name, Points, Rate, points_at, quarter_of }
 
 // What has happened in a pool before the purchase that's being explained.
-data Shifts {
+type Shifts {
   used: Points = 0,  // the bonus of the awards that the server has, once they're rescored
   freed_by: List<Name> = [],  // the purchases whose refunds have freed room under the cap
   used_by: List<Name> = [],  // the new or newly covered purchases that have used some
@@ -15,6 +15,7 @@ data Shifts {
   most_used: Points = 0,  // the bonus that the purchases would earn with no refunds
   has_revised_bonus: Bool = false,  // an award has a bonus that no wait could have left
 }
+  claim @least_used <= @most_used
 
 // A reason names this many purchases and counts the rest, so that it stays short.
 const max_named = 3
@@ -142,6 +143,8 @@ fn Shifts.revision(self) -> Text {
 // Returns what the award would be under the purchase's row and offer as they are now, with no new
 // refund, and with room under the cap in this range. If it could be the same award, it is.
 fn rescored(award: Award, earning: Earning, least_room: Points, most_room: Points) -> Award {
+  proved require least_room <= most_room
+
   Earning { purchase, terms, .. } = earning
   refunded = min(award.refunded, purchase.refunded)
   net_amount = purchase.amount - refunded
