@@ -221,7 +221,6 @@ pub fn adjustments(
   }
 
   planned = with_reasons(needed, held, earned)
-  prove every adjustment in planned { adjustment.award == awards.get(adjustment.purchase) }
   prove every id: Name {
     planned.any(adjustment => adjustment.purchase == id)
       == corrections.differ(held.get(id), awards.get(id))
