@@ -145,8 +145,8 @@ pub fn terms_on(offers: [Offer], date: time.Date, category: Str, activated: Acti
       and if terms.promotion is some(standing) {
         offer.promotions.get(standing.name) is some(promotion)
           and promotion.rates.get(category) is some(rate)
-          and standing.offered.rate == rate
-          and standing.offered.cap == promotion.cap
+          and terms.offered().rate == rate
+          and terms.offered().cap == promotion.cap
           and standing.is_covered() == covers(promotion, activated.get(standing.name), date)
           and if standing.is_covered() {
             terms.bonus.rate == rate and terms.bonus.cap == promotion.cap
@@ -155,6 +155,7 @@ pub fn terms_on(offers: [Offer], date: time.Date, category: Str, activated: Acti
           }
       } else {
         every _, promotion in offer.promotions { not promotion.rates.has(category) }
+          and terms.offered() == terms.bonus
           and if offer.bonuses.get(category) is some(bonus) {
             terms.bonus == bonus
           } else {
