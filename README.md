@@ -53,7 +53,7 @@ Waiting doesn't change the exit code. A member who's held, or whose post fails, 
   - the server's bonuses for that cap's purchases already come to more than the cap, or than the highest that any of them was made under if it changed.
 - **After a revision, that rule can be wrong until sign-off.** If a revised row or offer puts a purchase under another cap, whose rates and room could have given its waiting bonus, the old cap can be paid in full again. A credit that moves a bonus to another cap without raising it can put that cap over, while something there waits. And while a bonus counts toward every cap, a credit can wait that would have fitted.
 - Nothing records what's waiting. So give the sign-off run the same `--force`, and don't move `--since` past a quarter, or archive its files, until it's signed off.
-- **The server's awards can't always tell a revision from an earlier wait.** A later reason then says `Something was revised, or another adjustment had to wait for sign-off.`, beside any other causes. That happens if a purchase has less bonus on the server than there's room for, and then it or a later one under that cap is adjusted. An earlier purchase may have had the room while it waited, or an activation's bonus may have waited. It can happen even if `--credits-only` was never used. `The offers or the daily files were revised.` is only said if an award shows it, as by its base points or quarter, or by a bonus that no wait could have left, its own or an earlier one's under that cap.
+- **The server's awards can't always tell a revision from an earlier wait.** A later reason then says `Something was revised, or another adjustment had to wait for sign-off.`, beside any other causes. That can happen if a purchase has less bonus on the server than there's room for, and then it or a later one under that cap is adjusted. An earlier purchase may have had the room while it waited, or an activation's bonus may have waited. Nothing records a wait, so this can be said even if `--credits-only` was never used. `The offers or the daily files were revised.` is only said if an award shows it, as by its base points or quarter, or by a bonus that no wait could have left, its own or an earlier one's under that cap.
 
 ### What `--since` passes over
 
