@@ -1,8 +1,5 @@
 # Notes
 
-## Open questions
-- **If a cap changed during a quarter, is "the highest" the highest that any of the member's purchases under it was made under?** That's how README.md uses the words, so it's the one that the server's bonuses are compared with, to see if a waiting bonus counts toward every cap. The highest of all the quarter's offers would let a few more credits through after a revision, and a few more caps be passed.
-
 ## Rules that must always hold
 The known exceptions are among the other rules: `--since` for 1, 4 and 11, `--credits-only` for 1, 3, 4 and 11 until a run without it, a revised row or offer for 2 until sign-off, within the limit that README.md gives, a purchase that's moved to another member for 5, and a lost refund for 7.
 1. Once settled, a member has the same whole-number points whatever order the files arrived in, and however often one was sent.
@@ -27,7 +24,7 @@ The known exceptions are among the other rules: `--since` for 1, 4 and 11, `--cr
 - Only a member's earliest activation of a promotion counts, even if it's from before the promotion began. It covers a purchase if it's dated on or before the purchase, or on or before the `activate_by` of the purchase's own offer. A purchase that needs one and isn't covered earns just its base points, and uses none of the cap.
 - `--activations` is required if any offer has an `activate_by`, even one that `--since` leaves out. If it's given, it's read and checked even when no offer needs it.
 - A promotion's name in the activations that no offer has gets one note, in lower case, whoever's rows have it and whatever their dates. That holds with `--since` too, since an earlier quarter's activation counts for later purchases.
-- If a cap changes during a quarter, a purchase is held to the cap of its own offer, counting all the bonus that its category or promotion has earned earlier in the quarter. So a lower cap stops further bonus, and doesn't take back what was earned under a higher one.
+- If a cap changes during a quarter, a purchase is held to the cap of its own offer, counting all the bonus that its category or promotion has earned earlier in the quarter. So a lower cap stops further bonus, and doesn't take back what was earned under a higher one. "The highest" cap is the highest that any of the member's purchases under it was made under, and not the highest of all the quarter's offers.
 - The last room under a cap goes to the earlier purchase, by its date, and on the same date to the one whose id sorts first as text.
 - Points are rounded down for each purchase, with base and bonus rounded separately.
 - A quarter only closes with `--since`. Otherwise a refund corrects its purchase's quarter however late it comes, even if the member has spent the points. With `--since`, a member whose late rows were passed over can be counted as already right.
