@@ -23,6 +23,8 @@ pub shared type FakeLoyalty {
   // The JSON to send in place of a member's account, or of their entry's result.
   garbled_accounts: Map<Name, RawJson> = Map(),
   garbled_results: Map<Name, RawJson> = Map(),
+  // The text to send in place of the whole reply to a lookup.
+  garbled_lookups: Text? = none,
   // A call gets a 413 if it has more adjustments, or more members, than these.
   max_adjustments: Int = Int.max_value(),
   max_members: Int = Int.max_value(),
@@ -59,6 +61,7 @@ pub FakeLoyalty is Peers {
         lookup = json.try_decode<Lookup>(request.body) else panic("the lookup is malformed")
         if @is_too_large(lookup) { return too_large() }
         if refusal(@refused_lookups, lookup.members) is some(response) { return response }
+        if @garbled_lookups is some(body) { return FakeResponse { body } }
 
         FakeResponse { body: json.object().put("accounts", @look_up(lookup)).finish() }
       }
@@ -96,6 +99,8 @@ pub fn FakeLoyalty.forbid(edit self, calls: [Bool]) { @forbidden = copy calls }
 pub fn FakeLoyalty.garble_account(edit self, member: Name, sent: Str) {
   @garbled_accounts[member] = raw(sent)
 }
+
+pub fn FakeLoyalty.garble_lookups(edit self, sent: Str) { @garbled_lookups = Text(sent) }
 
 // The member's entries are still applied.
 pub fn FakeLoyalty.garble_result(edit self, member: Name, sent: Str) {

@@ -64,6 +64,41 @@ test "a late refund is corrected under its purchase's offer, and frees room for 
   })
 }
 
+test "a reason names three of the refunds that freed its room, and counts the rest" {
+  with_demo_offers(() => {
+    deliver("a", [
+      "p1,ann,2027-01-05,purchase,25.00,groceries,",
+      "p2,ann,2027-01-05,purchase,25.00,groceries,",
+      "p3,ann,2027-01-05,purchase,25.00,groceries,",
+      "p4,ann,2027-01-05,purchase,25.00,groceries,",
+      "p5,ann,2027-01-06,purchase,100.00,groceries,",
+    ])
+    _ = post()
+    deliver("b", [
+      "r1,ann,2027-01-07,refund,5.00,,p1",
+      "r2,ann,2027-01-07,refund,5.00,,p2",
+      "r3,ann,2027-01-07,refund,5.00,,p3",
+      "r4,ann,2027-01-07,refund,5.00,,p4",
+    ])
+    run = post()
+    expect changes(run) == "ann p1 -25, ann p2 -25, ann p3 -25, ann p4 -25, ann p5 +80"
+    expect run.stdout.contains("p5 +80: Refunding p1, p2, p3 and 1 more freed room under the cap.")
+  })
+}
+
+test "refunds that come to more than their purchase take back its points once, with a note" {
+  with_demo_offers(() => {
+    deliver("a", [books])
+    _ = post()
+    deliver("b", ["r1,ann,2027-01-06,refund,60.00,,p1", "r2,ann,2027-01-07,refund,60.00,,p1"])
+    note = "ann: the refunds of p1 come to more than its amount\n"
+    run = post()
+    expect run.stdout.starts_with("ann p1 -100: 100.00 was refunded.") and balance("ann") == 0
+    expect run.exit_code == 0 and run.stderr.starts_with(note)
+    expect post() == CommandResult { stderr: note + nothing_posted } and Peers.posts.size == 2
+  })
+}
+
 test "a second run posts nothing, even if a file was sent again" {
   with_server(() => {
     deliver("january", purchases)
@@ -816,6 +851,21 @@ test "a member who's held has nothing waiting, and what --force would take back 
   })
 }
 
+test "a withdrawn purchase's waiting bonus counts toward every cap, in its own quarter alone" {
+  with_demo_offers(() => {
+    deliver("a", ["p1,ann,2027-01-05,purchase,100.00,groceries,"])
+    _ = post()
+    Peers.allow_bonus(600)
+    deliver("a", [
+      "p2,ann,2027-01-06,purchase,10.00,fuel,",
+      "p3,ann,2027-04-05,purchase,200.00,dining,",
+    ])
+    run = post_credits("--force ann")
+    expect run.exit_code == 0 and changes(run) == "ann p3 +900"
+    expect run.stderr.starts_with("ann: +30 for p2 is waiting\nann: -500 for p1 is waiting\nPosted")
+  })
+}
+
 test "with --since, an earlier quarter has nothing waiting, and keeps its note" {
   with_demo_offers(() => {
     Peers.ignore_since(each(false, true))
@@ -842,6 +892,19 @@ test "a member whose entry is rejected isn't settled, and has nothing waiting" {
         + "\nPosted 0 adjustments of 0 points in all."
         + " Members: 0 adjusted, 0 already right, 0 waiting, 1 not settled.\n",
     }
+  })
+}
+
+test "a member whose post gets a 422 isn't settled, and has nothing waiting" {
+  with_refunded_books(() => {
+    deliver("c", ["p3,bo,2027-01-08,purchase,10.00,books,"])
+    Peers.refuse_posts("ann", 422)
+    run = post_credits()
+    expect run.exit_code == 1 and changes(run) == "bo p3 +10"
+    expect run.stderr
+      == "ann isn't settled: the post wasn't confirmed: the server answered 422\n"
+        + "Posted 1 adjustment of +10 points in all."
+        + " Members: 1 adjusted, 0 already right, 0 waiting, 1 not settled.\n"
   })
 }
 
@@ -1340,6 +1403,34 @@ test "failed calls only count toward giving up if they're in a row" {
   })
 }
 
+test "a 400 among failed calls neither counts as one nor clears their count" {
+  with_demo_offers(() => {
+    rows = List.filled_by(5, n => "p{n},m{n},2027-01-05,purchase,10.00,books,")
+    deliver("a", rows.map(row => row[..]))
+    statuses: [u16] = [403, 403, 400, 403]
+    is_lookup = each(true, false)
+    for at, status in statuses {
+      if is_lookup {
+        Peers.refuse_lookups("m{at}", status)
+      } else {
+        Peers.refuse_posts("m{at}", status)
+      }
+    }
+
+    run = post("--batch-size 1")
+    lines = run.stderr.lines()
+    for at, status in statuses {
+      expect lines[at].starts_with("m{at} isn't settled: ") and lines[at].contains("{status}")
+    }
+
+    expect run.exit_code == 1 and Peers.posts.is_empty()
+    expect lines[4..] == [
+      "Giving up on the rest, since the server keeps failing.",
+      "Posted 0 adjustments of 0 points in all. Members: 0 adjusted, 0 already right, 5 not settled.",
+    ]
+  })
+}
+
 test "with --since, nothing is paid if the earlier quarters can't be read" {
   with_server(() => {
     deliver("april", ["p4,ann,2027-04-01,purchase,10,books,"])
@@ -1465,6 +1556,25 @@ test "a malformed account or result only leaves its own member unsettled" {
     expect run.stderr.lines()[1..] == [
       "Posted 1 adjustment of +500 points in all. Members: 1 adjusted, 0 already right, 1 not settled.",
     ]
+  })
+}
+
+test "a lookup's reply that lists a member twice fails its whole batch" {
+  with_demo_offers(() => {
+    deliver("a", [books, "p2,bo,2027-01-05,purchase,10.00,books,"])
+    Peers.garble_lookups(
+      `{"accounts":{"ann":EMPTY,"ann":EMPTY,"bo":EMPTY}}`.replace(
+        "EMPTY",
+        `{"version":0,"awards":{}}`,
+      )
+    )
+    start = checkpoint()
+    run = post()
+    expect run.exit_code == 1 and start.outgoing_calls("POST").size == 1
+    for at, member in ["ann", "bo"] {
+      expect run.stderr.lines()[at]
+        .starts_with("{member} isn't settled: the account couldn't be read")
+    }
   })
 }
 
