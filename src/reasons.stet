@@ -1,28 +1,21 @@
 // Says why each of a member's corrections is needed, in words that can be read out to the member.
+//
+// An award changes in two steps. It's rescored under the rows and offers as they are now, and then
+// the new activations, refunds and purchases take effect. So neither is blamed for what the other
+// did.
 import time
 import ./corrections { Award, Awards }
 import ./earnings { Earning, Pool }
 import ./offers { Bonus, Terms }
 import ./units { Money, Name, Points, Rate, points_at, quarter_of }
 
-// What has happened in a pool before the purchase that's being explained.
-type Shifts {
-  used: Points = 0,  // the bonus of the awards that the server has, once they're rescored
-  freed_by: List<Name> = [],  // the purchases whose refunds have freed room under the cap
-  used_by: List<Name> = [],  // the new or newly covered purchases that have used some
-  has_lost_cover: Bool = false,  // a purchase has a bonus on the server, and is no longer covered
-  least_used: Points = 0,  // like `used`, but a bonus that a wait could have left isn't rescored
-  most_used: Points = 0,  // the bonus that the purchases would earn with no refunds
-  has_revised_bonus: Bool = false,  // an award has a bonus that no wait could have left
-}
-  claim @least_used <= @most_used
+// What's known of a pool's purchases ahead of the one that's being explained.
+data Earlier { shifts: Shifts = Shifts {}, leeway: Leeway = Leeway {} }
 
 // A reason names this many purchases and counts the rest, so that it stays short.
 const max_named = 3
 
 pub const withdrawn = "The purchase is no longer in the daily files."
-
-const revised_or_waited = "Something was revised, or another adjustment had to wait for sign-off."
 
 // Returns a reason for each of the earnings whose purchase is in `adjusted`. `earned` has to be in
 // the order in which the purchases use up the caps, since a change in one purchase's bonus is
@@ -31,16 +24,87 @@ pub fn explain(held: Awards, earned: [Earning], adjusted: Set<Name>) -> Map<Name
   claim every _, reason in result { not reason.is_empty() }
 
   activated_by = known_activations(held, earned)
-  var pools = Map<Pool, Shifts>(), explained = Map<Name, Text>()
+  var pools = Map<Pool, Earlier>(), explained = Map<Name, Text>()
   for earning in earned {
     id = earning.purchase.id
     pool = earning.pool()
-    edit shifts = pools.get_or_insert(pool, Shifts {})
-    causes = shifts.causes(held.get(id), earning, activated_by.get(pool))
-    if adjusted.has(id) { explained[id] = "{causes.join(" ")} {calculation(earning)}" }
+    edit earlier = pools.get_or_insert(pool, Earlier {})
+    room = earlier.shifts.room_for(earning)
+    past = held.get(id).map(award => Past.new(award, earning, room, activated_by.get(pool)))
+    if adjusted.has(id) {
+      explained[id] = "{earlier.causes(earning, past).join(" ")} {calculation(earning)}"
+    }
+
+    earlier.shifts.add(earning, past)
+    earlier.leeway.add(earning, past?.award)
   }
 
   explained
+}
+
+fn Earlier.causes(self, earning: Earning, past: Past?) -> List<Text> {
+  has_gained_room = earning.bonus > @shifts.room_for(earning)
+  some(Past { award, rescored, activation }) = past else {
+    return if has_gained_room { ["First award.", @shifts.freed_room()] } else { ["First award."] }
+  }
+
+  var causes = List<Text>()
+  if activation is some(sentence) and earning.bonus > 0 { causes.push(sentence) }
+  if earning.base < rescored.base or earning.full_bonus < rescored.bonus {
+    causes.push("{earning.purchase.refunded - rescored.refunded} was refunded.")
+  }
+
+  if has_gained_room { causes.push(@shifts.freed_room()) }
+  if earning.bonus < min(rescored.bonus, earning.full_bonus) {
+    causes.push("Room under the cap went to earlier spending: {listed(@shifts.used_by)}.")
+  }
+
+  if rescored != award { causes.push(@revision(award, earning)) }
+  causes
+}
+
+// The sentence for an award that changed when it was rescored.
+fn Earlier.revision(self, award: Award, earning: Earning) -> Str {
+  if not @leeway.rules_out_wait(award, earning) {
+    "Something was revised, or another adjustment had to wait for sign-off."
+  } else if @shifts.has_lost_cover or has_lost_cover(award, earning) {
+    "The activations, the offers or the daily files were revised."
+  } else {
+    "The offers or the daily files were revised."
+  }
+}
+
+// ## Rescoring an award
+
+// A posted purchase's award, and the same once it's rescored. If `activation` names a new one, the
+// rescored award has no bonus yet.
+data Past { award: Award, rescored: Award, activation: Text? }
+
+fn Past.new(award: Award, earning: Earning, room: Points, activated_by: time.Date?) -> Past {
+  activation = new_activation(earning.terms, activated_by)
+  rescored = rescore(award, earning, room: if activation is none { room } else { 0 })
+  Past { award, rescored, activation }
+}
+
+// Returns what the award would be under the purchase's row and offer as they are now, with no new
+// refund, and with this much room under the cap. If it could be the same award, it is.
+fn rescore(award: Award, earning: Earning, room: Points) -> Award {
+  Earning { purchase, terms, .. } = earning
+  refunded = min(award.refunded, purchase.refunded)
+  net_amount = purchase.amount - refunded
+  base = points_at(net_amount, terms.base_rate)
+
+  // The server isn't told of a refund that costs no points, and such a refund can still keep a
+  // purchase from using room that's freed later. So its bonus may rightly be as low as this.
+  least_amount = max(least_amount_for(base, terms.base_rate), purchase.net_amount())
+  least = points_at(least_amount, terms.bonus.rate)
+  most = points_at(net_amount, terms.bonus.rate)
+  bonus = min(award.bonus.clamp(least, most), room)
+  Award { quarter: quarter_of(purchase.date), refunded, base, bonus }
+}
+
+fn least_amount_for(points: Points, rate: Rate) -> Money {
+  if rate == 0 { 0 } else { Money.units((points * 10_000).ceil_div(rate.units)) }
 }
 
 // The server isn't told of activations, but a bonus shows that there was one by its purchase's
@@ -68,104 +132,77 @@ fn new_activation(terms: Terms, activated_by: time.Date?) -> Text? {
   "{standing.name} was activated on {try standing.activated_on}."
 }
 
-// An award changes in two steps. It's rescored under the rows and offers as they are now, and then
-// the new activations, refunds and purchases take effect. So neither is blamed for what the other
-// did.
-fn Shifts.causes(
-  edit self,
-  held: Award?,
-  earning: Earning,
-  activated_by: time.Date?,
-) -> List<Text> {
-  purchase = earning.purchase
-  room = max(earning.terms.bonus.cap - @used, 0)
-  is_surely_revised = @rules_out_wait(held, earning)
-  var causes = List<Text>()
-  award = held else {
-    causes.push("First award.")
-    if earning.bonus > room { causes.push(@freed_room()) }
-    if earning.bonus > 0 { @used_by.push(purchase.id) }
-    return causes
-  }
-
-  var before = rescored(award, earning, room, room)
-  if new_activation(earning.terms, activated_by) is some(activation) {
-    before.bonus = 0
-    if earning.bonus > 0 {
-      causes.push(activation)
-      @used_by.push(purchase.id)
-    }
-  }
-
-  if earning.base < before.base or earning.full_bonus < before.bonus {
-    causes.push("{purchase.refunded - before.refunded} was refunded.")
-  }
-
-  if earning.bonus > room { causes.push(@freed_room()) }
-  if earning.bonus < min(before.bonus, earning.full_bonus) {
-    causes.push("Room under the cap went to earlier spending: {listed(@used_by)}.")
-  }
-
-  if award.bonus > 0 and earning.terms.promotion?.is_covered() == false { @has_lost_cover = true }
-  if before != award {
-    causes.push(if is_surely_revised { @revision() } else { revised_or_waited })
-  }
-
-  @used += before.bonus
-  if earning.full_bonus < before.bonus { @freed_by.push(purchase.id) }
-  causes
+fn has_lost_cover(award: Award, earning: Earning) -> Bool {
+  award.bonus > 0 and earning.terms.promotion?.is_covered() == false
 }
 
-// With --credits-only, a purchase can be posted with less than its room, because an earlier one
-// that had the rest was waiting. It can also have no bonus because its activation's was waiting.
-// This is true if that can't explain the purchase's award, or the bonus of an earlier one in its
-// pool.
-fn Shifts.rules_out_wait(edit self, held: Award?, earning: Earning) -> Bool {
-  Bonus { rate, cap } = earning.terms.bonus
-  var least_room = max(cap - @most_used, 0)
-  @most_used += min(points_at(earning.purchase.amount, rate), least_room)
+// ## Where the room under a cap has gone
 
-  award = held else return false
-  if award.bonus == 0 and earning.terms.promotion?.deadline is not none { least_room = 0 }
-  nearest = rescored(award, earning, least_room, max(cap - @least_used, 0))
-  @least_used += nearest.bonus
-  if nearest.bonus != award.bonus { @has_revised_bonus = true }
-  nearest != award or @has_revised_bonus
+type Shifts {
+  used: Points = 0,  // the bonus of the awards that the server has, once they're rescored
+  freed_by: List<Name> = [],  // the purchases whose refunds have freed room under the cap
+  used_by: List<Name> = [],  // the new or newly covered purchases that have used some
+  has_lost_cover: Bool = false,  // a purchase has a bonus on the server, and is no longer covered
 }
+
+// The room that the purchase has once the earlier awards are rescored.
+fn Shifts.room_for(self, earning: Earning) -> Points { max(earning.terms.bonus.cap - @used, 0) }
 
 fn Shifts.freed_room(self) -> Text { "Refunding {listed(@freed_by)} freed room under the cap." }
 
-fn Shifts.revision(self) -> Text {
-  subject = if @has_lost_cover { "activations, the offers" } else { "offers" }
-  "The {subject} or the daily files were revised."
+fn Shifts.add(edit self, earning: Earning, past: Past?) {
+  is_new_spending = past is none or past?.activation is not none
+  if is_new_spending and earning.bonus > 0 { @used_by.push(earning.purchase.id) }
+
+  some(Past { award, rescored, .. }) = past else return
+  @used += rescored.bonus
+  if earning.full_bonus < rescored.bonus { @freed_by.push(earning.purchase.id) }
+  if has_lost_cover(award, earning) { @has_lost_cover = true }
 }
 
-// Returns what the award would be under the purchase's row and offer as they are now, with no new
-// refund, and with room under the cap in this range. If it could be the same award, it is.
-fn rescored(award: Award, earning: Earning, least_room: Points, most_room: Points) -> Award {
-  proved require least_room <= most_room
+// ## Telling a revision from a wait
 
-  Earning { purchase, terms, .. } = earning
-  refunded = min(award.refunded, purchase.refunded)
-  net_amount = purchase.amount - refunded
-  base = points_at(net_amount, terms.base_rate)
+// With --credits-only, a purchase can be posted with less than its room, because an earlier one
+// that had the rest was waiting. So if nothing was revised, all that's known of the bonus that was
+// ahead of it then is this range.
+type Leeway {
+  least_used: Points = 0,  // the earlier awards' bonus, each as near as a wait could have left it
+  most_used: Points = 0,  // the bonus that the earlier purchases would earn with no refunds
+  has_revised_bonus: Bool = false,  // an earlier award has a bonus that no wait could have left
+}
+  claim @least_used <= @most_used
 
-  // The server isn't told of a refund that costs no points, and such a refund can still keep a
-  // purchase from using room that's freed later. So its bonus may rightly be as low as this.
-  least_amount = max(least_amount_for(base, terms.base_rate), purchase.net_amount())
-  least = min(points_at(least_amount, terms.bonus.rate), least_room)
-  most = min(points_at(net_amount, terms.bonus.rate), most_room)
-  Award {
-    quarter: quarter_of(purchase.date),
-    refunded,
-    base,
-    bonus: award.bonus.clamp(least, most),
+// True if no wait can explain the award, or the bonus of an earlier one in its pool.
+fn Leeway.rules_out_wait(self, award: Award, earning: Earning) -> Bool {
+  @has_revised_bonus or @nearest(award, earning) != award
+}
+
+// Of the awards that a wait could have left the purchase with, returns the nearest to this one.
+fn Leeway.nearest(self, award: Award, earning: Earning) -> Award {
+  // In particular, the range of room is never empty.
+  claim never panics
+
+  cap = earning.terms.bonus.cap
+
+  // It may also have no bonus because its activation's was waiting.
+  may_predate_activation = award.bonus == 0 and earning.terms.promotion?.deadline is not none
+  least_room = if may_predate_activation { 0 } else { max(cap - @most_used, 0) }
+  most_room = max(cap - @least_used, 0)
+  rescore(award, earning, room: award.bonus.clamp(least_room, most_room))
+}
+
+fn Leeway.add(edit self, earning: Earning, held: Award?) {
+  if held is some(award) {
+    bonus = @nearest(award, earning).bonus
+    @least_used += bonus
+    if bonus != award.bonus { @has_revised_bonus = true }
   }
+
+  Bonus { rate, cap } = earning.terms.bonus
+  @most_used += min(points_at(earning.purchase.amount, rate), max(cap - @most_used, 0))
 }
 
-fn least_amount_for(points: Points, rate: Rate) -> Money {
-  if rate == 0 { 0 } else { Money.units((points * 10_000).ceil_div(rate.units)) }
-}
+// ## Words
 
 fn listed(purchases: [Name]) -> Text {
   named = purchases.first_items(max_named).join(", ")
