@@ -16,7 +16,8 @@ pub spec fn gains_fit(shares: [Share], taken: Int) -> Bool {
   }
 }
 
-pub spec fn is_within_cap(shares: [Share], taken: Int) -> Bool {
+// True if nothing is gained, or if the whole pool is within the highest of its caps.
+pub spec fn total_fits(shares: [Share], taken: Int) -> Bool {
   shares.all(share => share.gain == 0) or shares.any(share => taken + total(shares) <= share.cap)
 }
 
@@ -29,7 +30,7 @@ pub fn crowded_out(shares: [Share], taken: Int) -> List<Name> {
   claim if result.is_empty() { gains_fit(shares, taken) }
 
   // So the whole pool is within the highest of its caps.
-  claim if result.is_empty() { is_within_cap(shares, taken) }
+  claim if result.is_empty() { total_fits(shares, taken) }
 
   limits = limits_for(shares)
   var refused = List<Name>(), used = taken
@@ -37,7 +38,7 @@ pub fn crowded_out(shares: [Share], taken: Int) -> List<Name> {
     invariant if refused.is_empty() {
       used == taken + total(shares[..at])
         and gains_fit(shares[..at], taken)
-        and is_within_cap(shares[..at], taken)
+        and total_fits(shares[..at], taken)
         and (shares[..at].all(earlier => earlier.gain == 0) or used <= limits[at - 1])
     }
 

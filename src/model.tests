@@ -417,8 +417,8 @@ fn Ledger.fits(self, at: Int, bonuses: [Int], waiting: [Text]) -> Bool {
   for id, award in @held {
     is_in_pool =
       @records.any(other => other.id == id and @rules.pool(other.sale) == @rules.pool(sale))
-    is_stray = waiting.has(id) and not is_in_pool and @counts_everywhere(id)
-    if is_stray and award.quarter == sale.day.quarter { used += award.bonus }
+    is_unplaced = waiting.has(id) and not is_in_pool and @counts_everywhere(id)
+    if is_unplaced and award.quarter == sale.day.quarter { used += award.bonus }
   }
 
   for other, record in @records {

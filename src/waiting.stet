@@ -7,7 +7,7 @@ import ./earnings { Earning, Pool }
 import ./history { Member }
 import ./offers { Offer, Terms }
 import ./plan { Adjustment }
-import ./units { Name, quarter_of }
+import ./units { Money, Name, points_at, quarter_of }
 
 pub data Split { due: List<Adjustment>, waiting: List<Adjustment> = [] }
 
@@ -71,14 +71,14 @@ pub fn split(planned: [Adjustment], held: Awards, earned: [Earning]) -> Split {
   debits = planned.filter(adjustment => adjustment.points < 0)
   if debits.is_empty() { return Split { due: planned } }
 
-  doubtful = doubtful_awards(held, earned)
+  unplaced = unplaced_awards(held, earned)
   var waiting = Set.of(debits.map(adjustment => copy adjustment.purchase))
 
   // A credit that has to wait leaves its old award behind, which may be under another cap.
   loop {
-    crowded = crowded_out(held, earned, doubtful, waiting)
-    if crowded.is_empty() { break }
-    waiting.extend(crowded)
+    more = also_waiting(held, earned, unplaced, waiting)
+    if more.is_empty() { break }
+    waiting.extend(more)
   }
 
   parts = Split {
@@ -98,11 +98,11 @@ pub fn split(planned: [Adjustment], held: Awards, earned: [Earning]) -> Split {
   parts
 }
 
-// Returns the other purchases whose bonus doesn't fit, if those in `waiting` keep their awards.
-fn crowded_out(
+// Returns the other purchases that have to wait for room, if those in `waiting` keep their awards.
+fn also_waiting(
   held: Awards,
   earned: [Earning],
-  doubtful: Awards,
+  unplaced: Awards,
   waiting: Set<Name>,
 ) -> List<Name> {
   claim every id in result { raises_bonus(id, held, earned) }
@@ -111,34 +111,42 @@ fn crowded_out(
     every pool: Pool { keeps_cap(pool, held, earned, waiting.keys()) }
   }
 
-  strays = doubtful.filter((id, _) => waiting.has(id))
-  var crowded = List<Name>()
+  unplaced_waiting = unplaced.filter((id, _) => waiting.has(id))
+  var found = List<Name>()
   for pool, pooled in earned.group_by(earning => earning.pool()) {
-    crowded.append(crowded_out_of(pool, pooled, held, waiting, strays))
+    shares = shares_of(pooled, held, waiting)
+    if shares.any(share => share.gain > 0) {
+      found.append(caps.crowded_out(shares, bonus_from_elsewhere(pool, pooled, unplaced_waiting)))
+    }
+
+    prove if found.is_empty() { is_within_cap(pooled, held, waiting.keys()) }
   }
 
-  crowded
+  found
 }
 
-fn crowded_out_of(
-  pool: Pool,
-  pooled: [Earning],
-  held: Awards,
-  waiting: Set<Name>,
-  strays: Awards,
-) -> List<Name> {
-  claim every id in result { raises_bonus(id, held, pooled) }
+fn shares_of(pooled: [Earning], held: Awards, waiting: Set<Name>) -> List<Share> {
+  claim every share in result {
+    share.gain == 0 or raises_bonus(share.purchase, held, pooled)
+  }
 
-  claim if result.is_empty() { is_within_cap(pooled, held, waiting.keys()) }
+  claim every taken: Int {
+    if taken >= 0 and caps.total_fits(result, taken) { is_within_cap(pooled, held, waiting.keys()) }
+  }
 
   shares = pooled.map(earning => share_of(earning, held, waiting))
   prove caps.total(shares) == pooled.sum(earning => bonus_after(earning, held, waiting.keys()))
-  if shares.all(share => share.gain == 0) { return [] }
+  shares
+}
 
-  // Nothing says which cap a stray is under, so it counts toward each one in its quarter.
+// An unplaced award counts toward each cap in its quarter. Its purchase's own pool has it already,
+// as a share.
+fn bonus_from_elsewhere(pool: Pool, pooled: [Earning], unplaced: Awards) -> Int {
+  claim result >= 0
+
   own = Set.of(pooled.map(earning => copy earning.purchase.id))
-  others = strays.filter((id, award) => award.quarter == pool.quarter and not own.has(id))
-  caps.crowded_out(shares, others.values().sum(award => Int(award.bonus)))
+  others = unplaced.filter((id, award) => award.quarter == pool.quarter and not own.has(id))
+  others.values().sum(award => Int(award.bonus))
 }
 
 fn share_of(earning: Earning, held: Awards, waiting: Set<Name>) -> Share {
@@ -157,8 +165,8 @@ fn award_in_quarter(held: Awards, earning: Earning) -> Award? {
 }
 
 // The server doesn't say which pool an award's bonus came from, so it's taken to be the one that
-// the files now have its purchase in. This returns the awards for which that can't be relied on.
-fn doubtful_awards(held: Awards, earned: [Earning]) -> Awards {
+// the files now have its purchase in. An award is unplaced if that can't be relied on.
+fn unplaced_awards(held: Awards, earned: [Earning]) -> Awards {
   var placed = Set<Name>()
   for _, pooled in earned.group_by(earning => earning.pool()) {
     if is_overfull(pooled, held) { continue }
@@ -181,6 +189,14 @@ fn is_overfull(pooled: [Earning], held: Awards) -> Bool {
 // guide, since revising that doesn't change its pool. Nor is a bonus that's too small, since an
 // adjustment that's still waiting may have had its room.
 fn is_too_large(award: Award, terms: Terms) -> Bool {
+  claim every amount: Money {
+    if result and award.bonus > 0 and points_at(amount, terms.base_rate) == award.base {
+      points_at(amount, terms.offered().rate) < award.bonus
+    }
+  }
+
+  // Points are rounded down, so the amount is below (base + 1) / base_rate, and its bonus is below
+  // (base + 1) * rate / base_rate. This multiplies through by the base rate, which may be 0.
   award.bonus * terms.base_rate.units >= (award.base + 1) * terms.offered().rate.units
 }
 
