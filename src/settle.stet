@@ -51,8 +51,8 @@ type Run {
 }
   claim history.are_distinct(@members)
 
-// `member` is a position in the run's `members`. `waiting` is the rest of their plan, which is
-// only reported once the entry has been applied.
+// `member` is a position in the run's `members`. `waiting` is the part of their plan that waits
+// for sign-off, which is only reported once the entry has been applied.
 data Posting { member: Size, entry: Entry, waiting: List<Adjustment> }
 
 // The work that's left for the next round. An entry that failed is sent again with the same id, so
@@ -206,7 +206,7 @@ pub fn settle(server: Server, members: [Member], offers: [Offer], settings: Sett
 
     invariant are_filed(pending.unsent, members)
     invariant every id: Name {
-      run.report.times_counted(id) + pending.times_waiting(members, id)
+      run.report.times_counted(id) + pending.times_pending(members, id)
         == if members.any(member => member.id == id) { 1 } else { 0 }
     }
 
@@ -219,7 +219,7 @@ pub fn settle(server: Server, members: [Member], offers: [Offer], settings: Sett
     }
 
     if pending.unread.is_empty() and pending.unsent.is_empty() {
-      // Nobody is waiting, so everyone has been counted.
+      // Nobody is pending, so everyone has been counted.
       prove every member in members { run.report.times_counted(member.id) == 1 }
       return run.report
     }
@@ -228,7 +228,7 @@ pub fn settle(server: Server, members: [Member], offers: [Offer], settings: Sett
       run.abandon_unread(pending.unread)
       run.abandon_unsent(pending.unsent)
 
-      // Those who were waiting have now been counted too.
+      // Those who were pending have now been counted too.
       prove every member in members { run.report.times_counted(member.id) == 1 }
       return run.report
     }

@@ -1,4 +1,4 @@
-// How the proofs keep track of each member, who is always either waiting or counted in the report.
+// How the proofs keep track of each member, who is always either pending or counted in the report.
 part of settle
 
 spec fn times_named(positions: [Size], members: [Member], id: Name) -> Int {
@@ -9,7 +9,7 @@ spec fn times_posted(postings: [Posting], id: Name) -> Int {
   postings.count(posting => posting.entry.member == id)
 }
 
-spec fn Pending.times_waiting(self, members: [Member], id: Name) -> Int {
+spec fn Pending.times_pending(self, members: [Member], id: Name) -> Int {
   times_named(@unread, members, id) + times_posted(@unsent, id)
 }
 

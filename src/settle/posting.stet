@@ -33,7 +33,7 @@ fn Run.post(edit self, take postings: List<Posting>, may_retry: Bool) -> Pending
   claim every posting in result.unsent { (old postings).has(posting) }
   claim settles_only_the_applied(old @report, @report, old postings)
   claim every id: Name {
-    @report.times_counted(id) + result.times_waiting(@members, id)
+    @report.times_counted(id) + result.times_pending(@members, id)
       == (old @report).times_counted(id) + times_posted(old postings, id)
   }
 
@@ -55,7 +55,7 @@ fn Run.post(edit self, take postings: List<Posting>, may_retry: Bool) -> Pending
     invariant settles_only_the_applied(old @report, @report, old postings)
     invariant are_filed(pending.unsent, @members)
     invariant every id: Name {
-      @report.times_counted(id) + pending.times_waiting(@members, id)
+      @report.times_counted(id) + pending.times_pending(@members, id)
         == (old @report).times_counted(id) + times_posted(joined(all[..done]), id)
     }
 
@@ -99,9 +99,9 @@ fn Run.post_in_parts(
 
   claim settles_only_the_applied(old @report, @report, old batch)
   claim every id: Name {
-    @report.times_counted(id) + pending.times_waiting(@members, id)
+    @report.times_counted(id) + pending.times_pending(@members, id)
       == (old @report).times_counted(id)
-        + (old pending).times_waiting(@members, id)
+        + (old pending).times_pending(@members, id)
         + times_posted(old batch, id)
   }
 
@@ -161,17 +161,17 @@ fn Run.sort_out(
   }
 
   claim every id: Name {
-    @report.times_counted(id) + pending.times_waiting(@members, id)
+    @report.times_counted(id) + pending.times_pending(@members, id)
       == (old @report).times_counted(id)
-        + (old pending).times_waiting(@members, id)
+        + (old pending).times_pending(@members, id)
         + times_posted(old batch, id)
   }
 
   for at, posting in take batch {
     invariant every id: Name {
-      @report.times_counted(id) + pending.times_waiting(@members, id)
+      @report.times_counted(id) + pending.times_pending(@members, id)
         == (old @report).times_counted(id)
-          + (old pending).times_waiting(@members, id)
+          + (old pending).times_pending(@members, id)
           + times_posted((old batch)[..at], id)
     }
 
