@@ -15,19 +15,17 @@ pub fn from_env() -> Server {
 // The client's usual 16 MB would be too little for a batch of busy accounts.
 const max_reply_bytes = 1 << 30
 
-// The server answered 413. It would do so again, but it may take the call in smaller parts.
-pub data TooLarge {}
+// The server would give the same answer again. But it may take the call in smaller parts, or
+// without the member whom it refuses.
+pub type TurnedDown = too_large | refused(status: u16)
 
-const too_large: u16 = 413
-
-// The server answered 400 or 422. It would do so again, but that may be because of just one member.
-pub data Refused { status: u16 }
-
-pub Refused is Shown {
-  fn text(self) -> Text { "the server answered {@status}" }
+fn turned_down(status: u16) -> TurnedDown? {
+  match status {
+    413 => :too_large
+    400 | 422 => :refused(status)
+    else => none
+  }
 }
-
-fn is_refusal(status: u16) -> Bool { status is 400 | 422 }
 
 // A call is tried again as it is if any of its reply is lost, or if the whole server fails or is
 // busy. The client's own `retry` won't do: it stops at a write's 200, whether or not the results
@@ -53,15 +51,14 @@ fn Server.call(self, path: Url, body: Str, effect: web.Effect) -> web.Response {
     sent = @api.send(path, request)
 
     // A server often hangs up on a request that it won't take, so the status has to be enough.
-    if sent.status() is some(status) and (status == too_large or is_refusal(status)) {
+    if sent.status() is some(status) and turned_down(status) is not none {
       return :response(web.Response { status })
     }
 
     if is_cut_off(sent) { :lost(:unusable_body) } else { sent }
   })
 
-  if last.status() == too_large { fail TooLarge {} }
-  if last.status() is some(status) and is_refusal(status) { fail Refused { status } }
+  if last.status() is some(status) and turned_down(status) is some(answer) { fail answer }
   last.require_success(request)
 }
 

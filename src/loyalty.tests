@@ -104,9 +104,9 @@ test "a 413 is known by its status alone, even after a try that was lost" {
   var http = web.FakeHttp { replies: lost + [each(web.reply(413), :truncated(413, :ended_early))] }
   with Http = edit http {
     if each(true, false) {
-      expect server().post([entry("e1")]) fails TooLarge {}
+      expect server().post([entry("e1")]) fails TurnedDown.too_large
     } else {
-      expect server().look_up(Lookup { members: ["ann"] }) fails TooLarge {}
+      expect server().look_up(Lookup { members: ["ann"] }) fails TurnedDown.too_large
     }
   }
 
@@ -122,9 +122,9 @@ test "so is a 400 or a 422, which isn't tried again" {
 
   with Http = edit http {
     if each(true, false) {
-      expect server().post([entry("e1")]) fails Refused { status }
+      expect server().post([entry("e1")]) fails TurnedDown.refused(status)
     } else {
-      expect server().look_up(Lookup { members: ["ann"] }) fails Refused { status }
+      expect server().look_up(Lookup { members: ["ann"] }) fails TurnedDown.refused(status)
     }
   }
 

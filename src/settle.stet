@@ -8,7 +8,7 @@ import ./corrections { Awards }
 import ./earnings
 import ./history { Member }
 import ./late
-import ./loyalty { Account, Entry, Lookup, Outcome, Reading, Refused, Server, Status, TooLarge }
+import ./loyalty { Account, Entry, Lookup, Outcome, Reading, Server, Status, TurnedDown }
 import ./offers { Offer }
 import ./plan { Adjustment }
 import ./report { Report }
@@ -128,7 +128,7 @@ spec fn was_refused_alone(entry: Entry) -> Bool {
 // up.
 spec fn may_have_given_up() -> Bool {
   Server.post failed error.Error(_)
-    or (Server.post failed Refused(_) and Server.post.calls.size >= max_refused_members)
+    or (Server.post failed TurnedDown.refused(_) and Server.post.calls.size >= max_refused_members)
 }
 
 spec fn was_answered(entry: Entry, status: Status) -> Bool {

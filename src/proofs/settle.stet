@@ -108,6 +108,6 @@ spec fn settles_only_the_applied(before: Report, after: Report, postings: [Posti
 // True if the streak has only gained refused members from posts, one at most from each.
 spec fn counts_refusals(before: Streak, after: Streak) -> Bool {
   after.refused_members <= before.refused_members
-    or (Server.post failed Refused(_)
+    or (Server.post failed TurnedDown.refused(_)
       and after.refused_members <= before.refused_members + Server.post.calls.size)
 }

@@ -51,15 +51,16 @@ fn Run.compare_in_parts(edit self, batch: [Size], edit streak: Streak) -> List<P
 
   accounts = @read_accounts(batch) catch e {
     match e {
-      TooLarge(_) | Refused(_) if batch.size > 1 => {
+      TurnedDown(_) if batch.size > 1 => {
         half = batch.size / 2
         first = @compare_in_parts(batch[..half], edit streak)
         return first + @compare_in_parts(batch[half..], edit streak)
       }
-      TooLarge(_) => @fail_unread(batch, "the server answered 413, as their lookup is too large")
-      Refused(refusal) => {
+      TurnedDown.too_large =>
+        @fail_unread(batch, "the server answered 413, as their lookup is too large")
+      TurnedDown.refused(status) => {
         streak.refused_members += 1
-        @fail_unread(batch, "the account couldn't be read: {refusal}")
+        @fail_unread(batch, "the account couldn't be read: the server answered {status}")
       }
       error.Error(failure) => {
         streak.failed_calls += 1

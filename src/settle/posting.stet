@@ -109,16 +109,17 @@ fn Run.post_in_parts(
 
   outcomes = @server.post(batch.map(posting => copy posting.entry)) catch e {
     match e {
-      TooLarge(_) | Refused(_) if batch.size > 1 => {
+      TurnedDown(_) if batch.size > 1 => {
         rest = batch.split_off(batch.size / 2)
         @post_in_parts(batch, may_retry, edit pending, edit streak)
         @post_in_parts(rest, may_retry, edit pending, edit streak)
       }
-      TooLarge(_) => @fail_unsent(batch, "the server answered 413, as their entry is too large")
+      TurnedDown.too_large =>
+        @fail_unsent(batch, "the server answered 413, as their entry is too large")
       // Even after a refusal, an earlier post of the same entry may have been applied.
-      Refused(refusal) => {
+      TurnedDown.refused(status) => {
         streak.refused_members += 1
-        @fail_unsent(batch, "the post wasn't confirmed: {refusal}")
+        @fail_unsent(batch, "the post wasn't confirmed: the server answered {status}")
       }
       error.Error(failure) => {
         streak.failed_calls += 1
