@@ -1,6 +1,6 @@
 // Brings the loyalty server into line with the files. Nothing is kept between runs: the server's
 // awards are the record of what's been posted, so it's always safe to run again.
-part settle/comparing, settle/posting, proofs/settle
+part settle/calling, settle/comparing, settle/posting, proofs/settle
 
 import backoff
 import error
@@ -26,22 +26,6 @@ pub data Settings {
   since: Quarter?,
 }
 
-// After this many lookups or posts have failed in a row, each with its own retries, the server is
-// taken to be down. Otherwise a large run would take days to fail.
-const max_failed_calls = 3
-
-// After this many members in a row have each been refused alone, the server is taken to refuse
-// everyone. Finding each costs about two quick calls, so there's room for far more than a few.
-const max_refused_members = 500
-
-// What has gone wrong since the last call that worked. Nothing else clears a count, since even a
-// 413 can come from a proxy in front of a server that's down.
-data Streak { failed_calls: Size = 0, refused_members: Size = 0 }
-
-fn Streak.is_too_long(self) -> Bool {
-  @failed_calls >= max_failed_calls or @refused_members >= max_refused_members
-}
-
 type Run {
   server: read Server,
   members: [Member],
@@ -54,6 +38,8 @@ type Run {
 // `member` is a position in the run's `members`. `waiting` is the part of their plan that waits
 // for sign-off, which is only reported once the entry has been applied.
 data Posting { member: Size, entry: Entry, waiting: List<Adjustment> }
+
+fn members_of(postings: [Posting]) -> List<Size> { postings.map(posting => posting.member) }
 
 // The work that's left for the next round. An entry that failed is sent again with the same id, so
 // that the server can say if it has been applied after all. One that met a conflict is dropped,
@@ -225,42 +211,11 @@ pub fn settle(server: Server, members: [Member], offers: [Offer], settings: Sett
     }
 
     if not retries.wait() {
-      run.abandon_unread(pending.unread)
-      run.abandon_unsent(pending.unsent)
+      run.leave_unsettled(pending.unread + members_of(pending.unsent), :abandoned)
 
       // Those who were pending have now been counted too.
       prove every member in members { run.report.times_counted(member.id) == 1 }
       return run.report
     }
   }
-}
-
-// ## Members that can't be settled
-
-fn Run.fail_unread(edit self, unread: [Size], why: Str) {
-  claim adds_members(old @report, @report, unread, @members)
-  claim @report.settled_ids == (old @report).settled_ids
-
-  for at in unread { @report.add_unsettled(@members[at].id, why) }
-}
-
-fn Run.fail_unsent(edit self, unsent: [Posting], why: Str) {
-  claim adds_postings(old @report, @report, unsent)
-  claim @report.settled_ids == (old @report).settled_ids
-
-  for posting in unsent { @report.add_unsettled(posting.entry.member, why) }
-}
-
-fn Run.abandon_unread(edit self, unread: [Size]) {
-  claim adds_members(old @report, @report, unread, @members)
-  claim @report.settled_ids == (old @report).settled_ids
-
-  for at in unread { @report.add_abandoned(@members[at].id) }
-}
-
-fn Run.abandon_unsent(edit self, unsent: [Posting]) {
-  claim adds_postings(old @report, @report, unsent)
-  claim @report.settled_ids == (old @report).settled_ids
-
-  for posting in unsent { @report.add_abandoned(posting.entry.member) }
 }

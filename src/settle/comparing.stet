@@ -33,8 +33,7 @@ fn Run.compare(edit self, unread: [Size]) -> List<Posting> {
   postings
 }
 
-// Compares one batch, halving it for as long as the server refuses its lookup or finds it too
-// large.
+// Compares one batch, halving it for as long as the server turns its lookup down.
 fn Run.compare_in_parts(edit self, batch: [Size], edit streak: Streak) -> List<Posting> {
   claim were_planned(result, @members, @offers, @settings)
   claim @settles_only_the_right(old @report)
@@ -44,35 +43,18 @@ fn Run.compare_in_parts(edit self, batch: [Size], edit streak: Streak) -> List<P
       == (old @report).times_counted(id) + times_named(batch, @members, id)
   }
 
-  if streak.is_too_long() {
-    @abandon_unread(batch)
-    return []
-  }
-
-  accounts = @read_accounts(batch) catch e {
-    match e {
-      TurnedDown(_) if batch.size > 1 => {
-        half = batch.size / 2
-        first = @compare_in_parts(batch[..half], edit streak)
-        return first + @compare_in_parts(batch[half..], edit streak)
-      }
-      TurnedDown.too_large =>
-        @fail_unread(batch, "the server answered 413, as their lookup is too large")
-      TurnedDown.refused(status) => {
-        streak.refused_members += 1
-        @fail_unread(batch, "the account couldn't be read: the server answered {status}")
-      }
-      error.Error(failure) => {
-        streak.failed_calls += 1
-        @fail_unread(batch, "the account couldn't be read: {failure.operator_message()}")
-      }
+  match streak.attempt(:lookup, batch.size, () => @read_accounts(batch)) {
+    :answered(accounts) => @compare_batch(batch, accounts)
+    :try_halves => {
+      half = batch.size / 2
+      first = @compare_in_parts(batch[..half], edit streak)
+      first + @compare_in_parts(batch[half..], edit streak)
     }
-
-    return []
+    :unanswered(setback) => {
+      @leave_unsettled(batch, setback)
+      []
+    }
   }
-
-  streak = Streak {}
-  @compare_batch(batch, accounts)
 }
 
 // With `since`, a member's earlier quarters are only read if their plan or their late rows depend

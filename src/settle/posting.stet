@@ -65,8 +65,8 @@ fn Run.post(edit self, take postings: List<Posting>, may_retry: Bool) -> Pending
   pending
 }
 
-// Posts one batch, halving it for as long as the server refuses it or finds it too large. The
-// entries keep their ids, in case an earlier try whose reply was lost has applied them.
+// Posts one batch, halving it for as long as the server turns it down. The entries keep their ids,
+// in case an earlier try whose reply was lost has applied them.
 fn Run.post_in_parts(
   edit self,
   take batch: List<Posting>,
@@ -105,33 +105,17 @@ fn Run.post_in_parts(
         + times_posted(old batch, id)
   }
 
-  if streak.is_too_long() { return @abandon_unsent(batch) }
-
-  outcomes = @server.post(batch.map(posting => copy posting.entry)) catch e {
-    match e {
-      TurnedDown(_) if batch.size > 1 => {
-        rest = batch.split_off(batch.size / 2)
-        @post_in_parts(batch, may_retry, edit pending, edit streak)
-        @post_in_parts(rest, may_retry, edit pending, edit streak)
-      }
-      TurnedDown.too_large =>
-        @fail_unsent(batch, "the server answered 413, as their entry is too large")
-      // Even after a refusal, an earlier post of the same entry may have been applied.
-      TurnedDown.refused(status) => {
-        streak.refused_members += 1
-        @fail_unsent(batch, "the post wasn't confirmed: the server answered {status}")
-      }
-      error.Error(failure) => {
-        streak.failed_calls += 1
-        @fail_unsent(batch, "the post wasn't confirmed: {failure.operator_message()}")
-      }
+  attempt =
+    streak.attempt(:post, batch.size, () => @server.post(batch.map(posting => copy posting.entry)))
+  match attempt {
+    :answered(outcomes) => @sort_out(batch, outcomes, may_retry, edit pending)
+    :try_halves => {
+      rest = batch.split_off(batch.size / 2)
+      @post_in_parts(batch, may_retry, edit pending, edit streak)
+      @post_in_parts(rest, may_retry, edit pending, edit streak)
     }
-
-    return
+    :unanswered(setback) => @leave_unsettled(members_of(batch), setback)
   }
-
-  streak = Streak {}
-  @sort_out(batch, outcomes, may_retry, edit pending)
 }
 
 // Reports each posting whose outcome is final, and leaves the others for the next round.
