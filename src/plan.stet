@@ -15,6 +15,9 @@ pub data Adjustment { purchase: Name, points: Int, award: Award?, reason: Text }
 
 pub Adjustment is Json
 
+// What a member has earned, and the adjustments that bring the server into line with it.
+pub data Plan { earned: List<Earning>, adjustments: List<Adjustment> }
+
 // Why a member's points have to be left as they are until a person has looked at the files.
 pub type Hold =
   | disputed(Text)
@@ -122,13 +125,66 @@ pub spec fn misses_no_bonus(held: Awards, planned: [Adjustment], earned: [Earnin
   }
 }
 
-// With `is_forced`, the files are taken to be complete even if the server knows more than they do.
-pub fn adjustments(
+// Plans for the quarters from `since` on, or for all of them if it's none.
+pub fn for_member(
   member: Member,
   all_offers: [Offer],
   held: Awards,
   is_forced: Bool,
-) -> List<Adjustment> {
+  since: Quarter? = none,
+) -> Plan {
+  proved require member.purchases.all_distinct(purchase => purchase.id)
+
+  spec purchases = if since is some(first) {
+    member_since(first, member).purchases
+  } else {
+    member.purchases
+  }
+
+  spec awards = if since is some(first) { awards_since(first, held) } else { held }
+
+  claim if succeeds {
+    identical(result.earned, earnings.earn(purchases, all_offers, member.activated))
+  }
+
+  claim if succeeds {
+    member.dispute is none and pays_the_difference(held, result.adjustments)
+  }
+
+  // Only a member who is forced can lose an award or a refund.
+  claim if succeeds and not is_forced { forgets_nothing(held, result.adjustments) }
+
+  // A member is only held for a reason that README.md gives, so --force is never ignored.
+  claim if fails and member.dispute is none and earnings.have_offers(purchases, all_offers) {
+    (not is_forced and needs_force(awards, earnings.earn(purchases, all_offers, member.activated)))
+      or any purchase in purchases { held.has(purchase.id) and not awards.has(purchase.id) }
+  }
+
+  claim if succeeds { misses_no_bonus(held, result.adjustments, result.earned) }
+
+  claim every after: Awards {
+    if succeeds and is_applied(held, result.adjustments, after) {
+      match since {
+        none => corrections.agree(after, result.earned)
+        some(first) => leaves_earlier(first, held, result.adjustments)
+          and corrections.agree(awards_since(first, after), result.earned)
+      }
+    }
+  }
+
+  match since {
+    none => for_all_quarters(member, all_offers, held, is_forced)
+    some(first) => for_quarters_since(first, member, all_offers, held, is_forced)
+  }
+}
+
+// With `is_forced`, the files are taken to be complete even if the server knows more than they do.
+pub fn for_all_quarters(
+  member: Member,
+  all_offers: [Offer],
+  held: Awards,
+  is_forced: Bool,
+) -> Plan {
   proved require member.purchases.all_distinct(purchase => purchase.id)
 
   claim if member.dispute is not none { fails }
@@ -165,34 +221,42 @@ pub fn adjustments(
   }
 
   // **A file that has gone missing doesn't undo a purchase or a refund.**
-  claim if succeeds and not is_forced { forgets_nothing(held, result) }
+  claim if succeeds and not is_forced { forgets_nothing(held, result.adjustments) }
 
   claim if succeeds {
-    every adjustment in result { not adjustment.reason.is_empty() }
+    every adjustment in result.adjustments { not adjustment.reason.is_empty() }
   }
 
   // **What's planned is exactly the corrections.**
   claim if succeeds {
-    result.map(adjustment => (adjustment.purchase, adjustment.points, adjustment.award))
+    result.adjustments.map(adjustment => (adjustment.purchase, adjustment.points, adjustment.award))
       == corrections.between(
         held,
         corrections.awards_for(earnings.earn(member.purchases, all_offers, member.activated)),
       ).map(correction => (correction.purchase, correction.change(), correction.earned))
   }
 
-  claim if succeeds { pays_the_difference(held, result) }
+  claim if succeeds {
+    identical(result.earned, earnings.earn(member.purchases, all_offers, member.activated))
+  }
+
+  claim if succeeds { pays_the_difference(held, result.adjustments) }
 
   claim if succeeds {
-    misses_no_bonus(held, result, earnings.earn(member.purchases, all_offers, member.activated))
+    misses_no_bonus(
+      held,
+      result.adjustments,
+      earnings.earn(member.purchases, all_offers, member.activated),
+    )
   }
 
   claim if succeeds {
-    every adjustment in result { has_subject(adjustment, member.purchases, held) }
+    every adjustment in result.adjustments { has_subject(adjustment, member.purchases, held) }
   }
 
   // **Once the plan has been applied, the awards are those that were earned.**
   claim every after: Awards {
-    if succeeds and is_applied(held, result, after) {
+    if succeeds and is_applied(held, result.adjustments, after) {
       corrections.agree(after, earnings.earn(member.purchases, all_offers, member.activated))
     }
   }
@@ -200,7 +264,7 @@ pub fn adjustments(
   // So the next plan is empty.
   claim if member.dispute is none and earnings.have_offers(member.purchases, all_offers) {
     corrections.agree(held, earnings.earn(member.purchases, all_offers, member.activated))
-      == (succeeds and result.is_empty())
+      == (succeeds and result.adjustments.is_empty())
   }
 
   if member.dispute is some(dispute) { fail Hold.disputed(dispute) }
@@ -236,7 +300,7 @@ pub fn adjustments(
     leaves_no_difference(held, planned, after, awards)
   }
 
-  planned
+  Plan { earned, adjustments: planned }
 }
 
 // Returns a hold for the earliest purchase that has a bonus on the server and isn't covered.
@@ -322,14 +386,14 @@ fn with_reasons(needed: [Correction], held: Awards, earned: [Earning]) -> List<A
 
 // ## With --since
 
-pub fn member_since(first: Quarter, member: Member) -> Member {
+fn member_since(first: Quarter, member: Member) -> Member {
   claim result.dispute == member.dispute and identical(result.activated, member.activated)
   claim result.purchases == member.purchases.filter(purchase => purchase.is_since(first))
 
   Member { ..member, purchases: member.purchases.filter(purchase => purchase.is_since(first)) }
 }
 
-pub fn awards_since(first: Quarter, held: Awards) -> Awards {
+fn awards_since(first: Quarter, held: Awards) -> Awards {
   claim every id: Name {
     result.get(id) == if is_earlier(held.get(id), first) { none } else { held.get(id) }
   }
@@ -349,52 +413,53 @@ pub spec fn leaves_earlier(first: Quarter, held: Awards, planned: [Adjustment]) 
 
 // Plans for the quarters from `first` on. `held` may lack the earlier quarters' awards, unless
 // `needs_earlier_awards` says otherwise.
-pub fn adjustments_since(
+fn for_quarters_since(
   first: Quarter,
   member: Member,
   all_offers: [Offer],
   held: Awards,
   is_forced: Bool,
-) -> List<Adjustment> {
+) -> Plan {
   proved require member.purchases.all_distinct(purchase => purchase.id)
 
   // It's the plan for those quarters alone, unless that would replace an earlier quarter's award.
-  claim if adjustments(
+  claim if for_all_quarters(
     member_since(first, member),
     all_offers,
     awards_since(first, held),
     is_forced,
   ) returns planned {
-    fails == planned.any(adjustment => is_earlier(held.get(adjustment.purchase), first))
-      and (fails or result == planned)
+    fails == planned.adjustments.any(adjustment => is_earlier(held.get(adjustment.purchase), first))
+      and (fails or identical(result, planned))
   } else {
     fails
   }
 
   // **Earlier quarters are left alone, and no purchase is paid again.**
   claim if succeeds {
-    leaves_earlier(first, held, result) and pays_the_difference(held, result)
+    leaves_earlier(first, held, result.adjustments)
+      and pays_the_difference(held, result.adjustments)
   }
 
   claim if succeeds {
-    member.dispute is none and (is_forced or forgets_nothing(held, result))
+    member.dispute is none and (is_forced or forgets_nothing(held, result.adjustments))
   }
 
   claim if succeeds {
     misses_no_bonus(
       held,
-      result,
+      result.adjustments,
       earnings.earn(member_since(first, member).purchases, all_offers, member.activated),
     )
   }
 
   // An award that wasn't read can't be replaced.
   claim if succeeds and not needs_earlier_awards(first, member, held) {
-    every adjustment in result { held.has(adjustment.purchase) }
+    every adjustment in result.adjustments { held.has(adjustment.purchase) }
   }
 
   claim every after: Awards {
-    if succeeds and is_applied(held, result, after) {
+    if succeeds and is_applied(held, result.adjustments, after) {
       corrections.agree(
         awards_since(first, after),
         earnings.earn(member_since(first, member).purchases, all_offers, member.activated),
@@ -405,18 +470,18 @@ pub fn adjustments_since(
   spec recent = member_since(first, member)
   prove recent.purchases.all_distinct(purchase => purchase.id)
   planned =
-    adjustments(member_since(first, member), all_offers, awards_since(first, held), is_forced)
+    for_all_quarters(member_since(first, member), all_offers, awards_since(first, held), is_forced)
 
   // Its date was revised, or its id was used again. Another first award would pay it twice.
-  for adjustment in planned {
+  for adjustment in planned.adjustments {
     if held.get(adjustment.purchase) is some(award) and award.quarter < first {
       fail Hold.awarded_earlier(adjustment.purchase, award.quarter)
     }
   }
 
   prove every after: Awards {
-    if is_applied(held, planned, after) {
-      is_applied(awards_since(first, held), planned, awards_since(first, after))
+    if is_applied(held, planned.adjustments, after) {
+      is_applied(awards_since(first, held), planned.adjustments, awards_since(first, after))
     }
   }
 

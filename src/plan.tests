@@ -5,7 +5,7 @@ import ./units { Money }
 // Plans for the purchases in `now`, when the server is up to date with those in `before`.
 fn planned(before: [Purchase], now: [Purchase], is_forced: Bool = false) -> List<Adjustment> {
   held = corrections.awards_for(earnings.earn(before, sample_offers(), Map()))
-  adjustments(Member { id: "ann", purchases: now }, sample_offers(), held, is_forced)
+  for_member(Member { id: "ann", purchases: now }, sample_offers(), held, is_forced).adjustments
 }
 
 // Returns each adjustment as far as the end of its causes.
@@ -71,7 +71,7 @@ test "a small late purchase isn't given all the blame for a cap that was lowered
   held = corrections.awards_for(earnings.earn([a(), b()], sample_offers(), Map()))
   member = Member { id: "ann", purchases: [groceries("e", "2027-01-02", 1), a(), b()] }
   lowered = offers.parse(offers_json.replace("500", "100"))
-  expect causes_in(adjustments(member, lowered, held, false)) == [
+  expect causes_in(for_member(member, lowered, held, false).adjustments) == [
     "e 5: First award.",
     "a -304: Room under the cap went to earlier spending: e."
       + " The offers or the daily files were revised.",
@@ -93,7 +93,7 @@ test "a purchase that had no points at all names the refund that freed its room"
   large = groceries("a", "2027-01-05", 200)
   held = corrections.awards_for(earnings.earn([large], bonus_only, Map()))
   member = Member { id: "ann", purchases: [Purchase { ..large, refunded: 150 }, b()] }
-  expect causes_in(adjustments(member, bonus_only, held, false))
+  expect causes_in(for_member(member, bonus_only, held, false).adjustments)
     == ["a -300: 150.00 was refunded.", "b 200: First award. Refunding a freed room under the cap."]
 }
 
@@ -128,7 +128,7 @@ test "force makes the server follow the files" {
 }
 
 test "force doesn't settle a dispute or make up an offer" {
-  expect adjustments(Member { id: "ann", dispute: "why" }, [], Awards(), true) fails Hold.disputed(
+  expect for_member(Member { id: "ann", dispute: "why" }, [], Awards(), true) fails Hold.disputed(
     "why"
   )
   expect planned([], [groceries("a", "2026-12-31", 1)], is_forced: true) fails Hold.no_offer(_)
@@ -151,7 +151,7 @@ fn replanned(
   offers_now: Str = activation_json,
 ) -> List<Adjustment> {
   earned = earnings.earn(before.purchases, offers.parse(activation_json), before.activated)
-  adjustments(now, offers.parse(offers_now), corrections.awards_for(earned), is_forced)
+  for_member(now, offers.parse(offers_now), corrections.awards_for(earned), is_forced).adjustments
 }
 
 test "the hold for a missing activation names the earliest purchase that has a bonus" {

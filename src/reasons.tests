@@ -62,7 +62,7 @@ fn awards(bought: [Purchase], all_offers: [Offer]) -> Awards {
 }
 
 fn planned(bought: [Purchase], all_offers: [Offer], held: Awards) -> List<Adjustment> {
-  plan.adjustments(Member { id: "ann", purchases: bought }, all_offers, held, is_forced: false)
+  plan.for_member(Member { id: "ann", purchases: bought }, all_offers, held, false).adjustments
 }
 
 // No wait could change an award's base points or its quarter.
@@ -126,9 +126,8 @@ test "a reason names an activation exactly if it brought a posted purchase its b
   earliest = if first is some(day) and day.date < second.date { day } else { second }
   now = member(purchases(sales, false, _ => true), earliest)
 
-  for Adjustment { purchase: id, reason, award, .. } in plan.adjustments(
-    now, all_offers, held, false,
-  ) {
+  adjustments = plan.for_member(now, all_offers, held, is_forced: false).adjustments
+  for Adjustment { purchase: id, reason, award, .. } in adjustments {
     bought = now.purchases.first_where(purchase => purchase.id == id) else panic("it was bought")
     was_covered = first is some(day) and date(day.date) <= bought.date
     expect reason.starts_with("everyday was activated on {earliest.date}.")

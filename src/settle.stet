@@ -4,8 +4,6 @@ part settle/calling, settle/comparing, settle/posting, proofs/settle
 
 import backoff
 import error
-import ./corrections { Awards }
-import ./earnings
 import ./history { Member }
 import ./late
 import ./loyalty { Account, Entry, Lookup, Outcome, Reading, Server, Status, TurnedDown }

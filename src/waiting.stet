@@ -211,16 +211,16 @@ pub proof fn the_rest_can_follow(
   meanwhile: Awards,
 ) {
   require member.purchases.all_distinct(purchase => purchase.id)
-  require plan.adjustments(member, all_offers, held, is_forced) returns planned
-    and every adjustment in due { planned.has(adjustment) }
+  require plan.for_all_quarters(member, all_offers, held, is_forced) returns planned
+    and every adjustment in due { planned.adjustments.has(adjustment) }
   require plan.is_applied(held, due, meanwhile)
 
   spec earned = earnings.earn(member.purchases, all_offers, member.activated)
-  claim plan.adjustments(member, all_offers, meanwhile, is_forced) succeeds
+  claim plan.for_all_quarters(member, all_offers, meanwhile, is_forced) succeeds
   claim every after: Awards {
     if plan.is_applied(
       meanwhile,
-      plan.adjustments(member, all_offers, meanwhile, is_forced),
+      plan.for_all_quarters(member, all_offers, meanwhile, is_forced).adjustments,
       after,
     ) {
       corrections.agree(after, earned)
@@ -228,7 +228,7 @@ pub proof fn the_rest_can_follow(
   }
 
   spec awards = corrections.awards_for(earned)
-  spec whole = plan.adjustments(member, all_offers, held, is_forced)
+  spec whole = plan.for_all_quarters(member, all_offers, held, is_forced).adjustments
   prove every adjustment in whole { adjustment.award == awards.get(adjustment.purchase) }
   prove every id: Name {
     meanwhile.get(id) == held.get(id) or meanwhile.get(id) == awards.get(id)

@@ -15,9 +15,8 @@ fn parts(
 ) -> Text {
   held = corrections.awards_for(earnings.earn(before, offers.parse(offers_before), Map()))
   all_offers = offers.parse(offers_now else offers_before)
-  planned =
-    plan.adjustments(Member { id: "ann", purchases: now }, all_offers, held, is_forced: true)
-  Split { due, waiting } = split(planned, held, earnings.earn(now, all_offers, Map()))
+  planned = plan.for_member(Member { id: "ann", purchases: now }, all_offers, held, is_forced: true)
+  Split { due, waiting } = split(planned.adjustments, held, planned.earned)
   "{listed(due)} | {listed(waiting)}".trim()
 }
 
@@ -142,9 +141,8 @@ test "an award that was cut short while an earlier credit waited is still held t
   // It was posted while an earlier credit, which has the rest of the room, was waiting.
   held["s"].bonus = 20
   now = [groceries("a", "2027-01-05", 75), spring]
-  planned = plan.adjustments(Member { id: "ann", purchases: now }, sample_offers(), held, false)
-  expect listed(split(planned, held, earnings.earn(now, sample_offers(), Map())).waiting)
-    == "a 375, s -20"
+  planned = plan.for_member(Member { id: "ann", purchases: now }, sample_offers(), held, false)
+  expect listed(split(planned.adjustments, held, planned.earned).waiting) == "a 375, s -20"
 }
 
 fn other_category(category: Name) -> Name {

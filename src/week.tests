@@ -100,11 +100,11 @@ pub fn Week.bonus_of(self, id: Name) -> Int { @held.get(id)?.bonus else 0 }
 
 // Posts what's due.
 pub fn Week.run(edit self, is_credits_only: Bool) -> Split {
-  planned = plan.adjustments(@member, @offers, @held, is_forced: true)
+  planned = plan.for_member(@member, @offers, @held, is_forced: true)
   parts = if is_credits_only {
-    waiting.split(planned, @held, @earned())
+    waiting.split(planned.adjustments, @held, planned.earned)
   } else {
-    Split { due: planned }
+    Split { due: planned.adjustments }
   }
 
   for adjustment in parts.due {

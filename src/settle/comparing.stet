@@ -160,87 +160,24 @@ fn split_for(member: Member, offers: [Offer], account: Account, settings: Settin
   }
 
   // Without --credits-only, the whole plan is due.
-  claim if plan_for(member, offers, account, settings) returns planned {
+  claim if plan.for_member(
+    member,
+    offers,
+    account.awards,
+    settings.forced.has(member.id),
+    settings.since,
+  ) returns planned {
     succeeds
-      and waiting.divides(planned, result)
-      and (settings.is_credits_only or (result.due == planned and result.waiting.is_empty()))
+      and waiting.divides(planned.adjustments, result)
+      and (settings.is_credits_only
+        or (result.due == planned.adjustments and result.waiting.is_empty()))
   } else {
     fails
   }
 
-  planned = plan_for(member, offers, account, settings)
-  if not settings.is_credits_only { return Split { due: planned } }
-
-  recent = if settings.since is some(first) { plan.member_since(first, member) } else { member }
-  earned = earnings.earn(recent.purchases, offers, member.activated) catch _ {
-    panic("a member who has a plan has an offer for each purchase")
-  }
-
-  waiting.split(planned, account.awards, earned)
-}
-
-fn plan_for(
-  member: Member,
-  offers: [Offer],
-  account: Account,
-  settings: Settings,
-) -> List<Adjustment> {
-  proved require member.purchases.all_distinct(purchase => purchase.id)
-
-  claim if succeeds {
-    member.dispute is none and plan.pays_the_difference(account.awards, result)
-  }
-
-  // Only the members that --force names can lose an award or a refund.
-  claim if succeeds and not settings.forced.has(member.id) {
-    plan.forgets_nothing(account.awards, result)
-  }
-
-  // A member is only held for a reason that README.md gives, so --force is never ignored.
-  spec subject = if settings.since is some(first) {
-    plan.member_since(first, member)
-  } else {
-    member
-  }
-
-  spec held = if settings.since is some(first) {
-    plan.awards_since(first, account.awards)
-  } else {
-    account.awards
-  }
-
-  claim if fails and member.dispute is none and earnings.have_offers(subject.purchases, offers) {
-    (not settings.forced.has(member.id)
-        and plan.needs_force(held, earnings.earn(subject.purchases, offers, member.activated)))
-      or any purchase in subject.purchases {
-        account.awards.has(purchase.id) and not held.has(purchase.id)
-      }
-  }
-
-  claim if succeeds {
-    plan.misses_no_bonus(
-      account.awards,
-      result,
-      earnings.earn(subject.purchases, offers, member.activated),
-    )
-  }
-
-  claim every after: Awards {
-    if succeeds and plan.is_applied(account.awards, result, after) {
-      match settings.since {
-        none => corrections.agree(after, earnings.earn(member.purchases, offers, member.activated))
-        some(first) => plan.leaves_earlier(first, account.awards, result)
-          and corrections.agree(
-            plan.awards_since(first, after),
-            earnings.earn(plan.member_since(first, member).purchases, offers, member.activated),
-          )
-      }
-    }
-  }
-
   is_forced = settings.forced.has(member.id)
-  match settings.since {
-    none => plan.adjustments(member, offers, account.awards, is_forced)
-    some(first) => plan.adjustments_since(first, member, offers, account.awards, is_forced)
-  }
+  planned = plan.for_member(member, offers, account.awards, is_forced, settings.since)
+  if not settings.is_credits_only { return Split { due: take planned.adjustments } }
+
+  waiting.split(planned.adjustments, account.awards, planned.earned)
 }
