@@ -18,7 +18,7 @@ pub LateRow is Shown {
   }
 }
 
-// `held` may lack the earlier quarters' awards, unless `needs_earlier_awards` says otherwise.
+// `held` may lack the earlier quarters' awards, unless `may_misjudge_rows` is true.
 pub fn rows(first: Quarter, member: Member, all_offers: [Offer], held: Awards) -> List<LateRow> {
   var found = List<LateRow>()
   for id, amounts in member.refunds {
@@ -49,8 +49,9 @@ fn earns_base(purchase: Purchase, all_offers: [Offer]) -> Bool {
     and points_at(purchase.net_amount(), offer.base_rate) > 0
 }
 
-// A purchase that the files refund, or date in an earlier quarter, may have an award in one.
-pub fn needs_earlier_awards(first: Quarter, member: Member, held: Awards) -> Bool {
+// True if `rows` could be wrong, should `held` lack the earlier quarters' awards. A purchase that
+// the files refund, or date in an earlier quarter, may have an award in one.
+pub fn may_misjudge_rows(first: Quarter, member: Member, held: Awards) -> Bool {
   member.refunds.any((id, _) => not held.has(id))
     or member.purchases.any(purchase => not purchase.is_since(first) and not held.has(purchase.id))
 }

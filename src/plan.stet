@@ -412,7 +412,7 @@ pub spec fn leaves_earlier(first: Quarter, held: Awards, planned: [Adjustment]) 
 }
 
 // Plans for the quarters from `first` on. `held` may lack the earlier quarters' awards, unless
-// `needs_earlier_awards` says otherwise.
+// `may_pay_twice` is true.
 fn for_quarters_since(
   first: Quarter,
   member: Member,
@@ -454,7 +454,7 @@ fn for_quarters_since(
   }
 
   // An award that wasn't read can't be replaced.
-  claim if succeeds and not needs_earlier_awards(first, member, held) {
+  claim if succeeds and not may_pay_twice(first, member, held) {
     every adjustment in result.adjustments { held.has(adjustment.purchase) }
   }
 
@@ -488,7 +488,8 @@ fn for_quarters_since(
   planned
 }
 
-// A purchase that has no award from `first` on may have one in an earlier quarter.
-pub fn needs_earlier_awards(first: Quarter, member: Member, held: Awards) -> Bool {
+// True if a plan could pay a purchase again, should `held` lack the earlier quarters' awards. One
+// that has no award from `first` on may have one in an earlier quarter.
+pub fn may_pay_twice(first: Quarter, member: Member, held: Awards) -> Bool {
   member.purchases.any(purchase => purchase.is_since(first) and not held.has(purchase.id))
 }

@@ -49,7 +49,7 @@ data Pending { unread: List<Size> = [], unsent: List<Posting> = [] }
 // True if the reply to this lookup has all of the member's awards that their plan depends on.
 spec fn shows_enough(lookup: Lookup, member: Member, account: Account, settings: Settings) -> Bool {
   first = lookup.since else return true
-  settings.since == first and not plan.needs_earlier_awards(first, member, account.awards)
+  settings.since == first and not plan.may_pay_twice(first, member, account.awards)
 }
 
 // True if these are the member's plan, or with --credits-only, the part of it that's due.

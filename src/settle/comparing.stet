@@ -70,8 +70,8 @@ fn Run.read_accounts(self, batch: [Size]) -> Map<Text, Reading> {
 
   unsure = batch.filter(
     at => accounts.get(@members[at].id) is some(:account(account))
-      and (plan.needs_earlier_awards(first, @members[at], account.awards)
-        or late.needs_earlier_awards(first, @members[at], account.awards))
+      and (plan.may_pay_twice(first, @members[at], account.awards)
+        or late.may_misjudge_rows(first, @members[at], account.awards))
   )
   if unsure.is_empty() { return accounts }
 
