@@ -14,8 +14,8 @@ pub Award is Json
 // A member's awards, by the purchase's id.
 pub type Awards = Map<Name, Award>
 
-// `held` is none if the server has no award, and `earned` if the files have no such purchase.
-pub data Correction { purchase: Name, held: Award?, earned: Award? }
+// `posted` is none if the server has no award, and `earned` if the files have no such purchase.
+pub data Correction { purchase: Name, posted: Award?, earned: Award? }
 
 // True if the award has just these points. An award of no points is as good as none.
 pub spec fn gives(award: Award?, earning: Earning) -> Bool {
@@ -68,27 +68,27 @@ fn points_of(award: Award?) -> Int {
 
 // Returns the points to add to the member's balance, which are negative if they're taken back.
 pub fn Correction.change(self) -> Int {
-  claim (@held?.base else 0) + (@held?.bonus else 0) + result
+  claim (@posted?.base else 0) + (@posted?.bonus else 0) + result
     == (@earned?.base else 0) + (@earned?.bonus else 0)
 
-  points_of(@earned) - points_of(@held)
+  points_of(@earned) - points_of(@posted)
 }
 
 // An award of no points is as good as none, and a refund that changes no points isn't news.
 fn Correction.is_needed(self) -> Bool {
-  claim result == differ(@held, @earned)
+  claim result == differ(@posted, @earned)
 
-  if points_of(@held) == 0 and points_of(@earned) == 0 { return false }
+  if points_of(@posted) == 0 and points_of(@earned) == 0 { return false }
 
-  (some(held), some(earned)) = (@held, @earned) else return true
-  held.quarter != earned.quarter or held.base != earned.base or held.bonus != earned.bonus
+  (some(posted), some(earned)) = (@posted, @earned) else return true
+  posted.quarter != earned.quarter or posted.base != earned.base or posted.bonus != earned.bonus
 }
 
 // True if the server's award rests on a purchase or a refund that the files don't have.
 pub fn Correction.forgets_history(self) -> Bool {
-  held = @held else return false
+  posted = @posted else return false
   earned = @earned else return true
-  earned.refunded < held.refunded
+  earned.refunded < posted.refunded
 }
 
 // The base and bonus that an award gives in one quarter.
@@ -102,30 +102,30 @@ pub spec fn differ(a: Award?, b: Award?) -> Bool {
 }
 
 // Returns the corrections in the order of `earned`, and then those for purchases that it lacks.
-pub fn between(held: Awards, earned: Awards) -> List<Correction> {
+pub fn between(posted: Awards, earned: Awards) -> List<Correction> {
   // **A purchase is corrected if its points differ, and only then.**
   claim every id: Name {
-    result.any(correction => correction.purchase == id) == differ(held.get(id), earned.get(id))
+    result.any(correction => correction.purchase == id) == differ(posted.get(id), earned.get(id))
   }
 
   claim every correction in result {
-    correction.held == held.get(correction.purchase)
+    correction.posted == posted.get(correction.purchase)
       and correction.earned == earned.get(correction.purchase)
   }
 
   claim result.all_distinct(correction => correction.purchase)
 
-  purchases = earned.keys() + held.keys().filter(purchase => not earned.has(purchase))
+  purchases = earned.keys() + posted.keys().filter(purchase => not earned.has(purchase))
   prove purchases.all_distinct(purchase => purchase)
 
   var corrections = List<Correction>()
   for at, purchase in purchases {
     invariant every id: Name {
       corrections.any(correction => correction.purchase == id)
-        == (purchases[..at].has(id) and differ(held.get(id), earned.get(id)))
+        == (purchases[..at].has(id) and differ(posted.get(id), earned.get(id)))
     }
 
-    correction = Correction { purchase, held: held.get(purchase), earned: earned.get(purchase) }
+    correction = Correction { purchase, posted: posted.get(purchase), earned: earned.get(purchase) }
     if correction.is_needed() { corrections.push(correction) }
   }
 
@@ -133,10 +133,10 @@ pub fn between(held: Awards, earned: Awards) -> List<Correction> {
 }
 
 // Two sets of awards that both agree with the earnings need no corrections, and only those.
-pub proof fn agreement_is_no_difference(held: Awards, awards: Awards, earned: [Earning]) {
+pub proof fn agreement_is_no_difference(posted: Awards, awards: Awards, earned: [Earning]) {
   require agree(awards, earned)
 
-  claim agree(held, earned) == every id: Name { not differ(held.get(id), awards.get(id)) }
+  claim agree(posted, earned) == every id: Name { not differ(posted.get(id), awards.get(id)) }
 }
 
 // **Awards that agree with what was earned keep the caps.** `cap` is the highest that any of the
@@ -159,20 +159,21 @@ pub proof fn awards_keep_cap(
     }
   }
 
-  claim purchases.sum(purchase => bonus_held(awards, purchase, all_offers, activated, pool)) <= cap
+  claim purchases.sum(purchase => awarded_bonus(awards, purchase, all_offers, activated, pool))
+    <= cap
 
   spec earned = earnings.earn(purchases, all_offers, activated)
   permutation_sum(
     earned.map(earning => earning.purchase),
     purchases,
-    purchase => bonus_held(awards, purchase, all_offers, activated, pool),
+    purchase => awarded_bonus(awards, purchase, all_offers, activated, pool),
   )
-  prove earned.sum(earning => bonus_held(awards, earning.purchase, all_offers, activated, pool))
+  prove earned.sum(earning => awarded_bonus(awards, earning.purchase, all_offers, activated, pool))
     == earnings.bonus_in(earned, pool)
   prove earnings.is_capped_at(earned, pool, cap)
 }
 
-spec fn bonus_held(
+spec fn awarded_bonus(
   awards: Awards,
   purchase: Purchase,
   all_offers: [Offer],
@@ -208,7 +209,7 @@ pub proof fn awards_keep_promotion_cap(
   awards_keep_cap(awards, purchases, all_offers, activated, pool, cap)
   prove every purchase in purchases {
     promoted_bonus(awards, purchase, all_offers, quarter, name)
-      == bonus_held(awards, purchase, all_offers, activated, pool)
+      == awarded_bonus(awards, purchase, all_offers, activated, pool)
   }
 }
 

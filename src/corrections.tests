@@ -5,9 +5,9 @@ fn award(base: Points, bonus: Points, refunded: Money = 0) -> Award {
 }
 
 // Returns the correction for one purchase, if it needs one.
-fn correct(held: Award?, earned: Award?) -> Correction? {
+fn correct(posted: Award?, earned: Award?) -> Correction? {
   var on_server = Awards(), in_files = Awards()
-  if held is some(known) { on_server["p1"] = known }
+  if posted is some(known) { on_server["p1"] = known }
   if earned is some(known) { in_files["p1"] = known }
   between(on_server, in_files).first()
 }
@@ -51,9 +51,9 @@ test "the changes add up to the difference in the balance" (
   before: List<(Bool, u8, u8)>,
   after: List<(Bool, u8, u8)>,
 ) {
-  held = awards_of(before)
+  posted = awards_of(before)
   earned = awards_of(after)
-  expect between(held, earned).sum(correction => correction.change())
+  expect between(posted, earned).sum(correction => correction.change())
     == earned.values().sum(each => each.base + each.bonus)
-      - held.values().sum(each => each.base + each.bonus)
+      - posted.values().sum(each => each.base + each.bonus)
 }

@@ -18,11 +18,11 @@ pub LateRow is Shown {
   }
 }
 
-// `held` may lack the earlier quarters' awards, unless `may_misjudge_rows` is true.
-pub fn rows(first: Quarter, member: Member, all_offers: [Offer], held: Awards) -> List<LateRow> {
+// `posted` may lack the earlier quarters' awards, unless `may_misjudge_rows` is true.
+pub fn rows(first: Quarter, member: Member, all_offers: [Offer], posted: Awards) -> List<LateRow> {
   var found = List<LateRow>()
   for id, amounts in member.refunds {
-    award = held.get(id) else continue
+    award = posted.get(id) else continue
     is_refunded_further = history.total_within(amounts, award.refunded) is none
     if award.quarter < first and award.base + award.bonus > 0 and is_refunded_further {
       found.push(LateRow { purchase: id, quarter: award.quarter, kind: :refund })
@@ -30,7 +30,7 @@ pub fn rows(first: Quarter, member: Member, all_offers: [Offer], held: Awards) -
   }
 
   for purchase in member.purchases {
-    if purchase.is_since(first) or held.has(purchase.id) { continue }
+    if purchase.is_since(first) or posted.has(purchase.id) { continue }
     if earns_base(purchase, all_offers) {
       found.push(LateRow {
         purchase: purchase.id,
@@ -49,9 +49,11 @@ fn earns_base(purchase: Purchase, all_offers: [Offer]) -> Bool {
     and points_at(purchase.net_amount(), offer.base_rate) > 0
 }
 
-// True if `rows` could be wrong, should `held` lack the earlier quarters' awards. A purchase that
+// True if `rows` could be wrong, should `posted` lack the earlier quarters' awards. A purchase that
 // the files refund, or date in an earlier quarter, may have an award in one.
-pub fn may_misjudge_rows(first: Quarter, member: Member, held: Awards) -> Bool {
-  member.refunds.any((id, _) => not held.has(id))
-    or member.purchases.any(purchase => not purchase.is_since(first) and not held.has(purchase.id))
+pub fn may_misjudge_rows(first: Quarter, member: Member, posted: Awards) -> Bool {
+  member.refunds.any((id, _) => not posted.has(id))
+    or member.purchases.any(
+      purchase => not purchase.is_since(first) and not posted.has(purchase.id)
+    )
 }

@@ -4,8 +4,8 @@ import ./units { Money }
 
 // Plans for the purchases in `now`, when the server is up to date with those in `before`.
 fn planned(before: [Purchase], now: [Purchase], is_forced: Bool = false) -> List<Adjustment> {
-  held = corrections.awards_for(earnings.earn(before, sample_offers(), Map()))
-  for_member(Member { id: "ann", purchases: now }, sample_offers(), held, is_forced).adjustments
+  posted = corrections.awards_for(earnings.earn(before, sample_offers(), Map()))
+  for_member(Member { id: "ann", purchases: now }, sample_offers(), posted, is_forced).adjustments
 }
 
 // Returns each adjustment as far as the end of its causes.
@@ -68,10 +68,10 @@ test "a small refund isn't given all the blame for a revised row" {
 }
 
 test "a small late purchase isn't given all the blame for a cap that was lowered" {
-  held = corrections.awards_for(earnings.earn([a(), b()], sample_offers(), Map()))
+  posted = corrections.awards_for(earnings.earn([a(), b()], sample_offers(), Map()))
   member = Member { id: "ann", purchases: [groceries("e", "2027-01-02", 1), a(), b()] }
   lowered = offers.parse(offers_json.replace("500", "100"))
-  expect causes_in(for_member(member, lowered, held, false).adjustments) == [
+  expect causes_in(for_member(member, lowered, posted, false).adjustments) == [
     "e 5: First award.",
     "a -304: Room under the cap went to earlier spending: e."
       + " The offers or the daily files were revised.",
@@ -91,9 +91,9 @@ test "a bonus that was too small is put down to a revision, unless an earlier pu
 test "a purchase that had no points at all names the refund that freed its room" {
   bonus_only = offers.parse(offers_json.replace(`"base_rate": 1,`, `"base_rate": 0,`))
   large = groceries("a", "2027-01-05", 200)
-  held = corrections.awards_for(earnings.earn([large], bonus_only, Map()))
+  posted = corrections.awards_for(earnings.earn([large], bonus_only, Map()))
   member = Member { id: "ann", purchases: [Purchase { ..large, refunded: 150 }, b()] }
-  expect causes_in(for_member(member, bonus_only, held, false).adjustments)
+  expect causes_in(for_member(member, bonus_only, posted, false).adjustments)
     == ["a -300: 150.00 was refunded.", "b 200: First award. Refunding a freed room under the cap."]
 }
 

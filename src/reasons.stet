@@ -20,17 +20,17 @@ pub const withdrawn = "The purchase is no longer in the daily files."
 // Returns a reason for each of the earnings whose purchase is in `adjusted`. `earned` has to be in
 // the order in which the purchases use up the caps, since a change in one purchase's bonus is
 // explained by what happened to earlier ones.
-pub fn explain(held: Awards, earned: [Earning], adjusted: Set<Name>) -> Map<Name, Text> {
+pub fn explain(posted: Awards, earned: [Earning], adjusted: Set<Name>) -> Map<Name, Text> {
   claim every _, reason in result { not reason.is_empty() }
 
-  activated_by = known_activations(held, earned)
+  activated_by = known_activations(posted, earned)
   var pools = Map<Pool, Earlier>(), explained = Map<Name, Text>()
   for earning in earned {
     id = earning.purchase.id
     pool = earning.pool()
     edit earlier = pools.get_or_insert(pool, Earlier {})
     room = earlier.shifts.room_for(earning)
-    past = held.get(id).map(award => Past.new(award, earning, room, activated_by.get(pool)))
+    past = posted.get(id).map(award => Past.new(award, earning, room, activated_by.get(pool)))
     if adjusted.has(id) {
       explained[id] = "{earlier.causes(earning, past).join(" ")} {calculation(earning)}"
     }
@@ -110,11 +110,11 @@ fn least_amount_for(points: Points, rate: Rate) -> Money {
 // The server isn't told of activations, but a bonus shows that there was one by its purchase's
 // deadline. This returns the earliest such day for each pool. One pool says nothing of another,
 // since --since can leave a quarter behind.
-fn known_activations(held: Awards, earned: [Earning]) -> Map<Pool, time.Date> {
+fn known_activations(posted: Awards, earned: [Earning]) -> Map<Pool, time.Date> {
   var activated_by = Map<Pool, time.Date>()
   for earning in earned {
     deadline = earning.terms.promotion?.deadline else continue
-    if held.get(earning.purchase.id) is some(award) and award.bonus > 0 {
+    if posted.get(earning.purchase.id) is some(award) and award.bonus > 0 {
       edit earliest = activated_by.get_or_insert(earning.pool(), deadline)
       earliest = min(earliest, deadline)
     }
@@ -191,8 +191,8 @@ fn Leeway.nearest(self, award: Award, earning: Earning) -> Award {
   rescore(award, earning, room: award.bonus.clamp(least_room, most_room))
 }
 
-fn Leeway.add(edit self, earning: Earning, held: Award?) {
-  if held is some(award) {
+fn Leeway.add(edit self, earning: Earning, posted: Award?) {
+  if posted is some(award) {
     bonus = @nearest(award, earning).bonus
     @least_used += bonus
     if bonus != award.bonus { @has_revised_bonus = true }

@@ -61,8 +61,8 @@ fn awards(bought: [Purchase], all_offers: [Offer]) -> Awards {
   corrections.awards_for(earnings.earn(bought, all_offers, Map()))
 }
 
-fn planned(bought: [Purchase], all_offers: [Offer], held: Awards) -> List<Adjustment> {
-  plan.for_member(Member { id: "ann", purchases: bought }, all_offers, held, false).adjustments
+fn planned(bought: [Purchase], all_offers: [Offer], posted: Awards) -> List<Adjustment> {
+  plan.for_member(Member { id: "ann", purchases: bought }, all_offers, posted, false).adjustments
 }
 
 // No wait could change an award's base points or its quarter.
@@ -76,17 +76,17 @@ test "a reason names each cause that made a difference, and no other" (
   revised_deal: Deal?,
 ) {
   all_offers = (revised_deal else deal).offers()
-  held = awards(purchases(sales, false, _ => false), deal.offers())
+  posted = awards(purchases(sales, false, _ => false), deal.offers())
   only_revised = awards(purchases(sales, true, _ => false), all_offers)
 
-  for adjustment in planned(purchases(sales, true, _ => true), all_offers, held) {
+  for adjustment in planned(purchases(sales, true, _ => true), all_offers, posted) {
     Adjustment { purchase: id, reason, .. } = adjustment
     award = adjustment.award else panic("nothing was withdrawn")
     alone = awards(purchases(sales, true, other => other == id), all_offers)[id]
     expect reason.contains("freed room") == (award.bonus > alone.bonus)
-    expect reason.contains("First award") == not held.has(id)
+    expect reason.contains("First award") == not posted.has(id)
 
-    before = held.get(id) else continue
+    before = posted.get(id) else continue
     expect reason.contains("revised") == (only_revised[id] != before)
     if shows_revision(before, only_revised[id]) { expect reason.contains("files were revised") }
     expect reason.contains("was refunded") == (alone != only_revised[id])
@@ -122,16 +122,16 @@ test "a reason names an activation exactly if it brought a posted purchase its b
 ) {
   all_offers = deal.as_promotion()
   before = member(purchases(sales, false, _ => false), first)
-  held = corrections.awards_for(earnings.earn(before.purchases, all_offers, before.activated))
+  posted = corrections.awards_for(earnings.earn(before.purchases, all_offers, before.activated))
   earliest = if first is some(day) and day.date < second.date { day } else { second }
   now = member(purchases(sales, false, _ => true), earliest)
 
-  adjustments = plan.for_member(now, all_offers, held, is_forced: false).adjustments
+  adjustments = plan.for_member(now, all_offers, posted, is_forced: false).adjustments
   for Adjustment { purchase: id, reason, award, .. } in adjustments {
     bought = now.purchases.first_where(purchase => purchase.id == id) else panic("it was bought")
     was_covered = first is some(day) and date(day.date) <= bought.date
     expect reason.starts_with("everyday was activated on {earliest.date}.")
-      == (held.has(id) and not was_covered and award?.bonus != 0)
+      == (posted.has(id) and not was_covered and award?.bonus != 0)
 
     causes: [Str] = ["First", "was activated", "was refunded", "Refunding p", "spending: p"]
     expect causes.any(cause => reason.contains(cause)) and not reason.contains("revised")
@@ -156,7 +156,7 @@ test "if nothing was revised, each reason names a refund or a new purchase" (
   cap: Few,
 ) {
   all_offers = offer(base.rate, bonus_rate: 3, cap)
-  var bought = Map<Slot, Purchase>(), held = Awards()
+  var bought = Map<Slot, Purchase>(), posted = Awards()
   for step in steps {
     amount = Money.units(25 * step.quarters)
     if edit bought.get(step.slot) is some(purchase) {
@@ -166,11 +166,11 @@ test "if nothing was revised, each reason names a refund or a new purchase" (
     }
 
     if not step.is_followed_by_run { continue }
-    for adjustment in planned(bought.values(), all_offers, held) {
+    for adjustment in planned(bought.values(), all_offers, posted) {
       causes: [Str] = ["First award", "was refunded", "Refunding p", "earlier spending: p"]
       expect causes.any(cause => adjustment.reason.contains(cause))
       expect not adjustment.reason.contains("revised")
-      held[adjustment.purchase] = adjustment.award else panic("nothing was withdrawn")
+      posted[adjustment.purchase] = adjustment.award else panic("nothing was withdrawn")
     }
   }
 }

@@ -13,10 +13,11 @@ fn parts(
   offers_before: Str = offers_json,
   offers_now: Str? = none,
 ) -> Text {
-  held = corrections.awards_for(earnings.earn(before, offers.parse(offers_before), Map()))
+  posted = corrections.awards_for(earnings.earn(before, offers.parse(offers_before), Map()))
   all_offers = offers.parse(offers_now else offers_before)
-  planned = plan.for_member(Member { id: "ann", purchases: now }, all_offers, held, is_forced: true)
-  Split { due, waiting } = split(planned.adjustments, held, planned.earned)
+  planned =
+    plan.for_member(Member { id: "ann", purchases: now }, all_offers, posted, is_forced: true)
+  Split { due, waiting } = split(planned.adjustments, posted, planned.earned)
   "{listed(due)} | {listed(waiting)}".trim()
 }
 
@@ -136,13 +137,13 @@ test "an offer with no base rate has its awards placed too" {
 
 test "an award that was cut short while an earlier credit waited is still held to its own purchase's cap" {
   spring = groceries("s", "2027-03-05", 100)
-  var held = corrections.awards_for(earnings.earn([spring], sample_offers(), Map()))
+  var posted = corrections.awards_for(earnings.earn([spring], sample_offers(), Map()))
 
   // It was posted while an earlier credit, which has the rest of the room, was waiting.
-  held["s"].bonus = 20
+  posted["s"].bonus = 20
   now = [groceries("a", "2027-01-05", 75), spring]
-  planned = plan.for_member(Member { id: "ann", purchases: now }, sample_offers(), held, false)
-  expect listed(split(planned.adjustments, held, planned.earned).waiting) == "a 375, s -20"
+  planned = plan.for_member(Member { id: "ann", purchases: now }, sample_offers(), posted, false)
+  expect listed(split(planned.adjustments, posted, planned.earned).waiting) == "a 375, s -20"
 }
 
 fn other_category(category: Name) -> Name {
@@ -162,13 +163,13 @@ fn could_earn(award: Award, base_rate: Rate, bonus_rate: Rate) -> Bool {
 // This remembers which cap each bonus was paid under, as the server doesn't.
 test "a revised category only lets a cap be passed if the new one could have paid what it has" (
   deal: Deal,
-  posted: [Row; 4],
+  first: [Row; 4],
   are_revised: [Bool; 4],
   arrivals: [Row; 3],
 ) {
   offer = deal.offer()
   var played = Week(deal, none)
-  for row in posted { played.buy(row) }
+  for row in first { played.buy(row) }
   _ = played.run(is_credits_only: false)
 
   before = copy played
@@ -196,7 +197,7 @@ test "a revised category only lets a cap be passed if the new one could have pai
 
     Bonus { rate, cap } = offer.bonuses[other_category(category)]
     expect others.sum(purchase => before.bonus_of(purchase.id)) <= cap
-    expect left_behind.any(was => could_earn(before.held[was.id], offer.base_rate, rate))
+    expect left_behind.any(was => could_earn(before.posted[was.id], offer.base_rate, rate))
   }
 }
 
@@ -237,7 +238,7 @@ test "if no purchase changes caps, none is passed, and a credit only waits if it
     expect keeps_caps(played)
     for credit in parts.waiting.filter(adjustment => adjustment.points >= 0) {
       var tried = copy played
-      tried.held[credit.purchase] = credit.award else panic("no purchase was withdrawn")
+      tried.posted[credit.purchase] = credit.award else panic("no purchase was withdrawn")
       expect not keeps_caps(tried)
     }
   }

@@ -51,7 +51,7 @@ pub table Day | date: Str {
 pub type Category = groceries | fuel | dining
 pub data Row { day: Day, category: Category, amount: Few }
 
-pub data Week { offers: List<Offer>, member: Member = Member { id: "ann" }, held: Awards = Map() }
+pub data Week { offers: List<Offer>, member: Member = Member { id: "ann" }, posted: Awards = Map() }
 
 pub fn Week.buy(edit self, row: Row) {
   @member.purchases.push(Purchase {
@@ -96,19 +96,19 @@ pub fn Week.earned(self) -> List<Earning> {
   earnings.earn(@member.purchases, @offers, @member.activated)
 }
 
-pub fn Week.bonus_of(self, id: Name) -> Int { @held.get(id)?.bonus else 0 }
+pub fn Week.bonus_of(self, id: Name) -> Int { @posted.get(id)?.bonus else 0 }
 
 // Posts what's due.
 pub fn Week.run(edit self, is_credits_only: Bool) -> Split {
-  planned = plan.for_member(@member, @offers, @held, is_forced: true)
+  planned = plan.for_member(@member, @offers, @posted, is_forced: true)
   parts = if is_credits_only {
-    waiting.split(planned.adjustments, @held, planned.earned)
+    waiting.split(planned.adjustments, @posted, planned.earned)
   } else {
     Split { due: planned.adjustments }
   }
 
   for adjustment in parts.due {
-    @held[adjustment.purchase] = adjustment.award else panic("no purchase was withdrawn")
+    @posted[adjustment.purchase] = adjustment.award else panic("no purchase was withdrawn")
   }
 
   parts

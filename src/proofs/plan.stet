@@ -1,20 +1,25 @@
 // The lemmas that tie a plan to the corrections that it's made from.
 part of plan
 
-proof fn finds_what_is_forgotten(held: Awards, earned: [Earning]) {
+proof fn finds_what_is_forgotten(posted: Awards, earned: [Earning]) {
   require earned.all_distinct(earning => earning.purchase.id)
 
   spec awards = corrections.awards_for(earned)
-  spec needed = corrections.between(held, awards)
-  claim needed.any(correction => correction.forgets_history()) == knows_more(held, earned)
+  spec needed = corrections.between(posted, awards)
+  claim needed.any(correction => correction.forgets_history()) == knows_more(posted, earned)
 }
 
-proof fn leaves_no_difference(held: Awards, planned: [Adjustment], after: Awards, awards: Awards) {
-  require is_applied(held, planned, after)
+proof fn leaves_no_difference(
+  posted: Awards,
+  planned: [Adjustment],
+  after: Awards,
+  awards: Awards,
+) {
+  require is_applied(posted, planned, after)
   require every adjustment in planned { adjustment.award == awards.get(adjustment.purchase) }
   require every id: Name {
     planned.any(adjustment => adjustment.purchase == id)
-      == corrections.differ(held.get(id), awards.get(id))
+      == corrections.differ(posted.get(id), awards.get(id))
   }
 
   claim every id: Name { not corrections.differ(after.get(id), awards.get(id)) }
@@ -23,13 +28,13 @@ proof fn leaves_no_difference(held: Awards, planned: [Adjustment], after: Awards
 proof fn finds_subject(
   adjustment: Adjustment,
   purchases: [Purchase],
-  held: Awards,
+  posted: Awards,
   earned: [Earning],
 ) {
   require earned.all_distinct(earning => earning.purchase.id)
   require every earning in earned { purchases.has(earning.purchase) }
   require adjustment.award == corrections.awards_for(earned).get(adjustment.purchase)
-  require corrections.differ(held.get(adjustment.purchase), adjustment.award)
+  require corrections.differ(posted.get(adjustment.purchase), adjustment.award)
 
-  claim has_subject(adjustment, purchases, held)
+  claim has_subject(adjustment, purchases, posted)
 }
