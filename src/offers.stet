@@ -4,9 +4,13 @@ import time
 import ./activations { Activated, Activation }
 import ./units { Name, Points, Rate }
 
-// The daily files' categories are trimmed and lowered as they're read, so no other could match.
-type Category = Name
+// The daily files' categories and the activations' promotions are trimmed and lowered as they're
+// read, so no other name could match.
+type LowerCaseName = Name
   where it == it.trim().lower_ascii(), "must be in lower case, with no spaces around it"
+
+type Category = LowerCaseName
+type PromotionName = LowerCaseName
 
 // `rate` is earned on top of the base rate, up to `cap` bonus points in a quarter.
 pub data Bonus { rate: Rate, cap: Points }
@@ -24,7 +28,7 @@ pub data Offer {
   starts: time.Date,
   base_rate: Rate,
   bonuses: Map<Category, Bonus> = Map(),
-  promotions: Map<Category, Promotion> = Map(),
+  promotions: Map<PromotionName, Promotion> = Map(),
 }
 
 pub Offer is Json
