@@ -42,7 +42,6 @@ pub fn awards_for(earned: [Earning]) -> Awards {
     result.get(earning.purchase.id)?.refunded == earning.purchase.refunded
   }
 
-  claim every earning in earned { result.has(earning.purchase.id) }
   claim every id, award in result {
     any earning in earned {
       earning.purchase.id == id

@@ -131,11 +131,7 @@ pub fn earn(purchases: [Purchase], all_offers: [Offer], activated: Activated) ->
       and every earning in result { purchases.has(earning.purchase) }
   }
 
-  claim if succeeds {
-    every at in 1..result.size { result[at - 1].purchase.date <= result[at].purchase.date }
-  }
-
-  // On the same date, the id that sorts first gets the room.
+  // The earlier date gets the room, and on the same date, the id that sorts first.
   claim if succeeds {
     every at in 1..result.size { comes_before(result[at - 1].purchase, result[at].purchase) }
   }
