@@ -13,13 +13,13 @@ pub shared type FakeLoyalty {
   // The members in each post.
   pub posts: List<Text> = [],
   // How to answer a member's next entries, without applying them.
-  refusals: Map<Name, List<Status>> = Map(),
+  next_answers: Map<Name, List<Status>> = Map(),
   // The most bonus that a member may have in a quarter. In most tests only groceries earn any, and
   // this is their highest cap.
   max_bonus: Int = 500,
   ignores_since: Bool = false,
-  // Says whether to refuse each of the next calls as a whole.
-  forbidden: List<Bool> = [],
+  // Says whether to answer each of the next calls with a 403, whoever it names.
+  forbidden_calls: List<Bool> = [],
   // The JSON to send in place of a member's account, or of their entry's result.
   garbled_accounts: Map<Name, RawJson> = Map(),
   garbled_results: Map<Name, RawJson> = Map(),
@@ -54,7 +54,9 @@ pub FakeLoyalty is Peers {
       return FakeResponse { status: 401 }
     }
 
-    if not @forbidden.is_empty() and @forbidden.remove(0) { return FakeResponse { status: 403 } }
+    if not @forbidden_calls.is_empty() and @forbidden_calls.remove(0) {
+      return FakeResponse { status: 403 }
+    }
 
     match request.route {
       ["POST", "accounts", "lookup"] => {
@@ -90,11 +92,11 @@ pub FakeLoyalty is Peers {
   }
 }
 
-pub fn FakeLoyalty.refuse(edit self, member: Name, statuses: [Status]) {
-  @refusals[member] = copy statuses
+pub fn FakeLoyalty.answer_next_entries(edit self, member: Name, statuses: [Status]) {
+  @next_answers[member] = copy statuses
 }
 
-pub fn FakeLoyalty.forbid(edit self, calls: [Bool]) { @forbidden = copy calls }
+pub fn FakeLoyalty.forbid_next_calls(edit self, calls: [Bool]) { @forbidden_calls = copy calls }
 
 pub fn FakeLoyalty.garble_account(edit self, member: Name, sent: Str) {
   @garbled_accounts[member] = raw(sent)
@@ -113,11 +115,11 @@ pub fn FakeLoyalty.limit_lookups(edit self, members: Int) { @max_members = membe
 
 pub fn FakeLoyalty.enlarge_account(edit self, member: Name) { @large_accounts.add(member) }
 
-pub fn FakeLoyalty.refuse_lookups(edit self, member: Name, status: u16) {
+pub fn FakeLoyalty.refuse_lookups_naming(edit self, member: Name, status: u16) {
   @refused_lookups[member] = status
 }
 
-pub fn FakeLoyalty.refuse_posts(edit self, member: Name, status: u16) {
+pub fn FakeLoyalty.refuse_posts_naming(edit self, member: Name, status: u16) {
   @refused_posts[member] = status
 }
 
@@ -151,7 +153,7 @@ fn FakeLoyalty.look_up(self, lookup: Lookup) -> Map<Name, RawJson> {
 
 fn FakeLoyalty.apply(edit self, entry: Entry) -> Status {
   if @applied.has(entry.id) { return :applied }
-  if edit @refusals.get(entry.member) is some(statuses) and not statuses.is_empty() {
+  if edit @next_answers.get(entry.member) is some(statuses) and not statuses.is_empty() {
     return statuses.remove(0)
   }
 

@@ -424,7 +424,7 @@ test "a late row is noted once, however its member's entry fares" {
     deliver("a", [march_purchase])
     _ = post()
     deliver("b", april_rows)
-    Peers.refuse("ann", [:conflict, each(:conflict, :failed, :rejected)])
+    Peers.answer_next_entries("ann", [:conflict, each(:conflict, :failed, :rejected)])
     run = post("--since 2027-Q2")
     expect run.stderr.count(late_refund) == 1 and run.stderr.contains(late_rows + "Posted")
   })
@@ -456,7 +456,7 @@ test "a purchase from before the first offer isn't noted, and doesn't hide one t
 test "a member isn't counted as right if the awards that would show a late row can't be read" {
   with_demo_offers(() => {
     deliver("a", [march_purchase])
-    Peers.forbid([false, true])
+    Peers.forbid_next_calls([false, true])
     run = post("--since 2027-Q2")
     expect run.exit_code == 1
       and run.stderr.starts_with("ann isn't settled: the account couldn't be read")
@@ -885,7 +885,7 @@ test "with --since, an earlier quarter has nothing waiting, and keeps its note" 
 
 test "a member whose entry is rejected isn't settled, and has nothing waiting" {
   with_refunded_books(() => {
-    Peers.refuse("ann", [:rejected])
+    Peers.answer_next_entries("ann", [:rejected])
     expect post_credits() == CommandResult {
       exit_code: 1,
       stderr: `ann isn't settled: the server answered rejected (it's\x0aclosed)`
@@ -898,7 +898,7 @@ test "a member whose entry is rejected isn't settled, and has nothing waiting" {
 test "a member whose post gets a 422 isn't settled, and has nothing waiting" {
   with_refunded_books(() => {
     deliver("c", ["p3,bo,2027-01-08,purchase,10.00,books,"])
-    Peers.refuse_posts("ann", 422)
+    Peers.refuse_posts_naming("ann", 422)
     run = post_credits()
     expect run.exit_code == 1 and changes(run) == "bo p3 +10"
     expect run.stderr
@@ -910,7 +910,7 @@ test "a member whose post gets a 422 isn't settled, and has nothing waiting" {
 
 test "what waits is noted once, however often the entry is tried" {
   with_refunded_books(() => {
-    Peers.refuse("ann", [each(:failed, :conflict), each(:failed, :conflict)])
+    Peers.answer_next_entries("ann", [each(:failed, :conflict), each(:failed, :conflict)])
     run = post_credits()
     expect run.exit_code == 0 and run.stderr.count("is waiting") == 1 and balance("ann") == 120
     expect run.stderr.ends_with("0 adjusted, 0 already right, 1 waiting, 0 not settled.\n")
@@ -1286,7 +1286,7 @@ test "so it does when some runs have --credits-only" (
 test "only the entry that failed is sent again" {
   with_server(() => {
     deliver("january", purchases)
-    Peers.refuse("ann", [each(:failed, :conflict), each(:failed, :conflict)])
+    Peers.answer_next_entries("ann", [each(:failed, :conflict), each(:failed, :conflict)])
     run = post()
     expect run.exit_code == 0 and run.stdout.lines().size == 3
     expect Peers.posts == ["ann bo", "ann", "ann"] and balance("ann") == 650
@@ -1297,7 +1297,7 @@ test "an entry that keeps failing is reported, and left for the next run" {
   with_server(() => {
     deliver("january", purchases)
     status = each(Status.failed, Status.conflict)
-    Peers.refuse("ann", [status, status, status])
+    Peers.answer_next_entries("ann", [status, status, status])
     run = post("--attempts 3")
     expect run.exit_code == 1 and Peers.posts.size == 3 and not run.stdout.contains("ann")
     expect run.stderr
@@ -1310,7 +1310,7 @@ test "an entry that keeps failing is reported, and left for the next run" {
 test "an entry that's rejected isn't sent again" {
   with_server(() => {
     deliver("january", purchases)
-    Peers.refuse("ann", [:rejected])
+    Peers.answer_next_entries("ann", [:rejected])
     run = post()
     expect run.exit_code == 1 and Peers.posts == ["ann bo"] and balance("bo") == 10
     expect run.stderr.lines()[0]
@@ -1318,16 +1318,16 @@ test "an entry that's rejected isn't sent again" {
   })
 }
 
-table Refusal | status: Status {
-  failed      | :failed
-  conflict    | :conflict
-  rejected    | :rejected
+table Answer | status: Status {
+  failed     | :failed
+  conflict   | :conflict
+  rejected   | :rejected
 }
 
-type Refusals = List<Refusal> where it.size <= 4
+type Answers = List<Answer> where it.size <= 4
 type Few = Int where 1 <= it <= 4
 
-data Customer { purchase_count: Few, refusals: Refusals }
+data Customer { purchase_count: Few, answers: Answers }
 type Customers = List<Customer> where it.size <= 8
 
 test "each entry is tried until it's applied, rejected or out of attempts, and is counted once" (
@@ -1338,7 +1338,7 @@ test "each entry is tried until it's applied, rejected or out of attempts, and i
   with_server(() => {
     var rows = List<Text>()
     for at, customer in customers {
-      Peers.refuse("m{at}", customer.refusals.map(refusal => refusal.status))
+      Peers.answer_next_entries("m{at}", customer.answers.map(answer => answer.status))
       for n in 0..customer.purchase_count {
         rows.push("p{at}-{n},m{at},2027-01-05,purchase,1,books,")
       }
@@ -1348,11 +1348,11 @@ test "each entry is tried until it's applied, rejected or out of attempts, and i
     run = post("--batch-size {batch_size} --attempts {attempts}")
 
     var paid = 0, unpaid = 0
-    for at, Customer { purchase_count, refusals } in customers {
-      tries = min((refusals.find(:rejected) else refusals.size) + 1, attempts)
+    for at, Customer { purchase_count, answers } in customers {
+      tries = min((answers.find(:rejected) else answers.size) + 1, attempts)
       expect Peers.posts.count(members => members.words().has("m{at}")) == tries
 
-      is_paid = tries > refusals.size
+      is_paid = tries > answers.size
       if is_paid { paid += 1 } else { unpaid += 1 }
       expect balance("m{at}") == if is_paid { Int(purchase_count) } else { 0 }
       expect run.stdout.count("m{at} p") == balance("m{at}")
@@ -1395,7 +1395,7 @@ test "failed calls only count toward giving up if they're in a row" {
     deliver("january", rows.map(row => row[..]))
 
     // The six lookups come first, and then the posts.
-    Peers.forbid(List.filled(each(0, 6), false) + [true, true, false, true, true])
+    Peers.forbid_next_calls(List.filled(each(0, 6), false) + [true, true, false, true, true])
     run = post("--batch-size 1")
     expect run.exit_code == 1 and not run.stderr.contains("Giving up")
     expect balance("m2") == 1 and balance("m5") == 1
@@ -1411,9 +1411,9 @@ test "a 400 among failed calls neither counts as one nor clears their count" {
     is_lookup = each(true, false)
     for at, status in statuses {
       if is_lookup {
-        Peers.refuse_lookups("m{at}", status)
+        Peers.refuse_lookups_naming("m{at}", status)
       } else {
-        Peers.refuse_posts("m{at}", status)
+        Peers.refuse_posts_naming("m{at}", status)
       }
     }
 
@@ -1434,7 +1434,7 @@ test "a 400 among failed calls neither counts as one nor clears their count" {
 test "with --since, nothing is paid if the earlier quarters can't be read" {
   with_server(() => {
     deliver("april", ["p4,ann,2027-04-01,purchase,10,books,"])
-    Peers.forbid([false, true])
+    Peers.forbid_next_calls([false, true])
     run = post("--since 2027-Q2")
     expect run.exit_code == 1 and Peers.posts.is_empty()
     expect run.stderr.starts_with("ann isn't settled: the account couldn't be read")
@@ -1626,7 +1626,7 @@ test "if one part of a split post fails, the other parts' adjustments are still 
 
     // The calls are the lookup, the whole post, and then ann's half and bo's.
     (calls, paid, unpaid) = each(([true, false], "bo", "ann"), ([false, true], "ann", "bo"))
-    Peers.forbid([false, false] + calls)
+    Peers.forbid_next_calls([false, false] + calls)
     run = post()
     expect run.exit_code == 1 and Peers.posts == [paid] and run.stdout.starts_with(paid)
     expect run.stderr.starts_with("{unpaid} isn't settled: the post wasn't confirmed")
@@ -1642,7 +1642,7 @@ test "a 413 doesn't stop a run from giving up on a server that refuses all the r
     // Each pair gets a 413, and then each of its halves a 403.
     is_lookup = each(true, false)
     if is_lookup { Peers.limit_lookups(1) } else { Peers.limit_posts(1) }
-    Peers.forbid(
+    Peers.forbid_next_calls(
       List.filled(if is_lookup { 0 } else { 4 }, false) + [false, true, true, false, true]
     )
     run = post("--batch-size 2")
@@ -1657,12 +1657,12 @@ fn deliver_crowd(size: Size) {
   deliver("crowd", rows.map(row => row[..]))
 }
 
-fn refuse_calls(path: Str, member: Int, status: u16) {
+fn refuse_calls_naming(path: Str, member: Int, status: u16) {
   id: Name = "m{member.zero_pad(4)}"
   if path == "/accounts/lookup" {
-    Peers.refuse_lookups(id, status)
+    Peers.refuse_lookups_naming(id, status)
   } else {
-    Peers.refuse_posts(id, status)
+    Peers.refuse_posts_naming(id, status)
   }
 }
 
@@ -1670,7 +1670,7 @@ test "members whom the server refuses are named, and don't stop the others" {
   with_demo_offers(() => {
     deliver_crowd(5_000)
     (path, status) = (each("/accounts/lookup", "/adjustments/bulk"), u16(each(400, 422)))
-    for member in [0, 500, 1_000] { refuse_calls(path, member, status) }
+    for member in [0, 500, 1_000] { refuse_calls_naming(path, member, status) }
     run = post()
     expect run.stderr.ends_with("Members: 4997 adjusted, 0 already right, 3 not settled.\n")
     expect run.exit_code == 1 and run.stderr.lines().size == 4 and Peers.applied.size == 4_997
@@ -1700,7 +1700,7 @@ test "a run only gives up once 500 members in a row have been refused" {
     path = each("/accounts/lookup", "/adjustments/bulk")
     (accepted, adjusted) = each((499, 2), (500, 0))
     for member in 0..503 {
-      if member != accepted { refuse_calls(path, member, 400) }
+      if member != accepted { refuse_calls_naming(path, member, 400) }
     }
 
     run = post(each("", "--batch-size 1"))
@@ -1767,8 +1767,8 @@ test "whoever else has trouble, a member who has none is paid once and told why"
         some(:large_account) => Peers.enlarge_account("m{at}")
         some(:bad_account(account)) => Peers.garble_account("m{at}", account.sent)
         some(:bad_result(result)) => Peers.garble_result("m{at}", result.sent)
-        some(:refused_lookup(refusal)) => Peers.refuse_lookups("m{at}", refusal.status)
-        some(:refused_post(refusal)) => Peers.refuse_posts("m{at}", refusal.status)
+        some(:refused_lookup(refusal)) => Peers.refuse_lookups_naming("m{at}", refusal.status)
+        some(:refused_post(refusal)) => Peers.refuse_posts_naming("m{at}", refusal.status)
       }
     }
 
@@ -1826,8 +1826,8 @@ test "whatever fails while a batch is split, nothing is paid twice and the cap h
 test "whatever fails while a refused member is singled out, the others are paid once" {
   with_server(() => {
     deliver_crowd(4)
-    refuse_calls("/accounts/lookup", 1, 400)
-    refuse_calls("/adjustments/bulk", 2, 422)
+    refuse_calls_naming("/accounts/lookup", 1, 400)
+    refuse_calls_naming("/adjustments/bulk", 2, 422)
     _ = simulate(() => tasks.map_index(2, _ => post()))
 
     expect post().stderr.ends_with(" 2 not settled.\n") and Peers.applied.size == 2
