@@ -113,7 +113,7 @@ test "a 413 is known by its status alone, even after a try that was lost" {
   expect http.sent.size == lost.size + 1
 }
 
-test "so is a 400 or a 422, which isn't tried again" {
+test "a 400 or a 422 is known by its status alone, and isn't tried again" {
   status = u16(each(400, 422))
   lost: List<web.SendResult> = List.filled(each(0, 1), :lost(:no_response))
   var http = web.FakeHttp {

@@ -707,7 +707,7 @@ test "a second --activations is refused, since it would drop the first" {
   })
 }
 
-test "so is any other option that takes a value, but for --force" {
+test "an option that takes a value can't be given twice, unless it's --force" {
   with_server(() => {
     (option, first, second) =
       each(("--since", "2027-Q2", "2027-Q1"), ("--batch-size", "1", "1"), ("--attempts", "1", "2"))
@@ -969,7 +969,7 @@ test "a waiting groceries bonus doesn't hold up fuel, if nothing was revised" {
   })
 }
 
-test "nor does it if another groceries purchase was revised" {
+test "a waiting groceries bonus doesn't hold up fuel, if only another groceries purchase was revised" {
   with_demo_offers(() => {
     second = "p2,ann,2027-01-06,purchase,110.00,groceries,"
     Peers.allow_bonus(500 + 100)
@@ -1131,7 +1131,7 @@ test "whatever order the files arrive in, each purchase has the model's points a
   expect_models_points(deliveries, has_promotions: false, [])
 }
 
-test "so it does under promotions, whenever the activations arrive" (
+test "whenever the activations arrive, each purchase has the model's points after each run" (
   deliveries: List<model.Delivery>,
   arrivals: Arrivals,
 ) {
@@ -1259,7 +1259,7 @@ test "with revised rows, --since and --force, each run does what the model's doe
   expect_models_runs(model.Rules { has_promotions: false }, sales, rounds, ignores_since)
 }
 
-test "so it does under promotions, as activations come and go" (
+test "under promotions, as activations come and go, each run does what the model's does" (
   activations: [model.Activation; 3],
   sales: [model.Sale; 4],
   rounds: Rounds,
@@ -1269,7 +1269,7 @@ test "so it does under promotions, as activations come and go" (
   expect_models_runs(rules, sales, rounds, ignores_since)
 }
 
-test "so it does when some runs have --credits-only" (
+test "when some runs have --credits-only, each run does what the model's does" (
   has_promotions: Bool,
   activations: [model.Activation; 3],
   sales: [model.Sale; 4],
