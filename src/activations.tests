@@ -34,7 +34,7 @@ test "a row that doesn't fit is refused, with its line" {
 }
 
 test "only a member's earliest activation of each promotion counts" {
-  rows: List<Str> = [
+  rows: List<Text> = [
     "ann,everyday,2027-02-20",
     "bo,everyday,2027-01-01",
     "ann,reading,2026-12-01",

@@ -28,14 +28,14 @@ fn with_demo_offers(scene: fn()) {
   })
 }
 
-fn deliver(name: Str, rows: [Str]) { write_file("daily/{name}.csv", daily_file(rows)) }
+fn deliver(name: Str, rows: [Text]) { write_file("daily/{name}.csv", daily_file(rows)) }
 
 fn post(options: Str = "") -> CommandResult { run_command("offers.json daily {options}") }
 
 fn balance(member: Str) -> Int { Peers.balances.get(member) else 0 }
 
 // Ann reaches the cap with p2, and has 650 points. Bo has 10. The refund leaves Ann with 600.
-const purchases: [Str] = [
+const purchases: List<Text> = [
   "p1,ann,2027-01-05,purchase,100,groceries,",
   "p2,ann,2027-01-06,purchase,50,groceries,",
   "p3,bo,2027-01-06,purchase,10,books,",
@@ -374,7 +374,7 @@ const nothing_posted = "Posted 0 adjustments of 0 points in all."
   + " Members: 0 adjusted, 1 already right, 0 not settled.\n"
 
 const march_purchase = "p1,ann,2027-03-30,purchase,100.00,groceries,"
-const april_rows: [Str] = ["p2,ann,2027-04-02,purchase,10.00,books,", refund]
+const april_rows: List<Text> = ["p2,ann,2027-04-02,purchase,10.00,books,", refund]
 
 test "--since notes a late refund until it's posted, even if its purchase was archived" {
   with_demo_offers(() => {
@@ -465,7 +465,7 @@ test "a member isn't counted as right if the awards that would show a late row c
 
 // ## Promotions
 
-const everyday_rows: [Str] = [
+const everyday_rows: List<Text> = [
   "p1,ann,2027-01-05,purchase,100.00,groceries,",
   "p2,ann,2027-01-06,purchase,100.00,fuel,",
 ]
@@ -493,7 +493,7 @@ test "a promotion's categories share its cap, and the room that a refund frees" 
   })
 }
 
-fn activate(rows: [Str]) { write_file("activations.csv", activations_file(rows)) }
+fn activate(rows: [Text]) { write_file("activations.csv", activations_file(rows)) }
 
 fn post_activated(options: Str = "") -> CommandResult {
   post("--activations activations.csv {options}")
@@ -528,12 +528,12 @@ test "when an activation arrives late, the next run posts the bonus and says why
   })
 }
 
-const february_rows: [Str] = [
+const february_rows: List<Text> = [
   "p1,ann,2027-02-19,purchase,100.00,groceries,",
   "p2,ann,2027-02-20,purchase,100.00,groceries,",
 ]
 
-const february_activations: [Str] = ["ann,everyday,2027-02-20", "ann,everyday,2027-02-16"]
+const february_activations: List<Text> = ["ann,everyday,2027-02-20", "ann,everyday,2027-02-16"]
 
 test "an earlier activation moves room to the purchases that it covers" {
   with_activations(() => {
@@ -634,7 +634,7 @@ test "a later offer's promotion keeps its activations and its used bonus if it h
       `
     write_file("offers.json", activation_json.replace("[", "[" + thaw.replace("NAME", name)))
     Peers.allow_bonus(if reading { 500 + 700 } else { 700 })
-    rows: [Str] = ["ann,everyday,2026-12-20", "ann,reading,2027-03-02"]
+    rows: List<Text> = ["ann,everyday,2026-12-20", "ann,reading,2027-03-02"]
     activate(if reading { rows } else { rows[..1] })
     deliver("a", [
       "p1,ann,2027-01-05,purchase,150.00,groceries,",
@@ -1064,8 +1064,7 @@ fn with_model_offers(has_promotions: Bool, scene: fn()) {
 fn post_under(rules: model.Rules, options: Str = "") -> CommandResult {
   if not rules.has_promotions { return post(options) }
 
-  rows = rules.activations.map(activation => activation.row())
-  activate(rows.map(row => row[..]))
+  activate(rules.activations.map(activation => activation.row()))
   post_activated(options)
 }
 
@@ -1106,8 +1105,7 @@ fn expect_models_points(deliveries: [model.Delivery], has_promotions: Bool, arri
   with_model_offers(has_promotions, () => {
     var printed = 0, rules = model.Rules { has_promotions }
     for file in 0..model.file_count {
-      rows = model.rows_in(file, deliveries)
-      deliver("day-{file}", rows.map(row => row[..]))
+      deliver("day-{file}", model.rows_in(file, deliveries))
       rules.activations = arrivals.filter(arrival => arrival.1 <= file).map(arrival => arrival.0)
       run = post_under(rules)
       expect run.exit_code == 0
@@ -1146,8 +1144,7 @@ test "with --credits-only no purchase loses points and the caps hold, and then s
   with_model_offers(has_promotions, () => {
     var rules = model.Rules { has_promotions }
     for file in 0..model.file_count {
-      rows = model.rows_in(file, deliveries)
-      deliver("day-{file}", rows.map(row => row[..]))
+      deliver("day-{file}", model.rows_in(file, deliveries))
       rules.activations = arrivals.filter(arrival => arrival.1 <= file).map(arrival => arrival.0)
       before = [held_by(:ann), held_by(:bo)]
       run = post_under(rules, "--credits-only")
@@ -1193,8 +1190,7 @@ fn play(edit world: model.World, round: model.Round, is_credits_only: Bool = fal
   }
 
   if round.activation_change is some(change) { world.change_activations(change) }
-  rows = world.rows(round)
-  deliver("rows", rows.map(row => row[..]))
+  deliver("rows", world.rows(round))
   var options = ""
   if round.since is some(day) { options += " --since {day.quarter}" }
   if round.forced is some(who) { options += " --force {who.name}" }
@@ -1344,7 +1340,7 @@ test "each entry is tried until it's applied, rejected or out of attempts, and i
       }
     }
 
-    deliver("january", rows.map(row => row[..]))
+    deliver("january", rows)
     run = post("--batch-size {batch_size} --attempts {attempts}")
 
     var paid = 0, unpaid = 0
@@ -1378,7 +1374,7 @@ test "if every reply is lost, the points are paid once and the run says that it 
 test "a run gives up on a server that refuses three calls in a row" {
   with_server(() => {
     rows = List.filled_by(10, n => "p{n},m{n},2027-01-05,purchase,1,books,")
-    deliver("january", rows.map(row => row[..]))
+    deliver("january", rows)
     path = each("/accounts/lookup", "/adjustments/bulk")
     set_peer_behavior("loyalty", Behavior { path, response: :status(403) })
     since = checkpoint()
@@ -1392,7 +1388,7 @@ test "a run gives up on a server that refuses three calls in a row" {
 test "failed calls only count toward giving up if they're in a row" {
   with_server(() => {
     rows = List.filled_by(6, n => "p{n},m{n},2027-01-05,purchase,1,books,")
-    deliver("january", rows.map(row => row[..]))
+    deliver("january", rows)
 
     // The six lookups come first, and then the posts.
     Peers.forbid_next_calls(List.filled(each(0, 6), false) + [true, true, false, true, true])
@@ -1406,7 +1402,7 @@ test "failed calls only count toward giving up if they're in a row" {
 test "a 400 among failed calls neither counts as one nor clears their count" {
   with_demo_offers(() => {
     rows = List.filled_by(5, n => "p{n},m{n},2027-01-05,purchase,10.00,books,")
-    deliver("a", rows.map(row => row[..]))
+    deliver("a", rows)
     statuses: [u16] = [403, 403, 400, 403]
     is_lookup = each(true, false)
     for at, status in statuses {
@@ -1597,7 +1593,7 @@ test "members whose entries are too large don't block the others" {
       }
     }
 
-    deliver("a", rows.map(row => row[..]))
+    deliver("a", rows)
     Peers.limit_posts(3)
     run = post(each("", "--batch-size 1"))
     expect Peers.balances == Map.of_pairs([("di", 10), ("ed", 10)])
@@ -1637,7 +1633,7 @@ test "if one part of a split post fails, the other parts' adjustments are still 
 test "a 413 doesn't stop a run from giving up on a server that refuses all the rest" {
   with_server(() => {
     rows = List.filled_by(8, n => "p{n},m{n},2027-01-05,purchase,1,books,")
-    deliver("january", rows.map(row => row[..]))
+    deliver("january", rows)
 
     // Each pair gets a 413, and then each of its halves a 403.
     is_lookup = each(true, false)
@@ -1654,7 +1650,7 @@ test "a 413 doesn't stop a run from giving up on a server that refuses all the r
 // Members from m0000 on each buy 10.00 of books.
 fn deliver_crowd(size: Size) {
   rows = List.filled_by(size, n => "p{n},m{n.zero_pad(4)},2027-01-05,purchase,10.00,books,")
-  deliver("crowd", rows.map(row => row[..]))
+  deliver("crowd", rows)
 }
 
 fn refuse_calls_naming(path: Str, member: Int, status: u16) {
@@ -1772,7 +1768,7 @@ test "whoever else has trouble, a member who has none is paid once and told why"
       }
     }
 
-    deliver("january", rows.map(row => row[..]))
+    deliver("january", rows)
     run = post("--batch-size {batch_size} {if has_since { "--since 2027-Q1" } else { "" }}")
 
     for at, Neighbor { purchase_count, trouble } in neighbors {

@@ -32,10 +32,10 @@ pub fn groceries(id: Name, day: Str, amount: Money, refunded: Money = 0) -> Purc
   Purchase { id, date: date(day), category: "groceries", amount, refunded }
 }
 
-pub fn daily_file(rows: [Str]) -> Text {
+pub fn daily_file(rows: [Text]) -> Text {
   "id,member,date,kind,amount,category,refund_of\n{rows.join("\n")}\n"
 }
 
-pub fn activations_file(rows: [Str]) -> Text {
+pub fn activations_file(rows: [Text]) -> Text {
   "member,promotion,date\n" + rows.map(row => "{row}\n").join("")
 }
