@@ -1373,8 +1373,7 @@ test "if every reply is lost, the points are paid once and the run says that it 
 
 test "a run gives up on a server that refuses three calls in a row" {
   with_server(() => {
-    rows = List.filled_by(10, n => "p{n},m{n},2027-01-05,purchase,1,books,")
-    deliver("january", rows)
+    _ = deliver_crowd(10)
     path = each("/accounts/lookup", "/adjustments/bulk")
     set_peer_behavior("loyalty", Behavior { path, response: :status(403) })
     since = checkpoint()
@@ -1387,31 +1386,23 @@ test "a run gives up on a server that refuses three calls in a row" {
 
 test "failed calls only count toward giving up if they're in a row" {
   with_server(() => {
-    rows = List.filled_by(6, n => "p{n},m{n},2027-01-05,purchase,1,books,")
-    deliver("january", rows)
+    _ = deliver_crowd(6)
 
     // The six lookups come first, and then the posts.
     Peers.forbid_next_calls(List.filled(each(0, 6), false) + [true, true, false, true, true])
     run = post("--batch-size 1")
     expect run.exit_code == 1 and not run.stderr.contains("Giving up")
-    expect balance("m2") == 1 and balance("m5") == 1
+    expect balance("m2") == 10 and balance("m5") == 10
     expect run.stderr.ends_with("2 adjusted, 0 already right, 4 not settled.\n")
   })
 }
 
 test "a 400 among failed calls neither counts as one nor clears their count" {
   with_demo_offers(() => {
-    rows = List.filled_by(5, n => "p{n},m{n},2027-01-05,purchase,10.00,books,")
-    deliver("a", rows)
+    crowd = deliver_crowd(5)
     statuses: [u16] = [403, 403, 400, 403]
-    is_lookup = each(true, false)
-    for at, status in statuses {
-      if is_lookup {
-        Peers.refuse_lookups_naming("m{at}", status)
-      } else {
-        Peers.refuse_posts_naming("m{at}", status)
-      }
-    }
+    path = each("/accounts/lookup", "/adjustments/bulk")
+    for at, status in statuses { refuse_calls_naming(crowd[at], path, status) }
 
     run = post("--batch-size 1")
     lines = run.stderr.lines()
@@ -1632,8 +1623,7 @@ test "if one part of a split post fails, the other parts' adjustments are still 
 
 test "a 413 doesn't stop a run from giving up on a server that refuses all the rest" {
   with_server(() => {
-    rows = List.filled_by(8, n => "p{n},m{n},2027-01-05,purchase,1,books,")
-    deliver("january", rows)
+    _ = deliver_crowd(8)
 
     // Each pair gets a 413, and then each of its halves a 403.
     is_lookup = each(true, false)
@@ -1647,30 +1637,33 @@ test "a 413 doesn't stop a run from giving up on a server that refuses all the r
   })
 }
 
-// Members from m0000 on each buy 10.00 of books.
-fn deliver_crowd(size: Size) {
-  rows = List.filled_by(size, n => "p{n},m{n.zero_pad(4)},2027-01-05,purchase,10.00,books,")
-  deliver("crowd", rows)
+// That many members each buy 10.00 of books. Their ids are padded, as in m000 to m503, so that
+// they're returned in the order in which a run takes them.
+fn deliver_crowd(size: Size) -> List<Name> {
+  width = "{size - 1}".size
+  crowd: List<Name> = List.filled_by(size, n => "m{n.zero_pad(width)}")
+  deliver("crowd", crowd.map(member => "p-{member},{member},2027-01-05,purchase,10.00,books,"))
+  crowd
 }
 
-fn refuse_calls_naming(path: Str, member: Int, status: u16) {
-  id: Name = "m{member.zero_pad(4)}"
+fn refuse_calls_naming(member: Name, path: Str, status: u16) {
   if path == "/accounts/lookup" {
-    Peers.refuse_lookups_naming(id, status)
+    Peers.refuse_lookups_naming(member, status)
   } else {
-    Peers.refuse_posts_naming(id, status)
+    Peers.refuse_posts_naming(member, status)
   }
 }
 
 test "members whom the server refuses are named, and don't stop the others" {
   with_demo_offers(() => {
-    deliver_crowd(5_000)
+    _ = deliver_crowd(5_000)
+    refused: List<Name> = ["m0000", "m0500", "m1000"]
     (path, status) = (each("/accounts/lookup", "/adjustments/bulk"), u16(each(400, 422)))
-    for member in [0, 500, 1_000] { refuse_calls_naming(path, member, status) }
+    for member in refused { refuse_calls_naming(member, path, status) }
     run = post()
     expect run.stderr.ends_with("Members: 4997 adjusted, 0 already right, 3 not settled.\n")
     expect run.exit_code == 1 and run.stderr.lines().size == 4 and Peers.applied.size == 4_997
-    for at, member in ["m0000", "m0500", "m1000"] {
+    for at, member in refused {
       line = run.stderr.lines()[at]
       expect line.starts_with("{member} isn't settled: ") and line.contains("{status}")
     }
@@ -1679,7 +1672,7 @@ test "members whom the server refuses are named, and don't stop the others" {
 
 test "a server that refuses every lookup, or every post, is given up on early" {
   with_demo_offers(() => {
-    deliver_crowd(5_000)
+    _ = deliver_crowd(5_000)
     path = each("/accounts/lookup", "/adjustments/bulk")
     set_peer_behavior("loyalty", Behavior { path, response: :status(400) })
     start = checkpoint()
@@ -1692,11 +1685,11 @@ test "a server that refuses every lookup, or every post, is given up on early" {
 
 test "a run only gives up once 500 members in a row have been refused" {
   with_demo_offers(() => {
-    deliver_crowd(504)
+    crowd = deliver_crowd(504)
     path = each("/accounts/lookup", "/adjustments/bulk")
     (accepted, adjusted) = each((499, 2), (500, 0))
-    for member in 0..503 {
-      if member != accepted { refuse_calls_naming(path, member, 400) }
+    for at, member in crowd[..503] {
+      if at != accepted { refuse_calls_naming(member, path, 400) }
     }
 
     run = post(each("", "--batch-size 1"))
@@ -1821,12 +1814,12 @@ test "whatever fails while a batch is split, nothing is paid twice and the cap h
 
 test "whatever fails while a refused member is singled out, the others are paid once" {
   with_server(() => {
-    deliver_crowd(4)
-    refuse_calls_naming("/accounts/lookup", 1, 400)
-    refuse_calls_naming("/adjustments/bulk", 2, 422)
+    _ = deliver_crowd(4)
+    refuse_calls_naming("m1", "/accounts/lookup", 400)
+    refuse_calls_naming("m2", "/adjustments/bulk", 422)
     _ = simulate(() => tasks.map_index(2, _ => post()))
 
     expect post().stderr.ends_with(" 2 not settled.\n") and Peers.applied.size == 2
-    expect balance("m0000") == 10 and balance("m0003") == 10
+    expect balance("m0") == 10 and balance("m3") == 10
   })
 }
