@@ -13,35 +13,106 @@ import ./samples { activation_json, activations_file, daily_file, offers_json, p
 with scenarios
 with Peers = FakeLoyalty.new()
 
-fn with_server(scene: fn()) {
+// ## Setting the scene
+
+pub fn with_server(scene: fn()) {
   settings: [Str] = ["LOYALTY_URL={peer_address("loyalty")}", "LOYALTY_TOKEN=placeholder-token"]
   files: [(Str, [u8])] = [("offers.json", offers_json), ("daily/empty.csv", daily_file([]))]
   scenarios.run(main, autostart: false, settings: settings, files: files, scene)
 }
 
-const demo_offers: [u8] = embed "../demo/offers.json"
+pub const demo_offers: [u8] = embed "../demo/offers.json"
 
-fn with_demo_offers(scene: fn()) {
+pub fn with_demo_offers(scene: fn()) {
   with_server(() => {
     write_file("offers.json", demo_offers)
     scene()
   })
 }
 
-fn deliver(name: Str, rows: [Text]) { write_file("daily/{name}.csv", daily_file(rows)) }
+// everyday has to be activated, and nobody has done so yet.
+pub fn with_activations(scene: fn()) {
+  with_server(() => {
+    write_file("offers.json", activation_json)
+    activate([])
+    scene()
+  })
+}
 
-fn post(options: Str = "") -> CommandResult { run_command("offers.json daily {options}") }
+pub fn deliver(name: Str, rows: [Text]) { write_file("daily/{name}.csv", daily_file(rows)) }
 
-fn balance(member: Str) -> Int { Peers.balances.get(member) else 0 }
+// That many members each buy 10.00 of books. Their ids are padded, as in m000 to m503, so that
+// they're returned in the order in which a run takes them.
+pub fn deliver_crowd(size: Size) -> List<Name> {
+  width = "{size - 1}".size
+  crowd: List<Name> = List.filled_by(size, n => "m{n.zero_pad(width)}")
+  deliver("crowd", crowd.map(member => "p-{member},{member},2027-01-05,purchase,10.00,books,"))
+  crowd
+}
+
+pub fn activate(rows: [Text]) { write_file("activations.csv", activations_file(rows)) }
+
+pub fn refuse_calls_naming(member: Name, path: Str, status: u16) {
+  if path == "/accounts/lookup" {
+    Peers.refuse_lookups_naming(member, status)
+  } else {
+    Peers.refuse_posts_naming(member, status)
+  }
+}
+
+// ## Running the command
+
+pub fn post(options: Str = "") -> CommandResult { run_command("offers.json daily {options}") }
+
+pub fn post_activated(options: Str = "") -> CommandResult {
+  post("--activations activations.csv {options}")
+}
+
+pub fn post_credits(options: Str = "") -> CommandResult { post("--credits-only {options}") }
+
+// Returns what a run printed without the reasons, as in "ann p1 +500, ann p2 +200".
+pub fn changes(run: CommandResult) -> Text {
+  run.stdout.lines().map(line => line.cut(':').0).join(", ")
+}
+
+pub fn balance(member: Str) -> Int { Peers.balances.get(member) else 0 }
+
+// Expects the run to stop before it calls the server, with one line that has these words.
+pub fn expect_refusal(words: Str, run: fn() -> CommandResult) {
+  deliver("a", everyday_rows)
+  start = checkpoint()
+  refused = run()
+  expect refused.exit_code == 2 and refused.stderr.lines().size == 1
+  expect refused.stderr.contains(words)
+  expect start.outgoing_calls("POST /accounts/lookup").is_empty() and Peers.posts.is_empty()
+}
+
+// ## Rows and notes
 
 // Ann reaches the cap with p2, and has 650 points. Bo has 10. The refund leaves Ann with 600.
-const purchases: List<Text> = [
+pub const purchases: List<Text> = [
   "p1,ann,2027-01-05,purchase,100,groceries,",
   "p2,ann,2027-01-06,purchase,50,groceries,",
   "p3,bo,2027-01-06,purchase,10,books,",
 ]
 
-const refund = "r1,ann,2027-04-02,refund,30,,p1"
+pub const refund = "r1,ann,2027-04-02,refund,30,,p1"
+
+pub const books = "p1,ann,2027-01-05,purchase,100.00,books,"
+pub const march_purchase = "p1,ann,2027-03-30,purchase,100.00,groceries,"
+
+pub const everyday_rows: List<Text> = [
+  "p1,ann,2027-01-05,purchase,100.00,groceries,",
+  "p2,ann,2027-01-06,purchase,100.00,fuel,",
+]
+
+pub const nothing_posted = "Posted 0 adjustments of 0 points in all."
+  + " Members: 0 adjusted, 1 already right, 0 not settled.\n"
+
+pub const late_refund = "ann: p1 of 2027-Q1 has a late refund, which --since passes over\n"
+
+pub const late_rows = "Late rows were passed over for 1 member."
+  + " To post them, bring back any archived files and run without --since.\n"
 
 // ## Posting
 
@@ -365,15 +436,6 @@ test "with --since, only a member with a row that may have an earlier award is r
 
 // ## What --since passes over
 
-const late_refund = "ann: p1 of 2027-Q1 has a late refund, which --since passes over\n"
-
-const late_rows = "Late rows were passed over for 1 member."
-  + " To post them, bring back any archived files and run without --since.\n"
-
-const nothing_posted = "Posted 0 adjustments of 0 points in all."
-  + " Members: 0 adjusted, 1 already right, 0 not settled.\n"
-
-const march_purchase = "p1,ann,2027-03-30,purchase,100.00,groceries,"
 const april_rows: List<Text> = ["p2,ann,2027-04-02,purchase,10.00,books,", refund]
 
 test "--since notes a late refund until it's posted, even if its purchase was archived" {
@@ -465,16 +527,6 @@ test "a member isn't counted as right if the awards that would show a late row c
 
 // ## Promotions
 
-const everyday_rows: List<Text> = [
-  "p1,ann,2027-01-05,purchase,100.00,groceries,",
-  "p2,ann,2027-01-06,purchase,100.00,fuel,",
-]
-
-// Returns what a run printed without the reasons, as in "ann p1 +500, ann p2 +200".
-fn changes(run: CommandResult) -> Text {
-  run.stdout.lines().map(line => line.cut(':').0).join(", ")
-}
-
 test "a promotion's categories share its cap, and the room that a refund frees" {
   with_server(() => {
     write_file("offers.json", promotion_json)
@@ -490,21 +542,6 @@ test "a promotion's categories share its cap, and the room that a refund frees" 
     second = post()
     expect changes(second) == "ann p1 -150, ann p2 +100"
     expect second.stdout.contains("ann p2 +100: Refunding p1 freed room under the cap. 100.00 of")
-  })
-}
-
-fn activate(rows: [Text]) { write_file("activations.csv", activations_file(rows)) }
-
-fn post_activated(options: Str = "") -> CommandResult {
-  post("--activations activations.csv {options}")
-}
-
-// everyday has to be activated, and nobody has done so yet.
-fn with_activations(scene: fn()) {
-  with_server(() => {
-    write_file("offers.json", activation_json)
-    activate([])
-    scene()
   })
 }
 
@@ -677,16 +714,6 @@ test "a promotion that no offer has is noted once, and a member who only activat
   })
 }
 
-// Expects the run to stop before it calls the server, with one line that has these words.
-fn expect_refusal(words: Str, run: fn() -> CommandResult) {
-  deliver("a", everyday_rows)
-  start = checkpoint()
-  refused = run()
-  expect refused.exit_code == 2 and refused.stderr.lines().size == 1
-  expect refused.stderr.contains(words)
-  expect start.outgoing_calls("POST /accounts/lookup").is_empty() and Peers.posts.is_empty()
-}
-
 test "--activations is required if any offer has an activate_by" {
   with_activations(() => {
     expect_refusal(
@@ -750,15 +777,12 @@ test "bad activations stop the run, even if no offer needs them" {
 
 // ## Waiting for sign-off
 
-fn post_credits(options: Str = "") -> CommandResult { post("--credits-only {options}") }
-
 // Returns ann's notes of what's waiting, as in "-150 for p1, +100 for p2".
 fn waits(run: CommandResult) -> Text {
   notes = run.stderr.lines().filter(line => line.ends_with(" is waiting"))
   notes.map(note => note.trim_prefix("ann: ").trim_suffix(" is waiting")).join(", ")
 }
 
-const books = "p1,ann,2027-01-05,purchase,100.00,books,"
 const more_books = "p2,ann,2027-01-08,purchase,20.00,books,"
 
 const only_waiting = "Posted 0 adjustments of 0 points in all."
@@ -1324,6 +1348,7 @@ type Answers = List<Answer> where it.size <= 4
 type Few = Int where 1 <= it <= 4
 
 data Customer { purchase_count: Few, answers: Answers }
+
 type Customers = List<Customer> where it.size <= 8
 
 test "each entry is tried until it's applied, rejected or out of attempts, and is counted once" (
@@ -1637,23 +1662,6 @@ test "a 413 doesn't stop a run from giving up on a server that refuses all the r
   })
 }
 
-// That many members each buy 10.00 of books. Their ids are padded, as in m000 to m503, so that
-// they're returned in the order in which a run takes them.
-fn deliver_crowd(size: Size) -> List<Name> {
-  width = "{size - 1}".size
-  crowd: List<Name> = List.filled_by(size, n => "m{n.zero_pad(width)}")
-  deliver("crowd", crowd.map(member => "p-{member},{member},2027-01-05,purchase,10.00,books,"))
-  crowd
-}
-
-fn refuse_calls_naming(member: Name, path: Str, status: u16) {
-  if path == "/accounts/lookup" {
-    Peers.refuse_lookups_naming(member, status)
-  } else {
-    Peers.refuse_posts_naming(member, status)
-  }
-}
-
 test "members whom the server refuses are named, and don't stop the others" {
   with_demo_offers(() => {
     _ = deliver_crowd(5_000)
@@ -1731,6 +1739,7 @@ type Trouble =
   | refused_post(BadRequest)
 
 data Neighbor { purchase_count: Few, trouble: Trouble? }
+
 type Neighbors = List<Neighbor> where it.size <= 12
 type BatchSize = Int where 1 <= it <= 50
 
