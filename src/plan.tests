@@ -1,6 +1,5 @@
 import ./earnings { Purchase }
-import ./samples { activation_json, date, groceries, offers_json, sample_offers }
-import ./units { Money }
+import ./samples { a, activation_json, b, date, groceries, offers_json, sample_offers }
 
 // Plans for the purchases in `now`, when the server is up to date with those in `before`.
 fn planned(before: [Purchase], now: [Purchase], is_forced: Bool = false) -> List<Adjustment> {
@@ -17,9 +16,6 @@ fn causes_in(adjusted: [Adjustment]) -> List<Text> {
 }
 
 fn causes(before: [Purchase], now: [Purchase]) -> List<Text> { causes_in(planned(before, now)) }
-
-fn a(refunded: Money = 0) -> Purchase { groceries("a", "2027-01-05", 100, refunded) }
-fn b(refunded: Money = 0) -> Purchase { groceries("b", "2027-01-06", 50, refunded) }
 
 test "a reason shows the whole calculation" {
   books = Purchase { ..groceries("c", "2027-03-01", 10), category: "books" }

@@ -2,40 +2,40 @@
 import ./corrections { Award, Awards }
 import ./earnings { Purchase }
 import ./history { Member }
-import ./offers { Bonus, Offer, Promotion }
+import ./offers { Offer, Promotion }
 import ./plan { Adjustment }
 import ./samples { date }
 import ./units { Money, Name, Rate }
-import ./week { Delivery, Week }
+import ./week { BaseRate, Deal, Delivery, Few, Row, Week, small_bonus }
 
-type Few = Int where 0 <= it <= 6
-
-// Everything is small, so that purchases often meet the cap exactly.
-data Deal { has_double_base: Bool, bonus_rate: Few, cap: Few }
+// One bonus for both categories. Its rates are whole, so that every refund costs points and the
+// causes can be told exactly.
+data FlatOffer { has_double_base: Bool, bonus_rate: Few, cap: Few }
 
 fn offer(base_rate: Rate, bonus_rate: Few, cap: Few) -> List<Offer> {
-  bonus = Bonus { rate: Rate.units(100 + 100 * bonus_rate), cap: 2 + 3 * cap }
+  bonus = small_bonus(bonus_rate, cap)
   var only = Offer { name: "winter", starts: date("2027-01-01"), base_rate }
   only.bonuses["groceries"] = bonus
   only.bonuses["fuel"] = bonus
   [only]
 }
 
-fn Deal.offers(self) -> List<Offer> {
+fn FlatOffer.offers(self) -> List<Offer> {
   offer(if @has_double_base { 2 } else { 1 }, @bonus_rate, @cap)
 }
 
-table Day | date: Str {
-  january | "2027-01-05"
-  march   | "2027-03-05"
-  april   | "2027-04-05"
+// Unlike a week's days, these are in two quarters.
+table SaleDay | date: Str {
+  january     | "2027-01-05"
+  march       | "2027-03-05"
+  april       | "2027-04-05"
 }
 
 // `kept` is what's left after all of the sale's refunds.
-data Row { day: Day, is_fuel: Bool, kept: Few }
+data SaleRow { day: SaleDay, is_fuel: Bool, kept: Few }
 
 // A sale, and what has happened to it since the server was last brought up to date.
-data Sale { row: Row, refunded: Few, is_new: Bool, revised: Row?, new_refund: Few }
+data Sale { row: SaleRow, refunded: Few, is_new: Bool, revised: SaleRow?, new_refund: Few }
 type Sales = List<Sale> where it.size <= 6
 
 fn purchases(sales: [Sale], is_revised: Bool, has_news: fn(Name) -> Bool) -> List<Purchase> {
@@ -72,11 +72,11 @@ fn shows_revision(before: Award, rescored: Award) -> Bool {
 
 test "a reason names each cause that made a difference, and no other" (
   sales: Sales,
-  deal: Deal,
-  revised_deal: Deal?,
+  flat: FlatOffer,
+  revised_offer: FlatOffer?,
 ) {
-  all_offers = (revised_deal else deal).offers()
-  posted = awards(purchases(sales, false, _ => false), deal.offers())
+  all_offers = (revised_offer else flat).offers()
+  posted = awards(purchases(sales, false, _ => false), flat.offers())
   only_revised = awards(purchases(sales, true, _ => false), all_offers)
 
   for adjustment in planned(purchases(sales, true, _ => true), all_offers, posted) {
@@ -95,7 +95,7 @@ test "a reason names each cause that made a difference, and no other" (
 }
 
 // Only the earliest day is before its activate_by, so an activation just covers its own day on.
-fn Deal.as_promotion(self) -> List<Offer> {
+fn FlatOffer.as_promotion(self) -> List<Offer> {
   var only = @offers()[0]
   bonus = only.bonuses["fuel"]
   only.promotions["everyday"] = Promotion {
@@ -108,7 +108,7 @@ fn Deal.as_promotion(self) -> List<Offer> {
   [only]
 }
 
-fn member(bought: [Purchase], activated_on: Day?) -> Member {
+fn member(bought: [Purchase], activated_on: SaleDay?) -> Member {
   var ann = Member { id: "ann", purchases: bought }
   if activated_on is some(day) { ann.activated["everyday"] = date(day.date) }
   ann
@@ -116,11 +116,11 @@ fn member(bought: [Purchase], activated_on: Day?) -> Member {
 
 test "a reason names an activation exactly if it brought a posted purchase its bonus" (
   sales: Sales,
-  deal: Deal,
-  first: Day?,
-  second: Day,
+  flat: FlatOffer,
+  first: SaleDay?,
+  second: SaleDay,
 ) {
-  all_offers = deal.as_promotion()
+  all_offers = flat.as_promotion()
   before = member(purchases(sales, false, _ => false), first)
   posted = corrections.awards_for(earnings.earn(before.purchases, all_offers, before.activated))
   earliest = if first is some(day) and day.date < second.date { day } else { second }
@@ -142,12 +142,6 @@ type Slot = Int where 0 <= it <= 3
 
 // This buys the slot's purchase, or refunds some of it if it has been bought.
 data Step { slot: Slot, quarters: Few, is_followed_by_run: Bool }
-
-table BaseRate | rate: Rate {
-  nothing      | 0
-  half         | 0.5
-  more         | 1.5
-}
 
 // A refund that costs no points isn't posted, so here the server's refunded totals fall behind.
 test "if nothing was revised, each reason names a refund or a new purchase" (
@@ -176,9 +170,9 @@ test "if nothing was revised, each reason names a refund or a new purchase" (
 }
 
 test "if nothing was revised, no reason says for certain that something was, whatever had to wait" (
-  winter: week.Deal,
-  spring: week.Deal?,
-  first: [week.Row; 5],
+  winter: Deal,
+  spring: Deal?,
+  first: [Row; 5],
   deliveries: [Delivery; 10],
 ) {
   var played = Week(winter, spring), has_waited = false

@@ -32,6 +32,10 @@ pub fn groceries(id: Name, day: Str, amount: Money, refunded: Money = 0) -> Purc
   Purchase { id, date: date(day), category: "groceries", amount, refunded }
 }
 
+// Together these fill the grocery cap of 500, with 400 for a and 100 for b.
+pub fn a(refunded: Money = 0) -> Purchase { groceries("a", "2027-01-05", 100, refunded) }
+pub fn b(refunded: Money = 0) -> Purchase { groceries("b", "2027-01-06", 50, refunded) }
+
 pub fn daily_file(rows: [Text]) -> Text {
   "id,member,date,kind,amount,category,refund_of\n{rows.join("\n")}\n"
 }

@@ -1,7 +1,7 @@
 import ./earnings { Purchase }
 import ./history { Member }
 import ./offers { Bonus }
-import ./samples { groceries, offers_json, promotion_json, sample_offers }
+import ./samples { a, b, groceries, offers_json, promotion_json, sample_offers }
 import ./units { Money, Rate, points_at }
 import ./week { Deal, Delivery, Few, Row, Week }
 
@@ -24,10 +24,6 @@ fn parts(
 fn listed(adjustments: [Adjustment]) -> Text {
   adjustments.map(adjustment => "{adjustment.purchase} {adjustment.points}").join(", ")
 }
-
-// Together these fill the grocery cap of 500, with 400 for a and 100 for b.
-fn a(refunded: Money = 0) -> Purchase { groceries("a", "2027-01-05", 100, refunded) }
-fn b(refunded: Money = 0) -> Purchase { groceries("b", "2027-01-06", 50, refunded) }
 
 fn moved(purchase: Purchase, category: Name) -> Purchase { Purchase { ..purchase, category } }
 

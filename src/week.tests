@@ -14,15 +14,18 @@ type Step = Int where 0 <= it <= 2
 
 pub data Perk { rate: Step, cap: Few }
 
-pub fn Perk.bonus(self) -> Bonus {
-  Bonus { rate: Rate.units(100 + 100 * @rate), cap: 2 + 3 * @cap }
+pub fn Perk.bonus(self) -> Bonus { small_bonus(@rate, @cap) }
+
+pub fn small_bonus(rate: Few, cap: Few) -> Bonus {
+  Bonus { rate: Rate.units(100 + 100 * rate), cap: 2 + 3 * cap }
 }
 
-table BaseRate | rate: Rate {
-  single       | 1
-  half         | 0.5
-  double       | 2
-  nothing      | 0
+pub table BaseRate | rate: Rate {
+  single           | 1
+  half             | 0.5
+  double           | 2
+  nothing          | 0
+  more             | 1.5
 }
 
 // Dining is in a promotion, which has to be activated.
