@@ -49,6 +49,16 @@ def post(folder, *options, exit_code=0, offers=demo / "offers.json"):
     return run
 
 
+def write_csv(path, header, rows):
+    path = pathlib.Path(path)
+    path.parent.mkdir(exist_ok=True)
+    path.write_text("\n".join([header, *rows, ""]))
+
+
+def deliver(path, rows):
+    write_csv(path, "id,member,date,kind,amount,category,refund_of", rows)
+
+
 def test_demo():
     shutil.copytree(demo / "daily", "daily")
     assert len(post("daily").stdout.splitlines()) == 3
@@ -58,15 +68,13 @@ def test_demo():
 
 
 def test_since():
-    os.mkdir("revised")
     for date, options, exit_code, balance in [
         ("2027-01-05", [], 0, 100),
         ("2027-04-05", ["--since", "2027-Q2"], 1, 100),
         ("2027-04-05", [], 0, 150),
         ("2027-04-05", ["--since", "2027-Q2"], 0, 150),
     ]:
-        lines = ["id,member,date,kind,amount,category,refund_of", f"p1,cy,{date},purchase,100,books,", ""]
-        pathlib.Path("revised/rows.csv").write_text("\n".join(lines))
+        deliver("revised/rows.csv", [f"p1,cy,{date},purchase,100,books,"])
         post("revised", *options, exit_code=exit_code)
         assert loyalty.balances["cy"] == balance, loyalty.balances
 
@@ -74,10 +82,8 @@ def test_since():
 def test_too_large():
     """The server hangs up after its 413, and the larger entries are still being sent by then."""
     counts = {"big1": 100, "big2": 1_000, "big3": 10_000, "big4": 50_000, **{f"s{n}": 1 for n in range(400)}}
-    lines = ["id,member,date,kind,amount,category,refund_of"]
-    lines += [f"{member}-{n},{member},2027-01-05,purchase,1,books," for member in counts for n in range(counts[member])]
-    os.mkdir("limited")
-    pathlib.Path("limited/rows.csv").write_text("\n".join([*lines, ""]))
+    rows = [f"{member}-{n},{member},2027-01-05,purchase,1,books," for member in counts for n in range(counts[member])]
+    deliver("limited/rows.csv", rows)
     loyalty.max_request_bytes = 2_000
     run = post("limited", exit_code=1)
     del loyalty.max_request_bytes
@@ -107,12 +113,10 @@ def test_large_quarter():
     for (member, category), points in uncapped.items():
         expected[member] += min(points, bonuses[category][1])
 
-    os.mkdir("large")
     arrivals = rng.sample(list(days), len(days))
     for delivery in arrivals[::2], arrivals[1::2]:
         for date in delivery:
-            lines = ["id,member,date,kind,amount,category,refund_of", *days[date], ""]
-            pathlib.Path(f"large/{date}.csv").write_text("\n".join(lines))
+            deliver(f"large/{date}.csv", days[date])
         assert "revised" not in post("large").stdout
 
     assert all(loyalty.balances[member] == points for member, points in expected.items())
@@ -138,13 +142,11 @@ def test_large_promotion():
         ("convoy" if n % 5 == 0 else rng.choice(members), rng.choice(days), rng.choice(list(rates)), rng.randrange(1, 40))
         for n in range(purchase_count)
     ]
-    lines = [f"q{n},{member},{day},purchase,{amount},{category}," for n, (member, day, category, amount) in enumerate(purchases)]
-    os.mkdir("promoted")
-    pathlib.Path("promoted/rows.csv").write_text("\n".join(["id,member,date,kind,amount,category,refund_of", *lines, ""]))
+    rows = [f"q{n},{member},{day},purchase,{amount},{category}," for n, (member, day, category, amount) in enumerate(purchases)]
+    deliver("promoted/rows.csv", rows)
 
     def post_with(activations, exit_code=0):
-        lines = [f"{member},everyday,{day}" for member, day in activations]
-        pathlib.Path("activations.csv").write_text("\n".join(["member,promotion,date", *lines, ""]))
+        write_csv("activations.csv", "member,promotion,date", [f"{member},everyday,{day}" for member, day in activations])
         return post("promoted", "--activations", "activations.csv", exit_code=exit_code, offers=demo / "promotion.json")
 
     # The busiest member's activation comes last, and many come from members who bought nothing.
@@ -185,14 +187,9 @@ def test_large_week():
         base[member] += amount
         uncapped[member, category] += amount * bonuses[category][0]
 
-    def deliver(name):
-        lines = ["id,member,date,kind,amount,category,refund_of", *files[name], ""]
-        pathlib.Path(f"weekly/{name}.csv").write_text("\n".join(lines))
-
-    os.mkdir("weekly")
-    deliver("posted")
+    deliver("weekly/posted.csv", files["posted"])
     post("weekly")
-    deliver("week")
+    deliver("weekly/week.csv", files["week"])
     daily = post("weekly", "--credits-only")
     assert not any(line.split()[2].startswith("-") for line in daily.stdout.splitlines())
     for member in base:
