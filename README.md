@@ -113,10 +113,13 @@ A call that gets a 400, 413 or 422 is tried again in halves. A member who gets o
 - **If you move a row to another member, run with `--force` for the old one.** Until then both have its points, and if the old member has no other rows, nothing says so.
 - A lost refund isn't noticed if it was never posted, or if newer refunds of its purchase make up the total. The points are put right once the file is back.
 - The offers are trusted. If an old one is edited or dropped, its purchases are scored again, and only their reasons say so. But an edit that puts a paid category in a promotion holds the members who haven't activated it.
+- A category that moves into a promotion during a quarter can earn both caps in full.
+- Mistyped rows can get no note. A wrong year has a cap of its own. Names that look the same may differ, so a category with a no-break space after it earns no bonus, a row that's sent again with one after its id is paid twice, and an activation by `Ann` isn't ann's.
 
 **Sign-off**
+- **Sign-off also posts take-backs that arrived after its dry run was read.**
 - Nothing records what's waiting. So give the sign-off run the same `--force`, and don't move `--since` past a quarter, or archive its files, until it's signed off.
-- A credit whose bonus doesn't fit waits whole, with its base points.
+- A credit whose bonus doesn't fit waits whole, with its base points. That can happen with no refund, when a late purchase needs a later one's room.
 - The server doesn't say which cap a bonus was under, so a waiting bonus counts toward its purchase's cap as the files now have it, activated or not. It counts toward all of the member's caps in its quarter, and can hold up a credit that would have fitted, if:
   - the purchase was withdrawn, or is now in another quarter;
   - the bonus is too large for its base points at the purchase's rates, activated or not; or
@@ -126,6 +129,7 @@ A call that gets a 400, 413 or 422 is tried again in halves. A member who gets o
 **Reasons**
 - The server's awards can't always tell a revision from an earlier wait. If a purchase has less bonus than there's room for, a reason for it or a later one under that cap can say `Something was revised, or another adjustment had to wait for sign-off.`, even if `--credits-only` was never used.
 - Nor can they always tell a revision from an activation. If a posted purchase that needs an activation goes from no bonus to some, its reason names the activation, even an old one. It doesn't name even a new one if another bonus of that promotion and quarter shows that the purchase was covered already.
+- A reason at sign-off can say that room went to earlier spending, though the purchase's bonus is unchanged.
 
 **`--since`**
 - If files were archived, `--force` without `--since` takes back their points.
@@ -135,10 +139,10 @@ A call that gets a 400, 413 or 422 is tried again in halves. A member who gets o
 
 **The server and the run**
 - One member's adjustments are never split. The server has to take about 300 bytes for each purchase of its busiest member, or that member is never settled.
-- A reply that can't be read as a whole fails its batch.
+- A reply that can't be read as a whole fails its batch, even for one byte that isn't UTF-8. An https reply with no length counts as cut off unless it ends with TLS's close_notify.
 - A run gives up on the rest of its lookups, or of its posts, once 500 members have each had a 400 or 422 alone, with no call working in between. That takes about 1,000 calls. It also gives up after three calls in a row fail in any other way but a 413.
 - If its output can't be written, a run finishes posting and exits with 101. If a pipe closes, it stops with 141. The server still has the reasons.
-- A run holds all of its rows in memory. Two million purchases took about 10 s of processor time and 1.2 GB, and two million activations added about 1 s and 0.4 GB. With something waiting for most members, `--credits-only` added about 3 s.
+- A run holds all of its rows in memory. Two million purchases took about 10 s of processor time and 1.2 GB, and two million activations added about 1 s and 0.4 GB. With something waiting for most members, `--credits-only` added about 3 s, but it took 25 s for one member with 200,000 withdrawn purchases under 1,000 caps.
 
 ## What's proved, and what's only tested
 
