@@ -244,6 +244,8 @@ pub proof fn activation_order_is_ignored(
   }
 
   prove identical(under_a.map(earning => earning.purchase), in_order(purchases))
+
+  // Both have the purchases in the same order, so the rules leave them no way to differ.
   prove identical(under_b.map(earning => earning.purchase), in_order(purchases))
   rules_decide(under_a, under_b, all_offers, a, under_a.size)
 }
